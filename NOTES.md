@@ -1,0 +1,46 @@
+# Notes
+
+## Open questions
+The brief is silent on these. Each says what the app does until the owner decides otherwise.
+
+1. **Who is "the lead"?** Each task has its own: whoever started it. It isn't a role in the company.
+2. **How is a late finish split?** Each late day goes to whoever held the task at that day's end, like any other day. That can fall on someone who was handed a task that was already late, so the app always shows who went over their allowance beside it.
+3. **Do weekends and holidays count?** Yes, since the days have to add up to the task's age.
+4. **Whose midnight ends a day?** That of the time zone in which the lead started the task, for everyone on it.
+5. **Who counts as a colleague?** Anyone who can reach the server and confirm an email address. They see everyone's name and can put them on a task. To admit people by invitation only, change share/joining.stet.
+
+## Rules that must always hold
+
+### Who may see and do what
+| Who | Sees | May |
+|-|-|-|
+| A visitor | Nothing | Join, sign in and reset their password |
+| A colleague | Everyone's name | Start a task, and so lead it |
+| A participant in a task | All of that task | Take over as lead, if the lead's account has been disabled |
+| Its holder | The same | Pass it to another participant |
+| Its lead | The same | Pass it, whoever holds it. Change its plan, hand over the lead, finish it, call it off and reopen it |
+| Staff and admins | Email addresses, but no task that they aren't on | Invite and disable people. Admins give roles |
+
+### Passing
+- A task has exactly one holder until it's closed, and the holder and the lead are among its participants.
+- Only the current holder or the lead can pass a task.
+- Every pass says what's needed, and is recorded under the name of whoever made it.
+- A pass from an outdated screen is refused, even if the task has since come back to the same holder.
+- A closed task can't be passed or replanned until its lead reopens it.
+
+### Counting days
+- Each day belongs to whoever held the task at its end.
+- The holders' days always add up to the task's age.
+- The holders' late days always add up to how late the task is.
+- Someone is over their allowance when their days, across all their turns, come to more than it.
+- Nobody is charged a day for a task that they never held.
+- A day that has been counted never moves to someone else: no pass is backdated, edited or erased, and no task is deleted.
+
+### Planning
+- Only the lead sets the due date, the participants and their allowances.
+- Only the lead closes or reopens a task.
+- Nobody learns anything about a task that they aren't on.
+
+## Other rules that a user would notice
+- Today isn't counted until it ends. So a task is 0 days old on its first day, and passing it on before midnight costs nothing.
+- A task that's finished on its due date is on time. The first late day goes to whoever holds it as the due date ends.
