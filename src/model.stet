@@ -1,0 +1,55 @@
+// A task as it's saved. What's true of every task is written on its type, and state.stet says how
+// one may change.
+import time { DayNumber }
+import ../share/asks { Ask }
+
+// A form shows the message that follows each `where`.
+pub type Title = Text
+  where not it.is_blank() and it.char_count() <= 120, "Enter a title of up to 120 characters."
+
+pub type Notes = Text where it.char_count() <= 4_000, "Keep the notes to 4,000 characters."
+
+pub type Need = Text
+  where not it.is_blank() and it.char_count() <= 1_000,
+    "Say what you need, in up to 1,000 characters."
+
+pub type Allowance = Int where 0 <= it <= 999, "Enter from 0 to 999 days."
+
+pub data Participant { key id: Text, allowance: Allowance }
+
+// A turn begins with a pass, and lasts until the next one. `day` is in the task's time zone.
+pub data Turn { holder: Text, passed_by: Text, ask: Ask, need: Need, at: Moment, day: DayNumber }
+
+// The holder isn't a field. It's whoever has the last turn, so there's always exactly one.
+pub data Task {
+  title: Title,
+  notes: Notes,
+  lead: Text,
+  zone: Text,
+  due: DayNumber,
+  participants: List<Participant>,
+  turns: List<Turn>,
+}
+  where turns.size > 0
+    and are_in_order(turns)
+    and are_distinct(participants)
+    and includes(participants, lead)
+    and turns.all(turn => includes(participants, turn.holder))
+
+fn are_in_order(turns: [Turn]) -> Bool {
+  every later in 0..turns.size {
+    every earlier in 0..later { turns[earlier].day <= turns[later].day }
+  }
+}
+
+pub fn are_distinct(participants: [Participant]) -> Bool {
+  every i in 0..participants.size {
+    every j in 0..i { participants[i].id != participants[j].id }
+  }
+}
+
+pub fn includes(participants: [Participant], person: Str) -> Bool {
+  participants.any(participant => participant.id == person)
+}
+
+pub fn Task.has(self, person: Str) -> Bool { includes(@participants, person) }

@@ -1,0 +1,34 @@
+// The people and the task that most scenes begin with. A scene starts on Monday, March 1, 2027.
+import time { Date }
+import server/scenarios { TestClient }
+import ./model { Participant }
+import ./people { invited }
+import ./plans { Pass, Plan }
+
+pub data Worker { client: TestClient, id: Text }
+pub data Office { ann: Worker, bo: Worker, cy: Worker }
+
+pub fn Worker.new(name: Str) -> Worker {
+  (client, id) = invited(name)
+  Worker { client, id }
+}
+
+pub fn Office.new() -> Office {
+  Office { ann: Worker("Ann"), bo: Worker("Bo"), cy: Worker("Cy") }
+}
+
+pub fn march(day: Int) -> Date { Date.of(2027, 3, day) else panic("March has no such day") }
+
+pub fn Worker.allowed(self, allowance: Int) -> Participant { Participant { id: @id, allowance } }
+
+// Ann has an allowance of 1 day, Bo has 3 and Cy has 2.
+pub fn Office.plan(self, title: Str = "Lease", due: Date = march(7)) -> Plan {
+  Plan { title, notes: "", due, participants: [@ann.allowed(1), @bo.allowed(3), @cy.allowed(2)] }
+}
+
+pub fn pass_to(holder: Worker) -> Pass { Pass { to: holder.id, ask: :draft, need: "A first go" } }
+
+// Returns the new task's id.
+pub fn Worker.start(self, plan: Plan, holder: Worker, zone: Str = "UTC") -> Text {
+  @client.send(Server.plans.start(zone, plan, pass_to(holder)))
+}
