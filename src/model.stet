@@ -20,6 +20,9 @@ pub data Participant { key id: Text, allowance: Allowance }
 // A turn begins with a pass, and lasts until the next one. `day` is in the task's time zone.
 pub data Turn { holder: Text, passed_by: Text, ask: Ask, need: Need, at: Moment, day: DayNumber }
 
+pub type Outcome = finished | called_off
+pub data Closing { outcome: Outcome, day: DayNumber }
+
 // The holder isn't a field. It's whoever has the last turn, so there's always exactly one.
 pub data Task {
   title: Title,
@@ -29,9 +32,12 @@ pub data Task {
   due: DayNumber,
   participants: List<Participant>,
   turns: List<Turn>,
+  closing: Closing? = none,
 }
   where turns.size > 0
     and are_in_order(turns)
+    and turns[0].day <= due
+    and (if closing is some(closed) { turns[turns.size - 1].day <= closed.day } else { true })
     and are_distinct(participants)
     and includes(participants, lead)
     and turns.all(turn => includes(participants, turn.holder))
@@ -53,3 +59,9 @@ pub fn includes(participants: [Participant], person: Str) -> Bool {
 }
 
 pub fn Task.has(self, person: Str) -> Bool { includes(@participants, person) }
+
+pub fn Task.is_open(self) -> Bool { @closing is none }
+pub fn Task.first_day(self) -> DayNumber { @turns[0].day }
+pub fn Task.last_turn(self) -> read Turn { @turns[@turns.size - 1] }
+
+pub fn Task.seat_of(self, person: Str) -> Size? { @participants.find_where(participant => participant.id == person) }

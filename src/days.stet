@@ -1,0 +1,105 @@
+// Whose days they were. Nothing here is saved: every figure is counted afresh from the turns.
+import time { DayNumber }
+import ./model { Task }
+
+// One participant's part in a task. `days` includes `late_days`.
+pub data Share { person: Text, allowance: Int, days: Int, days_over: Int, late_days: Int }
+
+// The first day that isn't counted. That's today, or else the day on which the task was closed.
+pub fn end_day(task: Task, today: DayNumber) -> DayNumber {
+  // A server's clock can be set back to before the last pass.
+  task.closing?.day else max(today, task.last_turn().day)
+}
+
+// The number of days that have ended since the task began.
+pub fn age(task: Task, today: DayNumber) -> Int {
+  claim result >= 0
+  claim if task.closing is some(closed) { result == closed.day - task.turns[0].day }
+  claim if task.closing is none and every turn in task.turns { turn.day <= today } {
+    result == today - task.turns[0].day
+  }
+
+  end_day(task, today) - task.first_day()
+}
+
+pub fn days_late(task: Task, today: DayNumber) -> Int {
+  claim result == max(0, task.turns[0].day + age(task, today) - task.due)
+
+  max(0, end_day(task, today) - task.due)
+}
+
+// Returns a share for each participant, in the task's order.
+pub fn shares(task: Task, today: DayNumber) -> List<Share> {
+  claim result.sum(share => share.days) == age(task, today)
+  claim result.sum(share => share.late_days) == days_late(task, today)
+  claim result.size == task.participants.size
+  claim every seat, share in result {
+    share.person == task.participants[seat].id
+      and share.days == days_held(task, share.person, task.turns[0].day, end_day(task, today))
+      and share.late_days == days_held(task, share.person, task.due, end_day(task, today))
+      and share.days_over == max(0, share.days - task.participants[seat].allowance)
+  }
+
+  // Nobody is blamed for a task that they never held.
+  claim every share in result {
+    if every turn in task.turns { turn.holder != share.person } {
+      share.days == 0 and share.days_over == 0 and share.late_days == 0
+    }
+  }
+
+  end = end_day(task, today)
+  (days, late_days) =
+    (count_by_seat(task, task.first_day(), end), count_by_seat(task, task.due, end))
+  var counted = List<Share>()
+  for seat, participant in task.participants {
+    counted.push(Share {
+      person: participant.id,
+      allowance: participant.allowance,
+      days: days[seat],
+      days_over: max(0, days[seat] - participant.allowance),
+      late_days: late_days[seat],
+    })
+  }
+
+  counted
+}
+
+// Gives out the days in `from..until`. A seat is a position among the task's participants.
+fn count_by_seat(task: Task, from: DayNumber, until: DayNumber) -> List<Int> {
+  proved require task.first_day() <= from
+  claim result.size == task.participants.size and result.sum() == max(0, until - from)
+  claim every seat, count in result {
+    count == days_held(task, task.participants[seat].id, from, until)
+  }
+
+  var counts = List.filled(task.participants.size, 0)
+  for day in from..until { counts[seat_at_end_of(task, day)] += 1 }
+
+  counts
+}
+
+fn seat_at_end_of(task: Task, day: Int) -> Size {
+  proved require task.first_day() <= day
+  claim result < task.participants.size
+  claim every seat, participant in task.participants {
+    held_at_end_of(task, participant.id, day) == (seat == result)
+  }
+
+  turn = task.turns.find_last_where(turn => turn.day <= day) else panic("the task had begun")
+  task.seat_of(task.turns[turn].holder) else panic("every holder is a participant")
+}
+
+// ## The rule as the brief words it, which the code above is proved to follow
+
+spec fn days_held(task: Task, person: Str, from: Int, until: Int) -> Int {
+  range_list(from, until).count(day => held_at_end_of(task, person, day))
+}
+
+// They had been given the task by the end of that day, and hadn't yet passed it on.
+spec fn held_at_end_of(task: Task, person: Str, day: Int) -> Bool {
+  any i, turn in task.turns {
+    turn.holder == person
+      and turn.day <= day
+      and (i + 1 == task.turns.size or day < task.turns[i + 1].day)
+  }
+}
