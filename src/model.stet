@@ -2,6 +2,7 @@
 // one may change.
 import time { DayNumber }
 import ../share/asks { Ask }
+import ./calendar
 
 // A form shows the message that follows each `where`.
 pub type Title = Text
@@ -33,6 +34,7 @@ pub data Task {
   participants: List<Participant>,
   turns: List<Turn>,
   closing: Closing? = none,
+  revision: Int = 1,  // Every change raises this, which is how an outdated screen is known.
 }
   where turns.size > 0
     and are_in_order(turns)
@@ -64,4 +66,12 @@ pub fn Task.is_open(self) -> Bool { @closing is none }
 pub fn Task.first_day(self) -> DayNumber { @turns[0].day }
 pub fn Task.last_turn(self) -> read Turn { @turns[@turns.size - 1] }
 
-pub fn Task.seat_of(self, person: Str) -> Size? { @participants.find_where(participant => participant.id == person) }
+pub fn Task.seat_of(self, person: Str) -> Size? {
+  @participants.find_where(participant => participant.id == person)
+}
+
+// The day in the task's time zone. It's never before the last pass, even if the clock is set back.
+pub fn Task.today(self, now: Moment) -> DayNumber {
+  day = calendar.day_in(@zone, now) else panic("a task is only started in a known zone")
+  max(day, @last_turn().day)
+}

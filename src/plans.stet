@@ -43,7 +43,7 @@ export mutation start(
   }
 
   id = tx.new_id()
-  db.save(id, Task { title, notes, lead, zone, due: due.day_number(), participants, turns: [turn] })
+  db.add(id, Task { title, notes, lead, zone, due: due.day_number(), participants, turns: [turn] })
   id
 }
 

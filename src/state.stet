@@ -6,6 +6,7 @@ import server/saved_state
 import server/store
 import ./model { Task }
 import ./roles { Role }
+import ./task_rules
 
 // A form shows the message that follows each `where`.
 pub type UserName = Text
@@ -20,6 +21,7 @@ pub type State {
 }
 
 // A task is shared by its participants, so its row is owned by the task itself.
+pub fn State.add(edit self, id: Str, take task: Task) { @tasks.insert(id, Private(id, task)) }
 pub fn State.save(edit self, id: Str, take task: Task) { @tasks.put(id, Private(id, task)) }
 
 pub State is store.Tables
@@ -56,5 +58,73 @@ pub State is saved_state.Stored {
     none_deleted = tasks.all_changes(before.tasks, (_, _, row) => row is not none)
     kept_tasks = tx.keeps_rule("no task is deleted", none_deleted)
     proved require kept_tasks
+
+    (who, now) = (copy tx.user_id, tx.now)
+    kept_start = tx.keeps_rule(
+      "a task begins today, led by whoever started it",
+      all_new_tasks(before, after, task => task_rules.is_honest_start(task, who, now)),
+    )
+    proved require kept_start
+
+    kept_passer = tx.keeps_rule(
+      "only the holder or the lead can pass a task",
+      all_edits(before, after, (was, task) => task_rules.is_passer_allowed(was, task, who)),
+    )
+    proved require kept_passer
+
+    kept_pass = tx.keeps_rule(
+      "a pass has today's date and its maker's name",
+      all_edits(before, after, (was, task) => task_rules.is_honest_pass(was, task, who, now)),
+    )
+    proved require kept_pass
+
+    kept_past = tx.keeps_rule(
+      "a task's past is never rewritten",
+      all_edits(before, after, (was, task) => task_rules.keeps_past(was, task)),
+    )
+    proved require kept_past
+
+    kept_plan = tx.keeps_rule(
+      "only the lead changes the plan, and only while the task is open",
+      all_edits(before, after, (was, task) => task_rules.is_planner_allowed(was, task, who)),
+    )
+    proved require kept_plan
+
+    kept_closing = tx.keeps_rule(
+      "only the lead closes or reopens a task, and no day is lost by it",
+      all_edits(before, after, (was, task) => task_rules.is_honest_closing(was, task, who, now)),
+    )
+    proved require kept_closing
+
+    kept_lead = tx.keeps_rule(
+      "only the lead hands over the lead",
+      all_edits(before, after, (was, task) => task.lead == was.lead or who == was.lead),
+    )
+    proved require kept_lead
+
+    kept_revision = tx.keeps_rule(
+      "every change outdates the screens that showed the task",
+      all_edits(before, after, (was, task) => task.revision > was.revision),
+    )
+    proved require kept_revision
   }
+}
+
+fn all_new_tasks(before: State, after: State, is_allowed: fn(Task) -> Bool) -> Bool {
+  after.tasks.all_changes(before.tasks, (_, old_row, new_row) => {
+    (none, some(row)) = (old_row, new_row) else return true
+    is_allowed(contents(row))
+  })
+}
+
+// Tests each task that was edited, as it was and as it is.
+fn all_edits(before: State, after: State, is_allowed: fn(Task, Task) -> Bool) -> Bool {
+  after.tasks.all_changes(before.tasks, (_, old_row, new_row) => {
+    (some(was), some(row)) = (old_row, new_row) else return true
+    is_allowed(contents(was), contents(row))
+  })
+}
+
+fn contents(row: Private<Task>) -> read Task {
+  row.read(private_rows.read_as(row.owner)) else panic("a row's owner can read it")
 }

@@ -1,14 +1,14 @@
 // These tests break each rule in `State.rules` on purpose. The mutations never do, so nothing else
 // would notice if a rule were weakened or removed.
-import ./model { noon_on, task_with, turn }
+import ./model { Closing, Participant, Turn, noon_on, task_with, turn }
 
 // Ann leads this task, and Bo has held it since day 2.
 fn lease() -> Task { task_with([turn("ann", 0), turn("bo", 2)]) }
 
 // Returns whether the rules let `user_id` make this edit on day 5.
-fn is_allowed(user_id: Str, role: Int = 0, make_edit: fn(edit State)) -> Bool {
+fn is_allowed(user_id: Str, role: Int = 0, was: Task = lease(), make_edit: fn(edit State)) -> Bool {
   var before = State {}
-  before.save("lease", lease())
+  before.save("lease", was)
   var after = copy before, tx = saved_state.fake_tx(user_id, noon_on(5), role)
   make_edit(edit after)
   saved_state.run_rules(before, after, edit tx)
@@ -23,4 +23,83 @@ test "only staff can set someone else's name" {
 
 test "no task is deleted" {
   expect not is_allowed("ann", current => current.tasks.remove("lease"))
+}
+
+// Returns whether `user_id` may save `task` as the next revision of `was`, on day 5.
+fn may_save(user_id: Str, task: Task, was: Task = lease()) -> Bool {
+  is_allowed(user_id, was: was, current => current.save("lease", Task { ..task, revision: 2 }))
+}
+
+fn passed(next: Turn) -> Task { task_with(lease().turns + [next]) }
+
+fn closed_on(day: Int) -> Task {
+  Task { ..lease(), closing: Closing { outcome: :finished, day } }
+}
+
+test "a task begins today, led by whoever started it" {
+  expect is_allowed("ann", current => current.save("new", task_with([turn("bo", 5)])))
+  expect not is_allowed("ann", current => current.save("new", task_with([turn("bo", 4)])))
+  expect not is_allowed("ann", current => current.save("new", task_with([
+    turn("bo", 5), turn("cy", 6),
+  ])))
+  expect not is_allowed("cy", current => current.save("new", task_with([
+    turn("bo", 5, passed_by: "cy"),
+  ])))
+}
+
+test "only the holder or the lead can pass a task" {
+  passer = each("ann", "bo", "cy", "stranger")
+  expect may_save(passer, passed(turn("cy", 5, passed_by: passer))) == (passer is "ann" | "bo")
+}
+
+test "a pass has today's date and its maker's name" {
+  honest = turn("cy", 5, passed_by: "bo")
+  expect not may_save("bo", passed(Turn { ..honest, day: each(4, 6) }))
+  expect not may_save("bo", passed(Turn { ..honest, at: noon_on(4) }))
+  expect not may_save("ann", passed(honest))
+  expect not may_save("bo", task_with(lease().turns + [turn("ann", 3), honest]))
+}
+
+test "a task's past is never rewritten" {
+  expect not may_save("ann", task_with([turn("ann", 0), turn("bo", 1), turn("cy", 5)]))
+  expect not may_save("ann", task_with([turn("ann", 0)]))
+  expect not may_save("ann", Task { ..lease(), zone: "Asia/Tokyo" })
+}
+
+test "only the lead changes the plan, and only while the task is open" {
+  generous = lease().participants.map(participant => Participant { ..participant, allowance: 99 })
+  for replanned in [
+    Task { ..lease(), due: 9 },
+    Task { ..lease(), participants: generous },
+    Task { ..lease(), title: "Sale" },
+    Task { ..lease(), notes: "No rush" },
+  ] {
+    expect may_save("ann", replanned) and not may_save("bo", replanned)
+  }
+
+  expect not may_save("ann", Task { ..closed_on(3), due: 9 }, was: closed_on(3))
+}
+
+test "only the lead closes a task, as of today" {
+  expect may_save("ann", closed_on(5)) and not may_save("bo", closed_on(5))
+  expect not may_save("ann", closed_on(4))
+  expect not may_save("ann", closed_on(5), was: closed_on(3))
+}
+
+test "a closed task only goes back to its lead, from the day that it was closed" {
+  closed = closed_on(3)
+  expect may_save("ann", passed(Turn { ..turn("ann", 5), day: 3 }), was: closed)
+  expect not may_save("ann", passed(Turn { ..turn("cy", 5), day: 3 }), was: closed)
+  expect not may_save("ann", passed(turn("ann", 5)), was: closed)
+  expect not may_save("ann", lease(), was: closed)
+  expect not may_save("bo", passed(Turn { ..turn("ann", 5, passed_by: "bo"), day: 3 }), was: closed)
+}
+
+test "only the lead hands over the lead" {
+  led_by_bo = Task { ..lease(), lead: "bo" }
+  expect may_save("ann", led_by_bo) and not may_save("bo", led_by_bo)
+}
+
+test "every change outdates the screens that showed the task" {
+  expect not is_allowed("ann", current => current.save("lease", Task { ..lease(), due: 9 }))
 }
