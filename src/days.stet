@@ -28,6 +28,13 @@ pub fn days_late(task: Task, today: DayNumber) -> Int {
   max(0, end_day(task, today) - task.due)
 }
 
+// How many days ended during the turn at this position.
+pub fn in_turn(task: Task, position: Size, today: DayNumber) -> Int {
+  require position < task.turns.size
+
+  (task.turns.get(position + 1)?.day else end_day(task, today)) - task.turns[position].day
+}
+
 // Returns a share for each participant, in the task's order.
 pub fn shares(task: Task, today: DayNumber) -> List<Share> {
   claim result.sum(share => share.days) == age(task, today)

@@ -4,6 +4,7 @@ import server/scenarios { TestClient }
 import ./model { Participant }
 import ./people { invited }
 import ./plans { Pass, Plan }
+import ./summaries { Summary }
 
 pub data Worker { client: TestClient, id: Text }
 pub data Office { ann: Worker, bo: Worker, cy: Worker }
@@ -31,4 +32,10 @@ pub fn pass_to(holder: Worker) -> Pass { Pass { to: holder.id, ask: :draft, need
 // Returns the new task's id.
 pub fn Worker.start(self, plan: Plan, holder: Worker, zone: Str = "UTC") -> Text {
   @client.send(Server.plans.start(zone, plan, pass_to(holder)))
+}
+
+pub fn Worker.sees(self, id: Str) -> Summary { @client.send(Server.summaries.one(id)) }
+
+pub fn Office.days_each(self, id: Str) -> List<Int> {
+  @ann.sees(id).parts.map(part => part.share.days)
 }

@@ -1,0 +1,33 @@
+// How people appear on a page.
+import server/backend { User }
+import ./account
+import ./model { Task }
+import ./state { State }
+
+// `color` is 0 for the reader, so that their own days look the same on every strip.
+pub data Face { key id: Text, name: Text, is_me: Bool, color: Int }
+
+const other_colors = 11
+
+pub fn face_of(db: State, user: User, id: Str) -> Face {
+  (name, is_me) = (account.name_of(db, id), id == user.id)
+  color = if is_me { 0 } else { 1 + name.bytes.sum(byte => Int(byte)) % other_colors }
+  Face { id, name, is_me, color }
+}
+
+// The task's participants, in order. Each has their usual color, unless an earlier one has taken
+// it.
+pub fn faces_on(db: State, user: User, task: Task) -> List<Face> {
+  var faces = List<Face>()
+  for participant in task.participants {
+    var face = face_of(db, user, participant.id)
+    for _ in 0..other_colors {
+      if faces.all(earlier => earlier.color != face.color) { break }
+      face.color = face.color % other_colors + 1
+    }
+
+    faces.push(face)
+  }
+
+  faces
+}

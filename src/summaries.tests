@@ -1,0 +1,36 @@
+import server/scenarios { anonymous, wait }
+import ./account { signed_in }
+import ./main { play }
+import ./office { Office, Worker, march }
+
+with scenarios
+
+test "a day is counted at midnight in the task's own time zone" {
+  play(() => {
+    team = Office()
+    id = team.ann.start(team.plan(), team.bo, zone: "Asia/Tokyo")  // It's 18:00 there.
+    wait(5h + 58m)
+    expect team.cy.sees(id).age == 0 and team.cy.sees(id).end == march(1)
+    wait(3m)
+    expect team.cy.sees(id).end == march(2) and team.days_each(id) == [0, 1, 0]
+  })
+}
+
+test "a day of 23 hours, when the clocks go forward, is still a day" {
+  play(() => {
+    team = Office()
+    id = team.ann.start(team.plan(), team.bo, zone: "America/New_York")  // It's 04:00 there.
+    wait(24h * 13 + 19h + 30m)  // Now it's 00:30 on March 15.
+    expect team.days_each(id) == [0, 14, 0]
+  })
+}
+
+test "only its participants can see a task, and that goes for admins too" {
+  play(() => {
+    team = Office()
+    asking = Server.summaries.one(team.ann.start(team.plan(), team.bo))
+    expect Worker("Mal").client.send(asking) fails e and e.kind is :not_found
+    expect signed_in("admin").send(asking) fails e and e.kind is :not_found
+    expect anonymous().send(asking) fails e and e.kind is :signed_out
+  })
+}
