@@ -1,4 +1,5 @@
 // The people and the task that most scenes begin with. A scene starts on Monday, March 1, 2027.
+import test_tabs { BrowserTab, css }
 import time { Date }
 import server/scenarios { TestClient }
 import ./model { Participant }
@@ -38,4 +39,19 @@ pub fn Worker.sees(self, id: Str) -> Summary { @client.send(Server.summaries.one
 
 pub fn Office.days_each(self, id: Str) -> List<Int> {
   @ann.sees(id).parts.map(part => part.share.days)
+}
+
+// Opens a screen just long enough to read part of it, since an open tab makes long waits slow.
+pub fn Worker.reads(self, address: Str, selector: Str) -> List<Text> {
+  tab = @client.open_tab(address)
+  texts = tab.texts(css(selector))
+  tab.close()
+  texts
+}
+
+// Each row of the screen's table, without its first cell.
+pub fn figures(tab: BrowserTab) -> List<Text> {
+  List.filled_by(tab.count(css("tbody tr")), row => {
+    tab.texts(css("tbody tr:nth-child({row + 1}) > :not(:first-child)")).join(" ")
+  })
 }

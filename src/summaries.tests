@@ -1,7 +1,8 @@
+import test_tabs { css }
 import server/scenarios { anonymous, wait }
 import ./account { signed_in }
 import ./main { play }
-import ./office { Office, Worker, march }
+import ./office { Office, Worker, figures, march }
 
 with scenarios
 
@@ -32,5 +33,23 @@ test "only its participants can see a task, and that goes for admins too" {
     expect Worker("Mal").client.send(asking) fails e and e.kind is :not_found
     expect signed_in("admin").send(asking) fails e and e.kind is :not_found
     expect anonymous().send(asking) fails e and e.kind is :signed_out
+  })
+}
+
+test "a task's screen follows the calendar, from due to late" with test_tabs {
+  play(() => {
+    team = Office()
+    address = "/tasks/{team.ann.start(team.plan(due: march(3)), team.bo)}"
+    for standing in ["Due in 2 days", "Due tomorrow", "Due today", "1 day late"] {
+      expect team.cy.reads(address, ".standing") == [standing]
+      wait(24h)
+    }
+
+    tab = team.cy.client.open_tab(address)
+    expect tab.is_visible("Bo's move") and tab.is_visible("From Ann, 4 days ago")
+    expect tab.is_visible("Led by Ann · Due Mar 3, 2027")
+    expect tab.texts(css(".stats dd"))
+      == ["4 days", "Started Mar 1, 2027", "1 day", "Bo 1", "2 days", "Bo 2"]
+    expect figures(tab) == ["0 0 1 0 0", "1 4 3 1 2", "0 0 2 0 0"]
   })
 }

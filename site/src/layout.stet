@@ -1,4 +1,9 @@
 // What the screens share.
+import avatar { Avatar }
+import icons { Icon }
+import router
+import widgets/tooltips
+import ../../src/account
 import ./sign_in { SignInAgain }
 
 // Goes around every screen.
@@ -6,13 +11,61 @@ pub view Layout(children: view()) {
   <title>"Whose Move Is It"</title>
   if Server.session_ended { <SignInAgain/> }
 
-  // Put any header in here too. An invisible screen keeps its typing and its scroll position.
-  <div class.signed-out={Server.session_ended}>
-    <main class="flow narrow">children()</main>
-  </div>
+  // An invisible screen keeps its typing and its scroll position.
+  <div class.signed-out={Server.session_ended}>children()</div>
 
   // The last title wins, and the screen's may be private.
   if Server.session_ended { <title>"Sign in again"</title> }
+}
+
+// Goes around the screens that need no account.
+pub view Porch(children: view()) in Layout {
+  <main class="flow narrow porch"><Brand/> children()</main>
+}
+
+// Goes around the screens that need one.
+pub view Shell(children: view()) in Layout {
+  live name = await Server.account.my_name()
+  live is_staff = await Server.account.is_staff()
+  live section = Text(router.segments().first() else "")
+
+  task live { await Server.follow_changes() }
+
+  <div class="shell">
+    <header>
+      <Brand/>
+      <nav>
+        <a href="/" aria-current={if @section == "" { "page" }}>
+          <Icon name={icons.arrow_left_right}/>"My moves"
+        </a>
+        if @is_staff {
+          <a href="/people" aria-current={if @section == "people" { "page" }}>
+            <Icon name={icons.users}/>"People"
+          </a>
+        }
+      </nav>
+      <div class="row">
+        <a class="account-link" href="/account" aria-label="Your account">
+          <Avatar name={@name} class="face color-0"/>
+          <span class="wide-only">{@name}</span>
+        </a>
+        <button
+          class="ghost icon"
+          aria-label="Sign out"
+          data-tip="Sign out"
+          on.click={Server.sign_out("/")}
+        >
+          <Icon name={icons.log_out}/>
+        </button>
+      </div>
+    </header>
+    children()
+  </div>
+  <tooltips.Tooltips/>
+}
+
+view Brand() {
+  <a class="brand" href="/"><Icon name={icons.chess_pawn}/>"Whose Move Is It"</a>
 }
 
 // An input and its label. If what's typed is refused, Stet puts the reason after the label, inside

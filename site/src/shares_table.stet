@@ -1,0 +1,61 @@
+// Each participant's days, against their allowance.
+import fields
+import extra/data_table { column }
+import ../../src/summaries { Summary }
+import ./badges { Named }
+
+data ShareRow {
+  seat: Int,
+  name: Text,
+  turns: Int,
+  days: Int,
+  allowance: Int,
+  days_over: Int,
+  late_days: Int,
+}
+
+ShareRow is fields.Fields
+
+fn share_rows(summary: Summary) -> List<ShareRow> {
+  List.filled_by(summary.parts.size, seat => {
+    (part, share) = (summary.parts[seat], summary.parts[seat].share)
+    ShareRow {
+      seat,
+      name: part.person.name,
+      turns: part.turns,
+      days: share.days,
+      allowance: share.allowance,
+      days_over: share.days_over,
+      late_days: share.late_days,
+    }
+  })
+}
+
+pub view SharesTable(summary: Summary) {
+  live columns = [
+    column("name", "Person"),
+    column("turns", "Turns", numeric: true),
+    column("days", "Days held", numeric: true),
+    column("allowance", "Allowance", numeric: true),
+    column("days_over", "Over by", numeric: true),
+    column("late_days", "Late days", numeric: true),
+  ]
+  live rows = share_rows(summary)
+  live table = data_table.table(@rows, row => "{row.seat}", @columns)
+
+  <data_table.Table table={@table} label="Days by person" class="shares">
+    view cell(row, field) {
+      match field {
+        "name" => if summary.parts.get(row.seat) is some(part) { <Named person={part.person}/> }
+        "days_over" => <Excess days={row.days_over}/>
+        "late_days" => <Excess days={row.late_days}/>
+        else => "{@table.cell_text(row, field)}"
+      }
+    }
+  </data_table.Table>
+}
+
+// A figure that ought to be zero.
+pub view Excess(days: Int) {
+  if days > 0 { <strong class="danger">"{days}"</strong> } else { <span class="muted">"0"</span> }
+}

@@ -1,0 +1,13 @@
+.move {
+  display: flex;
+  flex-wrap: wrap;
+  align-items: start;
+  gap: 1rem;
+  border-color: color-mix(in oklab, var(--person) 55%, var(--card));
+  background: color-mix(in oklab, var(--person) 9%, var(--card));
+}
+.move > :global(.face) { width: 3rem; height: 3rem; font-size: 1.05rem }
+.move > .stack { flex: 1 1 14rem; min-width: 0; --gap: 0.4rem }
+.need { font-size: 1.05rem }
+.notes { max-width: 75ch; color: var(--muted-foreground) }
+.days { --gap: 1.25rem }

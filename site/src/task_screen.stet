@@ -1,0 +1,87 @@
+// One task: whose move it is, and where its days went.
+import locale
+import ../../src/days { Share }
+import ../../src/summaries { Summary }
+import ./badges { AskBadge, Portrait, Standing }
+import ./layout { Shell }
+import ./shares_table { SharesTable }
+import ./wording
+
+view TaskScreen(id: Text) at "/tasks/{id}" in Shell {
+  live summary = await Server.summaries.one(id)
+
+  <title>{@summary.title}</title>
+  <main class="flow">
+    <header>
+      <hgroup>
+        <h1>{@summary.title}</h1>
+        <p class="row">
+          <Standing summary={@summary}/>
+          <span>
+            "Led by {wording.name_or_you(@summary.lead)} · Due {locale.date(@summary.due)}"
+          </span>
+        </p>
+      </hgroup>
+    </header>
+    if @summary.outcome is none { <CurrentMove summary={@summary}/> }
+    if not @summary.notes.is_blank() { <p class="notes written">{@summary.notes}</p> }
+    <div class="card stack days">
+      <h2>"Where the days went"</h2>
+      <Verdict summary={@summary}/>
+      <SharesTable summary={@summary}/>
+      <small class="muted">
+        "Each day belongs to whoever holds the task at midnight, {@summary.zone.replace("_", " ")} time."
+      </small>
+    </div>
+  </main>
+}
+
+view CurrentMove(summary: Summary) {
+  move = summary.move
+
+  <div class="card move color-{move.holder.color}">
+    <Portrait person={move.holder}/>
+    <div class="stack">
+      <div class="row">
+        <h2>
+          if move.holder.is_me { "Your move" } else { "{move.holder.name}'s move" }
+        </h2>
+        <AskBadge ask={move.ask}/>
+      </div>
+      <p class="need written">{move.need}</p>
+      <small class="muted">{wording.origin(move)}</small>
+    </div>
+  </div>
+}
+
+view Verdict(summary: Summary) {
+  days_over = summary.parts.sum(part => part.share.days_over)
+
+  <dl class="stats">
+    <div>
+      <dt>
+        if summary.outcome is none { "Age" } else { "It took" }
+      </dt>
+      <dd>{wording.days(summary.age)}</dd>
+      <dd>"Started {locale.date(summary.start)}"</dd>
+    </div>
+    <div>
+      <dt>"Over allowance"</dt>
+      <dd class.danger={days_over > 0}>{wording.days(days_over)}</dd>
+      <dd>{split(summary, share => share.days_over) else "Nobody has gone over"}</dd>
+    </div>
+    <div>
+      <dt>"Late by"</dt>
+      <dd class.danger={summary.days_late > 0}>{wording.days(summary.days_late)}</dd>
+      <dd>{split(summary, share => share.late_days) else "Nobody held it past its due date"}</dd>
+    </div>
+  </dl>
+}
+
+// Splits a figure by person, most first, as in "Bo 3 · Cy 1". It's none if they're all zero.
+fn split(summary: Summary, figure: fn(Share) -> Int) -> Text? {
+  parts =
+    summary.parts.filter(part => figure(part.share) > 0).sorted_by(part => -figure(part.share))
+  if parts.is_empty() { return none }
+  parts.map(part => "{part.person.name} {figure(part.share)}").join(" · ")
+}

@@ -1,0 +1,29 @@
+// The phrases that several screens use.
+import locale
+import time { Date }
+import ../../src/faces { Face }
+import ../../src/summaries { Move }
+
+pub fn days(count: Int) -> Text { count.with_noun("day", "days") }
+
+// The year is left out if it's the same as that of `near`.
+pub fn date(day: Date, near: Date) -> Text {
+  locale.date(day, if day.year == near.year { :month_and_day } else { :medium })
+}
+
+// For the middle of a sentence.
+pub fn name_or_you(person: Face) -> Text {
+  if person.is_me { "you" } else { person.name }
+}
+
+// Where a move came from, as in "From Ann, 2 days ago".
+pub fn origin(move: Move) -> Text {
+  when: Text = match move.days {
+    0 => "today"
+    1 => "yesterday"
+    else => "{days(move.days)} ago"
+  }
+
+  if move.passed_by.id == move.holder.id { return "Picked up {when}" }
+  "From {name_or_you(move.passed_by)}, {when}"
+}
