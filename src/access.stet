@@ -1,10 +1,41 @@
 // Who may see and do what. Queries and mutations get their tasks from these functions, and don't
 // test the user themselves.
-import calls
+import calls { Seen }
 import server/backend { User }
 import server/private_rows { Private }
+import ./account
 import ./model { Task }
 import ./state { State }
+
+pub type Action = | pass
+
+// Names a task as a screen showed it.
+pub data Version { id: Text, revision: Int }
+
+// Says why an action is refused. The first row that matches wins.
+table refusal_for(action: Action, is_open: Bool, is_lead: Bool, is_holder: Bool) -> Str? {
+  _     | false | _     | _     => "This task is closed."
+  :pass | _     | false | false => "Only the task's holder or its lead can pass it."
+  _     | _     | _     | _     => none
+}
+
+fn refusal(user: User, task: Task, action: Action) -> Str? {
+  claim if action is :pass {
+    (result is none)
+      == (task.closing is none and (user.id == task.lead or task.turns.last()?.holder == user.id))
+  }
+
+  refusal_for(action, task.is_open(), user.id == task.lead, user.id == task.last_turn().holder)
+}
+
+// The page offers just these, so it never tests who the user is.
+pub fn actions(user: User, task: Task) -> List<Action> {
+  Action.all.filter(action => refusal(user, task, action) is none)
+}
+
+pub fn permit(user: User, task: Task, action: Action) {
+  if refusal(user, task, action) is some(reason) { fail calls.forbidden(reason) }
+}
 
 // Returns none unless the user is on the task.
 pub fn open(user: User, row: Private<Task>) -> read Task? {
@@ -19,6 +50,26 @@ pub fn open(user: User, row: Private<Task>) -> read Task? {
 
 // Someone who isn't on a task can't tell it from one that doesn't exist.
 pub fn task(db: State, user: User, id: Str) -> Task {
+  claim if succeeds { db.task(id) is some(saved) and identical(saved, result) }
+
   if db.tasks.get(id) is some(row) and open(user, row) is some(found) { return found }
   fail calls.not_found("There's no such task, or you aren't on it.")
+}
+
+// Returns the task if it's still as the user saw it, and they may do `action` to it. An outdated
+// screen is reported first, since that's why a former holder would be trying.
+pub fn task_as_seen(db: State, user: User, seen: Seen<Version>, action: Action) -> Task {
+  found = task(db, user, seen.value.id)
+  seen.check_unchanged(
+    Version { id: seen.value.id, revision: found.revision },
+    message: "This task has changed since you saw it, so nothing was done. {whereabouts(db, user, found)}",
+  )
+  permit(user, found, action)
+  found
+}
+
+fn whereabouts(db: State, user: User, task: Task) -> Text {
+  holder = task.last_turn().holder
+  if not task.is_open() { return "It's now closed." }
+  if holder == user.id { "It's your move." } else { "It's {account.name_of(db, holder)}'s move." }
 }

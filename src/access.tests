@@ -47,12 +47,12 @@ fn set_up_users(name: Str) -> Customer {
   expect signed_out.post("/_calls/sign_out", "").status() == 204
   ((clerk, _), (leaver, leaver_id)) =
     (invited("clerk-{name}", :staff), invited("left-{name}", :staff))
-  _ = user.start(
-    Plan { title: name, notes: name, due: march(20), participants: [user.allowed(2)] },
-    user,
-  )
+  (helper, departing) = (Worker("helper-{name}"), Worker { client: leaver, id: leaver_id })
+  participants = [user.allowed(2), helper.allowed(1), departing.allowed(1)]
+  id = user.start(Plan { title: name, notes: name, due: march(20), participants }, departing)
+  user.pass(id, helper)
   Customer {
-    people: [user.client],
+    people: [user.client, helper.client],
     staff: [copy admin, copy clerk],  // They may see every user's data.
     staff_only: ["/_calls/people/*"],
     refused: [(signed_out, "/_calls/account/my_name"), (clerk, only_for_admins)],

@@ -1,10 +1,13 @@
 // The people and the task that most scenes begin with. A scene starts on Monday, March 1, 2027.
+import calls { Seen }
 import test_tabs { BrowserTab, css }
 import time { Date }
 import server/scenarios { TestClient }
+import ./access { Version }
 import ./model { Participant }
+import ./moves { Pass }
 import ./people { invited }
-import ./plans { Pass, Plan }
+import ./plans { Plan }
 import ./summaries { Summary }
 
 pub data Worker { client: TestClient, id: Text }
@@ -36,6 +39,14 @@ pub fn Worker.start(self, plan: Plan, holder: Worker, zone: Str = "UTC") -> Text
 }
 
 pub fn Worker.sees(self, id: Str) -> Summary { @client.send(Server.summaries.one(id)) }
+
+pub fn Worker.version(self, id: Str) -> Seen<Version> { Seen.of(@sees(id).version) }
+
+pub fn Worker.pass(self, id: Str, holder: Worker) {
+  @client.send(Server.moves.pass(@version(id), pass_to(holder)))
+}
+
+pub fn Office.turns_each(self, id: Str) -> List<Int> { @ann.sees(id).parts.map(part => part.turns) }
 
 pub fn Office.days_each(self, id: Str) -> List<Int> {
   @ann.sees(id).parts.map(part => part.share.days)

@@ -2,13 +2,13 @@
 import calls
 import time { Date, DayNumber }
 import server/backend { Tx, User }
-import ../share/asks { Ask }
+import ./account
 import ./calendar
-import ./model { Need, Notes, Participant, Task, Title, Turn }
+import ./model { Notes, Participant, Task, Title }
+import ./moves { Pass }
 import ./state { State }
 
 pub data Plan { title: Title, notes: Notes, due: Date, participants: List<Participant> }
-pub data Pass { to: Text, ask: Ask, need: Need }
 
 // A strip has a color for each participant, and more than this can't be told apart.
 const max_participants = 12
@@ -27,21 +27,10 @@ export mutation start(
     else fail calls.invalid("Your device's time zone isn't one that we know.")
   check_due(plan.due, today)
   check_participants(plan.participants, lead)
-  for participant in plan.participants { check_can_sign_in(tx, participant.id) }
-  if not model.includes(plan.participants, first.to) {
-    fail calls.invalid("Choose someone who is on this task.", field: "to")
-  }
+  for participant in plan.participants { account.check_is_active(db, tx, participant.id) }
 
   Plan { title, notes, due, participants } = plan
-  turn = Turn {
-    holder: first.to,
-    passed_by: lead,
-    ask: first.ask,
-    need: first.need,
-    at: tx.now,
-    day: today,
-  }
-
+  turn = moves.begin_turn(db, tx, participants, first, today)
   id = tx.new_id()
   db.add(id, Task { title, notes, lead, zone, due: due.day_number(), participants, turns: [turn] })
   id
@@ -62,12 +51,4 @@ fn check_participants(participants: [Participant], lead: Str) {
   if not model.includes(participants, lead) {
     fail calls.invalid("The lead has to be on the task.")
   }
-}
-
-fn check_can_sign_in(tx: Tx, person: Str) {
-  if tx.members.get(person) is some(member) and not member.disabled and not member.invited {
-    return
-  }
-
-  fail calls.invalid("Someone you chose has no active account. Choose someone else.")
 }

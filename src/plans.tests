@@ -24,7 +24,7 @@ test "a task's people are real and distinct, and include its lead and its first 
       ([bo], "The lead has to be on the task."),
       ([ann], "Choose someone who is on this task."),
       ([ann, bo, bo], "Someone is listed twice."),
-      ([ann, bo, Participant { id: "nobody", allowance: 1 }], "has no active account"),
+      ([ann, bo, Participant { id: "nobody", allowance: 1 }], "Someone you chose has no account."),
       (List.filled(13, ann), "up to 12 people"),
     ]
     for (participants, reason) in mistakes {

@@ -22,7 +22,19 @@ pub type State {
 
 // A task is shared by its participants, so its row is owned by the task itself.
 pub fn State.add(edit self, id: Str, take task: Task) { @tasks.insert(id, Private(id, task)) }
-pub fn State.save(edit self, id: Str, take task: Task) { @tasks.put(id, Private(id, task)) }
+
+// Saves a changed task as its next revision.
+pub fn State.save(edit self, id: Str, take task: Task) {
+  claim @task(id) is some(saved) and identical(saved, Task { ..old task, revision: saved.revision })
+  claim @task(id)?.revision == old task.revision + 1
+  claim @tasks.differs_only_at(old @tasks, id)
+
+  task.revision += 1
+  @tasks.put(id, Private(id, task))
+}
+
+// Only claims can call this.
+pub spec fn State.task(self, id: Str) -> Task? { contents(try @tasks.row(id)) }
 
 pub State is store.Tables
 

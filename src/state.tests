@@ -8,7 +8,7 @@ fn lease() -> Task { task_with([turn("ann", 0), turn("bo", 2)]) }
 // Returns whether the rules let `user_id` make this edit on day 5.
 fn is_allowed(user_id: Str, role: Int = 0, was: Task = lease(), make_edit: fn(edit State)) -> Bool {
   var before = State {}
-  before.save("lease", was)
+  before.add("lease", was)
   var after = copy before, tx = saved_state.fake_tx(user_id, noon_on(5), role)
   make_edit(edit after)
   saved_state.run_rules(before, after, edit tx)
@@ -27,7 +27,7 @@ test "no task is deleted" {
 
 // Returns whether `user_id` may save `task` as the next revision of `was`, on day 5.
 fn may_save(user_id: Str, task: Task, was: Task = lease()) -> Bool {
-  is_allowed(user_id, was: was, current => current.save("lease", Task { ..task, revision: 2 }))
+  is_allowed(user_id, was: was, current => current.save("lease", task))
 }
 
 fn passed(next: Turn) -> Task { task_with(lease().turns + [next]) }
@@ -101,5 +101,8 @@ test "only the lead hands over the lead" {
 }
 
 test "every change outdates the screens that showed the task" {
-  expect not is_allowed("ann", current => current.save("lease", Task { ..lease(), due: 9 }))
+  expect not is_allowed("ann", current => current.tasks.put("lease", Private("lease", Task {
+    ..lease(),
+    due: 9,
+  })))
 }

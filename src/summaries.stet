@@ -2,7 +2,7 @@
 import time { Date }
 import server/backend { Now, User }
 import ../share/asks { Ask }
-import ./access
+import ./access { Action, Version }
 import ./days { Share }
 import ./faces { Face, face_of, faces_on }
 import ./model { Outcome, Task }
@@ -18,6 +18,8 @@ pub data Segment { holder: Face, stretch: Stretch }
 // `end` is today, or the day on which the task was closed.
 pub data Summary {
   key id: Text,
+  version: Version,
+  actions: List<Action>,
   title: Text,
   notes: Text,
   lead: Face,
@@ -41,6 +43,8 @@ pub fn summarize(db: State, user: User, id: Str, task: Task, now: Moment) -> Sum
   (today, people, turn) = (task.today(now), faces_on(db, user, task), task.last_turn())
   Summary {
     id,
+    version: Version { id, revision: task.revision },
+    actions: access.actions(user, task),
     title: task.title,
     notes: task.notes,
     lead: among(people, task.lead),
