@@ -16,6 +16,7 @@ h2 { font-size: 1.25rem }
 .written { white-space: pre-wrap; overflow-wrap: anywhere }
 
 /* The frame */
+dialog.roomy { width: 39rem }
 .brand { font-family: var(--font-heading); font-size: 1.15rem; font-weight: 700 }
 .account-link { display: flex; align-items: center; gap: 0.5rem; color: inherit; text-decoration: none }
 

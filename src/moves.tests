@@ -1,5 +1,6 @@
 import tasks
-import server/scenarios { kill, start, wait }
+import test_tabs { BrowserTab, css }
+import server/scenarios { becomes_true, kill, start, wait }
 import ./account { signed_in }
 import ./main { play }
 import ./office { Office, Worker, pass_to }
@@ -112,5 +113,92 @@ test "days that end while the server is down still go to the holder" {
     wait(72h)
     start([])
     expect team.days_each(id) == [0, 0, 3]
+  })
+}
+
+// ## Through the page
+
+fn fill_in_pass(tab: BrowserTab, to: Str) {
+  tab.click("Pass Lease")
+  tab.click("To {to}")
+  tab.click("Signature")
+  tab.type("What do you need?", "Sign page 4")
+}
+
+test "a pass shows up on the next holder's screen, with what's needed" with test_tabs {
+  play(() => {
+    team = Office()
+    address = "/tasks/{team.ann.start(team.plan(), team.bo)}"
+    (bo, cy) = (team.bo.client.open_tab(address), team.cy.client.open_tab(address))
+    expect not cy.is_visible("Pass Lease")
+    fill_in_pass(bo, "Cy")
+    bo.click("Pass it")
+    expect bo.is_visible("Cy's move")
+      and not bo.is_visible("Pass Lease")
+      and not bo.is_visible("Pass it")
+    expect becomes_true(5s, () => cy.is_visible("Your move"))
+    expect cy.texts(css(".move :is(.ask, .need, small)"))
+      == ["Signature", "Sign page 4", "From Bo, today"]
+  })
+}
+
+test "the dialog offers to pass it back, and shows what's left of each allowance" with test_tabs {
+  play(() => {
+    team = Office()
+    id = team.ann.start(team.plan(), team.cy)
+    wait(72h)
+    team.cy.pass(id, team.bo)
+    tab = team.bo.client.open_tab("/tasks/{id}")
+    tab.click("Pass Lease")
+    expect tab.is_checked("To Cy")
+    expect tab.texts(css(".receivers small")) == ["0 of 1 day used", "1 day over allowance"]
+  })
+}
+
+test "a pass is stopped if the task moves while it's being typed" with test_tabs {
+  play(() => {
+    team = Office()
+    id = team.ann.start(team.plan(), team.bo)
+    tab = team.ann.client.open_tab("/tasks/{id}")
+    fill_in_pass(tab, "Ann")
+    team.bo.pass(id, team.cy)
+    wait(1s)
+    tab.click("Pass it")
+    expect tab.has_text(css("dialog"), "has changed since")
+    expect tab.is_visible("It's with Cy, for a draft.")
+      and tab.value("What do you need?") == "Sign page 4"
+    expect team.turns_each(id) == [0, 1, 1]
+
+    wait(1s)
+    tab.click("Pass it")
+    expect team.turns_each(id) == [1, 1, 1]
+  })
+}
+
+test "a holder whose pass is overtaken is told whose move it is" with test_tabs {
+  play(() => {
+    team = Office()
+    id = team.ann.start(team.plan(), team.bo)
+    tab = team.bo.client.open_tab("/tasks/{id}")
+    fill_in_pass(tab, "Ann")
+    tab.set_network(:late_request(1s))
+    tab.click("Pass it")
+    team.ann.pass(id, team.cy)
+    expect becomes_true(5s, () => tab.screen().contains("so nothing was done. It's Cy's move."))
+    expect team.turns_each(id) == [0, 1, 1]
+  })
+}
+
+test "a pass is made once, whatever the network does" with test_tabs {
+  play(() => {
+    team = Office()
+    id = team.ann.start(team.plan(), team.bo)
+    tab = team.bo.client.open_tab("/tasks/{id}")
+    fill_in_pass(tab, "Cy")
+    tab.set_network(each(:lost_request(1), :lost_reply(1), :repeat(5s)))
+    tab.click("Pass it")
+    wait(45s)
+    expect team.turns_each(id) == [0, 1, 1]
+    expect tab.is_visible("Cy's move") and not tab.screen().contains("has changed")
   })
 }

@@ -4,6 +4,7 @@ import ../../src/days { Share }
 import ../../src/summaries { Summary }
 import ./badges { AskBadge, Portrait, Standing }
 import ./layout { Shell }
+import ./pass_form { PassButton }
 import ./shares_table { SharesTable }
 import ./wording
 
@@ -51,6 +52,7 @@ view CurrentMove(summary: Summary) {
       <p class="need written">{move.need}</p>
       <small class="muted">{wording.origin(move)}</small>
     </div>
+    <PassButton summary={summary} is_primary={move.holder.is_me}/>
   </div>
 }
 

@@ -1,6 +1,7 @@
 // The phrases that several screens use.
 import locale
 import time { Date }
+import ../../src/days { Share }
 import ../../src/faces { Face }
 import ../../src/summaries { Move }
 
@@ -26,4 +27,9 @@ pub fn origin(move: Move) -> Text {
 
   if move.passed_by.id == move.holder.id { return "Picked up {when}" }
   "From {name_or_you(move.passed_by)}, {when}"
+}
+
+pub fn allowance(share: Share) -> Text {
+  if share.days_over > 0 { return "{days(share.days_over)} over allowance" }
+  "{share.days} of {days(share.allowance)} used"
 }

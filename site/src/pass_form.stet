@@ -1,0 +1,113 @@
+// The button and the dialog that pass a task.
+import calls
+import icons { Icon }
+import widgets/dialog
+import widgets/toasts
+import ../../share/asks { Ask }
+import ../../src/moves
+import ../../src/summaries { Part, Summary }
+import ./badges { AskIcon, Named }
+import ./wording
+
+pub view PassButton(summary: Summary, is_primary: Bool = false) {
+  var is_passing = false
+
+  if summary.actions.has(:pass) {
+    <button
+      class.primary={is_primary}
+      aria-label="Pass {summary.title}"
+      on.click={@is_passing = true}
+    >
+      "Pass" <Icon name={icons.arrow_right}/>
+    </button>
+  }
+
+  // This stays open if someone else moves the task, so that what was typed isn't snatched away.
+  if @is_passing {
+    <PassDialog summary={summary} on.close={@is_passing = false}/>
+  }
+}
+
+view PassDialog(summary: Summary, on.close) {
+  // The dialog shows where the task is, so it's only outdated by a change after it has opened.
+  live decision = calls.deciding_on(summary.version)
+  live receivers = summary.parts.filter(part => part.person.id != summary.move.holder.id)
+
+  <dialog.Dialog aria-label="Pass this task" class="roomy" on.close={on.close()}>
+    <form
+      on.submit={
+        await Server.moves.pass(@decision.seen, form)
+        toasts.show("The task has been passed.", kind: :success)
+        on.close()
+      }
+    >
+      <hgroup>
+        <h2>"Pass “{summary.title}”"</h2>
+        <p>
+          "It's with {wording.name_or_you(summary.move.holder)}, for {summary.move.ask.phrase}."
+        </p>
+      </hgroup>
+      <fieldset name="to" class="receivers">
+        <legend>"To"</legend>
+        for part in @receivers key part.person.id {
+          <Receiver
+            part={part}
+            is_default={@receivers.size == 1 or part.person.id == summary.move.passed_by.id}
+          />
+        }
+        if @receivers.is_empty() {
+          <p class="muted">"You're the only one on this task. Add someone to its plan first."</p>
+        }
+      </fieldset>
+      <NeedFields/>
+      <footer>
+        <button type="button" on.click={on.close()}>"Cancel"</button>
+        <button class="primary" disabled={@receivers.is_empty()}>"Pass it"</button>
+      </footer>
+    </form>
+  </dialog.Dialog>
+}
+
+view Receiver(part: Part, is_default: Bool) {
+  // Someone else's pass mustn't change who is chosen.
+  var starts_chosen = is_default
+
+  <label class="choice">
+    <input
+      type="radio"
+      name="to"
+      value={part.person.id}
+      checked={@starts_chosen}
+      required
+      aria-label="To {part.person.name}"
+    />
+    <Named person={part.person}/>
+    <small class="end" class.danger={part.share.days_over > 0}>
+      {wording.allowance(part.share)}
+    </small>
+  </label>
+}
+
+// What a pass asks for. A new task's form has these too.
+pub view NeedFields() {
+  <fieldset name="ask" class="asks">
+    <legend>"For"</legend>
+    for ask in Ask.all {
+      <label class="choice">
+        <input type="radio" name="ask" value={ask.name} required/>
+        <AskIcon ask={ask}/>
+        {ask.label}
+      </label>
+    }
+  </fieldset>
+  <div>
+    <label>
+      "What do you need?"
+      <textarea
+        name="need"
+        required
+        placeholder="Check the figures on page 2, and tell me if we can sign."
+      ></textarea>
+    </label>
+  </div>
+}
