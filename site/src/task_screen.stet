@@ -6,6 +6,7 @@ import ./badges { AskBadge, Portrait, Standing }
 import ./layout { Shell }
 import ./pass_form { PassButton }
 import ./shares_table { SharesTable }
+import ./strip_view { Legend, Strip }
 import ./wording
 
 view TaskScreen(id: Text) at "/tasks/{id}" in Shell {
@@ -27,7 +28,8 @@ view TaskScreen(id: Text) at "/tasks/{id}" in Shell {
     if @summary.outcome is none { <CurrentMove summary={@summary}/> }
     if not @summary.notes.is_blank() { <p class="notes written">{@summary.notes}</p> }
     <div class="card stack days">
-      <h2>"Where the days went"</h2>
+      <div class="row"><h2>"Where the days went"</h2><div class="end"><Legend/></div></div>
+      <Strip summary={@summary} is_large={true}/>
       <Verdict summary={@summary}/>
       <SharesTable summary={@summary}/>
       <small class="muted">

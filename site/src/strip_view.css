@@ -1,0 +1,50 @@
+.strip { --height: 1.5rem; --token: 1.75rem; padding: 0.4rem calc(var(--token) / 2); font-size: 0.75rem }
+.strip.large { --height: 3rem; --token: 2.1rem; font-size: 0.9rem }
+
+.track {
+  position: relative;
+  display: flex;
+  height: var(--height);
+  border-radius: 5px;
+  background: color-mix(in oklab, var(--foreground) 7%, transparent);
+}
+
+.segment {
+  container-type: inline-size;
+  display: flex;
+  align-items: center;
+  justify-content: center;
+  border-radius: 5px;
+  background-color: var(--person);
+  box-shadow: inset 1px 0 var(--card), inset -1px 0 var(--card);
+  color: var(--on-person, #1c1917);
+  font-weight: 600;
+}
+.segment > span { overflow: hidden; padding-inline: 0.3em; text-overflow: ellipsis; white-space: nowrap }
+.over { background-image: repeating-linear-gradient(135deg, transparent 0 4px, #0006 4px 6px) }
+.over > span { border-radius: 3px; background: var(--person); line-height: 1.3 }
+@container (width < 4.2em) { .segment:not(.over) > span { display: none } }
+@container (width < 2.2em) { .over > span { display: none } }
+
+.due-line, .late-days, .token { position: absolute; pointer-events: none }
+.due-line { inset-block: -0.4rem; width: 2px; margin-left: -1px; background: var(--foreground) }
+.late-days { right: 0; bottom: -0.4rem; height: 0.25rem; background: var(--destructive) }
+.token { top: 50%; display: flex; translate: -50% -50% }
+.token > :global(.face) {
+  width: var(--token);
+  height: var(--token);
+  box-shadow: 0 0 0 2px var(--card), 0 1px 5px #0007;
+  font-size: 0.85em;
+}
+
+.labels, .legend { color: var(--muted-foreground); font-size: 0.8rem }
+.labels { position: relative; height: 1.2rem; margin-block: 0.5rem }
+.labels > span { position: absolute; white-space: nowrap }
+
+.legend { display: flex; flex-wrap: wrap; gap: 0.25rem 1rem; margin: 0; padding: 0 }
+.legend li { display: flex; align-items: center; gap: 0.4rem; margin: 0 }
+.legend .over { width: 1.1rem; height: 0.8rem; border-radius: 3px; background-color: #cfcac4 }
+.due-key { width: 2px; height: 0.9rem; background: var(--foreground) }
+.late-key { width: 1.1rem; height: 0.25rem; background: var(--destructive) }
+
+.strip, .legend { print-color-adjust: exact }
