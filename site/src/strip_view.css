@@ -10,8 +10,9 @@
 }
 
 .segment {
-  container-type: inline-size;
   display: flex;
+  flex-wrap: wrap;
+  overflow: hidden;
   align-items: center;
   justify-content: center;
   border-radius: 5px;
@@ -20,11 +21,12 @@
   color: var(--on-person, #1c1917);
   font-weight: 600;
 }
-.segment > span { overflow: hidden; padding-inline: 0.3em; text-overflow: ellipsis; white-space: nowrap }
+
+/* A caption that doesn't fit beside this wraps to a second line, which is out of sight. */
+.segment::before { content: ""; width: 1px; height: 100% }
+.segment > span { padding-inline: 0.3em; white-space: nowrap }
 .over { background-image: repeating-linear-gradient(135deg, transparent 0 4px, #0006 4px 6px) }
 .over > span { border-radius: 3px; background: var(--person); line-height: 1.3 }
-@container (width < 4.2em) { .segment:not(.over) > span { display: none } }
-@container (width < 2.2em) { .over > span { display: none } }
 
 .due-line, .late-days, .token { position: absolute; pointer-events: none }
 .due-line { inset-block: -0.4rem; width: 2px; margin-left: -1px; background: var(--foreground) }
