@@ -38,7 +38,7 @@ pub fn permit(user: User, task: Task, action: Action) {
 }
 
 // Returns none unless the user is on the task.
-pub fn open(user: User, row: Private<Task>) -> read Task? {
+pub fn look_inside(user: User, row: Private<Task>) -> read Task? {
   from row
   claim if result is some(task) {
     any participant in task.participants { participant.id == user.id }
@@ -48,11 +48,16 @@ pub fn open(user: User, row: Private<Task>) -> read Task? {
   if task.has(user.id) { task } else { none }
 }
 
+// Returns the user's open tasks, each with its id.
+pub fn open_tasks(db: State, user: User) -> List<(Text, Task)> {
+  db.tasks.all_with_key(it => it.open, user.id).keys().map(id => (id, task(db, user, id)))
+}
+
 // Someone who isn't on a task can't tell it from one that doesn't exist.
 pub fn task(db: State, user: User, id: Str) -> Task {
   claim if succeeds { db.task(id) is some(saved) and identical(saved, result) }
 
-  if db.tasks.get(id) is some(row) and open(user, row) is some(found) { return found }
+  if db.tasks.get(id) is some(row) and look_inside(user, row) is some(found) { return found }
   fail calls.not_found("There's no such task, or you aren't on it.")
 }
 

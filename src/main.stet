@@ -17,8 +17,8 @@ import ./people
 import ./routes
 import ./state { database }
 
-// No query or mutation can look inside a saved task, except through access.open.
-claim never uses private_rows.read_as except [access.open, state.State.rules]
+// No query or mutation can look inside a saved task, except through access.look_inside.
+claim never uses private_rows.read_as except [access.look_inside, state.State.rules]
 
 fn main() {
   system.private_file_modes()  // so that this machine's other users can't read what it saves

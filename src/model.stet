@@ -75,3 +75,5 @@ pub fn Task.today(self, now: Moment) -> DayNumber {
   day = calendar.day_in(@zone, now) else panic("a task is only started in a known zone")
   max(day, @last_turn().day)
 }
+
+pub fn Task.was_held_by(self, person: Str) -> Bool { @turns.any(turn => turn.holder == person) }

@@ -12,12 +12,25 @@ import ./task_rules
 pub type UserName = Text
   where not it.is_blank() and it.char_count() <= 100, "Enter a name of up to 100 characters."
 
+// Both are by participant. The board only reads `open`, so it doesn't slow down over the years.
+pub data TaskIndexes { open: store.Index<Text>, all: store.Index<Text> }
+
+pub TaskIndexes is store.Indexes<Text, Private<Task>> {
+  fn add_keys(edit self, _id: Text, row: Private<Task>) {
+    task = row.read_for_index(@all)
+    for participant in task.participants {
+      @all.add(participant.id)
+      if task.is_open() { @open.add(participant.id) }
+    }
+  }
+}
+
 pub type State {
   // By user id. Show these to others, and not email addresses.
   pub names: store.Table<Text, UserName> = store.Table(),
 
   // By id. Only access.stet and the rules below can look inside one.
-  pub tasks: store.Table<Text, Private<Task>> = store.Table(),
+  pub tasks: store.Table<Text, Private<Task>, store.InMemory, TaskIndexes> = store.Table(),
 }
 
 // A task is shared by its participants, so its row is owned by the task itself.

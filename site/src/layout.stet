@@ -5,6 +5,7 @@ import router
 import widgets/toasts
 import widgets/tooltips
 import ../../src/account
+import ../../src/board
 import ./sign_in { SignInAgain }
 
 // Goes around every screen.
@@ -28,6 +29,7 @@ pub view Porch(children: view()) in Layout {
 pub view Shell(children: view()) in Layout {
   live name = await Server.account.my_name()
   live is_staff = await Server.account.is_staff()
+  live holding = await Server.board.holding_count()
   live section = Text(router.segments().first() else "")
 
   task live { await Server.follow_changes() }
@@ -38,6 +40,7 @@ pub view Shell(children: view()) in Layout {
       <nav>
         <a href="/" aria-current={if @section == "" { "page" }}>
           <Icon name={icons.arrow_left_right}/>"My moves"
+          if @holding > 0 { <span class="badge primary">"{@holding}"</span> }
         </a>
         if @is_staff {
           <a href="/people" aria-current={if @section == "people" { "page" }}>

@@ -1,0 +1,23 @@
+article { gap: 0.6rem; padding: 1rem 1.1rem }
+.mine { border-inline-start: 4px solid var(--primary) }
+
+.heading, .foot { display: flex; justify-content: space-between; gap: 0.75rem }
+.heading { align-items: start }
+.heading > :global(.badge), .foot > :global(button) { flex: none }
+h3 { font-size: 1.1rem }
+h3 a { color: inherit; text-decoration: none }
+h3 a:hover { color: var(--primary-text); text-decoration: underline }
+
+/* The task's own screen has the whole of a long request. */
+.need {
+  display: -webkit-box;
+  overflow: hidden;
+  overflow-wrap: anywhere;
+  -webkit-box-orient: vertical;
+  -webkit-line-clamp: 3;
+}
+
+.foot { align-items: center }
+.whose, .allowances { color: var(--muted-foreground); font-size: 0.82rem; overflow-wrap: anywhere }
+.whose strong { color: var(--foreground) }
+.allowances { display: flex; flex-wrap: wrap; column-gap: 0.9rem }

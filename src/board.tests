@@ -1,0 +1,60 @@
+import test_tabs { css }
+import server/scenarios { becomes_true, wait }
+import ./main { play }
+import ./office { Office, Worker, march }
+
+with scenarios, test_tabs
+
+// The titles that someone holds, is waiting for, and hasn't had yet.
+fn piles(worker: Worker) -> List<Text> {
+  ["holding", "waiting", "upcoming"].map(pile => worker.reads("/", "#{pile} h3").join(", "))
+}
+
+test "everyone sees what they hold and what they're waiting for, with the most urgent first" {
+  play(() => {
+    team = Office()
+    _ = team.ann.start(team.plan("Lease", march(9)), team.bo)
+    _ = team.ann.start(team.plan("Budget", march(3)), team.bo)
+    team.bo.pass(team.ann.start(team.plan("Memo", march(5)), team.bo), team.cy)
+
+    expect piles(team.ann) == ["", "Budget, Memo, Lease", ""]
+    expect piles(team.bo) == ["Budget, Lease", "Memo", ""]
+    expect piles(team.cy) == ["Memo", "", "Budget, Lease"]
+    expect piles(Worker("Di")) == ["", "", ""]
+    expect team.bo.reads("/", "nav .badge, h1, .count")
+      == ["2", "It's your move on 2 tasks", "2", "1"]
+    expect team.ann.reads("/", "nav .badge, h1") == ["Nobody is waiting on you"]
+  })
+}
+
+test "a card says how long its holder has had it, and who has gone over" {
+  play(() => {
+    team = Office()
+    id = team.ann.start(team.plan(), team.cy)
+    wait(72h)
+    team.cy.pass(id, team.bo)
+    wait(24h)
+    expect team.ann.reads("/", ".standing, .need, .whose, .allowances span") == [
+      "Due in 2 days",
+      "Draft A first go",
+      "Bo's move · From Cy, yesterday",
+      "Bo: 1 of 3 days used",
+      "Cy: 1 day over allowance",
+    ]
+  })
+}
+
+test "passing a card moves it across both people's boards" {
+  play(() => {
+    team = Office()
+    _ = team.ann.start(team.plan(), team.bo)
+    (ann, bo) = (team.ann.client.open_tab("/"), team.bo.client.open_tab("/"))
+    bo.click("Pass Lease")
+    bo.click("Review")
+    bo.type("What do you need?", "Is this what you meant?")
+    bo.click("Pass it")
+    expect bo.texts(css("#waiting h3")) == ["Lease"] and bo.count(css("#holding h3")) == 0
+    expect bo.is_visible("The task has been passed.")
+    expect becomes_true(5s, () => ann.texts(css("#holding h3")) == ["Lease"])
+  })
+}
