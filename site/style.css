@@ -10,7 +10,7 @@
 body { background: light-dark(#faf8f4, var(--background)) }
 h1 { font-size: 1.9rem }
 h1, h2, h3 { overflow-wrap: anywhere }
-h2 { font-size: 1.25rem }
+h2 { font-size: 1.15rem }
 
 /* Text that someone typed keeps its line breaks. */
 .written { white-space: pre-wrap; overflow-wrap: anywhere }
@@ -18,6 +18,7 @@ h2 { font-size: 1.25rem }
 /* The frame */
 dialog.roomy { width: 39rem }
 .brand { font-family: var(--font-heading); font-size: 1.15rem; font-weight: 700 }
+nav .badge { background: var(--primary); color: var(--primary-foreground) }
 .account-link { display: flex; align-items: center; gap: 0.5rem; color: inherit; text-decoration: none }
 
 /* People. The reader has the one dark color. Red is kept for lateness, so nobody has that. */
@@ -35,6 +36,7 @@ dialog.roomy { width: 39rem }
 .color-11 { --person: #9fe2ee }
 .face { flex: none; background: var(--person); color: var(--on-person, #1c1917) }
 .named { display: inline-flex; align-items: center; gap: 0.5rem; min-width: 0; overflow-wrap: anywhere }
+.named > .face { width: 1.65rem; height: 1.65rem; font-size: 0.65rem }
 
 /* Signing in */
 .porch { max-width: 28rem; padding-top: 10vh }

@@ -1,4 +1,4 @@
-.strip { --height: 1.5rem; --token: 1.75rem; padding: 0.4rem calc(var(--token) / 2); font-size: 0.75rem }
+.strip { --height: 1.5rem; --token: 1.75rem; padding: 0.4rem var(--token) 0.4rem 0; font-size: 0.75rem }
 .strip.large { --height: 3rem; --token: 2.1rem; font-size: 0.9rem }
 
 .track {
@@ -31,11 +31,11 @@
 .due-line, .late-days, .token { position: absolute; pointer-events: none }
 .due-line { inset-block: -0.4rem; width: 2px; margin-left: -1px; background: var(--foreground) }
 .late-days { right: 0; bottom: -0.4rem; height: 0.25rem; background: var(--destructive) }
-.token { top: 50%; display: flex; translate: -50% -50% }
+.token { top: 50%; display: flex; translate: 3px -50% }
 .token > :global(.face) {
   width: var(--token);
   height: var(--token);
-  box-shadow: 0 0 0 2px var(--card), 0 1px 5px #0007;
+  box-shadow: 0 0 0 2px var(--card), 0 1px 5px #0005;
   font-size: 0.85em;
 }
 

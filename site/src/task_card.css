@@ -1,10 +1,11 @@
 article { gap: 0.6rem; padding: 1rem 1.1rem }
-.mine { border-inline-start: 4px solid var(--primary) }
+article :is(p, h3) { margin: 0 }
+.mine { border-color: color-mix(in oklab, var(--primary) 45%, var(--card)) }
 
 .heading, .foot { display: flex; justify-content: space-between; gap: 0.75rem }
 .heading { align-items: start }
 .heading > :global(.badge), .foot > :global(button) { flex: none }
-h3 { font-size: 1.1rem }
+h3 { font-size: 1.05rem }
 h3 a { color: inherit; text-decoration: none }
 h3 a:hover { color: var(--primary-text); text-decoration: underline }
 
