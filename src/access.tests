@@ -14,6 +14,7 @@ test "each route keeps users apart" with scenarios {
   access_test.run(play, set_up_users, [
     :shared("/_calls/account/join"),
     :shared("/_calls/reset/*"),
+    :shared("/_calls/faces/colleagues"),
     :shared_input("POST /_calls/plans/start", "id"),  // Any colleague can be put on a task.
   ])
 }

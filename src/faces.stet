@@ -1,13 +1,24 @@
 // How people appear on a page.
+import unicode
 import server/backend { User }
 import ./account
 import ./model { Task }
-import ./state { State }
+import ./state { database, State }
 
 // `color` is 0 for the reader, so that their own days look the same on every strip.
 pub data Face { key id: Text, name: Text, is_me: Bool, color: Int }
 
 const other_colors = 11
+
+// Everyone who can be put on a task, by name.
+export query colleagues(user: User) -> List<Face> {
+  db = database.state()
+  active = db.names.all().keys().filter(id => {
+    database.members().get(id) is some(member) and not member.invited and not member.disabled
+  })
+
+  active.map(id => face_of(db, user, id)).sorted_by(face => unicode.lower(face.name))
+}
 
 pub fn face_of(db: State, user: User, id: Str) -> Face {
   (name, is_me) = (account.name_of(db, id), id == user.id)

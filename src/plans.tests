@@ -1,6 +1,10 @@
+import test_tabs { BrowserTab, css, open_blank_tab }
 import server/scenarios
+import ./account { sign_in_by_form, signed_in }
 import ./main { play }
-import ./office { Office, Worker, march }
+import ./office { Office, Worker, figures, march }
+import ./people
+import ./faces
 
 with scenarios
 
@@ -31,5 +35,59 @@ test "a task's people are real and distinct, and include its lead and its first 
       expect team.ann.start(Plan { ..team.plan(), participants }, team.bo) fails e
         and e.message.contains(reason)
     }
+  })
+}
+
+test "someone who hasn't joined, or has been disabled, is neither offered nor accepted" {
+  play(() => {
+    (team, admin) = (Office(), signed_in("admin"))
+    admin.send(Server.people.set_disabled(team.cy.id, true))
+    admin.send(Server.people.invite("Di", "di@example.com", :member))
+    expect team.ann.client.send(Server.faces.colleagues()).map(it => it.name)
+      == ["Admin", "Ann", "Bo"]
+    expect team.ann.start(team.plan(), team.bo) fails e
+      and e.message == "Cy's account has been disabled."
+
+    di = admin.send(Server.people.list()).first_where(it => it.is_invited) else never
+    participants = [team.ann.allowed(1), Participant { id: di.id, allowance: 1 }]
+    expect team.ann.start(Plan { ..team.plan(), participants }, team.ann) fails e
+      and e.message == "Di hasn't joined yet."
+  })
+}
+
+// ## Through the page
+
+fn add_colleague(tab: BrowserTab, name: Str) {
+  tab.type("Add a colleague", name)
+  tab.press("enter")
+}
+
+test "a lead plans a task and starts it, after being told of a mistake" with test_tabs {
+  play(() => {
+    (_, tab) = (Office(), open_blank_tab())
+    tab.set_time_zone("America/New_York")
+    tab.visit("/")
+    sign_in_by_form(tab, "ann", "a-password")
+    tab.click("New task")
+    tab.type("Title", "Lease")
+    tab.type("Due date", "2027-02-20")
+    for name in ["Admin", "Bo", "Cy"] { add_colleague(tab, name) }
+    tab.type("Days for Bo", "5")
+    tab.click("Remove Admin")
+    tab.type("Who has it first?", "Bo")
+    tab.click("Draft")
+    tab.type("What do you need?", "A first go")
+    tab.click("Start the task")
+    expect tab.texts(css(".title-and-date .field-error")) == ["That date has already passed."]
+
+    tab.type("Due date", "2027-03-08")
+    expect tab.has_text(css(".budget.warning"), "It could be late without anyone going over.")
+    tab.type("Due date", "2027-03-09")
+    expect tab.texts(css(".budget"))
+      == ["The allowances come to 8 days, out of 8 from start to due date."]
+    tab.click("Start the task")
+    expect tab.is_visible("Bo's move") and tab.is_visible("Led by you · Due Mar 9, 2027")
+    expect figures(tab) == ["0 0 1 0 0", "1 0 5 0 0", "0 0 2 0 0"]
+    expect tab.screen().contains("America/New York time")
   })
 }

@@ -4,6 +4,7 @@ import server/http
 import ./account
 import ./account_mail
 import ./board
+import ./faces
 import ./moves
 import ./plans
 import ./people
@@ -22,6 +23,7 @@ pub fn config() -> http.Config {
 pub fn add(edit router: backend.Router) {
   account.add_routes(edit router)
   board.add_routes(edit router)
+  faces.add_routes(edit router)
   moves.add_routes(edit router)
   plans.add_routes(edit router)
   people.add_routes(edit router)

@@ -4,6 +4,7 @@ import site
 import ./layout { Porch }
 import ./account_screen
 import ./board_screen
+import ./new_task_screen
 import ./people_screen
 import ./reset_screens
 import ./sign_in { SignInForm }

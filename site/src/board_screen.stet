@@ -3,6 +3,7 @@ import icons { Icon }
 import ../../src/board
 import ../../src/summaries { Summary }
 import ./layout { Shell }
+import ./new_task_screen { NewTaskLink }
 import ./task_card { TaskCard }
 
 view BoardScreen() at "/" in Shell {
@@ -16,6 +17,7 @@ view BoardScreen() at "/" in Shell {
           count => "It's your move on {count.with_noun("task", "tasks")}"
         }
       </h1>
+      <NewTaskLink/>
     </header>
     <div class="board">
       <Pile id="holding" title="You hold" summaries={@mine.holding}>

@@ -1,0 +1,68 @@
+// Starting a task: its plan, and its first move.
+import editing { Draft }
+import icons { Icon }
+import locale
+import router
+import time
+import ../../src/faces { Face }
+import ../../src/model { Participant }
+import ../../src/plans { Plan }
+import ./layout { Shell }
+import ./pass_form { NeedFields }
+import ./plan_fields { PlanFields, ids_in }
+
+pub view NewTaskLink() {
+  <a class="button primary" href="/new"><Icon name={icons.plus}/>"New task"</a>
+}
+
+view NewTaskScreen() at "/new" in Shell {
+  live people = await Server.faces.colleagues()
+
+  <title>"New task"</title>
+  <main class="flow narrow">
+    <hgroup>
+      <h1>"New task"</h1>
+      <p>"You'll be its lead. Only the people on it can see it."</p>
+    </hgroup>
+    if @people.first_where(person => person.is_me) is some(me) {
+      <NewTaskForm people={@people} me={me}/>
+    }
+  </main>
+}
+
+view NewTaskForm(people: [Face], me: Face) {
+  var draft = Draft<Plan>.blank()
+    .preset((edit plan) => plan.participants.set([Participant { id: me.id, allowance: 1 }]))
+  var today = locale.local_date(Clock.now()) else time.date(Clock.now())
+
+  <form
+    class="stack"
+    edits={edit @draft}
+    key={1}
+    on.submit={
+      id = await Server.plans.start(locale.zone_name() else "UTC", form)
+      router.replace("/tasks/{id}")
+    }
+  >
+    <PlanFields plan={edit @draft} start={@today} people={people} fixed={[me.id]}/>
+    <div class="card stack">
+      <h2>"The first move"</h2>
+      <div>
+        <label>
+          "Who has it first?"
+          <select name="to" required>
+            <option value="">"Choose…"</option>
+            for person in people if ids_in(@draft).has(person.id) {
+              <option value={person.id}>{person.name}</option>
+            }
+          </select>
+        </label>
+      </div>
+      <NeedFields/>
+    </div>
+    <footer>
+      <button type="button" on.click={router.push("/")}>"Cancel"</button>
+      <button class="primary">"Start the task"</button>
+    </footer>
+  </form>
+}
