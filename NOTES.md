@@ -44,3 +44,6 @@ The brief is silent on these. Each says what the app does until the owner decide
 ## Other rules that a user would notice
 - Today isn't counted until it ends. So a task is 0 days old on its first day, and passing it on before midnight costs nothing.
 - A task that's finished on its due date is on time. The first late day goes to whoever holds it as the due date ends.
+- A holder who is done passes the task on, or back to the lead. They can't stop their own count by closing it.
+- A task that's started by mistake or abandoned is called off, which closes it as finishing does.
+- A reopened task goes to its lead, and so do the days for which it was closed.

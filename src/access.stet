@@ -7,16 +7,21 @@ import ./account
 import ./model { Task }
 import ./state { State }
 
-pub type Action = | pass
+pub type Action = pass | close | reopen
 
 // Names a task as a screen showed it.
 pub data Version { id: Text, revision: Int }
 
 // Says why an action is refused. The first row that matches wins.
 table refusal_for(action: Action, is_open: Bool, is_lead: Bool, is_holder: Bool) -> Str? {
-  _     | false | _     | _     => "This task is closed."
-  :pass | _     | false | false => "Only the task's holder or its lead can pass it."
-  _     | _     | _     | _     => none
+  :reopen | true  | _     | _     => "This task is already open."
+  :reopen | false | true  | _     => none
+  :reopen | false | false | _     => "Only the task's lead can do that."
+  _       | false | _     | _     => "This task is closed."
+  _       | true  | true  | _     => none
+  :pass   | true  | false | true  => none
+  :pass   | true  | false | false => "Only the task's holder or its lead can pass it."
+  _       | true  | false | _     => "Only the task's lead can do that."
 }
 
 fn refusal(user: User, task: Task, action: Action) -> Str? {

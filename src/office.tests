@@ -4,6 +4,7 @@ import test_tabs { BrowserTab, css }
 import time { Date }
 import server/scenarios { TestClient }
 import ./access { Version }
+import ./closing
 import ./model { Participant }
 import ./moves { Pass }
 import ./people { invited }
@@ -45,6 +46,9 @@ pub fn Worker.version(self, id: Str) -> Seen<Version> { Seen.of(@sees(id).versio
 pub fn Worker.pass(self, id: Str, holder: Worker) {
   @client.send(Server.moves.pass(@version(id), pass_to(holder)))
 }
+
+pub fn Worker.close(self, id: Str) { @client.send(Server.closing.close(@version(id), :finished)) }
+pub fn Worker.reopen(self, id: Str) { @client.send(Server.closing.reopen(@version(id))) }
 
 pub fn Office.turns_each(self, id: Str) -> List<Int> { @ann.sees(id).parts.map(part => part.turns) }
 

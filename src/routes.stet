@@ -4,6 +4,7 @@ import server/http
 import ./account
 import ./account_mail
 import ./board
+import ./closing
 import ./faces
 import ./moves
 import ./plans
@@ -23,6 +24,7 @@ pub fn config() -> http.Config {
 pub fn add(edit router: backend.Router) {
   account.add_routes(edit router)
   board.add_routes(edit router)
+  closing.add_routes(edit router)
   faces.add_routes(edit router)
   moves.add_routes(edit router)
   plans.add_routes(edit router)

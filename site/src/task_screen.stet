@@ -4,6 +4,7 @@ import ../../src/days { Share }
 import ../../src/summaries { Summary }
 import ./badges { AskBadge, Portrait, Standing }
 import ./layout { Shell }
+import ./lead_buttons { LeadButtons }
 import ./pass_form { PassButton }
 import ./shares_table { SharesTable }
 import ./strip_view { Legend, Strip }
@@ -24,6 +25,7 @@ view TaskScreen(id: Text) at "/tasks/{id}" in Shell {
           </span>
         </p>
       </hgroup>
+      <LeadButtons summary={@summary}/>
     </header>
     if @summary.outcome is none { <CurrentMove summary={@summary}/> }
     if not @summary.notes.is_blank() { <p class="notes written">{@summary.notes}</p> }

@@ -1,0 +1,34 @@
+// Closing a task, which stops its count of days, and reopening it.
+import calls { Seen }
+import server/backend { Tx, User }
+import ./access { Version }
+import ./model { Closing, Outcome, Task, Turn }
+import ./state { State }
+
+export mutation close(
+  user: User,
+  edit db: State,
+  edit tx: Tx,
+  seen: Seen<Version>,
+  outcome: Outcome,
+) {
+  var task = access.task_as_seen(db, user, seen, :close)
+  task.closing = Closing { outcome, day: task.today(tx.now) }
+  db.save(seen.value.id, task)
+}
+
+// It was the lead who called the task closed, so the days since then become theirs.
+export mutation reopen(user: User, edit db: State, edit tx: Tx, seen: Seen<Version>) {
+  task = access.task_as_seen(db, user, seen, :reopen)
+  closing = task.closing else panic("only a closed task may be reopened")
+  turn = Turn {
+    holder: task.lead,
+    passed_by: task.lead,
+    ask: :next_step,
+    need: "Reopened, to decide what's left to do.",
+    at: tx.now,
+    day: closing.day,
+  }
+
+  db.save(seen.value.id, Task { ..task, turns: task.turns + [turn], closing: none })
+}
