@@ -47,3 +47,8 @@ The brief is silent on these. Each says what the app does until the owner decide
 - A holder who is done passes the task on, or back to the lead. They can't stop their own count by closing it.
 - A task that's started by mistake or abandoned is called off, which closes it as finishing does.
 - A reopened task goes to its lead, and so do the days for which it was closed.
+- A due date can't be set to a day that has passed. A late task can keep the one that it has.
+- A new due date or allowance applies to the whole task, so days that were late or over may stop being so.
+- A task has up to 12 participants. Anyone who has held it stays on it, and anyone else who is taken off can no longer see it.
+- Nobody can be added to a task, or passed one, until they've joined or while their account is disabled.
+- Any change to a task outdates the screens that showed it, including a change to its plan.

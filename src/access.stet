@@ -7,7 +7,7 @@ import ./account
 import ./model { Task }
 import ./state { State }
 
-pub type Action = pass | close | reopen
+pub type Action = pass | replan | close | reopen
 
 // Names a task as a screen showed it.
 pub data Version { id: Text, revision: Int }
@@ -38,7 +38,7 @@ pub fn actions(user: User, task: Task) -> List<Action> {
   Action.all.filter(action => refusal(user, task, action) is none)
 }
 
-pub fn permit(user: User, task: Task, action: Action) {
+fn permit(user: User, task: Task, action: Action) {
   if refusal(user, task, action) is some(reason) { fail calls.forbidden(reason) }
 }
 
@@ -46,7 +46,7 @@ pub fn permit(user: User, task: Task, action: Action) {
 pub fn look_inside(user: User, row: Private<Task>) -> read Task? {
   from row
   claim if result is some(task) {
-    any participant in task.participants { participant.id == user.id }
+    any participant in task.participants { participant.person == user.id }
   }
 
   task = try row.read(private_rows.read_as(row.owner))
@@ -64,6 +64,12 @@ pub fn task(db: State, user: User, id: Str) -> Task {
 
   if db.tasks.get(id) is some(row) and look_inside(user, row) is some(found) { return found }
   fail calls.not_found("There's no such task, or you aren't on it.")
+}
+
+pub fn task_to_replan(db: State, user: User, id: Str) -> Task {
+  found = task(db, user, id)
+  permit(user, found, :replan)
+  found
 }
 
 // Returns the task if it's still as the user saw it, and they may do `action` to it. An outdated

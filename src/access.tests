@@ -15,7 +15,8 @@ test "each route keeps users apart" with scenarios {
     :shared("/_calls/account/join"),
     :shared("/_calls/reset/*"),
     :shared("/_calls/faces/colleagues"),
-    :shared_input("POST /_calls/plans/start", "id"),  // Any colleague can be put on a task.
+    :shared_input("POST /_calls/plans/start", "person"),  // Any colleague can be put on a task.
+    :shared_input("POST /_calls/plans/update", "person"),
   ])
 }
 
@@ -44,19 +45,33 @@ const only_for_admins = """
 // This is called for each of two users, on one server. If the test can't make an export work, it
 // prints a line to add here, and a release waits for that.
 fn set_up_users(name: Str) -> Customer {
-  (user, signed_out, admin) = (Worker(name), joined("old-{name}"), signed_in("admin"))
+  (lead, helper) = (Worker(name), Worker("helper-{name}"))
+  (signed_out, admin, (clerk, _)) =
+    (joined("old-{name}"), signed_in("admin"), invited("clerk-{name}", :staff))
   expect signed_out.post("/_calls/sign_out", "").status() == 204
-  ((clerk, _), (leaver, leaver_id)) =
-    (invited("clerk-{name}", :staff), invited("left-{name}", :staff))
-  (helper, departing) = (Worker("helper-{name}"), Worker { client: leaver, id: leaver_id })
-  participants = [user.allowed(2), helper.allowed(1), departing.allowed(1)]
-  id = user.start(Plan { title: name, notes: name, due: march(20), participants }, departing)
-  user.pass(id, helper)
+  make_every_change(lead, helper, name)
   Customer {
-    people: [user.client, helper.client],
-    staff: [copy admin, copy clerk],  // They may see every user's data.
+    people: [lead.client, helper.client],
+    staff: [copy admin, copy clerk],
     staff_only: ["/_calls/people/*"],
     refused: [(signed_out, "/_calls/account/my_name"), (clerk, only_for_admins)],
-    leavers: [(leaver, admin.new_call(Server.people.set_disabled(leaver_id, true)))],
+    leavers: [(lead.client, admin.new_call(Server.people.set_disabled(lead.id, true)))],
   }
+}
+
+// Sends each mutation that needs several of its arguments to agree, which the tests can't guess.
+fn make_every_change(lead: Worker, helper: Worker, title: Str) {
+  plan = Plan {
+    title,
+    notes: title,
+    due: march(20),
+    participants: [lead.allowed(2), helper.allowed(1)],
+  }
+
+  (id, finished) = (lead.start(plan, lead), lead.start(plan, lead))
+  lead.replan(id, Plan { ..plan, due: march(21) })
+  lead.pass(id, helper)
+  lead.close(finished)
+  lead.reopen(finished)
+  lead.close(finished)
 }

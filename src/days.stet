@@ -41,7 +41,7 @@ pub fn shares(task: Task, today: DayNumber) -> List<Share> {
   claim result.sum(share => share.late_days) == days_late(task, today)
   claim result.size == task.participants.size
   claim every seat, share in result {
-    share.person == task.participants[seat].id
+    share.person == task.participants[seat].person
       and share.days == days_held(task, share.person, task.turns[0].day, end_day(task, today))
       and share.late_days == days_held(task, share.person, task.due, end_day(task, today))
       and share.days_over == max(0, share.days - task.participants[seat].allowance)
@@ -60,7 +60,7 @@ pub fn shares(task: Task, today: DayNumber) -> List<Share> {
   var counted = List<Share>()
   for seat, participant in task.participants {
     counted.push(Share {
-      person: participant.id,
+      person: participant.person,
       allowance: participant.allowance,
       days: days[seat],
       days_over: max(0, days[seat] - participant.allowance),
@@ -76,7 +76,7 @@ fn count_by_seat(task: Task, from: DayNumber, until: DayNumber) -> List<Int> {
   proved require task.first_day() <= from
   claim result.size == task.participants.size and result.sum() == max(0, until - from)
   claim every seat, count in result {
-    count == days_held(task, task.participants[seat].id, from, until)
+    count == days_held(task, task.participants[seat].person, from, until)
   }
 
   var counts = List.filled(task.participants.size, 0)
@@ -89,7 +89,7 @@ fn seat_at_end_of(task: Task, day: Int) -> Size {
   proved require task.first_day() <= day
   claim result < task.participants.size
   claim every seat, participant in task.participants {
-    held_at_end_of(task, participant.id, day) == (seat == result)
+    held_at_end_of(task, participant.person, day) == (seat == result)
   }
 
   turn = task.turns.find_last_where(turn => turn.day <= day) else panic("the task had begun")

@@ -31,7 +31,7 @@ pub fn face_of(db: State, user: User, id: Str) -> Face {
 pub fn faces_on(db: State, user: User, task: Task) -> List<Face> {
   var faces = List<Face>()
   for participant in task.participants {
-    var face = face_of(db, user, participant.id)
+    var face = face_of(db, user, participant.person)
     for _ in 0..other_colors {
       if faces.all(earlier => earlier.color != face.color) { break }
       face.color = face.color % other_colors + 1

@@ -16,7 +16,7 @@ pub type Need = Text
 
 pub type Allowance = Int where 0 <= it <= 999, "Enter from 0 to 999 days."
 
-pub data Participant { key id: Text, allowance: Allowance }
+pub data Participant { key person: Text, allowance: Allowance }
 
 // A turn begins with a pass, and lasts until the next one. `day` is in the task's time zone.
 pub data Turn { holder: Text, passed_by: Text, ask: Ask, need: Need, at: Moment, day: DayNumber }
@@ -52,12 +52,12 @@ fn are_in_order(turns: [Turn]) -> Bool {
 
 pub fn are_distinct(participants: [Participant]) -> Bool {
   every i in 0..participants.size {
-    every j in 0..i { participants[i].id != participants[j].id }
+    every j in 0..i { participants[i].person != participants[j].person }
   }
 }
 
 pub fn includes(participants: [Participant], person: Str) -> Bool {
-  participants.any(participant => participant.id == person)
+  participants.any(participant => participant.person == person)
 }
 
 pub fn Task.has(self, person: Str) -> Bool { includes(@participants, person) }
@@ -67,7 +67,7 @@ pub fn Task.first_day(self) -> DayNumber { @turns[0].day }
 pub fn Task.last_turn(self) -> read Turn { @turns[@turns.size - 1] }
 
 pub fn Task.seat_of(self, person: Str) -> Size? {
-  @participants.find_where(participant => participant.id == person)
+  @participants.find_where(participant => participant.person == person)
 }
 
 // The day in the task's time zone. It's never before the last pass, even if the clock is set back.

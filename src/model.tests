@@ -8,7 +8,10 @@ pub fn turn(holder: Str, day: Int, passed_by: Str = "ann") -> Turn {
 
 // Ann leads it with an allowance of 1 day. Bo has 3, Cy has 2, and it's due on day 6.
 pub fn task_with(turns: [Turn]) -> Task {
-  participants =
-    [("ann", 1), ("bo", 3), ("cy", 2)].map(((id, allowance)) => Participant { id, allowance })
+  participants = [("ann", 1), ("bo", 3), ("cy", 2)].map(((person, allowance)) => Participant {
+    person,
+    allowance,
+  })
+
   Task { title: "Lease", notes: "", lead: "ann", zone: "UTC", due: 6, participants, turns }
 }

@@ -1,5 +1,5 @@
 // The people and the task that most scenes begin with. A scene starts on Monday, March 1, 2027.
-import calls { Seen }
+import calls { Edit, Seen }
 import test_tabs { BrowserTab, css }
 import time { Date }
 import server/scenarios { TestClient }
@@ -25,7 +25,9 @@ pub fn Office.new() -> Office {
 
 pub fn march(day: Int) -> Date { Date.of(2027, 3, day) else panic("March has no such day") }
 
-pub fn Worker.allowed(self, allowance: Int) -> Participant { Participant { id: @id, allowance } }
+pub fn Worker.allowed(self, allowance: Int) -> Participant {
+  Participant { person: @id, allowance }
+}
 
 // Ann has an allowance of 1 day, Bo has 3 and Cy has 2.
 pub fn Office.plan(self, title: Str = "Lease", due: Date = march(7)) -> Plan {
@@ -49,6 +51,10 @@ pub fn Worker.pass(self, id: Str, holder: Worker) {
 
 pub fn Worker.close(self, id: Str) { @client.send(Server.closing.close(@version(id), :finished)) }
 pub fn Worker.reopen(self, id: Str) { @client.send(Server.closing.reopen(@version(id))) }
+
+pub fn Worker.replan(self, id: Str, plan: Plan) {
+  _ = @client.send(Server.plans.update(id, Edit.of(@client.send(Server.plans.one(id)), plan)))
+}
 
 pub fn Office.turns_each(self, id: Str) -> List<Int> { @ann.sees(id).parts.map(part => part.turns) }
 

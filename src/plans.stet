@@ -1,7 +1,8 @@
-// Starting a task with a plan: its due date, who takes part, and their allowances.
-import calls
+// Starting a task, and changing its plan: its due date, who takes part, and their allowances.
+import calls { Edit }
 import time { Date, DayNumber }
 import server/backend { Tx, User }
+import ./access
 import ./account
 import ./calendar
 import ./model { Notes, Participant, Task, Title }
@@ -27,13 +28,58 @@ export mutation start(
     else fail calls.invalid("Your device's time zone isn't one that we know.")
   check_due(plan.due, today)
   check_participants(plan.participants, lead)
-  for participant in plan.participants { account.check_is_active(db, tx, participant.id) }
+  for participant in plan.participants { account.check_is_active(db, tx, participant.person) }
 
   Plan { title, notes, due, participants } = plan
   turn = moves.begin_turn(db, tx, participants, first, today)
   id = tx.new_id()
   db.add(id, Task { title, notes, lead, zone, due: due.day_number(), participants, turns: [turn] })
   id
+}
+
+export query one(user: User, db: State, id: Text) -> Plan {
+  plan_of(access.task_to_replan(db, user, id))
+}
+
+export mutation update(
+  user: User,
+  edit db: State,
+  edit tx: Tx,
+  id: Text,
+  change: Edit<Plan>,
+) -> Plan {
+  task = access.task_to_replan(db, user, id)
+  plan = change.over(plan_of(task))
+
+  // Saving the form as it was mustn't outdate other people's screens.
+  if plan == plan_of(task) { return plan }
+
+  Plan { title, notes, due, participants } = plan
+  if due.day_number() != task.due { check_due(due, task.today(tx.now)) }
+  check_participants(participants, task.lead)
+  check_holders_stay(db, task, participants)
+  for participant in participants {
+    if not task.has(participant.person) { account.check_is_active(db, tx, participant.person) }
+  }
+
+  db.save(id, Task { ..task, title, notes, due: due.day_number(), participants })
+  plan
+}
+
+fn plan_of(task: Task) -> Plan {
+  Task { title, notes, due, participants, .. } = task
+  Plan { title, notes, due: Date.from_day_number(due), participants }
+}
+
+// Without one of its holders, a task's days wouldn't add up.
+fn check_holders_stay(db: State, task: Task, participants: [Participant]) {
+  for turn in task.turns {
+    if not model.includes(participants, turn.holder) {
+      fail calls.invalid(
+        "{account.name_of(db, turn.holder)} has held this task, so has to stay on it."
+      )
+    }
+  }
 }
 
 fn check_due(due: Date, today: DayNumber) {

@@ -5,6 +5,7 @@ import ./main { play }
 import ./office { Office, Worker, figures, march }
 import ./people
 import ./faces
+import ./board
 
 with scenarios
 
@@ -28,7 +29,10 @@ test "a task's people are real and distinct, and include its lead and its first 
       ([bo], "The lead has to be on the task."),
       ([ann], "Choose someone who is on this task."),
       ([ann, bo, bo], "Someone is listed twice."),
-      ([ann, bo, Participant { id: "nobody", allowance: 1 }], "Someone you chose has no account."),
+      (
+        [ann, bo, Participant { person: "nobody", allowance: 1 }],
+        "Someone you chose has no account.",
+      ),
       (List.filled(13, ann), "up to 12 people"),
     ]
     for (participants, reason) in mistakes {
@@ -49,9 +53,67 @@ test "someone who hasn't joined, or has been disabled, is neither offered nor ac
       and e.message == "Cy's account has been disabled."
 
     di = admin.send(Server.people.list()).first_where(it => it.is_invited) else never
-    participants = [team.ann.allowed(1), Participant { id: di.id, allowance: 1 }]
+    participants = [team.ann.allowed(1), Participant { person: di.id, allowance: 1 }]
     expect team.ann.start(Plan { ..team.plan(), participants }, team.ann) fails e
       and e.message == "Di hasn't joined yet."
+  })
+}
+
+test "only the lead changes the plan, and not once the task is closed" {
+  play(() => {
+    team = Office()
+    id = team.ann.start(team.plan(), team.bo)
+    postponing = Server.plans.update(id, Edit.of(team.plan(), team.plan(due: march(30))))
+    expect team.bo.client.send(postponing) fails e
+      and e.message == "Only the task's lead can do that."
+    expect signed_in("admin").send(postponing) fails e and e.kind is :not_found
+    team.ann.close(id)
+    expect team.ann.client.send(postponing) fails e and e.message == "This task is closed."
+  })
+}
+
+test "a late task can keep its due date, but not be given another that has passed" {
+  play(() => {
+    team = Office()
+    id = team.ann.start(team.plan(due: march(2)), team.bo)
+    scenarios.wait(72h)
+    team.ann.replan(id, team.plan("Sublease", march(2)))
+    expect team.ann.replan(id, team.plan(due: march(3))) fails e
+      and e.message == "That date has already passed."
+    expect team.bo.sees(id).days_late == 2
+    team.ann.replan(id, team.plan(due: march(4)))
+    expect team.bo.sees(id).days_late == 0 and team.days_each(id) == [0, 3, 0]
+  })
+}
+
+test "someone who is taken off a task loses sight of it, but a past holder has to stay" {
+  play(() => {
+    team = Office()
+    id = team.ann.start(team.plan(), team.bo)
+    team.bo.pass(id, team.ann)
+    (ann, bo) = (team.ann.allowed(1), team.bo.allowed(3))
+    expect team.ann.replan(id, Plan { ..team.plan(), participants: [ann] }) fails e
+      and e.message == "Bo has held this task, so has to stay on it."
+    team.ann.replan(id, Plan { ..team.plan(), participants: [ann, bo] })
+    expect team.cy.sees(id) fails e and e.kind is :not_found
+    expect team.cy.client.send(Server.board.mine()).upcoming.is_empty()
+  })
+}
+
+test "a new plan outdates other screens, but saving the same one doesn't" {
+  play(() => {
+    team = Office()
+    id = team.ann.start(team.plan(), team.bo)
+    seen = team.bo.version(id)
+    team.ann.replan(id, team.plan())
+    expect team.bo.sees(id).version == seen.value
+
+    team.ann.replan(id, team.plan(due: march(2)))
+    expect team.bo.client.send(Server.moves.pass(seen, office.pass_to(team.cy))) fails e
+      and e.code == "changed_elsewhere"
+    outdated = Edit.of(team.plan(), team.plan("Sublease"))
+    expect team.ann.client.send(Server.plans.update(id, outdated)) fails e
+      and e.code == "changed_elsewhere"
   })
 }
 
@@ -89,5 +151,24 @@ test "a lead plans a task and starts it, after being told of a mistake" with tes
     expect tab.is_visible("Bo's move") and tab.is_visible("Led by you · Due Mar 9, 2027")
     expect figures(tab) == ["0 0 1 0 0", "1 0 5 0 0", "0 0 2 0 0"]
     expect tab.screen().contains("America/New York time")
+  })
+}
+
+test "a lead changes who is on a task, and their allowances" with test_tabs {
+  play(() => {
+    team = Office()
+    tab = team.ann.client.open_tab("/tasks/{team.ann.start(team.plan(), team.bo)}")
+    tab.click("Edit the plan")
+    expect not tab.is_visible("Remove Ann") and not tab.is_visible("Remove Bo")
+    tab.click("Remove Cy")
+    add_colleague(tab, "Admin")
+    tab.type("Days for Admin", "7")
+    tab.type("Days for Bo", "1000")
+    tab.click("Save the plan")
+    expect tab.is_visible("Enter from 0 to 999 days.")
+    tab.type("Days for Bo", "4")
+    tab.click("Save the plan")
+    expect tab.texts(css("tbody .name")) == ["Ann", "Bo", "Admin"]
+    expect figures(tab) == ["0 0 1 0 0", "1 0 4 0 0", "0 0 7 0 0"]
   })
 }

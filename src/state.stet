@@ -19,8 +19,8 @@ pub TaskIndexes is store.Indexes<Text, Private<Task>> {
   fn add_keys(edit self, _id: Text, row: Private<Task>) {
     task = row.read_for_index(@all)
     for participant in task.participants {
-      @all.add(participant.id)
-      if task.is_open() { @open.add(participant.id) }
+      @all.add(participant.person)
+      if task.is_open() { @open.add(participant.person) }
     }
   }
 }

@@ -9,7 +9,7 @@ pub data Stretch { holder: Text, first_day: DayNumber, days: Int, is_over: Bool 
 // A turn that didn't last until midnight has no stretch.
 pub fn stretches(task: Task, today: DayNumber) -> List<Stretch> {
   var unused =
-    Map.of(task.participants, participant => (participant.id, Int(participant.allowance)))
+    Map.of(task.participants, participant => (participant.person, Int(participant.allowance)))
   var found = List<Stretch>()
   for position, turn in task.turns {
     (holder, length) = (turn.holder, days.in_turn(task, position, today))

@@ -6,6 +6,7 @@ import ./account_screen
 import ./board_screen
 import ./new_task_screen
 import ./people_screen
+import ./plan_screen
 import ./reset_screens
 import ./sign_in { SignInForm }
 import ./task_screen

@@ -40,6 +40,11 @@ pub view LeadButtons(summary: Summary) {
   }
 
   <div class="row lead-buttons">
+    if summary.actions.has(:replan) {
+      <a class="button" href="/tasks/{summary.id}/plan">
+        <Icon name={icons.pencil}/>"Edit the plan"
+      </a>
+    }
     if summary.actions.has(:reopen) {
       <button on.click={reopen()}><Icon name={icons.rotate_ccw}/>"Reopen"</button>
     }

@@ -32,7 +32,7 @@ view NewTaskScreen() at "/new" in Shell {
 
 view NewTaskForm(people: [Face], me: Face) {
   var draft = Draft<Plan>.blank()
-    .preset((edit plan) => plan.participants.set([Participant { id: me.id, allowance: 1 }]))
+    .preset((edit plan) => plan.participants.set([Participant { person: me.id, allowance: 1 }]))
   var today = locale.local_date(Clock.now()) else time.date(Clock.now())
 
   <form

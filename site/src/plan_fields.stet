@@ -56,14 +56,14 @@ pub view PlanFields(edit plan: Draft<Plan>, start: Date, people: [Face], fixed: 
     }
     <PersonPicker
       people={@addable}
-      on.pick={@plan.participants.push(Draft.of(Participant { id: value.id, allowance: 2 }))}
+      on.pick={@plan.participants.push(Draft.of(Participant { person: value.id, allowance: 2 }))}
     />
     <Budget plan={@plan} start={start}/>
   </div>
 }
 
 pub fn ids_in(plan: Draft<Plan>) -> List<Text> {
-  plan.participants.map(participant => participant.id.text())
+  plan.participants.map(participant => participant.person.text())
 }
 
 view PersonPicker(people: [Face], on.pick: Face) {
