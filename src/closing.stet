@@ -14,6 +14,7 @@ export mutation close(
 ) {
   var task = access.task_as_seen(db, user, seen, :close)
   task.closing = Closing { outcome, day: task.today(tx.now) }
+  task.record([:closed(outcome)], tx.user_id, tx.now)
   db.save(seen.value.id, task)
 }
 

@@ -24,6 +24,20 @@ pub data Turn { holder: Text, passed_by: Text, ask: Ask, need: Need, at: Moment,
 pub type Outcome = finished | called_off
 pub data Closing { outcome: Outcome, day: DayNumber }
 
+// Anything but a pass that's done to a task. Everyone on it is shown these, so that a lead can't
+// quietly change what counts as late or over.
+pub type Change =
+  | renamed(was: Text)
+  | notes_edited
+  | due_moved(was: DayNumber, due: DayNumber)
+  | added(person: Text, allowance: Int)
+  | removed(person: Text)
+  | allowance_changed(person: Text, was: Int, allowance: Int)
+  | closed(Outcome)
+
+// `turn` is the position of the turn that it happened in.
+pub data Event { change: Change, by: Text, at: Moment, turn: Int }
+
 // The holder isn't a field. It's whoever has the last turn, so there's always exactly one.
 pub data Task {
   title: Title,
@@ -33,6 +47,7 @@ pub data Task {
   due: DayNumber,
   participants: List<Participant>,
   turns: List<Turn>,
+  events: List<Event> = [],
   closing: Closing? = none,
   revision: Int = 1,  // Every change raises this, which is how an outdated screen is known.
 }
@@ -77,3 +92,8 @@ pub fn Task.today(self, now: Moment) -> DayNumber {
 }
 
 pub fn Task.was_held_by(self, person: Str) -> Bool { @turns.any(turn => turn.holder == person) }
+
+pub fn Task.record(edit self, changes: [Change], by: Str, at: Moment) {
+  turn = @turns.size - 1
+  @events += changes.map(change => Event { change, by, at, turn })
+}

@@ -5,7 +5,7 @@ import server/backend { Tx, User }
 import ./access
 import ./account
 import ./calendar
-import ./model { Notes, Participant, Task, Title }
+import ./model { Change, Notes, Participant, Task, Title }
 import ./moves { Pass }
 import ./state { State }
 
@@ -62,13 +62,33 @@ export mutation update(
     if not task.has(participant.person) { account.check_is_active(db, tx, participant.person) }
   }
 
-  db.save(id, Task { ..task, title, notes, due: due.day_number(), participants })
+  var replanned = Task { ..task, title, notes, due: due.day_number(), participants }
+  replanned.record(changes_between(task, replanned), tx.user_id, tx.now)
+  db.save(id, replanned)
   plan
 }
 
 fn plan_of(task: Task) -> Plan {
   Task { title, notes, due, participants, .. } = task
   Plan { title, notes, due: Date.from_day_number(due), participants }
+}
+
+fn changes_between(was: Task, task: Task) -> List<Change> {
+  var changes = List<Change>()
+  if task.title != was.title { changes.push(:renamed(was.title)) }
+  if task.notes != was.notes { changes.push(:notes_edited) }
+  if task.due != was.due { changes.push(:due_moved(was.due, task.due)) }
+  for Participant { person, allowance } in task.participants {
+    match was.participants.first_where(it => it.person == person)?.allowance {
+      none => changes.push(:added(person, allowance))
+      some(earlier) if earlier != allowance =>
+        changes.push(:allowance_changed(person, earlier, allowance))
+      some(_) => {}
+    }
+  }
+
+  changes
+    + was.participants.filter(it => not task.has(it.person)).map(it => Change.removed(it.person))
 }
 
 // Without one of its holders, a task's days wouldn't add up.

@@ -6,6 +6,7 @@ import ./account_mail
 import ./board
 import ./closing
 import ./faces
+import ./history
 import ./moves
 import ./plans
 import ./people
@@ -26,6 +27,7 @@ pub fn add(edit router: backend.Router) {
   board.add_routes(edit router)
   closing.add_routes(edit router)
   faces.add_routes(edit router)
+  history.add_routes(edit router)
   moves.add_routes(edit router)
   plans.add_routes(edit router)
   people.add_routes(edit router)

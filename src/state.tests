@@ -64,6 +64,10 @@ test "a task's past is never rewritten" {
   expect not may_save("ann", task_with([turn("ann", 0), turn("bo", 1), turn("cy", 5)]))
   expect not may_save("ann", task_with([turn("ann", 0)]))
   expect not may_save("ann", Task { ..lease(), zone: "Asia/Tokyo" })
+
+  var postponed = lease()
+  postponed.record([:due_moved(4, 6)], "ann", noon_on(3))
+  expect not may_save("ann", lease(), was: postponed)
 }
 
 test "only the lead changes the plan, and only while the task is open" {

@@ -30,7 +30,9 @@ pub fn is_honest_pass(was: Task, task: Task, who: Str, now: Moment) -> Bool {
 }
 
 pub fn keeps_past(was: Task, task: Task) -> Bool {
-  task.zone == was.zone and task.turns.starts_with(was.turns)
+  task.zone == was.zone
+    and task.turns.starts_with(was.turns)
+    and task.events.starts_with(was.events)
 }
 
 pub fn is_planner_allowed(was: Task, task: Task, who: Str) -> Bool {

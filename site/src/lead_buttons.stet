@@ -14,6 +14,7 @@ pub view LeadButtons(summary: Summary) {
   action close(outcome: Outcome, verb: Text) {
     skip if running
 
+    // allow(unchecked-edit): The question is worded from this same version.
     (seen, move) = (calls.Seen.of(summary.version), copy summary.move)
     detail = "It's with {wording.name_or_you(move.holder)}, for {move.ask.phrase}. No more days will be counted."
     if await dialog.confirm(
@@ -28,6 +29,7 @@ pub view LeadButtons(summary: Summary) {
   action reopen() {
     skip if running
 
+    // allow(unchecked-edit): The question is worded from this same version.
     seen = calls.Seen.of(summary.version)
     detail = "It will be your move, and the days since it was closed will count as yours."
     if await dialog.confirm(

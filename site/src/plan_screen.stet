@@ -21,7 +21,10 @@ view PlanScreen(id: Text) at "/tasks/{id}/plan" in Shell {
 
   <title>"Edit the plan"</title>
   <main class="flow narrow">
-    <h1>"Edit the plan"</h1>
+    <hgroup>
+      <h1>"Edit the plan"</h1>
+      <p>"Everyone on the task will see your changes in its history."</p>
+    </hgroup>
     <form
       class="stack"
       edits={edit @draft}

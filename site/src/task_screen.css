@@ -9,5 +9,8 @@
 .move > :global(.face) { width: 3rem; height: 3rem; font-size: 1.05rem }
 .move > .stack { flex: 1 1 14rem; min-width: 0; --gap: 0.4rem }
 .need { font-size: 1.05rem }
-.notes { max-width: 75ch; color: var(--muted-foreground) }
+
+.sides { display: grid; grid-template-columns: minmax(0, 1fr); align-items: start; gap: 2rem }
+@media (width > 64rem) { .sides { grid-template-columns: minmax(0, 2fr) minmax(0, 1fr) } }
+.notes { margin-bottom: 0.75rem }
 .days { --gap: 1.25rem }

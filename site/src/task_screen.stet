@@ -1,8 +1,10 @@
 // One task: whose move it is, and where its days went.
 import locale
 import ../../src/days { Share }
+import ../../src/history
 import ../../src/summaries { Summary }
 import ./badges { AskBadge, Portrait, Standing }
+import ./history_list { HistoryList }
 import ./layout { Shell }
 import ./lead_buttons { LeadButtons }
 import ./pass_form { PassButton }
@@ -12,6 +14,7 @@ import ./wording
 
 view TaskScreen(id: Text) at "/tasks/{id}" in Shell {
   live summary = await Server.summaries.one(id)
+  live entries = await Server.history.of_task(id)
 
   <title>{@summary.title}</title>
   <main class="flow">
@@ -28,15 +31,16 @@ view TaskScreen(id: Text) at "/tasks/{id}" in Shell {
       <LeadButtons summary={@summary}/>
     </header>
     if @summary.outcome is none { <CurrentMove summary={@summary}/> }
-    if not @summary.notes.is_blank() { <p class="notes written">{@summary.notes}</p> }
-    <div class="card stack days">
-      <div class="row"><h2>"Where the days went"</h2><div class="end"><Legend/></div></div>
-      <Strip summary={@summary} is_large={true}/>
-      <Verdict summary={@summary}/>
-      <SharesTable summary={@summary}/>
-      <small class="muted">
-        "Each day belongs to whoever holds the task at midnight, {@summary.zone.replace("_", " ")} time."
-      </small>
+    <div class="sides">
+      <Days summary={@summary}/>
+      <div class="stack">
+        if not @summary.notes.is_blank() {
+          <h2>"Notes"</h2>
+          <p class="notes written">{@summary.notes}</p>
+        }
+        <h2>"History"</h2>
+        <HistoryList entries={@entries} zone={@summary.zone}/>
+      </div>
     </div>
   </main>
 }
@@ -57,6 +61,18 @@ view CurrentMove(summary: Summary) {
       <small class="muted">{wording.origin(move)}</small>
     </div>
     <PassButton summary={summary} is_primary={move.holder.is_me}/>
+  </div>
+}
+
+view Days(summary: Summary) {
+  <div class="card stack days">
+    <div class="row"><h2>"Where the days went"</h2><div class="end"><Legend/></div></div>
+    <Strip summary={summary} is_large={true}/>
+    <Verdict summary={summary}/>
+    <SharesTable summary={summary}/>
+    <small class="muted">
+      "Each day belongs to whoever holds the task at midnight, {summary.zone.replace("_", " ")} time."
+    </small>
   </div>
 }
 
