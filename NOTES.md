@@ -52,3 +52,4 @@ The brief is silent on these. Each says what the app does until the owner decide
 - A task has up to 12 participants. Anyone who has held it stays on it, and anyone else who is taken off can no longer see it.
 - Nobody can be added to a task, or passed one, until they've joined or while their account is disabled.
 - Any change to a task outdates the screens that showed it, including a change to its plan.
+- Every change to a task's plan or its lead is shown in its history.

@@ -7,7 +7,7 @@ import ./account
 import ./model { Task }
 import ./state { State }
 
-pub type Action = pass | replan | close | reopen
+pub type Action = pass | replan | close | reopen | hand_over | take_over
 
 // Names a task as a screen showed it.
 pub data Version { id: Text, revision: Int }
@@ -24,22 +24,26 @@ table refusal_for(action: Action, is_open: Bool, is_lead: Bool, is_holder: Bool)
   _       | true  | false | _     => "Only the task's lead can do that."
 }
 
-fn refusal(user: User, task: Task, action: Action) -> Str? {
+fn refusal(db: State, user: User, task: Task, action: Action) -> Str? {
   claim if action is :pass {
     (result is none)
       == (task.closing is none and (user.id == task.lead or task.turns.last()?.holder == user.id))
+  }
+
+  if action is :take_over {
+    return if db.departed.has(task.lead) { none } else { "This task still has its lead." }
   }
 
   refusal_for(action, task.is_open(), user.id == task.lead, user.id == task.last_turn().holder)
 }
 
 // The page offers just these, so it never tests who the user is.
-pub fn actions(user: User, task: Task) -> List<Action> {
-  Action.all.filter(action => refusal(user, task, action) is none)
+pub fn actions(db: State, user: User, task: Task) -> List<Action> {
+  Action.all.filter(action => refusal(db, user, task, action) is none)
 }
 
-fn permit(user: User, task: Task, action: Action) {
-  if refusal(user, task, action) is some(reason) { fail calls.forbidden(reason) }
+fn permit(db: State, user: User, task: Task, action: Action) {
+  if refusal(db, user, task, action) is some(reason) { fail calls.forbidden(reason) }
 }
 
 // Returns none unless the user is on the task.
@@ -68,7 +72,7 @@ pub fn task(db: State, user: User, id: Str) -> Task {
 
 pub fn task_to_replan(db: State, user: User, id: Str) -> Task {
   found = task(db, user, id)
-  permit(user, found, :replan)
+  permit(db, user, found, :replan)
   found
 }
 
@@ -80,7 +84,7 @@ pub fn task_as_seen(db: State, user: User, seen: Seen<Version>, action: Action) 
     Version { id: seen.value.id, revision: found.revision },
     message: "This task has changed since you saw it, so nothing was done. {whereabouts(db, user, found)}",
   )
-  permit(user, found, action)
+  permit(db, user, found, action)
   found
 }
 

@@ -6,7 +6,7 @@ import ./model { Task }
 import ./state { database, State }
 
 // `color` is 0 for the reader, so that their own days look the same on every strip.
-pub data Face { key id: Text, name: Text, is_me: Bool, color: Int }
+pub data Face { key id: Text, name: Text, is_me: Bool, has_left: Bool, color: Int }
 
 const other_colors = 11
 
@@ -23,7 +23,7 @@ export query colleagues(user: User) -> List<Face> {
 pub fn face_of(db: State, user: User, id: Str) -> Face {
   (name, is_me) = (account.name_of(db, id), id == user.id)
   color = if is_me { 0 } else { 1 + name.bytes.sum(byte => Int(byte)) % other_colors }
-  Face { id, name, is_me, color }
+  Face { id, name, is_me, has_left: db.departed.has(id), color }
 }
 
 // The task's participants, in order. Each has their usual color, unless an earlier one has taken

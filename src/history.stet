@@ -6,7 +6,7 @@ import ./access
 import ./account { name_of }
 import ./days
 import ./faces { Face, face_of, faces_on }
-import ./model { Change, Task }
+import ./model { Event, Task }
 import ./state { State }
 
 // `deed` follows the name of whoever did it. Only a pass has a `need` and the `days` of its turn.
@@ -28,7 +28,7 @@ export query of_task(user: User, db: State, now: Now, id: Text) -> List<Entry> {
 
     for event in task.events.filter(event => event.turn == position) {
       by = people.get(event.by) else face_of(db, user, event.by)
-      entries.push(Entry { by, at: event.at, deed: describe_change(db, event.change) })
+      entries.push(Entry { by, at: event.at, deed: describe_event(db, event) })
     }
   }
 
@@ -48,8 +48,8 @@ fn describe_pass(db: State, task: Task, position: Size) -> Text {
   "moved it from {name_of(db, previous)} to {holder}, for {turn.ask.phrase}"
 }
 
-fn describe_change(db: State, change: Change) -> Text {
-  match change {
+fn describe_event(db: State, event: Event) -> Text {
+  match event.change {
     :renamed(was) => "changed the title from “{was}”"
     :notes_edited => "edited the notes"
     :due_moved(was, due) => "moved the due date from {date_text(was)} to {date_text(due)}"
@@ -57,6 +57,8 @@ fn describe_change(db: State, change: Change) -> Text {
     :removed(person) => "took {name_of(db, person)} off the task"
     :allowance_changed(person, was, allowance) =>
       "changed {name_of(db, person)}'s allowance from {was} to {day_count(allowance)}"
+    :new_lead(person) if person == event.by => "took over as lead"
+    :new_lead(person) => "made {name_of(db, person)} the lead"
     :closed(:finished) => "finished it"
     :closed(:called_off) => "called it off"
   }

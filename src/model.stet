@@ -33,6 +33,7 @@ pub type Change =
   | added(person: Text, allowance: Int)
   | removed(person: Text)
   | allowance_changed(person: Text, was: Int, allowance: Int)
+  | new_lead(person: Text)
   | closed(Outcome)
 
 // `turn` is the position of the turn that it happened in.

@@ -7,6 +7,7 @@ import ./board
 import ./closing
 import ./faces
 import ./history
+import ./leading
 import ./moves
 import ./plans
 import ./people
@@ -28,6 +29,7 @@ pub fn add(edit router: backend.Router) {
   closing.add_routes(edit router)
   faces.add_routes(edit router)
   history.add_routes(edit router)
+  leading.add_routes(edit router)
   moves.add_routes(edit router)
   plans.add_routes(edit router)
   people.add_routes(edit router)

@@ -29,6 +29,9 @@ pub type State {
   // By user id. Show these to others, and not email addresses.
   pub names: store.Table<Text, UserName> = store.Table(),
 
+  // When each disabled account was disabled, by user id.
+  pub departed: store.Table<Text, Moment> = store.Table(),
+
   // By id. Only access.stet and the rules below can look inside one.
   pub tasks: store.Table<Text, Private<Task>, store.InMemory, TaskIndexes> = store.Table(),
 }
@@ -72,13 +75,16 @@ pub State is saved_state.Stored {
   // This runs after every change, whichever mutation, job or sign-up made it. If a rule is broken,
   // nothing is saved.
   fn rules(before: State, after: State, edit tx: saved_state.Tx) {
-    State { names, tasks } = after
+    State { names, departed, tasks } = after
 
     only_own_name = names.all_changes(before.names, (member_id, _, _) => member_id == tx.user_id)
     tx.guard_rule(
       "only staff can set someone else's name",
       only_own_name or tx.role >= Role.staff.rank(),
     )
+
+    nobody_left = departed.all_changes(before.departed, (_, _, _) => false)
+    tx.guard_rule("only staff can say who has left", nobody_left or tx.role >= Role.staff.rank())
 
     none_deleted = tasks.all_changes(before.tasks, (_, _, row) => row is not none)
     kept_tasks = tx.keeps_rule("no task is deleted", none_deleted)
@@ -122,8 +128,12 @@ pub State is saved_state.Stored {
     proved require kept_closing
 
     kept_lead = tx.keeps_rule(
-      "only the lead hands over the lead",
-      all_edits(before, after, (was, task) => task.lead == was.lead or who == was.lead),
+      "only the lead hands over the lead, unless they have left",
+      all_edits(
+        before,
+        after,
+        (was, task) => task_rules.is_rightful_lead(was, task, who, before.departed.has(was.lead)),
+      ),
     )
     proved require kept_lead
 

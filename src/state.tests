@@ -5,9 +5,10 @@ import ./model { Closing, Participant, Turn, noon_on, task_with, turn }
 // Ann leads this task, and Bo has held it since day 2.
 fn lease() -> Task { task_with([turn("ann", 0), turn("bo", 2)]) }
 
-// Returns whether the rules let `user_id` make this edit on day 5.
+// Returns whether the rules let `user_id` make this edit on day 5, by when Cy has left.
 fn is_allowed(user_id: Str, role: Int = 0, was: Task = lease(), make_edit: fn(edit State)) -> Bool {
   var before = State {}
+  before.departed.insert("cy", noon_on(4))
   before.add("lease", was)
   var after = copy before, tx = saved_state.fake_tx(user_id, noon_on(5), role)
   make_edit(edit after)
@@ -19,6 +20,12 @@ test "only staff can set someone else's name" {
   expect is_allowed("ann", current => current.names.put("ann", "Ann"))
   expect not is_allowed("bo", current => current.names.put("ann", "Ann"))
   expect is_allowed("bo", Role.staff.rank(), current => current.names.put("ann", "Ann"))
+}
+
+test "only staff can say who has left" {
+  role = each(Role.member, Role.staff)
+  expect is_allowed("bo", role.rank(), current => current.departed.put("ann", noon_on(5)))
+    == (role is :staff)
 }
 
 test "no task is deleted" {
@@ -99,9 +106,13 @@ test "a closed task only goes back to its lead, from the day that it was closed"
   expect not may_save("bo", passed(Turn { ..turn("ann", 5, passed_by: "bo"), day: 3 }), was: closed)
 }
 
-test "only the lead hands over the lead" {
+test "only the lead hands over the lead, unless they have left" {
   led_by_bo = Task { ..lease(), lead: "bo" }
   expect may_save("ann", led_by_bo) and not may_save("bo", led_by_bo)
+
+  orphaned = Task { ..lease(), lead: "cy" }
+  expect may_save("bo", led_by_bo, was: orphaned)
+  expect not may_save(each("ann", "stranger"), led_by_bo, was: orphaned)
 }
 
 test "every change outdates the screens that showed the task" {

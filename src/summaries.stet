@@ -44,7 +44,7 @@ pub fn summarize(db: State, user: User, id: Str, task: Task, now: Moment) -> Sum
   Summary {
     id,
     version: Version { id, revision: task.revision },
-    actions: access.actions(user, task),
+    actions: access.actions(db, user, task),
     title: task.title,
     notes: task.notes,
     lead: among(people, task.lead),

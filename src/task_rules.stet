@@ -51,3 +51,7 @@ pub fn is_honest_closing(was: Task, task: Task, who: Str, now: Moment) -> Bool {
     (earlier, later) => earlier == later
   }
 }
+
+pub fn is_rightful_lead(was: Task, task: Task, who: Str, has_lead_left: Bool) -> Bool {
+  task.lead == was.lead or who == was.lead or (has_lead_left and task.lead == who and was.has(who))
+}

@@ -31,7 +31,9 @@ pub view PassButton(summary: Summary, is_primary: Bool = false) {
 view PassDialog(summary: Summary, on.close) {
   // The dialog shows where the task is, so it's only outdated by a change after it has opened.
   live decision = calls.deciding_on(summary.version)
-  live receivers = summary.parts.filter(part => part.person.id != summary.move.holder.id)
+  live receivers = summary.parts.filter(
+    part => part.person.id != summary.move.holder.id and not part.person.has_left
+  )
 
   <dialog.Dialog aria-label="Pass this task" class="roomy" on.close={on.close()}>
     <form
@@ -43,9 +45,7 @@ view PassDialog(summary: Summary, on.close) {
     >
       <hgroup>
         <h2>"Pass “{summary.title}”"</h2>
-        <p>
-          "It's with {wording.name_or_you(summary.move.holder)}, for {summary.move.ask.phrase}."
-        </p>
+        <p>{wording.whereabouts(summary.move)}</p>
       </hgroup>
       <fieldset name="to" class="receivers">
         <legend>"To"</legend>
@@ -56,7 +56,9 @@ view PassDialog(summary: Summary, on.close) {
           />
         }
         if @receivers.is_empty() {
-          <p class="muted">"You're the only one on this task. Add someone to its plan first."</p>
+          <p class="muted">
+            "There's nobody else to pass it to. The lead can add someone to the plan."
+          </p>
         }
       </fieldset>
       <NeedFields/>

@@ -19,6 +19,7 @@ pub view TaskCard(summary: Summary) {
       <div>
         <p class="whose">
           if not move.holder.is_me { <strong>"{move.holder.name}'s move"</strong> " · " }
+          if move.holder.has_left { <span class="danger">"Account disabled"</span> " · " }
           {wording.origin(move)}
         </p>
         <Allowances summary={summary}/>

@@ -6,7 +6,7 @@ import ../../src/summaries { Summary }
 import ./badges { AskBadge, Portrait, Standing }
 import ./history_list { HistoryList }
 import ./layout { Shell }
-import ./lead_buttons { LeadButtons }
+import ./lead_buttons { LeadButtons, TakeOverOffer }
 import ./pass_form { PassButton }
 import ./shares_table { SharesTable }
 import ./strip_view { Legend, Strip }
@@ -30,6 +30,7 @@ view TaskScreen(id: Text) at "/tasks/{id}" in Shell {
       </hgroup>
       <LeadButtons summary={@summary}/>
     </header>
+    if @summary.actions.has(:take_over) { <TakeOverOffer summary={@summary}/> }
     if @summary.outcome is none { <CurrentMove summary={@summary}/> }
     <div class="sides">
       <Days summary={@summary}/>
@@ -56,6 +57,7 @@ view CurrentMove(summary: Summary) {
           if move.holder.is_me { "Your move" } else { "{move.holder.name}'s move" }
         </h2>
         <AskBadge ask={move.ask}/>
+        if move.holder.has_left { <span class="badge danger">"Account disabled"</span> }
       </div>
       <p class="need written">{move.need}</p>
       <small class="muted">{wording.origin(move)}</small>

@@ -33,3 +33,7 @@ pub fn allowance(share: Share) -> Text {
   if share.days_over > 0 { return "{days(share.days_over)} over allowance" }
   "{share.days} of {days(share.allowance)} used"
 }
+
+pub fn whereabouts(move: Move) -> Text {
+  "It's with {name_or_you(move.holder)}, for {move.ask.phrase}."
+}
