@@ -3,9 +3,10 @@ import server/scenarios { anonymous }
 import server/two_worlds
 import ./account { joined, signed_in }
 import ./main { play }
-import ./office { Worker, march }
+import ./office { Office, Worker, march, pass_to }
 import ./plans { Plan }
-import ./people { invited }
+import ./people { id_of, invited }
+import ./leading
 
 // This fails if a user can see or change what's another's, or use what's only for staff. It finds
 // each export by itself. What the app is meant to share is listed here.
@@ -21,18 +22,31 @@ test "each route keeps users apart" with scenarios {
 }
 
 // The test above lets a `:shared` route send anything. This one plays a scene twice, changing only
-// a secret, and fails if any route then sends an outsider something different. Copy it for each
-// thing that your app hides, such as a private title or a bid.
+// a secret, and fails if any route then sends an outsider something different.
 test "only staff can tell what a member's email address is" with scenarios {
   set_time_limit(5m)
   two_worlds.run(play, worlds => {
-    (admin, (bo, _)) = (signed_in("admin"), invited("bo"))
+    (admin, bo, cy) = (signed_in("admin"), Worker("Bo"), Worker("Cy"))
     _ = worlds.secretly_either(
       owner: admin,
-      outsiders: [bo, anonymous()],
+      outsiders: [bo.client, anonymous()],
       () => admin.post_call(Server.people.invite("Ann", "ann@example.com", :member)),
       () => admin.post_call(Server.people.invite("Ann", "amy@example.com", :member)),
     )
+    make_every_change(bo, cy, "memo")
+  })
+}
+
+test "nobody who isn't on a task can tell that it exists, not even an admin" with scenarios {
+  set_time_limit(5m)
+  two_worlds.run(play, worlds => {
+    (team, di) = (Office(), Worker("Di"))
+    _ = worlds.secretly(
+      owner: team.ann.client,
+      outsiders: [di.client, signed_in("admin"), anonymous()],
+      () => team.ann.client.post_call(Server.plans.start("UTC", team.plan(), pass_to(team.bo))),
+    )
+    make_every_change(di, team.bo, "memo")
   })
 }
 
@@ -50,6 +64,8 @@ fn set_up_users(name: Str) -> Customer {
     (joined("old-{name}"), signed_in("admin"), invited("clerk-{name}", :staff))
   expect signed_out.post("/_calls/sign_out", "").status() == 204
   make_every_change(lead, helper, name)
+  admin.send(Server.people.invite("new-{name}", "new-{name}@example.com", :member))
+  admin.send(Server.people.withdraw(id_of(admin, "new-{name}")))
   Customer {
     people: [lead.client, helper.client],
     staff: [copy admin, copy clerk],
@@ -74,4 +90,11 @@ fn make_every_change(lead: Worker, helper: Worker, title: Str) {
   lead.close(finished)
   lead.reopen(finished)
   lead.close(finished)
+
+  departing = Worker("gone-{title}")
+  orphan =
+    lead.start(Plan { ..plan, participants: plan.participants + [departing.allowed(1)] }, lead)
+  lead.client.send(Server.leading.hand_over(lead.version(orphan), departing.id))
+  signed_in("admin").send(Server.people.set_disabled(departing.id, true))
+  lead.client.send(Server.leading.take_over(lead.version(orphan)))
 }
