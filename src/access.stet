@@ -62,6 +62,10 @@ pub fn open_tasks(db: State, user: User) -> List<(Text, Task)> {
   db.tasks.all_with_key(it => it.open, user.id).keys().map(id => (id, task(db, user, id)))
 }
 
+pub fn all_tasks(db: State, user: User) -> List<(Text, Task)> {
+  db.tasks.all_with_key(it => it.all, user.id).keys().map(id => (id, task(db, user, id)))
+}
+
 // Someone who isn't on a task can't tell it from one that doesn't exist.
 pub fn task(db: State, user: User, id: Str) -> Task {
   claim if succeeds { db.task(id) is some(saved) and identical(saved, result) }

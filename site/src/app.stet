@@ -3,6 +3,7 @@ import calls { CallError }
 import site
 import ./layout { Porch }
 import ./account_screen
+import ./archive_screen
 import ./board_screen
 import ./new_task_screen
 import ./people_screen

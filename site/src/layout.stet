@@ -43,6 +43,9 @@ pub view Shell(children: view()) in Layout {
           <Icon name={icons.arrow_left_right}/>"My moves"
           if @holding > 0 { <span class="badge primary">"{@holding}"</span> }
         </a>
+        <a href="/tasks" aria-current={if @section == "tasks" { "page" }}>
+          <Icon name={icons.list}/>"All tasks"
+        </a>
         if @is_staff {
           <a href="/people" aria-current={if @section == "people" { "page" }}>
             <Icon name={icons.users}/>"People"

@@ -1,0 +1,54 @@
+import test_tabs { css }
+import server/scenarios { wait }
+import ./closing
+import ./main { play }
+import ./office { Office, Worker, march }
+
+with scenarios, test_tabs
+
+test "all of someone's tasks can be searched, filtered and sorted" {
+  play(() => {
+    team = Office()
+    lease = team.ann.start(team.plan("Lease", march(2)), team.bo)
+    team.ann.close(team.ann.start(team.plan("audit", march(9)), team.bo))
+    wait(24h)
+    _ = team.ann.start(team.plan("Memo", march(3)), team.cy)
+    party = team.ann.start(team.plan("Party", march(4)), team.cy)
+    wait(24h)
+    team.ann.client.send(Server.closing.close(team.ann.version(party), :called_off))
+    _ = team.bo.start(team.plan("Budget", march(8)), team.bo)
+    wait(48h)
+    team.ann.close(lease)
+
+    expected: List<(Text, Text)> = [
+      ("", "audit Budget Party Memo Lease"),
+      ("sort=title", "audit Budget Lease Memo Party"),
+      ("sort=-age", "Lease Memo Budget Party audit"),
+      ("search=cy+MEM", "Memo"),
+    ]
+    for (query, titles) in expected {
+      expect team.bo.reads("/tasks?{query}", "tbody a").join(" ") == titles
+    }
+
+    for i, title in ["Budget", "Memo", "audit", "Lease", "Party"] {
+      filtering = Server.archive.search(Query {}.with_filter("outcome", Status.all[i].name, true))
+      expect team.bo.client.send(filtering).rows.map(it => it.title) == [title]
+    }
+
+    tab = team.bo.client.open_tab("/tasks?search=memo")
+    expect tab.texts(css("tbody small, tbody tr > :nth-child(n+3)"))
+      == ["With Cy · Led by Ann", "3 days", "Mar 3, 2027", "2 days late"]
+    expect Worker("Di").client.open_tab("/tasks").is_visible("You aren't on any tasks yet.")
+  })
+}
+
+test "the second page starts where the first one ends" {
+  play(() => {
+    team = Office()
+    for day in 1..=27 {
+      _ = team.ann.start(team.plan("Task {day}", march(day)), team.bo)
+    }
+
+    expect team.bo.reads("/tasks?page=2", "tbody a") == ["Task 2", "Task 1"]
+  })
+}
