@@ -38,6 +38,9 @@ nav .badge { background: var(--primary); color: var(--primary-foreground) }
 .named { display: inline-flex; align-items: center; gap: 0.5rem; min-width: 0; overflow-wrap: anywhere }
 .named > .face { width: 1.65rem; height: 1.65rem; font-size: 0.65rem }
 
+/* Days beyond an allowance are hatched, so that they don't depend on color. */
+.over { background-image: repeating-linear-gradient(135deg, transparent 0 4px, #0006 4px 6px) }
+
 /* Signing in */
 .porch { max-width: 28rem; padding-top: 10vh }
 .porch > .brand { display: flex; align-items: center; gap: 0.5rem; font-size: 1.6rem; text-decoration: none }

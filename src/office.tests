@@ -76,3 +76,7 @@ pub fn figures(tab: BrowserTab) -> List<Text> {
     tab.texts(css("tbody tr:nth-child({row + 1}) > :not(:first-child)")).join(" ")
   })
 }
+
+pub fn style_of(tab: BrowserTab, selector: Str) -> Text {
+  (tab.attribute(css(selector), "style") else "").replace(" ", "").replace(";", "")
+}

@@ -1,8 +1,8 @@
-import test_tabs { BrowserTab, css }
+import test_tabs { css }
 import server/scenarios { wait }
 import ./main { play }
 import ./model { task_with, turn }
-import ./office { Office, figures, march }
+import ./office { Office, figures, march, style_of }
 
 test "a turn is cut where its holder's allowance runs out, counting their earlier turns" {
   task = task_with([turn("bo", 0), turn("ann", 2), turn("cy", 2), turn("bo", 3)])
@@ -35,10 +35,6 @@ test "the strip has no gaps, and agrees with each person's figures" (passes: Lis
 }
 
 // ## On the page
-
-fn style_of(tab: BrowserTab, selector: Str) -> Text {
-  (tab.attribute(css(selector), "style") else "").replace(" ", "").replace(";", "")
-}
 
 test "a late task's strip is drawn to scale, and its late days are split"
     with scenarios, test_tabs {

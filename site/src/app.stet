@@ -11,6 +11,7 @@ import ./plan_screen
 import ./reset_screens
 import ./sign_in { SignInForm }
 import ./task_screen
+import ./totals_screen
 
 // The page's settings, which an ordinary app leaves as they are.
 const config = site.Config {}

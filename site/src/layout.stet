@@ -46,6 +46,9 @@ pub view Shell(children: view()) in Layout {
         <a href="/tasks" aria-current={if @section == "tasks" { "page" }}>
           <Icon name={icons.list}/>"All tasks"
         </a>
+        <a href="/days" aria-current={if @section == "days" { "page" }}>
+          <Icon name={icons.hourglass}/>"Days"
+        </a>
         if @is_staff {
           <a href="/people" aria-current={if @section == "people" { "page" }}>
             <Icon name={icons.users}/>"People"

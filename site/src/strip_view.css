@@ -25,7 +25,6 @@
 /* A caption that doesn't fit beside this wraps to a second line, which is out of sight. */
 .segment::before { content: ""; width: 1px; height: 100% }
 .segment > span { padding-inline: 0.3em; white-space: nowrap }
-.over { background-image: repeating-linear-gradient(135deg, transparent 0 4px, #0006 4px 6px) }
 .over > span { border-radius: 3px; background: var(--person); line-height: 1.3 }
 
 .due-line, .late-days, .token { position: absolute; pointer-events: none }

@@ -1,0 +1,39 @@
+import test_tabs { css }
+import server/scenarios { wait }
+import ./account { signed_in }
+import ./main { play }
+import ./office { Office, figures, march, style_of }
+import ./plans { Plan }
+
+with scenarios
+
+test "totals add up the tasks that the reader is on, and no others" with test_tabs {
+  play(() => {
+    team = Office()
+    (lease, memo) =
+      (team.ann.start(team.plan(), team.bo), team.ann.start(team.plan("Memo", march(20)), team.bo))
+    _ = team.bo.start(Plan { ..team.plan(), participants: [team.bo.allowed(0)] }, team.bo)
+    wait(24h * 2)
+    team.bo.pass(memo, team.cy)
+    wait(24h * 6)
+    team.ann.close(lease)
+    wait(24h)
+
+    tab = team.ann.client.open_tab("/days")
+    expect tab.texts(css("tbody .name")) == ["Bo", "Cy", "Ann"]
+    expect figures(tab) == ["10 5 2 0 2", "7 5 0 1 2", "0 0 0 0 2"]
+    expect [":first-child", ".over"].map(part => style_of(tab, "tr:nth-child(2) .bar > {part}"))
+      == ["width:20%", "width:50%"]
+  })
+}
+
+test "a closed task leaves the totals after 90 days" {
+  play(() => {
+    team = Office()
+    team.ann.close(team.ann.start(team.plan(), team.bo))
+    wait(24h * 90)
+    expect signed_in("ann").send(Server.totals.by_person()).size == 3
+    wait(24h)
+    expect signed_in("ann").send(Server.totals.by_person()).is_empty()
+  })
+}
