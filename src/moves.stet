@@ -6,6 +6,7 @@ import ../share/asks { Ask }
 import ./access { Version }
 import ./account
 import ./model { Need, Participant, Task, Turn }
+import ./move_mail
 import ./state { State }
 
 pub data Pass { to: Text, ask: Ask, need: Need }
@@ -28,6 +29,7 @@ export mutation pass(user: User, edit db: State, edit tx: Tx, seen: Seen<Version
   }
 
   turn = begin_turn(db, tx, task.participants, next, task.today(tx.now))
+  move_mail.announce(db, edit tx, seen.value.id, task.title, turn)
   db.save(seen.value.id, Task { ..task, turns: task.turns + [turn] })
 }
 

@@ -6,6 +6,7 @@ import ./access
 import ./account
 import ./calendar
 import ./model { Change, Notes, Participant, Task, Title }
+import ./move_mail
 import ./moves { Pass }
 import ./state { State }
 
@@ -33,6 +34,7 @@ export mutation start(
   Plan { title, notes, due, participants } = plan
   turn = moves.begin_turn(db, tx, participants, first, today)
   id = tx.new_id()
+  move_mail.announce(db, edit tx, id, title, turn)
   db.add(id, Task { title, notes, lead, zone, due: due.day_number(), participants, turns: [turn] })
   id
 }

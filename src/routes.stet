@@ -9,6 +9,7 @@ import ./closing
 import ./faces
 import ./history
 import ./leading
+import ./move_mail
 import ./moves
 import ./plans
 import ./people
@@ -33,6 +34,7 @@ pub fn add(edit router: backend.Router) {
   faces.add_routes(edit router)
   history.add_routes(edit router)
   leading.add_routes(edit router)
+  move_mail.add_routes(edit router)
   moves.add_routes(edit router)
   plans.add_routes(edit router)
   people.add_routes(edit router)
@@ -42,6 +44,7 @@ pub fn add(edit router: backend.Router) {
   backend.add_sign_out(edit router, database)
   router.background(() => account_mail.send_codes(database))
   router.background(() => account_mail.send_links(database))
+  router.background(() => move_mail.send_queued())
 }
 
 // Says who sent each request.

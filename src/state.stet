@@ -29,6 +29,9 @@ pub type State {
   // By user id. Show these to others, and not email addresses.
   pub names: store.Table<Text, UserName> = store.Table(),
 
+  // Whether to mail someone when it's their move, by user id. It's yes if they haven't said.
+  pub wants_mail: store.Table<Text, Bool> = store.Table(),
+
   // When each disabled account was disabled, by user id.
   pub departed: store.Table<Text, Moment> = store.Table(),
 
@@ -75,13 +78,16 @@ pub State is saved_state.Stored {
   // This runs after every change, whichever mutation, job or sign-up made it. If a rule is broken,
   // nothing is saved.
   fn rules(before: State, after: State, edit tx: saved_state.Tx) {
-    State { names, departed, tasks } = after
+    State { names, wants_mail, departed, tasks } = after
 
     only_own_name = names.all_changes(before.names, (member_id, _, _) => member_id == tx.user_id)
     tx.guard_rule(
       "only staff can set someone else's name",
       only_own_name or tx.role >= Role.staff.rank(),
     )
+
+    only_own_mail = wants_mail.all_changes(before.wants_mail, (id, _, _) => id == tx.user_id)
+    tx.guard_rule("nobody can turn someone else's mail on or off", only_own_mail)
 
     nobody_left = departed.all_changes(before.departed, (_, _, _) => false)
     tx.guard_rule("only staff can say who has left", nobody_left or tx.role >= Role.staff.rank())

@@ -22,6 +22,11 @@ test "only staff can set someone else's name" {
   expect is_allowed("bo", Role.staff.rank(), current => current.names.put("ann", "Ann"))
 }
 
+test "nobody can turn someone else's mail on or off" {
+  user_id = each("ann", "bo")
+  expect is_allowed(user_id, current => current.wants_mail.put("ann", false)) == (user_id == "ann")
+}
+
 test "only staff can say who has left" {
   role = each(Role.member, Role.staff)
   expect is_allowed("bo", role.rank(), current => current.departed.put("ann", noon_on(5)))

@@ -1,13 +1,26 @@
 // A user's own account.
 import ../../src/account
+import ../../src/move_mail
 import ./layout { Field, Shell }
 
 view AccountScreen() at "/account" in Shell {
+  live wants_mail = await Server.move_mail.is_wanted()
   var is_changed = false
 
   <title>"Your account"</title>
   <main class="flow narrow">
     <h1>"Your account"</h1>
+    <div class="card">
+      <label>
+        <input
+          type="checkbox"
+          role="switch"
+          checked={@wants_mail}
+          on.change={await Server.move_mail.set_wanted(checked)}
+        />
+        "Email me when it's my move"
+      </label>
+    </div>
     <form
       class="card"
       on.submit={

@@ -1,0 +1,41 @@
+import test_tabs
+import server/scenarios { Checkpoint, OutgoingCall, checkpoint, wait }
+import ./main { play }
+import ./office { Office }
+
+with scenarios
+
+fn mail_to(name: Str, since: Checkpoint) -> List<OutgoingCall> {
+  wait(10s)
+  since.outgoing_calls("MAIL {name}@example.com")
+}
+
+test "a new holder is mailed what's needed, unless they took the task themselves" {
+  play(() => {
+    team = Office()
+    since = checkpoint()
+    id = team.ann.start(team.plan(each("Lease", "Two\r\nlines\u{0}, for Zoë")), team.bo)
+    team.bo.pass(id, team.cy)
+    expect team.bo.pass(id, team.ann) fails _
+    team.ann.pass(id, team.ann)
+
+    expect ["ann", "bo", "cy"].map(name => mail_to(name, since).size) == [0, 1, 1]
+    body = mail_to("cy", since)[0].body
+    expect body.starts_with(
+      "Bo passed this to you, for a draft:\n\nA first go\n\nhttps://app.example/tasks/{id}\n"
+    )
+  })
+}
+
+test "someone can turn that mail off" with test_tabs {
+  play(() => {
+    team = Office()
+    tab = team.bo.client.open_tab("/account")
+    tab.click("Email me when it's my move")
+    expect not tab.is_checked("Email me when it's my move")
+
+    since = checkpoint()
+    team.bo.pass(team.ann.start(team.plan(), team.bo), team.cy)
+    expect ["bo", "cy"].map(name => mail_to(name, since).size) == [0, 1]
+  })
+}
