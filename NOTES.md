@@ -54,3 +54,4 @@ The brief is silent on these. Each says what the app does until the owner decide
 - Any change to a task outdates the screens that showed it, including a change to its plan.
 - Every change to a task's plan or its lead is shown in its history.
 - Someone who is passed a task is mailed its title and what's needed, unless they've turned that off.
+- No two people can have the same name, ignoring capitals.

@@ -1,5 +1,7 @@
 // Joining, signing in, and a user's own account.
-import calls
+import calls { Edit }
+import error
+import unicode
 import server/backend { Password, Session, Tx, User }
 import ../share/joining { anyone_may_join }
 import ./account_mail
@@ -9,6 +11,18 @@ import ./state { database, State }
 pub type UserName = state.UserName
 
 pub fn name_of(db: State, user_id: Str) -> Text { db.names.get(user_id) else "" }
+
+pub fn set_name(edit db: State, user_id: Str, name: UserName) {
+  if db.names.find(it => it.spelling, unicode.name_key(name)) is some((owner, _))
+      and owner != user_id {
+    fail error.with_field(
+      error.bad_request("Someone already has that name. Add a surname or an initial."),
+      "name",
+    )
+  }
+
+  db.names.put(user_id, name)
+}
 
 // Keeps work from going to someone who can't sign in to do it.
 pub fn check_is_active(db: State, tx: Tx, user_id: Str) {
@@ -22,7 +36,15 @@ pub fn check_is_active(db: State, tx: Tx, user_id: Str) {
   }
 }
 
-export query my_name(user: User, db: State) -> Text { name_of(db, user.id) }
+export query my_name(user: User, db: State) -> UserName {
+  db.names.get(user.id) else panic("every account has a name")
+}
+
+export mutation rename(user: User, edit db: State, change: Edit<UserName>) -> UserName {
+  name = change.over(my_name(user, db))
+  set_name(edit db, user.id, name)
+  name
+}
 
 export query is_staff(user: User) -> Bool { user.role >= Role.staff.rank() }
 export query is_admin(user: User) -> Bool { user.role >= Role.admin.rank() }
@@ -43,7 +65,7 @@ export mutation join(
   if not anyone_may_join { fail calls.forbidden("You need an invitation to join.") }
   account_mail.check_can_send()
   backend.sign_up_with_code(edit session, email, password, code, database, (draft, user) => {
-    draft.state.names.insert(user.id, name)
+    set_name(edit draft.state, user.id, name)
   })
 }
 

@@ -4,6 +4,7 @@
 //
 // Nothing here sets a password or an address, since whoever can do that can sign in as anyone, and
 // read what's private to them. People choose their own passwords, by a link that's mailed to them.
+import unicode
 import server/backend { After, Staff, Tx }
 import server/members
 import server/password_reset
@@ -22,8 +23,21 @@ pub fn add_first_admin() {
     "ADMIN_PASSWORD",
     database,
     Role.admin.rank(),
-    (draft, admin) => { draft.state.names.insert(admin.id, "Admin") },
+    (draft, admin) => {
+      name = free_admin_name(draft.state)
+      draft.state.names.insert(admin.id, name)
+    },
   )
+}
+
+fn free_admin_name(db: State) -> UserName {
+  var name: UserName = "Admin", number = 1
+  while db.names.find(it => it.spelling, unicode.name_key(name)) is not none {
+    number += 1
+    name = "Admin {number}"
+  }
+
+  name
 }
 
 pub data Person {
@@ -64,7 +78,7 @@ Invitation is backend.Change {
     if @role is not :member { roles.check_at_least(staff.role, :admin) }
     member = password_reset.invite(edit tx, @email, members.as_staff(staff), database)
     members.set_role(edit tx, member.id, @role.rank(), members.as_staff(staff), database)
-    db.names.put(member.id, @name)
+    account.set_name(edit db, member.id, @name)
   }
 }
 

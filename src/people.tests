@@ -59,3 +59,9 @@ test "an admin can disable another, even the first, but not themselves" with sce
     expect ann.send(Server.people.set_disabled(ann_id, true)) fails e and e.kind is :forbidden
   })
 }
+
+test "an admin who is added later gets a name of their own" {
+  var db = State {}
+  db.names.insert("first", "admin")
+  expect free_admin_name(db) == "Admin 2"
+}

@@ -1,5 +1,6 @@
 // What the server saves, and the rules that it follows. Rows are held in memory, and each change is
 // synced to a log on disk before the reply is sent.
+import unicode
 import server/members
 import server/private_rows { Private }
 import server/saved_state
@@ -11,6 +12,13 @@ import ./task_rules
 // A form shows the message that follows each `where`.
 pub type UserName = Text
   where not it.is_blank() and it.char_count() <= 100, "Enter a name of up to 100 characters."
+
+// People are picked and charged days by name, so no two may have the same one.
+pub data NameIndexes { spelling: store.Index<Text> }
+
+pub NameIndexes is store.Indexes<Text, UserName> {
+  fn add_keys(edit self, _id: Text, name: UserName) { @spelling.add_unique(unicode.name_key(name)) }
+}
 
 // Both are by participant. The board only reads `open`, so it doesn't slow down over the years.
 pub data TaskIndexes { open: store.Index<Text>, all: store.Index<Text> }
@@ -27,7 +35,7 @@ pub TaskIndexes is store.Indexes<Text, Private<Task>> {
 
 pub type State {
   // By user id. Show these to others, and not email addresses.
-  pub names: store.Table<Text, UserName> = store.Table(),
+  pub names: store.Table<Text, UserName, store.InMemory, NameIndexes> = store.Table(),
 
   // Whether to mail someone when it's their move, by user id. It's yes if they haven't said.
   pub wants_mail: store.Table<Text, Bool> = store.Table(),
