@@ -7,7 +7,6 @@
   --font-heading: "Iowan Old Style", Charter, "Bitstream Charter", Georgia, serif;
 }
 
-body { background: light-dark(#faf8f4, var(--background)) }
 h1 { font-size: 1.9rem }
 h1, h2, h3 { overflow-wrap: anywhere }
 h2 { font-size: 1.15rem }
@@ -16,12 +15,20 @@ h2 { font-size: 1.15rem }
 .written { white-space: pre-wrap; overflow-wrap: anywhere }
 
 /* The frame */
+main > form { max-width: none }
 dialog.roomy { width: 39rem }
 .brand { font-family: var(--font-heading); font-size: 1.15rem; font-weight: 700 }
 nav .badge { background: var(--primary); color: var(--primary-foreground) }
-.account-link { display: flex; align-items: center; gap: 0.5rem; color: inherit; text-decoration: none }
+.account-link {
+  display: flex;
+  align-items: center;
+  gap: 0.5rem;
+  color: inherit;
+  text-decoration: none;
+}
 
 /* People. The reader has the one dark color. Red is kept for lateness, so nobody has that. */
+[class*="color-"] { --on-person: #1c1917 }
 .color-0 { --person: light-dark(#4338ca, #6159e6); --on-person: white }
 .color-1 { --person: #f5c04a }
 .color-2 { --person: #5cc9b8 }
@@ -34,16 +41,34 @@ nav .badge { background: var(--primary); color: var(--primary-foreground) }
 .color-9 { --person: #cdb08c }
 .color-10 { --person: #a5b4c6 }
 .color-11 { --person: #9fe2ee }
-.face { flex: none; background: var(--person); color: var(--on-person, #1c1917) }
-.named { display: inline-flex; align-items: center; gap: 0.5rem; min-width: 0; overflow-wrap: anywhere }
+.face { flex: none; background: var(--person); color: var(--on-person) }
+.named {
+  display: inline-flex;
+  align-items: center;
+  gap: 0.5rem;
+  min-width: 0;
+  overflow-wrap: anywhere;
+}
 .named > .face { width: 1.65rem; height: 1.65rem; font-size: 0.65rem }
 
 /* Days beyond an allowance are hatched, so that they don't depend on color. */
 .over { background-image: repeating-linear-gradient(135deg, transparent 0 4px, #0006 4px 6px) }
 
+/* Without the count of turns, a task's figures are few enough to stay a table on a phone. */
+@media (width < 40rem) {
+  .shares :is(th, td) { min-width: 0; padding-inline: 0.3rem; white-space: normal }
+  .shares tr > :nth-child(2) { display: none }
+}
+
 /* Signing in */
 .porch { max-width: 28rem; padding-top: 10vh }
-.porch > .brand { display: flex; align-items: center; gap: 0.5rem; font-size: 1.6rem; text-decoration: none }
+main .brand {
+  display: flex;
+  align-items: center;
+  gap: 0.5rem;
+  font-size: 1.3rem;
+  text-decoration: none;
+}
 .signed-out { visibility: hidden }
 .sign-in-again { width: 26rem; border: 0; background: none; box-shadow: none }
 .sign-in-again[open] { display: grid; gap: 1rem }

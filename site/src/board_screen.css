@@ -6,4 +6,9 @@
 }
 .others { gap: 2rem }
 .pile { gap: 0.75rem; min-width: 0 }
-.count { margin-inline-start: 0.5rem; color: var(--muted-foreground); font: 500 0.95rem var(--font-sans) }
+.empty { padding-block: 1.75rem; border: 1px dashed var(--border); border-radius: var(--radius) }
+.count {
+  margin-inline-start: 0.5rem;
+  color: var(--muted-foreground);
+  font: 500 0.95rem var(--font-sans);
+}

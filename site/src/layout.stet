@@ -77,7 +77,7 @@ pub view Shell(children: view()) in Layout {
   <tooltips.Tooltips/>
 }
 
-view Brand() {
+pub view Brand() {
   <a class="brand" href="/"><Icon name={icons.chess_pawn}/>"Whose Move Is It"</a>
 }
 

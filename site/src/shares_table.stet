@@ -33,17 +33,17 @@ fn share_rows(summary: Summary) -> List<ShareRow> {
 
 pub view SharesTable(summary: Summary) {
   live columns = [
-    column("name", "Person"),
-    column("turns", "Turns", numeric: true),
-    column("days", "Days held", numeric: true),
-    column("allowance", "Allowance", numeric: true),
-    column("days_over", "Over by", numeric: true),
-    column("late_days", "Late days", numeric: true),
+    column("name", "Person", sortable: false),
+    column("turns", "Turns", sortable: false),
+    column("days", "Held", sortable: false),
+    column("allowance", "Allowed", sortable: false),
+    column("days_over", "Over", sortable: false),
+    column("late_days", "Late", sortable: false),
   ]
   live rows = share_rows(summary)
   live table = data_table.table(@rows, row => "{row.seat}", @columns)
 
-  <data_table.Table table={@table} label="Days by person" class="shares">
+  <data_table.Table table={@table} label="Days by person" class="shares" cards={false}>
     view cell(row, field) {
       match field {
         "name" => if summary.parts.get(row.seat) is some(part) { <Named person={part.person}/> }

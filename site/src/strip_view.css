@@ -1,4 +1,9 @@
-.strip { --height: 1.5rem; --token: 1.75rem; padding: 0.4rem var(--token) 0.4rem 0; font-size: 0.75rem }
+.strip {
+  --height: 1.5rem;
+  --token: 1.75rem;
+  padding: 0.4rem var(--token) 0.4rem 0;
+  font-size: 0.75rem;
+}
 .strip.large { --height: 3rem; --token: 2.1rem; font-size: 0.9rem }
 
 .track {
@@ -10,6 +15,7 @@
 }
 
 .segment {
+  position: relative;
   display: flex;
   flex-wrap: wrap;
   overflow: hidden;
@@ -18,14 +24,29 @@
   border-radius: 5px;
   background-color: var(--person);
   box-shadow: inset 1px 0 var(--card), inset -1px 0 var(--card);
-  color: var(--on-person, #1c1917);
+  color: var(--on-person);
   font-weight: 600;
+  line-height: 1.3;
+  isolation: isolate;
 }
 
-/* A caption that doesn't fit beside this wraps to a second line, which is out of sight. */
+/* A caption that doesn't fit beside this wraps to a second line, out of sight. That uncovers the
+   holder's initial. */
 .segment::before { content: ""; width: 1px; height: 100% }
-.segment > span { padding-inline: 0.3em; white-space: nowrap }
-.over > span { border-radius: 3px; background: var(--person); line-height: 1.3 }
+.segment:not(.over)::after {
+  content: attr(data-initial);
+  position: absolute;
+  inset: 0;
+  display: grid;
+  place-content: center;
+}
+.segment > span {
+  z-index: 1;
+  padding-inline: 0.3em;
+  border-radius: 3px;
+  background: var(--person);
+  white-space: nowrap;
+}
 
 .due-line, .late-days, .token { position: absolute; pointer-events: none }
 .due-line { inset-block: -0.4rem; width: 2px; margin-left: -1px; background: var(--foreground) }

@@ -31,6 +31,7 @@ pub view Strip(summary: Summary, is_large: Bool = false) {
           class="segment color-{segment.holder.color}"
           class.over={segment.stretch.is_over}
           style.width="{scale.percent(segment.stretch.days)}%"
+          data-initial={segment.holder.name.trim().first_chars(1)}
           data-tip={describe(segment, summary.end)}
         >
           <span>{caption(segment)}</span>

@@ -12,5 +12,6 @@
 
 .sides { display: grid; grid-template-columns: minmax(0, 1fr); align-items: start; gap: 2rem }
 @media (width > 64rem) { .sides { grid-template-columns: minmax(0, 2fr) minmax(0, 1fr) } }
+.sides > .stack:last-child { --gap: 0.6rem; padding-top: 1.2rem }
 .notes { margin-bottom: 0.75rem }
 .days { --gap: 1.25rem }

@@ -97,7 +97,7 @@ view Verdict(summary: Summary) {
     <div>
       <dt>"Late by"</dt>
       <dd class.danger={summary.days_late > 0}>{wording.days(summary.days_late)}</dd>
-      <dd>{split(summary, share => share.late_days) else "Nobody held it past its due date"}</dd>
+      <dd>{split(summary, share => share.late_days) else "No days past its due date"}</dd>
     </div>
   </dl>
 }

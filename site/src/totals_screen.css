@@ -1,4 +1,11 @@
-.figure { display: flex; align-items: center; gap: 0.75rem; padding-block: 0.5rem }
+.figure {
+  display: flex;
+  align-items: center;
+  flex-direction: row-reverse;
+  justify-content: space-between;
+  gap: 0.75rem;
+  padding-block: 0.5rem;
+}
 .figure > span { min-width: 2ch; text-align: end }
-.bar { display: flex; width: clamp(8rem, 28vw, 24rem); height: 1.25rem }
+.bar { display: flex; width: clamp(8rem, 36vw, 30rem); height: 1.25rem }
 .bar > div { border-radius: 4px; background-color: var(--person); print-color-adjust: exact }

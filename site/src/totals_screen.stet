@@ -62,6 +62,9 @@ view TotalsScreen() at "/days" in Shell {
         }
       </data_table.Table>
       if @table.page_count > 1 { <data_table.Footer table={@table}/> }
+      <small class="muted">
+        "Hatched days were over an allowance. Late days were held after a due date, even if the task arrived late."
+      </small>
     </div>
   </main>
 }
