@@ -103,7 +103,7 @@ spec fn days_held(task: Task, person: Str, from: Int, until: Int) -> Int {
 }
 
 // They had been given the task by the end of that day, and hadn't yet passed it on.
-spec fn held_at_end_of(task: Task, person: Str, day: Int) -> Bool {
+pub spec fn held_at_end_of(task: Task, person: Str, day: Int) -> Bool {
   any i, turn in task.turns {
     turn.holder == person
       and turn.day <= day

@@ -1,6 +1,7 @@
 // How a saved task may change. `State.rules` holds every mutation to each of these. `was` is the
 // task before the change, `task` is the task after it, and `who` made it.
 import ./calendar
+import ./days { held_at_end_of }
 import ./model { Task }
 
 pub fn is_honest_start(task: Task, who: Str, now: Moment) -> Bool {
@@ -54,4 +55,22 @@ pub fn is_honest_closing(was: Task, task: Task, who: Str, now: Moment) -> Bool {
 
 pub fn is_rightful_lead(was: Task, task: Task, who: Str, has_lead_left: Bool) -> Bool {
   task.lead == was.lead or who == was.lead or (has_lead_left and task.lead == who and was.has(who))
+}
+
+// The harm that these rules are there to prevent: no change that they allow takes a day that has
+// been counted, and gives it to someone else or to nobody.
+pub proof fn counted_days_stay(
+  was: Task,
+  task: Task,
+  who: Str,
+  now: Moment,
+  person: Str,
+  day: Int,
+) {
+  require keeps_past(was, task)
+    and is_honest_pass(was, task, who, now)
+    and is_honest_closing(was, task, who, now)
+  require day < days.end_day(was, was.today(now))
+  claim held_at_end_of(task, person, day) == held_at_end_of(was, person, day)
+  claim day < days.end_day(task, task.today(now))
 }
