@@ -1,4 +1,5 @@
 import server/access_test { Customer }
+import server/request_search
 import server/scenarios { anonymous }
 import server/two_worlds
 import ./account { joined, signed_in }
@@ -48,6 +49,12 @@ test "nobody who isn't on a task can tell that it exists, not even an admin" wit
     )
     make_every_change(di, team.bo, "memo")
   })
+}
+
+// A seed takes 15 seconds. To try all 128, make it a parameter of the test and pass --thorough.
+test "no request breaks a rule or panics" with scenarios {
+  set_time_limit(5m)
+  request_search.run(play, each(0, 1, 2, 3), set_up_users)
 }
 
 // List what a lower role may use after `except`, so that a route that's added later is refused too.

@@ -58,3 +58,16 @@ test "passing a card moves it across both people's boards" {
     expect becomes_true(5s, () => ann.texts(css("#holding h3")) == ["Lease"])
   })
 }
+
+test "if the lead moves a card while its holder is typing a pass, their words aren't lost" {
+  play(() => {
+    team = Office()
+    id = team.ann.start(team.plan(), team.bo)
+    tab = team.bo.client.open_tab("/")
+    tab.click("Pass Lease")
+    tab.type("What do you need?", "Is this what you meant?")
+    team.ann.pass(id, team.cy)
+    expect becomes_true(5s, () => tab.is_visible("Cy's move"))
+    expect tab.screen().contains("Is this what you meant?") and not tab.is_visible("Pass it")
+  })
+}

@@ -116,6 +116,18 @@ test "days that end while the server is down still go to the holder" {
   })
 }
 
+test "a task can still be passed after the server's clock is set back" {
+  play(() => {
+    team = Office()
+    id = team.ann.start(team.plan(), team.bo)
+    wait(72h)
+    team.bo.pass(id, team.cy)
+    scenarios.move_clock(-24h)
+    team.cy.pass(id, team.ann)
+    expect team.days_each(id) == [0, 3, 0]
+  })
+}
+
 // ## Through the page
 
 fn fill_in_pass(tab: BrowserTab, to: Str) {

@@ -53,3 +53,17 @@ test "a task's screen follows the calendar, from due to late" with test_tabs {
     expect figures(tab) == ["0 0 1 0 0", "1 4 3 1 2", "0 0 2 0 0"]
   })
 }
+
+test "a screen that's left open counts the day when midnight comes" with test_tabs {
+  play(() => {
+    team = Office()
+
+    // This is Chrome's name for India's zone, where it's 14:30.
+    id = team.ann.start(team.plan(due: march(1)), team.bo, zone: "Asia/Calcutta")
+    wait(9h + 29m)
+    tab = team.bo.client.open_tab("/tasks/{id}")
+    expect tab.is_visible("Due today")
+    wait(70s)
+    expect tab.is_visible("1 day late") and tab.texts(css(".segment")) == ["Bo 1"]
+  })
+}
