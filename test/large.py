@@ -1,0 +1,85 @@
+#!/usr/bin/env python3
+"""Gives the built server years of tasks, one of them very long, and checks that every list answers."""
+import http.client
+import json
+import os
+import socket
+import subprocess
+import time
+import uuid
+
+TASKS, OPEN_TASKS, LONG_TASK_TURNS = 1500, 100, 500
+EMAIL, PASSWORD = "admin@example.com", "only-for-this-test"
+
+
+class Client:
+    def __init__(self, port):
+        self.connection = http.client.HTTPConnection("127.0.0.1", port, timeout=30)
+        self.cookie = ""
+
+    def call(self, export, **arguments):
+        headers = {
+            "content-type": "application/json",
+            "cookie": self.cookie,
+            "idempotency-key": str(uuid.uuid4()),
+        }
+        self.connection.request("POST", f"/_calls/{export}", json.dumps(arguments), headers)
+        reply = self.connection.getresponse()
+        body = reply.read()
+        assert reply.status == 200, (export, reply.status, body)
+        self.cookie = reply.getheader("set-cookie", self.cookie).split(";")[0]
+        return json.loads(body)
+
+
+def start_task(client, me):
+    plan = {
+        "title": "é" * 120,
+        "notes": "é" * 4000,
+        "due": "9999-12-31",
+        "participants": [{"person": me, "allowance": 999}],
+    }
+    first = {"to": me, "ask": "draft", "need": "é" * 1000}
+    return client.call("plans/start", zone="Europe/London", plan=plan, first=first)
+
+
+def check(client):
+    client.call("account/sign_in", email=EMAIL, password=PASSWORD)
+    me = client.call("faces/colleagues")[0]["id"]
+    ids = [start_task(client, me) for _ in range(TASKS)]
+    for closed in ids[OPEN_TASKS:]:
+        client.call("closing/close", seen={"id": closed, "revision": 1}, outcome="finished")
+    for revision in range(1, 2 * LONG_TASK_TURNS - 1, 2):
+        client.call("closing/close", seen={"id": ids[0], "revision": revision}, outcome="finished")
+        client.call("closing/reopen", seen={"id": ids[0], "revision": revision + 1})
+
+    began = time.monotonic()
+    query = {"search": "admin", "filter": "", "sort": "age", "page": 1, "page_size": 25}
+    assert client.call("archive/search", query=query)["total"] == TASKS
+    assert len(client.call("board/mine")["holding"]) == OPEN_TASKS
+    assert client.call("totals/by_person")[0]["tasks"] == TASKS
+    assert len(client.call("history/of_task", id=ids[0])) == 2 * LONG_TASK_TURNS - 1
+    print(f"The four lists took {time.monotonic() - began:.2f} s.")
+
+
+def wait_for(port):
+    for _ in range(300):
+        with socket.socket() as probe:
+            if probe.connect_ex(("127.0.0.1", port)) == 0:
+                return
+        time.sleep(0.1)
+    raise SystemExit("The server didn't start.")
+
+
+def main():
+    port = int(os.environ["PORT"])
+    settings = {"ADMIN_EMAIL": EMAIL, "ADMIN_PASSWORD": PASSWORD}
+    server = subprocess.Popen([os.environ["PROGRAM"]], env=os.environ | settings)
+    try:
+        wait_for(port)
+        check(Client(port))
+    finally:
+        server.kill()
+        server.wait()
+
+
+main()
