@@ -22,7 +22,7 @@ The brief is silent on these. Each says what the app does until the owner decide
 | Staff and admins | Email addresses, but no task that they aren't on | Invite and disable people. Admins give roles |
 
 ### Passing
-- A task has exactly one holder until it's closed, and the holder and the lead are among its participants.
+- An open task has exactly one holder, and the holder and the lead are among its participants.
 - Only the current holder or the lead can pass a task.
 - Every pass says what's needed, and is recorded under the name of whoever made it.
 - A pass from an outdated screen is refused, even if the task has since come back to the same holder.

@@ -1,7 +1,9 @@
 import test_tabs { css }
 import server/scenarios { becomes_true, wait }
+import ./account { signed_in }
 import ./main { play }
 import ./office { Office, Worker, march }
+import ./people
 
 with scenarios, test_tabs
 
@@ -69,5 +71,15 @@ test "if the lead moves a card while its holder is typing a pass, their words ar
     team.ann.pass(id, team.cy)
     expect becomes_true(5s, () => tab.is_visible("Cy's move"))
     expect tab.screen().contains("Is this what you meant?") and not tab.is_visible("Pass it")
+  })
+}
+
+test "a lead is shown that their task is stuck with someone who has left" {
+  play(() => {
+    team = Office()
+    id = team.ann.start(team.plan(), team.bo)
+    signed_in("admin").send(Server.people.set_disabled(team.bo.id, true))
+    expect team.ann.reads("/", ".whose") == ["Bo's move · Account disabled · From you, today"]
+    expect team.ann.reads("/tasks/{id}", ".move .danger") == ["Account disabled"]
   })
 }

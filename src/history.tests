@@ -39,6 +39,8 @@ test "a lead can't change the plan without everyone seeing what changed" {
     id = team.ann.start(team.plan(), team.ann)
     participants = [team.ann.allowed(9), team.bo.allowed(3), Worker("Di").allowed(1)]
     team.ann.replan(id, Plan { title: "Sublease", notes: "No rush", due: march(20), participants })
+    expect team.bo.reads("/tasks/{id}", "h1, .notes, .quote")
+      == ["Sublease", "No rush", "A first go"]
     expect team.bo.reads("/tasks/{id}", ".deed").reversed() == [
       "Ann started it",
       "Ann changed the title from “Lease”",

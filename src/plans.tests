@@ -157,8 +157,12 @@ test "a lead plans a task and starts it, after being told of a mistake" with tes
 test "a lead changes who is on a task, and their allowances" with test_tabs {
   play(() => {
     team = Office()
-    tab = team.ann.client.open_tab("/tasks/{team.ann.start(team.plan(), team.bo)}")
+    id = team.ann.start(team.plan(), team.bo)
+    scenarios.wait(48h)
+    expect team.bo.reads("/tasks/{id}/plan", "h1") == ["Only the task's lead can do that."]
+    tab = team.ann.client.open_tab("/tasks/{id}")
     tab.click("Edit the plan")
+    expect tab.has_text(css(".budget"), "come to 6 days, out of 6 from")
     expect not tab.is_visible("Remove Ann") and not tab.is_visible("Remove Bo")
     tab.click("Remove Cy")
     add_colleague(tab, "Admin")

@@ -57,6 +57,7 @@ test "a late task's strip is drawn to scale, and its late days are split"
 
     expect [".due-line", ".late-days", ".token"].map(mark => style_of(tab, mark))
       == ["left:60%", "left:60%", "left:100%"]
+    expect tab.texts(css(".token")) == ["B"]
     expect tab.texts(css(".labels span")) == ["Due Mar 7", "Mar 1", "Today"]
     expect tab.attribute(css(".segment:nth-child(3)"), "data-tip")
       == "Cy: 3 days over allowance from Mar 5"
