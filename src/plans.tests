@@ -173,6 +173,6 @@ test "a lead changes who is on a task, and their allowances" with test_tabs {
     tab.type("Days for Bo", "4")
     tab.click("Save the plan")
     expect tab.texts(css("tbody .name")) == ["Ann", "Bo", "Admin"]
-    expect figures(tab) == ["0 0 1 0 0", "1 0 4 0 0", "0 0 7 0 0"]
+    expect figures(tab) == ["0 0 1 0 0", "1 2 4 0 0", "0 0 7 0 0"]
   })
 }
