@@ -59,16 +59,31 @@ pub fn look_inside(user: User, row: Private<Task>) -> read Task? {
 
 // Returns the user's open tasks, each with its id.
 pub fn open_tasks(db: State, user: User) -> List<(Text, Task)> {
+  claim succeeds and are_own_tasks(result, db, user.id)
+  claim succeeds and every id: Text {
+    result.any(found => found.0 == id)
+      == (own_task(db, user.id, id) is some(own) and own.closing is none)
+  }
+
   db.tasks.all_with_key(it => it.open, user.id).keys().map(id => (id, task(db, user, id)))
 }
 
 pub fn all_tasks(db: State, user: User) -> List<(Text, Task)> {
+  claim succeeds and are_own_tasks(result, db, user.id)
+  claim succeeds and every id: Text {
+    result.any(found => found.0 == id) == (own_task(db, user.id, id) is not none)
+  }
+
   db.tasks.all_with_key(it => it.all, user.id).keys().map(id => (id, task(db, user, id)))
 }
 
 // Someone who isn't on a task can't tell it from one that doesn't exist.
 pub fn task(db: State, user: User, id: Str) -> Task {
+  claim succeeds == (own_task(db, user.id, id) is not none)
   claim if succeeds { db.task(id) is some(saved) and identical(saved, result) }
+  claim if succeeds {
+    any participant in result.participants { participant.person == user.id }
+  }
 
   if db.tasks.get(id) is some(row) and look_inside(user, row) is some(found) { return found }
   fail calls.not_found("There's no such task, or you aren't on it.")
@@ -96,4 +111,22 @@ fn whereabouts(db: State, user: User, task: Task) -> Text {
   holder = task.last_turn().holder
   if not task.is_open() { return "It's now closed." }
   if holder == user.id { "It's your move." } else { "It's {account.name_of(db, holder)}'s move." }
+}
+
+// ## For claims
+
+// The saved task with this id, if the person is on it.
+pub spec fn own_task(db: State, person: Str, id: Str) -> Task? {
+  saved = try db.task(id)
+  if any participant in saved.participants { participant.person == person } { saved } else { none }
+}
+
+// Each is one of the person's tasks, as it's saved under that id, and none is there twice.
+pub spec fn are_own_tasks(found: [(Text, Task)], db: State, person: Str) -> Bool {
+  (every item in found {
+    own_task(db, person, item.0) is some(own) and identical(own, item.1)
+  })
+    and every later in 0..found.size {
+      every earlier in 0..later { found[earlier].0 < found[later].0 }
+    }
 }

@@ -25,8 +25,23 @@ pub data TaskIndexes { open: store.Index<Text>, all: store.Index<Text> }
 
 pub TaskIndexes is store.Indexes<Text, Private<Task>> {
   fn add_keys(edit self, _id: Text, row: Private<Task>) {
+    claim every person: Text {
+      @all.has(person) == ((old @all).has(person) or contents(row).has(person))
+    }
+
+    claim every person: Text {
+      @open.has(person)
+        == ((old @open).has(person) or (contents(row).has(person) and contents(row).is_open()))
+    }
+
     task = row.read_for_index(@all)
-    for participant in task.participants {
+    for seat, participant in task.participants {
+      invariant every person: Text {
+        is_added = model.includes(task.participants[..seat], person)
+        @all.has(person) == ((old @all).has(person) or is_added)
+          and @open.has(person) == ((old @open).has(person) or (is_added and task.is_open()))
+      }
+
       @all.add(participant.person)
       if task.is_open() { @open.add(participant.person) }
     }
