@@ -121,6 +121,12 @@ pub spec fn own_task(db: State, person: Str, id: Str) -> Task? {
   if any participant in saved.participants { participant.person == person } { saved } else { none }
 }
 
+// The saved task, if it hasn't changed since a screen showed this version.
+pub spec fn as_shown(db: State, version: Version) -> Task? {
+  saved = try db.task(version.id)
+  if saved.revision == version.revision { saved } else { none }
+}
+
 // Each is one of the person's tasks, as it's saved under that id, and none is there twice.
 pub spec fn are_own_tasks(found: [(Text, Task)], db: State, person: Str) -> Bool {
   (every item in found {

@@ -24,6 +24,10 @@ pub fn set_name(edit db: State, user_id: Str, name: UserName) {
   db.names.put(user_id, name)
 }
 
+pub spec fn is_active(tx: Tx, user_id: Str) -> Bool {
+  tx.members.get(user_id) is some(member) and not member.invited and not member.disabled
+}
+
 // Keeps work from going to someone who can't sign in to do it.
 pub fn check_is_active(db: State, tx: Tx, user_id: Str) {
   member = tx.members.get(user_id) else fail calls.invalid("Someone you chose has no account.")

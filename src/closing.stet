@@ -12,6 +12,12 @@ export mutation close(
   seen: Seen<Version>,
   outcome: Outcome,
 ) {
+  claim succeeds
+    == (access.as_shown(old db, seen.value) is some(was)
+      and was.lead == user.id
+      and was.closing is none)
+  claim if succeeds { db.task(seen.value.id)?.closing?.outcome == outcome }
+
   var task = access.task_as_seen(db, user, seen, :close)
   task.closing = Closing { outcome, day: task.today(tx.now) }
   task.record([:closed(outcome)], tx.user_id, tx.now)
@@ -20,6 +26,14 @@ export mutation close(
 
 // It was the lead who called the task closed, so the days since then become theirs.
 export mutation reopen(user: User, edit db: State, edit tx: Tx, seen: Seen<Version>) {
+  claim succeeds
+    == (access.as_shown(old db, seen.value) is some(was)
+      and was.lead == user.id
+      and was.closing is not none)
+  claim if succeeds {
+    db.task(seen.value.id) is some(saved) and saved.closing is none
+  }
+
   task = access.task_as_seen(db, user, seen, :reopen)
   closing = task.closing else panic("only a closed task may be reopened")
   turn = Turn {

@@ -76,11 +76,22 @@ pub fn includes(participants: [Participant], person: Str) -> Bool {
   participants.any(participant => participant.person == person)
 }
 
-pub fn Task.has(self, person: Str) -> Bool { includes(@participants, person) }
+// The store's rules and other claims call `has`, `last_turn` and `today` as the code does. Each has
+// a claim of its own, or a slip in it would change both sides alike.
+pub fn Task.has(self, person: Str) -> Bool {
+  claim result == any participant in @participants { participant.person == person }
+
+  includes(@participants, person)
+}
+
+pub fn Task.last_turn(self) -> read Turn {
+  claim @turns.last() == result
+
+  @turns[@turns.size - 1]
+}
 
 pub fn Task.is_open(self) -> Bool { @closing is none }
 pub fn Task.first_day(self) -> DayNumber { @turns[0].day }
-pub fn Task.last_turn(self) -> read Turn { @turns[@turns.size - 1] }
 
 pub fn Task.seat_of(self, person: Str) -> Size? {
   @participants.find_where(participant => participant.person == person)
@@ -88,6 +99,8 @@ pub fn Task.seat_of(self, person: Str) -> Size? {
 
 // The day in the task's time zone. It's never before the last pass, even if the clock is set back.
 pub fn Task.today(self, now: Moment) -> DayNumber {
+  claim calendar.day_in(@zone, now) is some(local) and result == max(local, @last_turn().day)
+
   day = calendar.day_in(@zone, now) else panic("a task is only started in a known zone")
   max(day, @last_turn().day)
 }
