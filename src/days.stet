@@ -42,6 +42,7 @@ pub fn shares(task: Task, today: DayNumber) -> List<Share> {
   claim result.size == task.participants.size
   claim every seat, share in result {
     share.person == task.participants[seat].person
+      and share.allowance == task.participants[seat].allowance
       and share.days == days_held(task, share.person, task.turns[0].day, end_day(task, today))
       and share.late_days == days_held(task, share.person, task.due, end_day(task, today))
       and share.days_over == max(0, share.days - task.participants[seat].allowance)

@@ -9,6 +9,7 @@ import ./model { Change, Notes, Participant, Task, Title }
 import ./move_mail
 import ./moves { Pass }
 import ./state { State }
+import ./task_rules
 
 pub data Plan { title: Title, notes: Notes, due: Date, participants: List<Participant> }
 
@@ -75,12 +76,22 @@ fn plan_of(task: Task) -> Plan {
   Plan { title, notes, due: Date.from_day_number(due), participants }
 }
 
-fn changes_between(was: Task, task: Task) -> List<Change> {
+pub fn changes_between(was: Task, task: Task) -> List<Change> {
+  claim task.title == was.title or result.has(:renamed(was.title))
+  claim task.notes == was.notes or result.has(:notes_edited)
+  claim task.due == was.due or result.has(:due_moved(was.due, task.due))
+  claim task_rules.tell_of_people(result, was.participants, task.participants)
+  claim every change in result { task_rules.did_happen(change, was, task) }
+
   var changes = List<Change>()
   if task.title != was.title { changes.push(:renamed(was.title)) }
   if task.notes != was.notes { changes.push(:notes_edited) }
   if task.due != was.due { changes.push(:due_moved(was.due, task.due)) }
-  for Participant { person, allowance } in task.participants {
+  for seat, Participant { person, allowance } in task.participants {
+    invariant every done in task.participants[..seat] {
+      task_rules.tell_of(changes, was.participants, done)
+    }
+
     match was.participants.first_where(it => it.person == person)?.allowance {
       none => changes.push(:added(person, allowance))
       some(earlier) if earlier != allowance =>

@@ -166,6 +166,24 @@ pub State is saved_state.Stored {
     )
     proved require kept_lead
 
+    kept_recorded = tx.keeps_rule(
+      "every change of plan or lead, and every closing, is recorded in the history",
+      all_edits(before, after, (was, task) => task_rules.is_all_recorded(was, task)),
+    )
+    proved require kept_recorded
+
+    kept_record = tx.keeps_rule(
+      "the history only says what happened, when, and who did it",
+      all_edits(before, after, (was, task) => task_rules.is_honest_record(was, task, who, now)),
+    )
+    proved require kept_record
+
+    kept_outsiders = tx.keeps_rule(
+      "only someone who is on a task can change it",
+      all_edits(before, after, (was, _) => was.has(who)),
+    )
+    proved require kept_outsiders
+
     kept_revision = tx.keeps_rule(
       "every change outdates the screens that showed the task",
       all_edits(before, after, (was, task) => task.revision > was.revision),

@@ -1,6 +1,7 @@
 // These tests break each rule in `State.rules` on purpose. The mutations never do, so nothing else
 // would notice if a rule were weakened or removed.
-import ./model { Closing, Participant, Turn, noon_on, task_with, turn }
+import ./model { Change, Closing, Event, Participant, Turn, noon_on, task_with, turn }
+import ./plans
 
 // Ann leads this task, and Bo has held it since day 2.
 fn lease() -> Task { task_with([turn("ann", 0), turn("bo", 2)]) }
@@ -37,9 +38,15 @@ test "no task is deleted" {
   expect not is_allowed("ann", current => current.tasks.remove("lease"))
 }
 
-// Returns whether `user_id` may save `task` as the next revision of `was`, on day 5.
+// Returns whether `user_id` may save `task` as the next revision of `was`, on day 5. What changed
+// is recorded first, so that the rules about the history don't stand in for the one that's being
+// tested.
 fn may_save(user_id: Str, task: Task, was: Task = lease()) -> Bool {
-  is_allowed(user_id, was: was, current => current.save("lease", task))
+  var changes = plans.changes_between(was, task), recorded = copy task
+  if task.lead != was.lead { changes.push(:new_lead(task.lead)) }
+  if was.is_open() and task.closing is some(closing) { changes.push(:closed(closing.outcome)) }
+  recorded.record(changes, user_id, noon_on(5))
+  is_allowed(user_id, was: was, current => current.save("lease", recorded))
 }
 
 fn passed(next: Turn) -> Task { task_with(lease().turns + [next]) }
@@ -125,4 +132,70 @@ test "every change outdates the screens that showed the task" {
     ..lease(),
     due: 9,
   })))
+}
+
+test "only someone who is on a task can change it, even by outdating its screens" {
+  expect may_save("cy", lease()) and not may_save("stranger", lease())
+}
+
+// ## The history
+
+fn by_ann(change: Change) -> Event { Event { change, by: "ann", at: noon_on(5), turn: 1 } }
+
+fn may_record(task: Task, events: [Event], was: Task = lease()) -> Bool {
+  is_allowed("ann", was: was, current => current.save("lease", Task { ..task, events }))
+}
+
+// Cy has an allowance of 2 days, and hasn't held the task.
+fn in_place_of_cy(others: [(Str, Int)]) -> Task {
+  participants = others.map(((person, allowance)) => Participant { person, allowance })
+  Task { ..lease(), participants: lease().participants[..2] + participants }
+}
+
+// Each kind of edit, with what the history has to say of it.
+fn edits() -> List<(Task, Change)> {
+  [
+    (Task { ..lease(), title: "Sale" }, :renamed("Lease")),
+    (Task { ..lease(), notes: "No rush" }, :notes_edited),
+    (Task { ..lease(), due: 9 }, :due_moved(6, 9)),
+    (in_place_of_cy([("cy", 2), ("di", 4)]), :added("di", 4)),
+    (in_place_of_cy([]), :removed("cy")),
+    (in_place_of_cy([("cy", 7)]), :allowance_changed("cy", 2, 7)),
+    (Task { ..lease(), lead: "bo" }, :new_lead("bo")),
+    (closed_on(5), :closed(:finished)),
+  ]
+}
+
+test "every change of plan or lead, and every closing, is recorded in the history" {
+  for (task, change) in edits() {
+    expect may_record(task, [by_ann(change)]) and not may_record(task, [])
+  }
+}
+
+test "an event has its maker's name, its time and its turn" {
+  for (task, change) in edits() {
+    expect not may_record(task, [Event { ..by_ann(change), by: "bo" }])
+    expect not may_record(task, [Event { ..by_ann(change), at: noon_on(4) }])
+    for position in [0, 2] {
+      expect not may_record(task, [Event { ..by_ann(change), turn: position }])
+    }
+  }
+}
+
+test "the history has nothing that didn't happen, even beside something that did" {
+  near_misses: List<Change> = [
+    :renamed("Memo"), :due_moved(5, 9), :due_moved(6, 8), :added("di", 5), :added("cy", 2),
+    :removed("di"), :allowance_changed("cy", 3, 7), :allowance_changed("cy", 2, 3),
+    :closed(:called_off),
+  ]
+  for (task, change) in edits() {
+    for lie in near_misses + edits().map(it => it.1).filter(it => it != change) {
+      expect not may_record(task, [by_ann(change), by_ann(lie)])
+    }
+  }
+
+  expect not may_record(closed_on(3), [by_ann(:closed(:finished))], was: closed_on(3))
+
+  storied = Task { ..task_with([turn("bo", 5)]), events: [by_ann(:notes_edited)] }
+  expect not is_allowed("ann", current => current.add("new", storied))
 }

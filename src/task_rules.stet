@@ -1,13 +1,15 @@
 // How a saved task may change. `State.rules` holds every mutation to each of these. `was` is the
 // task before the change, `task` is the task after it, and `who` made it.
+import time { DayNumber }
 import ./calendar
 import ./days { held_at_end_of }
-import ./model { Task }
+import ./model { Change, Event, Participant, Task, includes }
 
 pub fn is_honest_start(task: Task, who: Str, now: Moment) -> Bool {
   [first] = task.turns else return false
   task.lead == who
     and task.is_open()
+    and task.events.is_empty()
     and first.passed_by == who
     and first.at == now
     and calendar.day_in(task.zone, now) == first.day
@@ -57,8 +59,74 @@ pub fn is_rightful_lead(was: Task, task: Task, who: Str, has_lead_left: Bool) ->
   task.lead == was.lead or who == was.lead or (has_lead_left and task.lead == who and was.has(who))
 }
 
-// The harm that these rules are there to prevent: no change that they allow takes a day that has
-// been counted, and gives it to someone else or to nobody.
+// This doesn't call plans.changes_between, or a change that was left out there would be let
+// through.
+pub fn is_all_recorded(was: Task, task: Task) -> Bool {
+  tell_all(new_events(was, task).map(event => event.change), was, task)
+}
+
+pub fn tell_all(changes: [Change], was: Task, task: Task) -> Bool {
+  if was.is_open() and task.closing is some(closing) and not changes.has(:closed(closing.outcome)) {
+    return false
+  }
+
+  (task.title == was.title or changes.has(:renamed(was.title)))
+    and (task.notes == was.notes or changes.has(:notes_edited))
+    and (task.due == was.due or changes.has(:due_moved(was.due, task.due)))
+    and (task.lead == was.lead or changes.has(:new_lead(task.lead)))
+    and (task.participants == was.participants
+      or tell_of_people(changes, was.participants, task.participants))
+}
+
+pub fn tell_of_people(changes: [Change], earlier: [Participant], later: [Participant]) -> Bool {
+  later.all(it => tell_of(changes, earlier, it))
+    and earlier.all(it => includes(later, it.person) or changes.has(:removed(it.person)))
+}
+
+pub fn tell_of(changes: [Change], earlier: [Participant], participant: Participant) -> Bool {
+  Participant { person, allowance } = participant
+  was = earlier.first_where(it => it.person == person)
+    else return changes.has(:added(person, allowance))
+  was.allowance == allowance or changes.has(:allowance_changed(person, was.allowance, allowance))
+}
+
+pub fn is_honest_record(was: Task, task: Task, who: Str, now: Moment) -> Bool {
+  new_events(was, task).all(event => {
+    event.by == who
+      and event.at == now
+      and event.turn == task.turns.size - 1
+      and did_happen(event.change, was, task)
+  })
+}
+
+pub fn did_happen(change: Change, was: Task, task: Task) -> Bool {
+  match change {
+    :renamed(title) => title == was.title and title != task.title
+    :notes_edited => task.notes != was.notes
+    :due_moved(earlier, due) => earlier == was.due and due == task.due
+    :added(person, allowance) => not was.has(person) and allows(task, person, allowance)
+    :removed(person) => was.has(person) and not task.has(person)
+    :allowance_changed(person, earlier, allowance) =>
+      allows(was, person, earlier) and allows(task, person, allowance)
+    :new_lead(person) => person == task.lead
+    :closed(outcome) => was.is_open() and task.closing?.outcome == outcome
+  }
+}
+
+fn new_events(was: Task, task: Task) -> [Event] {
+  from task
+
+  task.events[min(was.events.size, task.events.size)..]
+}
+
+fn allows(task: Task, person: Str, allowance: Int) -> Bool {
+  task.participants.any(it => it.person == person and it.allowance == allowance)
+}
+
+// ## The harms that these rules are there to prevent
+
+// No change that they allow takes a day that has been counted, and gives it to someone else or to
+// nobody.
 pub proof fn counted_days_stay(
   was: Task,
   task: Task,
@@ -73,4 +141,26 @@ pub proof fn counted_days_stay(
   require day < days.end_day(was, was.today(now))
   claim held_at_end_of(task, person, day) == held_at_end_of(was, person, day)
   claim day < days.end_day(task, task.today(now))
+}
+
+// If a task's history has nothing new, then nobody has been made late or over, or been let off.
+pub proof fn no_blame_moves_unseen(was: Task, task: Task, today: DayNumber) {
+  require is_all_recorded(was, task)
+  require task.turns == was.turns and task.events == was.events and task.closing == was.closing
+  claim days.days_late(task, today) == days.days_late(was, today)
+  claim every participant in was.participants { task.has(participant.person) }
+  claim every earlier in days.shares(was, today) {
+    every later in days.shares(task, today) {
+      if later.person == earlier.person { later == earlier }
+    }
+  }
+
+  prove new_events(was, task).is_empty()
+  prove every later in task.participants {
+    every earlier in was.participants {
+      if later.person == earlier.person { later.allowance == earlier.allowance }
+    }
+  } by {
+    prove tell_of([], was.participants, later)
+  }
 }
