@@ -24,6 +24,7 @@ The brief is silent on these. Each says what the app does until the owner decide
 ### Passing
 - An open task has exactly one holder, and the holder and the lead are among its participants.
 - Only the current holder or the lead can pass a task.
+- Their pass is accepted, if it's from an up-to-date screen, of an open task, and to another participant who can sign in.
 - Every pass says what's needed, and is recorded under the name of whoever made it.
 - A pass from an outdated screen is refused, even if the task has since come back to the same holder.
 - A closed task can't be passed or replanned until its lead reopens it.
@@ -39,7 +40,8 @@ The brief is silent on these. Each says what the app does until the owner decide
 ### Planning
 - Only the lead sets the due date, the participants and their allowances.
 - Only the lead closes or reopens a task.
-- Nobody learns anything about a task that they aren't on.
+- Every change to a task's plan or its lead, and every closing, is shown in its history, with who made it and when. The history shows nothing that didn't happen.
+- Nobody learns anything about a task that they aren't on, or can change it.
 
 ## Other rules that a user would notice
 - Today isn't counted until it ends. So a task is 0 days old on its first day, and passing it on before midnight costs nothing.
@@ -52,6 +54,6 @@ The brief is silent on these. Each says what the app does until the owner decide
 - A task has up to 12 participants. Anyone who has held it stays on it, and anyone else who is taken off can no longer see it.
 - Nobody can be added to a task, or passed one, until they've joined or while their account is disabled.
 - Any change to a task outdates the screens that showed it, including a change to its plan.
-- Every change to a task's plan or its lead is shown in its history.
+- The order of a task's participants isn't part of its plan. Saving the same people in another order changes nothing, and beside a real change it isn't recorded.
 - Someone who is passed a task is mailed its title and what's needed, unless they've turned that off.
 - No two people can have the same name, ignoring capitals.

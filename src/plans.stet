@@ -53,10 +53,6 @@ export mutation update(
 ) -> Plan {
   task = access.task_to_replan(db, user, id)
   plan = change.over(plan_of(task))
-
-  // Saving the form as it was mustn't outdate other people's screens.
-  if plan == plan_of(task) { return plan }
-
   Plan { title, notes, due, participants } = plan
   if due.day_number() != task.due { check_due(due, task.today(tx.now)) }
   check_participants(participants, task.lead)
@@ -66,7 +62,12 @@ export mutation update(
   }
 
   var replanned = Task { ..task, title, notes, due: due.day_number(), participants }
-  replanned.record(changes_between(task, replanned), tx.user_id, tx.now)
+  changes = changes_between(task, replanned)
+
+  // Saving the form as it was, or with its people in another order, mustn't outdate other screens.
+  if changes.is_empty() { return plan_of(task) }
+
+  replanned.record(changes, tx.user_id, tx.now)
   db.save(id, replanned)
   plan
 }

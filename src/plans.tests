@@ -117,6 +117,18 @@ test "a new plan outdates other screens, but saving the same one doesn't" {
   })
 }
 
+test "a plan that only lists the same people in another order changes nothing" {
+  play(() => {
+    team = Office()
+    id = team.ann.start(team.plan(), team.bo)
+    shown = team.bo.sees(id)
+    reordered = Plan { ..team.plan(), participants: team.plan().participants.reversed() }
+    saved = team.ann.client.send(Server.plans.update(id, Edit.of(team.plan(), reordered)))
+    expect team.bo.sees(id).version == shown.version and team.bo.sees(id) == shown
+    expect saved == team.plan()
+  })
+}
+
 // ## Through the page
 
 fn add_colleague(tab: BrowserTab, name: Str) {
