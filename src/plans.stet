@@ -25,6 +25,14 @@ export mutation start(
   plan: Plan,
   first: Pass,
 ) -> Text {
+  claim if succeeds {
+    db.task(result) is some(saved)
+      and has_plan(saved, plan)
+      and saved.zone == zone
+      and saved.last_turn().holder == first.to
+      and saved.last_turn().need == first.need
+  }
+
   lead = copy tx.user_id
   today = calendar.day_in(zone, tx.now)
     else fail calls.invalid("Your device's time zone isn't one that we know.")
@@ -51,6 +59,12 @@ export mutation update(
   id: Text,
   change: Edit<Plan>,
 ) -> Plan {
+  claim if succeeds {
+    (old db).task(id) is some(was)
+      and db.task(id) is some(saved)
+      and has_plan(saved, change.over(plan_of(was)))
+  }
+
   task = access.task_to_replan(db, user, id)
   plan = change.over(plan_of(task))
   Plan { title, notes, due, participants } = plan
@@ -72,7 +86,21 @@ export mutation update(
   plan
 }
 
+spec fn has_plan(task: Task, plan: Plan) -> Bool {
+  task.title == plan.title
+    and task.notes == plan.notes
+    and task.due == plan.due.day_number()
+    and are_same_people(task.participants, plan.participants)
+}
+
+// With the same allowances, in any order.
+spec fn are_same_people(these: [Participant], those: [Participant]) -> Bool {
+  these == those or (these.all(it => those.has(it)) and those.all(it => these.has(it)))
+}
+
 fn plan_of(task: Task) -> Plan {
+  claim has_plan(task, result)
+
   Task { title, notes, due, participants, .. } = task
   Plan { title, notes, due: Date.from_day_number(due), participants }
 }
@@ -82,6 +110,7 @@ pub fn changes_between(was: Task, task: Task) -> List<Change> {
   claim task.notes == was.notes or result.has(:notes_edited)
   claim task.due == was.due or result.has(:due_moved(was.due, task.due))
   claim task_rules.tell_of_people(result, was.participants, task.participants)
+  claim if result.is_empty() { are_same_people(was.participants, task.participants) }
   claim every change in result { task_rules.did_happen(change, was, task) }
 
   var changes = List<Change>()
