@@ -31,6 +31,7 @@ pub fn days_late(task: Task, today: DayNumber) -> Int {
 // How many days ended during the turn at this position.
 pub fn in_turn(task: Task, position: Size, today: DayNumber) -> Int {
   require position < task.turns.size
+  claim result >= 0 and task.turns[position].day + result == turn_start(task, position + 1, today)
 
   (task.turns.get(position + 1)?.day else end_day(task, today)) - task.turns[position].day
 }
@@ -99,7 +100,7 @@ fn seat_at_end_of(task: Task, day: Int) -> Size {
 
 // ## The rule as the brief words it, which the code above is proved to follow
 
-spec fn days_held(task: Task, person: Str, from: Int, until: Int) -> Int {
+pub spec fn days_held(task: Task, person: Str, from: Int, until: Int) -> Int {
   range_list(from, until).count(day => held_at_end_of(task, person, day))
 }
 
@@ -110,4 +111,34 @@ pub spec fn held_at_end_of(task: Task, person: Str, day: Int) -> Bool {
       and turn.day <= day
       and (i + 1 == task.turns.size or day < task.turns[i + 1].day)
   }
+}
+
+// ## Counting turn by turn, as the strip and the history do, comes to the same
+
+// The turn after the last one would start on the first day that isn't counted.
+pub spec fn turn_start(task: Task, position: Int, today: DayNumber) -> Int {
+  task.turns.get(position)?.day else end_day(task, today)
+}
+
+// A person's days in the turns before this position.
+pub spec fn held_before(task: Task, person: Str, position: Int, today: DayNumber) -> Int {
+  days_held(task, person, task.turns[0].day, turn_start(task, position, today))
+}
+
+// Each of a turn's days is its holder's, and nobody else's.
+pub proof fn turn_is_holders(task: Task, position: Size, today: DayNumber, person: Str) {
+  require position < task.turns.size
+  claim every day in task.turns[position].day..turn_start(task, position + 1, today) {
+    held_at_end_of(task, person, day) == (task.turns[position].holder == person)
+  }
+
+  claim held_before(task, person, position + 1, today)
+    == held_before(task, person, position, today)
+      + if task.turns[position].holder == person { in_turn(task, position, today) } else { 0 }
+
+  range_list_join(
+    task.turns[0].day,
+    task.turns[position].day,
+    turn_start(task, position + 1, today),
+  )
 }
