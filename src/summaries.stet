@@ -1,11 +1,11 @@
 // A task as one of its participants sees it, with every figure worked out.
-import time { Date }
+import time { Date, DayNumber }
 import server/backend { Now, User }
 import ../share/asks { Ask }
 import ./access { Action, Version }
-import ./days { Share }
+import ./days { Share, days_held }
 import ./faces { Face, face_of, faces_on }
-import ./model { Outcome, Task }
+import ./model { Outcome, Participant, Task }
 import ./state { State }
 import ./strip { Stretch }
 
@@ -36,10 +36,18 @@ pub data Summary {
 }
 
 export query one(user: User, db: State, now: Now, id: Text) -> Summary {
+  claim succeeds == (access.own_task(db, user.id, id) is not none)
+  claim if succeeds {
+    db.task(id) is some(saved) and is_summary_of(result, id, saved, now)
+  }
+
   summarize(db, user, id, access.task(db, user, id), now)
 }
 
 pub fn summarize(db: State, user: User, id: Str, task: Task, now: Moment) -> Summary {
+  claim result.id == id
+  claim is_summary_of(result, id, task, now)
+
   (today, people, turn) = (task.today(now), faces_on(db, user, task), task.last_turn())
   Summary {
     id,
@@ -73,5 +81,56 @@ pub fn summarize(db: State, user: User, id: Str, task: Task, now: Moment) -> Sum
 }
 
 fn among(people: [Face], id: Str) -> Face {
+  claim result.id == id
+
   people.first_where(person => person.id == id) else panic("leads and holders are participants")
+}
+
+// ## What the page has to be sent
+
+pub spec fn is_summary_of(summary: Summary, id: Str, task: Task, now: Moment) -> Bool {
+  today = task.today(now)
+  summary.id == id
+    and summary.version == Version { id, revision: task.revision }
+    and has_standing_of(summary, task)
+    and has_dates_of(summary, task, days.end_day(task, today))
+    and has_parts_of(summary, task, days.end_day(task, today))
+    and strip.is_strip_of(summary.segments.map(it => it.stretch), task, days.end_day(task, today))
+    and summary.segments.all(it => it.holder.id == it.stretch.holder)
+}
+
+spec fn has_standing_of(summary: Summary, task: Task) -> Bool {
+  (move, turn) = (summary.move, task.last_turn())
+  summary.title == task.title
+    and summary.notes == task.notes
+    and summary.lead.id == task.lead
+    and summary.outcome == task.closing?.outcome
+    and move.holder.id == turn.holder
+    and move.passed_by.id == turn.passed_by
+    and move.ask == turn.ask
+    and move.need == turn.need
+}
+
+spec fn has_dates_of(summary: Summary, task: Task, end: DayNumber) -> Bool {
+  summary.start == Date.from_day_number(task.turns[0].day)
+    and summary.due == Date.from_day_number(task.due)
+    and summary.end == Date.from_day_number(end)
+    and summary.age == end - task.turns[0].day
+    and summary.days_late == max(0, end - task.due)
+    and summary.move.days == end - task.last_turn().day
+}
+
+spec fn has_parts_of(summary: Summary, task: Task, end: DayNumber) -> Bool {
+  summary.parts.sum(part => part.share.days) == summary.age
+    and summary.parts.sum(part => part.share.late_days) == summary.days_late
+    and summary.parts.size == task.participants.size
+    and every seat, part in summary.parts {
+      Participant { person, allowance } = task.participants[seat]
+      part.person.id == person
+        and part.turns == task.turns.count(turn => turn.holder == person)
+        and part.share.allowance == allowance
+        and part.share.days == days_held(task, person, task.turns[0].day, end)
+        and part.share.late_days == days_held(task, person, task.due, end)
+        and part.share.days_over == max(0, part.share.days - allowance)
+    }
 }
