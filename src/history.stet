@@ -14,10 +14,30 @@ pub data Entry { by: Face, at: Moment, deed: Text, need: Text? = none, days: Int
 
 // Gives the oldest entry first.
 export query of_task(user: User, db: State, now: Now, id: Text) -> List<Entry> {
+  claim succeeds == (access.own_task(db, user.id, id) is not none)
+  claim if succeeds {
+    db.task(id) is some(saved)
+      and has_turns_of(result, saved, saved.today(now))
+      and has_events_of(result, db, saved, saved.turns.size)
+  }
+
   task = access.task(db, user, id)
-  (today, people) = (task.today(now), Map.of(faces_on(db, user, task), face => (face.id, face)))
+  story(db, user, task, task.today(now))
+}
+
+fn story(db: State, user: User, task: Task, today: DayNumber) -> List<Entry> {
+  claim has_turns_of(result, task, today)
+  claim has_events_of(result, db, task, task.turns.size)
+
+  people = Map.of(faces_on(db, user, task), face => (face.id, face))
   var entries = List<Entry>()
   for position, turn in task.turns {
+    invariant passes(entries).size == position
+    invariant every i, entry in passes(entries) { shows_turn(entry, task, i, today) }
+    invariant entries.sum(it => it.days else 0)
+      == days.turn_start(task, position, today) - task.turns[0].day
+    invariant has_events_of(entries, db, task, position)
+
     entries.push(Entry {
       by: people.get(turn.passed_by) else face_of(db, user, turn.passed_by),
       at: turn.at,
@@ -26,7 +46,16 @@ export query of_task(user: User, db: State, now: Now, id: Text) -> List<Entry> {
       days: days.in_turn(task, position, today),
     })
 
-    for event in task.events.filter(event => event.turn == position) {
+    spec earlier = entries
+    for seen, event in task.events {
+      invariant identical(passes(entries), passes(earlier))
+      invariant entries.sum(it => it.days else 0) == earlier.sum(it => it.days else 0)
+      invariant has_events_of(entries, db, task, position)
+      invariant every it in task.events[..seen] {
+        if it.turn == position { shows_event(entries, db, it) }
+      }
+
+      if event.turn != position { continue }
       by = people.get(event.by) else face_of(db, user, event.by)
       entries.push(Entry { by, at: event.at, deed: describe_event(db, event) })
     }
@@ -68,4 +97,39 @@ fn day_count(count: Int) -> Text { count.with_noun("day", "days") }
 
 fn date_text(day: DayNumber) -> Text {
   zone.format("%b %-d, %Y", Date.from_day_number(day).start_of_day())
+}
+
+// ## What the page has to be sent
+
+// Every pass is there, in order, and their days add up to the task's age.
+spec fn has_turns_of(entries: [Entry], task: Task, today: DayNumber) -> Bool {
+  passes(entries).size == task.turns.size
+    and entries.sum(it => it.days else 0) == days.age(task, today)
+    and every position, entry in passes(entries) { shows_turn(entry, task, position, today) }
+}
+
+spec fn passes(entries: [Entry]) -> [Entry] { entries.filter(it => it.days is not none) }
+
+// days.turn_is_holders shows that these are just the days that the turn adds to its holder's share.
+spec fn shows_turn(entry: Entry, task: Task, position: Int, today: DayNumber) -> Bool {
+  turn = task.turns.get(position) else return false
+  entry.by.id == turn.passed_by
+    and entry.at == turn.at
+    and entry.need == turn.need
+    and entry.days is some(count)
+    and count == days.turn_start(task, position + 1, today) - turn.day
+}
+
+// Every event in this many turns is there. `State.rules` puts each event in one of the task's
+// turns.
+spec fn has_events_of(entries: [Entry], db: State, task: Task, turns: Int) -> Bool {
+  every event in task.events {
+    if 0 <= event.turn < turns { shows_event(entries, db, event) }
+  }
+}
+
+spec fn shows_event(entries: [Entry], db: State, event: Event) -> Bool {
+  any entry in entries {
+    entry.by.id == event.by and entry.at == event.at and entry.deed == describe_event(db, event)
+  }
 }
