@@ -29,11 +29,16 @@ The brief is silent on these. Each says what the app does until the owner decide
 - A pass from an outdated screen is refused, even if the task has since come back to the same holder.
 - A closed task can't be passed or replanned until its lead reopens it.
 
+### The board
+- Everyone sees what they hold now and what they're waiting to get back, which is each open task that they lead or have held, while someone else has it.
+- Each open task that someone is on is on their board just once, and no other task is.
+
 ### Counting days
 - Each day belongs to whoever held the task at its end.
 - The holders' days always add up to the task's age.
 - The holders' late days always add up to how late the task is.
 - Someone is over their allowance when their days, across all their turns, come to more than it.
+- The strip, the history, the totals and a task's own figures all show that same count.
 - Nobody is charged a day for a task that they never held.
 - A day that has been counted never moves to someone else: no pass is backdated, edited or erased, and no task is deleted.
 
@@ -47,6 +52,7 @@ The brief is silent on these. Each says what the app does until the owner decide
 - Today isn't counted until it ends. So a task is 0 days old on its first day, and passing it on before midnight costs nothing.
 - A task that's finished on its due date is on time. The first late day goes to whoever holds it as the due date ends.
 - A holder who is done passes the task on, or back to the lead. They can't stop their own count by closing it.
+- Each part of the board has the earliest due date first. A task that someone is on, but doesn't lead and has never held, is listed as not having reached them.
 - A task that's started by mistake or abandoned is called off, which closes it as finishing does.
 - A reopened task goes to its lead, and so do the days for which it was closed.
 - A due date can't be set to a day that has passed. A late task can keep the one that it has.
