@@ -1,37 +1,85 @@
 // Each person's days, added up over the recent tasks that they share with the user.
+import time { DayNumber }
 import unicode
 import server/backend { Now, User }
 import ../share/periods { recent_days }
 import ./access
-import ./days
+import ./days { Share }
 import ./faces { Face, face_of }
+import ./model { Task }
 import ./state { State }
 
 // `days_over` is added up task by task, so being quick on one doesn't excuse being slow on another.
-pub data Total {
-  person: Face,
-  tasks: Int = 0,
-  holding: Int = 0,
-  days: Int = 0,
-  days_over: Int = 0,
-  late_days: Int = 0,
-}
+pub data Total { person: Face, tasks: Int, holding: Int, days: Int, days_over: Int, late_days: Int }
+
+// One person's part in one task.
+data Row { share: Share, is_holding: Bool }
 
 export query by_person(user: User, db: State, now: Now) -> List<Total> {
-  var totals = Map<Text, Total>()
-  for (_, task) in access.all_tasks(db, user) {
-    today = task.today(now)
-    if today - days.end_day(task, today) > recent_days { continue }
-    for share in days.shares(task, today) {
-      edit total =
-        totals.get_or_insert(share.person, Total { person: face_of(db, user, share.person) })
-      total.tasks += 1
-      total.days += share.days
-      total.days_over += share.days_over
-      total.late_days += share.late_days
-      if task.is_open() and task.last_turn().holder == share.person { total.holding += 1 }
-    }
+  claim succeeds and are_totals_of(result, recent_rows(access.all_tasks(db, user), now))
+
+  rows = recent_rows(access.all_tasks(db, user), now)
+  totals = group(rows).map(((person, theirs)) => add_up(face_of(db, user, person), theirs))
+  prove are_totals_of(totals, rows)
+  most_days_first(totals)
+}
+
+// The claim on `by_person` calls this too, so it needs its own.
+fn recent_rows(tasks: [(Text, Task)], now: Moment) -> List<Row> {
+  claim identical(result, tasks.flat_map(it => rows_of(it.1, it.1.today(now))))
+
+  tasks.flat_map(((_, task)) => rows_of(task, task.today(now)))
+}
+
+fn rows_of(task: Task, today: DayNumber) -> List<Row> {
+  spec is_old = task.closing is some(closed) and today - closed.day > recent_days
+  claim if is_old {
+    result.is_empty()
+  } else {
+    result.map(row => row.share) == days.shares(task, today)
   }
 
-  totals.values().sorted_by(total => (-total.days, unicode.name_key(total.person.name)))
+  if today - days.end_day(task, today) > recent_days { return [] }
+  days.shares(task, today).map(share => Row {
+    share,
+    is_holding: task.is_open() and task.last_turn().holder == share.person,
+  })
+}
+
+fn group(rows: [Row]) -> List<(Text, List<Row>)> {
+  claim every row in rows { result.any(it => it.0 == row.share.person) }
+  claim every it in result {
+    identical(it.1, rows.filter(row => row.share.person == it.0))
+  }
+
+  rows.group_by(row => row.share.person).map((person, theirs) => (person, theirs))
+}
+
+fn add_up(person: Face, rows: [Row]) -> Total {
+  Total {
+    person,
+    tasks: rows.size,
+    holding: rows.count(row => row.is_holding),
+    days: rows.sum(row => row.share.days),
+    days_over: rows.sum(row => row.share.days_over),
+    late_days: rows.sum(row => row.share.late_days),
+  }
+}
+
+fn most_days_first(totals: [Total]) -> List<Total> {
+  claim is_permutation(result, totals)
+
+  totals.sorted_by(total => (-total.days, unicode.name_key(total.person.name)))
+}
+
+// Everyone who has a row has a total, and it's the sum of their own rows.
+spec fn are_totals_of(totals: [Total], rows: [Row]) -> Bool {
+  rows.all(row => totals.any(total => total.person.id == row.share.person))
+    and every total in totals {
+      theirs = rows.filter(row => row.share.person == total.person.id)
+      total.tasks == theirs.size
+        and total.days == theirs.sum(row => row.share.days)
+        and total.days_over == theirs.sum(row => row.share.days_over)
+        and total.late_days == theirs.sum(row => row.share.late_days)
+    }
 }
