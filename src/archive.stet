@@ -12,8 +12,17 @@ import ./state { State }
 import ./summaries { Summary, summarize }
 
 export query search(user: User, db: State, now: Now, query: Query) -> ServerPage<Summary> {
+  search_among(access.all_tasks(db, user), db, user, query, now)
+}
+
+fn search_among(
+  take found: List<(Text, Task)>,
+  db: State,
+  user: User,
+  query: Query,
+  now: Moment,
+) -> ServerPage<Summary> {
   (words, statuses) = (query.search_words(), query.filter_values("outcome"))
-  var found = access.all_tasks(db, user)
   found.retain(((_, task)) => statuses.is_empty() or statuses.has(status_of(task, now).name))
   found.retain(((_, task)) => words.all(word => mentions(db, task, word)))
 

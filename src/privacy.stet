@@ -1,0 +1,157 @@
+// Proves that no reply depends on a task that its caller isn't on. Each function makes one call on
+// two states that differ only in such tasks, and compares the replies or the refusals. Nothing
+// calls them. Add each new export that reads a task.
+import extra/data_table { Query }
+import server/backend { Now, Tx, User }
+import ./access { Version, are_own_tasks, own_task }
+import ./archive
+import ./board
+import ./closing
+import ./history
+import ./leading
+import ./model { Outcome, Task }
+import ./moves { Pass }
+import ./plans { Plan }
+import ./state { State }
+import ./summaries
+import ./totals
+
+// Any number of tasks may be different, or be in just one of the two, if the person isn't on them.
+spec fn look_alike(db: State, other: State, person: Str) -> Bool {
+  identical(db.names, other.names)
+    and identical(db.wants_mail, other.wants_mail)
+    and identical(db.departed, other.departed)
+    and every id: Text {
+      identical(own_task(db, person, id), own_task(other, person, id))
+    }
+}
+
+type Reply<T, E> = sent(T) | refused(E)
+
+fn reply_to<T, E>(call: fn() -> T fails E) -> Reply<T, E> {
+  :sent(call() catch refusal { return :refused(refusal) })
+}
+
+// ## Queries
+
+pub fn plan_tells_nothing(db: State, other: State, user: User, id: Text) -> ProofOnly<Bool>
+    fails nothing {
+  claim if look_alike(db, other, user.id) { result }
+
+  sent = reply_to(() => plans.one(user, db, id))
+  otherwise = reply_to(() => plans.one(user, other, id))
+  proof_only(identical(sent, otherwise))
+}
+
+pub fn summary_tells_nothing(
+  db: State,
+  other: State,
+  user: User,
+  now: Now,
+  id: Text,
+) -> ProofOnly<Bool> fails nothing {
+  claim if look_alike(db, other, user.id) { result }
+
+  sent = reply_to(() => summaries.one(user, db, now, id))
+  otherwise = reply_to(() => summaries.one(user, other, now, id))
+  proof_only(identical(sent, otherwise))
+}
+
+pub fn history_tells_nothing(
+  db: State,
+  other: State,
+  user: User,
+  now: Now,
+  id: Text,
+) -> ProofOnly<Bool> fails nothing {
+  claim if look_alike(db, other, user.id) { result }
+
+  sent = reply_to(() => history.of_task(user, db, now, id))
+  otherwise = reply_to(() => history.of_task(user, other, now, id))
+  proof_only(identical(sent, otherwise))
+}
+
+pub fn board_tells_nothing(db: State, other: State, user: User, now: Now) -> ProofOnly<Bool>
+    fails nothing {
+  claim if look_alike(db, other, user.id) { result }
+
+  lists_agree(db, other, user)
+  sent = reply_to(() => board.mine(user, db, now))
+  otherwise = reply_to(() => board.mine(user, other, now))
+  proof_only(identical(sent, otherwise))
+}
+
+pub fn count_tells_nothing(db: State, other: State, user: User) -> ProofOnly<Bool> fails nothing {
+  claim if look_alike(db, other, user.id) { result }
+
+  lists_agree(db, other, user)
+  sent = reply_to(() => board.holding_count(user, db))
+  otherwise = reply_to(() => board.holding_count(user, other))
+  proof_only(identical(sent, otherwise))
+}
+
+pub fn total_tells_nothing(db: State, other: State, user: User, now: Now) -> ProofOnly<Bool>
+    fails nothing {
+  claim if look_alike(db, other, user.id) { result }
+
+  lists_agree(db, other, user)
+  sent = reply_to(() => totals.by_person(user, db, now))
+  otherwise = reply_to(() => totals.by_person(user, other, now))
+  proof_only(identical(sent, otherwise))
+}
+
+pub fn search_tells_nothing(
+  db: State,
+  other: State,
+  user: User,
+  now: Now,
+  query: Query,
+) -> ProofOnly<Bool> fails nothing {
+  claim if look_alike(db, other, user.id) { result }
+
+  lists_agree(db, other, user)
+  sent = reply_to(() => archive.search(user, db, now, query))
+  otherwise = reply_to(() => archive.search(user, other, now, query))
+  proof_only(identical(sent, otherwise))
+}
+
+fn lists_agree(db: State, other: State, user: User) {
+  claim if look_alike(db, other, user.id) {
+    identical(access.all_tasks(db, user), access.all_tasks(other, user))
+  }
+
+  claim if look_alike(db, other, user.id) {
+    identical(access.open_tasks(db, user), access.open_tasks(other, user))
+  }
+
+  (a, b, c, d) = (
+    access.all_tasks(db, user),
+    access.all_tasks(other, user),
+    access.open_tasks(db, user),
+    access.open_tasks(other, user),
+  ) catch _ {
+    return
+  }
+
+  proof same_ids_same_tasks(a, b, db, other, user.id)
+  proof same_ids_same_tasks(c, d, db, other, user.id)
+}
+
+pub proof fn same_ids_same_tasks(
+  these: [(Text, Task)],
+  those: [(Text, Task)],
+  db: State,
+  other: State,
+  person: Str,
+) {
+  require are_own_tasks(these, db, person) and are_own_tasks(those, other, person)
+
+  spec are_alike = look_alike(db, other, person)
+    and these.all(this => those.any(that => that.0 == this.0))
+    and those.all(that => these.any(this => this.0 == that.0))
+  claim if are_alike { identical(these, those) }
+
+  if are_alike {
+    same_members_sorted(these.map(it => it.0), those.map(it => it.0), (a, b) => a < b)
+  }
+}
