@@ -1,6 +1,7 @@
 // Proves that no reply depends on a task that its caller isn't on. Each function makes one call on
 // two states that differ only in such tasks, and compares the replies or the refusals. Nothing
 // calls them. Add each new export that reads a task.
+import calls { Edit, Seen }
 import extra/data_table { Query }
 import server/backend { Now, Tx, User }
 import ./access { Version, are_own_tasks, own_task }
@@ -36,11 +37,11 @@ fn reply_to<T, E>(call: fn() -> T fails E) -> Reply<T, E> {
 
 pub fn plan_tells_nothing(db: State, other: State, user: User, id: Text) -> ProofOnly<Bool>
     fails nothing {
-  claim if look_alike(db, other, user.id) { result }
+  claim result
 
   sent = reply_to(() => plans.one(user, db, id))
   otherwise = reply_to(() => plans.one(user, other, id))
-  proof_only(identical(sent, otherwise))
+  proof_only(if look_alike(db, other, user.id) { identical(sent, otherwise) })
 }
 
 pub fn summary_tells_nothing(
@@ -50,11 +51,11 @@ pub fn summary_tells_nothing(
   now: Now,
   id: Text,
 ) -> ProofOnly<Bool> fails nothing {
-  claim if look_alike(db, other, user.id) { result }
+  claim result
 
   sent = reply_to(() => summaries.one(user, db, now, id))
   otherwise = reply_to(() => summaries.one(user, other, now, id))
-  proof_only(identical(sent, otherwise))
+  proof_only(if look_alike(db, other, user.id) { identical(sent, otherwise) })
 }
 
 pub fn history_tells_nothing(
@@ -64,40 +65,40 @@ pub fn history_tells_nothing(
   now: Now,
   id: Text,
 ) -> ProofOnly<Bool> fails nothing {
-  claim if look_alike(db, other, user.id) { result }
+  claim result
 
   sent = reply_to(() => history.of_task(user, db, now, id))
   otherwise = reply_to(() => history.of_task(user, other, now, id))
-  proof_only(identical(sent, otherwise))
+  proof_only(if look_alike(db, other, user.id) { identical(sent, otherwise) })
 }
 
 pub fn board_tells_nothing(db: State, other: State, user: User, now: Now) -> ProofOnly<Bool>
     fails nothing {
-  claim if look_alike(db, other, user.id) { result }
+  claim result
 
   lists_agree(db, other, user)
   sent = reply_to(() => board.mine(user, db, now))
   otherwise = reply_to(() => board.mine(user, other, now))
-  proof_only(identical(sent, otherwise))
+  proof_only(if look_alike(db, other, user.id) { identical(sent, otherwise) })
 }
 
 pub fn count_tells_nothing(db: State, other: State, user: User) -> ProofOnly<Bool> fails nothing {
-  claim if look_alike(db, other, user.id) { result }
+  claim result
 
   lists_agree(db, other, user)
   sent = reply_to(() => board.holding_count(user, db))
   otherwise = reply_to(() => board.holding_count(user, other))
-  proof_only(identical(sent, otherwise))
+  proof_only(if look_alike(db, other, user.id) { identical(sent, otherwise) })
 }
 
 pub fn total_tells_nothing(db: State, other: State, user: User, now: Now) -> ProofOnly<Bool>
     fails nothing {
-  claim if look_alike(db, other, user.id) { result }
+  claim result
 
   lists_agree(db, other, user)
   sent = reply_to(() => totals.by_person(user, db, now))
   otherwise = reply_to(() => totals.by_person(user, other, now))
-  proof_only(identical(sent, otherwise))
+  proof_only(if look_alike(db, other, user.id) { identical(sent, otherwise) })
 }
 
 pub fn search_tells_nothing(
@@ -107,14 +108,15 @@ pub fn search_tells_nothing(
   now: Now,
   query: Query,
 ) -> ProofOnly<Bool> fails nothing {
-  claim if look_alike(db, other, user.id) { result }
+  claim result
 
   lists_agree(db, other, user)
   sent = reply_to(() => archive.search(user, db, now, query))
   otherwise = reply_to(() => archive.search(user, other, now, query))
-  proof_only(identical(sent, otherwise))
+  proof_only(if look_alike(db, other, user.id) { identical(sent, otherwise) })
 }
 
+// A lemma, which is written as code so that the claims on these two lists are known in it.
 fn lists_agree(db: State, other: State, user: User) {
   claim if look_alike(db, other, user.id) {
     identical(access.all_tasks(db, user), access.all_tasks(other, user))
@@ -124,7 +126,7 @@ fn lists_agree(db: State, other: State, user: User) {
     identical(access.open_tasks(db, user), access.open_tasks(other, user))
   }
 
-  (a, b, c, d) = (
+  (all, other_all, open, other_open) = (
     access.all_tasks(db, user),
     access.all_tasks(other, user),
     access.open_tasks(db, user),
@@ -133,8 +135,8 @@ fn lists_agree(db: State, other: State, user: User) {
     return
   }
 
-  proof same_ids_same_tasks(a, b, db, other, user.id)
-  proof same_ids_same_tasks(c, d, db, other, user.id)
+  proof same_ids_same_tasks(all, other_all, db, other, user.id)
+  proof same_ids_same_tasks(open, other_open, db, other, user.id)
 }
 
 pub proof fn same_ids_same_tasks(
@@ -154,4 +156,54 @@ pub proof fn same_ids_same_tasks(
   if are_alike {
     same_members_sorted(these.map(it => it.0), those.map(it => it.0), (a, b) => a < b)
   }
+}
+
+// ## Mutations
+
+// Each mutation that names a task, with its arguments.
+pub type Request =
+  | pass(Seen<Version>, Pass)
+  | close(Seen<Version>, Outcome)
+  | reopen(Seen<Version>)
+  | hand_over(Seen<Version>, Text)
+  | take_over(Seen<Version>)
+  | replan(Text, Edit<Plan>)
+
+// allow(lost-edit): Only the reply is compared.
+fn send(request: Request, user: User, take db: State, edit tx: Tx) {
+  match request {
+    :pass(seen, next) => moves.pass(user, edit db, edit tx, seen, next)
+    :close(seen, outcome) => closing.close(user, edit db, edit tx, seen, outcome)
+    :reopen(seen) => closing.reopen(user, edit db, edit tx, seen)
+    :hand_over(seen, to) => leading.hand_over(user, edit db, edit tx, seen, to)
+    :take_over(seen) => leading.take_over(user, edit db, edit tx, seen)
+    :replan(id, change) => _ = plans.update(user, edit db, edit tx, id, change)
+  }
+}
+
+spec fn task_id(request: Request) -> Str {
+  match request {
+    :pass(seen, _) | :close(seen, _) | :reopen(seen) | :hand_over(seen, _) | :take_over(seen) =>
+      seen.value.id
+    :replan(id, _) => id
+  }
+}
+
+// Someone who tries to change a task that they aren't on is refused, just as if it didn't exist.
+pub fn refusal_tells_nothing(
+  db: State,
+  other: State,
+  user: User,
+  edit tx: Tx,
+  request: Request,
+) -> ProofOnly<Bool> fails nothing {
+  claim result
+
+  sent = reply_to(() => send(request, user, copy db, edit tx))
+  otherwise = reply_to(() => send(request, user, copy other, edit tx))
+  proof_only(
+    if look_alike(db, other, user.id) and own_task(db, user.id, task_id(request)) is none {
+      sent is :refused(_) and identical(sent, otherwise)
+    }
+  )
 }
