@@ -1,13 +1,14 @@
 import server/access_test { Customer }
 import server/request_search
-import server/scenarios { anonymous }
+import server/scenarios { anonymous, checkpoint }
 import server/two_worlds
-import ./account { joined, signed_in }
+import ./account { joined, mailed_code, signed_in }
 import ./main { play }
 import ./office { Office, Worker, march, pass_to }
 import ./plans { Plan }
 import ./people { id_of, invited }
 import ./leading
+import ./reset
 
 // This fails if a user can see or change what's another's, or use what's only for staff. It finds
 // each export by itself. What the app is meant to share is listed here.
@@ -51,10 +52,10 @@ test "nobody who isn't on a task can tell that it exists, not even an admin" wit
   })
 }
 
-// A seed takes 15 seconds. To try all 128, make it a parameter of the test and pass --thorough.
+// A seed takes 25 seconds. To try all 128, make it a parameter of the test and pass --thorough.
 test "no request breaks a rule or panics" with scenarios {
   set_time_limit(5m)
-  request_search.run(play, each(0, 1, 2, 3), set_up_users)
+  request_search.run(play, each(0, 1, 2, 3), set_up_for_search)
 }
 
 // List what a lower role may use after `except`, so that a route that's added later is refused too.
@@ -80,6 +81,40 @@ fn set_up_users(name: Str) -> Customer {
     refused: [(signed_out, "/_calls/account/my_name"), (clerk, only_for_admins)],
     leavers: [(lead.client, admin.new_call(Server.people.set_disabled(lead.id, true)))],
   }
+}
+
+// The search can't replay a request that needs a mailed code, or an account that one has opened. So
+// this leaves a task to take over, a lead to hand back, an invitation to withdraw and a code to
+// use.
+fn set_up_for_search(name: Str) -> Customer {
+  customer = set_up_users(name)
+  (admin, clerk, since) = (customer.staff[0], customer.staff[1], checkpoint())
+  lead = Worker { client: customer.people[0], id: id_of(admin, name) }
+  departing = Worker("left-{name}")
+  plan = Plan {
+    title: name,
+    notes: "",
+    due: march(20),
+    participants: [lead.allowed(1), departing.allowed(1)],
+  }
+
+  orphan = departing.start(plan, lead)
+  admin.send(Server.people.set_disabled(departing.id, true))
+  expect lead.sees(orphan).actions.has(:take_over)
+
+  helper = Worker { client: customer.people[1], id: id_of(admin, "helper-{name}") }
+  handed = lead.start(Plan { ..plan, participants: [lead.allowed(1), helper.allowed(1)] }, lead)
+  lead.client.send(Server.leading.hand_over(lead.version(handed), helper.id))
+
+  // Each refusal shows the search a request that works with another sender or another password.
+  admin.send(Server.people.invite("late-{name}", "late-{name}@example.com", :member))
+  admin.send(Server.people.invite("spare-{name}", "spare-{name}@example.com", :member))
+  spare = id_of(admin, "spare-{name}")
+  admin.send(Server.people.set_role(spare, :staff))
+  expect clerk.send(Server.people.withdraw(spare)) fails e and e.kind is :forbidden
+  code = mailed_code("late-{name}", since)
+  expect lead.client.send(Server.reset.set_password(code, "short")) fails e and e.kind is :invalid
+  customer
 }
 
 // Sends each mutation that needs several of its arguments to agree, which the tests can't guess.
