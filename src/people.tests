@@ -2,6 +2,7 @@ import test_tabs { open_tab }
 import server/scenarios { TestClient, anonymous, checkpoint }
 import ./account { mailed_code, signed_in }
 import ./main { play }
+import ./office { Office }
 import ./people
 import ./reset
 import ./roles { Role }
@@ -57,6 +58,43 @@ test "an admin can disable another, even the first, but not themselves" with sce
     ann.send(Server.people.set_disabled(id_of(ann, "admin"), true))
     expect first.send(Server.people.list()) fails e and e.kind is :signed_out
     expect ann.send(Server.people.set_disabled(ann_id, true)) fails e and e.kind is :forbidden
+  })
+}
+
+test "a withdrawn invitation's link stops working, and its name and address are free again"
+    with scenarios, test_tabs {
+  play(() => {
+    ((clerk, _), since) = (invited("Clerk", :staff), checkpoint())
+    clerk.send(Server.people.invite("Ann", "ann@example.com", :member))
+    (code, tab) = (mailed_code("ann", since), clerk.open_tab("/people"))
+    if each(false, true) { tab.click("Disable ann@example.com") }
+    tab.click("Delete ann@example.com")
+
+    expect clerk.send(Server.people.list()).map(it => it.name).sorted() == ["Admin", "Clerk"]
+    expect anonymous().send(Server.reset.set_password(code, "a-password")) fails e
+      and e.message == "This link has been used or has expired."
+    expect invited("Ann").0.send(Server.account.my_name()) == "Ann"
+  })
+}
+
+test "only staff who outrank someone can withdraw their invitation" with scenarios {
+  play(() => {
+    ((sender, _), admin) = (invited("Bo", each(Role.member, Role.staff)), signed_in("admin"))
+    admin.send(Server.people.invite("Ann", "ann@example.com", :staff))
+    expect sender.send(Server.people.withdraw(id_of(admin, "ann"))) fails e and e.kind is :forbidden
+    expect admin.send(Server.people.list()).any(it => it.name == "Ann" and it.is_invited)
+  })
+}
+
+test "someone who has joined can't be withdrawn, so their tasks keep their name" with scenarios {
+  play(() => {
+    (team, admin, has_left) = (Office(), signed_in("admin"), each(false, true))
+    id = team.ann.start(team.plan(), team.ann)
+    if has_left { admin.send(Server.people.set_disabled(team.ann.id, true)) }
+    expect admin.send(Server.people.withdraw(team.ann.id)) fails e and e.code == "in_use"
+
+    summary = team.bo.sees(id)
+    expect summary.lead.name == "Ann" and summary.actions.has(:take_over) == has_left
   })
 }
 
