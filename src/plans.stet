@@ -25,6 +25,7 @@ export mutation start(
   plan: Plan,
   first: Pass,
 ) -> Text {
+  claim succeeds == is_valid_start(old tx, zone, plan, first.to)
   claim if succeeds {
     db.task(result) is some(saved)
       and has_plan(saved, plan)
@@ -59,6 +60,12 @@ export mutation update(
   id: Text,
   change: Edit<Plan>,
 ) -> Plan {
+  claim succeeds
+    == ((old db).task(id) is some(was)
+      and was.lead == user.id
+      and was.closing is none
+      and change.over(plan_of(was)) returns plan
+      and is_valid_replan(old tx, was, plan))
   claim if succeeds {
     (old db).task(id) is some(was)
       and db.task(id) is some(saved)
@@ -84,18 +91,6 @@ export mutation update(
   replanned.record(changes, tx.user_id, tx.now)
   db.save(id, replanned)
   plan
-}
-
-spec fn has_plan(task: Task, plan: Plan) -> Bool {
-  task.title == plan.title
-    and task.notes == plan.notes
-    and task.due == plan.due.day_number()
-    and are_same_people(task.participants, plan.participants)
-}
-
-// With the same allowances, in any order.
-spec fn are_same_people(these: [Participant], those: [Participant]) -> Bool {
-  these == those or (these.all(it => those.has(it)) and those.all(it => these.has(it)))
 }
 
 fn plan_of(task: Task) -> Plan {
@@ -136,6 +131,8 @@ pub fn changes_between(was: Task, task: Task) -> List<Change> {
 
 // Without one of its holders, a task's days wouldn't add up.
 fn check_holders_stay(db: State, task: Task, participants: [Participant]) {
+  claim succeeds == task.turns.all(turn => model.includes(participants, turn.holder))
+
   for turn in task.turns {
     if not model.includes(participants, turn.holder) {
       fail calls.invalid(
@@ -160,4 +157,40 @@ fn check_participants(participants: [Participant], lead: Str) {
   if not model.includes(participants, lead) {
     fail calls.invalid("The lead has to be on the task.")
   }
+}
+
+// ## For claims
+
+spec fn is_valid_start(tx: Tx, zone: Str, plan: Plan, first_holder: Str) -> Bool {
+  calendar.day_in(zone, tx.now) is some(today)
+    and today <= plan.due.day_number()
+    and is_team(plan.participants, tx.user_id)
+    and model.includes(plan.participants, first_holder)
+    and plan.participants.all(it => account.is_active(tx, it.person))
+}
+
+// A due date that has passed can stay, and so can someone who has since been disabled.
+spec fn is_valid_replan(tx: Tx, was: Task, plan: Plan) -> Bool {
+  (plan.due.day_number() == was.due or was.today(tx.now) <= plan.due.day_number())
+    and is_team(plan.participants, was.lead)
+    and was.turns.all(turn => model.includes(plan.participants, turn.holder))
+    and plan.participants.all(it => was.has(it.person) or account.is_active(tx, it.person))
+}
+
+spec fn is_team(participants: [Participant], lead: Str) -> Bool {
+  participants.size <= 12
+    and model.are_distinct(participants)
+    and model.includes(participants, lead)
+}
+
+spec fn has_plan(task: Task, plan: Plan) -> Bool {
+  task.title == plan.title
+    and task.notes == plan.notes
+    and task.due == plan.due.day_number()
+    and are_same_people(task.participants, plan.participants)
+}
+
+// With the same allowances, in any order.
+spec fn are_same_people(these: [Participant], those: [Participant]) -> Bool {
+  these == those or (these.all(it => those.has(it)) and those.all(it => these.has(it)))
 }
