@@ -1,3 +1,4 @@
+import tasks
 import test_tabs { css }
 import server/scenarios
 import ./account { signed_in }
@@ -55,5 +56,20 @@ test "a participant can take over while the lead's account is disabled" with tes
     tab.reload()
     tab.click("Pass Lease")
     expect tab.texts(css(".receivers .name")) == ["Cy"]
+  })
+}
+
+test "when two participants take over at once, exactly one of them leads" {
+  play(() => {
+    team = Office()
+    id = team.ann.start(team.plan(), team.ann)
+    signed_in("admin").send(Server.people.set_disabled(team.ann.id, true))
+    (heirs, call) = ([team.bo, team.cy], Server.leading.take_over(team.bo.version(id)))
+    won = simulate(
+      only: [],
+      () => tasks.map_index(2, i => heirs[i].client.post_call(call).status() == 200),
+    )
+    expect won[0] != won[1]
+    expect team.bo.sees(id).lead.name == if won[0] { "Bo" } else { "Cy" }
   })
 }

@@ -2,9 +2,11 @@ import tasks
 import test_tabs { BrowserTab, css }
 import server/scenarios { becomes_true, kill, start, wait }
 import ./account { signed_in }
+import ./closing
 import ./main { play }
 import ./office { Office, Worker, pass_to }
 import ./people
+import ./plans { Plan }
 
 with scenarios
 
@@ -77,10 +79,10 @@ test "an outdated pass is refused, even when the task has come back to the same 
 
 test "when the holder and the lead pass at once, exactly one of them succeeds" {
   play(() => {
+    team = Office()
+    id = team.ann.start(team.plan(), team.bo)
+    seen = team.ann.version(id)
     simulate(only: [], () => {
-      team = Office()
-      id = team.ann.start(team.plan(), team.bo)
-      seen = team.ann.version(id)
       (passers, receivers) = ([team.ann, team.bo], [team.cy, team.ann])
       statuses = tasks.map_index(
         2,
@@ -89,6 +91,29 @@ test "when the holder and the lead pass at once, exactly one of them succeeds" {
       expect statuses.count(status => status == 200) == 1
       expect team.turns_each(id) == if statuses[0] == 200 { [0, 1, 1] } else { [1, 1, 0] }
     })
+  })
+}
+
+test "a pass can't land on a task that's being closed, or on someone who's being taken off" {
+  play(() => {
+    (team, is_closing) = (Office(), each(true, false))
+    id = team.ann.start(team.plan(), team.bo)
+    seen = team.ann.version(id)
+    without_cy = Plan { ..team.plan(), participants: team.plan().participants[..2] }
+    racing = [
+      team.bo.client.new_call(Server.moves.pass(seen, pass_to(team.cy))),
+      if is_closing {
+        team.ann.client.new_call(Server.closing.close(seen, :finished))
+      } else {
+        team.ann.client.new_call(Server.plans.update(id, calls.Edit.of(team.plan(), without_cy)))
+      },
+    ]
+
+    won = simulate(only: [], () => tasks.map_index(2, i => racing[i].send().status() == 200))
+    expect won[0] != won[1]
+    expect (team.ann.sees(id).outcome is not none) == (is_closing and won[1])
+    turns: List<Int> = if won[0] { [0, 1, 1] } else if is_closing { [0, 1, 0] } else { [0, 1] }
+    expect team.turns_each(id) == turns
   })
 }
 
