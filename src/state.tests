@@ -66,6 +66,23 @@ test "a task begins today, led by whoever started it" {
   ])))
 }
 
+test "a task begins open, with a pass that has its maker's name and the right time" {
+  first = turn("bo", 5)
+  for task in [
+    task_with([Turn { ..first, passed_by: "cy" }]),
+    task_with([Turn { ..first, at: noon_on(4) }]),
+    task_with([Turn { ..first, day: 4 }]),
+    Task { ..task_with([first]), closing: closed_on(5).closing },
+  ] {
+    expect not is_allowed("ann", current => current.add("new", task))
+  }
+}
+
+test "a closed task can't be passed, even as of the day that it was closed" {
+  turns = lease().turns + [Turn { ..turn("cy", 5), day: 3 }]
+  expect not may_save("ann", Task { ..closed_on(3), turns }, was: closed_on(3))
+}
+
 test "only the holder or the lead can pass a task" {
   passer = each("ann", "bo", "cy", "stranger")
   expect may_save(passer, passed(turn("cy", 5, passed_by: passer))) == (passer is "ann" | "bo")
@@ -118,6 +135,18 @@ test "a closed task only goes back to its lead, from the day that it was closed"
   expect not may_save("bo", passed(Turn { ..turn("ann", 5, passed_by: "bo"), day: 3 }), was: closed)
 }
 
+test "a task's last holder can't reopen it, and its lead can't without a pass to show for it" {
+  expect not may_save(
+    "bo",
+    passed(Turn { ..turn("bo", 5, passed_by: "bo"), day: 3 }),
+    was: closed_on(3),
+  )
+  expect not may_save("bo", Task { ..lease(), lead: "bo" }, was: Task {
+    ..closed_on(3),
+    lead: "bo",
+  })
+}
+
 test "only the lead hands over the lead, unless they have left" {
   led_by_bo = Task { ..lease(), lead: "bo" }
   expect may_save("ann", led_by_bo) and not may_save("bo", led_by_bo)
@@ -125,6 +154,10 @@ test "only the lead hands over the lead, unless they have left" {
   orphaned = Task { ..lease(), lead: "cy" }
   expect may_save("bo", led_by_bo, was: orphaned)
   expect not may_save(each("ann", "stranger"), led_by_bo, was: orphaned)
+  expect may_save("bo", Task { ..closed_on(3), lead: "bo" }, was: Task {
+    ..closed_on(3),
+    lead: "cy",
+  })
 }
 
 test "every change outdates the screens that showed the task" {
