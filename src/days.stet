@@ -135,10 +135,4 @@ pub proof fn turn_is_holders(task: Task, position: Size, today: DayNumber, perso
   claim held_before(task, person, position + 1, today)
     == held_before(task, person, position, today)
       + if task.turns[position].holder == person { in_turn(task, position, today) } else { 0 }
-
-  range_list_join(
-    task.turns[0].day,
-    task.turns[position].day,
-    turn_start(task, position + 1, today),
-  )
 }
