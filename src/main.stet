@@ -20,6 +20,7 @@ import ./state { database }
 
 // No query or mutation can look inside a saved task, except through access.look_inside.
 claim never uses private_rows.read_as except [access.look_inside, state.State.rules]
+claim never uses private_rows.Private.read_for_index except [state.TaskIndexes.add_keys]
 
 fn main() {
   system.private_file_modes()  // so that this machine's other users can't read what it saves

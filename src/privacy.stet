@@ -1,7 +1,7 @@
-// Proves that no reply depends on a task that its caller isn't on. Each function makes one call on
-// two states that differ only in such tasks, and compares the replies or the refusals. Nothing
-// calls them. Add each new export that reads a task.
-import calls { Edit, Seen }
+// Proves that no reply depends on a task that its caller isn't on. Each query is called on two
+// states that differ only in such tasks, and the replies or refusals are compared. Nothing calls
+// this code. Add each new export that reads a task.
+import calls { CallError, Edit, Seen }
 import extra/data_table { Query }
 import server/backend { Now, Tx, User }
 import ./access { Version, are_own_tasks, own_task }
@@ -169,8 +169,27 @@ pub type Request =
   | take_over(Seen<Version>)
   | replan(Text, Edit<Plan>)
 
-// allow(lost-edit): Only the reply is compared.
-fn send(request: Request, user: User, take db: State, edit tx: Tx) {
+// Someone who tries to change a task that they aren't on is refused, and in the same words whether
+// or not it exists.
+pub fn outsider_is_refused(
+  edit db: State,
+  edit tx: Tx,
+  user: User,
+  request: Request,
+) -> ProofOnly<Bool> fails nothing {
+  claim result
+
+  spec is_outsider = own_task(db, user.id, task_id(request)) is none
+  send(request, user, edit db, edit tx) catch refusal {
+    is_plain = refusal is CallError(sent)
+      and sent == calls.not_found("There's no such task, or you aren't on it.")
+    return proof_only(if is_outsider { is_plain })
+  }
+
+  proof_only(not is_outsider)
+}
+
+fn send(request: Request, user: User, edit db: State, edit tx: Tx) {
   match request {
     :pass(seen, next) => moves.pass(user, edit db, edit tx, seen, next)
     :close(seen, outcome) => closing.close(user, edit db, edit tx, seen, outcome)
@@ -187,23 +206,4 @@ spec fn task_id(request: Request) -> Str {
       seen.value.id
     :replan(id, _) => id
   }
-}
-
-// Someone who tries to change a task that they aren't on is refused, just as if it didn't exist.
-pub fn refusal_tells_nothing(
-  db: State,
-  other: State,
-  user: User,
-  edit tx: Tx,
-  request: Request,
-) -> ProofOnly<Bool> fails nothing {
-  claim result
-
-  sent = reply_to(() => send(request, user, copy db, edit tx))
-  otherwise = reply_to(() => send(request, user, copy other, edit tx))
-  proof_only(
-    if look_alike(db, other, user.id) and own_task(db, user.id, task_id(request)) is none {
-      sent is :refused(_) and identical(sent, otherwise)
-    }
-  )
 }
