@@ -16,15 +16,17 @@ Open http://127.0.0.1:8081 and create an account, with the code that the server 
 ## What's proved, and what's only tested
     stet prove --thorough && stet test --thorough --scripts
 
-**Proved of every mutation** (src/state.stet and src/task_rules.stet):
-- Only a task's holder or its lead can pass it.
-- Only the lead changes its plan, closes it, reopens it or hands it over. A participant can take over only from a lead who is recorded as having left.
+**Proved of every mutation,** including any that's added later (src/state.stet and src/task_rules.stet):
+- Only someone who is on a task can change it, and only its holder or its lead can pass it.
+- Only the lead changes its plan, closes it, reopens it or hands it over. A participant can take over only from a lead who is recorded as having left. That this record follows the disabling of accounts is only tested.
 - A pass is saved under its maker's name and today's date, except that a reopened task is the lead's from the day that it was closed.
 - No pass is edited or erased, no task is deleted, and no change gives a counted day to someone else.
+- Every change of title, notes, due date, people, allowance or lead, and every closing, is recorded with its maker's name and its time. Nothing false is recorded, and no record is edited or erased.
 
-**Proved of passing** (src/moves.stet and src/access.stet):
-- A pass is refused unless it names the task's latest revision, and every change makes a new revision. That the page sends the revision that it showed is only tested.
-- The holder and the lead of an open task always have permission to pass it.
+**Proved of today's mutations** (src/moves.stet, plans.stet, closing.stet and leading.stet):
+- A pass is accepted just when the holder or the lead of an open task names its latest revision, and chooses another participant who can sign in. It's then saved as it was asked for.
+- Every change makes a new revision, so an outdated pass is refused. That the page sends the revision that it showed is only tested.
+- Starting, replanning, closing, reopening, handing over and taking over are each accepted just when they're valid, and save the plan, the outcome or the lead that was asked for.
 
 **Proved of the count** (src/days.stet):
 - Each person's days are just those at whose end they held the task, and everyone's add up to its age.
@@ -32,13 +34,33 @@ Open http://127.0.0.1:8081 and create an account, with the code that the server 
 - Someone is over by as much as their days, across all their turns, exceed their allowance.
 - Someone who never held a task is charged nothing.
 
-**Checked whenever a task is made or changed,** by its type (src/model.stet): it has one holder, its holders and its lead are participants, and each pass says what's needed.
+**Proved of what the page is sent** (src/summaries.stet, strip.stet, history.stet, board.stet and totals.stet):
+- A task's holder, lead, dates, age, lateness and each person's figures are the saved and counted ones.
+- Its strip has every counted day once, in order and under its holder. The days marked as over are those after that person's allowance ran out.
+- Its history has every pass in order, with the days of its turn, and those add up to its age. It has every recorded change too. The wording, and where a change comes among the passes, are only tested.
+- The board has each of your open tasks once and no others: as yours if you hold it, as awaited if you lead it or have held it, and otherwise as not having reached you. The earliest due date is first.
+- Each colleague's total of days, days over and late days is the sum of theirs on the recent tasks that you share. The order, and how many they hold now, are only tested.
+
+**Proved of privacy** (src/access.stet and src/privacy.stet):
+- You can read a task just when you're on it.
+- The board and its count, a task's summary, history and plan, the search and the totals all give you the same reply or refusal, whatever tasks there are that you aren't on.
+- If you try to change a task that you aren't on, you're refused in the same words as if it didn't exist.
+- Those two cover the exports that src/privacy.stet lists. It's only tested that the others give nothing away, that a new task's id doesn't, and that mail goes to nobody but the new holder. Nothing checks how long a reply takes.
+
+**Where the proofs stop:**
+- They take the server's clock, the day in a time zone, who is signed in, and Stet's store on trust. If the clock is set back across midnight, a day that had ended is today again, and a pass can still move it.
+- They're about calls that don't panic, and a change that's accepted can still fail on a full disk. Only a pass is proved not to panic, with the exceptions that src/moves.stet lists.
+- They end at the server's reply, and don't cover changes that an earlier release saved.
+
+**Checked at run time,** on every change:
+- A task has one holder, its holders and its lead are participants, and each pass says what's needed (its type, in src/model.stet).
+- Only staff can set someone else's name or say who has left, nobody can turn someone else's mail on or off, and no two people have the same name (src/state.stet).
 
 **Only tested:**
-- Which day it is in a task's time zone. The proofs take that, and the server's clock, on trust.
-- That an outsider can't tell that a task exists. It's proved that the one function by which a query can read a task gives it only to a participant.
-- The strip, the board, the history, the search, the totals, mail, accounts, and all that the page shows.
-- Two people acting at once, lost replies, crashes and restarts.
+- Which day it is in a task's time zone.
+- All that the page draws, the buttons that it's told to offer, people's names and colors, what a search finds, mail and accounts.
+- Two people acting at once, in a few orders, and lost replies, crashes and restarts.
+- That generated requests, which get every mutation to save, never cause a panic.
 
 ## Reading the code
 Start with src/model.stet for what a task is, src/days.stet for the count, and src/access.stet for who may do what. Most other files in src/ export what one of the screens in site/src/ calls.
