@@ -70,16 +70,19 @@ def wait_for(port):
     raise SystemExit("The server didn't start.")
 
 
-def main():
+def run(scene, log=None):
     port = int(os.environ["PORT"])
     settings = {"ADMIN_EMAIL": EMAIL, "ADMIN_PASSWORD": PASSWORD}
-    server = subprocess.Popen([os.environ["PROGRAM"]], env=os.environ | settings)
+    server = subprocess.Popen(
+        [os.environ["PROGRAM"]], env=os.environ | settings, stdout=log, stderr=log
+    )
     try:
         wait_for(port)
-        check(Client(port))
+        scene(Client(port))
     finally:
         server.kill()
         server.wait()
 
 
-main()
+if __name__ == "__main__":
+    run(check)

@@ -1,0 +1,61 @@
+#!/usr/bin/env python3
+"""A stranger puts the admin on more tasks than one request has the memory for. The admin still has
+to be able to find their own work, and to disable the stranger.
+
+The gate doesn't run this. Run `stet build && slow/flood.py`.
+"""
+import os
+import re
+import sys
+import tempfile
+import time
+from pathlib import Path
+
+TOP = Path(__file__).resolve().parent.parent
+sys.path.append(str(TOP / "test"))
+from large import EMAIL, PASSWORD, Client, run, start_task
+
+TASKS = 16_000
+
+
+def join(client, log):
+    details = {"name": "Mal", "email": "mal@example.com", "password": PASSWORD}
+    client.call("account/join", **details, code=None)
+    for _ in range(100):
+        time.sleep(0.1)
+        if mailed := re.search(r'"Your code to join"\n.* (\S+)\n', log.read_text()):
+            return client.call("account/join", **details, code=mailed[1])
+    raise SystemExit(f"No code was mailed:\n{log.read_text()}")
+
+
+def check(admin, log):
+    admin.call("account/sign_in", email=EMAIL, password=PASSWORD)
+    admin.call("move_mail/set_wanted", is_on=False)
+    stranger = Client(admin.connection.port)
+    join(stranger, log)
+    ids = {face["name"]: face["id"] for face in admin.call("faces/colleagues")}
+    own_task = start_task(admin, ids["Admin"])
+
+    participants = [{"person": person, "allowance": 0} for person in ids.values()]
+    plan = {"title": "Junk", "notes": "😀" * 4000, "due": "9999-12-31", "participants": participants}
+    first = {"to": ids["Admin"], "ask": "draft", "need": "😀" * 1000}
+    for _ in range(TASKS):
+        stranger.call("plans/start", zone="UTC", plan=plan, first=first)
+
+    # Every screen waits for this count, including the one on which people are disabled.
+    assert admin.call("board/holding_count") == TASKS + 1
+    admin.call("people/set_disabled", id=ids["Mal"], is_disabled=True)
+
+    query = {"search": "éé", "filter": "", "sort": "", "page": 1, "page_size": 25}
+    assert [row["id"] for row in admin.call("archive/search", query=query)["rows"]] == [own_task]
+    assert admin.call("archive/search", query=query | {"search": ""})["total"] == TASKS + 1
+    assert [total["tasks"] for total in admin.call("totals/by_person")] == [TASKS + 1, TASKS]
+    print("The admin's count, search and totals all answered.")
+
+
+with tempfile.TemporaryDirectory() as folder:
+    os.environ.update(PROGRAM=str(TOP / "tmp/main"), DATA=f"{folder}/data", SMTP="log")
+    os.environ.setdefault("PORT", "18080")
+    log = Path(folder, "log")
+    with log.open("w") as output:
+        run(lambda admin: check(admin, log), output)
