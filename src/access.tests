@@ -1,14 +1,20 @@
+import tasks
+import extra/data_table { Query }
 import server/access_test { Customer }
 import server/request_search
 import server/scenarios { anonymous, checkpoint }
 import server/two_worlds
 import ./account { joined, mailed_code, signed_in }
+import ./archive
+import ./board
 import ./main { play }
+import ./model { Turn, noon_on, task_with, turn }
 import ./office { Office, Worker, march, pass_to }
 import ./plans { Plan }
 import ./people { id_of, invited }
 import ./leading
 import ./reset
+import ./totals
 
 // This fails if a user can see or change what's another's, or use what's only for staff. It finds
 // each export by itself. What the app is meant to share is listed here.
@@ -139,4 +145,30 @@ fn make_every_change(lead: Worker, helper: Worker, title: Str) {
   lead.client.send(Server.leading.hand_over(lead.version(orphan), departing.id))
   signed_in("admin").send(Server.people.set_disabled(departing.id, true))
   lead.client.send(Server.leading.take_over(lead.version(orphan)))
+}
+
+// ## What other people's tasks can cost someone
+
+// Bo holds 400 tasks of 100 KB each.
+fn with_bulky_tasks() -> State {
+  var db = State {}
+  bulky = task_with(List.filled(25, Turn { ..turn("bo", 0), need: "😀".repeat(1_000) }))
+  for number in 0..400 { db.add("{number}", bulky) }
+  db
+}
+
+type TaskList = count | board | search | totals
+
+// Anyone can put someone on a task, and make it as long as they like.
+test "each list fits in a fifth of the memory that its reader's tasks take" {
+  (db, bo, now) = (with_bulky_tasks(), backend.fake_user("bo"), noon_on(1))
+  list = each(TaskList.count, :board, :search, :totals)
+  listed = tasks.isolated(limits: tasks.Limits { memory: 8 << 20 }, () => match list {
+    :count => board.holding_count(bo, db)
+    :board => Int(board.mine(bo, db, now).holding.size)
+    :search => archive.search(bo, db, now, Query {}).total
+    :totals => totals.by_person(bo, db, now)[0].tasks
+  })
+
+  expect listed == 400
 }
