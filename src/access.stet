@@ -57,24 +57,22 @@ pub fn look_inside(user: User, row: Private<Task>) -> read Task? {
   if task.has(user.id) { task } else { none }
 }
 
-// Returns the user's open tasks, each with its id.
-pub fn open_tasks(db: State, user: User) -> List<(Text, Task)> {
-  claim succeeds and are_own_tasks(result, db, user.id)
-  claim succeeds and every id: Text {
-    result.any(found => found.0 == id)
-      == (own_task(db, user.id, id) is some(own) and own.closing is none)
+// These two give ids, so that a list reads one task at a time. Anyone can put the user on a task,
+// so theirs may not all fit in a request's memory.
+pub fn open_ids(db: State, user: User) -> List<Text> {
+  claim are_ascending(result)
+  claim every id: Text {
+    result.has(id) == (own_task(db, user.id, id) is some(own) and own.closing is none)
   }
 
-  db.tasks.all_with_key(it => it.open, user.id).keys().map(id => (id, task(db, user, id)))
+  db.tasks.all_with_key(it => it.open, user.id).keys()
 }
 
-pub fn all_tasks(db: State, user: User) -> List<(Text, Task)> {
-  claim succeeds and are_own_tasks(result, db, user.id)
-  claim succeeds and every id: Text {
-    result.any(found => found.0 == id) == (own_task(db, user.id, id) is not none)
-  }
+pub fn all_ids(db: State, user: User) -> List<Text> {
+  claim are_ascending(result)
+  claim every id: Text { result.has(id) == (own_task(db, user.id, id) is not none) }
 
-  db.tasks.all_with_key(it => it.all, user.id).keys().map(id => (id, task(db, user, id)))
+  db.tasks.all_with_key(it => it.all, user.id).keys()
 }
 
 // Someone who isn't on a task can't tell it from one that doesn't exist.
@@ -127,12 +125,9 @@ pub spec fn as_shown(db: State, version: Version) -> Task? {
   if saved.revision == version.revision { saved } else { none }
 }
 
-// Each is one of the person's tasks, as it's saved under that id, and none is there twice.
-pub spec fn are_own_tasks(found: [(Text, Task)], db: State, person: Str) -> Bool {
-  (every item in found {
-    own_task(db, person, item.0) is some(own) and identical(own, item.1)
-  })
-    and every later in 0..found.size {
-      every earlier in 0..later { found[earlier].0 < found[later].0 }
-    }
+// So none is there twice.
+pub spec fn are_ascending(ids: [Text]) -> Bool {
+  every later, id in ids {
+    every earlier in 0..later { ids[earlier] < id }
+  }
 }

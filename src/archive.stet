@@ -11,40 +11,56 @@ import ./model { Task }
 import ./state { State }
 import ./summaries { Summary, summarize }
 
+// All that's kept of a matching task while the matches are sorted.
+data Match { id: Text, title: Text, age: Int, due: Int }
+
 export query search(user: User, db: State, now: Now, query: Query) -> ServerPage<Summary> {
-  search_among(access.all_tasks(db, user), db, user, query, now)
-}
-
-fn search_among(
-  take found: List<(Text, Task)>,
-  db: State,
-  user: User,
-  query: Query,
-  now: Moment,
-) -> ServerPage<Summary> {
-  (words, statuses) = (query.search_words(), query.filter_values("outcome"))
-  found.retain(((_, task)) => statuses.is_empty() or statuses.has(status_of(task, now).name))
-  found.retain(((_, task)) => words.all(word => mentions(db, task, word)))
-
-  order = query.order("-due")
-  match order.field {
-    "title" => found.sort_by(((_, task)) => unicode.name_key(task.title))
-    "age" => found.sort_by(((_, task)) => days.age(task, task.today(now)))
-    else => found.sort_by(((_, task)) => task.due)
-  }
-
-  if order.is_descending { found.reverse() }
-
-  page = query.page_of(found)
-  rows = page.rows.map(((id, task)) => summarize(db, user, id, task, now))
+  page = query.page_of(matching_ids(db, user, query, now))
+  rows = page.rows.map(id => summarize(db, user, id, access.task(db, user, id), now))
   ServerPage { rows, total: page.total, query: page.query }
 }
 
-fn mentions(db: State, task: Task, word: Str) -> Bool {
-  text_search.contains(task.title, word)
-    or task.participants.any(
-      participant => text_search.contains(account.name_of(db, participant.person), word)
-    )
+fn matching_ids(db: State, user: User, query: Query, now: Moment) -> List<Text> {
+  (words, statuses) = (query.search_words(), query.filter_values("outcome"))
+  tried = access.all_ids(db, user)
+    .map(id => as_match(db, id, access.task(db, user, id), words, statuses, now))
+  in_order(tried.filter_map(it => it), query).map(it => it.id)
+}
+
+fn as_match(
+  db: State,
+  id: Str,
+  task: Task,
+  words: [Text],
+  statuses: [Text],
+  now: Moment,
+) -> Match? {
+  if not (statuses.is_empty() or statuses.has(status_of(task, now).name)) { return none }
+  if not has_words(text_of(db, task), words) { return none }
+  Match { id, title: task.title, age: days.age(task, task.today(now)), due: task.due }
+}
+
+fn has_words(text: Str, words: [Text]) -> Bool {
+  words.all(word => text_search.contains(text, word))
+}
+
+// What a search looks in.
+fn text_of(db: State, task: Task) -> Text {
+  var text: Text = copy task.title
+  for participant in task.participants { text += " {account.name_of(db, participant.person)}" }
+  text
+}
+
+fn in_order(take found: List<Match>, query: Query) -> List<Match> {
+  order = query.order("-due")
+  match order.field {
+    "title" => found.sort_by(it => unicode.name_key(it.title))
+    "age" => found.sort_by(it => it.age)
+    else => found.sort_by(it => it.due)
+  }
+
+  if order.is_descending { found.reverse() }
+  found
 }
 
 fn status_of(task: Task, now: Moment) -> Status {

@@ -1,7 +1,6 @@
 // What someone holds now, and what they're waiting to get back.
 import server/backend { Now, User }
 import ./access { own_task }
-import ./model { Task }
 import ./state { State }
 import ./summaries { Summary, is_summary_of, summarize }
 
@@ -12,56 +11,62 @@ pub data Board {
   upcoming: List<Summary> = [],
 }
 
+type Pile = holding | waiting | upcoming
+data Card { pile: Pile, due: Int, summary: Summary }
+
 export query mine(user: User, db: State, now: Now) -> Board {
   claim succeeds and is_pile(result.holding, :holding, db, user.id, now)
   claim succeeds and is_pile(result.waiting, :waiting, db, user.id, now)
   claim succeeds and is_pile(result.upcoming, :upcoming, db, user.id, now)
 
-  tasks = access.open_tasks(db, user).sorted_by(((_, task)) => task.due)
-  board = deal(db, user, tasks, now)
-  proof dealt_is_pile(board.holding, :holding, tasks, db, user.id, now)
-  proof dealt_is_pile(board.waiting, :waiting, tasks, db, user.id, now)
-  proof dealt_is_pile(board.upcoming, :upcoming, tasks, db, user.id, now)
+  var cards = access.open_ids(db, user).map(id => card_for(db, user, id, now))
+  cards.sort_by(card => card.due)
+  board = Board {
+    holding: those_in(:holding, cards),
+    waiting: those_in(:waiting, cards),
+    upcoming: those_in(:upcoming, cards),
+  }
+
+  proof dealt_is_pile(board.holding, :holding, cards, db, user.id, now)
+  proof dealt_is_pile(board.waiting, :waiting, cards, db, user.id, now)
+  proof dealt_is_pile(board.upcoming, :upcoming, cards, db, user.id, now)
   board
 }
 
-fn deal(db: State, user: User, tasks: [(Text, Task)], now: Moment) -> Board {
-  proved require every item in tasks { item.1.closing is none }
-  claim are_cards_of(result.holding, those_in(:holding, tasks, user.id), now)
-  claim are_cards_of(result.waiting, those_in(:waiting, tasks, user.id), now)
-  claim are_cards_of(result.upcoming, those_in(:upcoming, tasks, user.id), now)
-
-  var board = Board {}
-  for done, (id, task) in tasks {
-    invariant are_cards_of(board.holding, those_in(:holding, tasks[..done], user.id), now)
-    invariant are_cards_of(board.waiting, those_in(:waiting, tasks[..done], user.id), now)
-    invariant are_cards_of(board.upcoming, those_in(:upcoming, tasks[..done], user.id), now)
-
-    summary = summarize(db, user, id, task, now)
-    if task.last_turn().holder == user.id {
-      board.holding.push(summary)
-    } else if task.lead == user.id or task.was_held_by(user.id) {
-      board.waiting.push(summary)
-    } else {
-      board.upcoming.push(summary)
-    }
+fn card_for(db: State, user: User, id: Str, now: Moment) -> Card {
+  claim if pile_of(db, user.id, id) is not none {
+    succeeds and result.summary.id == id and is_true(result, db, user.id, now)
   }
 
-  board
+  task = access.task(db, user, id)
+  pile: Pile = if task.last_turn().holder == user.id {
+    :holding
+  } else if task.lead == user.id or task.was_held_by(user.id) {
+    :waiting
+  } else {
+    :upcoming
+  }
+
+  Card { pile, due: task.due, summary: summarize(db, user, id, task, now) }
+}
+
+fn those_in(pile: Pile, cards: [Card]) -> List<Summary> {
+  cards.filter(card => card.pile == pile).map(card => card.summary)
 }
 
 export query holding_count(user: User, db: State) -> Int {
-  claim succeeds and result == those_in(:holding, access.open_tasks(db, user), user.id).size
+  claim succeeds
+    and result == access.open_ids(db, user).count(id => pile_of(db, user.id, id) == :holding)
 
-  access.open_tasks(db, user).count(((_, task)) => task.last_turn().holder == user.id)
+  holders = access.open_ids(db, user).map(id => copy access.task(db, user, id).last_turn().holder)
+  holders.count(holder => holder == user.id)
 }
 
 // ## What a board has to show
 
-type Pile = holding | waiting | upcoming
-
-// Where one of a person's tasks belongs. A closed one is on nobody's board.
-spec fn pile_of(task: Task, person: Str) -> Pile? {
+// Where a task belongs on a person's board, if it's one of theirs and is open.
+spec fn pile_of(db: State, person: Str, id: Str) -> Pile? {
+  task = try own_task(db, person, id)
   if task.closing is not none { return none }
   if task.turns[task.turns.size - 1].holder == person { return :holding }
   is_owed = task.lead == person or any turn in task.turns { turn.holder == person }
@@ -73,14 +78,12 @@ spec fn pile_of(task: Task, person: Str) -> Pile? {
 spec fn is_pile(cards: [Summary], pile: Pile, db: State, person: Str, now: Moment) -> Bool {
   has_no_others = every card in cards {
     own_task(db, person, card.id) is some(task)
-      and pile_of(task, person) == pile
+      and pile_of(db, person, card.id) == pile
       and is_summary_of(card, card.id, task, now)
   }
 
   misses_none = every id: Text {
-    if own_task(db, person, id) is some(task) and pile_of(task, person) == pile {
-      cards.any(card => card.id == id)
-    }
+    if pile_of(db, person, id) == pile { cards.any(card => card.id == id) }
   }
 
   is_in_order = every later, card in cards {
@@ -94,43 +97,37 @@ spec fn is_pile(cards: [Summary], pile: Pile, db: State, person: Str, now: Momen
 
 spec fn due_of(db: State, id: Str) -> Int { db.task(id)?.due else 0 }
 
-spec fn those_in(pile: Pile, tasks: [(Text, Task)], person: Str) -> [(Text, Task)] {
-  tasks.filter(it => pile_of(it.1, person) == pile)
+spec fn is_true(card: Card, db: State, person: Str, now: Moment) -> Bool {
+  own_task(db, person, card.summary.id) is some(task)
+    and pile_of(db, person, card.summary.id) == card.pile
+    and card.due == due_of(db, card.summary.id)
+    and is_summary_of(card.summary, card.summary.id, task, now)
 }
 
-spec fn are_cards_of(cards: [Summary], tasks: [(Text, Task)], now: Moment) -> Bool {
-  cards.size == tasks.size and every i, card in cards {
-    card.id == tasks[i].0 and is_summary_of(card, card.id, tasks[i].1, now)
-  }
-}
-
-spec fn are_by_due(tasks: [(Text, Task)]) -> Bool {
-  every later, item in tasks {
+spec fn are_by_due(cards: [Card]) -> Bool {
+  every later, card in cards {
     every earlier in 0..later {
-      tasks[earlier].0 != item.0 and tasks[earlier].1.due <= item.1.due
+      cards[earlier].summary.id != card.summary.id and cards[earlier].due <= card.due
     }
   }
 }
 
 proof fn dealt_is_pile(
-  cards: [Summary],
+  dealt: [Summary],
   pile: Pile,
-  tasks: [(Text, Task)],
+  cards: [Card],
   db: State,
   person: Str,
   now: Moment,
 ) {
-  require are_cards_of(cards, those_in(pile, tasks, person), now)
-  require are_by_due(tasks)
-  require every item in tasks {
-    own_task(db, person, item.0) is some(own) and identical(own, item.1)
-  }
-
+  require identical(dealt, cards.filter(card => card.pile == pile).map(card => card.summary))
+  require are_by_due(cards)
+  require every card in cards { is_true(card, db, person, now) }
   require every id: Text {
-    if own_task(db, person, id) is some(own) and own.closing is none { tasks.any(it => it.0 == id) }
+    if pile_of(db, person, id) is not none { cards.any(card => card.summary.id == id) }
   }
 
-  claim is_pile(cards, pile, db, person, now)
+  claim is_pile(dealt, pile, db, person, now)
 
-  prove are_by_due(those_in(pile, tasks, person))
+  prove are_by_due(cards.filter(card => card.pile == pile))
 }

@@ -4,7 +4,7 @@
 import calls { CallError, Edit, Seen }
 import extra/data_table { Query }
 import server/backend { Now, Tx, User }
-import ./access { Version, are_own_tasks, own_task }
+import ./access { Version, own_task }
 import ./archive
 import ./board
 import ./closing
@@ -119,43 +119,26 @@ pub fn search_tells_nothing(
 // A lemma, which is written as code so that the claims on these two lists are known in it.
 fn lists_agree(db: State, other: State, user: User) {
   claim if look_alike(db, other, user.id) {
-    identical(access.all_tasks(db, user), access.all_tasks(other, user))
+    identical(access.all_ids(db, user), access.all_ids(other, user))
   }
 
   claim if look_alike(db, other, user.id) {
-    identical(access.open_tasks(db, user), access.open_tasks(other, user))
+    identical(access.open_ids(db, user), access.open_ids(other, user))
   }
 
-  (all, other_all, open, other_open) = (
-    access.all_tasks(db, user),
-    access.all_tasks(other, user),
-    access.open_tasks(db, user),
-    access.open_tasks(other, user),
-  ) catch _ {
-    return
-  }
-
-  proof same_ids_same_tasks(all, other_all, db, other, user.id)
-  proof same_ids_same_tasks(open, other_open, db, other, user.id)
+  (all, other_all) = (access.all_ids(db, user), access.all_ids(other, user))
+  (open, other_open) = (access.open_ids(db, user), access.open_ids(other, user))
+  proof same_ids_same_list(all, other_all)
+  proof same_ids_same_list(open, other_open)
 }
 
-pub proof fn same_ids_same_tasks(
-  these: [(Text, Task)],
-  those: [(Text, Task)],
-  db: State,
-  other: State,
-  person: Str,
-) {
-  require are_own_tasks(these, db, person) and are_own_tasks(those, other, person)
+pub proof fn same_ids_same_list(these: [Text], those: [Text]) {
+  require access.are_ascending(these) and access.are_ascending(those)
 
-  spec are_alike = look_alike(db, other, person)
-    and these.all(this => those.any(that => that.0 == this.0))
-    and those.all(that => these.any(this => this.0 == that.0))
+  spec are_alike = these.all(id => those.has(id)) and those.all(id => these.has(id))
   claim if are_alike { identical(these, those) }
 
-  if are_alike {
-    same_members_sorted(these.map(it => it.0), those.map(it => it.0), (a, b) => a < b)
-  }
+  if are_alike { same_members_sorted(these, those, (a, b) => a < b) }
 }
 
 // ## Mutations

@@ -16,19 +16,24 @@ pub data Total { person: Face, tasks: Int, holding: Int, days: Int, days_over: I
 data Row { share: Share, is_holding: Bool }
 
 export query by_person(user: User, db: State, now: Now) -> List<Total> {
-  claim succeeds and are_totals_of(result, recent_rows(access.all_tasks(db, user), now))
+  claim succeeds and are_totals_of(result, recent_rows(db, user, now))
 
-  rows = recent_rows(access.all_tasks(db, user), now)
+  rows = recent_rows(db, user, now)
   totals = group(rows).map(((person, theirs)) => add_up(face_of(db, user, person), theirs))
   prove are_totals_of(totals, rows)
   most_days_first(totals)
 }
 
 // The claim on `by_person` calls this too, so it needs its own.
-fn recent_rows(tasks: [(Text, Task)], now: Moment) -> List<Row> {
-  claim identical(result, tasks.flat_map(it => rows_of(it.1, it.1.today(now))))
+fn recent_rows(db: State, user: User, now: Moment) -> List<Row> {
+  claim succeeds and identical(result, access.all_ids(db, user).flat_map(id => {
+    if db.task(id) is some(saved) { rows_of(saved, saved.today(now)) } else { [] }
+  }))
 
-  tasks.flat_map(((_, task)) => rows_of(task, task.today(now)))
+  access.all_ids(db, user).flat_map(id => {
+    task = access.task(db, user, id)
+    rows_of(task, task.today(now))
+  })
 }
 
 fn rows_of(task: Task, today: DayNumber) -> List<Row> {
