@@ -1,7 +1,9 @@
+import tasks
 import test_tabs { css }
 import server/scenarios { wait }
 import ./closing
 import ./main { play }
+import ./model { noon_on, task_with, turn }
 import ./office { Office, Worker, march }
 
 with scenarios, test_tabs
@@ -51,4 +53,29 @@ test "the second page starts where the first one ends" {
 
     expect team.bo.reads("/tasks?page=2", "tbody a") == ["Task 2", "Task 1"]
   })
+}
+
+// Every run of up to 30 of these letters is a different word, which the search will find.
+fn long_title() -> Text { List.filled_by(120, i => "{Char(0x4e00 + i)}").join("") }
+
+fn words_in_title(count: Int) -> Text {
+  title = long_title()
+  List.filled_by(count, i => Text(title[3 * (i % 90)..].first_chars(1 + i / 90))).join(" ")
+}
+
+// Returns how many of 500 tasks were found, or none if the search was refused.
+fn found_in_two_seconds(query: Query) -> Int? {
+  var db = State {}
+  for number in 0..500 {
+    db.add("{number}", Task { ..task_with([turn("bo", 0)]), title: long_title() })
+  }
+
+  tasks.isolated(limits: tasks.Limits { cpu: :total(2s) }, () => {
+    some(search(backend.fake_user("bo"), db, noon_on(1), query).total) catch _ { none }
+  })
+}
+
+test "a search can have a hundred words, and no more" {
+  expect found_in_two_seconds(Query { search: words_in_title(100) }) == 500
+  expect found_in_two_seconds(Query { search: words_in_title(each(2_700, 101)) }) is none
 }
