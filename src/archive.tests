@@ -79,3 +79,15 @@ test "a search can have a hundred words, and no more" {
   expect found_in_two_seconds(Query { search: words_in_title(100) }) == 500
   expect found_in_two_seconds(Query { search: words_in_title(each(2_700, 101)) }) is none
 }
+
+test "no part of a query can be made long enough to keep the server busy" {
+  long = match each("one word", "words", "choices") {
+    "one word" => "Ж".repeat(100_000)
+    "words" => words_in_title(2_700)
+    else => List.filled_by(20_000, i => "outcome:{i.zero_pad(7)}").join(",")
+  }
+
+  expect (found_in_two_seconds(Query { search: long }) else 0) == 0
+  expect found_in_two_seconds(Query { filter: "{long},outcome:on_time" }) == 500
+  expect found_in_two_seconds(Query { sort: long }) == 500
+}
