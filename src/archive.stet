@@ -1,4 +1,5 @@
 // Every task that someone is on, open or closed, a page at a time.
+import calls
 import text_search
 import unicode
 import extra/data_table { Query, ServerPage }
@@ -11,6 +12,9 @@ import ./model { Task }
 import ./state { State }
 import ./summaries { Summary, summarize }
 
+// Each word is looked for in each task, so there has to be a limit.
+const max_words = 100
+
 // All that's kept of a matching task while the matches are sorted.
 data Match { id: Text, title: Text, age: Int, due: Int }
 
@@ -21,7 +25,10 @@ export query search(user: User, db: State, now: Now, query: Query) -> ServerPage
 }
 
 fn matching_ids(db: State, user: User, query: Query, now: Moment) -> List<Text> {
-  (words, statuses) = (query.search_words(), query.filter_values("outcome"))
+  (words, chosen) = (query.search_words(), query.filter_values("outcome"))
+  if words.size > max_words { fail calls.invalid("Search for up to {max_words} words.") }
+
+  statuses = Status.all.filter(status => chosen.is_empty() or chosen.has(status.name))
   tried = access.all_ids(db, user)
     .map(id => as_match(db, id, access.task(db, user, id), words, statuses, now))
   in_order(tried.filter_map(it => it), query).map(it => it.id)
@@ -32,16 +39,18 @@ fn as_match(
   id: Str,
   task: Task,
   words: [Text],
-  statuses: [Text],
+  statuses: [Status],
   now: Moment,
 ) -> Match? {
-  if not (statuses.is_empty() or statuses.has(status_of(task, now).name)) { return none }
+  if not statuses.has(status_of(task, now)) { return none }
   if not has_words(text_of(db, task), words) { return none }
   Match { id, title: task.title, age: days.age(task, task.today(now)), due: task.due }
 }
 
+// `search_words` has folded the words already.
 fn has_words(text: Str, words: [Text]) -> Bool {
-  words.all(word => text_search.contains(text, word))
+  folded = text_search.fold(text)
+  words.all(word => folded.contains(word))
 }
 
 // What a search looks in.
