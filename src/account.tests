@@ -104,3 +104,12 @@ test "someone can change their name, but no two people can share one" with scena
     }
   })
 }
+
+test "nobody can pose as a colleague by a name that only differs invisibly" with scenarios {
+  play(() => {
+    (_, (mal, _)) = (invited("Ann Lee"), invited("Mal"))
+    for disguise in ["Ann  Lee", "Ann\u{a0}Lee", "Ann Lee\u{200b}", "\u{202e}eeL nnA", "\u{3164}"] {
+      expect mal.send(Server.account.rename(Edit.of("Mal", disguise))) fails e and e.field == "name"
+    }
+  })
+}
