@@ -113,3 +113,47 @@ test "nobody can pose as a colleague by a name that only differs invisibly" with
     }
   })
 }
+
+fn may_take(name: Str, beside: Str) -> Bool {
+  var db = State {}
+  db.names.put("ann", UserName.of(beside) else never)
+  set_name(edit db, "mal", UserName.of(name) else return false) catch _ { return false }
+  true
+}
+
+// Every character that's drawn as a gap, or isn't drawn.
+fn unseen_chars() -> List<Char> {
+  var found = List<Char>()
+  for code in u32(0)..0xe1000 {
+    char = Char.of(code) else continue
+    is_gap =
+      unicode.category(char) is :control | :space_separator | :line_separator | :paragraph_separator
+    if is_gap or unicode.is_default_ignorable(char) or char == '\u{2800}' { found.push(char) }
+  }
+
+  found
+}
+
+test "no unseen character makes a name, or makes one different" {
+  for unseen in unseen_chars() {
+    for name in ["{unseen}", "{unseen}Ann Lee", "Ann {unseen}Lee", "Ann Lee{unseen}"] {
+      expect not may_take(name, beside: "Ann Lee")
+    }
+  }
+}
+
+test "people can have their real names, unless someone else has" {
+  names = [
+    "Ann Lee",
+    "Annlee",
+    "Zoë",
+    "Zoe",
+    "O’Neil-Díaz Jr.",
+    "山田\u{3000}太郎",
+    "علی\u{200c}رضا",
+    "Анна",
+  ]
+  for name in names {
+    for other in names { expect may_take(name, beside: other) == (name != other) }
+  }
+}
