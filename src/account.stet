@@ -1,10 +1,10 @@
 // Joining, signing in, and a user's own account.
 import calls { Edit }
 import error
-import unicode
 import server/backend { Password, Session, Tx, User }
 import ../share/joining { anyone_may_join }
 import ./account_mail
+import ./names
 import ./roles { Role }
 import ./state { database, State }
 
@@ -13,15 +13,23 @@ pub type UserName = state.UserName
 pub fn name_of(db: State, user_id: Str) -> Text { db.names.get(user_id) else "" }
 
 pub fn set_name(edit db: State, user_id: Str, name: UserName) {
-  if db.names.find(it => it.spelling, unicode.name_key(name)) is some((owner, _))
-      and owner != user_id {
-    fail error.with_field(
-      error.bad_request("Someone already has that name. Add a surname or an initial."),
-      "name",
-    )
+  if not names.is_all_visible(name) {
+    fail bad_name("That has an invisible character. Type it again, without pasting.")
+  }
+
+  if people_called(db, name).any(owner => owner != user_id) {
+    fail bad_name("Someone already has that name. Add a surname or an initial.")
   }
 
   db.names.put(user_id, name)
+}
+
+pub fn people_called(db: State, name: Str) -> List<Text> {
+  db.names.all_with_key(it => it.spelling, names.as_read(name)).keys()
+}
+
+fn bad_name(reason: error.Sentence) -> error.Error {
+  error.with_field(error.bad_request(reason), "name")
 }
 
 pub spec fn is_active(tx: Tx, user_id: Str) -> Bool {

@@ -4,7 +4,6 @@
 //
 // Nothing here sets a password or an address, since whoever can do that can sign in as anyone, and
 // read what's private to them. People choose their own passwords, by a link that's mailed to them.
-import unicode
 import server/backend { After, Staff, Tx }
 import server/members
 import server/password_reset
@@ -32,7 +31,7 @@ pub fn add_first_admin() {
 
 fn free_admin_name(db: State) -> UserName {
   var name: UserName = "Admin", number = 1
-  while db.names.find(it => it.spelling, unicode.name_key(name)) is not none {
+  while not account.people_called(db, name).is_empty() {
     number += 1
     name = "Admin {number}"
   }

@@ -1,11 +1,11 @@
 // What the server saves, and the rules that it follows. Rows are held in memory, and each change is
 // synced to a log on disk before the reply is sent.
-import unicode
 import server/members
 import server/private_rows { Private }
 import server/saved_state
 import server/store
 import ./model { Task }
+import ./names { as_read }
 import ./roles { Role }
 import ./task_rules
 
@@ -13,11 +13,12 @@ import ./task_rules
 pub type UserName = Text
   where not it.is_blank() and it.char_count() <= 100, "Enter a name of up to 100 characters."
 
-// People are picked and charged days by name, so no two may have the same one.
+// A rule below keeps these apart. With a unique index, the server wouldn't start if an earlier
+// release had saved two names that read the same.
 pub data NameIndexes { spelling: store.Index<Text> }
 
 pub NameIndexes is store.Indexes<Text, UserName> {
-  fn add_keys(edit self, _id: Text, name: UserName) { @spelling.add_unique(unicode.name_key(name)) }
+  fn add_keys(edit self, _id: Text, name: UserName) { @spelling.add(as_read(name)) }
 }
 
 // Both are by participant. The board only reads `open`, so it doesn't slow down over the years.
@@ -108,6 +109,13 @@ pub State is saved_state.Stored {
       "only staff can set someone else's name",
       only_own_name or tx.role >= Role.staff.rank(),
     )
+
+    are_distinct = names.all_new_values(
+      before.names,
+      name => as_read(name),
+      spelling => names.count_by(it => it.spelling, spelling) == 1,
+    )
+    tx.guard_rule("nobody is given a name that reads as someone else's", are_distinct)
 
     only_own_mail = wants_mail.all_changes(before.wants_mail, (id, _, _) => id == tx.user_id)
     tx.guard_rule("nobody can turn someone else's mail on or off", only_own_mail)

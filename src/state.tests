@@ -23,6 +23,16 @@ test "only staff can set someone else's name" {
   expect is_allowed("bo", Role.staff.rank(), current => current.names.put("ann", "Ann"))
 }
 
+test "no change gives someone a name that reads as another's" {
+  name: UserName = each("Ann Leigh", "ANN LEE", "Ann  Lee", "An\u{ad}n Lee", "Ａnn Lee")
+  is_saved = is_allowed("bo", Role.staff.rank(), current => {
+    current.names.put("ann", "Ann Lee")
+    current.names.put("bo", name)
+  })
+
+  expect is_saved == (name == "Ann Leigh")
+}
+
 test "nobody can turn someone else's mail on or off" {
   user_id = each("ann", "bo")
   expect is_allowed(user_id, current => current.wants_mail.put("ann", false)) == (user_id == "ann")
