@@ -188,3 +188,28 @@ test "a lead changes who is on a task, and their allowances" with test_tabs {
     expect figures(tab) == ["0 0 1 0 0", "1 2 4 0 0", "0 0 7 0 0"]
   })
 }
+
+test "someone who is disabled while a task is being planned can be taken off it" with test_tabs {
+  play(() => {
+    team = Office()
+    tab = team.ann.client.open_tab("/new")
+    fill_in_new_task(tab)
+    add_colleague(tab, "Cy")
+    signed_in("admin").send(Server.people.set_disabled(team.cy.id, true))
+    scenarios.wait(5s)
+    tab.click("Start the task")
+    expect tab.is_visible("Cy's account has been disabled.")
+
+    tab.click(css(".participant button"))
+    tab.click("Start the task")
+    expect tab.texts(css("tbody .name")) == ["Ann"]
+  })
+}
+
+fn fill_in_new_task(tab: BrowserTab) {
+  tab.type("Title", "Lease")
+  tab.type("Due date", "2027-03-20")
+  tab.type("Who has it first?", "Ann")
+  tab.click("Draft")
+  tab.type("What do you need?", "A first go")
+}
