@@ -213,3 +213,27 @@ fn fill_in_new_task(tab: BrowserTab) {
   tab.click("Draft")
   tab.type("What do you need?", "A first go")
 }
+
+test "either form has a row for each person in its plan, whoever is disabled" with test_tabs {
+  play(() => {
+    (team, admin) = (Office(), signed_in("admin"))
+    id = team.ann.start(
+      Plan { ..team.plan(), participants: team.plan().participants[..2] },
+      team.ann,
+    )
+    is_new = each(false, true)
+    tab = team.ann.client.open_tab(if is_new { "/new" } else { "/tasks/{id}/plan" })
+    if is_new { add_colleague(tab, "Bo") }
+    add_colleague(tab, "Cy")
+    for is_disabled in [true, false] {
+      for worker in [team.bo, team.cy] {
+        admin.send(Server.people.set_disabled(worker.id, is_disabled))
+        scenarios.wait(5s)
+        expect tab.count(css(".participant input")) == 3
+          and tab.count(css(".participant button")) == 2
+      }
+    }
+
+    expect tab.texts(css(".participant .name")) == ["Ann", "Bo", "Cy"]
+  })
+}
