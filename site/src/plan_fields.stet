@@ -29,7 +29,7 @@ pub view PlanFields(edit plan: Draft<Plan>, start: Date, people: [Face], fixed: 
       <p>"An allowance is how many days someone may hold the task, across all their turns."</p>
     </hgroup>
     for i, id in ids_in(@plan) key id {
-      person = people.first_where(it => it.id == id) else continue
+      person = people.first_where(it => it.id == id) else disabled_face(id)
       <div class="participant">
         <Named person={person}/>
         <div class="allowance">
@@ -60,6 +60,11 @@ pub view PlanFields(edit plan: Draft<Plan>, start: Date, people: [Face], fixed: 
     />
     <Budget plan={@plan} start={start}/>
   </div>
+}
+
+// For someone who was disabled after they were picked. They need a row, to be taken off by.
+fn disabled_face(id: Str) -> Face {
+  Face { id, name: "Disabled account", is_me: false, has_left: true, color: 10 }
 }
 
 pub fn ids_in(plan: Draft<Plan>) -> List<Text> {
