@@ -239,3 +239,15 @@ test "a pass is made once, whatever the network does" with test_tabs {
     expect tab.is_visible("Cy's move") and not tab.screen().contains("has changed")
   })
 }
+
+test "a stray Escape doesn't lose a pass that's being typed" with test_tabs {
+  play(() => {
+    team = Office()
+    tab = team.bo.client.open_tab("/tasks/{team.ann.start(team.plan(), team.bo)}")
+    fill_in_pass(tab, "Cy")
+    tab.press("escape")
+    tab.click("Keep writing")
+    tab.click("Pass it")
+    expect tab.is_visible("Cy's move") and tab.texts(css(".move .need")) == ["Sign page 4"]
+  })
+}
