@@ -251,3 +251,30 @@ test "a stray Escape doesn't lose a pass that's being typed" with test_tabs {
     expect tab.is_visible("Cy's move") and tab.texts(css(".move .need")) == ["Sign page 4"]
   })
 }
+
+type Slip = escape | keep_writing | new_plan | reload
+
+test "a pass's words stay on the screen until they're sent or discarded" with test_tabs {
+  play(() => {
+    team = Office()
+    id = team.ann.start(team.plan(), team.bo)
+    tab = team.bo.client.open_tab(if each(true, false) { "/" } else { "/tasks/{id}" })
+    fill_in_pass(tab, "Cy")
+    for i, slip in [each(Slip.all), each(Slip.all)] {
+      match slip {
+        :escape => tab.press("escape")
+        :keep_writing => if tab.is_visible("Keep writing") { tab.click("Keep writing") }
+        :new_plan => team.ann.replan(id, Plan { ..team.plan(), notes: "Version {i}" })
+        :reload => {
+          tab.reload()
+          break
+        }
+      }
+
+      wait(2s)
+    }
+
+    if tab.is_visible("Keep writing") { tab.click("Keep writing") }
+    expect tab.screen().contains("Sign page 4")
+  })
+}
