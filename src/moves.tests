@@ -252,6 +252,21 @@ test "a stray Escape doesn't lose a pass that's being typed" with test_tabs {
   })
 }
 
+test "Escape closes an empty pass at once, and a begun one once it's discarded" with test_tabs {
+  play(() => {
+    team = Office()
+    tab = team.bo.client.open_tab("/tasks/{team.ann.start(team.plan(), team.bo)}")
+    tab.click("Pass Lease")
+    tab.press("escape")
+    expect not tab.is_visible("Pass it") and not tab.is_visible("Discard")
+
+    fill_in_pass(tab, "Cy")
+    tab.press("escape")
+    tab.click("Discard")
+    expect not tab.is_visible("Pass it") and not tab.screen().contains("Sign page 4")
+  })
+}
+
 type Slip = escape | keep_writing | new_plan | reload
 
 test "a pass's words stay on the screen until they're sent or discarded" with test_tabs {

@@ -1,5 +1,6 @@
 // The button and the dialog that pass a task.
 import calls
+import form_state
 import icons { Icon }
 import widgets/dialog
 import widgets/toasts
@@ -35,8 +36,19 @@ view PassDialog(summary: Summary, on.close) {
     part => part.person.id != summary.move.holder.id and not part.person.has_left
   )
 
-  <dialog.Dialog aria-label="Pass this task" class="roomy" on.close={on.close()}>
+  // Unlike Cancel, Escape or a click beside the dialog may be a slip.
+  fn dismiss() {
+    if form_state.is_dirty("pass") {
+      is_meant = await dialog.confirm("Discard this pass?", accept: "Discard", decline: "Keep writing", is_destructive: true)
+      if not is_meant { return }
+    }
+
+    await on.close()
+  }
+
+  <dialog.Dialog aria-label="Pass this task" class="roomy" on.close={await dismiss()}>
     <form
+      id="pass"
       on.submit={
         await Server.moves.pass(@decision.seen, form)
         toasts.show("The task has been passed.", kind: :success)
