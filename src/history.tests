@@ -52,3 +52,17 @@ test "a lead can't change the plan without everyone seeing what changed" {
     ]
   })
 }
+
+test "a reopening is shown as one, and not as a task that was picked up days ago" {
+  play(() => {
+    team = Office()
+    id = team.ann.start(team.plan(), team.ann)
+    team.ann.close(id)
+    wait(72h)
+    team.ann.reopen(id)
+    expect team.bo.reads("/tasks/{id}", ".deed")
+      == ["Ann reopened it", "Ann finished it", "Ann started it"]
+    expect team.bo.reads("/tasks/{id}", ".move small")
+      == ["Reopened, after being closed 3 days ago"]
+  })
+}
