@@ -1,6 +1,10 @@
+import calls { Seen }
 import test_tabs
+import server/saved_state
 import server/scenarios { wait }
+import ./closing
 import ./main { play }
+import ./model { noon_on, task_with, turn }
 import ./office { Office, Worker, march }
 import ./plans { Plan }
 
@@ -65,4 +69,73 @@ test "a reopening is shown as one, and not as a task that was picked up days ago
     expect team.bo.reads("/tasks/{id}", ".move small")
       == ["Reopened, after being closed 3 days ago"]
   })
+}
+
+// ## Against a diary that's kept as things happen
+
+type Person = ann | bo | cy
+
+type Step =
+  | holder_passes(Person)
+  | lead_passes(Person)
+  | hand_over(Person)
+  | close_or_reopen
+  | midnight
+
+test "the history says what was done, in the order that it was done" (steps: List<Step>) {
+  var db = State {}, diary: List<Text> = ["ann started it"]
+  for person in Person.all { db.names.put(person.name, person.name) }
+  db.add("lease", task_with([turn("ann", 0)]))
+  var lead = Person.ann
+  var holder = Person.ann
+  var have_held = Set.of([Person.ann])
+  var is_open = true
+  var day = 0
+  for step in steps {
+    who = if step is :holder_passes(_) { holder } else { lead }
+    user = backend.fake_user(who.name)
+    var tx = saved_state.fake_tx(who.name, noon_on(day), 0), task = access.task(db, user, "lease")
+    seen = Seen.of(access.Version { id: "lease", revision: task.revision })
+    match step {
+      :holder_passes(to) | :lead_passes(to) => if is_open and to != holder {
+        db.save("lease", Task {
+          ..task,
+          turns: task.turns + [turn(to.name, day, passed_by: who.name)],
+        })
+
+        deed: Text = if who == holder {
+          "passed it to {to.name}, for a draft"
+        } else if who != to {
+          "moved it from {holder.name} to {to.name}, for a draft"
+        } else if have_held.has(to) {
+          "took it back"
+        } else {
+          "took it from {holder.name}"
+        }
+
+        diary.push("{who.name} {deed}")
+        holder = to
+      }
+      :hand_over(to) => if is_open and to != lead {
+        task.record([:new_lead(to.name)], who.name, tx.now)
+        db.save("lease", Task { ..task, lead: to.name })
+        diary.push("{who.name} made {to.name} the lead")
+        lead = to
+      }
+      :close_or_reopen if is_open => {
+        closing.close(user, edit db, edit tx, seen, :finished)
+        diary.push("{who.name} finished it")
+        is_open = false
+      }
+      :close_or_reopen => {
+        closing.reopen(user, edit db, edit tx, seen)
+        diary.push("{who.name} reopened it")
+        (is_open, holder) = (true, lead)
+      }
+      :midnight => day += 1
+    }
+
+    have_held.add(holder)
+    expect of_task(user, db, noon_on(day), "lease").map(it => "{it.by.name} {it.deed}") == diary
+  }
 }
