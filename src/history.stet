@@ -71,8 +71,14 @@ fn describe_pass(db: State, task: Task, position: Size) -> Text {
     return if is_own { "started it" } else { "started it with {holder}, for {turn.ask.phrase}" }
   }
 
+  if task.is_reopening(position) { return "reopened it" }
+
   previous = task.turns[position - 1].holder
-  if is_own { return "took it back" }
+  if is_own {
+    has_held = task.turns[..position].any(earlier => earlier.holder == turn.holder)
+    return if has_held { "took it back" } else { "took it from {name_of(db, previous)}" }
+  }
+
   if turn.passed_by == previous { return "passed it to {holder}, for {turn.ask.phrase}" }
   "moved it from {name_of(db, previous)} to {holder}, for {turn.ask.phrase}"
 }

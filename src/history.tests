@@ -23,7 +23,7 @@ test "the history says who made each pass, and how long its turn lasted" {
     expect team.cy.reads("/tasks/{id}", ".history :is(.deed, small)")
         .map(line => line.replace("\u{202f}", " "))
       == [
-        "Ann took it back",
+        "Ann reopened it",
         "Mar 4, 2027, 6:00 PM · 0 days in this turn",
         "Ann finished it",
         "Mar 4, 2027, 6:00 PM",

@@ -107,6 +107,11 @@ pub fn Task.today(self, now: Moment) -> DayNumber {
 
 pub fn Task.was_held_by(self, person: Str) -> Bool { @turns.any(turn => turn.holder == person) }
 
+// Only a reopening can follow a turn in which the task was closed.
+pub fn Task.is_reopening(self, position: Size) -> Bool {
+  @events.any(event => event.turn == position - 1 and event.change is :closed(_))
+}
+
 pub fn Task.record(edit self, changes: [Change], by: Str, at: Moment) {
   turn = @turns.size - 1
   @events += changes.map(change => Event { change, by, at, turn })

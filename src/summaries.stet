@@ -10,7 +10,7 @@ import ./state { State }
 import ./strip { Stretch }
 
 // The latest turn. `days` is how many it has had so far.
-pub data Move { holder: Face, passed_by: Face, ask: Ask, need: Text, days: Int }
+pub data Move { holder: Face, passed_by: Face, ask: Ask, need: Text, days: Int, is_reopening: Bool }
 
 pub data Part { person: Face, turns: Int, share: Share }
 pub data Segment { holder: Face, stretch: Stretch }
@@ -62,6 +62,7 @@ pub fn summarize(db: State, user: User, id: Str, task: Task, now: Moment) -> Sum
       ask: turn.ask,
       need: turn.need,
       days: days.in_turn(task, task.turns.size - 1, today),
+      is_reopening: task.is_reopening(task.turns.size - 1),
     },
     outcome: task.closing?.outcome,
     zone: task.zone,

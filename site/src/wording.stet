@@ -25,6 +25,7 @@ pub fn origin(move: Move) -> Text {
     else => "{days(move.days)} ago"
   }
 
+  if move.is_reopening { return "Reopened, after being closed {when}" }
   if move.passed_by.id == move.holder.id { return "Picked up {when}" }
   "From {name_or_you(move.passed_by)}, {when}"
 }
