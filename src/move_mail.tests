@@ -39,3 +39,17 @@ test "someone can turn that mail off" with test_tabs {
     expect ["bo", "cy"].map(name => mail_to(name, since).size) == [0, 1]
   })
 }
+
+test "mail that's still waiting isn't sent to someone who has turned it off" {
+  play(() => {
+    team = Office()
+    scenarios.set_peer("smtp", :down)
+    since = checkpoint()
+    _ = team.ann.start(team.plan(), team.bo)
+    wait(10s)
+    team.bo.client.send(Server.move_mail.set_wanted(false))
+    scenarios.set_peer("smtp", :ok, optional: true)
+    wait(20m)
+    expect mail_to("bo", since).is_empty()
+  })
+}
