@@ -1,7 +1,9 @@
 import test_tabs
 import server/scenarios { Checkpoint, OutgoingCall, checkpoint, wait }
+import ./account { signed_in }
 import ./main { play }
 import ./office { Office }
+import ./people
 
 with scenarios
 
@@ -51,5 +53,41 @@ test "mail that's still waiting isn't sent to someone who has turned it off" {
     scenarios.set_peer("smtp", :ok, optional: true)
     wait(20m)
     expect mail_to("bo", since).is_empty()
+  })
+}
+
+type Meanwhile = turn_off | turn_on | disable | enable | restart
+
+test "a delayed mail goes out just when its reader wants it and can sign in" {
+  play(() => {
+    (team, admin) = (Office(), signed_in("admin"))
+    id = team.ann.start(team.plan(), team.ann)
+    scenarios.set_peer("smtp", :down)
+    since = checkpoint()
+    team.ann.pass(id, team.bo)
+    wait(10s)
+
+    var is_on = true, is_disabled = false
+    for step in [each(Meanwhile.all), each(Meanwhile.all)] {
+      match step {
+        :turn_off | :turn_on => if not is_disabled {
+          is_on = step is :turn_on
+          signed_in("bo").send(Server.move_mail.set_wanted(is_on))
+        }
+        :disable | :enable => {
+          is_disabled = step is :disable
+          admin.send(Server.people.set_disabled(team.bo.id, is_disabled))
+        }
+        :restart => {
+          scenarios.kill()
+          scenarios.start([])
+        }
+      }
+    }
+
+    scenarios.set_peer("smtp", :ok, optional: true)
+    wait(20m)
+    expect mail_to("bo", since).size == if is_on and not is_disabled { 1 } else { 0 }
+    expect since.outgoing_calls("MAIL").size == mail_to("bo", since).size
   })
 }
