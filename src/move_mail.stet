@@ -45,7 +45,7 @@ pub fn send_queued() { Notices {}.run_calls(database, :one_peer, send) }
 fn send(job: jobs.Job<Notice>) {
   notice = job.value
   member = database.members().get(notice.to) else return
-  if member.disabled { return }
+  if member.disabled or not wants_mail(database.state(), notice.to) { return }
 
   mailer = mail_settings.mailer()
   address =
