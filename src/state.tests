@@ -242,3 +242,8 @@ test "the history has nothing that didn't happen, even beside something that did
   storied = Task { ..task_with([turn("bo", 5)]), events: [by_ann(:notes_edited)] }
   expect not is_allowed("ann", current => current.add("new", storied))
 }
+
+test "the history can't say that a lead, a date or an allowance changed if it didn't" {
+  lies: List<Change> = [:new_lead("ann"), :due_moved(6, 6), :allowance_changed("cy", 2, 2)]
+  for lie in lies { expect not may_record(lease(), [by_ann(lie)]) }
+}
