@@ -164,3 +164,8 @@ pub proof fn no_blame_moves_unseen(was: Task, task: Task, today: DayNumber) {
     prove tell_of([], was.participants, later)
   }
 }
+
+// Nothing can be recorded of a task that's just as it was.
+pub proof fn no_event_without_a_change(change: Change, task: Task) {
+  claim not did_happen(change, task, task)
+}
