@@ -31,7 +31,8 @@ fn refusal(db: State, user: User, task: Task, action: Action) -> Str? {
   }
 
   if action is :take_over {
-    return if db.departed.has(task.lead) { none } else { "This task still has its lead." }
+    has_left = db.departed.has(task.lead) and user.id != task.lead
+    return if has_left { none } else { "This task still has its lead." }
   }
 
   refusal_for(action, task.is_open(), user.id == task.lead, user.id == task.last_turn().holder)

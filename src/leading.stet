@@ -30,6 +30,7 @@ export mutation take_over(user: User, edit db: State, edit tx: Tx, seen: Seen<Ve
   claim succeeds
     == (access.as_shown(old db, seen.value) is some(was)
       and was.has(user.id)
+      and was.lead != user.id
       and (old db).departed.has(was.lead))
   claim if succeeds { db.task(seen.value.id)?.lead == tx.user_id }
 

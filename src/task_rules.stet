@@ -103,12 +103,12 @@ pub fn did_happen(change: Change, was: Task, task: Task) -> Bool {
   match change {
     :renamed(title) => title == was.title and title != task.title
     :notes_edited => task.notes != was.notes
-    :due_moved(earlier, due) => earlier == was.due and due == task.due
+    :due_moved(earlier, due) => earlier == was.due and due == task.due and due != earlier
     :added(person, allowance) => not was.has(person) and allows(task, person, allowance)
     :removed(person) => was.has(person) and not task.has(person)
     :allowance_changed(person, earlier, allowance) =>
-      allows(was, person, earlier) and allows(task, person, allowance)
-    :new_lead(person) => person == task.lead
+      allows(was, person, earlier) and allows(task, person, allowance) and allowance != earlier
+    :new_lead(person) => person == task.lead and person != was.lead
     :closed(outcome) => was.is_open() and task.closing?.outcome == outcome
   }
 }
