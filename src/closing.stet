@@ -17,6 +17,7 @@ export mutation close(
       and was.lead == user.id
       and was.closing is none)
   claim if succeeds { db.task(seen.value.id)?.closing?.outcome == outcome }
+  claim if succeeds { db.only_adds(old db, seen.value.id, turns: 0, events: 1) }
 
   var task = access.task_as_seen(db, user, seen, :close)
   task.closing = Closing { outcome, day: task.today(tx.now) }
@@ -33,6 +34,8 @@ export mutation reopen(user: User, edit db: State, edit tx: Tx, seen: Seen<Versi
   claim if succeeds {
     db.task(seen.value.id) is some(saved) and saved.closing is none
   }
+
+  claim if succeeds { db.only_adds(old db, seen.value.id, turns: 1, events: 0) }
 
   task = access.task_as_seen(db, user, seen, :reopen)
   closing = task.closing else panic("only a closed task may be reopened")

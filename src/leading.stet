@@ -15,6 +15,7 @@ export mutation hand_over(user: User, edit db: State, edit tx: Tx, seen: Seen<Ve
       and was.has(to)
       and account.is_active(old tx, to))
   claim if succeeds { db.task(seen.value.id)?.lead == to }
+  claim if succeeds { db.only_adds(old db, seen.value.id, turns: 0, events: 1) }
 
   task = access.task_as_seen(db, user, seen, :hand_over)
   if to == task.lead or not task.has(to) {
@@ -33,6 +34,7 @@ export mutation take_over(user: User, edit db: State, edit tx: Tx, seen: Seen<Ve
       and was.lead != user.id
       and (old db).departed.has(was.lead))
   claim if succeeds { db.task(seen.value.id)?.lead == tx.user_id }
+  claim if succeeds { db.only_adds(old db, seen.value.id, turns: 0, events: 1) }
 
   task = access.task_as_seen(db, user, seen, :take_over)
   db.save(seen.value.id, led_by(task, tx.user_id, tx))

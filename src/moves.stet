@@ -26,7 +26,7 @@ export mutation pass(user: User, edit db: State, edit tx: Tx, seen: Seen<Version
       and saved.last_turn().need == next.need
   }
 
-  claim if succeeds { db.tasks.differs_only_at((old db).tasks, seen.value.id) }
+  claim if succeeds { db.only_adds(old db, seen.value.id, turns: 1, events: 0) }
   claim if tx.saves_nothing() { (old tx).saves_nothing() }
 
   // Nor is a valid pass lost to a panic, short of a time zone that's no longer known, the last

@@ -31,7 +31,9 @@ export mutation start(
       and has_plan(saved, plan)
       and saved.zone == zone
       and saved.last_turn().holder == first.to
+      and saved.last_turn().ask == first.ask
       and saved.last_turn().need == first.need
+      and db.tasks.differs_only_at((old db).tasks, result)
   }
 
   lead = copy tx.user_id
@@ -70,6 +72,15 @@ export mutation update(
     (old db).task(id) is some(was)
       and db.task(id) is some(saved)
       and has_plan(saved, change.over(plan_of(was)))
+  }
+
+  claim if succeeds {
+    (old db).task(id) is some(was)
+      and db.task(id) is some(saved)
+      and saved.turns == was.turns
+      and saved.lead == was.lead
+      and saved.closing is none
+      and db.tasks.differs_only_at((old db).tasks, id)
   }
 
   task = access.task_to_replan(db, user, id)

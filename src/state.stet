@@ -79,6 +79,16 @@ pub fn State.save(edit self, id: Str, take task: Task) {
 // Only claims can call this.
 pub spec fn State.task(self, id: Str) -> Task? { contents(try @tasks.row(id)) }
 
+// The task has this many more turns and events, and no other has changed. The rules below allow no
+// change without one of those, so this says that nothing else was done.
+pub spec fn State.only_adds(self, before: State, id: Str, turns: Int, events: Int) -> Bool {
+  before.task(id) is some(was)
+    and @task(id) is some(saved)
+    and saved.turns.size == was.turns.size + turns
+    and saved.events.size == was.events.size + events
+    and @tasks.differs_only_at(before.tasks, id)
+}
+
 pub State is store.Tables
 
 pub const database = saved_state.Database<State>.new()

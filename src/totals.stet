@@ -44,6 +44,10 @@ fn rows_of(task: Task, today: DayNumber) -> List<Row> {
     result.map(row => row.share) == days.shares(task, today)
   }
 
+  claim every row in result {
+    row.is_holding == (task.closing is none and task.turns.last()?.holder == row.share.person)
+  }
+
   if today - days.end_day(task, today) > recent_days { return [] }
   days.shares(task, today).map(share => Row {
     share,
@@ -53,6 +57,11 @@ fn rows_of(task: Task, today: DayNumber) -> List<Row> {
 
 fn group(rows: [Row]) -> List<(Text, List<Row>)> {
   claim every row in rows { result.any(it => it.0 == row.share.person) }
+  claim every later, it in result {
+    every earlier in 0..later { result[earlier].0 != it.0 }
+  }
+
+  claim every it in result { rows.any(row => row.share.person == it.0) }
   claim every it in result {
     identical(it.1, rows.filter(row => row.share.person == it.0))
   }
@@ -77,12 +86,17 @@ fn most_days_first(totals: [Total]) -> List<Total> {
   totals.sorted_by(total => (-total.days, unicode.name_key(total.person.name)))
 }
 
-// Everyone who has a row has a total, and it's the sum of their own rows.
+// Everyone who has a row has one total, which is the sum of their own rows. Nobody else has any.
 spec fn are_totals_of(totals: [Total], rows: [Row]) -> Bool {
   rows.all(row => totals.any(total => total.person.id == row.share.person))
+    and (every later, total in totals {
+      every earlier in 0..later { totals[earlier].person.id != total.person.id }
+    })
     and every total in totals {
       theirs = rows.filter(row => row.share.person == total.person.id)
       total.tasks == theirs.size
+        and total.tasks > 0
+        and total.holding == theirs.count(row => row.is_holding)
         and total.days == theirs.sum(row => row.share.days)
         and total.days_over == theirs.sum(row => row.share.days_over)
         and total.late_days == theirs.sum(row => row.share.late_days)

@@ -39,7 +39,12 @@ view PassDialog(summary: Summary, on.close) {
   // Unlike Cancel, Escape or a click beside the dialog may be a slip.
   fn dismiss() {
     if form_state.is_dirty("pass") {
-      is_meant = await dialog.confirm("Discard this pass?", accept: "Discard", decline: "Keep writing", is_destructive: true)
+      is_meant = await dialog.confirm(
+        "Discard this pass?",
+        accept: "Discard",
+        decline: "Keep writing",
+        is_destructive: true,
+      )
       if not is_meant { return }
     }
 
