@@ -51,7 +51,15 @@ fn card_for(db: State, user: User, id: Str, now: Moment) -> Card {
 }
 
 fn those_in(pile: Pile, cards: [Card]) -> List<Summary> {
-  cards.filter(card => card.pile == pile).map(card => card.summary)
+  claim identical(result, cards.filter(card => card.pile == pile).map(card => card.summary))
+
+  // That `filter` would make one more copy of each card.
+  var dealt = List<Summary>()
+  for card in cards {
+    if card.pile == pile { dealt.push(card.summary) }
+  }
+
+  dealt
 }
 
 export query holding_count(user: User, db: State) -> Int {
