@@ -8,6 +8,12 @@ The brief is silent on these. Each says what the app does until the owner decide
 3. **Do weekends and holidays count?** Yes, since the days have to add up to the task's age.
 4. **Whose midnight ends a day?** That of the time zone in which the lead started the task, for everyone on it.
 5. **Who counts as a colleague?** Anyone who can reach the server and confirm an email address. They see everyone's name and can put them on a task. To admit people by invitation only, change share/joining.stet.
+6. **How many tasks may one colleague put on another?** Any number, and nobody can leave a task. About 8,000 long ones, which a script makes in seconds, stop that person's board from loading until they're closed one by one. Their other screens still open by their addresses. The alternatives are a quota, or letting staff call off all of a disabled lead's tasks.
+7. **May a new plan excuse days that were already late or over?** Yes, even the lead's own, and even by reopening a task that finished late. Only its history then shows it. The alternative is to keep each day as it was judged when it ended.
+8. **Who may take over from a disabled lead?** Any participant, even of a closed task, so whoever made it late can then excuse themselves. Staff who are on a task can disable its lead, take over and enable them again. The alternative is for an admin to name the new lead.
+9. **What if the server's clock is wrong?** It's believed. If it's set back across midnight, that day is today again, and a pass can still move it. A pass that's made while it's ten days fast charges the last holder ten days for good. Never letting the date go back would cure the first and spread the second to every task.
+10. **May names in different alphabets look alike?** Yes, so "Ann" with a Cyrillic A can pose as Ann where people are picked. The alternative is to show everyone's email address there.
+11. **Is a lead who hands over still waiting for the task?** Only if they've held it. Otherwise it's listed as not having reached them, even if they asked for the current move.
 
 ## Rules that must always hold
 
@@ -40,7 +46,7 @@ The brief is silent on these. Each says what the app does until the owner decide
 - Someone is over their allowance when their days, across all their turns, come to more than it.
 - The strip, the history, the totals and a task's own figures all show that same count.
 - Nobody is charged a day for a task that they never held.
-- A day that has been counted never moves to someone else: no pass is backdated, edited or erased, and no task is deleted.
+- While the server's clock runs forward, a day that has been counted never moves to someone else: no pass is backdated, edited or erased, and no task is deleted.
 
 ### Planning
 - Only the lead sets the due date, the participants and their allowances.
@@ -56,10 +62,11 @@ The brief is silent on these. Each says what the app does until the owner decide
 - A task that's started by mistake or abandoned is called off, which closes it as finishing does.
 - A reopened task goes to its lead, and so do the days for which it was closed.
 - A due date can't be set to a day that has passed. A late task can keep the one that it has.
-- A new due date or allowance applies to the whole task, so days that were late or over may stop being so.
 - A task has up to 12 participants. Anyone who has held it stays on it, and anyone else who is taken off can no longer see it.
 - Nobody can be added to a task, or passed one, until they've joined or while their account is disabled.
 - Any change to a task outdates the screens that showed it, including a change to its plan.
 - The order of a task's participants isn't part of its plan. Saving the same people in another order changes nothing, and beside a real change it isn't recorded.
-- Someone who is passed a task is mailed its title and what's needed, unless they've turned that off.
-- No two people can have the same name, ignoring capitals.
+- Someone who is passed a task is mailed its title and what's needed, unless they've turned that off or been disabled by the time that it's sent.
+- Nobody can take a name that has an invisible character, or that only differs from another's in capitals, spacing or the width of its letters. People who already have such a name keep it.
+- A search can have up to 100 different words.
+- Escape, or a click beside a pass that's being written, asks before discarding it. Cancel doesn't ask.

@@ -27,6 +27,7 @@ Open http://127.0.0.1:8081 and create an account, with the code that the server 
 - A pass is accepted just when the holder or the lead of an open task names its latest revision, and chooses another participant who can sign in. It's then saved as it was asked for.
 - Every change makes a new revision, so an outdated pass is refused. That the page sends the revision that it showed is only tested.
 - Starting, replanning, closing, reopening, handing over and taking over are each accepted just when they're valid, and save the plan, the outcome or the lead that was asked for.
+- None of those changes another task. A pass, a closing, a reopening and a new lead each add just one line to the history, and a new plan leaves the holder and the lead alone.
 
 **Proved of the count** (src/days.stet):
 - Each person's days are just those at whose end they held the task, and everyone's add up to its age.
@@ -37,9 +38,9 @@ Open http://127.0.0.1:8081 and create an account, with the code that the server 
 **Proved of what the page is sent** (src/summaries.stet, strip.stet, history.stet, board.stet and totals.stet):
 - A task's holder, lead, dates, age, lateness and each person's figures are the saved and counted ones.
 - Its strip has every counted day once, in order and under its holder. The days marked as over are those after that person's allowance ran out.
-- Its history has every pass in order, with the days of its turn, and those add up to its age. It has every recorded change too. The wording, and where a change comes among the passes, are only tested.
+- Its history has every pass in order, with the days of its turn, and those add up to its age. It has every recorded change too. The wording, where a change comes among the passes, and that it has no other lines are only tested.
 - The board has each of your open tasks once and no others: as yours if you hold it, as awaited if you lead it or have held it, and otherwise as not having reached you. The earliest due date is first.
-- Each colleague's total of days, days over and late days is the sum of theirs on the recent tasks that you share. The order, and how many they hold now, are only tested.
+- Each colleague has one total of days, days over, late days and tasks held now, which is the sum of theirs on the recent tasks that you share. The order, and that "recent" means 90 days, are only tested.
 
 **Proved of privacy** (src/access.stet and src/privacy.stet):
 - You can read a task just when you're on it.
@@ -48,17 +49,19 @@ Open http://127.0.0.1:8081 and create an account, with the code that the server 
 - Those two cover the exports that src/privacy.stet lists. It's only tested that the others give nothing away, that a new task's id doesn't, and that mail goes to nobody but the new holder. Nothing checks how long a reply takes.
 
 **Where the proofs stop:**
-- They take the server's clock, the day in a time zone, who is signed in, and Stet's store on trust. If the clock is set back across midnight, a day that had ended is today again, and a pass can still move it.
-- They're about calls that don't panic, and a change that's accepted can still fail on a full disk. Only a pass is proved not to panic, with the exceptions that src/moves.stet lists.
+- They take the server's clock, the day in a time zone, who is signed in, and Stet's store on trust. NOTES.md says what a wrong clock does.
+- They're about calls that don't panic, and a call can still fail on a full disk or at a request's limit on memory or time, as a board of many thousands of tasks does. Only a pass is proved not to panic, with the exceptions that src/moves.stet lists.
 - They end at the server's reply, and don't cover changes that an earlier release saved.
 
 **Checked at run time,** on every change:
 - A task has one holder, its holders and its lead are participants, and each pass says what's needed (its type, in src/model.stet).
-- Only staff can set someone else's name or say who has left, nobody can turn someone else's mail on or off, and no two people have the same name (src/state.stet).
+- Only staff can set someone else's name or say who has left, nobody can turn someone else's mail on or off, and nobody is given a name that reads as someone else's (src/state.stet).
 
 **Only tested:**
 - Which day it is in a task's time zone.
 - All that the page draws, the buttons that it's told to offer, people's names and colors, what a search finds, mail and accounts.
+- Which names read the same, and which characters are invisible.
+- That no list holds all of your tasks in memory at once, and that a long search can't keep the server busy. `stet build && slow/flood.py` tries 16,000 tasks.
 - Two people acting at once, in a few orders, and lost replies, crashes and restarts.
 - That generated requests, which get every mutation to save, never cause a panic.
 
