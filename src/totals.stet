@@ -88,6 +88,8 @@ fn most_days_first(totals: [Total]) -> List<Total> {
 
 // Everyone who has a row has one total, which is the sum of their own rows. Nobody else has any.
 spec fn are_totals_of(totals: [Total], rows: [Row]) -> Bool {
+  opaque  // The proof of privacy doesn't need to look inside this.
+
   rows.all(row => totals.any(total => total.person.id == row.share.person))
     and (every later, total in totals {
       every earlier in 0..later { totals[earlier].person.id != total.person.id }
