@@ -1,9 +1,9 @@
 import tasks
 import test_tabs { css }
-import server/scenarios
+import server/scenarios { wait }
 import ./account { signed_in }
 import ./main { play }
-import ./office { Office, Worker }
+import ./office { Office, Worker, figures }
 import ./people
 
 with scenarios
@@ -56,6 +56,29 @@ test "a participant can take over while the lead's account is disabled" with tes
     tab.reload()
     tab.click("Pass Lease")
     expect tab.texts(css(".receivers .name")) == ["Cy"]
+  })
+}
+
+test "nobody can take over a closed task, though they could while it was open" with test_tabs {
+  play(() => {
+    (team, is_closed) = (Office(), each(true, false))
+    id = team.ann.start(team.plan(), team.bo)
+    wait(24h * 12)
+    if is_closed { team.ann.close(id) }
+    signed_in("admin").send(Server.people.set_disabled(team.ann.id, true))
+    tab = team.bo.client.open_tab("/tasks/{id}")
+    expect tab.is_visible("Take over as lead") == not is_closed
+
+    taking_over = Server.leading.take_over(team.bo.version(id))
+    if is_closed {
+      expect team.bo.client.send(taking_over) fails e and e.message == "This task is closed."
+    } else {
+      team.bo.client.send(taking_over)
+    }
+
+    tab.reload()
+    expect team.bo.sees(id).lead.is_me == not is_closed
+    expect figures(tab)[1] == "1 12 3 9 6"
   })
 }
 
