@@ -184,6 +184,12 @@ pub State is saved_state.Stored {
     )
     proved require kept_lead
 
+    kept_closed_lead = tx.keeps_rule(
+      "a closed task's lead never changes",
+      all_edits(before, after, (was, task) => task_rules.keeps_closed_lead(was, task)),
+    )
+    proved require kept_closed_lead
+
     kept_recorded = tx.keeps_rule(
       "every change of plan or lead, and every closing, is recorded in the history",
       all_edits(before, after, (was, task) => task_rules.is_all_recorded(was, task)),

@@ -164,10 +164,14 @@ test "only the lead hands over the lead, unless they have left" {
   orphaned = Task { ..lease(), lead: "cy" }
   expect may_save("bo", led_by_bo, was: orphaned)
   expect not may_save(each("ann", "stranger"), led_by_bo, was: orphaned)
-  expect may_save("bo", Task { ..closed_on(3), lead: "bo" }, was: Task {
-    ..closed_on(3),
-    lead: "cy",
-  })
+}
+
+test "a closed task's lead never changes, even as it's reopened or after they've left" {
+  closed = Task { ..closed_on(3), lead: each("ann", "cy") }
+  expect not may_save(each("ann", "bo"), Task { ..closed, lead: "bo" }, was: closed)
+
+  reopened = passed(Turn { ..turn("ann", 5), day: 3 })
+  expect not may_save("ann", Task { ..reopened, lead: "bo" }, was: closed_on(3))
 }
 
 test "every change outdates the screens that showed the task" {

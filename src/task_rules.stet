@@ -55,6 +55,8 @@ pub fn is_honest_closing(was: Task, task: Task, who: Str, now: Moment) -> Bool {
   }
 }
 
+pub fn keeps_closed_lead(was: Task, task: Task) -> Bool { was.is_open() or task.lead == was.lead }
+
 pub fn is_rightful_lead(was: Task, task: Task, who: Str, has_lead_left: Bool) -> Bool {
   task.lead == was.lead or who == was.lead or (has_lead_left and task.lead == who and was.has(who))
 }
