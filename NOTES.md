@@ -10,7 +10,6 @@ The brief is silent on these. Each says what the app does until the owner decide
 5. **Who counts as a colleague?** Anyone who can reach the server and confirm an email address. They see everyone's name and can put them on a task. To admit people by invitation only, change share/joining.stet.
 6. **How many tasks may one colleague put on another?** Any number, and nobody can leave a task. About 8,000 long ones, which a script makes in seconds, stop that person's board from loading until they're closed one by one. Their other screens still open by their addresses. The alternatives are a quota, or letting staff call off all of a disabled lead's tasks.
 7. **May a new plan excuse days that were already late or over?** Yes, even the lead's own, and even by reopening a task that finished late. Only its history then shows it. The alternative is to keep each day as it was judged when it ended.
-8. **Who may take over from a disabled lead?** Any participant, even of a closed task, so whoever made it late can then excuse themselves. Staff who are on a task can disable its lead, take over and enable them again. The alternative is for an admin to name the new lead.
 9. **What if the server's clock is wrong?** It's believed. If it's set back across midnight, that day is today again, and a pass can still move it. A pass that's made while it's ten days fast charges the last holder ten days for good. Never letting the date go back would cure the first and spread the second to every task.
 10. **May names in different alphabets look alike?** Yes, so "Ann" with a Cyrillic A can pose as Ann where people are picked. The alternative is to show everyone's email address there.
 11. **Is a lead who hands over still waiting for the task?** Only if they've held it. Otherwise it's listed as not having reached them, even if they asked for the current move.
@@ -22,7 +21,7 @@ The brief is silent on these. Each says what the app does until the owner decide
 |-|-|-|
 | A visitor | Nothing | Join, sign in and reset their password |
 | A colleague | Everyone's name | Start a task, and so lead it |
-| A participant in a task | All of that task | Take over as lead, if the lead's account has been disabled |
+| A participant in a task | All of that task | Take over as lead, if it's open and the lead's account has been disabled |
 | Its holder | The same | Pass it to another participant |
 | Its lead | The same | Pass it, whoever holds it. Change its plan, hand over the lead, finish it, call it off and reopen it |
 | Staff and admins | Email addresses, but no task that they aren't on | Invite and disable people. Admins give roles |
@@ -51,6 +50,7 @@ The brief is silent on these. Each says what the app does until the owner decide
 ### Planning
 - Only the lead sets the due date, the participants and their allowances.
 - Only the lead closes or reopens a task.
+- A closed task's lead never changes.
 - Every change to a task's plan or its lead, and every closing, is shown in its history, with who made it and when. The history shows nothing that didn't happen.
 - Nobody learns anything about a task that they aren't on, or can change it.
 
@@ -61,6 +61,7 @@ The brief is silent on these. Each says what the app does until the owner decide
 - Each part of the board has the earliest due date first. A task that someone is on, but doesn't lead and has never held, is listed as not having reached them.
 - A task that's started by mistake or abandoned is called off, which closes it as finishing does.
 - A reopened task goes to its lead, and so do the days for which it was closed.
+- A closed task can't be reopened while its lead is disabled. Staff who are on an open task can take it over like any other participant, even if it was they who disabled its lead.
 - A due date can't be set to a day that has passed. A late task can keep the one that it has.
 - A task has up to 12 participants. Anyone who has held it stays on it, and anyone else who is taken off can no longer see it.
 - Nobody can be added to a task, or passed one, until they've joined or while their account is disabled.

@@ -30,7 +30,7 @@ fn refusal(db: State, user: User, task: Task, action: Action) -> Str? {
       == (task.closing is none and (user.id == task.lead or task.turns.last()?.holder == user.id))
   }
 
-  if action is :take_over {
+  if action is :take_over and task.is_open() {
     has_left = db.departed.has(task.lead) and user.id != task.lead
     return if has_left { none } else { "This task still has its lead." }
   }

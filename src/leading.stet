@@ -32,6 +32,7 @@ export mutation take_over(user: User, edit db: State, edit tx: Tx, seen: Seen<Ve
     == (access.as_shown(old db, seen.value) is some(was)
       and was.has(user.id)
       and was.lead != user.id
+      and was.closing is none
       and (old db).departed.has(was.lead))
   claim if succeeds { db.task(seen.value.id)?.lead == tx.user_id }
   claim if succeeds { db.only_adds(old db, seen.value.id, turns: 0, events: 1) }
