@@ -34,6 +34,10 @@ pub fn Office.plan(self, title: Str = "Lease", due: Date = march(7)) -> Plan {
   Plan { title, notes: "", due, participants: [@ann.allowed(1), @bo.allowed(3), @cy.allowed(2)] }
 }
 
+pub fn Office.allowing(self, ann: Int = 1, bo: Int = 3, cy: Int = 2, due: Date = march(7)) -> Plan {
+  Plan { ..@plan(due: due), participants: [@ann.allowed(ann), @bo.allowed(bo), @cy.allowed(cy)] }
+}
+
 pub fn pass_to(holder: Worker) -> Pass { Pass { to: holder.id, ask: :draft, need: "A first go" } }
 
 // Returns the new task's id.

@@ -100,6 +100,26 @@ test "someone who is taken off a task loses sight of it, but a past holder has t
   })
 }
 
+test "an allowance can't be lowered to less than the days that someone has had" with test_tabs {
+  play(() => {
+    team = Office()
+    id = team.ann.start(team.plan(), team.ann)
+    scenarios.wait(24h * 5)
+    team.ann.pass(id, team.bo)
+    scenarios.wait(24h * 3)
+    team.bo.pass(id, team.ann)
+    expect team.ann.replan(id, team.allowing(bo: 2)) fails e
+      and e.message == "Bo has already had 3 days, so their allowance can't be cut to 2."
+    expect team.ann.replan(id, team.allowing(ann: 0)) fails e
+      and e.message == "Ann has already had 5 days, so their allowance can't be cut to 0."
+
+    team.ann.replan(id, team.allowing(cy: 0))
+    team.ann.replan(id, team.allowing(ann: 3, cy: 0))
+    expect figures(team.bo.client.open_tab("/tasks/{id}"))
+      == ["2 5 3 2 0", "1 3 3 0 2", "0 0 0 0 0"]
+  })
+}
+
 test "a new plan outdates other screens, but saving the same one doesn't" {
   play(() => {
     team = Office()
@@ -163,6 +183,29 @@ test "a lead plans a task and starts it, after being told of a mistake" with tes
     expect tab.is_visible("Bo's move") and tab.is_visible("Led by you · Due Mar 9, 2027")
     expect figures(tab) == ["0 0 1 0 0", "1 0 5 0 0", "0 0 2 0 0"]
     expect tab.screen().contains("America/New York time")
+  })
+}
+
+test "a cut that's refused saves none of the plan, and keeps what was typed" with test_tabs {
+  play(() => {
+    team = Office()
+    id = team.ann.start(team.plan(), team.bo)
+    scenarios.wait(24h * 2)
+    team.ann.replan(id, team.allowing(bo: 15, due: march(20)))
+    scenarios.wait(24h * 10)
+    shown = team.bo.sees(id)
+    tab = team.ann.client.open_tab("/tasks/{id}/plan")
+    tab.type("Title", "Sublease")
+    tab.type("Days for Bo", "11")
+    tab.click("Save the plan")
+    expect tab.is_visible("Bo has already had 12 days, so their allowance can't be cut to 11.")
+    expect tab.value("Title") == "Sublease" and tab.value("Days for Bo") == "11"
+    expect team.bo.sees(id) == shown
+
+    tab.type("Days for Bo", "12")
+    tab.click("Save the plan")
+    expect tab.texts(css("h1, .standing")) == ["Sublease", "Due in 7 days"]
+    expect figures(tab) == ["0 0 1 0 0", "1 12 12 0 0", "0 0 2 0 0"]
   })
 }
 
