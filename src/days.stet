@@ -113,6 +113,13 @@ pub spec fn held_at_end_of(task: Task, person: Str, day: Int) -> Bool {
   }
 }
 
+// It was their day, and they had no allowance left for it.
+pub spec fn is_over(task: Task, person: Str, day: Int) -> Bool {
+  held_at_end_of(task, person, day) and any it in task.participants {
+    it.person == person and days_held(task, person, task.turns[0].day, day + 1) > it.allowance
+  }
+}
+
 // ## Counting turn by turn, as the strip and the history do, comes to the same
 
 // The turn after the last one would start on the first day that isn't counted.

@@ -168,6 +168,12 @@ pub State is saved_state.Stored {
     )
     proved require kept_plan
 
+    kept_fair = tx.keeps_rule(
+      "no change of plan makes a counted day late or over",
+      all_edits(before, after, (was, task) => task_rules.is_fair_plan(was, task, now)),
+    )
+    proved require kept_fair
+
     kept_closing = tx.keeps_rule(
       "only the lead closes or reopens a task, and no day is lost by it",
       all_edits(before, after, (was, task) => task_rules.is_honest_closing(was, task, who, now)),

@@ -130,6 +130,22 @@ test "only the lead changes the plan, and only while the task is open" {
   expect not may_save("ann", Task { ..closed_on(3), due: 9 }, was: closed_on(3))
 }
 
+// By day 5, Ann has had 2 days with an allowance of 1, and Bo has had 3.
+test "no change of plan makes a counted day late or over" {
+  due = each(4, 5)
+  expect may_save("ann", Task { ..lease(), due }) == (due == 5)
+
+  var roomy = lease()
+  roomy.participants[1].allowance = 9
+  for (seat, least) in [(0, 1), (1, 3), (2, 0)] {
+    for allowance in 0..5 {
+      var replanned = copy roomy
+      replanned.participants[seat].allowance = allowance
+      expect may_save("ann", replanned, was: roomy) == (allowance >= least)
+    }
+  }
+}
+
 test "only the lead closes a task, as of today" {
   expect may_save("ann", closed_on(5)) and not may_save("bo", closed_on(5))
   expect not may_save("ann", closed_on(4))

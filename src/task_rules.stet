@@ -2,7 +2,7 @@
 // task before the change, `task` is the task after it, and `who` made it.
 import time { DayNumber }
 import ./calendar
-import ./days { held_at_end_of }
+import ./days { days_held, held_at_end_of }
 import ./model { Change, Event, Participant, Task, includes }
 
 pub fn is_honest_start(task: Task, who: Str, now: Moment) -> Bool {
@@ -44,6 +44,17 @@ pub fn is_planner_allowed(was: Task, task: Task, who: Str) -> Bool {
     and task.due == was.due
     and task.participants == was.participants
   is_same_plan or (who == was.lead and was.is_open())
+}
+
+// A due date or an allowance can be lowered, but only as far as the days that have been counted.
+pub fn is_fair_plan(was: Task, task: Task, now: Moment) -> Bool {
+  if task.due == was.due and task.participants == was.participants { return true }
+
+  today = was.today(now)
+  task.due >= min(was.due, today) and days.shares(was, today).all(share => {
+    least = min(share.allowance, share.days)
+    task.participants.all(it => it.person != share.person or it.allowance >= least)
+  })
 }
 
 pub fn is_honest_closing(was: Task, task: Task, who: Str, now: Moment) -> Bool {
@@ -143,6 +154,43 @@ pub proof fn counted_days_stay(
   require day < days.end_day(was, was.today(now))
   claim held_at_end_of(task, person, day) == held_at_end_of(was, person, day)
   claim day < days.end_day(task, task.today(now))
+}
+
+// No change that they allow makes a counted day late or over, if it wasn't already.
+pub proof fn no_blame_afterwards(
+  was: Task,
+  task: Task,
+  who: Str,
+  now: Moment,
+  person: Str,
+  day: Int,
+) {
+  require keeps_past(was, task)
+    and is_honest_pass(was, task, who, now)
+    and is_honest_closing(was, task, who, now)
+    and is_planner_allowed(was, task, who)
+    and is_fair_plan(was, task, now)
+  require day < days.end_day(was, was.today(now))
+  claim if day >= task.due { day >= was.due }
+  claim if days.is_over(task, person, day) { days.is_over(was, person, day) }
+
+  prove every it in was.turns[0].day..day + 1 {
+    held_at_end_of(task, person, it) == held_at_end_of(was, person, it)
+  } by {
+    counted_days_stay(was, task, who, now, person, it)
+  }
+
+  (start, today) = (was.turns[0].day, was.today(now))
+  if days.is_over(task, person, day) {
+    held = days_held(was, person, start, day + 1)
+    prove task.turns[0].day == start and start <= day
+    prove held_at_end_of(was, person, day)
+    prove days_held(task, person, start, day + 1) == held
+    prove held <= days_held(was, person, start, days.end_day(was, today))
+    seat = was.seat_of(person) else never
+    prove days.shares(was, today)[seat].days >= held
+    prove was.participants[seat].allowance < held
+  }
 }
 
 // If a task's history has nothing new, then nobody has been made late or over, or been let off.
