@@ -49,6 +49,7 @@ The brief is silent on these. Each says what the app does until the owner decide
 
 ### Planning
 - Only the lead sets the due date, the participants and their allowances.
+- No change of plan makes a day late or over that wasn't so as it ended.
 - Only the lead closes or reopens a task.
 - A closed task's lead never changes.
 - Every change to a task's plan or its lead, and every closing, is shown in its history, with who made it and when. The history shows nothing that didn't happen.
@@ -63,6 +64,7 @@ The brief is silent on these. Each says what the app does until the owner decide
 - A reopened task goes to its lead, and so do the days for which it was closed.
 - A closed task can't be reopened while its lead is disabled. Staff who are on an open task can take it over like any other participant, even if it was they who disabled its lead.
 - A due date can't be set to a day that has passed. A late task can keep the one that it has.
+- A plan that lowers someone's allowance to less than the days that they've been counted so far is refused whole, with their name and their days. Keeping or raising an allowance is always accepted, even if they're still over. Such a cut that's already saved stays.
 - A task has up to 12 participants. Anyone who has held it stays on it, and anyone else who is taken off can no longer see it.
 - Nobody can be added to a task, or passed one, until they've joined or while their account is disabled.
 - Any change to a task outdates the screens that showed it, including a change to its plan.

@@ -5,6 +5,7 @@ import server/backend { Tx, User }
 import ./access
 import ./account
 import ./calendar
+import ./days
 import ./model { Change, Notes, Participant, Task, Title }
 import ./move_mail
 import ./moves { Pass }
@@ -89,6 +90,7 @@ export mutation update(
   if due.day_number() != task.due { check_due(due, task.today(tx.now)) }
   check_participants(participants, task.lead)
   check_holders_stay(db, task, participants)
+  check_cuts(db, task, participants, task.today(tx.now))
   for participant in participants {
     if not task.has(participant.person) { account.check_is_active(db, tx, participant.person) }
   }
@@ -153,6 +155,23 @@ fn check_holders_stay(db: State, task: Task, participants: [Participant]) {
   }
 }
 
+// Otherwise a lead could put someone over for days on which they had kept to their allowance.
+fn check_cuts(db: State, task: Task, participants: [Participant], today: DayNumber) {
+  claim succeeds == participants.all(it => not is_cut_too_far(task, it, today))
+
+  shares = days.shares(task, today)
+  for Participant { person, allowance } in participants {
+    seat = task.seat_of(person) else continue
+    share = shares[seat]
+    if allowance < share.allowance and allowance < share.days {
+      (name, had) = (account.name_of(db, person), share.days.with_noun("day", "days"))
+      fail calls.invalid(
+        "{name} has already had {had}, so their allowance can't be cut to {allowance}."
+      )
+    }
+  }
+}
+
 fn check_due(due: Date, today: DayNumber) {
   if due.day_number() < today {
     fail calls.invalid("That date has already passed.", field: "due")
@@ -186,6 +205,15 @@ spec fn is_valid_replan(tx: Tx, was: Task, plan: Plan) -> Bool {
     and is_team(plan.participants, was.lead)
     and was.turns.all(turn => model.includes(plan.participants, turn.holder))
     and plan.participants.all(it => was.has(it.person) or account.is_active(tx, it.person))
+    and plan.participants.all(it => not is_cut_too_far(was, it, was.today(tx.now)))
+}
+
+// Their allowance would be lowered, and to less than the days that they've been counted so far.
+spec fn is_cut_too_far(was: Task, planned: Participant, today: DayNumber) -> Bool {
+  counted = days.days_held(was, planned.person, was.turns[0].day, days.end_day(was, today))
+  planned.allowance < counted and any it in was.participants {
+    it.person == planned.person and planned.allowance < it.allowance
+  }
 }
 
 spec fn is_team(participants: [Participant], lead: Str) -> Bool {
