@@ -1,9 +1,11 @@
 import test_tabs { css }
 import server/scenarios { becomes_true, wait }
 import ./account { signed_in }
+import ./leading
 import ./main { play }
 import ./office { Office, Worker, march }
 import ./people
+import ./plans { Plan }
 
 with scenarios, test_tabs
 
@@ -26,6 +28,30 @@ test "everyone sees what they hold and what they're waiting for, with the most u
     expect team.bo.reads("/", "nav .badge, h1, .count")
       == ["2", "It's your move on 2 tasks", "2", "1"]
     expect team.ann.reads("/", "nav .badge, h1") == ["Nobody is waiting on you"]
+  })
+}
+
+test "a lead who hands over is still waiting for what they asked for, while they're on it" {
+  play(() => {
+    team = Office()
+    id = team.ann.start(team.plan(), team.bo)
+    team.ann.client.send(Server.leading.hand_over(team.ann.version(id), team.cy.id))
+    expect piles(team.ann) == ["", "Lease", ""] and piles(team.cy) == ["", "Lease", ""]
+
+    team.cy.replan(id, Plan { ..team.plan(), participants: team.plan().participants[1..] })
+    expect piles(team.ann) == ["", "", ""]
+  })
+}
+
+test "a past lead who never started or held a task is only waiting for it if they passed it" {
+  play(() => {
+    (team, has_passed) = (Office(), each(true, false))
+    id = team.ann.start(team.plan(), team.bo)
+    team.ann.client.send(Server.leading.hand_over(team.ann.version(id), team.cy.id))
+    if has_passed { team.cy.pass(id, team.ann) } else { team.bo.pass(id, team.ann) }
+    team.ann.pass(id, team.bo)
+    team.cy.client.send(Server.leading.hand_over(team.cy.version(id), team.ann.id))
+    expect piles(team.cy).join("|") == if has_passed { "|Lease|" } else { "||Lease" }
   })
 }
 
