@@ -77,7 +77,8 @@ spec fn pile_of(db: State, person: Str, id: Str) -> Pile? {
   task = try own_task(db, person, id)
   if task.closing is not none { return none }
   if task.turns[task.turns.size - 1].holder == person { return :holding }
-  is_owed = task.lead == person or any turn in task.turns { turn.holder == person }
+  is_owed = task.lead == person
+    or any turn in task.turns { turn.holder == person or turn.passed_by == person }
   if is_owed { :waiting } else { :upcoming }
 }
 
