@@ -12,7 +12,6 @@ The brief is silent on these. Each says what the app does until the owner decide
 7. **May a new plan excuse days that were already late or over?** Yes, even the lead's own, and even by reopening a task that finished late. Only its history then shows it. The alternative is to keep each day as it was judged when it ended.
 9. **What if the server's clock is wrong?** It's believed. If it's set back across midnight, that day is today again, and a pass can still move it. A pass that's made while it's ten days fast charges the last holder ten days for good. Never letting the date go back would cure the first and spread the second to every task.
 10. **May names in different alphabets look alike?** Yes, so "Ann" with a Cyrillic A can pose as Ann where people are picked. The alternative is to show everyone's email address there.
-11. **Is a lead who hands over still waiting for the task?** Only if they've held it. Otherwise it's listed as not having reached them, even if they asked for the current move.
 
 ## Rules that must always hold
 
@@ -35,7 +34,7 @@ The brief is silent on these. Each says what the app does until the owner decide
 - A closed task can't be passed or replanned until its lead reopens it.
 
 ### The board
-- Everyone sees what they hold now and what they're waiting to get back, which is each open task that they lead or have held, while someone else has it.
+- Everyone sees what they hold now and what they're waiting to get back, which is each open task that they're on, and that they lead or have started, passed or held, while someone else has it.
 - Each open task that someone is on is on their board just once, and no other task is.
 
 ### Counting days
@@ -59,7 +58,7 @@ The brief is silent on these. Each says what the app does until the owner decide
 - Today isn't counted until it ends. So a task is 0 days old on its first day, and passing it on before midnight costs nothing.
 - A task that's finished on its due date is on time. The first late day goes to whoever holds it as the due date ends.
 - A holder who is done passes the task on, or back to the lead. They can't stop their own count by closing it.
-- Each part of the board has the earliest due date first. A task that someone is on, but doesn't lead and has never held, is listed as not having reached them.
+- Each part of the board has the earliest due date first. A task that someone is on, but neither holds nor is waiting for, is listed as not having reached them.
 - A task that's started by mistake or abandoned is called off, which closes it as finishing does.
 - A reopened task goes to its lead, and so do the days for which it was closed.
 - A closed task can't be reopened while its lead is disabled. Staff who are on an open task can take it over like any other participant, even if it was they who disabled its lead.

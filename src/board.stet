@@ -41,7 +41,7 @@ fn card_for(db: State, user: User, id: Str, now: Moment) -> Card {
   task = access.task(db, user, id)
   pile: Pile = if task.last_turn().holder == user.id {
     :holding
-  } else if task.lead == user.id or task.was_held_by(user.id) {
+  } else if task.lead == user.id or task.was_held_or_passed_by(user.id) {
     :waiting
   } else {
     :upcoming

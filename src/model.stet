@@ -105,7 +105,10 @@ pub fn Task.today(self, now: Moment) -> DayNumber {
   max(day, @last_turn().day)
 }
 
-pub fn Task.was_held_by(self, person: Str) -> Bool { @turns.any(turn => turn.holder == person) }
+// Whoever starts a task makes its first pass.
+pub fn Task.was_held_or_passed_by(self, person: Str) -> Bool {
+  @turns.any(turn => turn.holder == person or turn.passed_by == person)
+}
 
 // Only a reopening can follow a turn in which the task was closed.
 pub fn Task.is_reopening(self, position: Size) -> Bool {
