@@ -10,7 +10,7 @@ import ./plans { Plan }
 
 with scenarios, test_tabs
 
-test "the history says who made each pass, and how long its turn lasted" {
+test "the history says who made each pass, whose turn it began, and how long that lasted" {
   play(() => {
     team = Office()
     id = team.ann.start(team.plan(), team.bo, zone: "Asia/Tokyo")
@@ -24,15 +24,15 @@ test "the history says who made each pass, and how long its turn lasted" {
         .map(line => line.replace("\u{202f}", " "))
       == [
         "Ann reopened it",
-        "Mar 4, 2027, 6:00 PM · 0 days in this turn",
+        "Mar 4, 2027, 6:00 PM · 0 days in Ann's turn",
         "Ann finished it",
         "Mar 4, 2027, 6:00 PM",
         "Ann moved it from Cy to Bo, for a draft",
-        "Mar 3, 2027, 6:00 PM · 1 day in this turn",
+        "Mar 3, 2027, 6:00 PM · 1 day in Bo's turn",
         "Bo passed it to Cy, for a draft",
-        "Mar 3, 2027, 6:00 PM · 0 days in this turn",
+        "Mar 3, 2027, 6:00 PM · 0 days in Cy's turn",
         "Ann started it with Bo, for a draft",
-        "Mar 1, 2027, 6:00 PM · 2 days in this turn",
+        "Mar 1, 2027, 6:00 PM · 2 days in Bo's turn",
       ]
   })
 }
