@@ -9,15 +9,23 @@ import ./faces { Face, face_of, faces_on }
 import ./model { Event, Task }
 import ./state { State }
 
-// `deed` follows the name of whoever did it. Only a pass has a `need` and the `days` of its turn.
-pub data Entry { by: Face, at: Moment, deed: Text, need: Text? = none, days: Int? = none }
+// `deed` follows the name of whoever did it. Only a pass has a `need`, and the `days` of its turn
+// with the name of their `holder`.
+pub data Entry {
+  by: Face,
+  at: Moment,
+  deed: Text,
+  need: Text? = none,
+  days: Int? = none,
+  holder: Text? = none,
+}
 
 // Gives the oldest entry first.
 export query of_task(user: User, db: State, now: Now, id: Text) -> List<Entry> {
   claim succeeds == (access.own_task(db, user.id, id) is not none)
   claim if succeeds {
     db.task(id) is some(saved)
-      and has_turns_of(result, saved, saved.today(now))
+      and has_turns_of(result, db, saved, saved.today(now))
       and has_events_of(result, db, saved, saved.turns.size)
   }
 
@@ -26,14 +34,14 @@ export query of_task(user: User, db: State, now: Now, id: Text) -> List<Entry> {
 }
 
 fn story(db: State, user: User, task: Task, today: DayNumber) -> List<Entry> {
-  claim has_turns_of(result, task, today)
+  claim has_turns_of(result, db, task, today)
   claim has_events_of(result, db, task, task.turns.size)
 
   people = Map.of(faces_on(db, user, task), face => (face.id, face))
   var entries = List<Entry>()
   for position, turn in task.turns {
     invariant passes(entries).size == position
-    invariant every i, entry in passes(entries) { shows_turn(entry, task, i, today) }
+    invariant every i, entry in passes(entries) { shows_turn(entry, db, task, i, today) }
     invariant entries.sum(it => it.days else 0)
       == days.turn_start(task, position, today) - task.turns[0].day
     invariant has_events_of(entries, db, task, position)
@@ -108,20 +116,21 @@ fn date_text(day: DayNumber) -> Text {
 // ## What the page has to be sent
 
 // Every pass is there, in order, and their days add up to the task's age.
-spec fn has_turns_of(entries: [Entry], task: Task, today: DayNumber) -> Bool {
+spec fn has_turns_of(entries: [Entry], db: State, task: Task, today: DayNumber) -> Bool {
   passes(entries).size == task.turns.size
     and entries.sum(it => it.days else 0) == days.age(task, today)
-    and every position, entry in passes(entries) { shows_turn(entry, task, position, today) }
+    and every position, entry in passes(entries) { shows_turn(entry, db, task, position, today) }
 }
 
 spec fn passes(entries: [Entry]) -> [Entry] { entries.filter(it => it.days is not none) }
 
 // days.turn_is_holders shows that these are just the days that the turn adds to its holder's share.
-spec fn shows_turn(entry: Entry, task: Task, position: Int, today: DayNumber) -> Bool {
+spec fn shows_turn(entry: Entry, db: State, task: Task, position: Int, today: DayNumber) -> Bool {
   turn = task.turns.get(position) else return false
   entry.by.id == turn.passed_by
     and entry.at == turn.at
     and entry.need == turn.need
+    and entry.holder == name_of(db, turn.holder)
     and entry.days is some(count)
     and count == days.turn_start(task, position + 1, today) - turn.day
 }
