@@ -39,7 +39,7 @@ Open http://127.0.0.1:8081 and create an account, with the code that the server 
 **Proved of what the page is sent** (src/summaries.stet, strip.stet, history.stet, board.stet and totals.stet):
 - A task's holder, lead, dates, age, lateness and each person's figures are the saved and counted ones.
 - Its strip has every counted day once, in order and under its holder. The days marked as over are those after that person's allowance ran out.
-- Its history has every pass in order, with the days of its turn, and those add up to its age. It has every recorded change too. The wording, where a change comes among the passes, and that it has no other lines are only tested.
+- Its history has every pass in order, with the holder and the days of its turn, and those add up to its age. It has every recorded change too. The wording, where a change comes among the passes, and that it has no other lines are only tested.
 - The board has each of your open tasks once and no others: as yours if you hold it, as awaited if you lead it or have started, passed or held it, and otherwise as not having reached you. The earliest due date is first.
 - Each colleague has one total of days, days over, late days and tasks held now, which is the sum of theirs on the recent tasks that you share. The order, and that "recent" means 90 days, are only tested.
 

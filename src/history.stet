@@ -52,6 +52,7 @@ fn story(db: State, user: User, task: Task, today: DayNumber) -> List<Entry> {
       deed: describe_pass(db, task, position),
       need: turn.need,
       days: days.in_turn(task, position, today),
+      holder: name_of(db, turn.holder),
     })
 
     spec earlier = entries

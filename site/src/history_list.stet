@@ -15,7 +15,9 @@ pub view HistoryList(entries: [Entry], zone: Str) {
           if entry.need is some(need) { <p class="quote written">{need}</p> }
           <small class="muted">
             {locale.date_time(entry.at, zone: zone)}
-            if entry.days is some(days) { " · {wording.days(days)} in this turn" }
+            if entry.days is some(days) and entry.holder is some(holder) {
+              " · {wording.days(days)} in {holder}'s turn"
+            }
           </small>
         </div>
       </li>
