@@ -4,7 +4,7 @@ import server/scenarios { becomes_true, kill, start, wait }
 import ./account { signed_in }
 import ./closing
 import ./main { play }
-import ./office { Office, Worker, pass_to }
+import ./office { Office, Worker, march, pass_to }
 import ./people
 import ./plans { Plan }
 
@@ -147,9 +147,29 @@ test "a task can still be passed after the server's clock is set back" {
     id = team.ann.start(team.plan(), team.bo)
     wait(72h)
     team.bo.pass(id, team.cy)
-    scenarios.move_clock(-24h)
+    scenarios.move_clock(-each(24h, 48h))
     team.cy.pass(id, team.ann)
     expect team.days_each(id) == [0, 3, 0]
+
+    while team.ann.sees(id).end < march(6) { wait(24h) }
+    expect team.days_each(id) == [2, 3, 0]
+  })
+}
+
+test "the days before a reopening stay the lead's, even if the clock is then set back" {
+  play(() => {
+    team = Office()
+    id = team.ann.start(team.plan(), team.bo)
+    wait(24h * 2)
+    team.ann.close(id)
+    wait(24h * 7)
+    team.ann.reopen(id)
+    expect team.days_each(id) == [7, 2, 0]
+
+    scenarios.move_clock(-24h * 5)
+    team.ann.pass(id, team.cy)
+    wait(24h * 7)
+    expect team.days_each(id) == [7, 2, 2]
   })
 }
 
