@@ -156,6 +156,34 @@ pub proof fn counted_days_stay(
   claim day < days.end_day(task, task.today(now))
 }
 
+// Whatever the clock reads, at a change or at any other time, the days before a task's latest pass
+// are counted, and stay with their holders.
+pub proof fn settled_days_stay(
+  was: Task,
+  task: Task,
+  who: Str,
+  now: Moment,
+  any_time: Moment,
+  person: Str,
+  day: Int,
+) {
+  require keeps_past(was, task)
+    and is_honest_pass(was, task, who, now)
+    and is_honest_closing(was, task, who, now)
+  require is_settled(was, day)
+  claim day < days.end_day(was, was.today(any_time))
+  claim held_at_end_of(task, person, day) == held_at_end_of(was, person, day)
+  claim is_settled(task, day)
+}
+
+// The day is before the task's closing, or else its latest pass. A reopening counts from when it
+// was made, though its turn starts earlier.
+spec fn is_settled(task: Task, day: Int) -> Bool {
+  if task.closing is some(closing) { return day < closing.day }
+  pass = task.turns[task.turns.size - 1]
+  day < pass.day or (calendar.day_in(task.zone, pass.at) is some(made) and day < made)
+}
+
 // No change that they allow makes a counted day late or over, if it wasn't already.
 pub proof fn no_blame_afterwards(
   was: Task,
