@@ -44,7 +44,8 @@ The brief is silent on these. Each says what the app does until the owner decide
 - Someone is over their allowance when their days, across all their turns, come to more than it.
 - The strip, the history, the totals and a task's own figures all show that same count.
 - Nobody is charged a day for a task that they never held.
-- While the server's clock runs forward, a day that has been counted never moves to someone else: no pass is backdated, edited or erased, and no task is deleted.
+- Whatever the server's clock does, no pass is edited or erased, no task is deleted, and no day before a task's latest pass moves to someone else. Only the days since that pass may depend on the clock.
+- While the clock runs forward, no pass is backdated, and no day that has been counted moves to someone else.
 
 ### Planning
 - Only the lead sets the due date, the participants and their allowances.
@@ -60,7 +61,7 @@ The brief is silent on these. Each says what the app does until the owner decide
 - A holder who is done passes the task on, or back to the lead. They can't stop their own count by closing it.
 - Each part of the board has the earliest due date first. A task that someone is on, but neither holds nor is waiting for, is listed as not having reached them.
 - A task that's started by mistake or abandoned is called off, which closes it as finishing does.
-- A reopened task goes to its lead, and so do the days for which it was closed.
+- A reopened task goes to its lead, and so do the days for which it was closed. Reopening counts as a pass, so those stay theirs even if the clock is then set back.
 - A closed task can't be reopened while its lead is disabled. Staff who are on an open task can take it over like any other participant, even if it was they who disabled its lead.
 - A due date can't be set to a day that has passed. A late task can keep the one that it has.
 - A plan that lowers someone's allowance to less than the days that they've been counted so far is refused whole, with their name and their days. Keeping or raising an allowance is always accepted, even if they're still over. Such a cut that's already saved stays.

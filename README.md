@@ -20,7 +20,7 @@ Open http://127.0.0.1:8081 and create an account, with the code that the server 
 - Only someone who is on a task can change it, and only its holder or its lead can pass it.
 - Only the lead changes its plan, closes it, reopens it or hands it over. A participant can take over only from a lead who is recorded as having left, and a closed task's lead never changes. That this record follows the disabling of accounts is only tested.
 - A pass is saved under its maker's name and today's date, except that a reopened task is the lead's from the day that it was closed.
-- No pass is edited or erased, no task is deleted, and no change gives a counted day to someone else.
+- Whatever the clock reads, no pass is edited or erased, no task is deleted, and the days before a task's latest pass stay counted and stay with their holders. No change gives someone else a day that has ended by the clock as it then reads.
 - No change makes a counted day late or over that wasn't already.
 - Every change of title, notes, due date, people, allowance or lead, and every closing, is recorded with its maker's name and its time. Nothing false is recorded, and no record is edited or erased.
 

@@ -99,10 +99,17 @@ pub fn Task.seat_of(self, person: Str) -> Size? {
 
 // The day in the task's time zone. It's never before the last pass, even if the clock is set back.
 pub fn Task.today(self, now: Moment) -> DayNumber {
-  claim calendar.day_in(@zone, now) is some(local) and result == max(local, @last_turn().day)
+  claim calendar.day_in(@zone, now) is some(local)
+    and calendar.day_in(@zone, @last_turn().at) is some(passed)
+    and result == max(local, max(passed, @last_turn().day))
 
-  day = calendar.day_in(@zone, now) else panic("a task is only started in a known zone")
-  max(day, @last_turn().day)
+  // A reopening is made after the day on which its turn starts.
+  turn = @last_turn()
+  max(@local_day(now), max(@local_day(turn.at), turn.day))
+}
+
+fn Task.local_day(self, moment: Moment) -> DayNumber {
+  calendar.day_in(@zone, moment) else panic("a task is only started in a known zone")
 }
 
 // Whoever starts a task makes its first pass.
