@@ -2,8 +2,17 @@
 import time { DayNumber }
 import ./model { Task }
 
-// One participant's part in a task. `days` includes `late_days`.
-pub data Share { person: Text, allowance: Int, days: Int, days_over: Int, late_days: Int }
+// One participant's part in a task. `days` includes all the others. An excused day was over or late
+// as it ended, and isn't by the current plan.
+pub data Share {
+  person: Text,
+  allowance: Int,
+  days: Int,
+  days_over: Int,
+  late_days: Int,
+  excused_days_over: Int,
+  excused_late_days: Int,
+}
 
 // The first day that isn't counted. That's today, or else the day on which the task was closed.
 pub fn end_day(task: Task, today: DayNumber) -> DayNumber {
@@ -67,6 +76,8 @@ pub fn shares(task: Task, today: DayNumber) -> List<Share> {
       days: days[seat],
       days_over: max(0, days[seat] - participant.allowance),
       late_days: late_days[seat],
+      excused_days_over: 0,
+      excused_late_days: 0,
     })
   }
 

@@ -1,4 +1,12 @@
-import ./model { Closing, task_with, turn }
+import calls { Edit, Seen }
+import time { Date }
+import server/backend
+import server/saved_state
+import ./access
+import ./closing
+import ./model { Closing, noon_on, task_with, turn }
+import ./plans
+import ./state { State }
 
 // The figures below are Ann's, Bo's and Cy's, whose allowances are 1, 3 and 2. It's due on day 6.
 fn days_each(task: Task, today: Int) -> List<Int> { shares(task, today).map(share => share.days) }
@@ -36,4 +44,146 @@ test "a late finish is split by who held it from the end of the due date" {
 
 test "a clock that's set back doesn't undo a turn that has ended" {
   expect days_each(task_with([turn("ann", 0), turn("bo", 4)]), 1) == [4, 0, 0]
+}
+
+// ## Against a diary in which each day is judged as it ends
+
+type Person = ann | bo | cy
+type Few = Int where 0 <= it <= 5
+
+type Step =
+  | wait(Few)
+  | pass(Person)
+  | make_due_in(Few)
+  | allow(Person, Few)
+  | close_or_reopen
+  | mishap(Person, Few)
+
+// What a `mishap` step does. An earlier release saved any cut to an allowance.
+type Mishap = old_cut | clock_set_back
+
+data Judged { holder: Person, is_late: Bool, is_over: Bool }
+
+// `days` has an item for each day that has ended, and the first `settled` of them can't end again.
+data Diary {
+  days: List<Judged> = [],
+  settled: Int = 0,
+  holder: Person = :bo,
+  due: Int = 6,
+  allowances: List<Int> = [1, 3, 2],
+  closed_on: Int? = none,
+}
+
+fn Diary.held(self, person: Person) -> Int { @days.count(day => day.holder == person) }
+
+fn Diary.follow(edit self, clock: Int) {
+  today = max(clock, @settled)
+  if today < @days.size { @days.truncate(today) }
+  for day in @days.size..today {
+    is_over = @held(@holder) >= @allowances[Int(@holder)]
+    @days.push(Judged { holder: @holder, is_late: day >= @due, is_over })
+  }
+}
+
+fn Diary.share(self, person: Person) -> Share {
+  allowance = @allowances[Int(person)]
+  var share = Share {
+    person: person.name,
+    allowance,
+    days: 0,
+    days_over: 0,
+    late_days: 0,
+    excused_days_over: 0,
+    excused_late_days: 0,
+  }
+
+  for day, judged in @days[..(@closed_on else @days.size)] {
+    if judged.holder != person { continue }
+    share.days += 1
+    if share.days > allowance {
+      share.days_over += 1
+    } else if judged.is_over {
+      share.excused_days_over += 1
+    }
+
+    if day >= @due { share.late_days += 1 } else if judged.is_late { share.excused_late_days += 1 }
+  }
+
+  share
+}
+
+// Ann leads, and takes every step.
+fn take_step(edit db: State, edit diary: Diary, step: Step, clock: Int) {
+  (ann, today) = (backend.fake_user("ann"), diary.days.size)
+  var tx = saved_state.fake_tx("ann", noon_on(clock), 0), task = access.task(db, ann, "lease")
+  seen = Seen.of(access.Version { id: "lease", revision: task.revision })
+  if diary.closed_on is not none {
+    if step is not :close_or_reopen { return }
+    closing.reopen(ann, edit db, edit tx, seen)
+    (diary.closed_on, diary.settled) = (none, today)
+    return
+  }
+
+  shown = plans.one(ann, db, "lease")
+  var plan = copy shown
+  match step {
+    :wait(_) => {}
+    :pass(to) => {
+      task.turns.push(model.Turn { ..turn(to.name, clock), day: task.today(tx.now) })
+      db.save("lease", task)
+      (diary.holder, diary.settled) = (to, today)
+    }
+    :make_due_in(days) => {
+      plan.due = Date.from_day_number(today + days)
+      _ = plans.update(ann, edit db, edit tx, "lease", Edit.of(shown, plan))
+      diary.due = today + days
+    }
+    :allow(person, days) => {
+      plan.participants[Int(person)].allowance = days
+      is_refused = days < diary.allowances[Int(person)] and days < diary.held(person)
+      change = Edit.of(shown, plan)
+      expect (plans.update(ann, edit db, edit tx, "lease", change) fails _) == is_refused
+      if not is_refused { diary.allowances[Int(person)] = days }
+    }
+    :mishap(person, days) => {
+      var replanned = copy task
+      replanned.participants[Int(person)].allowance = days
+      replanned.record(plans.changes_between(task, replanned), "ann", tx.now)
+      db.save("lease", replanned)
+      diary.allowances[Int(person)] = days
+    }
+    :close_or_reopen => {
+      closing.close(ann, edit db, edit tx, seen, :finished)
+      (diary.closed_on, diary.settled, diary.holder) = (today, today, :ann)
+    }
+  }
+}
+
+test "a day that was late or over as it ended shows as that, or as excused" (
+  steps: List<Step>,
+  mishap: Mishap,
+) {
+  var db = State {}, diary = Diary {}, clock = 0, has_gone_back = false
+  for person in Person.all { db.names.put(person.name, person.name) }
+  db.add("lease", task_with([turn("bo", 0)]))
+  for step in steps {
+    match step {
+      :wait(days) => clock += days
+      :mishap(_, days) if mishap is :clock_set_back => (clock, has_gone_back) = (clock - days, true)
+      else => take_step(edit db, edit diary, step, clock)
+    }
+
+    diary.follow(clock)
+    task = access.task(db, backend.fake_user("ann"), "lease")
+    for seat, share in shares(task, task.today(noon_on(clock))) {
+      judged = diary.share(Person.all[seat])
+      Share { excused_days_over, excused_late_days, .. } = share
+      expect share == Share { ..judged, excused_days_over, excused_late_days }
+
+      // The diary forgets how a day ended if it ends again, and the task may not.
+      expect excused_days_over >= judged.excused_days_over
+        and excused_late_days >= judged.excused_late_days
+      expect has_gone_back or share == judged
+    }
+  }
 }
