@@ -9,7 +9,6 @@ The brief is silent on these. Each says what the app does until the owner decide
 4. **Whose midnight ends a day?** That of the time zone in which the lead started the task, for everyone on it.
 5. **Who counts as a colleague?** Anyone who can reach the server and confirm an email address. They see everyone's name and can put them on a task. To admit people by invitation only, change share/joining.stet.
 6. **How many tasks may one colleague put on another?** Any number, and nobody can leave a task. About 8,000 long ones, which a script makes in seconds, stop that person's board from loading until they're closed one by one. Their other screens still open by their addresses. The alternatives are a quota, or letting staff call off all of a disabled lead's tasks.
-7. **May a new plan excuse days that were already late or over?** Yes, even the lead's own, and even by reopening a task that finished late. Only its history then shows it. The alternative is to keep each day as it was judged when it ended.
 9. **What if the server's clock is wrong?** It's believed. If it's set back across midnight, that day is today again, and a pass can still move it. A pass that's made while it's ten days fast charges the last holder ten days for good. Never letting the date go back would cure the first and spread the second to every task.
 10. **May names in different alphabets look alike?** Yes, so "Ann" with a Cyrillic A can pose as Ann where people are picked. The alternative is to show everyone's email address there.
 
@@ -42,6 +41,7 @@ The brief is silent on these. Each says what the app does until the owner decide
 - The holders' days always add up to the task's age.
 - The holders' late days always add up to how late the task is.
 - Someone is over their allowance when their days, across all their turns, come to more than it.
+- A day that was late or over as it ended always shows, either as that or as excused.
 - The strip, the history, the totals and a task's own figures all show that same count.
 - Nobody is charged a day for a task that they never held.
 - Whatever the server's clock does, no pass is edited or erased, no task is deleted, and no day before a task's latest pass moves to someone else. Only the days since that pass may depend on the clock.
@@ -58,13 +58,16 @@ The brief is silent on these. Each says what the app does until the owner decide
 ## Other rules that a user would notice
 - Today isn't counted until it ends. So a task is 0 days old on its first day, and passing it on before midnight costs nothing.
 - A task that's finished on its due date is on time. The first late day goes to whoever holds it as the due date ends.
+- Days over and late days go by the current plan. A day that was late, or over its holder's allowance, under the plan in force as it ended, and isn't now, is an excused late day or an excused day over of that holder. More time that's given before a day ends excuses nothing.
+- The days for which a reopened task was closed are judged by the plan that it was closed with, so they can be late, over or excused too.
+- A task's table and Days show any excused days beside the days over and the late days. Wherever a task is called on time or late, its excused late days are given too, and it doesn't say "Nobody has gone over" if days over were excused.
 - A holder who is done passes the task on, or back to the lead. They can't stop their own count by closing it.
 - Each part of the board has the earliest due date first. A task that someone is on, but neither holds nor is waiting for, is listed as not having reached them.
 - A task that's started by mistake or abandoned is called off, which closes it as finishing does.
 - A reopened task goes to its lead, and so do the days for which it was closed. Reopening counts as a pass, so those stay theirs even if the clock is then set back.
 - A closed task can't be reopened while its lead is disabled. Staff who are on an open task can take it over like any other participant, even if it was they who disabled its lead.
 - A due date can't be set to a day that has passed. A late task can keep the one that it has.
-- A plan that lowers someone's allowance to less than the days that they've been counted so far is refused whole, with their name and their days. Keeping or raising an allowance is always accepted, even if they're still over. Such a cut that's already saved stays.
+- A plan that lowers someone's allowance to less than the days that they've been counted so far is refused whole, with their name and their days. Keeping or raising an allowance is always accepted, even if they're still over. Such a cut that's already saved stays, and undoing it excuses nothing.
 - A task has up to 12 participants. Anyone who has held it stays on it, and anyone else who is taken off can no longer see it.
 - Nobody can be added to a task, or passed one, until they've joined or while their account is disabled.
 - Any change to a task outdates the screens that showed it, including a change to its plan.

@@ -1,5 +1,7 @@
-// Whose days they were. Nothing here is saved: every figure is counted afresh from the turns.
+// Whose days they were. Nothing here is saved: every figure is counted afresh from the turns and
+// the history.
 import time { DayNumber }
+import ./former_plans { was_late, was_over }
 import ./model { Task }
 
 // One participant's part in a task. `days` includes all the others. An excused day was over or late
@@ -68,6 +70,7 @@ pub fn shares(task: Task, today: DayNumber) -> List<Share> {
   end = end_day(task, today)
   (days, late_days) =
     (count_by_seat(task, task.first_day(), end), count_by_seat(task, task.due, end))
+  (excused_over, excused_late) = excused_by_seat(task, end)
   var counted = List<Share>()
   for seat, participant in task.participants {
     counted.push(Share {
@@ -76,8 +79,8 @@ pub fn shares(task: Task, today: DayNumber) -> List<Share> {
       days: days[seat],
       days_over: max(0, days[seat] - participant.allowance),
       late_days: late_days[seat],
-      excused_days_over: 0,
-      excused_late_days: 0,
+      excused_days_over: excused_over[seat],
+      excused_late_days: excused_late[seat],
     })
   }
 
@@ -96,6 +99,22 @@ fn count_by_seat(task: Task, from: DayNumber, until: DayNumber) -> List<Int> {
   for day in from..until { counts[seat_at_end_of(task, day)] += 1 }
 
   counts
+}
+
+// Gives the excused days over, and the excused late days.
+fn excused_by_seat(task: Task, until: DayNumber) -> (List<Int>, List<Int>) {
+  due_dates = former_plans.due_dates(task)
+  allowances = task.participants.map(it => former_plans.allowances(task, it.person))
+  var held = List.filled(task.participants.size, 0), over = copy held, late = copy held
+  for day in task.first_day()..until {
+    seat = seat_at_end_of(task, day)
+    held[seat] += 1
+    is_within = held[seat] <= task.participants[seat].allowance
+    if is_within and was_over(allowances[seat], day, held[seat]) { over[seat] += 1 }
+    if day < task.due and was_late(due_dates, day) { late[seat] += 1 }
+  }
+
+  (over, late)
 }
 
 fn seat_at_end_of(task: Task, day: Int) -> Size {

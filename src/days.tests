@@ -46,6 +46,45 @@ test "a clock that's set back doesn't undo a turn that has ended" {
   expect days_each(task_with([turn("ann", 0), turn("bo", 4)]), 1) == [4, 0, 0]
 }
 
+// Bo's days over, excused days over, late days and excused late days.
+fn bos_excesses(task: Task, today: Int) -> List<Int> {
+  share = shares(task, today)[1]
+  [share.days_over, share.excused_days_over, share.late_days, share.excused_late_days]
+}
+
+// The task as any release saves it, if Ann makes this plan when the clock reads `day`.
+fn replanned(take task: Task, day: Int, due: Int, bo: Int) -> Task {
+  was = task.participants[1].allowance
+  if due != task.due {
+    task.record([:due_moved(task.due, due)], "ann", noon_on(day))
+  }
+
+  task.record([:allowance_changed("bo", was, bo)], "ann", noon_on(day))
+  task.due = due
+  task.participants[1].allowance = bo
+  task
+}
+
+test "a task that an earlier release replanned shows its excused days" {
+  task = replanned(task_with([turn("bo", 0)]), day: 8, due: 10, bo: 10)
+  expect bos_excesses(task, 12) == [2, 5, 2, 2]
+}
+
+test "an earlier release's cut stays, and undoing it excuses nothing" {
+  cut = replanned(task_with([turn("bo", 0), turn("ann", 3)]), day: 4, due: 6, bo: 0)
+  expect bos_excesses(cut, 5) == [3, 0, 0, 0]
+  expect bos_excesses(replanned(cut, day: 5, due: 6, bo: 3), 5) == [0, 0, 0, 0]
+}
+
+test "a wrong clock can't put a new plan before an earlier pass, or after a later one" {
+  slow = replanned(task_with([turn("bo", 0), turn("cy", 8)]), day: 1, due: 20, bo: 20)
+  expect bos_excesses(slow, 12) == [0, 5, 0, 2]
+
+  var fast = replanned(task_with([turn("cy", 0)]), day: 15, due: 20, bo: 20)
+  fast.turns.push(turn("bo", 2))
+  expect bos_excesses(fast, 12) == [0, 0, 0, 0]
+}
+
 // ## Against a diary in which each day is judged as it ends
 
 type Person = ann | bo | cy

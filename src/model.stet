@@ -103,9 +103,13 @@ pub fn Task.today(self, now: Moment) -> DayNumber {
     and calendar.day_in(@zone, @last_turn().at) is some(passed)
     and result == max(local, max(passed, @last_turn().day))
 
+  @day_during(@last_turn(), now)
+}
+
+// The day that `today` gave at this moment, while this turn was the last.
+pub fn Task.day_during(self, turn: Turn, moment: Moment) -> DayNumber {
   // A reopening is made after the day on which its turn starts.
-  turn = @last_turn()
-  max(@local_day(now), max(@local_day(turn.at), turn.day))
+  max(@local_day(moment), max(@local_day(turn.at), turn.day))
 }
 
 fn Task.local_day(self, moment: Moment) -> DayNumber {

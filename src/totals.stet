@@ -10,7 +10,16 @@ import ./model { Task }
 import ./state { State }
 
 // `days_over` is added up task by task, so being quick on one doesn't excuse being slow on another.
-pub data Total { person: Face, tasks: Int, holding: Int, days: Int, days_over: Int, late_days: Int }
+pub data Total {
+  person: Face,
+  tasks: Int,
+  holding: Int,
+  days: Int,
+  days_over: Int,
+  late_days: Int,
+  excused_days_over: Int,
+  excused_late_days: Int,
+}
 
 // One person's part in one task.
 data Row { share: Share, is_holding: Bool }
@@ -77,6 +86,8 @@ fn add_up(person: Face, rows: [Row]) -> Total {
     days: rows.sum(row => row.share.days),
     days_over: rows.sum(row => row.share.days_over),
     late_days: rows.sum(row => row.share.late_days),
+    excused_days_over: rows.sum(row => row.share.excused_days_over),
+    excused_late_days: rows.sum(row => row.share.excused_late_days),
   }
 }
 
@@ -102,5 +113,7 @@ spec fn are_totals_of(totals: [Total], rows: [Row]) -> Bool {
         and total.days == theirs.sum(row => row.share.days)
         and total.days_over == theirs.sum(row => row.share.days_over)
         and total.late_days == theirs.sum(row => row.share.late_days)
+        and total.excused_days_over == theirs.sum(row => row.share.excused_days_over)
+        and total.excused_late_days == theirs.sum(row => row.share.excused_late_days)
     }
 }

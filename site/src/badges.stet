@@ -30,6 +30,17 @@ pub view AskBadge(ask: Ask) {
 }
 
 pub view Standing(summary: Summary) {
+  excused = summary.parts.sum(part => part.share.excused_late_days)
+
+  <span class="standings">
+    <ByCurrentPlan summary={summary}/>
+    if excused > 0 {
+      <span class="badge standing warning">"{excused.with_noun("late day", "late days")} excused"</span>
+    }
+  </span>
+}
+
+view ByCurrentPlan(summary: Summary) {
   (is_late, late) = (summary.days_late > 0, "{wording.days(summary.days_late)} late")
 
   match summary.outcome {

@@ -45,17 +45,19 @@ pub view SharesTable(summary: Summary) {
 
   <data_table.Table table={@table} label="Days by person" class="shares" cards={false}>
     view cell(row, field) {
+      part = summary.parts.get(row.seat) else return
       match field {
-        "name" => if summary.parts.get(row.seat) is some(part) { <Named person={part.person}/> }
-        "days_over" => <Excess days={row.days_over}/>
-        "late_days" => <Excess days={row.late_days}/>
+        "name" => <Named person={part.person}/>
+        "days_over" => <Excess days={row.days_over} excused={part.share.excused_days_over}/>
+        "late_days" => <Excess days={row.late_days} excused={part.share.excused_late_days}/>
         else => "{@table.cell_text(row, field)}"
       }
     }
   </data_table.Table>
 }
 
-// A figure that ought to be zero.
-pub view Excess(days: Int) {
+// A figure that ought to be zero, and the days that a new plan took out of it.
+pub view Excess(days: Int, excused: Int) {
   if days > 0 { <strong class="danger">"{days}"</strong> } else { <span class="muted">"0"</span> }
+  if excused > 0 { <small class="warning">" ({excused} excused)"</small> }
 }

@@ -4,7 +4,8 @@ article :is(p, h3) { margin: 0 }
 
 .heading, .foot { display: flex; justify-content: space-between; gap: 0.75rem }
 .heading { align-items: start }
-.heading > :global(.badge), .foot > :global(button) { flex: none }
+.heading > :global(.standings) { flex: none; flex-direction: column; align-items: end }
+.foot > :global(button) { flex: none }
 h3 { font-size: 1.05rem }
 h3 a { color: inherit; text-decoration: none }
 h3 a:hover { color: var(--primary-text); text-decoration: underline }

@@ -92,14 +92,28 @@ view Verdict(summary: Summary) {
     <div>
       <dt>"Over allowance"</dt>
       <dd class.danger={days_over > 0}>{wording.days(days_over)}</dd>
-      <dd>{split(summary, share => share.days_over) else "Nobody has gone over"}</dd>
+      <Whose
+        counted={split(summary, share => share.days_over)}
+        excused={split(summary, share => share.excused_days_over)}
+        otherwise="Nobody has gone over"
+      />
     </div>
     <div>
       <dt>"Late by"</dt>
       <dd class.danger={summary.days_late > 0}>{wording.days(summary.days_late)}</dd>
-      <dd>{split(summary, share => share.late_days) else "No days past its due date"}</dd>
+      <Whose
+        counted={split(summary, share => share.late_days)}
+        excused={split(summary, share => share.excused_late_days)}
+        otherwise="No days past its due date"
+      />
     </div>
   </dl>
+}
+
+view Whose(counted: Text?, excused: Text?, otherwise: Str) {
+  if counted is some(people) { <dd>{people}</dd> }
+  if excused is some(people) { <dd>"Excused: {people}"</dd> }
+  if counted is none and excused is none { <dd>{otherwise}</dd> }
 }
 
 // Splits a figure by person, most first, as in "Bo 3 · Cy 1". It's none if they're all zero.

@@ -20,7 +20,7 @@ data TotalRow {
 TotalRow is fields.Fields
 
 fn TotalRow.new(total: Total) -> TotalRow {
-  Total { person, days, days_over, late_days, holding, tasks } = total
+  Total { person, days, days_over, late_days, holding, tasks, .. } = total
   TotalRow { id: person.id, name: person.name, days, days_over, late_days, holding, tasks }
 }
 
@@ -55,8 +55,8 @@ view TotalsScreen() at "/days" in Shell {
           match field {
             "name" => <Named person={total.person}/>
             "days" => <Bar total={total} most_days={@most_days}/>
-            "days_over" => <Excess days={row.days_over}/>
-            "late_days" => <Excess days={row.late_days}/>
+            "days_over" => <Excess days={row.days_over} excused={total.excused_days_over}/>
+            "late_days" => <Excess days={row.late_days} excused={total.excused_late_days}/>
             else => "{@table.cell_text(row, field)}"
           }
         }
@@ -64,6 +64,9 @@ view TotalsScreen() at "/days" in Shell {
       if @table.page_count > 1 { <data_table.Footer table={@table}/> }
       <small class="muted">
         "Hatched days were over an allowance. Late days were held after a due date, even if the task arrived late."
+        if @everyone.any(total => total.excused_days_over + total.excused_late_days > 0) {
+          " Excused days were over or late until a lead gave more time."
+        }
       </small>
     </div>
   </main>
