@@ -103,9 +103,12 @@ fn count_by_seat(task: Task, from: DayNumber, until: DayNumber) -> List<Int> {
 
 // Gives the excused days over, and the excused late days.
 fn excused_by_seat(task: Task, until: DayNumber) -> (List<Int>, List<Int>) {
-  due_dates = former_plans.due_dates(task)
-  allowances = task.participants.map(it => former_plans.allowances(task, it.person))
   var held = List.filled(task.participants.size, 0), over = copy held, late = copy held
+  if not former_plans.has_any(task) { return (over, late) }
+
+  zone = task.load_zone()
+  due_dates = former_plans.due_dates(task, zone)
+  allowances = task.participants.map(it => former_plans.allowances(task, zone, it.person))
   for day in task.first_day()..until {
     seat = seat_at_end_of(task, day)
     held[seat] += 1

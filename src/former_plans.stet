@@ -1,28 +1,33 @@
 // The due dates and allowances that a task used to have, which are read from its history. If the
 // clock is set back so that a day ends twice, it's judged by the plans of both times.
+import zone { Zone }
 import ./model { Event, Task }
 
 // A due date or an allowance that was replaced on the day `until`, before that day ended.
 pub data Former { limit: Int, until: Int }
 
-// These two give the oldest first.
-pub fn due_dates(task: Task) -> List<Former> {
+pub fn has_any(task: Task) -> Bool {
+  task.events.any(event => event.change is :due_moved(_, _) | :allowance_changed(_, _, _))
+}
+
+// These two take the task's own zone, and give the oldest first.
+pub fn due_dates(task: Task, zone: Zone) -> List<Former> {
   task.events.filter_map(event => {
     :due_moved(was, _) = event.change else return none
-    Former { limit: was, until: day_of(task, event) }
+    Former { limit: was, until: day_of(task, zone, event) }
   })
 }
 
-pub fn allowances(task: Task, person: Str) -> List<Former> {
+pub fn allowances(task: Task, zone: Zone, person: Str) -> List<Former> {
   task.events.filter_map(event => {
     :allowance_changed(whose, was, _) = event.change else return none
-    if whose == person { Former { limit: was, until: day_of(task, event) } } else { none }
+    if whose == person { Former { limit: was, until: day_of(task, zone, event) } } else { none }
   })
 }
 
 // Whatever the clock read, an event came after the pass that began its turn, and before the next.
-fn day_of(task: Task, event: Event) -> Int {
-  day = task.day_during(task.turns[event.turn], event.at)
+fn day_of(task: Task, zone: Zone, event: Event) -> Int {
+  day = task.turns[event.turn].day_at(zone, event.at)
   min(day, task.turns.get(event.turn + 1)?.day else day)
 }
 

@@ -1,6 +1,8 @@
 // A task as it's saved. What's true of every task is written on its type, and state.stet says how
 // one may change.
 import time { DayNumber }
+import tzdata
+import zone { Zone }
 import ../share/asks { Ask }
 import ./calendar
 
@@ -103,17 +105,17 @@ pub fn Task.today(self, now: Moment) -> DayNumber {
     and calendar.day_in(@zone, @last_turn().at) is some(passed)
     and result == max(local, max(passed, @last_turn().day))
 
-  @day_during(@last_turn(), now)
+  @last_turn().day_at(@load_zone(), now)
 }
 
 // The day that `today` gave at this moment, while this turn was the last.
-pub fn Task.day_during(self, turn: Turn, moment: Moment) -> DayNumber {
+pub fn Turn.day_at(self, zone: Zone, moment: Moment) -> DayNumber {
   // A reopening is made after the day on which its turn starts.
-  max(@local_day(moment), max(@local_day(turn.at), turn.day))
+  max(calendar.day_at(zone, moment), max(calendar.day_at(zone, @at), @day))
 }
 
-fn Task.local_day(self, moment: Moment) -> DayNumber {
-  calendar.day_in(@zone, moment) else panic("a task is only started in a known zone")
+pub fn Task.load_zone(self) -> Zone {
+  tzdata.load(@zone) else panic("a task is only started in a known zone")
 }
 
 // Whoever starts a task makes its first pass.

@@ -1,5 +1,5 @@
 #!/usr/bin/env python3
-"""Gives the built server years of tasks, one of them very long, and checks that every list answers."""
+"""Gives the built server years of tasks, two of them very long, and checks that every list answers."""
 import http.client
 import json
 import os
@@ -8,7 +8,7 @@ import subprocess
 import time
 import uuid
 
-TASKS, OPEN_TASKS, LONG_TASK_TURNS = 1500, 100, 500
+TASKS, OPEN_TASKS, LONG_TASK_TURNS, REPLANS = 1500, 100, 500, 1000
 EMAIL, PASSWORD = "admin@example.com", "only-for-this-test"
 
 
@@ -51,6 +51,11 @@ def check(client):
     for revision in range(1, 2 * LONG_TASK_TURNS - 1, 2):
         client.call("closing/close", seen={"id": ids[0], "revision": revision}, outcome="finished")
         client.call("closing/reopen", seen={"id": ids[0], "revision": revision + 1})
+    plan = client.call("plans/one", id=ids[1])
+    for count in range(REPLANS):
+        participants = [{"person": me, "allowance": count}]
+        change = {"was": plan, "now": plan | {"due": f"{3000 + count}-01-01", "participants": participants}}
+        plan = client.call("plans/update", id=ids[1], change=change)
 
     began = time.monotonic()
     query = {"search": "admin", "filter": "", "sort": "age", "page": 1, "page_size": 25}
