@@ -1,8 +1,9 @@
 // Whose days they were. Nothing here is saved: every figure is counted afresh from the turns and
 // the history.
 import time { DayNumber }
+import tzdata
 import ./former_plans { was_late, was_over }
-import ./model { Task }
+import ./model { Participant, Task }
 
 // One participant's part in a task. `days` includes all the others. An excused day was over or late
 // as it ended, and isn't by the current plan.
@@ -60,10 +61,20 @@ pub fn shares(task: Task, today: DayNumber) -> List<Share> {
       and share.days_over == max(0, share.days - task.participants[seat].allowance)
   }
 
+  claim every seat, share in result {
+    share.excused_days_over
+        == excused_days_over(task, task.participants[seat], end_day(task, today))
+      and share.excused_late_days == excused_late_days(task, share.person, end_day(task, today))
+  }
+
   // Nobody is blamed for a task that they never held.
   claim every share in result {
     if every turn in task.turns { turn.holder != share.person } {
-      share.days == 0 and share.days_over == 0 and share.late_days == 0
+      share.days == 0
+        and share.days_over == 0
+        and share.late_days == 0
+        and share.excused_days_over == 0
+        and share.excused_late_days == 0
     }
   }
 
@@ -103,13 +114,28 @@ fn count_by_seat(task: Task, from: DayNumber, until: DayNumber) -> List<Int> {
 
 // Gives the excused days over, and the excused late days.
 fn excused_by_seat(task: Task, until: DayNumber) -> (List<Int>, List<Int>) {
+  claim result.0.size == task.participants.size and result.1.size == task.participants.size
+  claim every seat, it in task.participants { result.0[seat] == excused_days_over(task, it, until) }
+  claim every seat, it in task.participants {
+    result.1[seat] == excused_late_days(task, it.person, until)
+  }
+
   var held = List.filled(task.participants.size, 0), over = copy held, late = copy held
   if not former_plans.has_any(task) { return (over, late) }
 
-  zone = task.load_zone()
-  due_dates = former_plans.due_dates(task, zone)
-  allowances = task.participants.map(it => former_plans.allowances(task, zone, it.person))
+  zone = tzdata.load(task.zone) else panic("a task is only started in a known zone")
+  due_dates = former_plans.list(task, zone, :due_date)
+  allowances = task.participants.map(it => former_plans.list(task, zone, :allowance_of(it.person)))
   for day in task.first_day()..until {
+    invariant every i, it in task.participants {
+      held[i] == days_held(task, it.person, task.turns[0].day, day)
+    }
+
+    invariant every i, it in task.participants { over[i] == excused_days_over(task, it, day) }
+    invariant every i, it in task.participants {
+      late[i] == excused_late_days(task, it.person, day)
+    }
+
     seat = seat_at_end_of(task, day)
     held[seat] += 1
     is_within = held[seat] <= task.participants[seat].allowance
@@ -151,6 +177,28 @@ pub spec fn is_over(task: Task, person: Str, day: Int) -> Bool {
   held_at_end_of(task, person, day) and any it in task.participants {
     it.person == person and days_held(task, person, task.turns[0].day, day + 1) > it.allowance
   }
+}
+
+// ## What a new plan has excused
+
+pub spec fn excused_days_over(task: Task, participant: Participant, until: Int) -> Int {
+  Participant { person, allowance } = participant
+  zone = tzdata.load(task.zone) else return 0
+  range_list(task.turns[0].day, until).count(day => {
+    held = days_held(task, person, task.turns[0].day, day + 1)
+    held_at_end_of(task, person, day)
+      and held <= allowance
+      and was_over(former_plans.list(task, zone, :allowance_of(person)), day, held)
+  })
+}
+
+pub spec fn excused_late_days(task: Task, person: Str, until: Int) -> Int {
+  zone = tzdata.load(task.zone) else return 0
+  range_list(task.turns[0].day, until).count(day => {
+    held_at_end_of(task, person, day)
+      and day < task.due
+      and was_late(former_plans.list(task, zone, :due_date), day)
+  })
 }
 
 // ## Counting turn by turn, as the strip and the history do, comes to the same

@@ -1,7 +1,12 @@
 // The due dates and allowances that a task used to have, which are read from its history. If the
 // clock is set back so that a day ends twice, it's judged by the plans of both times.
+import tzdata
 import zone { Zone }
+import ./days
 import ./model { Event, Task }
+import ./task_rules
+
+pub type Term = due_date | allowance_of(Text)
 
 // A due date or an allowance that was replaced on the day `until`, before that day ended.
 pub data Former { limit: Int, until: Int }
@@ -10,19 +15,19 @@ pub fn has_any(task: Task) -> Bool {
   task.events.any(event => event.change is :due_moved(_, _) | :allowance_changed(_, _, _))
 }
 
-// These two take the task's own zone, and give the oldest first.
-pub fn due_dates(task: Task, zone: Zone) -> List<Former> {
-  task.events.filter_map(event => {
-    :due_moved(was, _) = event.change else return none
-    Former { limit: was, until: day_of(task, zone, event) }
-  })
+// Takes the task's own zone, and gives the oldest first.
+pub fn list(task: Task, zone: Zone, term: Term) -> List<Former> {
+  task.events.filter_map(event => replaced_by(event, task, zone, term))
 }
 
-pub fn allowances(task: Task, zone: Zone, person: Str) -> List<Former> {
-  task.events.filter_map(event => {
-    :allowance_changed(whose, was, _) = event.change else return none
-    if whose == person { Former { limit: was, until: day_of(task, zone, event) } } else { none }
-  })
+fn replaced_by(event: Event, task: Task, zone: Zone, term: Term) -> Former? {
+  limit: Int = match (event.change, term) {
+    (:due_moved(was, _), :due_date) => was
+    (:allowance_changed(whose, was, _), :allowance_of(person)) if whose == person => was
+    else => return none
+  }
+
+  Former { limit, until: day_of(task, zone, event) }
 }
 
 // Whatever the clock read, an event came after the pass that began its turn, and before the next.
@@ -43,5 +48,247 @@ pub fn was_over(former_allowances: [Former], day: Int, held: Int) -> Bool {
     (i == 0 or former_allowances[i - 1].until <= day)
       and day < allowance.until
       and held > allowance.limit
+  }
+}
+
+// ## A day is judged as it ends, and no change alters that
+
+// It shows as late or as an excused late day.
+spec fn ended_late(task: Task, zone: Zone, day: Int) -> Bool {
+  day >= task.due or was_late(list(task, zone, :due_date), day)
+}
+
+// It shows as over or as an excused day over, since one of their allowances had run out as it
+// ended.
+spec fn ended_over(task: Task, zone: Zone, person: Str, day: Int, held: Int) -> Bool {
+  formers = list(task, zone, :allowance_of(person))
+  is_current = formers.is_empty() or formers[formers.size - 1].until <= day
+  was_over(formers, day, held)
+    or (is_current and any it in task.participants { it.person == person and held > it.allowance })
+}
+
+// Until something is done on a later day, a day goes by the task's plan as it stands.
+pub proof fn day_ends_under_current_plan(task: Task, zone: Zone, person: Str, day: Int, held: Int) {
+  require every event in task.events {
+    task.turns.get(event.turn) is some(turn) and turn.day_at(zone, event.at) <= day
+  }
+
+  claim ended_late(task, zone, day) == (day >= task.due)
+  claim ended_over(task, zone, person, day, held)
+    == any it in task.participants { it.person == person and held > it.allowance }
+}
+
+// Nothing that the store's rules allow can then hide a late day, or invent one.
+pub proof fn late_days_stay(was: Task, task: Task, who: Str, now: Moment, zone: Zone, day: Int) {
+  require is_allowed_after(was, task, who, now, zone, day)
+  require are_listed(was, task, zone, :due_date)
+  claim ended_late(task, zone, day) == ended_late(was, zone, day)
+
+  only_adds_later(was, task, who, now, zone, day, :due_date)
+  (earlier, later) = (list(was, zone, :due_date), list(task, zone, :due_date))
+  prove is_in_plan(was, :due_date, was.due) and is_in_plan(task, :due_date, task.due)
+  prove every i, it in earlier {
+    later[i].limit == it.limit and (day < later[i].until) == (day < it.until)
+  }
+
+  prove if was_late(earlier, day) { was_late(later, day) }
+  if later.size > earlier.size {
+    prove later[earlier.size].limit == was.due and day < later[earlier.size].until
+  }
+}
+
+// Nor a day over. Anyone who has held a task stays on it.
+pub proof fn days_over_stay(
+  was: Task,
+  task: Task,
+  who: Str,
+  now: Moment,
+  zone: Zone,
+  day: Int,
+  person: Str,
+  held: Int,
+) {
+  require is_allowed_after(was, task, who, now, zone, day) and was.has(person) and task.has(person)
+  require are_listed(was, task, zone, :allowance_of(person))
+  claim ended_over(task, zone, person, day, held) == ended_over(was, zone, person, day, held)
+
+  only_adds_later(was, task, who, now, zone, day, :allowance_of(person))
+  (earlier, later) =
+    (list(was, zone, :allowance_of(person)), list(task, zone, :allowance_of(person)))
+  before = was.participants[was.seat_of(person) else never].allowance
+  after = task.participants[task.seat_of(person) else never].allowance
+  prove is_in_plan(was, :allowance_of(person), before)
+    and is_in_plan(task, :allowance_of(person), after)
+  prove ended_over(was, zone, person, day, held) == is_over_under(earlier, before, day, held)
+  prove ended_over(task, zone, person, day, held) == is_over_under(later, after, day, held)
+  over_is_kept(earlier, later, before, after, day, held)
+}
+
+spec fn is_over_under(formers: [Former], current: Int, day: Int, held: Int) -> Bool {
+  is_current = formers.is_empty() or formers[formers.size - 1].until <= day
+  was_over(formers, day, held) or (is_current and held > current)
+}
+
+proof fn over_is_kept(
+  earlier: [Former],
+  later: [Former],
+  before: Int,
+  after: Int,
+  day: Int,
+  held: Int,
+) {
+  require earlier.size <= later.size and are_alike(earlier, later[..earlier.size], day)
+  require every i in earlier.size..later.size { day < later[i].until and later[i].limit == before }
+  require later.size > earlier.size or after == before
+  claim is_over_under(later, after, day, held) == is_over_under(earlier, before, day, held)
+
+  prove every i, it in earlier {
+    later[i].limit == it.limit and (day < later[i].until) == (day < it.until)
+  }
+
+  prove if was_over(earlier, day, held) { was_over(later, day, held) }
+
+  if later.size > earlier.size {
+    prove later[earlier.size].limit == before and day < later[earlier.size].until
+    prove day < later[later.size - 1].until
+  }
+}
+
+// The rules allow this change, and `day` had ended by then. They keep each event in a turn.
+spec fn is_allowed_after(
+  was: Task,
+  task: Task,
+  who: Str,
+  now: Moment,
+  zone: Zone,
+  day: Int,
+) -> Bool {
+  tzdata.load(was.zone) is some(loaded)
+    and identical(loaded, zone)
+    and was.events.all(event => 0 <= event.turn < was.turns.size)
+    and day < days.end_day(was, was.today(now))
+    and task_rules.keeps_past(was, task)
+    and task_rules.is_honest_pass(was, task, who, now)
+    and task_rules.is_planner_allowed(was, task, who)
+    and task_rules.is_fair_plan(was, task, now)
+    and task_rules.is_all_recorded(was, task)
+    and task_rules.is_honest_record(was, task, who, now)
+}
+
+// Neither call panics.
+spec fn are_listed(was: Task, task: Task, zone: Zone, term: Term) -> Bool {
+  list(was, zone, term) returns _ and list(task, zone, term) returns _
+}
+
+spec fn is_in_plan(task: Task, term: Term, limit: Int) -> Bool {
+  match term {
+    :due_date => task.due == limit
+    :allowance_of(person) => any it in task.participants {
+      it.person == person and it.allowance == limit
+    }
+  }
+}
+
+// The same limits were replaced, and on the same side of that day's end.
+spec fn are_alike(these: [Former], those: [Former], day: Int) -> Bool {
+  these.size == those.size and every i, it in these {
+    it.limit == those[i].limit and (day < it.until) == (day < those[i].until)
+  }
+}
+
+// A change keeps the former limits, and only adds the one that it replaces, as of a later day.
+proof fn only_adds_later(
+  was: Task,
+  task: Task,
+  who: Str,
+  now: Moment,
+  zone: Zone,
+  day: Int,
+  term: Term,
+) {
+  require is_allowed_after(was, task, who, now, zone, day)
+
+  require are_listed(was, task, zone, term)
+
+  spec earlier = list(was, zone, term)
+  spec later = list(task, zone, term)
+  claim earlier.size <= later.size and are_alike(earlier, later[..earlier.size], day)
+  claim every i in earlier.size..later.size {
+    day < later[i].until and is_in_plan(was, term, later[i].limit)
+  }
+
+  claim every before: Int {
+    every after: Int {
+      if later.size == earlier.size
+          and is_in_plan(was, term, before)
+          and is_in_plan(task, term, after) {
+        before == after
+      }
+    }
+  }
+
+  added = task.events[was.events.size..]
+  kept = was.events.filter_map(event => replaced_by(event, task, zone, term))
+  fresh = added.filter_map(event => replaced_by(event, task, zone, term))
+  prove identical(task.events, was.events + added)
+  prove identical(later, kept + fresh)
+  prove every event in was.events {
+    (day < day_of(task, zone, event)) == (day < day_of(was, zone, event))
+  }
+
+  stay_alike(was.events, was, task, zone, day, term)
+  prove every event in added {
+    if replaced_by(event, task, zone, term) is some(it) {
+      day < it.until and is_in_plan(was, term, it.limit)
+    }
+  }
+
+  prove every it in fresh { day < it.until and is_in_plan(was, term, it.limit) }
+  prove if fresh.is_empty() {
+    every event in added { replaced_by(event, task, zone, term) is none }
+  }
+
+  if fresh.is_empty() {
+    changes = added.map(event => event.change)
+    prove task_rules.tell_all(changes, was, task)
+    match term {
+      :due_date => {
+        prove not changes.has(:due_moved(was.due, task.due))
+        prove task.due == was.due
+      }
+      :allowance_of(person) => {
+        prove every change in changes {
+          not (change is :allowance_changed(whose, _, _) and whose == person)
+        }
+
+        prove every after in task.participants {
+          every before in was.participants {
+            if after.person == person and before.person == person {
+              after.allowance == before.allowance
+            }
+          }
+        } by {
+          if task.participants != was.participants {
+            prove task_rules.tell_of(changes, was.participants, after)
+          }
+        }
+      }
+    }
+  }
+}
+
+proof fn stay_alike(events: [Event], was: Task, task: Task, zone: Zone, day: Int, term: Term) {
+  require every event in events {
+    (day < day_of(task, zone, event)) == (day < day_of(was, zone, event))
+  }
+
+  claim are_alike(
+    events.filter_map(event => replaced_by(event, was, zone, term)),
+    events.filter_map(event => replaced_by(event, task, zone, term)),
+    day,
+  )
+
+  if events.size > 0 {
+    stay_alike(events[..events.size - 1], was, task, zone, day, term)
   }
 }

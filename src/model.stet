@@ -105,17 +105,14 @@ pub fn Task.today(self, now: Moment) -> DayNumber {
     and calendar.day_in(@zone, @last_turn().at) is some(passed)
     and result == max(local, max(passed, @last_turn().day))
 
-  @last_turn().day_at(@load_zone(), now)
+  zone = tzdata.load(@zone) else panic("a task is only started in a known zone")
+  @last_turn().day_at(zone, now)
 }
 
 // The day that `today` gave at this moment, while this turn was the last.
 pub fn Turn.day_at(self, zone: Zone, moment: Moment) -> DayNumber {
   // A reopening is made after the day on which its turn starts.
   max(calendar.day_at(zone, moment), max(calendar.day_at(zone, @at), @day))
-}
-
-pub fn Task.load_zone(self) -> Zone {
-  tzdata.load(@zone) else panic("a task is only started in a known zone")
 }
 
 // Whoever starts a task makes its first pass.

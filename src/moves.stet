@@ -32,7 +32,7 @@ export mutation pass(user: User, edit db: State, edit tx: Tx, seen: Seen<Version
   // Nor is a valid pass lost to a panic, short of a time zone that's no longer known, the last
   // revision that an Int can hold, or a damaged store under the queue of mail.
   claim never panics except [
-    model.Task.load_zone,
+    model.Task.today,
     state.State.save,
     bytes.slipped,
     snap.check_all_applied,

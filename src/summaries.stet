@@ -133,5 +133,8 @@ spec fn has_parts_of(summary: Summary, task: Task, end: DayNumber) -> Bool {
         and part.share.days == days_held(task, person, task.turns[0].day, end)
         and part.share.late_days == days_held(task, person, task.due, end)
         and part.share.days_over == max(0, part.share.days - allowance)
+        and part.share.excused_days_over
+          == days.excused_days_over(task, task.participants[seat], end)
+        and part.share.excused_late_days == days.excused_late_days(task, person, end)
     }
 }

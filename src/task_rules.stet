@@ -215,15 +215,13 @@ pub proof fn no_blame_afterwards(
     prove held_at_end_of(was, person, day)
     prove days_held(task, person, start, day + 1) == held
     prove held <= days_held(was, person, start, days.end_day(was, today))
-    seat = was.seat_of(person) else never
-    prove days.shares(was, today)[seat].days >= held
-    prove was.participants[seat].allowance < held
   }
 }
 
 // If a task's history has nothing new, then nobody has been made late or over, or been let off.
 pub proof fn no_blame_moves_unseen(was: Task, task: Task, today: DayNumber) {
   require is_all_recorded(was, task)
+  require task.zone == was.zone
   require task.turns == was.turns and task.events == was.events and task.closing == was.closing
   claim days.days_late(task, today) == days.days_late(was, today)
   claim every participant in was.participants { task.has(participant.person) }

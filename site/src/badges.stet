@@ -35,7 +35,9 @@ pub view Standing(summary: Summary) {
   <span class="standings">
     <ByCurrentPlan summary={summary}/>
     if excused > 0 {
-      <span class="badge standing warning">"{excused.with_noun("late day", "late days")} excused"</span>
+      <span class="badge standing warning">
+        "{excused.with_noun("late day", "late days")} excused"
+      </span>
     }
   </span>
 }
