@@ -121,7 +121,10 @@ fn excused_by_seat(task: Task, until: DayNumber) -> (List<Int>, List<Int>) {
   }
 
   var held = List.filled(task.participants.size, 0), over = copy held, late = copy held
-  if not former_plans.has_any(task) { return (over, late) }
+  if not former_plans.has_any(task) {
+    prove every it in task.participants { excused_late_days(task, it.person, until) == 0 }
+    return (over, late)
+  }
 
   zone = tzdata.load(task.zone) else panic("a task is only started in a known zone")
   due_dates = former_plans.list(task, zone, :due_date)
@@ -138,6 +141,7 @@ fn excused_by_seat(task: Task, until: DayNumber) -> (List<Int>, List<Int>) {
 
     seat = seat_at_end_of(task, day)
     held[seat] += 1
+    prove held[seat] == days_held(task, task.participants[seat].person, task.turns[0].day, day + 1)
     is_within = held[seat] <= task.participants[seat].allowance
     if is_within and was_over(allowances[seat], day, held[seat]) { over[seat] += 1 }
     if day < task.due and was_late(due_dates, day) { late[seat] += 1 }

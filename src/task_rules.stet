@@ -232,6 +232,17 @@ pub proof fn no_blame_moves_unseen(was: Task, task: Task, today: DayNumber) {
   }
 
   prove new_events(was, task).is_empty()
+  prove task.due == was.due and days.end_day(task, today) == days.end_day(was, today)
+  prove every it in was.participants {
+    days.excused_late_days(task, it.person, days.end_day(was, today))
+      == days.excused_late_days(was, it.person, days.end_day(was, today))
+  }
+
+  prove every it in was.participants {
+    days.excused_days_over(task, it, days.end_day(was, today))
+      == days.excused_days_over(was, it, days.end_day(was, today))
+  }
+
   prove every later in task.participants {
     every earlier in was.participants {
       if later.person == earlier.person { later.allowance == earlier.allowance }
