@@ -1,16 +1,6 @@
 # Notes
 
-## Open questions
-The brief is silent on these. Each says what the app does until the owner decides otherwise.
-
-1. **Who is "the lead"?** Each task has its own: whoever started it. It isn't a role in the company.
-2. **How is a late finish split?** Each late day goes to whoever held the task at that day's end, like any other day. That can fall on someone who was handed a task that was already late, so the app always shows who went over their allowance beside it.
-3. **Do weekends and holidays count?** Yes, since the days have to add up to the task's age.
-4. **Whose midnight ends a day?** That of the time zone in which the lead started the task, for everyone on it.
-5. **Who counts as a colleague?** Anyone who can reach the server and confirm an email address. They see everyone's name and can put them on a task. To admit people by invitation only, change share/joining.stet.
-6. **How many tasks may one colleague put on another?** Any number, and nobody can leave a task. About 8,000 long ones, which a script makes in seconds, stop that person's board from loading until they're closed one by one. Their other screens still open by their addresses. The alternatives are a quota, or letting staff call off all of a disabled lead's tasks.
-9. **What if the server's clock is wrong?** It's believed. If it's set back across midnight, that day is today again, and a pass can still move it. A pass that's made while it's ten days fast charges the last holder ten days for good. Never letting the date go back would cure the first and spread the second to every task.
-10. **May names in different alphabets look alike?** Yes, so "Ann" with a Cyrillic A can pose as Ann where people are picked. The alternative is to show everyone's email address there.
+No question about the spec is open.
 
 ## Rules that must always hold
 
@@ -45,7 +35,7 @@ The brief is silent on these. Each says what the app does until the owner decide
 - The strip, the history, the totals and a task's own figures all show that same count.
 - Nobody is charged a day for a task that they never held.
 - Whatever the server's clock does, no pass is edited or erased, no task is deleted, and no day before a task's latest pass moves to someone else. Only the days since that pass may depend on the clock.
-- While the clock runs forward, no pass is backdated, and no day that has been counted moves to someone else.
+- No pass is backdated, so even those days only move if the clock is set back.
 
 ### Planning
 - Only the lead sets the due date, the participants and their allowances.
@@ -56,6 +46,12 @@ The brief is silent on these. Each says what the app does until the owner decide
 - Nobody learns anything about a task that they aren't on, or can change it.
 
 ## Other rules that a user would notice
+- Each task has its own lead, who is at first whoever started it. It isn't a role in the company.
+- A colleague is anyone who can reach the server and confirm an email address, unless share/joining.stet admits people by invitation only. They see everyone's name and can put them on a task.
+- A colleague can put another on any number of tasks, and nobody can leave one.
+- A day ends at midnight in the time zone in which the task was started, for everyone on it. Weekends and holidays count.
+- Each late day goes to whoever held the task at that day's end, even if it was already late when it reached them. So the app always shows who went over their allowance beside it.
+- The server's clock is believed, except that a task's date never goes back before its latest pass. If a day ends twice, it's excused if it was late or over under a plan of either time, and isn't now.
 - Today isn't counted until it ends. So a task is 0 days old on its first day, and passing it on before midnight costs nothing.
 - A task that's finished on its due date is on time. The first late day goes to whoever holds it as the due date ends.
 - Days over and late days go by the current plan. A day that was late, or over its holder's allowance, under the plan in force as it ended, and isn't now, is an excused late day or an excused day over of that holder. More time that's given before a day ends excuses nothing.
@@ -73,6 +69,6 @@ The brief is silent on these. Each says what the app does until the owner decide
 - Any change to a task outdates the screens that showed it, including a change to its plan.
 - The order of a task's participants isn't part of its plan. Saving the same people in another order changes nothing, and beside a real change it isn't recorded.
 - Someone who is passed a task is mailed its title and what's needed, unless they've turned that off or been disabled by the time that it's sent.
-- Nobody can take a name that has an invisible character, or that only differs from another's in capitals, spacing or the width of its letters. People who already have such a name keep it.
+- Nobody can take a name that has an invisible character, or that only differs from another's in capitals, spacing or the width of its letters. People who already have such a name keep it. Names in different alphabets may look alike.
 - A search can have up to 100 different words.
 - Escape, or a click beside a pass that's being written, asks before discarding it. Cancel doesn't ask.

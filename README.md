@@ -5,13 +5,19 @@ A task list for work that bounces between people. Every task has one holder, who
 - **My moves** has what you hold, and what you're waiting to get back. You're mailed when a task reaches you.
 - **A task's screen** draws the strip of its holders, sets their days against their allowances, and lists every pass and change of plan.
 - **All tasks** searches everything that you've been on, and **Days** adds up each colleague's days.
+- **A lead can give more time.** The late days and days over that this forgives are shown as excused.
 
-[SPEC.md](SPEC.md) is the brief, and [NOTES.md](NOTES.md) has the rules and the open questions.
+[SPEC.md](SPEC.md) is the brief, and [NOTES.md](NOTES.md) has the rules.
 
 ## Starting it
     stet run --watch    # needs Node 22.15 or later
 
 Open http://127.0.0.1:8081 and create an account, with the code that the server prints in place of mailing it. Create a second in a private window to have someone to pass to.
+
+## Limits
+- **There's no quota.** A colleague can put another on any number of tasks, and nobody can leave one. About 8,000 long ones, which a script makes in seconds, stop that person's board from loading until they're closed one by one. Their other screens still open by their addresses.
+- **The server's clock is believed.** If it's set back across midnight, the days since a task's latest pass are counted again, so a pass can still move them and a new plan can judge them afresh. A pass or a reopening that's made while it's ten days fast charges the last holder ten days for good.
+- **Names in different alphabets can look alike,** so "Ann" with a Cyrillic A can pose as Ann where people are picked.
 
 ## What's proved, and what's only tested
     stet prove --thorough && stet test --thorough --scripts
@@ -27,13 +33,15 @@ Open http://127.0.0.1:8081 and create an account, with the code that the server 
 **Proved of today's mutations** (src/moves.stet, plans.stet, closing.stet and leading.stet):
 - A pass is accepted just when the holder or the lead of an open task names its latest revision, and chooses another participant who can sign in. It's then saved as it was asked for.
 - Every change makes a new revision, so an outdated pass is refused. That the page sends the revision that it showed is only tested.
-- Starting, replanning, closing, reopening, handing over and taking over are each accepted just when they're valid, and save the plan, the outcome or the lead that was asked for.
+- Starting, replanning, closing, reopening, handing over and taking over are each accepted just when they're valid, and save the plan, the outcome or the lead that was asked for. An allowance is only refused if it's lowered, and to less than that person's days.
 - None of those changes another task. A pass, a closing, a reopening and a new lead each add just one line to the history, and a new plan leaves the holder and the lead alone.
 
-**Proved of the count** (src/days.stet):
+**Proved of the count** (src/days.stet and former_plans.stet):
 - Each person's days are just those at whose end they held the task, and everyone's add up to its age.
 - Their late days are those from the due date on, and everyone's add up to how late it is.
 - Someone is over by as much as their days, across all their turns, exceed their allowance.
+- A day is judged by the plan as it stands, until something is done on a later day. No change that's made after it has ended alters whether it was late or over as it ended.
+- Each person's excused days are just those of theirs that were late or over as they ended, and aren't now. That they still show if the clock is set back and a day ends again is only tested.
 - Someone who never held a task is charged nothing.
 
 **Proved of what the page is sent** (src/summaries.stet, strip.stet, history.stet, board.stet and totals.stet):
@@ -41,7 +49,7 @@ Open http://127.0.0.1:8081 and create an account, with the code that the server 
 - Its strip has every counted day once, in order and under its holder. The days marked as over are those after that person's allowance ran out.
 - Its history has every pass in order, with the holder and the days of its turn, and those add up to its age. It has every recorded change too. The wording, where a change comes among the passes, and that it has no other lines are only tested.
 - The board has each of your open tasks once and no others: as yours if you hold it, as awaited if you lead it or have started, passed or held it, and otherwise as not having reached you. The earliest due date is first.
-- Each colleague has one total of days, days over, late days and tasks held now, which is the sum of theirs on the recent tasks that you share. The order, and that "recent" means 90 days, are only tested.
+- Each colleague has one total of days, days over, late days, excused days of each kind and tasks held now, which is the sum of theirs on the recent tasks that you share. The order, and that "recent" means 90 days, are only tested.
 
 **Proved of privacy** (src/access.stet and src/privacy.stet):
 - You can read a task just when you're on it.
@@ -50,7 +58,7 @@ Open http://127.0.0.1:8081 and create an account, with the code that the server 
 - Those two cover the exports that src/privacy.stet lists. It's only tested that the others give nothing away, that a new task's id doesn't, and that mail goes to nobody but the new holder. Nothing checks how long a reply takes.
 
 **Where the proofs stop:**
-- They take the server's clock, the day in a time zone, who is signed in, and Stet's store on trust. NOTES.md says what a wrong clock does.
+- They take the server's clock, the day in a time zone, who is signed in, and Stet's store on trust. The limits above say what a wrong clock does.
 - They're about calls that don't panic, and a call can still fail on a full disk or at a request's limit on memory or time, as a board of many thousands of tasks does. Only a pass is proved not to panic, with the exceptions that src/moves.stet lists.
 - They end at the server's reply, and don't cover changes that an earlier release saved.
 
@@ -60,6 +68,7 @@ Open http://127.0.0.1:8081 and create an account, with the code that the server 
 
 **Only tested:**
 - Which day it is in a task's time zone.
+- The excused days of tasks that an earlier release saved, including one with an allowance that was cut afterwards.
 - All that the page draws, the buttons that it's told to offer, people's names and colors, what a search finds, mail and accounts.
 - Which names read the same, and which characters are invisible.
 - That no list holds all of your tasks in memory at once, and that a long search can't keep the server busy. `stet build && slow/flood.py` tries 16,000 tasks.
