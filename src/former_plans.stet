@@ -87,9 +87,6 @@ pub proof fn late_days_stay(was: Task, task: Task, who: Str, now: Moment, zone: 
   only_adds_later(was, task, who, now, zone, day, :due_date)
   (earlier, later) = (list(was, zone, :due_date), list(task, zone, :due_date))
   prove is_in_plan(was, :due_date, was.due) and is_in_plan(task, :due_date, task.due)
-  prove every i, it in earlier {
-    later[i].limit == it.limit and (day < later[i].until) == (day < it.until)
-  }
 
   prove if was_late(earlier, day) { was_late(later, day) }
   if later.size > earlier.size {
@@ -141,17 +138,6 @@ proof fn over_is_kept(
   require every i in earlier.size..later.size { day < later[i].until and later[i].limit == before }
   require later.size > earlier.size or after == before
   claim is_over_under(later, after, day, held) == is_over_under(earlier, before, day, held)
-
-  prove every i, it in earlier {
-    later[i].limit == it.limit and (day < later[i].until) == (day < it.until)
-  }
-
-  prove if was_over(earlier, day, held) { was_over(later, day, held) }
-
-  if later.size > earlier.size {
-    prove later[earlier.size].limit == before and day < later[earlier.size].until
-    prove day < later[later.size - 1].until
-  }
 }
 
 // The rules allow this change, and `day` had ended by then. They keep each event in a turn.
@@ -232,20 +218,11 @@ proof fn only_adds_later(
   fresh = added.filter_map(event => replaced_by(event, task, zone, term))
   prove identical(task.events, was.events + added)
   prove identical(later, kept + fresh)
-  prove every event in was.events {
-    (day < day_of(task, zone, event)) == (day < day_of(was, zone, event))
-  }
-
   stay_alike(was.events, was, task, zone, day, term)
   prove every event in added {
     if replaced_by(event, task, zone, term) is some(it) {
       day < it.until and is_in_plan(was, term, it.limit)
     }
-  }
-
-  prove every it in fresh { day < it.until and is_in_plan(was, term, it.limit) }
-  prove if fresh.is_empty() {
-    every event in added { replaced_by(event, task, zone, term) is none }
   }
 
   if fresh.is_empty() {

@@ -204,8 +204,6 @@ pub proof fn no_blame_afterwards(
 
   prove every it in was.turns[0].day..day + 1 {
     held_at_end_of(task, person, it) == held_at_end_of(was, person, it)
-  } by {
-    counted_days_stay(was, task, who, now, person, it)
   }
 
   (start, today) = (was.turns[0].day, was.today(now))
@@ -231,7 +229,6 @@ pub proof fn no_blame_moves_unseen(was: Task, task: Task, today: DayNumber) {
     }
   }
 
-  prove new_events(was, task).is_empty()
   prove task.due == was.due and days.end_day(task, today) == days.end_day(was, today)
   prove every it in was.participants {
     days.excused_late_days(task, it.person, days.end_day(was, today))
@@ -247,8 +244,6 @@ pub proof fn no_blame_moves_unseen(was: Task, task: Task, today: DayNumber) {
     every earlier in was.participants {
       if later.person == earlier.person { later.allowance == earlier.allowance }
     }
-  } by {
-    prove tell_of([], was.participants, later)
   }
 }
 
