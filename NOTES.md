@@ -8,11 +8,11 @@ No question about the spec is open.
 | Who | Sees | May |
 |-|-|-|
 | A visitor | Nothing | Join, sign in and reset their password |
-| A colleague | Everyone's name | Start a task, and so lead it |
+| A colleague | Everyone's name, the holidays, and who will be away when | Start a task, and so lead it. Add and remove their own time away |
 | A participant in a task | All of that task | Take over as lead, if it's open and the lead's account has been disabled |
 | Its holder | The same | Pass it to another participant |
 | Its lead | The same | Pass it, whoever holds it. Change its plan, hand over the lead, finish it, call it off and reopen it |
-| Staff and admins | Email addresses, but no task that they aren't on | Invite and disable people. Admins give roles |
+| Staff and admins | Email addresses, but no task that they aren't on | Invite and disable people, and add and remove office holidays. Admins give roles |
 
 ### Passing
 - An open task has exactly one holder, and the holder and the lead are among its participants.
@@ -30,15 +30,22 @@ No question about the spec is open.
 - Each day belongs to whoever held the task at its end.
 - The holders' days always add up to the task's age.
 - The holders' late days always add up to how late the task is.
-- Someone is over their allowance when their days, across all their turns, come to more than it.
+- Someone is over their allowance when their days used, across all their turns, come to more than it. Those are their days held less their days off.
 - A day that was late or over as it ended always shows, either as that or as excused.
 - The strip, the history, the totals and a task's own figures all show that same count.
 - Nobody is charged a day for a task that they never held.
 - Whatever the server's clock does, no pass is edited or erased, no task is deleted, and no day before a task's latest pass moves to someone else. Only the days since that pass may depend on the clock.
 - No pass is backdated, so even those days only move if the clock is set back.
 
+### Days off
+- A day is off if it's outside the task's working week, is an office holiday, or is in its holder's time away.
+- A day off never uses an allowance, and is never over. It still counts in its holder's days held and late days, and in the task's age.
+- Once a day has ended in a task's time zone, nothing changes whether it was a day off. That goes for the days for which a reopened task was closed, too.
+- Whatever the server's clock does, nothing changes whether a day before a task's latest pass was off.
+- Nobody can change someone else's time away, not even an admin.
+
 ### Planning
-- Only the lead sets the due date, the participants and their allowances.
+- Only the lead sets the due date, the working week, the participants and their allowances.
 - No change of plan makes a day late or over that wasn't so as it ended.
 - Only the lead closes or reopens a task.
 - A closed task's lead never changes.
@@ -49,26 +56,35 @@ No question about the spec is open.
 - Each task has its own lead, who is at first whoever started it. It isn't a role in the company.
 - A colleague is anyone who can reach the server and confirm an email address, unless share/joining.stet admits people by invitation only. They see everyone's name and can put them on a task.
 - A colleague can put another on any number of tasks, and nobody can leave one.
-- A day ends at midnight in the time zone in which the task was started, for everyone on it. Weekends and holidays count.
+- A day ends at midnight in the time zone in which the task was started, for everyone on it.
+- A working week has at least one day. A new task offers Monday to Friday, and one that was saved without a week has all seven. A new week applies from the day that it's saved, and excuses nothing.
+- A holiday is one date, for every task. Time away has a first and a last date, both included, and spells may overlap. Adding a date that's already a holiday changes nothing.
+- A holiday or time away is refused, with the reason, if a date has passed in the device's time zone or is over 730 days ahead there, or if its last date is before its first.
+- Adding or removing a holiday or time away only affects the days that haven't ended in each task's time zone. It excuses nothing, adds nothing to a history and outdates no screen. Time off lists each until its last date has passed on the reader's device.
+- A task's table and Days give each person's days off, and how many of those were off only because they were away. The strip draws all days off alike, and apart from days used and days over.
+- An open task's card and screen give the date by which its holder must pass it: the first day from today on that would be over if they held it at its end, whatever the due date. Someone who is already over gets none.
+- Someone who is away today in a task's time zone is marked "Away through Mar 8", as its holder and wherever a holder is picked. Spells that touch or overlap count as one, but a weekend or a holiday between two doesn't join them. They can still pass and be passed to.
+- The plan's form compares the allowances with the working days from the start up to the day before the due date, by the form's week and the holidays, including those that have passed. Nobody's time away comes into it.
 - Each late day goes to whoever held the task at that day's end, even if it was already late when it reached them. So the app always shows who went over their allowance beside it.
 - The server's clock is believed, except that a task's date never goes back before its latest pass. If a day ends twice, it's excused if it was late or over under a plan of either time, and isn't now.
 - Today isn't counted until it ends. So a task is 0 days old on its first day, and passing it on before midnight costs nothing.
 - A task that's finished on its due date is on time. The first late day goes to whoever holds it as the due date ends.
 - Days over and late days go by the current plan. A day that was late, or over its holder's allowance, under the plan in force as it ended, and isn't now, is an excused late day or an excused day over of that holder. More time that's given before a day ends excuses nothing.
 - The days for which a reopened task was closed are judged by the plan that it was closed with, so they can be late, over or excused too.
-- A task's table and Days show any excused days beside the days over and the late days. Wherever a task is called on time or late, its excused late days are given too, and it doesn't say "Nobody has gone over" if days over were excused.
+- A task's table and Days show any excused days beside the days over and the late days, as in "3 +2 excused". Wherever a task is called on time or late, its excused late days are given too, and it doesn't say "Nobody has gone over" if days over were excused.
 - A holder who is done passes the task on, or back to the lead. They can't stop their own count by closing it.
 - Each part of the board has the earliest due date first. A task that someone is on, but neither holds nor is waiting for, is listed as not having reached them.
 - A task that's started by mistake or abandoned is called off, which closes it as finishing does.
 - A reopened task goes to its lead, and so do the days for which it was closed. Reopening counts as a pass, so those stay theirs even if the clock is then set back.
 - A closed task can't be reopened while its lead is disabled. Staff who are on an open task can take it over like any other participant, even if it was they who disabled its lead.
 - A due date can't be set to a day that has passed. A late task can keep the one that it has.
-- A plan that lowers someone's allowance to less than the days that they've been counted so far is refused whole, with their name and their days. Keeping or raising an allowance is always accepted, even if they're still over. Such a cut that's already saved stays, and undoing it excuses nothing.
+- A plan that lowers someone's allowance to less than the days that they've used so far is refused whole, with their name and their days used. Keeping or raising an allowance is always accepted, even if they're still over. Such a cut that's already saved stays, and undoing it excuses nothing.
 - A task has up to 12 participants. Anyone who has held it stays on it, and anyone else who is taken off can no longer see it.
 - Nobody can be added to a task, or passed one, until they've joined or while their account is disabled.
 - Any change to a task outdates the screens that showed it, including a change to its plan.
 - The order of a task's participants isn't part of its plan. Saving the same people in another order changes nothing, and beside a real change it isn't recorded.
 - Someone who is passed a task is mailed its title and what's needed, unless they've turned that off or been disabled by the time that it's sent.
 - Nobody can take a name that has an invisible character, or that only differs from another's in capitals, spacing or the width of its letters. People who already have such a name keep it. Names in different alphabets may look alike.
+- No two people on a task share a color, and nor do any on Days until it lists more than twelve.
 - A search can have up to 100 different words.
 - Escape, or a click beside a pass that's being written, asks before discarding it. Cancel doesn't ask.
