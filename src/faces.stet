@@ -26,12 +26,16 @@ pub fn face_of(db: State, user: User, id: Str) -> Face {
   Face { id, name, is_me, has_left: db.departed.has(id), color }
 }
 
-// The task's participants, in order. Each has their usual color, unless an earlier one has taken
-// it.
+// The task's participants, in order.
 pub fn faces_on(db: State, user: User, task: Task) -> List<Face> {
+  side_by_side(db, user, task.participants.map(participant => participant.person))
+}
+
+// Each has their usual color, unless an earlier one has taken it and another is free.
+pub fn side_by_side(db: State, user: User, ids: [Text]) -> List<Face> {
   var faces = List<Face>()
-  for participant in task.participants {
-    var face = face_of(db, user, participant.person)
+  for id in ids {
+    var face = face_of(db, user, id)
     for _ in 0..other_colors {
       if faces.all(earlier => earlier.color != face.color) { break }
       face.color = face.color % other_colors + 1

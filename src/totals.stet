@@ -5,7 +5,7 @@ import server/backend { Now, User }
 import ../share/periods { recent_days }
 import ./access
 import ./days { Share }
-import ./faces { Face, face_of }
+import ./faces { Face }
 import ./model { Task }
 import ./state { State }
 
@@ -28,7 +28,9 @@ export query by_person(user: User, db: State, now: Now) -> List<Total> {
   claim succeeds and are_totals_of(result, recent_rows(db, user, now))
 
   rows = recent_rows(db, user, now)
-  totals = group(rows).map(((person, theirs)) => add_up(face_of(db, user, person), theirs))
+  groups = group(rows)
+  people = faces.side_by_side(db, user, groups.map(it => it.0))
+  totals = List.filled_by(groups.size, i => add_up(people[i], groups[i].1))
   prove are_totals_of(totals, rows)
   most_days_first(totals)
 }

@@ -2,7 +2,7 @@ import test_tabs { css }
 import server/scenarios { wait }
 import ./account { signed_in }
 import ./main { play }
-import ./office { Office, figures, march, style_of }
+import ./office { Office, Worker, figures, march, style_of }
 import ./plans { Plan }
 
 with scenarios
@@ -35,5 +35,19 @@ test "a closed task leaves the totals after 90 days" {
     expect signed_in("ann").send(Server.totals.by_person()).size == 3
     wait(24h)
     expect signed_in("ann").send(Server.totals.by_person()).is_empty()
+  })
+}
+
+test "people on Days have different colors, even if they share no task" {
+  play(() => {
+    // These two names' bytes have the same sum, so they want the same color.
+    (ann, amy, may) = (Worker("Ann"), Worker("Amy"), Worker("May"))
+    for other in [amy, may] {
+      participants = [ann.allowed(1), other.allowed(1)]
+      _ = ann.start(Plan { title: "Lease", notes: "", due: march(7), participants }, other)
+    }
+
+    colors = ann.client.send(Server.totals.by_person()).map(total => total.person.color)
+    expect colors.size == 3 and Set.of(colors).size == 3
   })
 }
