@@ -71,7 +71,7 @@ No question about the spec is open.
 - A task that's finished on its due date is on time. The first late day goes to whoever holds it as the due date ends.
 - Days over and late days go by the current plan. A day that was late, or over its holder's allowance, under the plan in force as it ended, and isn't now, is an excused late day or an excused day over of that holder. More time that's given before a day ends excuses nothing.
 - The days for which a reopened task was closed are judged by the plan that it was closed with, so they can be late, over or excused too.
-- A task's table and Days show any excused days beside the days over and the late days, as in "3 +2 excused". Wherever a task is called on time or late, its excused late days are given too, and it doesn't say "Nobody has gone over" if days over were excused.
+- A task's table and Days show any excused days beside the days over and the late days, as in "3 plus 2 excused". Wherever a task is called on time or late, its excused late days are given too, and it doesn't say "Nobody has gone over" if days over were excused.
 - A holder who is done passes the task on, or back to the lead. They can't stop their own count by closing it.
 - Each part of the board has the earliest due date first. A task that someone is on, but neither holds nor is waiting for, is listed as not having reached them.
 - A task that's started by mistake or abandoned is called off, which closes it as finishing does.

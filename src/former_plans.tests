@@ -23,13 +23,13 @@ test "a late finish that's reopened and replanned shows what was excused" {
     standing: List<Text> = ["Finished on time", "6 late days excused"]
     expect team.cy.reads("/tasks/{id}", ".standing") == standing
     expect team.cy.reads("/tasks", ".standing") == standing
-    expect totals_of(team.cy, row: 1) == ["0 (9 excused)", "0 (6 excused)"]
+    expect totals_of(team.cy, row: 1) == ["0 plus 9 excused", "0 plus 6 excused"]
     expect totals_of(team.cy, row: 2) == ["0", "0"]
     expect team.cy.reads("/tasks/{id}", ".history li:last-child small")[0]
       .ends_with("12 days in Bo's turn")
 
     tab = team.cy.client.open_tab("/tasks/{id}")
-    expect figures(tab) == ["1 0 1 0 0", "1 12 12 0 (9 excused) 0 (6 excused)", "0 0 2 0 0"]
+    expect figures(tab) == ["1 0 1 0 0", "1 12 12 0 plus 9 excused 0 plus 6 excused", "0 0 2 0 0"]
     expect team.cy.reads("/tasks/{id}", ".stats dd")[2..]
       == ["0 days", "Excused: Bo 9", "0 days", "Excused: Bo 6"]
   })
@@ -46,9 +46,9 @@ test "more time excuses the days that had ended, and not those that follow" {
     expect team.bo.reads("/", ".standing") == ["2 days late", "2 late days excused"]
     expect team.bo.reads("/tasks/{id}", ".stats dd")[2..]
       == ["2 days", "Bo 2", "Excused: Bo 5", "2 days", "Bo 2", "Excused: Bo 2"]
-    expect totals_of(team.bo, row: 1) == ["2 (5 excused)", "2 (2 excused)"]
+    expect totals_of(team.bo, row: 1) == ["2 plus 5 excused", "2 plus 2 excused"]
     expect figures(team.bo.client.open_tab("/tasks/{id}"))[1]
-      == "1 12 10 2 (5 excused) 2 (2 excused)"
+      == "1 12 10 2 plus 5 excused 2 plus 2 excused"
   })
 }
 
@@ -75,7 +75,7 @@ test "a new plan is dated by the task's own midnight" {
     team.ann.replan(id, team.plan())
     wait(3m)
     expect totals_of(team.bo, row: 1)
-      == if is_in_time { ["0", "0"] } else { ["0 (1 excused)", "0 (1 excused)"] }
+      == if is_in_time { ["0", "0"] } else { ["0 plus 1 excused", "0 plus 1 excused"] }
   })
 }
 
@@ -85,6 +85,6 @@ test "Days adds up what was excused on each task" {
     ids = [march(2), march(4)].map(due => team.ann.start(team.plan(due: due), team.bo))
     wait(24h * 5)
     for id in ids { team.ann.replan(id, team.allowing(bo: 4)) }
-    expect totals_of(team.cy, row: 1) == ["2 (2 excused)", "0 (6 excused)"]
+    expect totals_of(team.cy, row: 1) == ["2 plus 2 excused", "0 plus 6 excused"]
   })
 }

@@ -116,7 +116,7 @@ test "an allowance can't be lowered to less than the days that someone has had" 
     team.ann.replan(id, team.allowing(cy: 0))
     team.ann.replan(id, team.allowing(ann: 3, cy: 0))
     expect figures(team.bo.client.open_tab("/tasks/{id}"))
-      == ["2 5 3 2 (2 excused) 0", "1 3 3 0 2", "0 0 0 0 0"]
+      == ["2 5 3 2 plus 2 excused 0", "1 3 3 0 2", "0 0 0 0 0"]
   })
 }
 

@@ -59,5 +59,5 @@ pub view SharesTable(summary: Summary) {
 // A figure that ought to be zero, and the days that a new plan took out of it.
 pub view Excess(days: Int, excused: Int) {
   if days > 0 { <strong class="danger">"{days}"</strong> } else { <span class="muted">"0"</span> }
-  if excused > 0 { <small class="warning">" ({excused} excused)"</small> }
+  if excused > 0 { <small class="warning">" plus {excused} excused"</small> }
 }
