@@ -97,6 +97,8 @@ fn describe_event(db: State, event: Event) -> Text {
     :renamed(was) => "changed the title from “{was}”"
     :notes_edited => "edited the notes"
     :due_moved(was, due) => "moved the due date from {date_text(was)} to {date_text(due)}"
+    :week_changed(was, week) =>
+      "changed the working week from “{was.describe()}” to “{week.describe()}”"
     :added(person, allowance) => "added {name_of(db, person)}, with {day_count(allowance)}"
     :removed(person) => "took {name_of(db, person)} off the task"
     :allowance_changed(person, was, allowance) =>

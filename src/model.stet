@@ -4,6 +4,7 @@ import time { DayNumber }
 import tzdata
 import zone { Zone }
 import ../share/asks { Ask }
+import ../share/weeks { Week }
 import ./calendar
 
 // A form shows the message that follows each `where`.
@@ -37,6 +38,7 @@ pub type Change =
   | allowance_changed(person: Text, was: Int, allowance: Int)
   | new_lead(person: Text)
   | closed(Outcome)
+  | week_changed(was: Week, week: Week)
 
 // `turn` is the position of the turn that it happened in.
 pub data Event { change: Change, by: Text, at: Moment, turn: Int }
@@ -53,6 +55,7 @@ pub data Task {
   events: List<Event> = [],
   closing: Closing? = none,
   revision: Int = 1,  // Every change raises this, which is how an outdated screen is known.
+  week: Week = weeks.every_day,
 }
   where turns.size > 0
     and are_in_order(turns)

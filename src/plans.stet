@@ -1,7 +1,9 @@
-// Starting a task, and changing its plan: its due date, who takes part, and their allowances.
+// Starting a task, and changing its plan: its due date, its working week, who takes part, and their
+// allowances.
 import calls { Edit }
 import time { Date, DayNumber }
 import server/backend { Tx, User }
+import ../share/weeks { Week }
 import ./access
 import ./account
 import ./calendar
@@ -12,7 +14,13 @@ import ./moves { Pass }
 import ./state { State }
 import ./task_rules
 
-pub data Plan { title: Title, notes: Notes, due: Date, participants: List<Participant> }
+pub data Plan {
+  title: Title,
+  notes: Notes,
+  due: Date,
+  participants: List<Participant>,
+  week: Week = weeks.every_day,
+}
 
 // A strip has a color for each participant, and more than this can't be told apart.
 const max_participants = 12
@@ -44,11 +52,21 @@ export mutation start(
   check_participants(plan.participants, lead)
   for participant in plan.participants { account.check_is_active(db, tx, participant.person) }
 
-  Plan { title, notes, due, participants } = plan
+  Plan { title, notes, due, participants, week } = plan
   turn = moves.begin_turn(db, tx, participants, first, today)
   id = tx.new_id()
   move_mail.announce(db, edit tx, id, title, turn)
-  db.add(id, Task { title, notes, lead, zone, due: due.day_number(), participants, turns: [turn] })
+  db.add(id, Task {
+    title,
+    notes,
+    lead,
+    zone,
+    due: due.day_number(),
+    participants,
+    week,
+    turns: [turn],
+  })
+
   id
 }
 
@@ -86,7 +104,7 @@ export mutation update(
 
   task = access.task_to_replan(db, user, id)
   plan = change.over(plan_of(task))
-  Plan { title, notes, due, participants } = plan
+  Plan { title, notes, due, participants, week } = plan
   if due.day_number() != task.due { check_due(due, task.today(tx.now)) }
   check_participants(participants, task.lead)
   check_holders_stay(db, task, participants)
@@ -95,7 +113,7 @@ export mutation update(
     if not task.has(participant.person) { account.check_is_active(db, tx, participant.person) }
   }
 
-  var replanned = Task { ..task, title, notes, due: due.day_number(), participants }
+  var replanned = Task { ..task, title, notes, due: due.day_number(), participants, week }
   changes = changes_between(task, replanned)
 
   // Saving the form as it was, or with its people in another order, mustn't outdate other screens.
@@ -109,14 +127,15 @@ export mutation update(
 fn plan_of(task: Task) -> Plan {
   claim has_plan(task, result)
 
-  Task { title, notes, due, participants, .. } = task
-  Plan { title, notes, due: Date.from_day_number(due), participants }
+  Task { title, notes, due, participants, week, .. } = task
+  Plan { title, notes, due: Date.from_day_number(due), participants, week }
 }
 
 pub fn changes_between(was: Task, task: Task) -> List<Change> {
   claim task.title == was.title or result.has(:renamed(was.title))
   claim task.notes == was.notes or result.has(:notes_edited)
   claim task.due == was.due or result.has(:due_moved(was.due, task.due))
+  claim task.week == was.week or result.has(:week_changed(was.week, task.week))
   claim task_rules.tell_of_people(result, was.participants, task.participants)
   claim if result.is_empty() { are_same_people(was.participants, task.participants) }
   claim every change in result { task_rules.did_happen(change, was, task) }
@@ -125,6 +144,7 @@ pub fn changes_between(was: Task, task: Task) -> List<Change> {
   if task.title != was.title { changes.push(:renamed(was.title)) }
   if task.notes != was.notes { changes.push(:notes_edited) }
   if task.due != was.due { changes.push(:due_moved(was.due, task.due)) }
+  if task.week != was.week { changes.push(:week_changed(was.week, task.week)) }
   for seat, Participant { person, allowance } in task.participants {
     invariant every done in task.participants[..seat] {
       task_rules.tell_of(changes, was.participants, done)
@@ -226,6 +246,7 @@ spec fn has_plan(task: Task, plan: Plan) -> Bool {
   task.title == plan.title
     and task.notes == plan.notes
     and task.due == plan.due.day_number()
+    and task.week == plan.week
     and are_same_people(task.participants, plan.participants)
 }
 

@@ -280,3 +280,30 @@ test "either form has a row for each person in its plan, whoever is disabled" wi
     expect tab.texts(css(".participant .name")) == ["Ann", "Bo", "Cy"]
   })
 }
+
+test "a new task offers Monday to Friday" with test_tabs {
+  play(() => {
+    team = Office()
+    tab = team.ann.client.open_tab("/new")
+    fill_in_new_task(tab)
+    tab.click("Start the task")
+    id = team.ann.client.send(Server.board.mine()).holding[0].id
+    expect team.ann.client.send(Server.plans.one(id)).week == weeks.monday_to_friday
+  })
+}
+
+test "a week needs a day, and the history shows each change to it" with test_tabs {
+  play(() => {
+    team = Office()
+    tab = team.ann.client.open_tab("/tasks/{team.ann.start(team.plan(), team.bo)}/plan")
+    workdays: [Str] = ["Monday", "Tuesday", "Wednesday", "Thursday", "Friday"]
+    for day in workdays + ["Saturday", "Sunday"] { tab.click(day) }
+    tab.click("Save the plan")
+    expect tab.is_visible("Choose at least one working day.") and not tab.is_checked("Monday")
+
+    for day in workdays { tab.click(day) }
+    tab.click("Save the plan")
+    expect tab.texts(css(".deed"))[0]
+      == "Ann changed the working week from “every day” to “Monday to Friday”"
+  })
+}

@@ -1,5 +1,6 @@
 // These tests break each rule in `State.rules` on purpose. The mutations never do, so nothing else
 // would notice if a rule were weakened or removed.
+import ../share/weeks { every_day, monday_to_friday }
 import ./model { Change, Closing, Event, Participant, Turn, noon_on, task_with, turn }
 import ./plans
 
@@ -123,6 +124,7 @@ test "only the lead changes the plan, and only while the task is open" {
     Task { ..lease(), participants: generous },
     Task { ..lease(), title: "Sale" },
     Task { ..lease(), notes: "No rush" },
+    Task { ..lease(), week: monday_to_friday },
   ] {
     expect may_save("ann", replanned) and not may_save("bo", replanned)
   }
@@ -222,6 +224,7 @@ fn edits() -> List<(Task, Change)> {
     (Task { ..lease(), notes: "No rush" }, :notes_edited),
     (Task { ..lease(), due: 9 }, :due_moved(6, 9)),
     (in_place_of_cy([("cy", 2), ("di", 4)]), :added("di", 4)),
+    (Task { ..lease(), week: monday_to_friday }, :week_changed(every_day, monday_to_friday)),
     (in_place_of_cy([]), :removed("cy")),
     (in_place_of_cy([("cy", 7)]), :allowance_changed("cy", 2, 7)),
     (Task { ..lease(), lead: "bo" }, :new_lead("bo")),
@@ -247,9 +250,17 @@ test "an event has its maker's name, its time and its turn" {
 
 test "the history has nothing that didn't happen, even beside something that did" {
   near_misses: List<Change> = [
-    :renamed("Memo"), :due_moved(5, 9), :due_moved(6, 8), :added("di", 5), :added("cy", 2),
-    :removed("di"), :allowance_changed("cy", 3, 7), :allowance_changed("cy", 2, 3),
+    :renamed("Memo"),
+    :due_moved(5, 9),
+    :due_moved(6, 8),
+    :added("di", 5),
+    :added("cy", 2),
+    :removed("di"),
+    :allowance_changed("cy", 3, 7),
+    :allowance_changed("cy", 2, 3),
     :closed(:called_off),
+    :week_changed(every_day, every_day),
+    :week_changed(monday_to_friday, monday_to_friday),
   ]
   for (task, change) in edits() {
     for lie in near_misses + edits().map(it => it.1).filter(it => it != change) {

@@ -42,6 +42,7 @@ pub fn is_planner_allowed(was: Task, task: Task, who: Str) -> Bool {
   is_same_plan = task.title == was.title
     and task.notes == was.notes
     and task.due == was.due
+    and task.week == was.week
     and task.participants == was.participants
   is_same_plan or (who == was.lead and was.is_open())
 }
@@ -86,6 +87,7 @@ pub fn tell_all(changes: [Change], was: Task, task: Task) -> Bool {
   (task.title == was.title or changes.has(:renamed(was.title)))
     and (task.notes == was.notes or changes.has(:notes_edited))
     and (task.due == was.due or changes.has(:due_moved(was.due, task.due)))
+    and (task.week == was.week or changes.has(:week_changed(was.week, task.week)))
     and (task.lead == was.lead or changes.has(:new_lead(task.lead)))
     and (task.participants == was.participants
       or tell_of_people(changes, was.participants, task.participants))
@@ -117,6 +119,7 @@ pub fn did_happen(change: Change, was: Task, task: Task) -> Bool {
     :renamed(title) => title == was.title and title != task.title
     :notes_edited => task.notes != was.notes
     :due_moved(earlier, due) => earlier == was.due and due == task.due and due != earlier
+    :week_changed(earlier, week) => earlier == was.week and week == task.week and week != earlier
     :added(person, allowance) => not was.has(person) and allows(task, person, allowance)
     :removed(person) => was.has(person) and not task.has(person)
     :allowance_changed(person, earlier, allowance) =>

@@ -4,6 +4,7 @@ import icons { Icon }
 import locale
 import router
 import time
+import ../../share/weeks
 import ../../src/faces { Face }
 import ../../src/model { Participant }
 import ../../src/plans { Plan }
@@ -32,7 +33,10 @@ view NewTaskScreen() at "/new" in Shell {
 
 view NewTaskForm(people: [Face], me: Face) {
   var draft = Draft<Plan>.blank()
-    .preset((edit plan) => plan.participants.set([Participant { person: me.id, allowance: 1 }]))
+    .preset((edit plan) => {
+      plan.participants.set([Participant { person: me.id, allowance: 1 }])
+      plan.week.set(weeks.monday_to_friday)
+    })
   var today = locale.local_date(Clock.now()) else time.date(Clock.now())
 
   <form

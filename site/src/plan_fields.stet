@@ -4,6 +4,7 @@ import icons { Icon }
 import text_search
 import time { Date }
 import widgets/combobox
+import ../../share/weeks { Week }
 import ../../src/faces { Face }
 import ../../src/model { Participant }
 import ../../src/plans { Plan }
@@ -21,6 +22,7 @@ pub view PlanFields(edit plan: Draft<Plan>, start: Date, people: [Face], fixed: 
       <Field label="Title" value={edit @plan.title} required/>
       <Field label="Due date" type="date" value={edit @plan.due} required/>
     </div>
+    <WeekFields week={edit @plan.week}/>
     <div><label>"Notes (optional)" <textarea value={edit @plan.notes}></textarea></label></div>
   </div>
   <div class="card stack">
@@ -60,6 +62,26 @@ pub view PlanFields(edit plan: Draft<Plan>, start: Date, people: [Face], fixed: 
     />
     <Budget plan={@plan} start={start}/>
   </div>
+}
+
+view WeekFields(edit week: Draft<Week>) {
+  <fieldset class="week" form-part={edit @week}>
+    <legend>"Working week"</legend>
+    <Weekday name="Monday" is_worked={edit @week.monday}/>
+    <Weekday name="Tuesday" is_worked={edit @week.tuesday}/>
+    <Weekday name="Wednesday" is_worked={edit @week.wednesday}/>
+    <Weekday name="Thursday" is_worked={edit @week.thursday}/>
+    <Weekday name="Friday" is_worked={edit @week.friday}/>
+    <Weekday name="Saturday" is_worked={edit @week.saturday}/>
+    <Weekday name="Sunday" is_worked={edit @week.sunday}/>
+  </fieldset>
+}
+
+view Weekday(name: Str, edit is_worked: Draft<Bool>) {
+  <label>
+    <input type="checkbox" aria-label={name} checked={edit @is_worked}/>
+    {name.first_chars(3)}
+  </label>
 }
 
 // For someone who was disabled after they were picked. They need a row, to be taken off by.
