@@ -56,6 +56,13 @@ nav .badge { background: var(--primary); color: var(--primary-foreground) }
 /* Days beyond an allowance are hatched, so that they don't depend on color. */
 .over { background-image: repeating-linear-gradient(135deg, transparent 0 4px, #0006 4px 6px) }
 
+/* Days off are pale and dotted. */
+.off {
+  --fill: color-mix(in oklab, var(--person) 22%, var(--card));
+  background-image: radial-gradient(var(--person) 1px, transparent 1.3px);
+  background-size: 5px 5px;
+}
+
 /* Without the count of turns, a task's figures are few enough to stay a table on a phone. */
 @media (width < 40rem) {
   .shares :is(th, td) { min-width: 0; padding-inline: 0.3rem; white-space: normal }

@@ -41,7 +41,7 @@ test "a late finish is split, and a reopened task's idle days go to its lead" wi
     tab.click("Reopen")
     tab.click("Reopen the task")
     expect tab.is_visible("Your move") and tab.is_visible("7 days late")
-    expect figures(tab) == ["1 4 1 3 4", "1 7 3 4 1", "1 2 2 0 2"]
+    expect figures(tab) == ["1 4 0 1 3 4", "1 7 0 3 4 1", "1 2 0 2 0 2"]
   })
 }
 

@@ -2,15 +2,18 @@
 // the history.
 import time { DayNumber }
 import tzdata
+import ./days_off { DaysOff }
 import ./former_plans { was_late, was_over }
 import ./model { Participant, Task }
 
-// One participant's part in a task. `days` includes all the others. An excused day was over or late
-// as it ended, and isn't by the current plan.
+// One participant's part in a task. `days` includes all the others, and each of them is either used
+// or off. An excused day was over or late as it ended, and isn't by the current plan.
 pub data Share {
   person: Text,
   allowance: Int,
   days: Int,
+  days_used: Int,
+  days_off: Int,
   days_over: Int,
   late_days: Int,
   excused_days_over: Int,
@@ -49,7 +52,7 @@ pub fn in_turn(task: Task, position: Size, today: DayNumber) -> Int {
 }
 
 // Returns a share for each participant, in the task's order.
-pub fn shares(task: Task, today: DayNumber) -> List<Share> {
+pub fn shares(task: Task, off: DaysOff, today: DayNumber) -> List<Share> {
   claim result.sum(share => share.days) == age(task, today)
   claim result.sum(share => share.late_days) == days_late(task, today)
   claim result.size == task.participants.size
@@ -58,12 +61,18 @@ pub fn shares(task: Task, today: DayNumber) -> List<Share> {
       and share.allowance == task.participants[seat].allowance
       and share.days == days_held(task, share.person, task.turns[0].day, end_day(task, today))
       and share.late_days == days_held(task, share.person, task.due, end_day(task, today))
-      and share.days_over == max(0, share.days - task.participants[seat].allowance)
+  }
+
+  // A day off uses no allowance.
+  claim every seat, share in result {
+    share.days_used == days_used(task, off, share.person, end_day(task, today))
+      and share.days_off == share.days - share.days_used
+      and share.days_over == max(0, share.days_used - task.participants[seat].allowance)
   }
 
   claim every seat, share in result {
     share.excused_days_over
-        == excused_days_over(task, task.participants[seat], end_day(task, today))
+        == excused_days_over(task, off, task.participants[seat], end_day(task, today))
       and share.excused_late_days == excused_late_days(task, share.person, end_day(task, today))
   }
 
@@ -71,6 +80,7 @@ pub fn shares(task: Task, today: DayNumber) -> List<Share> {
   claim every share in result {
     if every turn in task.turns { turn.holder != share.person } {
       share.days == 0
+        and share.days_used == 0
         and share.days_over == 0
         and share.late_days == 0
         and share.excused_days_over == 0
@@ -81,14 +91,18 @@ pub fn shares(task: Task, today: DayNumber) -> List<Share> {
   end = end_day(task, today)
   (days, late_days) =
     (count_by_seat(task, task.first_day(), end), count_by_seat(task, task.due, end))
-  (excused_over, excused_late) = excused_by_seat(task, end)
+  off_days = off_by_seat(task, off, end)
+  (excused_over, excused_late) = excused_by_seat(task, off, end)
   var counted = List<Share>()
   for seat, participant in task.participants {
+    used = days[seat] - off_days[seat]
     counted.push(Share {
       person: participant.person,
       allowance: participant.allowance,
       days: days[seat],
-      days_over: max(0, days[seat] - participant.allowance),
+      days_used: used,
+      days_off: off_days[seat],
+      days_over: max(0, used - participant.allowance),
       late_days: late_days[seat],
       excused_days_over: excused_over[seat],
       excused_late_days: excused_late[seat],
@@ -112,15 +126,27 @@ fn count_by_seat(task: Task, from: DayNumber, until: DayNumber) -> List<Int> {
   counts
 }
 
+fn off_by_seat(task: Task, off: DaysOff, until: DayNumber) -> List<Int> {
+  var counts = List.filled(task.participants.size, 0)
+  for day in task.first_day()..until {
+    if off.has(day) { counts[seat_at_end_of(task, day)] += 1 }
+  }
+
+  counts
+}
+
 // Gives the excused days over, and the excused late days.
-fn excused_by_seat(task: Task, until: DayNumber) -> (List<Int>, List<Int>) {
+fn excused_by_seat(task: Task, off: DaysOff, until: DayNumber) -> (List<Int>, List<Int>) {
   claim result.0.size == task.participants.size and result.1.size == task.participants.size
-  claim every seat, it in task.participants { result.0[seat] == excused_days_over(task, it, until) }
+  claim every seat, it in task.participants {
+    result.0[seat] == excused_days_over(task, off, it, until)
+  }
+
   claim every seat, it in task.participants {
     result.1[seat] == excused_late_days(task, it.person, until)
   }
 
-  var held = List.filled(task.participants.size, 0), over = copy held, late = copy held
+  var used = List.filled(task.participants.size, 0), over = copy used, late = copy used
   if not former_plans.has_any(task) {
     prove every it in task.participants { excused_late_days(task, it.person, until) == 0 }
     return (over, late)
@@ -130,21 +156,21 @@ fn excused_by_seat(task: Task, until: DayNumber) -> (List<Int>, List<Int>) {
   due_dates = former_plans.list(task, zone, :due_date)
   allowances = task.participants.map(it => former_plans.list(task, zone, :allowance_of(it.person)))
   for day in task.first_day()..until {
-    invariant every i, it in task.participants {
-      held[i] == days_held(task, it.person, task.turns[0].day, day)
-    }
+    invariant every i, it in task.participants { used[i] == days_used(task, off, it.person, day) }
 
-    invariant every i, it in task.participants { over[i] == excused_days_over(task, it, day) }
+    invariant every i, it in task.participants { over[i] == excused_days_over(task, off, it, day) }
     invariant every i, it in task.participants {
       late[i] == excused_late_days(task, it.person, day)
     }
 
     seat = seat_at_end_of(task, day)
-    held[seat] += 1
-    prove held[seat] == days_held(task, task.participants[seat].person, task.turns[0].day, day + 1)
-    is_within = held[seat] <= task.participants[seat].allowance
-    if is_within and was_over(allowances[seat], day, held[seat]) { over[seat] += 1 }
     if day < task.due and was_late(due_dates, day) { late[seat] += 1 }
+    if off.has(day) { continue }
+
+    used[seat] += 1
+    prove used[seat] == days_used(task, off, task.participants[seat].person, day + 1)
+    is_within = used[seat] <= task.participants[seat].allowance
+    if is_within and was_over(allowances[seat], day, used[seat]) { over[seat] += 1 }
   }
 
   (over, late)
@@ -176,23 +202,34 @@ pub spec fn held_at_end_of(task: Task, person: Str, day: Int) -> Bool {
   }
 }
 
-// It was their day, and they had no allowance left for it.
-pub spec fn is_over(task: Task, person: Str, day: Int) -> Bool {
-  held_at_end_of(task, person, day) and any it in task.participants {
-    it.person == person and days_held(task, person, task.turns[0].day, day + 1) > it.allowance
+pub spec fn days_used(task: Task, off: DaysOff, person: Str, until: Int) -> Int {
+  range_list(task.turns[0].day, until)
+    .count(day => held_at_end_of(task, person, day) and not off.has(day))
+}
+
+// It was their day, it wasn't off, and they had no allowance left for it.
+pub spec fn is_over(task: Task, off: DaysOff, person: Str, day: Int) -> Bool {
+  held_at_end_of(task, person, day) and not off.has(day) and any it in task.participants {
+    it.person == person and days_used(task, off, person, day + 1) > it.allowance
   }
 }
 
 // ## What a new plan has excused
 
-pub spec fn excused_days_over(task: Task, participant: Participant, until: Int) -> Int {
+pub spec fn excused_days_over(
+  task: Task,
+  off: DaysOff,
+  participant: Participant,
+  until: Int,
+) -> Int {
   Participant { person, allowance } = participant
   zone = tzdata.load(task.zone) else return 0
   range_list(task.turns[0].day, until).count(day => {
-    held = days_held(task, person, task.turns[0].day, day + 1)
+    used = days_used(task, off, person, day + 1)
     held_at_end_of(task, person, day)
-      and held <= allowance
-      and was_over(former_plans.list(task, zone, :allowance_of(person)), day, held)
+      and not off.has(day)
+      and used <= allowance
+      and was_over(former_plans.list(task, zone, :allowance_of(person)), day, used)
   })
 }
 

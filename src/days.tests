@@ -2,14 +2,17 @@ import calls { Edit, Seen }
 import time { Date }
 import server/backend
 import server/saved_state
+import ../share/weeks { Week }
 import ./access
 import ./closing
 import ./model { Closing, noon_on, task_with, turn }
-import ./plans
+import ./plans { Plan }
 import ./state { State }
 
 // The figures below are Ann's, Bo's and Cy's, whose allowances are 1, 3 and 2. It's due on day 6.
-fn days_each(task: Task, today: Int) -> List<Int> { shares(task, today).map(share => share.days) }
+fn days_each(task: Task, today: Int) -> List<Int> {
+  shares(task, DaysOff(task), today).map(share => share.days)
+}
 
 fn finished(task: Task, day: Int) -> Task {
   Task { ..task, closing: Closing { outcome: :finished, day } }
@@ -28,7 +31,7 @@ test "a day with several passes goes to its last holder" {
 test "an allowance covers all of someone's turns, and can be used to its last day" {
   task = task_with([turn("bo", 0), turn("cy", 2), turn("bo", 4)])
   expect days_each(task, 6) == [0, 4, 2]
-  expect shares(task, 6).map(share => share.days_over) == [0, 1, 0]
+  expect shares(task, DaysOff(task), 6).map(share => share.days_over) == [0, 1, 0]
 }
 
 test "finishing on the due date is on time, and the count then stops" {
@@ -39,7 +42,7 @@ test "finishing on the due date is on time, and the count then stops" {
 test "a late finish is split by who held it from the end of the due date" {
   task = finished(task_with([turn("bo", 0), turn("cy", 7), turn("ann", 9)]), 9)
   expect days_late(task, 20) == 3
-  expect shares(task, 20).map(share => share.late_days) == [0, 1, 2]
+  expect shares(task, DaysOff(task), 20).map(share => share.late_days) == [0, 1, 2]
 }
 
 test "a clock that's set back doesn't undo a turn that has ended" {
@@ -48,7 +51,7 @@ test "a clock that's set back doesn't undo a turn that has ended" {
 
 // Bo's days over, excused days over, late days and excused late days.
 fn bos_excesses(task: Task, today: Int) -> List<Int> {
-  share = shares(task, today)[1]
+  share = shares(task, DaysOff(task), today)[1]
   [share.days_over, share.excused_days_over, share.late_days, share.excused_late_days]
 }
 
@@ -95,13 +98,14 @@ type Step =
   | pass(Person)
   | make_due_in(Few)
   | allow(Person, Few)
+  | work(Week)
   | close_or_reopen
   | mishap(Person, Few)
 
 // What a `mishap` step does. An earlier release saved any cut to an allowance.
 type Mishap = old_cut | clock_set_back
 
-data Judged { holder: Person, is_late: Bool, is_over: Bool }
+data Judged { holder: Person, is_off: Bool, is_late: Bool, is_over: Bool }
 
 // `days` has an item for each day that has ended, and the first `settled` of them can't end again.
 data Diary {
@@ -110,17 +114,21 @@ data Diary {
   holder: Person = :bo,
   due: Int = 6,
   allowances: List<Int> = [1, 3, 2],
+  week: Week = weeks.every_day,
   closed_on: Int? = none,
 }
 
-fn Diary.held(self, person: Person) -> Int { @days.count(day => day.holder == person) }
+fn Diary.used(self, person: Person) -> Int {
+  @days.count(day => day.holder == person and not day.is_off)
+}
 
 fn Diary.follow(edit self, clock: Int) {
   today = max(clock, @settled)
   if today < @days.size { @days.truncate(today) }
   for day in @days.size..today {
-    is_over = @held(@holder) >= @allowances[Int(@holder)]
-    @days.push(Judged { holder: @holder, is_late: day >= @due, is_over })
+    is_off = not @week.has(day)
+    is_over = not is_off and @used(@holder) >= @allowances[Int(@holder)]
+    @days.push(Judged { holder: @holder, is_off, is_late: day >= @due, is_over })
   }
 }
 
@@ -130,6 +138,8 @@ fn Diary.share(self, person: Person) -> Share {
     person: person.name,
     allowance,
     days: 0,
+    days_used: 0,
+    days_off: 0,
     days_over: 0,
     late_days: 0,
     excused_days_over: 0,
@@ -139,7 +149,8 @@ fn Diary.share(self, person: Person) -> Share {
   for day, judged in @days[..(@closed_on else @days.size)] {
     if judged.holder != person { continue }
     share.days += 1
-    if share.days > allowance {
+    if judged.is_off { share.days_off += 1 } else { share.days_used += 1 }
+    if not judged.is_off and share.days_used > allowance {
       share.days_over += 1
     } else if judged.is_over {
       share.excused_days_over += 1
@@ -179,10 +190,14 @@ fn take_step(edit db: State, edit diary: Diary, step: Step, clock: Int) {
     }
     :allow(person, days) => {
       plan.participants[Int(person)].allowance = days
-      is_refused = days < diary.allowances[Int(person)] and days < diary.held(person)
+      is_refused = days < diary.allowances[Int(person)] and days < diary.used(person)
       change = Edit.of(shown, plan)
       expect (plans.update(ann, edit db, edit tx, "lease", change) fails _) == is_refused
       if not is_refused { diary.allowances[Int(person)] = days }
+    }
+    :work(week) => {
+      _ = plans.update(ann, edit db, edit tx, "lease", Edit.of(shown, Plan { ..plan, week }))
+      diary.week = week
     }
     :mishap(person, days) => {
       var replanned = copy task
@@ -214,7 +229,7 @@ test "a day that was late or over as it ended shows as that, or as excused" (
 
     diary.follow(clock)
     task = access.task(db, backend.fake_user("ann"), "lease")
-    for seat, share in shares(task, task.today(noon_on(clock))) {
+    for seat, share in shares(task, DaysOff(task), task.today(noon_on(clock))) {
       judged = diary.share(Person.all[seat])
       Share { excused_days_over, excused_late_days, .. } = share
       expect share == Share { ..judged, excused_days_over, excused_late_days }

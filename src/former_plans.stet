@@ -1,7 +1,8 @@
-// The due dates and allowances that a task used to have, which are read from its history. If the
-// clock is set back so that a day ends twice, it's judged by the plans of both times.
+// The due dates, allowances and weeks that a task used to have, which are read from its history. If
+// the clock is set back so that a day ends twice, it's late or over by the plans of both times.
 import tzdata
 import zone { Zone }
+import ../share/weeks { Week }
 import ./days
 import ./model { Event, Task }
 import ./task_rules
@@ -10,6 +11,8 @@ pub type Term = due_date | allowance_of(Text)
 
 // A due date or an allowance that was replaced on the day `until`, before that day ended.
 pub data Former { limit: Int, until: Int }
+
+pub data FormerWeek { week: Week, until: Int }
 
 pub fn has_any(task: Task) -> Bool {
   task.events.any(event => event.change is :due_moved(_, _) | :allowance_changed(_, _, _))
@@ -30,6 +33,18 @@ fn replaced_by(event: Event, task: Task, zone: Zone, term: Term) -> Former? {
   Former { limit, until: day_of(task, zone, event) }
 }
 
+pub fn weeks_of(task: Task, zone: Zone) -> List<FormerWeek> {
+  task.events.filter_map(event => {
+    :week_changed(week, _) = event.change else return none
+    FormerWeek { week, until: day_of(task, zone, event) }
+  })
+}
+
+// The week that was in force as the day ended.
+pub fn week_on(formers: [FormerWeek], current: Week, day: Int) -> Week {
+  formers.first_where(former => day < former.until)?.week else current
+}
+
 // Whatever the clock read, an event came after the pass that began its turn, and before the next.
 fn day_of(task: Task, zone: Zone, event: Event) -> Int {
   day = task.turns[event.turn].day_at(zone, event.at)
@@ -41,13 +56,13 @@ pub fn was_late(former_dates: [Former], day: Int) -> Bool {
   former_dates.any(due => due.limit <= day < due.until)
 }
 
-// `held` is the holder's count by the end of that day. Each allowance only judges the days that
+// `used` is the holder's days used by the end of that day. Each allowance only judges the days that
 // ended under it, since an earlier release let one be cut afterwards.
-pub fn was_over(former_allowances: [Former], day: Int, held: Int) -> Bool {
+pub fn was_over(former_allowances: [Former], day: Int, used: Int) -> Bool {
   any i, allowance in former_allowances {
     (i == 0 or former_allowances[i - 1].until <= day)
       and day < allowance.until
-      and held > allowance.limit
+      and used > allowance.limit
   }
 }
 
@@ -60,22 +75,22 @@ spec fn ended_late(task: Task, zone: Zone, day: Int) -> Bool {
 
 // It shows as over or as an excused day over, since one of their allowances had run out as it
 // ended.
-spec fn ended_over(task: Task, zone: Zone, person: Str, day: Int, held: Int) -> Bool {
+spec fn ended_over(task: Task, zone: Zone, person: Str, day: Int, used: Int) -> Bool {
   formers = list(task, zone, :allowance_of(person))
   is_current = formers.is_empty() or formers[formers.size - 1].until <= day
-  was_over(formers, day, held)
-    or (is_current and any it in task.participants { it.person == person and held > it.allowance })
+  was_over(formers, day, used)
+    or (is_current and any it in task.participants { it.person == person and used > it.allowance })
 }
 
 // Until something is done on a later day, a day goes by the task's plan as it stands.
-pub proof fn day_ends_under_current_plan(task: Task, zone: Zone, person: Str, day: Int, held: Int) {
+pub proof fn day_ends_under_current_plan(task: Task, zone: Zone, person: Str, day: Int, used: Int) {
   require every event in task.events {
     task.turns.get(event.turn) is some(turn) and turn.day_at(zone, event.at) <= day
   }
 
   claim ended_late(task, zone, day) == (day >= task.due)
-  claim ended_over(task, zone, person, day, held)
-    == any it in task.participants { it.person == person and held > it.allowance }
+  claim ended_over(task, zone, person, day, used)
+    == any it in task.participants { it.person == person and used > it.allowance }
 }
 
 // Nothing that the store's rules allow can then hide a late day, or invent one.
@@ -103,11 +118,11 @@ pub proof fn days_over_stay(
   zone: Zone,
   day: Int,
   person: Str,
-  held: Int,
+  used: Int,
 ) {
   require is_allowed_after(was, task, who, now, zone, day) and was.has(person) and task.has(person)
   require are_listed(was, task, zone, :allowance_of(person))
-  claim ended_over(task, zone, person, day, held) == ended_over(was, zone, person, day, held)
+  claim ended_over(task, zone, person, day, used) == ended_over(was, zone, person, day, used)
 
   only_adds_later(was, task, who, now, zone, day, :allowance_of(person))
   (earlier, later) =
@@ -116,14 +131,14 @@ pub proof fn days_over_stay(
   after = task.participants[task.seat_of(person) else never].allowance
   prove is_in_plan(was, :allowance_of(person), before)
     and is_in_plan(task, :allowance_of(person), after)
-  prove ended_over(was, zone, person, day, held) == is_over_under(earlier, before, day, held)
-  prove ended_over(task, zone, person, day, held) == is_over_under(later, after, day, held)
-  over_is_kept(earlier, later, before, after, day, held)
+  prove ended_over(was, zone, person, day, used) == is_over_under(earlier, before, day, used)
+  prove ended_over(task, zone, person, day, used) == is_over_under(later, after, day, used)
+  over_is_kept(earlier, later, before, after, day, used)
 }
 
-spec fn is_over_under(formers: [Former], current: Int, day: Int, held: Int) -> Bool {
+spec fn is_over_under(formers: [Former], current: Int, day: Int, used: Int) -> Bool {
   is_current = formers.is_empty() or formers[formers.size - 1].until <= day
-  was_over(formers, day, held) or (is_current and held > current)
+  was_over(formers, day, used) or (is_current and used > current)
 }
 
 proof fn over_is_kept(
@@ -132,12 +147,12 @@ proof fn over_is_kept(
   before: Int,
   after: Int,
   day: Int,
-  held: Int,
+  used: Int,
 ) {
   require earlier.size <= later.size and are_alike(earlier, later[..earlier.size], day)
   require every i in earlier.size..later.size { day < later[i].until and later[i].limit == before }
   require later.size > earlier.size or after == before
-  claim is_over_under(later, after, day, held) == is_over_under(earlier, before, day, held)
+  claim is_over_under(later, after, day, used) == is_over_under(earlier, before, day, used)
 }
 
 // The rules allow this change, and `day` had ended by then. They keep each event in a turn.

@@ -7,7 +7,7 @@ with scenarios, test_tabs
 
 // The days over and the late days in a row of Days.
 fn totals_of(reader: Worker, row: Int) -> List<Text> {
-  reader.reads("/days", "tbody tr:nth-child({row}) > :is(:nth-child(3), :nth-child(4))")
+  reader.reads("/days", "tbody tr:nth-child({row}) > :is(:nth-child(4), :nth-child(5))")
 }
 
 test "a late finish that's reopened and replanned shows what was excused" {
@@ -29,7 +29,8 @@ test "a late finish that's reopened and replanned shows what was excused" {
       .ends_with("12 days in Bo's turn")
 
     tab = team.cy.client.open_tab("/tasks/{id}")
-    expect figures(tab) == ["1 0 1 0 0", "1 12 12 0 plus 9 excused 0 plus 6 excused", "0 0 2 0 0"]
+    expect figures(tab)
+      == ["1 0 0 1 0 0", "1 12 0 12 0 plus 9 excused 0 plus 6 excused", "0 0 0 2 0 0"]
     expect team.cy.reads("/tasks/{id}", ".stats dd")[2..]
       == ["0 days", "Excused: Bo 9", "0 days", "Excused: Bo 6"]
   })
@@ -48,7 +49,7 @@ test "more time excuses the days that had ended, and not those that follow" {
       == ["2 days", "Bo 2", "Excused: Bo 5", "2 days", "Bo 2", "Excused: Bo 2"]
     expect totals_of(team.bo, row: 1) == ["2 plus 5 excused", "2 plus 2 excused"]
     expect figures(team.bo.client.open_tab("/tasks/{id}"))[1]
-      == "1 12 10 2 plus 5 excused 2 plus 2 excused"
+      == "1 12 0 10 2 plus 5 excused 2 plus 2 excused"
   })
 }
 

@@ -78,7 +78,7 @@ test "nobody can take over a closed task, though they could while it was open" w
 
     tab.reload()
     expect team.bo.sees(id).lead.is_me == not is_closed
-    expect figures(tab)[1] == "1 12 3 9 6"
+    expect figures(tab)[1] == "1 12 0 3 9 6"
   })
 }
 

@@ -3,6 +3,7 @@ import calls { Edit, Seen }
 import test_tabs { BrowserTab, css }
 import time { Date }
 import server/scenarios { TestClient }
+import ../share/weeks
 import ./access { Version }
 import ./closing
 import ./model { Participant }
@@ -29,13 +30,18 @@ pub fn Worker.allowed(self, allowance: Int) -> Participant {
   Participant { person: @id, allowance }
 }
 
-// Ann has an allowance of 1 day, Bo has 3 and Cy has 2.
+// Ann has an allowance of 1 day, Bo has 3 and Cy has 2. Every day is a working day.
 pub fn Office.plan(self, title: Str = "Lease", due: Date = march(7)) -> Plan {
   Plan { title, notes: "", due, participants: [@ann.allowed(1), @bo.allowed(3), @cy.allowed(2)] }
 }
 
 pub fn Office.allowing(self, ann: Int = 1, bo: Int = 3, cy: Int = 2, due: Date = march(7)) -> Plan {
   Plan { ..@plan(due: due), participants: [@ann.allowed(ann), @bo.allowed(bo), @cy.allowed(cy)] }
+}
+
+// It's worked on from Monday to Friday, and is due on March 12.
+pub fn Office.weekday_plan(self, bo: Int = 3) -> Plan {
+  Plan { ..@allowing(ann: 5, bo: bo, cy: 1, due: march(12)), week: weeks.monday_to_friday }
 }
 
 pub fn pass_to(holder: Worker) -> Pass { Pass { to: holder.id, ask: :draft, need: "A first go" } }

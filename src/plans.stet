@@ -8,6 +8,7 @@ import ./access
 import ./account
 import ./calendar
 import ./days
+import ./days_off { DaysOff }
 import ./model { Change, Notes, Participant, Task, Title }
 import ./move_mail
 import ./moves { Pass }
@@ -179,14 +180,14 @@ fn check_holders_stay(db: State, task: Task, participants: [Participant]) {
 fn check_cuts(db: State, task: Task, participants: [Participant], today: DayNumber) {
   claim succeeds == participants.all(it => not is_cut_too_far(task, it, today))
 
-  shares = days.shares(task, today)
+  shares = days.shares(task, DaysOff(task), today)
   for Participant { person, allowance } in participants {
     seat = task.seat_of(person) else continue
     share = shares[seat]
-    if allowance < share.allowance and allowance < share.days {
-      (name, had) = (account.name_of(db, person), share.days.with_noun("day", "days"))
+    if allowance < share.allowance and allowance < share.days_used {
+      (name, used) = (account.name_of(db, person), share.days_used.with_noun("day", "days"))
       fail calls.invalid(
-        "{name} has already had {had}, so their allowance can't be cut to {allowance}."
+        "{name} has already used {used}, so their allowance can't be cut to {allowance}."
       )
     }
   }
@@ -228,10 +229,10 @@ spec fn is_valid_replan(tx: Tx, was: Task, plan: Plan) -> Bool {
     and plan.participants.all(it => not is_cut_too_far(was, it, was.today(tx.now)))
 }
 
-// Their allowance would be lowered, and to less than the days that they've been counted so far.
+// Their allowance would be lowered, and to less than the days that they've used so far.
 spec fn is_cut_too_far(was: Task, planned: Participant, today: DayNumber) -> Bool {
-  counted = days.days_held(was, planned.person, was.turns[0].day, days.end_day(was, today))
-  planned.allowance < counted and any it in was.participants {
+  used = days.days_used(was, DaysOff(was), planned.person, days.end_day(was, today))
+  planned.allowance < used and any it in was.participants {
     it.person == planned.person and planned.allowance < it.allowance
   }
 }

@@ -109,14 +109,14 @@ test "an allowance can't be lowered to less than the days that someone has had" 
     scenarios.wait(24h * 3)
     team.bo.pass(id, team.ann)
     expect team.ann.replan(id, team.allowing(bo: 2)) fails e
-      and e.message == "Bo has already had 3 days, so their allowance can't be cut to 2."
+      and e.message == "Bo has already used 3 days, so their allowance can't be cut to 2."
     expect team.ann.replan(id, team.allowing(ann: 0)) fails e
-      and e.message == "Ann has already had 5 days, so their allowance can't be cut to 0."
+      and e.message == "Ann has already used 5 days, so their allowance can't be cut to 0."
 
     team.ann.replan(id, team.allowing(cy: 0))
     team.ann.replan(id, team.allowing(ann: 3, cy: 0))
     expect figures(team.bo.client.open_tab("/tasks/{id}"))
-      == ["2 5 3 2 plus 2 excused 0", "1 3 3 0 2", "0 0 0 0 0"]
+      == ["2 5 0 3 2 plus 2 excused 0", "1 3 0 3 0 2", "0 0 0 0 0 0"]
   })
 }
 
@@ -181,7 +181,7 @@ test "a lead plans a task and starts it, after being told of a mistake" with tes
       == ["The allowances come to 8 days, out of 8 from start to due date."]
     tab.click("Start the task")
     expect tab.is_visible("Bo's move") and tab.is_visible("Led by you · Due Mar 9, 2027")
-    expect figures(tab) == ["0 0 1 0 0", "1 0 5 0 0", "0 0 2 0 0"]
+    expect figures(tab) == ["0 0 0 1 0 0", "1 0 0 5 0 0", "0 0 0 2 0 0"]
     expect tab.screen().contains("America/New York time")
   })
 }
@@ -198,14 +198,14 @@ test "a cut that's refused saves none of the plan, and keeps what was typed" wit
     tab.type("Title", "Sublease")
     tab.type("Days for Bo", "11")
     tab.click("Save the plan")
-    expect tab.is_visible("Bo has already had 12 days, so their allowance can't be cut to 11.")
+    expect tab.is_visible("Bo has already used 12 days, so their allowance can't be cut to 11.")
     expect tab.value("Title") == "Sublease" and tab.value("Days for Bo") == "11"
     expect team.bo.sees(id) == shown
 
     tab.type("Days for Bo", "12")
     tab.click("Save the plan")
     expect tab.texts(css("h1, .standing")) == ["Sublease", "Due in 7 days"]
-    expect figures(tab) == ["0 0 1 0 0", "1 12 12 0 0", "0 0 2 0 0"]
+    expect figures(tab) == ["0 0 0 1 0 0", "1 12 0 12 0 0", "0 0 0 2 0 0"]
   })
 }
 
@@ -228,7 +228,7 @@ test "a lead changes who is on a task, and their allowances" with test_tabs {
     tab.type("Days for Bo", "4")
     tab.click("Save the plan")
     expect tab.texts(css("tbody .name")) == ["Ann", "Bo", "Admin"]
-    expect figures(tab) == ["0 0 1 0 0", "1 2 4 0 0", "0 0 7 0 0"]
+    expect figures(tab) == ["0 0 0 1 0 0", "1 2 0 4 0 0", "0 0 0 7 0 0"]
   })
 }
 

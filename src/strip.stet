@@ -1,64 +1,31 @@
 // Cuts a task's days into the stretches that its strip draws.
 import time { DayNumber }
-import ./days { days_held, held_at_end_of, held_before, turn_start }
+import ./days { held_at_end_of }
+import ./days_off { DaysOff }
 import ./model { Task }
 
-// A run of days in one turn, which are either all within the holder's allowance or all over it.
-pub data Stretch { holder: Text, first_day: DayNumber, days: Int, is_over: Bool }
+// How a day stands with its holder's allowance.
+pub type Mark = within | over | off
+
+// A run of days in one turn, which all have the same mark.
+pub data Stretch { holder: Text, first_day: DayNumber, days: Int, mark: Mark }
 
 // A turn that didn't last until midnight has no stretch.
-pub fn stretches(task: Task, today: DayNumber) -> List<Stretch> {
-  claim is_strip_of(result, task, days.end_day(task, today))
+pub fn stretches(task: Task, off: DaysOff, today: DayNumber) -> List<Stretch> {
+  claim is_strip_of(result, task, off, days.end_day(task, today))
 
-  var unused =
-    Map.of(task.participants, participant => (participant.person, Int(participant.allowance)))
+  var unused = task.participants.map(participant => Int(participant.allowance))
   var found = List<Stretch>()
   for position, turn in task.turns {
-    invariant are_end_to_end(found, task.turns[0].day, turn_start(task, position, today))
-    invariant every stretch in found { is_holders(stretch, task) }
-    invariant every stretch in found {
-      if stretch.is_over { unused.get(stretch.holder) == 0 }
-    }
-
-    invariant stays_over(found)
-    invariant every it in task.participants {
-      unused.get(it.person) is some(left)
-        and left == max(0, it.allowance - held_before(task, it.person, position, today))
-    }
-
-    invariant every it in task.participants {
-      drawn(found, it.person) == held_before(task, it.person, position, today)
-    }
-
-    invariant every it in task.participants {
-      drawn_over(found, it.person)
-        == max(0, held_before(task, it.person, position, today) - it.allowance)
-    }
-
-    prove every it in task.participants {
-      held_before(task, it.person, position + 1, today)
-        == held_before(task, it.person, position, today)
-          + if turn.holder == it.person { days.in_turn(task, position, today) } else { 0 }
-    } by {
-      days.turn_is_holders(task, position, today, it.person)
-    }
-
-    proof days.turn_is_holders(task, position, today, turn.holder)
-
-    (holder, length) = (turn.holder, days.in_turn(task, position, today))
-    within = min(length, unused[holder])
-    unused[holder] -= within
-    if within > 0 {
-      found.push(Stretch { holder, first_day: turn.day, days: within, is_over: false })
-    }
-
-    if length > within {
-      found.push(Stretch {
-        holder,
-        first_day: turn.day + within,
-        days: length - within,
-        is_over: true,
-      })
+    seat = task.seat_of(turn.holder) else panic("every holder is a participant")
+    for day in turn.day..turn.day + days.in_turn(task, position, today) {
+      mark: Mark = if off.has(day) { :off } else if unused[seat] > 0 { :within } else { :over }
+      if mark is not :off { unused[seat] -= 1 }
+      if day > turn.day and found[found.size - 1].mark == mark {
+        found[found.size - 1].days += 1
+      } else {
+        found.push(Stretch { holder: turn.holder, first_day: day, days: 1, mark })
+      }
     }
   }
 
@@ -67,17 +34,10 @@ pub fn stretches(task: Task, today: DayNumber) -> List<Stretch> {
 
 // ## What a strip has to show
 
-// It has each day before `end` once, in order and under its holder, and as many of each person's
-// are marked over as exceed their allowance.
-pub spec fn is_strip_of(strip: [Stretch], task: Task, end: Int) -> Bool {
+// It has each day before `end` once, in order, under its holder and with its own mark.
+pub spec fn is_strip_of(strip: [Stretch], task: Task, off: DaysOff, end: Int) -> Bool {
   are_end_to_end(strip, task.turns[0].day, end)
-    and strip.all(stretch => is_holders(stretch, task))
-    and stays_over(strip)
-    and every it in task.participants {
-      held = days_held(task, it.person, task.turns[0].day, end)
-      drawn(strip, it.person) == held
-        and drawn_over(strip, it.person) == max(0, held - it.allowance)
-    }
+    and strip.all(stretch => is_true(stretch, task, off))
 }
 
 spec fn are_end_to_end(strip: [Stretch], start: Int, end: Int) -> Bool {
@@ -86,25 +46,10 @@ spec fn are_end_to_end(strip: [Stretch], start: Int, end: Int) -> Bool {
   }
 }
 
-spec fn is_holders(stretch: Stretch, task: Task) -> Bool {
+spec fn is_true(stretch: Stretch, task: Task, off: DaysOff) -> Bool {
   every day in stretch.first_day..stretch.first_day + stretch.days {
     held_at_end_of(task, stretch.holder, day)
+      and (stretch.mark is :off) == off.has(day)
+      and (stretch.mark is :over) == days.is_over(task, off, stretch.holder, day)
   }
-}
-
-// It's someone's last days that are over, and not their first.
-spec fn stays_over(strip: [Stretch]) -> Bool {
-  every later, stretch in strip {
-    every earlier in 0..later {
-      if strip[earlier].holder == stretch.holder and strip[earlier].is_over { stretch.is_over }
-    }
-  }
-}
-
-spec fn drawn(strip: [Stretch], person: Str) -> Int {
-  strip.sum(it => if it.holder == person { it.days } else { 0 })
-}
-
-spec fn drawn_over(strip: [Stretch], person: Str) -> Int {
-  strip.sum(it => if it.holder == person and it.is_over { it.days } else { 0 })
 }

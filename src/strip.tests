@@ -1,36 +1,41 @@
 import test_tabs { css }
 import server/scenarios { wait }
+import ../share/weeks { Week }
 import ./main { play }
 import ./model { task_with, turn }
 import ./office { Office, figures, march, style_of }
 
 test "a turn is cut where its holder's allowance runs out, counting their earlier turns" {
   task = task_with([turn("bo", 0), turn("ann", 2), turn("cy", 2), turn("bo", 3)])
-  expect stretches(task, 7) == [
-    Stretch { holder: "bo", first_day: 0, days: 2, is_over: false },
-    Stretch { holder: "cy", first_day: 2, days: 1, is_over: false },
-    Stretch { holder: "bo", first_day: 3, days: 1, is_over: false },
-    Stretch { holder: "bo", first_day: 4, days: 3, is_over: true },
+  expect stretches(task, DaysOff(task), 7) == [
+    Stretch { holder: "bo", first_day: 0, days: 2, mark: :within },
+    Stretch { holder: "cy", first_day: 2, days: 1, mark: :within },
+    Stretch { holder: "bo", first_day: 3, days: 1, mark: :within },
+    Stretch { holder: "bo", first_day: 4, days: 3, mark: :over },
   ]
 }
 
 type Holder = ann | bo | cy
 type Wait = Int where 0 <= it <= 4
 
-test "the strip has no gaps, and agrees with each person's figures" (passes: List<(Holder, Wait)>) {
+test "the strip has no gaps, and agrees with each person's figures" (
+  passes: List<(Holder, Wait)>,
+  week: Week,
+) {
   var turns = [turn("ann", 0)].list(), today = 0
   for (holder, wait) in passes {
     turns.push(turn(holder.name, today))
     today += wait
   }
 
-  task = task_with(turns)
-  drawn = stretches(task, today)
+  task = Task { ..task_with(turns), week }
+  drawn = stretches(task, DaysOff(task), today)
   for i, stretch in drawn { expect stretch.first_day == drawn[..i].sum(it => it.days) }
-  for share in days.shares(task, today) {
+  for share in days.shares(task, DaysOff(task), today) {
     theirs = drawn.filter(it => it.holder == share.person)
     expect theirs.sum(it => it.days) == share.days
-    expect theirs.filter(it => it.is_over).sum(it => it.days) == share.days_over
+    expect theirs.filter(it => it.mark is :over).sum(it => it.days) == share.days_over
+    expect theirs.filter(it => it.mark is :off).sum(it => it.days) == share.days_off
   }
 }
 
@@ -62,7 +67,7 @@ test "a late task's strip is drawn to scale, and its late days are split"
     expect tab.attribute(css(".segment:nth-child(3)"), "data-tip")
       == "Cy: 3 days over allowance from Mar 5"
     expect tab.texts(css(".stats dd"))[2..] == ["5 days", "Cy 3 · Bo 2", "4 days", "Bo 3 · Cy 1"]
-    expect figures(tab) == ["0 0 1 0 0", "2 5 3 2 3", "1 5 2 3 1"]
+    expect figures(tab) == ["0 0 0 1 0 0", "2 5 0 3 2 3", "1 5 0 2 3 1"]
   })
 }
 

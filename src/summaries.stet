@@ -2,8 +2,10 @@
 import time { Date, DayNumber }
 import server/backend { Now, User }
 import ../share/asks { Ask }
+import ../share/weeks { Week }
 import ./access { Action, Version }
 import ./days { Share, days_held }
+import ./days_off { DaysOff }
 import ./faces { Face, face_of, faces_on }
 import ./model { Outcome, Participant, Task }
 import ./state { State }
@@ -26,6 +28,7 @@ pub data Summary {
   move: Move,
   outcome: Outcome?,
   zone: Text,
+  week: Week,
   start: Date,
   due: Date,
   end: Date,
@@ -49,6 +52,7 @@ pub fn summarize(db: State, user: User, id: Str, task: Task, now: Moment) -> Sum
   claim is_summary_of(result, id, task, now)
 
   (today, people, turn) = (task.today(now), faces_on(db, user, task), task.last_turn())
+  off = DaysOff(task)
   Summary {
     id,
     version: Version { id, revision: task.revision },
@@ -66,17 +70,18 @@ pub fn summarize(db: State, user: User, id: Str, task: Task, now: Moment) -> Sum
     },
     outcome: task.closing?.outcome,
     zone: task.zone,
+    week: task.week,
     start: Date.from_day_number(task.first_day()),
     due: Date.from_day_number(task.due),
     end: Date.from_day_number(days.end_day(task, today)),
     age: days.age(task, today),
     days_late: days.days_late(task, today),
-    parts: days.shares(task, today).map(share => Part {
+    parts: days.shares(task, off, today).map(share => Part {
       person: among(people, share.person),
       turns: task.turns.count(held => held.holder == share.person),
       share,
     }),
-    segments: strip.stretches(task, today)
+    segments: strip.stretches(task, off, today)
       .map(stretch => Segment { holder: among(people, stretch.holder), stretch }),
   }
 }
@@ -90,13 +95,18 @@ fn among(people: [Face], id: Str) -> Face {
 // ## What the page has to be sent
 
 pub spec fn is_summary_of(summary: Summary, id: Str, task: Task, now: Moment) -> Bool {
-  today = task.today(now)
+  (today, off) = (task.today(now), DaysOff(task))
   summary.id == id
     and summary.version == Version { id, revision: task.revision }
     and has_standing_of(summary, task)
     and has_dates_of(summary, task, days.end_day(task, today))
-    and has_parts_of(summary, task, days.end_day(task, today))
-    and strip.is_strip_of(summary.segments.map(it => it.stretch), task, days.end_day(task, today))
+    and has_parts_of(summary, task, off, days.end_day(task, today))
+    and strip.is_strip_of(
+      summary.segments.map(it => it.stretch),
+      task,
+      off,
+      days.end_day(task, today),
+    )
     and summary.segments.all(it => it.holder.id == it.stretch.holder)
 }
 
@@ -104,6 +114,7 @@ spec fn has_standing_of(summary: Summary, task: Task) -> Bool {
   (move, turn) = (summary.move, task.last_turn())
   summary.title == task.title
     and summary.notes == task.notes
+    and summary.week == task.week
     and summary.lead.id == task.lead
     and summary.outcome == task.closing?.outcome
     and move.holder.id == turn.holder
@@ -121,7 +132,7 @@ spec fn has_dates_of(summary: Summary, task: Task, end: DayNumber) -> Bool {
     and summary.move.days == end - task.last_turn().day
 }
 
-spec fn has_parts_of(summary: Summary, task: Task, end: DayNumber) -> Bool {
+spec fn has_parts_of(summary: Summary, task: Task, off: DaysOff, end: DayNumber) -> Bool {
   summary.parts.sum(part => part.share.days) == summary.age
     and summary.parts.sum(part => part.share.late_days) == summary.days_late
     and summary.parts.size == task.participants.size
@@ -132,9 +143,11 @@ spec fn has_parts_of(summary: Summary, task: Task, end: DayNumber) -> Bool {
         and part.share.allowance == allowance
         and part.share.days == days_held(task, person, task.turns[0].day, end)
         and part.share.late_days == days_held(task, person, task.due, end)
-        and part.share.days_over == max(0, part.share.days - allowance)
+        and part.share.days_used == days.days_used(task, off, person, end)
+        and part.share.days_off == part.share.days - part.share.days_used
+        and part.share.days_over == max(0, part.share.days_used - allowance)
         and part.share.excused_days_over
-          == days.excused_days_over(task, task.participants[seat], end)
+          == days.excused_days_over(task, off, task.participants[seat], end)
         and part.share.excused_late_days == days.excused_late_days(task, person, end)
     }
 }

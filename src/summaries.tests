@@ -50,7 +50,7 @@ test "a task's screen follows the calendar, from due to late" with test_tabs {
     expect tab.is_visible("Led by Ann · Due Mar 3, 2027")
     expect tab.texts(css(".stats dd"))
       == ["4 days", "Started Mar 1, 2027", "1 day", "Bo 1", "2 days", "Bo 2"]
-    expect figures(tab) == ["0 0 1 0 0", "1 4 3 1 2", "0 0 2 0 0"]
+    expect figures(tab) == ["0 0 0 1 0 0", "1 4 0 3 1 2", "0 0 0 2 0 0"]
   })
 }
 

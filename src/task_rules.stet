@@ -2,7 +2,8 @@
 // task before the change, `task` is the task after it, and `who` made it.
 import time { DayNumber }
 import ./calendar
-import ./days { days_held, held_at_end_of }
+import ./days { days_used, held_at_end_of }
+import ./days_off { DaysOff }
 import ./model { Change, Event, Participant, Task, includes }
 
 pub fn is_honest_start(task: Task, who: Str, now: Moment) -> Bool {
@@ -47,13 +48,13 @@ pub fn is_planner_allowed(was: Task, task: Task, who: Str) -> Bool {
   is_same_plan or (who == was.lead and was.is_open())
 }
 
-// A due date or an allowance can be lowered, but only as far as the days that have been counted.
+// A due date or an allowance can be lowered, but only as far as the days counted or used.
 pub fn is_fair_plan(was: Task, task: Task, now: Moment) -> Bool {
   if task.due == was.due and task.participants == was.participants { return true }
 
   today = was.today(now)
-  task.due >= min(was.due, today) and days.shares(was, today).all(share => {
-    least = min(share.allowance, share.days)
+  task.due >= min(was.due, today) and days.shares(was, DaysOff(was), today).all(share => {
+    least = min(share.allowance, share.days_used)
     task.participants.all(it => it.person != share.person or it.allowance >= least)
   })
 }
@@ -203,19 +204,19 @@ pub proof fn no_blame_afterwards(
     and is_fair_plan(was, task, now)
   require day < days.end_day(was, was.today(now))
   claim if day >= task.due { day >= was.due }
-  claim if days.is_over(task, person, day) { days.is_over(was, person, day) }
+  claim if days.is_over(task, DaysOff(task), person, day) { days.is_over(was, DaysOff(was), person, day) }
 
   prove every it in was.turns[0].day..day + 1 {
     held_at_end_of(task, person, it) == held_at_end_of(was, person, it)
   }
 
   (start, today) = (was.turns[0].day, was.today(now))
-  if days.is_over(task, person, day) {
-    held = days_held(was, person, start, day + 1)
+  if days.is_over(task, DaysOff(task), person, day) {
+    used = days_used(was, DaysOff(was), person, day + 1)
     prove task.turns[0].day == start and start <= day
     prove held_at_end_of(was, person, day)
-    prove days_held(task, person, start, day + 1) == held
-    prove held <= days_held(was, person, start, days.end_day(was, today))
+    prove days_used(task, DaysOff(task), person, day + 1) == used
+    prove used <= days_used(was, DaysOff(was), person, days.end_day(was, today))
   }
 }
 
@@ -226,8 +227,8 @@ pub proof fn no_blame_moves_unseen(was: Task, task: Task, today: DayNumber) {
   require task.turns == was.turns and task.events == was.events and task.closing == was.closing
   claim days.days_late(task, today) == days.days_late(was, today)
   claim every participant in was.participants { task.has(participant.person) }
-  claim every earlier in days.shares(was, today) {
-    every later in days.shares(task, today) {
+  claim every earlier in days.shares(was, DaysOff(was), today) {
+    every later in days.shares(task, DaysOff(task), today) {
       if later.person == earlier.person { later == earlier }
     }
   }
@@ -239,8 +240,8 @@ pub proof fn no_blame_moves_unseen(was: Task, task: Task, today: DayNumber) {
   }
 
   prove every it in was.participants {
-    days.excused_days_over(task, it, days.end_day(was, today))
-      == days.excused_days_over(was, it, days.end_day(was, today))
+    days.excused_days_over(task, DaysOff(task), it, days.end_day(was, today))
+      == days.excused_days_over(was, DaysOff(was), it, days.end_day(was, today))
   }
 
   prove every later in task.participants {

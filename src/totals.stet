@@ -5,6 +5,7 @@ import server/backend { Now, User }
 import ../share/periods { recent_days }
 import ./access
 import ./days { Share }
+import ./days_off { DaysOff }
 import ./faces { Face }
 import ./model { Task }
 import ./state { State }
@@ -15,6 +16,7 @@ pub data Total {
   tasks: Int,
   holding: Int,
   days: Int,
+  days_off: Int,
   days_over: Int,
   late_days: Int,
   excused_days_over: Int,
@@ -52,7 +54,7 @@ fn rows_of(task: Task, today: DayNumber) -> List<Row> {
   claim if is_old {
     result.is_empty()
   } else {
-    result.map(row => row.share) == days.shares(task, today)
+    result.map(row => row.share) == days.shares(task, DaysOff(task), today)
   }
 
   claim every row in result {
@@ -60,7 +62,7 @@ fn rows_of(task: Task, today: DayNumber) -> List<Row> {
   }
 
   if today - days.end_day(task, today) > recent_days { return [] }
-  days.shares(task, today).map(share => Row {
+  days.shares(task, DaysOff(task), today).map(share => Row {
     share,
     is_holding: task.is_open() and task.last_turn().holder == share.person,
   })
@@ -86,6 +88,7 @@ fn add_up(person: Face, rows: [Row]) -> Total {
     tasks: rows.size,
     holding: rows.count(row => row.is_holding),
     days: rows.sum(row => row.share.days),
+    days_off: rows.sum(row => row.share.days_off),
     days_over: rows.sum(row => row.share.days_over),
     late_days: rows.sum(row => row.share.late_days),
     excused_days_over: rows.sum(row => row.share.excused_days_over),
@@ -113,6 +116,7 @@ spec fn are_totals_of(totals: [Total], rows: [Row]) -> Bool {
         and total.tasks > 0
         and total.holding == theirs.count(row => row.is_holding)
         and total.days == theirs.sum(row => row.share.days)
+        and total.days_off == theirs.sum(row => row.share.days_off)
         and total.days_over == theirs.sum(row => row.share.days_over)
         and total.late_days == theirs.sum(row => row.share.late_days)
         and total.excused_days_over == theirs.sum(row => row.share.excused_days_over)

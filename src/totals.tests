@@ -21,7 +21,7 @@ test "totals add up the tasks that the reader is on, and no others" with test_ta
 
     tab = team.ann.client.open_tab("/days")
     expect tab.texts(css("tbody .name")) == ["Bo", "Cy", "Ann"]
-    expect figures(tab) == ["10 5 2 0 2", "7 5 0 1 2", "0 0 0 0 2"]
+    expect figures(tab) == ["10 0 5 2 0 2", "7 0 5 0 1 2", "0 0 0 0 0 2"]
     expect [":first-child", ".over"].map(part => style_of(tab, "tr:nth-child(2) .bar > {part}"))
       == ["width:20%", "width:50%"]
   })

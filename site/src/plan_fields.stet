@@ -28,7 +28,7 @@ pub view PlanFields(edit plan: Draft<Plan>, start: Date, people: [Face], fixed: 
   <div class="card stack">
     <hgroup>
       <h2>"People and allowances"</h2>
-      <p>"An allowance is how many days someone may hold the task, across all their turns."</p>
+      <p>"An allowance is how many working days someone may hold the task, across all their turns."</p>
     </hgroup>
     for i, id in ids_in(@plan) key id {
       person = people.first_where(it => it.id == id) else disabled_face(id)

@@ -9,6 +9,7 @@ data ShareRow {
   name: Text,
   turns: Int,
   days: Int,
+  days_off: Int,
   allowance: Int,
   days_over: Int,
   late_days: Int,
@@ -24,6 +25,7 @@ fn share_rows(summary: Summary) -> List<ShareRow> {
       name: part.person.name,
       turns: part.turns,
       days: share.days,
+      days_off: share.days_off,
       allowance: share.allowance,
       days_over: share.days_over,
       late_days: share.late_days,
@@ -36,6 +38,7 @@ pub view SharesTable(summary: Summary) {
     column("name", "Person", sortable: false),
     column("turns", "Turns", sortable: false),
     column("days", "Held", sortable: false),
+    column("days_off", "Off", sortable: false),
     column("allowance", "Allowed", sortable: false),
     column("days_over", "Over", sortable: false),
     column("late_days", "Late", sortable: false),

@@ -22,7 +22,7 @@
   align-items: center;
   justify-content: center;
   border-radius: 5px;
-  background-color: var(--person);
+  background-color: var(--fill, var(--person));
   box-shadow: inset 1px 0 var(--card), inset -1px 0 var(--card);
   color: var(--on-person);
   font-weight: 600;
@@ -33,7 +33,7 @@
 /* A caption that doesn't fit beside this wraps to a second line, out of sight. That uncovers the
    holder's initial. */
 .segment::before { content: ""; width: 1px; height: 100% }
-.segment:not(.over)::after {
+.segment:not(.over, .off)::after {
   content: attr(data-initial);
   position: absolute;
   inset: 0;
@@ -44,9 +44,10 @@
   z-index: 1;
   padding-inline: 0.3em;
   border-radius: 3px;
-  background: var(--person);
+  background: var(--fill, var(--person));
   white-space: nowrap;
 }
+.segment.off { color: var(--foreground); font-weight: 400 }
 
 .due-line, .late-days, .token { position: absolute; pointer-events: none }
 .due-line { inset-block: -0.4rem; width: 2px; margin-left: -1px; background: var(--foreground) }
@@ -65,7 +66,13 @@
 
 .legend { display: flex; flex-wrap: wrap; gap: 0.25rem 1rem; margin: 0; padding: 0 }
 .legend li { display: flex; align-items: center; gap: 0.4rem; margin: 0 }
-.legend .over { width: 1.1rem; height: 0.8rem; border-radius: 3px; background-color: #cfcac4 }
+.legend :is(.over, .off) {
+  --person: #b5afa8;
+  width: 1.1rem;
+  height: 0.8rem;
+  border-radius: 3px;
+  background-color: var(--fill, #cfcac4);
+}
 .due-key { width: 2px; height: 0.9rem; background: var(--foreground) }
 .late-key { width: 1.1rem; height: 0.25rem; background: var(--destructive) }
 

@@ -29,7 +29,8 @@ pub view Strip(summary: Summary, is_large: Bool = false) {
       for segment in summary.segments key segment.stretch.first_day {
         <div
           class="segment color-{segment.holder.color}"
-          class.over={segment.stretch.is_over}
+          class.over={segment.stretch.mark is :over}
+          class.off={segment.stretch.mark is :off}
           style.width="{scale.percent(segment.stretch.days)}%"
           data-initial={segment.holder.name.trim().first_chars(1)}
           data-tip={describe(segment, summary.end)}
@@ -69,21 +70,30 @@ view Label(percent: F64, text: Str) {
 pub view Legend() {
   <ul class="legend">
     <li><i class="over"></i>"Over allowance"</li>
+    <li><i class="off"></i>"Days off"</li>
     <li><i class="due-key"></i>"Due date"</li>
     <li><i class="late-key"></i>"Late days"</li>
   </ul>
 }
 
 fn caption(segment: Segment) -> Text {
-  if segment.stretch.is_over { return "+{segment.stretch.days}" }
-  "{segment.holder.name.trim().cut(' ').0} {segment.stretch.days}"
+  match segment.stretch.mark {
+    :within => "{segment.holder.name.trim().cut(' ').0} {segment.stretch.days}"
+    :over => "+{segment.stretch.days}"
+    :off => "{segment.stretch.days} off"
+  }
 }
 
 fn describe(segment: Segment, near: Date) -> Text {
   Segment { holder, stretch } = segment
   since = wording.date(Date.from_day_number(stretch.first_day), near)
-  over = if stretch.is_over { " over allowance" } else { "" }
-  "{holder.name}: {wording.days(stretch.days)}{over} from {since}"
+  kind = match stretch.mark {
+    :within => ""
+    :over => " over allowance"
+    :off => " off"
+  }
+
+  "{holder.name}: {wording.days(stretch.days)}{kind} from {since}"
 }
 
 fn describe_all(summary: Summary) -> Text {

@@ -74,6 +74,7 @@ view Days(summary: Summary) {
     <SharesTable summary={summary}/>
     <small class="muted">
       "Each day belongs to whoever holds the task at midnight, {summary.zone.replace("_", " ")} time."
+      " The working week is {summary.week.describe()}. Days off use no allowance."
     </small>
   </div>
 }

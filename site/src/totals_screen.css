@@ -8,4 +8,8 @@
 }
 .figure > span { min-width: 2ch; text-align: end }
 .bar { display: flex; width: clamp(8rem, 36vw, 30rem); height: 1.25rem }
-.bar > div { border-radius: 4px; background-color: var(--person); print-color-adjust: exact }
+.bar > div {
+  border-radius: 4px;
+  background-color: var(--fill, var(--person));
+  print-color-adjust: exact;
+}

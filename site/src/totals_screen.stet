@@ -11,6 +11,7 @@ data TotalRow {
   id: Text,
   name: Text,
   days: Int,
+  days_off: Int,
   days_over: Int,
   late_days: Int,
   holding: Int,
@@ -20,8 +21,8 @@ data TotalRow {
 TotalRow is fields.Fields
 
 fn TotalRow.new(total: Total) -> TotalRow {
-  Total { person, days, days_over, late_days, holding, tasks, .. } = total
-  TotalRow { id: person.id, name: person.name, days, days_over, late_days, holding, tasks }
+  Total { person, days, days_off, days_over, late_days, holding, tasks, .. } = total
+  TotalRow { id: person.id, name: person.name, days, days_off, days_over, late_days, holding, tasks }
 }
 
 view TotalsScreen() at "/days" in Shell {
@@ -30,6 +31,7 @@ view TotalsScreen() at "/days" in Shell {
   live columns = [
     column("name", "Person"),
     column("days", "Days held"),
+    column("days_off", "Days off", numeric: true),
     column("days_over", "Over by", numeric: true),
     column("late_days", "Late days", numeric: true),
     column("holding", "Holding now", numeric: true),
@@ -63,7 +65,7 @@ view TotalsScreen() at "/days" in Shell {
       </data_table.Table>
       if @table.page_count > 1 { <data_table.Footer table={@table}/> }
       <small class="muted">
-        "Hatched days were over an allowance. Late days were held after a due date, even if the task arrived late."
+        "Hatched days were over an allowance, and dotted ones were days off, which use none. Late days were held after a due date, even if the task arrived late."
         if @everyone.any(total => total.excused_days_over + total.excused_late_days > 0) {
           " Excused days were over or late until a lead gave more time."
         }
@@ -78,8 +80,9 @@ view Bar(total: Total, most_days: Int) {
   <div class="figure">
     <span>"{total.days}"</span>
     <div class="bar color-{total.person.color}">
-      <div style.width="{F64(total.days - total.days_over) * percent_per_day}%"></div>
+      <div style.width="{F64(total.days - total.days_over - total.days_off) * percent_per_day}%"></div>
       <div class="over" style.width="{F64(total.days_over) * percent_per_day}%"></div>
+      <div class="off" style.width="{F64(total.days_off) * percent_per_day}%"></div>
     </div>
   </div>
 }

@@ -32,7 +32,7 @@ pub fn origin(move: Move) -> Text {
 
 pub fn allowance(share: Share) -> Text {
   if share.days_over > 0 { return "{days(share.days_over)} over allowance" }
-  "{share.days} of {days(share.allowance)} used"
+  "{share.days_used} of {days(share.allowance)} used"
 }
 
 pub fn whereabouts(move: Move) -> Text {
