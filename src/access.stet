@@ -5,6 +5,7 @@ import server/backend { User }
 import server/private_rows { Private }
 import ./account
 import ./model { Task }
+import ./spells { Spell }
 import ./state { State }
 
 pub type Action = pass | replan | close | reopen | hand_over | take_over
@@ -110,6 +111,17 @@ fn whereabouts(db: State, user: User, task: Task) -> Text {
   holder = task.last_turn().holder
   if not task.is_open() { return "It's now closed." }
   if holder == user.id { "It's your move." } else { "It's {account.name_of(db, holder)}'s move." }
+}
+
+pub fn own_spell(db: State, person: Str, id: Str) -> Spell {
+  if db.spells.get(id) is some(spell) and spell.whose == person { return spell }
+  fail calls.not_found("There's no such time away, or it isn't yours.")
+}
+
+// Staff may remove these, and nobody's time away.
+pub fn holiday(db: State, id: Str) -> Spell {
+  if db.spells.get(id) is some(spell) and spell.whose == spells.office { return spell }
+  fail calls.not_found("There's no such holiday.")
 }
 
 // ## For claims

@@ -14,6 +14,7 @@ import ./plans { Plan }
 import ./people { id_of, invited }
 import ./leading
 import ./reset
+import ./time_off
 import ./totals
 
 // This fails if a user can see or change what's another's, or use what's only for staff. It finds
@@ -24,6 +25,7 @@ test "each route keeps users apart" with scenarios {
     :shared("/_calls/account/join"),
     :shared("/_calls/reset/*"),
     :shared("/_calls/faces/colleagues"),
+    :shared_reply("/_calls/time_off/coming"),
     :shared_input("POST /_calls/plans/start", "person"),  // Any colleague can be put on a task.
     :shared_input("POST /_calls/plans/update", "person"),
   ])
@@ -78,12 +80,17 @@ fn set_up_users(name: Str) -> Customer {
     (joined("old-{name}"), signed_in("admin"), invited("clerk-{name}", :staff))
   expect signed_out.post("/_calls/sign_out", "").status() == 204
   make_every_change(lead, helper, name)
+  admin.send(Server.time_off.add_holiday("UTC", march(24)))
+  admin.send(Server.time_off.remove_holiday(lead.sees_coming().holidays[0].id))
+  admin.send(Server.time_off.add_holiday("UTC", march(25)))
   admin.send(Server.people.invite("new-{name}", "new-{name}@example.com", :member))
   admin.send(Server.people.withdraw(id_of(admin, "new-{name}")))
   Customer {
     people: [lead.client, helper.client],
     staff: [copy admin, copy clerk],
-    staff_only: ["/_calls/people/*"],
+    staff_only: [
+      "/_calls/people/*", "/_calls/time_off/add_holiday", "/_calls/time_off/remove_holiday",
+    ],
     refused: [(signed_out, "/_calls/account/my_name"), (clerk, only_for_admins)],
     leavers: [(lead.client, admin.new_call(Server.people.set_disabled(lead.id, true)))],
   }
@@ -138,6 +145,10 @@ fn make_every_change(lead: Worker, helper: Worker, title: Str) {
   lead.close(finished)
   lead.reopen(finished)
   lead.close(finished)
+
+  for day in [22, 23] { lead.goes_away(day, day) }
+  away = lead.sees_coming().absences.first_where(it => it.person.is_me) else never
+  lead.client.send(Server.time_off.remove_away(away.id))
 
   departing = Worker("gone-{title}")
   orphan =

@@ -10,13 +10,15 @@ import ./model { Participant }
 import ./moves { Pass }
 import ./people { invited }
 import ./plans { Plan }
+import ./roles { Role }
 import ./summaries { Summary }
+import ./time_off { Coming }
 
 pub data Worker { client: TestClient, id: Text }
 pub data Office { ann: Worker, bo: Worker, cy: Worker }
 
-pub fn Worker.new(name: Str) -> Worker {
-  (client, id) = invited(name)
+pub fn Worker.new(name: Str, role: Role = :member) -> Worker {
+  (client, id) = invited(name, role)
   Worker { client, id }
 }
 
@@ -65,6 +67,17 @@ pub fn Worker.reopen(self, id: Str) { @client.send(Server.closing.reopen(@versio
 pub fn Worker.replan(self, id: Str, plan: Plan) {
   _ = @client.send(Server.plans.update(id, Edit.of(@client.send(Server.plans.one(id)), plan)))
 }
+
+// These are days in March, sent from a device in UTC.
+pub fn Worker.goes_away(self, first: Int, last: Int) {
+  @client.send(Server.time_off.add_away("UTC", march(first), march(last)))
+}
+
+pub fn Worker.declares_holiday(self, day: Int) {
+  @client.send(Server.time_off.add_holiday("UTC", march(day)))
+}
+
+pub fn Worker.sees_coming(self) -> Coming { @client.send(Server.time_off.coming("UTC")) }
 
 pub fn Office.turns_each(self, id: Str) -> List<Int> { @ann.sees(id).parts.map(part => part.turns) }
 

@@ -47,8 +47,7 @@ export mutation start(
   }
 
   lead = copy tx.user_id
-  today = calendar.day_in(zone, tx.now)
-    else fail calls.invalid("Your device's time zone isn't one that we know.")
+  today = calendar.on_device(zone, tx.now)
   check_due(plan.due, today)
   check_participants(plan.participants, lead)
   for participant in plan.participants { account.check_is_active(db, tx, participant.person) }

@@ -16,6 +16,7 @@ import ./people
 import ./reset
 import ./state { database }
 import ./summaries
+import ./time_off
 import ./totals
 
 // To keep one user from filling the server, add `calls_per_tenant` (`stet doc OVERLOAD`).
@@ -40,6 +41,7 @@ pub fn add(edit router: backend.Router) {
   people.add_routes(edit router)
   reset.add_routes(edit router)
   summaries.add_routes(edit router)
+  time_off.add_routes(edit router)
   totals.add_routes(edit router)
   backend.add_sign_out(edit router, database)
   router.background(() => account_mail.send_codes(database))

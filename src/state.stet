@@ -7,6 +7,7 @@ import server/store
 import ./model { Task }
 import ./names { as_read }
 import ./roles { Role }
+import ./spells { Spells, is_honest_change, office }
 import ./task_rules
 
 // A form shows the message that follows each `where`.
@@ -61,6 +62,9 @@ pub type State {
 
   // By id. Only access.stet and the rules below can look inside one.
   pub tasks: store.Table<Text, Private<Task>, store.InMemory, TaskIndexes> = store.Table(),
+
+  // Holidays and time away, by id.
+  pub spells: Spells = store.Table(),
 }
 
 // A task is shared by its participants, so its row is owned by the task itself.
@@ -112,7 +116,7 @@ pub State is saved_state.Stored {
   // This runs after every change, whichever mutation, job or sign-up made it. If a rule is broken,
   // nothing is saved.
   fn rules(before: State, after: State, edit tx: saved_state.Tx) {
-    State { names, wants_mail, departed, tasks } = after
+    State { names, wants_mail, departed, tasks, spells } = after
 
     only_own_name = names.all_changes(before.names, (member_id, _, _) => member_id == tx.user_id)
     tx.guard_rule(
@@ -219,6 +223,23 @@ pub State is saved_state.Stored {
       all_edits(before, after, (was, task) => task.revision > was.revision),
     )
     proved require kept_revision
+
+    no_holidays = spells.all_changes(before.spells, (_, _, spell) => spell?.whose != office)
+    tx.guard_rule("only staff can change the holidays", no_holidays or tx.role >= Role.staff.rank())
+
+    kept_own_spells = tx.keeps_rule(
+      "nobody can change someone else's time away",
+      spells.all_changes(before.spells, (_, was, spell) => {
+        (was?.whose else spell?.whose) is some(whose) and (whose == who or whose == office)
+      }),
+    )
+    proved require kept_own_spells
+
+    kept_spells = tx.keeps_rule(
+      "a holiday or time away is only added or removed, and as of now",
+      spells.all_changes(before.spells, (_, was, spell) => is_honest_change(was, spell, now)),
+    )
+    proved require kept_spells
   }
 }
 

@@ -3,15 +3,22 @@
 import ../share/weeks { every_day, monday_to_friday }
 import ./model { Change, Closing, Event, Participant, Turn, noon_on, task_with, turn }
 import ./plans
+import ./spells { Spell }
 
 // Ann leads this task, and Bo has held it since day 2.
 fn lease() -> Task { task_with([turn("ann", 0), turn("bo", 2)]) }
+
+fn spell_of(whose: Str, added: Int) -> Spell {
+  Spell { whose, first: 2, last: 9, added: noon_on(added) }
+}
 
 // Returns whether the rules let `user_id` make this edit on day 5, by when Cy has left.
 fn is_allowed(user_id: Str, role: Int = 0, was: Task = lease(), make_edit: fn(edit State)) -> Bool {
   var before = State {}
   before.departed.insert("cy", noon_on(4))
   before.add("lease", was)
+  for whose in ["bo", office] { before.spells.insert(whose, spell_of(whose, added: 1)) }
+  before.spells.insert("removed", Spell { ..spell_of("bo", added: 1), removed: noon_on(3) })
   var after = copy before, tx = saved_state.fake_tx(user_id, noon_on(5), role)
   make_edit(edit after)
   saved_state.run_rules(before, after, edit tx)
@@ -201,6 +208,38 @@ test "every change outdates the screens that showed the task" {
 
 test "only someone who is on a task can change it, even by outdating its screens" {
   expect may_save("cy", lease()) and not may_save("stranger", lease())
+}
+
+// ## Holidays and time away
+
+fn may_put(user_id: Str, id: Str, spell: Spell, role: Role = :admin) -> Bool {
+  is_allowed(user_id, role.rank(), current => current.spells.put(id, spell))
+}
+
+fn removed(whose: Str, day: Int = 5) -> Spell {
+  Spell { ..spell_of(whose, added: 1), removed: noon_on(day) }
+}
+
+test "only staff can change the holidays" {
+  role = each(Role.member, Role.staff)
+  expect may_put("bo", "new", spell_of(office, added: 5), role) == (role is :staff)
+  expect may_put("bo", office, removed(office), role) == (role is :staff)
+}
+
+test "nobody can change someone else's time away" {
+  user_id = each("ann", "bo")
+  expect may_put(user_id, "new", spell_of("bo", added: 5)) == (user_id == "bo")
+  expect may_put(user_id, "bo", removed("bo")) == (user_id == "bo")
+  expect not may_put(user_id, "bo", removed("ann"))
+}
+
+test "a holiday or time away is only added or removed, and as of now" {
+  expect not may_put("bo", "new", spell_of("bo", added: 4))
+  expect not may_put("bo", "new", Spell { ..spell_of("bo", added: 5), removed: noon_on(9) })
+  expect not may_put("bo", "bo", removed("bo", day: 4))
+  expect not may_put("bo", "bo", Spell { ..removed("bo"), first: 3 })
+  expect not may_put("bo", "removed", each(removed("bo"), spell_of("bo", added: 1)))
+  expect not is_allowed("bo", current => current.spells.remove("bo"))
 }
 
 // ## The history

@@ -10,6 +10,7 @@ import ./people_screen
 import ./plan_screen
 import ./reset_screens
 import ./task_screen
+import ./time_off_screen
 import ./totals_screen
 import ./welcome { Welcome }
 

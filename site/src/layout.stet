@@ -49,6 +49,9 @@ pub view Shell(children: view()) in Layout {
         <a href="/days" aria-current={if @section == "days" { "page" }}>
           <Icon name={icons.hourglass}/>"Days"
         </a>
+        <a href="/time-off" aria-current={if @section == "time-off" { "page" }}>
+          <Icon name={icons.calendar_off}/>"Time off"
+        </a>
         if @is_staff {
           <a href="/people" aria-current={if @section == "people" { "page" }}>
             <Icon name={icons.users}/>"People"

@@ -1,0 +1,40 @@
+// Office holidays and people's time away, as they're saved.
+import time { DayNumber }
+import server/store
+
+// A holiday is a spell of one day that has this in place of a person's id.
+pub const office = "office"
+
+// A spell that's removed is kept, since the days that ended in the meantime were off.
+pub data Spell {
+  whose: Text,
+  first: DayNumber,
+  last: DayNumber,
+  added: Moment,
+  removed: Moment? = none,
+}
+  where first <= last
+
+// By owner and last day, so that the spells of years gone by are never read.
+pub data SpellIndexes { ending: store.Index<(Text, DayNumber)> }
+
+pub SpellIndexes is store.Indexes<Text, Spell> {
+  fn add_keys(edit self, _id: Text, spell: Spell) { @ending.add((spell.whose, spell.last)) }
+}
+
+pub type Spells = store.Table<Text, Spell, store.InMemory, SpellIndexes>
+
+// The spells of theirs that haven't been removed, and last until `day` or later, with their ids.
+pub fn standing(spells: Spells, whose: Str, day: DayNumber) -> List<(Text, Spell)> {
+  rows = spells.all_by(it => it.ending).under(whose).from((whose, day)).to_list()
+  rows.filter(row => row.1.removed is none)
+}
+
+// The only changes that the store allows are to add a spell and to remove it, as of now.
+pub fn is_honest_change(was: Spell?, spell: Spell?, now: Moment) -> Bool {
+  match (was, spell) {
+    (_, none) => false
+    (none, some(added)) => added.added == now and added.removed is none
+    (some(kept), some(removed)) => kept.removed is none and removed == Spell { ..kept, removed: now }
+  }
+}

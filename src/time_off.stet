@@ -1,0 +1,92 @@
+// Listing, adding and removing office holidays and time away. `zone` is that of the user's device.
+import calls
+import time { Date, DayNumber }
+import unicode
+import server/backend { Now, Staff, Tx, User }
+import ./access
+import ./calendar
+import ./faces { Face }
+import ./spells { Spell, office }
+import ./state { State }
+
+const max_days_ahead = 730
+
+pub data Holiday { key id: Text, date: Date }
+pub data Absence { key id: Text, person: Face, first: Date, last: Date }
+
+// Each list has the earliest first.
+pub data Coming { holidays: List<Holiday>, absences: List<Absence> }
+
+export query coming(user: User, db: State, now: Now, zone: Text) -> Coming {
+  today = calendar.on_device(zone, now)
+  holidays = spells.standing(db.spells, office, today)
+    .map(((id, spell)) => Holiday { id, date: Date.from_day_number(spell.first) })
+  absences = db.names.all().keys().flat_map(person => {
+    spells.standing(db.spells, person, today).map(((id, spell)) => Absence {
+      id,
+      person: faces.face_of(db, user, person),
+      first: Date.from_day_number(spell.first),
+      last: Date.from_day_number(spell.last),
+    })
+  })
+
+  Coming {
+    holidays,
+    absences: absences.sorted_by(it => (it.first.day_number(), unicode.name_key(it.person.name))),
+  }
+}
+
+export mutation add_away(
+  _user: User,
+  edit db: State,
+  edit tx: Tx,
+  zone: Text,
+  first: Date,
+  last: Date,
+) {
+  today = calendar.on_device(zone, tx.now)
+  check_date(first, today, field: "first")
+  if last.day_number() < first.day_number() {
+    fail calls.invalid("The last day can't be before the first.", field: "last")
+  }
+
+  check_date(last, today, field: "last")
+  db.spells.insert(tx.new_id(), Spell {
+    whose: tx.user_id,
+    first: first.day_number(),
+    last: last.day_number(),
+    added: tx.now,
+  })
+}
+
+export mutation remove_away(_user: User, edit db: State, edit tx: Tx, id: Text) {
+  remove(edit db, id, access.own_spell(db, tx.user_id, id), tx.now)
+}
+
+export mutation add_holiday(_staff: Staff, edit db: State, edit tx: Tx, zone: Text, date: Date) {
+  check_date(date, calendar.on_device(zone, tx.now), field: "date")
+
+  // If a date were listed twice, removing it once would leave it a holiday.
+  day = date.day_number()
+  if spells.standing(db.spells, office, day).any(row => row.1.first == day) { return }
+  db.spells.insert(tx.new_id(), Spell { whose: office, first: day, last: day, added: tx.now })
+}
+
+export mutation remove_holiday(_staff: Staff, edit db: State, edit tx: Tx, id: Text) {
+  remove(edit db, id, access.holiday(db, id), tx.now)
+}
+
+// Removing a spell again mustn't bring back the days in between.
+fn remove(edit db: State, id: Str, spell: Spell, now: Moment) {
+  if spell.removed is none { db.spells.put(id, Spell { ..spell, removed: now }) }
+}
+
+fn check_date(date: Date, today: DayNumber, field: Str) {
+  if date.day_number() < today {
+    fail calls.invalid("That date has already passed.", field: field)
+  }
+
+  if date.day_number() - today > max_days_ahead {
+    fail calls.invalid("That date is over {max_days_ahead} days ahead.", field: field)
+  }
+}

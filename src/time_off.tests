@@ -1,0 +1,124 @@
+import test_tabs { css, open_blank_tab }
+import server/scenarios { anonymous, wait }
+import ./account { sign_in_by_form, signed_in }
+import ./main { play }
+import ./office { Office, Worker, march }
+
+with scenarios, test_tabs
+
+fn days_ahead(days: Int) -> Date { march(1).plus_days(days) else panic("it's a near date") }
+
+test "everyone sees who will be away when, until it's over" {
+  play(() => {
+    team = Office()
+    tab = team.bo.client.open_tab("/")
+    tab.click("Time off")
+    expect tab.is_visible("Nobody has any time away coming.")
+      and tab.is_visible("No holidays are coming.")
+    for (first, last) in [("2027-03-05", "2027-03-08"), ("2027-03-03", "2027-03-05")] {
+      tab.type("First day", first)
+      tab.type("Last day", last)
+      tab.click("Add my time away")
+    }
+
+    team.cy.goes_away(4, 4)
+    wait(5s)
+    expect tab.texts(css(".absences .name")) == ["Bo", "Cy", "Bo"]
+    expect tab.count(css(".absences button")) == 2
+    expect team.ann.reads("/time-off", ".absences small")
+      == ["Mar 3, 2027 to Mar 5, 2027", "Mar 4, 2027", "Mar 5, 2027 to Mar 8, 2027"]
+
+    tab.click("Remove Mar 5, 2027 to Mar 8, 2027")
+    tab.close()
+    wait(24h * 4)
+    expect team.ann.reads("/time-off", ".absences small") == ["Mar 3, 2027 to Mar 5, 2027"]
+    expect anonymous().send(Server.time_off.coming("UTC")) fails e and e.kind is :signed_out
+  })
+}
+
+test "only staff and admins add and remove holidays, and each date is listed once" {
+  play(() => {
+    (bo, clerk) = (Worker("Bo"), Worker("Di", :staff))
+    tab = clerk.client.open_tab("/time-off")
+    for date in ["2027-03-09", "2027-03-03", "2027-03-09"] {
+      tab.type("Date", date)
+      tab.click("Add a holiday")
+    }
+
+    expect bo.reads("/time-off", ".holidays li") == ["Mar 3, 2027", "Mar 9, 2027"]
+    expect bo.reads("/time-off", "main button") == ["Add my time away"]
+    id = bo.sees_coming().holidays[0].id
+    expect bo.declares_holiday(4) fails e and e.kind is :forbidden
+    expect bo.client.send(Server.time_off.remove_holiday(id)) fails e and e.kind is :forbidden
+    expect bo.client.send(Server.time_off.remove_away(id)) fails e and e.kind is :not_found
+
+    tab.click("Remove the holiday on Mar 9, 2027")
+    signed_in("admin").send(Server.time_off.remove_holiday(id))
+    expect bo.sees_coming().holidays.is_empty()
+  })
+}
+
+test "nobody can remove someone else's time away, not even an admin" {
+  play(() => {
+    (team, admin) = (Office(), signed_in("admin"))
+    team.cy.goes_away(10, 12)
+    shown = team.cy.sees_coming()
+    id = shown.absences[0].id
+    for client in [team.bo.client, admin] {
+      expect client.send(Server.time_off.remove_away(id)) fails e
+        and e.message == "There's no such time away, or it isn't yours."
+    }
+
+    expect admin.send(Server.time_off.remove_holiday(id)) fails e and e.kind is :not_found
+    expect team.cy.sees_coming() == shown
+  })
+}
+
+test "a date can be from today to 730 days ahead, in the device's time zone" {
+  play(() => {
+    admin = signed_in("admin")
+    for (zone, today) in [("UTC", 0), ("Pacific/Honolulu", -1)] {
+      for (ahead, reason) in [
+        (-1, "has already passed"),
+        (0, ""),
+        (730, ""),
+        (731, "is over 730 days ahead"),
+      ] {
+        date = days_ahead(today + ahead)
+        away = Server.time_off.add_away(zone, days_ahead(today + min(ahead, 0)), date)
+        for call in [away, Server.time_off.add_holiday(zone, date)] {
+          if reason == "" {
+            admin.send(call)
+          } else {
+            expect admin.send(call) fails e and e.message == "That date {reason}."
+          }
+        }
+      }
+    }
+
+    expect admin.send(Server.time_off.add_away("Mars", march(2), march(2))) fails e
+      and e.message.contains("time zone")
+  })
+}
+
+test "a refusal says why, and keeps what was typed" {
+  play(() => {
+    (_, tab) = (Office(), open_blank_tab())
+    wait(24h * 7 + 3h)  // It's March 8 in UTC, and already March 9 in Auckland.
+    tab.set_time_zone("Pacific/Auckland")
+    tab.visit("/time-off")
+    sign_in_by_form(tab, "bo", "a-password")
+    for (first, last, reason) in [
+      ("2027-03-08", "2027-03-09", "That date has already passed."),
+      ("2027-03-12", "2027-03-11", "The last day can't be before the first."),
+    ] {
+      tab.type("First day", first)
+      tab.type("Last day", last)
+      tab.click("Add my time away")
+      expect tab.texts(css(".dates .field-error")) == [reason]
+      expect tab.value("First day") == first and tab.value("Last day") == last
+    }
+
+    expect tab.is_visible("Nobody has any time away coming.")
+  })
+}
