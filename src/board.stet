@@ -88,7 +88,7 @@ spec fn is_pile(cards: [Summary], pile: Pile, db: State, person: Str, now: Momen
   has_no_others = every card in cards {
     own_task(db, person, card.id) is some(task)
       and pile_of(db, person, card.id) == pile
-      and is_summary_of(card, card.id, task, now)
+      and is_summary_of(card, db, card.id, task, now)
   }
 
   misses_none = every id: Text {
@@ -110,7 +110,7 @@ spec fn is_true(card: Card, db: State, person: Str, now: Moment) -> Bool {
   own_task(db, person, card.summary.id) is some(task)
     and pile_of(db, person, card.summary.id) == card.pile
     and card.due == due_of(db, card.summary.id)
-    and is_summary_of(card.summary, card.summary.id, task, now)
+    and is_summary_of(card.summary, db, card.summary.id, task, now)
 }
 
 spec fn are_by_due(cards: [Card]) -> Bool {

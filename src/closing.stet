@@ -2,6 +2,7 @@
 import calls { Seen }
 import server/backend { Tx, User }
 import ./access { Version }
+import ./days_off
 import ./model { Closing, Outcome, Task, Turn }
 import ./state { State }
 
@@ -20,7 +21,9 @@ export mutation close(
   claim if succeeds { db.only_adds(old db, seen.value.id, turns: 0, events: 1) }
 
   var task = access.task_as_seen(db, user, seen, :close)
-  task.closing = Closing { outcome, day: task.today(tx.now) }
+  today = task.today(tx.now)
+  task.settled = days_off.settle(db.spells, task, today)
+  task.closing = Closing { outcome, day: today }
   task.record([:closed(outcome)], tx.user_id, tx.now)
   db.save(seen.value.id, task)
 }
@@ -48,5 +51,6 @@ export mutation reopen(user: User, edit db: State, edit tx: Tx, seen: Seen<Versi
     day: closing.day,
   }
 
-  db.save(seen.value.id, Task { ..task, turns: task.turns + [turn], closing: none })
+  settled = days_off.settle(db.spells, task, task.today(tx.now))
+  db.save(seen.value.id, Task { ..task, turns: task.turns + [turn], closing: none, settled })
 }

@@ -14,6 +14,7 @@ pub data Share {
   days: Int,
   days_used: Int,
   days_off: Int,
+  days_away: Int,  // those that were only off because they were away
   days_over: Int,
   late_days: Int,
   excused_days_over: Int,
@@ -67,6 +68,7 @@ pub fn shares(task: Task, off: DaysOff, today: DayNumber) -> List<Share> {
   claim every seat, share in result {
     share.days_used == days_used(task, off, share.person, end_day(task, today))
       and share.days_off == share.days - share.days_used
+      and share.days_away == days_away(task, off, share.person, end_day(task, today))
       and share.days_over == max(0, share.days_used - task.participants[seat].allowance)
   }
 
@@ -91,7 +93,7 @@ pub fn shares(task: Task, off: DaysOff, today: DayNumber) -> List<Share> {
   end = end_day(task, today)
   (days, late_days) =
     (count_by_seat(task, task.first_day(), end), count_by_seat(task, task.due, end))
-  off_days = off_by_seat(task, off, end)
+  (off_days, away_days) = off_by_seat(task, off, end)
   (excused_over, excused_late) = excused_by_seat(task, off, end)
   var counted = List<Share>()
   for seat, participant in task.participants {
@@ -102,6 +104,7 @@ pub fn shares(task: Task, off: DaysOff, today: DayNumber) -> List<Share> {
       days: days[seat],
       days_used: used,
       days_off: off_days[seat],
+      days_away: away_days[seat],
       days_over: max(0, used - participant.allowance),
       late_days: late_days[seat],
       excused_days_over: excused_over[seat],
@@ -126,13 +129,17 @@ fn count_by_seat(task: Task, from: DayNumber, until: DayNumber) -> List<Int> {
   counts
 }
 
-fn off_by_seat(task: Task, off: DaysOff, until: DayNumber) -> List<Int> {
-  var counts = List.filled(task.participants.size, 0)
+// Gives the days off, and those of them that were only off because their holder was away.
+fn off_by_seat(task: Task, off: DaysOff, until: DayNumber) -> (List<Int>, List<Int>) {
+  var all = List.filled(task.participants.size, 0), away = copy all
   for day in task.first_day()..until {
-    if off.has(day) { counts[seat_at_end_of(task, day)] += 1 }
+    if not off.has(day) { continue }
+    seat = seat_at_end_of(task, day)
+    all[seat] += 1
+    if off.is_only_away(day) { away[seat] += 1 }
   }
 
-  counts
+  (all, away)
 }
 
 // Gives the excused days over, and the excused late days.
@@ -205,6 +212,11 @@ pub spec fn held_at_end_of(task: Task, person: Str, day: Int) -> Bool {
 pub spec fn days_used(task: Task, off: DaysOff, person: Str, until: Int) -> Int {
   range_list(task.turns[0].day, until)
     .count(day => held_at_end_of(task, person, day) and not off.has(day))
+}
+
+pub spec fn days_away(task: Task, off: DaysOff, person: Str, until: Int) -> Int {
+  range_list(task.turns[0].day, until)
+    .count(day => held_at_end_of(task, person, day) and off.is_only_away(day))
 }
 
 // It was their day, it wasn't off, and they had no allowance left for it.

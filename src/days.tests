@@ -2,16 +2,23 @@ import calls { Edit, Seen }
 import time { Date }
 import server/backend
 import server/saved_state
+import server/store
 import ../share/weeks { Week }
 import ./access
 import ./closing
+import ./days_off
 import ./model { Closing, noon_on, task_with, turn }
 import ./plans { Plan }
+import ./spells { office }
 import ./state { State }
+
+fn shares_on(task: Task, today: Int) -> List<Share> {
+  shares(task, DaysOff(store.Table(), task), today)
+}
 
 // The figures below are Ann's, Bo's and Cy's, whose allowances are 1, 3 and 2. It's due on day 6.
 fn days_each(task: Task, today: Int) -> List<Int> {
-  shares(task, DaysOff(task), today).map(share => share.days)
+  shares_on(task, today).map(share => share.days)
 }
 
 fn finished(task: Task, day: Int) -> Task {
@@ -31,7 +38,7 @@ test "a day with several passes goes to its last holder" {
 test "an allowance covers all of someone's turns, and can be used to its last day" {
   task = task_with([turn("bo", 0), turn("cy", 2), turn("bo", 4)])
   expect days_each(task, 6) == [0, 4, 2]
-  expect shares(task, DaysOff(task), 6).map(share => share.days_over) == [0, 1, 0]
+  expect shares_on(task, 6).map(share => share.days_over) == [0, 1, 0]
 }
 
 test "finishing on the due date is on time, and the count then stops" {
@@ -42,7 +49,7 @@ test "finishing on the due date is on time, and the count then stops" {
 test "a late finish is split by who held it from the end of the due date" {
   task = finished(task_with([turn("bo", 0), turn("cy", 7), turn("ann", 9)]), 9)
   expect days_late(task, 20) == 3
-  expect shares(task, DaysOff(task), 20).map(share => share.late_days) == [0, 1, 2]
+  expect shares_on(task, 20).map(share => share.late_days) == [0, 1, 2]
 }
 
 test "a clock that's set back doesn't undo a turn that has ended" {
@@ -51,7 +58,7 @@ test "a clock that's set back doesn't undo a turn that has ended" {
 
 // Bo's days over, excused days over, late days and excused late days.
 fn bos_excesses(task: Task, today: Int) -> List<Int> {
-  share = shares(task, DaysOff(task), today)[1]
+  share = shares_on(task, today)[1]
   [share.days_over, share.excused_days_over, share.late_days, share.excused_late_days]
 }
 
@@ -99,13 +106,16 @@ type Step =
   | make_due_in(Few)
   | allow(Person, Few)
   | work(Week)
+  | add_spell(Person?, starts_in: Few, more_days: Few)  // With no person, it's a holiday.
+  | remove_spell(Few)
   | close_or_reopen
   | mishap(Person, Few)
 
 // What a `mishap` step does. An earlier release saved any cut to an allowance.
 type Mishap = old_cut | clock_set_back
 
-data Judged { holder: Person, is_off: Bool, is_late: Bool, is_over: Bool }
+data Judged { holder: Person, is_off: Bool, is_only_away: Bool, is_late: Bool, is_over: Bool }
+data Listed { id: Text, whose: Person?, first: Int, last: Int }
 
 // `days` has an item for each day that has ended, and the first `settled` of them can't end again.
 data Diary {
@@ -115,6 +125,7 @@ data Diary {
   due: Int = 6,
   allowances: List<Int> = [1, 3, 2],
   week: Week = weeks.every_day,
+  spells: List<Listed> = [],
   closed_on: Int? = none,
 }
 
@@ -126,9 +137,12 @@ fn Diary.follow(edit self, clock: Int) {
   today = max(clock, @settled)
   if today < @days.size { @days.truncate(today) }
   for day in @days.size..today {
-    is_off = not @week.has(day)
+    theirs = @spells.filter(it => it.first <= day <= it.last).map(it => it.whose)
+    is_workday = @week.has(day) and not theirs.has(none)
+    is_only_away = is_workday and theirs.has(@holder)
+    is_off = is_only_away or not is_workday
     is_over = not is_off and @used(@holder) >= @allowances[Int(@holder)]
-    @days.push(Judged { holder: @holder, is_off, is_late: day >= @due, is_over })
+    @days.push(Judged { holder: @holder, is_off, is_only_away, is_late: day >= @due, is_over })
   }
 }
 
@@ -140,6 +154,7 @@ fn Diary.share(self, person: Person) -> Share {
     days: 0,
     days_used: 0,
     days_off: 0,
+    days_away: 0,
     days_over: 0,
     late_days: 0,
     excused_days_over: 0,
@@ -150,6 +165,7 @@ fn Diary.share(self, person: Person) -> Share {
     if judged.holder != person { continue }
     share.days += 1
     if judged.is_off { share.days_off += 1 } else { share.days_used += 1 }
+    if judged.is_only_away { share.days_away += 1 }
     if not judged.is_off and share.days_used > allowance {
       share.days_over += 1
     } else if judged.is_over {
@@ -162,7 +178,19 @@ fn Diary.share(self, person: Person) -> Share {
   share
 }
 
-// Ann leads, and takes every step.
+fn add_spell(edit db: State, edit diary: Diary, whose: Person?, first: Int, last: Int, clock: Int) {
+  (id, owner) = ("{db.spells.size()}", whose?.name else office)
+  db.spells.insert(id, spells.Spell { whose: owner, first, last, added: noon_on(clock) })
+  diary.spells.push(Listed { id, whose, first, last })
+}
+
+fn remove_spell(edit db: State, edit diary: Diary, position: Int, clock: Int) {
+  if diary.spells.is_empty() { return }
+  id = diary.spells.remove(position % diary.spells.size).id
+  _ = db.spells.update(id, spell => { spell.removed = noon_on(clock) })
+}
+
+// Ann leads, and takes every step that changes the task.
 fn take_step(edit db: State, edit diary: Diary, step: Step, clock: Int) {
   (ann, today) = (backend.fake_user("ann"), diary.days.size)
   var tx = saved_state.fake_tx("ann", noon_on(clock), 0), task = access.task(db, ann, "lease")
@@ -177,8 +205,9 @@ fn take_step(edit db: State, edit diary: Diary, step: Step, clock: Int) {
   shown = plans.one(ann, db, "lease")
   var plan = copy shown
   match step {
-    :wait(_) => {}
+    :wait(_) | :add_spell(_, _, _) | :remove_spell(_) => {}
     :pass(to) => {
+      task.settled = days_off.settle(db.spells, task, task.today(tx.now))
       task.turns.push(model.Turn { ..turn(to.name, clock), day: task.today(tx.now) })
       db.save("lease", task)
       (diary.holder, diary.settled) = (to, today)
@@ -223,13 +252,18 @@ test "a day that was late or over as it ended shows as that, or as excused" (
   for step in steps {
     match step {
       :wait(days) => clock += days
+      :add_spell(whose, starts_in, more_days) => {
+        first = clock + starts_in - 1  // It can still be yesterday on a device.
+        add_spell(edit db, edit diary, whose, first, first + more_days, clock)
+      }
+      :remove_spell(position) => remove_spell(edit db, edit diary, position, clock)
       :mishap(_, days) if mishap is :clock_set_back => (clock, has_gone_back) = (clock - days, true)
       else => take_step(edit db, edit diary, step, clock)
     }
 
     diary.follow(clock)
     task = access.task(db, backend.fake_user("ann"), "lease")
-    for seat, share in shares(task, DaysOff(task), task.today(noon_on(clock))) {
+    for seat, share in shares(task, DaysOff(db.spells, task), task.today(noon_on(clock))) {
       judged = diary.share(Person.all[seat])
       Share { excused_days_over, excused_late_days, .. } = share
       expect share == Share { ..judged, excused_days_over, excused_late_days }

@@ -1,21 +1,49 @@
 // Which of a task's days are off. Each is settled as it ends, in the task's time zone.
+//
+// A spell says when it was added and removed, which tells how any day ended so long as the clock is
+// right. So that a wrong one can't reach back, each pass, closing and reopening also saves in the
+// task how the days before it ended, and the spells are only asked about later days.
 import tzdata
 import ../share/weeks { Week }
 import ./former_plans { FormerWeek }
-import ./model { Task }
+import ./model { Settled, Task }
+import ./spans { Spans }
+import ./spells { Spells }
 
 // A task's days off. For a day that hasn't ended, it's how that would go if nothing changed.
-pub type DaysOff { week: Week, former_weeks: List<FormerWeek> }
+pub type DaysOff { week: Week, former_weeks: List<FormerWeek>, holidays: Spans, away: Spans }
 
-pub fn DaysOff.new(task: Task) -> DaysOff {
-  if not task.events.any(event => event.change is :week_changed(_, _)) {
-    return DaysOff { week: task.week, former_weeks: [] }
+pub fn DaysOff.new(saved: Spells, task: Task) -> DaysOff {
+  // No later day of a closed task is counted.
+  marked = if task.is_open() { settle(saved, task, Int.max_value()) } else { task.settled }
+  DaysOff {
+    week: task.week,
+    former_weeks: former_weeks(task),
+    holidays: Spans(marked.holidays),
+    away: Spans(marked.away),
   }
-
-  zone = tzdata.load(task.zone) else panic("a task is only started in a known zone")
-  DaysOff { week: task.week, former_weeks: former_plans.weeks_of(task, zone) }
 }
 
-pub fn DaysOff.has(self, day: Int) -> Bool {
-  not former_plans.week_on(@former_weeks, @week, day).has(day)
+fn former_weeks(task: Task) -> List<FormerWeek> {
+  if not task.events.any(event => event.change is :week_changed(_, _)) { return [] }
+  zone = tzdata.load(task.zone) else panic("a task is only started in a known zone")
+  former_plans.weeks_of(task, zone)
+}
+
+pub fn DaysOff.has(self, day: Int) -> Bool { not @is_workday(day) or @away.has(day) }
+
+// The day is off, and wouldn't be if its holder weren't away.
+pub fn DaysOff.is_only_away(self, day: Int) -> Bool { @away.has(day) and @is_workday(day) }
+
+fn DaysOff.is_workday(self, day: Int) -> Bool {
+  former_plans.week_on(@former_weeks, @week, day).has(day) and not @holidays.has(day)
+}
+
+// What the task has settled, with the later days before `until` added.
+pub fn settle(saved: Spells, task: Task, until: Int) -> Settled {
+  zone = tzdata.load(task.zone) else panic("a task is only started in a known zone")
+  (from, holder) = (task.first_unsettled_day(zone), task.unsettled_holder())
+  holidays = task.settled.holidays + spells.days_of(saved, spells.office, zone, from, until)
+  away = task.settled.away + spells.days_of(saved, holder, zone, from, until)
+  Settled { holidays: Spans(holidays).runs, away: Spans(away).runs }
 }

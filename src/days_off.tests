@@ -1,8 +1,10 @@
 import test_tabs { css }
-import server/scenarios { wait }
+import server/scenarios { move_clock, wait }
 import ./main { play }
 import ./office { Office, Worker, figures, march }
+import ./moves
 import ./plans { Plan }
+import ./time_off
 
 with scenarios, test_tabs
 
@@ -78,5 +80,127 @@ test "what's excused, and how far an allowance can be cut, go by the days used" 
       and e.message == "Bo has already used 6 days, so their allowance can't be cut to 5."
     team.ann.replan(id, team.weekday_plan(bo: 6))
     expect row_of(team.bo, id, seat: 1) == "1 8 2 6 0 plus 3 excused 0"
+  })
+}
+
+// ## Holidays and time away
+
+fn comes_back(worker: Worker) {
+  for absence in worker.sees_coming().absences {
+    if absence.person.is_me { worker.client.send(Server.time_off.remove_away(absence.id)) }
+  }
+}
+
+test "a day is only counted as away if it wouldn't be off otherwise" {
+  play(() => {
+    team = Office()
+    id = team.ann.start(team.weekday_plan(), team.bo)
+    Worker("Di", :staff).declares_holiday(3)
+    team.bo.goes_away(3, 5)
+    team.bo.goes_away(5, 8)
+    team.cy.goes_away(1, 10)
+    wait(24h * 10)
+    expect row_of(team.ann, id, seat: 1) == "1 10 6 incl. 3 away 3 1 0"
+    expect team.ann.reads("/days", "tbody tr:first-child > *")[1..4]
+      == ["10", "6 incl. 3 away", "1"]
+
+    team.bo.pass(id, team.cy)
+    expect row_of(team.ann, id, seat: 1) == "1 10 6 incl. 3 away 3 1 0"
+  })
+}
+
+test "removing time away keeps the days that have ended, and no screen is outdated" {
+  play(() => {
+    team = Office()
+    id = team.ann.start(team.weekday_plan(), team.bo)
+    team.bo.goes_away(2, 10)
+    spell = team.bo.sees_coming().absences[0].id
+    wait(24h * 3)
+    comes_back(team.bo)
+    wait(24h * 5)
+    team.bo.client.send(Server.time_off.remove_away(spell))  // from a screen that was left open
+    expect row_of(team.ann, id, seat: 1) == "1 8 4 incl. 2 away 3 1 0"
+
+    seen = team.bo.version(id)
+    team.bo.goes_away(22, 23)
+    Worker("Di", :staff).declares_holiday(9)
+    expect team.bo.reads("/tasks/{id}", ".deed").size == 1
+    team.bo.client.send(Server.moves.pass(seen, office.pass_to(team.cy)))
+  })
+}
+
+test "a day is settled as it ends in each task's own time zone" {
+  play(() => {
+    team = Office()
+    ids = ["UTC", "Pacific/Auckland"].map(
+      zone => team.ann.start(team.weekday_plan(), team.bo, zone: zone)
+    )
+    wait(27h)
+    team.bo.goes_away(2, 3)
+    wait(45h)
+    expect ids.map(id => row_of(team.ann, id, seat: 1))
+      == ["1 3 2 incl. 2 away 3 0 0", "1 3 1 incl. 1 away 3 0 0"]
+  })
+}
+
+test "a holiday that's removed stays one where it had already ended" {
+  play(() => {
+    (team, clerk) = (Office(), Worker("Di", :staff))
+    ids = ["UTC", "Pacific/Auckland"].map(
+      zone => team.ann.start(team.weekday_plan(), team.bo, zone: zone)
+    )
+    clerk.declares_holiday(2)
+    wait(27h)
+    clerk.client.send(Server.time_off.remove_holiday(clerk.sees_coming().holidays[0].id))
+    wait(45h)
+    expect ids.map(id => row_of(team.ann, id, seat: 1)) == ["1 3 0 3 0 0", "1 3 1 3 0 0"]
+  })
+}
+
+test "the days for which a task was closed go by its lead's time away as they ended" {
+  play(() => {
+    team = Office()
+    id = team.ann.start(team.weekday_plan(), team.bo)
+    team.ann.close(id)
+    team.ann.goes_away(2, 5)
+    team.bo.goes_away(1, 1)
+    wait(24h * 3)
+    comes_back(team.ann)
+    wait(24h * 4)
+    team.ann.reopen(id)
+    expect row_of(team.ann, id, seat: 0) == "1 7 4 incl. 2 away 5 0 0"
+
+    move_clock(-24h * 7)
+    team.ann.goes_away(1, 5)
+    team.ann.replan(id, Plan { ..team.weekday_plan(), week: weeks.every_day })
+    expect row_of(team.ann, id, seat: 0) == "1 7 4 incl. 2 away 5 0 0"
+  })
+}
+
+test "a clock that's set back can't make a day before the latest pass a day off" {
+  play(() => {
+    (team, clerk) = (Office(), Worker("Di", :staff))
+    id = team.ann.start(team.weekday_plan(), team.bo)
+    wait(24h * 3)
+    team.bo.pass(id, team.cy)
+    move_clock(-48h)
+    team.bo.goes_away(2, 3)
+    clerk.declares_holiday(2)
+    while team.ann.sees(id).end < march(6) { wait(24h) }
+    expect row_of(team.ann, id, seat: 1) == "1 3 0 3 0 0"
+  })
+}
+
+test "nor can it take a day off away, once the task has been passed or closed" {
+  play(() => {
+    team = Office()
+    id = team.ann.start(team.weekday_plan(), team.bo)
+    team.bo.goes_away(2, 3)
+    wait(24h * 3)
+    if each(true, false) { team.bo.pass(id, team.cy) } else { team.ann.close(id) }
+    move_clock(-48h)
+    comes_back(team.bo)
+    wait(24h * 4)
+    expect row_of(team.ann, id, seat: 1) == "1 3 2 incl. 2 away 3 0 0"
   })
 }

@@ -171,7 +171,7 @@ spec fn is_allowed_after(
     and task_rules.keeps_past(was, task)
     and task_rules.is_honest_pass(was, task, who, now)
     and task_rules.is_planner_allowed(was, task, who)
-    and task_rules.is_fair_plan(was, task, now)
+    and task.due >= min(was.due, was.today(now))  // as `is_fair_plan` requires
     and task_rules.is_all_recorded(was, task)
     and task_rules.is_honest_record(was, task, who, now)
 }

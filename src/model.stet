@@ -6,6 +6,7 @@ import zone { Zone }
 import ../share/asks { Ask }
 import ../share/weeks { Week }
 import ./calendar
+import ./spans { Span }
 
 // A form shows the message that follows each `where`.
 pub type Title = Text
@@ -43,6 +44,10 @@ pub type Change =
 // `turn` is the position of the turn that it happened in.
 pub data Event { change: Change, by: Text, at: Moment, turn: Int }
 
+// Among the days before a task's latest pass or its closing, the holidays and those on which its
+// holder was away.
+pub data Settled { holidays: List<Span> = [], away: List<Span> = [] }
+
 // The holder isn't a field. It's whoever has the last turn, so there's always exactly one.
 pub data Task {
   title: Title,
@@ -56,6 +61,7 @@ pub data Task {
   closing: Closing? = none,
   revision: Int = 1,  // Every change raises this, which is how an outdated screen is known.
   week: Week = weeks.every_day,
+  settled: Settled = Settled {},
 }
   where turns.size > 0
     and are_in_order(turns)
@@ -116,6 +122,16 @@ pub fn Task.today(self, now: Moment) -> DayNumber {
 pub fn Turn.day_at(self, zone: Zone, moment: Moment) -> DayNumber {
   // A reopening is made after the day on which its turn starts.
   max(calendar.day_at(zone, moment), max(calendar.day_at(zone, @at), @day))
+}
+
+// No clock can change the days before this. Takes the task's own zone.
+pub fn Task.first_unsettled_day(self, zone: Zone) -> DayNumber {
+  @closing?.day else @last_turn().day_at(zone, @last_turn().at)
+}
+
+// Whose the days from then on are. A closed task's become its lead's if it's reopened.
+pub fn Task.unsettled_holder(self) -> Str {
+  if @is_open() { @last_turn().holder } else { @lead }
 }
 
 // Whoever starts a task makes its first pass.

@@ -5,6 +5,7 @@ import server/backend { Tx, User }
 import ../share/asks { Ask }
 import ./access { Version }
 import ./account
+import ./days_off
 import ./model { Need, Participant, Task, Turn }
 import ./move_mail
 import ./state { State }
@@ -51,7 +52,8 @@ export mutation pass(user: User, edit db: State, edit tx: Tx, seen: Seen<Version
 
   turn = begin_turn(db, tx, task.participants, next, task.today(tx.now))
   move_mail.announce(db, edit tx, seen.value.id, task.title, turn)
-  db.save(seen.value.id, Task { ..task, turns: task.turns + [turn] })
+  settled = days_off.settle(db.spells, task, turn.day)
+  db.save(seen.value.id, Task { ..task, turns: task.turns + [turn], settled })
 }
 
 // The holder or the lead of an open task, on an up-to-date screen, has chosen another participant

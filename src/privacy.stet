@@ -22,6 +22,7 @@ spec fn look_alike(db: State, other: State, person: Str) -> Bool {
   identical(db.names, other.names)
     and identical(db.wants_mail, other.wants_mail)
     and identical(db.departed, other.departed)
+    and identical(db.spells, other.spells)
     and every id: Text {
       identical(own_task(db, person, id), own_task(other, person, id))
     }

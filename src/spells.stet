@@ -1,6 +1,9 @@
 // Office holidays and people's time away, as they're saved.
 import time { DayNumber }
+import zone { Zone }
 import server/store
+import ./calendar
+import ./spans { Span }
 
 // A holiday is a spell of one day that has this in place of a person's id.
 pub const office = "office"
@@ -28,6 +31,17 @@ pub type Spells = store.Table<Text, Spell, store.InMemory, SpellIndexes>
 pub fn standing(spells: Spells, whose: Str, day: DayNumber) -> List<(Text, Spell)> {
   rows = spells.all_by(it => it.ending).under(whose).from((whose, day)).to_list()
   rows.filter(row => row.1.removed is none)
+}
+
+// The days in `from..until` that were in a spell of theirs as they ended in this zone, or will be.
+pub fn days_of(spells: Spells, whose: Str, zone: Zone, from: DayNumber, until: Int) -> List<Span> {
+  spells.all_by(it => it.ending).under(whose).from((whose, from)).values().map(spell => {
+    (added, end) = (calendar.day_at(zone, spell.added), min(until, spell.last + 1))
+    Span {
+      from: max(from, max(spell.first, added)),
+      until: if spell.removed is some(at) { min(end, calendar.day_at(zone, at)) } else { end },
+    }
+  })
 }
 
 // The only changes that the store allows are to add a spell and to remove it, as of now.

@@ -166,6 +166,16 @@ pub State is saved_state.Stored {
     )
     proved require kept_past
 
+    kept_settled = tx.keeps_rule(
+      "a pass or a closing saves the holidays and time away before it, and nothing else does",
+      all_edits(
+        before,
+        after,
+        (was, task) => task_rules.is_honestly_settled(was, task, before.spells, now),
+      ),
+    )
+    proved require kept_settled
+
     kept_plan = tx.keeps_rule(
       "only the lead changes the plan, and only while the task is open",
       all_edits(before, after, (was, task) => task_rules.is_planner_allowed(was, task, who)),
@@ -174,7 +184,11 @@ pub State is saved_state.Stored {
 
     kept_fair = tx.keeps_rule(
       "no change of plan makes a counted day late or over",
-      all_edits(before, after, (was, task) => task_rules.is_fair_plan(was, task, now)),
+      all_edits(
+        before,
+        after,
+        (was, task) => task_rules.is_fair_plan(was, task, before.spells, now),
+      ),
     )
     proved require kept_fair
 

@@ -1,15 +1,16 @@
 // These tests break each rule in `State.rules` on purpose. The mutations never do, so nothing else
 // would notice if a rule were weakened or removed.
 import ../share/weeks { every_day, monday_to_friday }
-import ./model { Change, Closing, Event, Participant, Turn, noon_on, task_with, turn }
+import ./model { Change, Closing, Event, Participant, Settled, Turn, noon_on, task_with, turn }
 import ./plans
+import ./spans { Span }
 import ./spells { Spell }
 
 // Ann leads this task, and Bo has held it since day 2.
 fn lease() -> Task { task_with([turn("ann", 0), turn("bo", 2)]) }
 
 fn spell_of(whose: Str, added: Int) -> Spell {
-  Spell { whose, first: 2, last: 9, added: noon_on(added) }
+  Spell { whose, first: 7, last: 9, added: noon_on(added) }
 }
 
 // Returns whether the rules let `user_id` make this edit on day 5, by when Cy has left.
@@ -237,9 +238,50 @@ test "a holiday or time away is only added or removed, and as of now" {
   expect not may_put("bo", "new", spell_of("bo", added: 4))
   expect not may_put("bo", "new", Spell { ..spell_of("bo", added: 5), removed: noon_on(9) })
   expect not may_put("bo", "bo", removed("bo", day: 4))
-  expect not may_put("bo", "bo", Spell { ..removed("bo"), first: 3 })
+  expect not may_put("bo", "bo", Spell { ..removed("bo"), first: 8 })
   expect not may_put("bo", "removed", each(removed("bo"), spell_of("bo", added: 1)))
   expect not is_allowed("bo", current => current.spells.remove("bo"))
+}
+
+// Bo is away on day 3, and day 4 is a holiday.
+fn is_allowed_with_days_off(task: Task, was: Task = lease()) -> Bool {
+  var before = State {}
+  before.add("lease", was)
+  for (whose, day) in [("bo", 3), (office, 4)] {
+    before.spells.insert(whose, Spell { whose, first: day, last: day, added: noon_on(1) })
+  }
+
+  var after = copy before, tx = saved_state.fake_tx("ann", noon_on(5), 0), recorded = copy task
+  recorded.record(plans.changes_between(was, task), "ann", noon_on(5))
+  if not task.is_open() { recorded.record([:closed(:finished)], "ann", noon_on(5)) }
+  after.save("lease", recorded)
+  saved_state.run_rules(before, after, edit tx)
+  tx.broken_rule is none
+}
+
+test "a pass or a closing saves the holidays and time away before it, and nothing else does" {
+  settled = Settled { holidays: [Span { from: 4, until: 5 }], away: [Span { from: 3, until: 4 }] }
+  for task in [passed(turn("cy", 5)), closed_on(5)] {
+    expect is_allowed_with_days_off(Task { ..task, settled })
+    expect not is_allowed_with_days_off(Task { ..task, settled: Settled { ..settled, away: [] } })
+    expect not is_allowed_with_days_off(Task {
+      ..task,
+      settled: Settled { ..settled, holidays: [] },
+    })
+  }
+
+  expect not is_allowed_with_days_off(Task { ..lease(), settled })
+  expect not is_allowed_with_days_off(lease(), was: Task { ..lease(), settled })
+  expect not is_allowed("ann", current => current.add("new", Task {
+    ..task_with([turn("bo", 5)]),
+    settled,
+  }))
+}
+
+test "an allowance can be cut as far as the days used" {
+  var cut = lease()
+  cut.participants[1].allowance = each(0, 1)
+  expect is_allowed_with_days_off(cut) == (cut.participants[1].allowance == 1)
 }
 
 // ## The history

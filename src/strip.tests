@@ -1,5 +1,6 @@
 import test_tabs { css }
 import server/scenarios { wait }
+import server/store
 import ../share/weeks { Week }
 import ./main { play }
 import ./model { task_with, turn }
@@ -7,7 +8,7 @@ import ./office { Office, figures, march, style_of }
 
 test "a turn is cut where its holder's allowance runs out, counting their earlier turns" {
   task = task_with([turn("bo", 0), turn("ann", 2), turn("cy", 2), turn("bo", 3)])
-  expect stretches(task, DaysOff(task), 7) == [
+  expect stretches(task, DaysOff(store.Table(), task), 7) == [
     Stretch { holder: "bo", first_day: 0, days: 2, mark: :within },
     Stretch { holder: "cy", first_day: 2, days: 1, mark: :within },
     Stretch { holder: "bo", first_day: 3, days: 1, mark: :within },
@@ -29,9 +30,9 @@ test "the strip has no gaps, and agrees with each person's figures" (
   }
 
   task = Task { ..task_with(turns), week }
-  drawn = stretches(task, DaysOff(task), today)
+  drawn = stretches(task, DaysOff(store.Table(), task), today)
   for i, stretch in drawn { expect stretch.first_day == drawn[..i].sum(it => it.days) }
-  for share in days.shares(task, DaysOff(task), today) {
+  for share in days.shares(task, DaysOff(store.Table(), task), today) {
     theirs = drawn.filter(it => it.holder == share.person)
     expect theirs.sum(it => it.days) == share.days
     expect theirs.filter(it => it.mark is :over).sum(it => it.days) == share.days_over

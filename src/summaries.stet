@@ -41,7 +41,7 @@ pub data Summary {
 export query one(user: User, db: State, now: Now, id: Text) -> Summary {
   claim succeeds == (access.own_task(db, user.id, id) is not none)
   claim if succeeds {
-    db.task(id) is some(saved) and is_summary_of(result, id, saved, now)
+    db.task(id) is some(saved) and is_summary_of(result, db, id, saved, now)
   }
 
   summarize(db, user, id, access.task(db, user, id), now)
@@ -49,10 +49,10 @@ export query one(user: User, db: State, now: Now, id: Text) -> Summary {
 
 pub fn summarize(db: State, user: User, id: Str, task: Task, now: Moment) -> Summary {
   claim result.id == id
-  claim is_summary_of(result, id, task, now)
+  claim is_summary_of(result, db, id, task, now)
 
   (today, people, turn) = (task.today(now), faces_on(db, user, task), task.last_turn())
-  off = DaysOff(task)
+  off = DaysOff(db.spells, task)
   Summary {
     id,
     version: Version { id, revision: task.revision },
@@ -94,8 +94,8 @@ fn among(people: [Face], id: Str) -> Face {
 
 // ## What the page has to be sent
 
-pub spec fn is_summary_of(summary: Summary, id: Str, task: Task, now: Moment) -> Bool {
-  (today, off) = (task.today(now), DaysOff(task))
+pub spec fn is_summary_of(summary: Summary, db: State, id: Str, task: Task, now: Moment) -> Bool {
+  (today, off) = (task.today(now), DaysOff(db.spells, task))
   summary.id == id
     and summary.version == Version { id, revision: task.revision }
     and has_standing_of(summary, task)
@@ -145,6 +145,7 @@ spec fn has_parts_of(summary: Summary, task: Task, off: DaysOff, end: DayNumber)
         and part.share.late_days == days_held(task, person, task.due, end)
         and part.share.days_used == days.days_used(task, off, person, end)
         and part.share.days_off == part.share.days - part.share.days_used
+        and part.share.days_away == days.days_away(task, off, person, end)
         and part.share.days_over == max(0, part.share.days_used - allowance)
         and part.share.excused_days_over
           == days.excused_days_over(task, off, task.participants[seat], end)

@@ -4,13 +4,15 @@ import time { DayNumber }
 import ./calendar
 import ./days { days_used, held_at_end_of }
 import ./days_off { DaysOff }
-import ./model { Change, Event, Participant, Task, includes }
+import ./model { Change, Event, Participant, Settled, Task, includes }
+import ./spells { Spells }
 
 pub fn is_honest_start(task: Task, who: Str, now: Moment) -> Bool {
   [first] = task.turns else return false
   task.lead == who
     and task.is_open()
     and task.events.is_empty()
+    and task.settled == Settled {}
     and first.passed_by == who
     and first.at == now
     and calendar.day_in(task.zone, now) == first.day
@@ -39,6 +41,14 @@ pub fn keeps_past(was: Task, task: Task) -> Bool {
     and task.events.starts_with(was.events)
 }
 
+pub fn is_honestly_settled(was: Task, task: Task, spells: Spells, now: Moment) -> Bool {
+  if task.turns.size == was.turns.size and task.closing == was.closing {
+    return task.settled == was.settled
+  }
+
+  task.settled == days_off.settle(spells, was, was.today(now))
+}
+
 pub fn is_planner_allowed(was: Task, task: Task, who: Str) -> Bool {
   is_same_plan = task.title == was.title
     and task.notes == was.notes
@@ -49,11 +59,11 @@ pub fn is_planner_allowed(was: Task, task: Task, who: Str) -> Bool {
 }
 
 // A due date or an allowance can be lowered, but only as far as the days counted or used.
-pub fn is_fair_plan(was: Task, task: Task, now: Moment) -> Bool {
+pub fn is_fair_plan(was: Task, task: Task, spells: Spells, now: Moment) -> Bool {
   if task.due == was.due and task.participants == was.participants { return true }
 
   today = was.today(now)
-  task.due >= min(was.due, today) and days.shares(was, DaysOff(was), today).all(share => {
+  task.due >= min(was.due, today) and days.shares(was, DaysOff(spells, was), today).all(share => {
     least = min(share.allowance, share.days_used)
     task.participants.all(it => it.person != share.person or it.allowance >= least)
   })
@@ -192,6 +202,7 @@ spec fn is_settled(task: Task, day: Int) -> Bool {
 pub proof fn no_blame_afterwards(
   was: Task,
   task: Task,
+  spells: Spells,
   who: Str,
   now: Moment,
   person: Str,
@@ -201,34 +212,34 @@ pub proof fn no_blame_afterwards(
     and is_honest_pass(was, task, who, now)
     and is_honest_closing(was, task, who, now)
     and is_planner_allowed(was, task, who)
-    and is_fair_plan(was, task, now)
+    and is_fair_plan(was, task, spells, now)
   require day < days.end_day(was, was.today(now))
   claim if day >= task.due { day >= was.due }
-  claim if days.is_over(task, DaysOff(task), person, day) { days.is_over(was, DaysOff(was), person, day) }
+  claim if days.is_over(task, DaysOff(spells, task), person, day) { days.is_over(was, DaysOff(spells, was), person, day) }
 
   prove every it in was.turns[0].day..day + 1 {
     held_at_end_of(task, person, it) == held_at_end_of(was, person, it)
   }
 
   (start, today) = (was.turns[0].day, was.today(now))
-  if days.is_over(task, DaysOff(task), person, day) {
-    used = days_used(was, DaysOff(was), person, day + 1)
+  if days.is_over(task, DaysOff(spells, task), person, day) {
+    used = days_used(was, DaysOff(spells, was), person, day + 1)
     prove task.turns[0].day == start and start <= day
     prove held_at_end_of(was, person, day)
-    prove days_used(task, DaysOff(task), person, day + 1) == used
-    prove used <= days_used(was, DaysOff(was), person, days.end_day(was, today))
+    prove days_used(task, DaysOff(spells, task), person, day + 1) == used
+    prove used <= days_used(was, DaysOff(spells, was), person, days.end_day(was, today))
   }
 }
 
 // If a task's history has nothing new, then nobody has been made late or over, or been let off.
-pub proof fn no_blame_moves_unseen(was: Task, task: Task, today: DayNumber) {
+pub proof fn no_blame_moves_unseen(was: Task, task: Task, spells: Spells, today: DayNumber) {
   require is_all_recorded(was, task)
   require task.zone == was.zone
   require task.turns == was.turns and task.events == was.events and task.closing == was.closing
   claim days.days_late(task, today) == days.days_late(was, today)
   claim every participant in was.participants { task.has(participant.person) }
-  claim every earlier in days.shares(was, DaysOff(was), today) {
-    every later in days.shares(task, DaysOff(task), today) {
+  claim every earlier in days.shares(was, DaysOff(spells, was), today) {
+    every later in days.shares(task, DaysOff(spells, task), today) {
       if later.person == earlier.person { later == earlier }
     }
   }
@@ -240,8 +251,8 @@ pub proof fn no_blame_moves_unseen(was: Task, task: Task, today: DayNumber) {
   }
 
   prove every it in was.participants {
-    days.excused_days_over(task, DaysOff(task), it, days.end_day(was, today))
-      == days.excused_days_over(was, DaysOff(was), it, days.end_day(was, today))
+    days.excused_days_over(task, DaysOff(spells, task), it, days.end_day(was, today))
+      == days.excused_days_over(was, DaysOff(spells, was), it, days.end_day(was, today))
   }
 
   prove every later in task.participants {

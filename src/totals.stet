@@ -8,6 +8,7 @@ import ./days { Share }
 import ./days_off { DaysOff }
 import ./faces { Face }
 import ./model { Task }
+import ./spells { Spells }
 import ./state { State }
 
 // `days_over` is added up task by task, so being quick on one doesn't excuse being slow on another.
@@ -17,6 +18,7 @@ pub data Total {
   holding: Int,
   days: Int,
   days_off: Int,
+  days_away: Int,
   days_over: Int,
   late_days: Int,
   excused_days_over: Int,
@@ -40,21 +42,21 @@ export query by_person(user: User, db: State, now: Now) -> List<Total> {
 // The claim on `by_person` calls this too, so it needs its own.
 fn recent_rows(db: State, user: User, now: Moment) -> List<Row> {
   claim succeeds and identical(result, access.all_ids(db, user).flat_map(id => {
-    if db.task(id) is some(saved) { rows_of(saved, saved.today(now)) } else { [] }
+    if db.task(id) is some(saved) { rows_of(db.spells, saved, saved.today(now)) } else { [] }
   }))
 
   access.all_ids(db, user).flat_map(id => {
     task = access.task(db, user, id)
-    rows_of(task, task.today(now))
+    rows_of(db.spells, task, task.today(now))
   })
 }
 
-fn rows_of(task: Task, today: DayNumber) -> List<Row> {
+fn rows_of(spells: Spells, task: Task, today: DayNumber) -> List<Row> {
   spec is_old = task.closing is some(closed) and today - closed.day > recent_days
   claim if is_old {
     result.is_empty()
   } else {
-    result.map(row => row.share) == days.shares(task, DaysOff(task), today)
+    result.map(row => row.share) == days.shares(task, DaysOff(spells, task), today)
   }
 
   claim every row in result {
@@ -62,7 +64,7 @@ fn rows_of(task: Task, today: DayNumber) -> List<Row> {
   }
 
   if today - days.end_day(task, today) > recent_days { return [] }
-  days.shares(task, DaysOff(task), today).map(share => Row {
+  days.shares(task, DaysOff(spells, task), today).map(share => Row {
     share,
     is_holding: task.is_open() and task.last_turn().holder == share.person,
   })
@@ -89,6 +91,7 @@ fn add_up(person: Face, rows: [Row]) -> Total {
     holding: rows.count(row => row.is_holding),
     days: rows.sum(row => row.share.days),
     days_off: rows.sum(row => row.share.days_off),
+    days_away: rows.sum(row => row.share.days_away),
     days_over: rows.sum(row => row.share.days_over),
     late_days: rows.sum(row => row.share.late_days),
     excused_days_over: rows.sum(row => row.share.excused_days_over),
@@ -117,6 +120,7 @@ spec fn are_totals_of(totals: [Total], rows: [Row]) -> Bool {
         and total.holding == theirs.count(row => row.is_holding)
         and total.days == theirs.sum(row => row.share.days)
         and total.days_off == theirs.sum(row => row.share.days_off)
+        and total.days_away == theirs.sum(row => row.share.days_away)
         and total.days_over == theirs.sum(row => row.share.days_over)
         and total.late_days == theirs.sum(row => row.share.late_days)
         and total.excused_days_over == theirs.sum(row => row.share.excused_days_over)

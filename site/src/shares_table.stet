@@ -51,12 +51,19 @@ pub view SharesTable(summary: Summary) {
       part = summary.parts.get(row.seat) else return
       match field {
         "name" => <Named person={part.person}/>
+        "days_off" => <OffCount days={row.days_off} away={part.share.days_away}/>
         "days_over" => <Excess days={row.days_over} excused={part.share.excused_days_over}/>
         "late_days" => <Excess days={row.late_days} excused={part.share.excused_late_days}/>
         else => "{@table.cell_text(row, field)}"
       }
     }
   </data_table.Table>
+}
+
+// Someone's days off, and how many of those were only off because they were away.
+pub view OffCount(days: Int, away: Int) {
+  "{days}"
+  if away > 0 { <small class="muted">" incl. {away} away"</small> }
 }
 
 // A figure that ought to be zero, and the days that a new plan took out of it.

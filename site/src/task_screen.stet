@@ -74,7 +74,7 @@ view Days(summary: Summary) {
     <SharesTable summary={summary}/>
     <small class="muted">
       "Each day belongs to whoever holds the task at midnight, {summary.zone.replace("_", " ")} time."
-      " The working week is {summary.week.describe()}. Days off use no allowance."
+      " The working week is {summary.week.describe()}. Days off use no allowance, and days away were only off because their holder was away."
     </small>
   </div>
 }

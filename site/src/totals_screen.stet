@@ -5,7 +5,7 @@ import ../../share/periods { recent_days }
 import ../../src/totals { Total }
 import ./badges { Named }
 import ./layout { Shell }
-import ./shares_table { Excess }
+import ./shares_table { Excess, OffCount }
 
 data TotalRow {
   id: Text,
@@ -57,6 +57,7 @@ view TotalsScreen() at "/days" in Shell {
           match field {
             "name" => <Named person={total.person}/>
             "days" => <Bar total={total} most_days={@most_days}/>
+            "days_off" => <OffCount days={row.days_off} away={total.days_away}/>
             "days_over" => <Excess days={row.days_over} excused={total.excused_days_over}/>
             "late_days" => <Excess days={row.late_days} excused={total.excused_late_days}/>
             else => "{@table.cell_text(row, field)}"
@@ -65,7 +66,7 @@ view TotalsScreen() at "/days" in Shell {
       </data_table.Table>
       if @table.page_count > 1 { <data_table.Footer table={@table}/> }
       <small class="muted">
-        "Hatched days were over an allowance, and dotted ones were days off, which use none. Late days were held after a due date, even if the task arrived late."
+        "Hatched days were over an allowance, and dotted ones were days off, which use none. Days away were only off because that person was away. Late days were held after a due date, even if the task arrived late."
         if @everyone.any(total => total.excused_days_over + total.excused_late_days > 0) {
           " Excused days were over or late until a lead gave more time."
         }
