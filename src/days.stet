@@ -21,6 +21,8 @@ pub data Share {
   excused_late_days: Int,
 }
 
+const last_day = 2_932_896  // December 31, 9999
+
 // The first day that isn't counted. That's today, or else the day on which the task was closed.
 pub fn end_day(task: Task, today: DayNumber) -> DayNumber {
   // A server's clock can be set back to before the last pass.
@@ -113,6 +115,21 @@ pub fn shares(task: Task, off: DaysOff, today: DayNumber) -> List<Share> {
   }
 
   counted
+}
+
+// The first day from today on that would be over if the holder still had the task at its end. It's
+// none if they're already over, or the task is closed.
+pub fn pass_by(task: Task, off: DaysOff, today: DayNumber, holders: Share) -> DayNumber? {
+  if not task.is_open() or holders.days_over > 0 { return none }
+
+  var left = holders.allowance - holders.days_used
+  for day in end_day(task, today)..=last_day {
+    if off.has(day) { continue }
+    if left == 0 { return day }
+    left -= 1
+  }
+
+  none
 }
 
 // Gives out the days in `from..until`. A seat is a position among the task's participants.

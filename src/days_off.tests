@@ -39,6 +39,7 @@ test "the strip and Days draw days off apart from days used and days over" {
     id = team.ann.start(team.weekday_plan(), team.bo)
     wait(24h * 15)
     expect row_of(team.bo, id, seat: 1) == "1 15 4 3 8 4"
+    expect team.bo.sees(id).move.pass_by is none
 
     tab = team.bo.client.open_tab("/tasks/{id}")
     expect tab.texts(css(".segment")) == ["Bo 3", "+2", "2 off", "+5", "2 off", "+1"]
@@ -75,6 +76,7 @@ test "what's excused, and how far an allowance can be cut, go by the days used" 
     expect row_of(team.bo, id, seat: 1) == "1 8 2 3 3 0"
     team.ann.replan(id, team.weekday_plan(bo: 10))
     expect row_of(team.bo, id, seat: 1) == "1 8 2 10 0 plus 3 excused 0"
+    expect team.bo.sees(id).move.pass_by == march(15)
 
     expect team.ann.replan(id, team.weekday_plan(bo: 5)) fails e
       and e.message == "Bo has already used 6 days, so their allowance can't be cut to 5."
@@ -202,5 +204,42 @@ test "nor can it take a day off away, once the task has been passed or closed" {
     comes_back(team.bo)
     wait(24h * 4)
     expect row_of(team.ann, id, seat: 1) == "1 3 2 incl. 2 away 3 0 0"
+  })
+}
+
+// ## The date to pass by
+
+test "a card and a task's screen give the date to pass by, until the holder is over" {
+  play(() => {
+    team = Office()
+    id = team.ann.start(team.weekday_plan(), team.bo)
+    expect team.bo.reads("/", ".pass-by") == ["Pass it by Mar 4 to keep within your allowance"]
+    wait(24h * 3)
+    expect team.ann.reads("/tasks/{id}", ".pass-by.warning")
+      == ["Bo has to pass it by Mar 4 to keep within their allowance"]
+    wait(24h)
+    expect team.bo.reads("/", ".pass-by").is_empty()
+
+    team.bo.pass(id, team.cy)
+    expect team.cy.reads("/", ".pass-by") == ["Pass it by Mar 8 to keep within your allowance"]
+    team.ann.close(id)
+    expect team.cy.sees(id).move.pass_by is none
+  })
+}
+
+test "the date to pass by skips holidays and time away, and ignores the due date" {
+  play(() => {
+    team = Office()
+    id = team.ann.start(team.weekday_plan(), team.bo)
+    Worker("Di", :staff).declares_holiday(3)
+    team.bo.goes_away(3, 5)
+    team.bo.goes_away(5, 8)
+    expect team.bo.sees(id).move.pass_by == march(10)
+
+    comes_back(team.bo)
+    expect team.bo.sees(id).move.pass_by == march(5)
+    wait(24h * 8)
+    team.ann.replan(id, team.weekday_plan(bo: 10))
+    expect team.bo.sees(id).move.pass_by == march(16)
   })
 }

@@ -11,8 +11,17 @@ import ./model { Outcome, Participant, Task }
 import ./state { State }
 import ./strip { Stretch }
 
-// The latest turn. `days` is how many it has had so far.
-pub data Move { holder: Face, passed_by: Face, ask: Ask, need: Text, days: Int, is_reopening: Bool }
+// The latest turn. `days` is how many it has had so far, and `pass_by` is the last day on which
+// its holder can pass it and keep within their allowance.
+pub data Move {
+  holder: Face,
+  passed_by: Face,
+  ask: Ask,
+  need: Text,
+  days: Int,
+  is_reopening: Bool,
+  pass_by: Date?,
+}
 
 pub data Part { person: Face, turns: Int, share: Share }
 pub data Segment { holder: Face, stretch: Stretch }
@@ -53,6 +62,8 @@ pub fn summarize(db: State, user: User, id: Str, task: Task, now: Moment) -> Sum
 
   (today, people, turn) = (task.today(now), faces_on(db, user, task), task.last_turn())
   off = DaysOff(db.spells, task)
+  shares = days.shares(task, off, today)
+  holders = shares[task.seat_of(turn.holder) else panic("every holder is a participant")]
   Summary {
     id,
     version: Version { id, revision: task.revision },
@@ -67,6 +78,7 @@ pub fn summarize(db: State, user: User, id: Str, task: Task, now: Moment) -> Sum
       need: turn.need,
       days: days.in_turn(task, task.turns.size - 1, today),
       is_reopening: task.is_reopening(task.turns.size - 1),
+      pass_by: days.pass_by(task, off, today, holders).map(day => Date.from_day_number(day)),
     },
     outcome: task.closing?.outcome,
     zone: task.zone,
@@ -76,7 +88,7 @@ pub fn summarize(db: State, user: User, id: Str, task: Task, now: Moment) -> Sum
     end: Date.from_day_number(days.end_day(task, today)),
     age: days.age(task, today),
     days_late: days.days_late(task, today),
-    parts: days.shares(task, off, today).map(share => Part {
+    parts: shares.map(share => Part {
       person: among(people, share.person),
       turns: task.turns.count(held => held.holder == share.person),
       share,

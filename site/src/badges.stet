@@ -29,6 +29,19 @@ pub view AskBadge(ask: Ask) {
   <span class="badge ask"><AskIcon ask={ask}/>{ask.label}</span>
 }
 
+pub view PassBy(summary: Summary) {
+  day = summary.move.pass_by else return
+  (holder, date) = (summary.move.holder, wording.date(day, summary.end))
+
+  <span class="pass-by" class.warning={day == summary.end}>
+    if holder.is_me {
+      "Pass it by {date} to keep within your allowance"
+    } else {
+      "{holder.name} has to pass it by {date} to keep within their allowance"
+    }
+  </span>
+}
+
 pub view Standing(summary: Summary) {
   excused = summary.parts.sum(part => part.share.excused_late_days)
 

@@ -1,6 +1,6 @@
 // An open task, as the board shows it.
 import ../../src/summaries { Summary }
-import ./badges { AskBadge, Standing }
+import ./badges { AskBadge, PassBy, Standing }
 import ./pass_form { PassButton }
 import ./strip_view { Strip }
 import ./wording
@@ -23,6 +23,7 @@ pub view TaskCard(summary: Summary) {
           {wording.origin(move)}
         </p>
         <Allowances summary={summary}/>
+        <PassBy summary={summary}/>
       </div>
       if move.holder.is_me { <PassButton summary={summary}/> }
     </div>

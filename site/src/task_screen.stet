@@ -3,7 +3,7 @@ import locale
 import ../../src/days { Share }
 import ../../src/history
 import ../../src/summaries { Summary }
-import ./badges { AskBadge, Portrait, Standing }
+import ./badges { AskBadge, PassBy, Portrait, Standing }
 import ./history_list { HistoryList }
 import ./layout { Shell }
 import ./lead_buttons { LeadButtons, TakeOverOffer }
@@ -61,6 +61,7 @@ view CurrentMove(summary: Summary) {
       </div>
       <p class="need written">{move.need}</p>
       <small class="muted">{wording.origin(move)}</small>
+      <PassBy summary={summary}/>
     </div>
     <PassButton summary={summary} is_primary={move.holder.is_me}/>
   </div>
