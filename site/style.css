@@ -52,6 +52,7 @@ nav .badge { background: var(--primary); color: var(--primary-foreground) }
 .named > .face { width: 1.65rem; height: 1.65rem; font-size: 0.65rem }
 
 .standings { display: inline-flex; flex-wrap: wrap; gap: 0.3rem }
+.away { font-weight: 600 }
 .pass-by { display: block; font-size: 0.82rem; overflow-wrap: anywhere }
 
 /* Days beyond an allowance are hatched, so that they don't depend on color. */

@@ -35,6 +35,9 @@ pub fn DaysOff.has(self, day: Int) -> Bool { not @is_workday(day) or @away.has(d
 // The day is off, and wouldn't be if its holder weren't away.
 pub fn DaysOff.is_only_away(self, day: Int) -> Bool { @away.has(day) and @is_workday(day) }
 
+// If the holder is away on this day, gives the last of their days away in a row.
+pub fn DaysOff.away_through(self, day: Int) -> Int? { @away.last_in_a_row(day) }
+
 fn DaysOff.is_workday(self, day: Int) -> Bool {
   former_plans.week_on(@former_weeks, @week, day).has(day) and not @holidays.has(day)
 }

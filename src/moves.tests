@@ -192,7 +192,7 @@ test "a pass shows up on the next holder's screen, with what's needed" with test
     bo.click("Pass it")
     expect bo.is_visible("Cy's move")
       and not bo.is_visible("Pass Lease")
-      and not bo.is_visible("Pass it")
+      and not bo.is_visible(test_tabs.role(:button, "Pass it"))
     expect becomes_true(5s, () => cy.is_visible("Your move"))
     expect cy.texts(css(".move :is(.ask, .need, small)"))
       == ["Signature", "Sign page 4", "From Bo, today"]
@@ -278,12 +278,13 @@ test "Escape closes an empty pass at once, and a begun one once it's discarded" 
     tab = team.bo.client.open_tab("/tasks/{team.ann.start(team.plan(), team.bo)}")
     tab.click("Pass Lease")
     tab.press("escape")
-    expect not tab.is_visible("Pass it") and not tab.is_visible("Discard")
+    expect not tab.is_visible(test_tabs.role(:button, "Pass it")) and not tab.is_visible("Discard")
 
     fill_in_pass(tab, "Cy")
     tab.press("escape")
     tab.click("Discard")
-    expect not tab.is_visible("Pass it") and not tab.screen().contains("Sign page 4")
+    expect not tab.is_visible(test_tabs.role(:button, "Pass it"))
+      and not tab.screen().contains("Sign page 4")
   })
 }
 

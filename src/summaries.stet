@@ -12,7 +12,8 @@ import ./state { State }
 import ./strip { Stretch }
 
 // The latest turn. `days` is how many it has had so far, and `pass_by` is the last day on which
-// its holder can pass it and keep within their allowance.
+// its holder can pass it and keep within their allowance. They have `away_through` if they're away
+// today.
 pub data Move {
   holder: Face,
   passed_by: Face,
@@ -21,6 +22,7 @@ pub data Move {
   days: Int,
   is_reopening: Bool,
   pass_by: Date?,
+  away_through: Date?,
 }
 
 pub data Part { person: Face, turns: Int, share: Share }
@@ -79,6 +81,7 @@ pub fn summarize(db: State, user: User, id: Str, task: Task, now: Moment) -> Sum
       days: days.in_turn(task, task.turns.size - 1, today),
       is_reopening: task.is_reopening(task.turns.size - 1),
       pass_by: days.pass_by(task, off, today, holders).map(day => Date.from_day_number(day)),
+      away_through: off.away_through(today).map(day => Date.from_day_number(day)),
     },
     outcome: task.closing?.outcome,
     zone: task.zone,

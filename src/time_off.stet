@@ -6,6 +6,7 @@ import server/backend { Now, Staff, Tx, User }
 import ./access
 import ./calendar
 import ./faces { Face }
+import ./spans { Spans }
 import ./spells { Spell, office }
 import ./state { State }
 
@@ -34,6 +35,21 @@ export query coming(user: User, db: State, now: Now, zone: Text) -> Coming {
     holidays,
     absences: absences.sorted_by(it => (it.first.day_number(), unicode.name_key(it.person.name))),
   }
+}
+
+pub data Away { key person: Text, through: Date }
+pub data WhoIsAway { today: Date, people: List<Away> }
+
+// For picking a holder, so `zone` is the task's.
+export query away_today(_user: User, db: State, now: Now, zone: Text) -> WhoIsAway {
+  loaded = calendar.device_zone(zone)
+  today = calendar.day_at(loaded, now)
+  people = db.names.all().keys().filter_map(person => {
+    away = Spans(spells.days_of(db.spells, person, loaded, today, Int.max_value()))
+    Away { person, through: Date.from_day_number(try away.last_in_a_row(today)) }
+  })
+
+  WhoIsAway { today: Date.from_day_number(today), people }
 }
 
 export mutation add_away(

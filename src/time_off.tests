@@ -122,3 +122,56 @@ test "a refusal says why, and keeps what was typed" {
     expect tab.is_visible("Nobody has any time away coming.")
   })
 }
+
+// ## Who is away today
+
+test "a holder who is away is marked, through the last of the spells that touch or overlap" {
+  play(() => {
+    team = Office()
+    id = team.ann.start(team.weekday_plan(), team.bo)
+    for (first, last) in [(3, 5), (5, 8), (10, 11)] { team.bo.goes_away(first, last) }
+    expect team.ann.reads("/", ".away").is_empty()
+
+    wait(24h * 3)
+    for address in ["/", "/tasks", "/tasks/{id}"] {
+      expect team.ann.reads(address, ".away") == ["Away through Mar 8"]
+    }
+
+    team.bo.goes_away(9, 9)
+    expect team.ann.reads("/", ".away") == ["Away through Mar 11"]
+    team.ann.close(id)
+    expect team.ann.reads("/tasks", ".away").is_empty()
+  })
+}
+
+test "someone who is away is marked where a holder is picked, and can pass and be passed to" {
+  play(() => {
+    team = Office()
+    id = team.ann.start(team.weekday_plan(), team.bo)
+    team.bo.goes_away(1, 8)
+    team.bo.pass(id, team.ann)
+    tab = team.ann.client.open_tab("/tasks/{id}")
+    tab.click("Pass Lease")
+    expect tab.texts(css(".receivers label:has(.away) :is(.name, .away)"))
+      == ["Bo", "Away through Mar 8"]
+    team.ann.pass(id, team.bo)
+
+    form = team.ann.client.open_tab("/new")
+    form.type("Add a colleague", "Bo")
+    form.press("enter")
+    expect form.texts(css("option"))[1..] == ["Ann", "Bo · Away through Mar 8"]
+  })
+}
+
+test "whether someone is away today goes by the task's time zone" {
+  play(() => {
+    team = Office()
+    id = team.ann.start(team.weekday_plan(), team.bo, zone: "Pacific/Auckland")
+    for worker in [team.bo, team.cy] { worker.goes_away(2, 2) }
+    wait(3h)  // It's March 2 there, and still March 1 on Ann's device.
+    tab = team.ann.client.open_tab("/tasks/{id}")
+    tab.click("Pass Lease")
+    expect tab.texts(css(".away")) == ["Away through Mar 2", "Away through Mar 2"]
+    expect team.ann.client.send(Server.time_off.away_today("UTC")).people.is_empty()
+  })
+}

@@ -78,6 +78,7 @@ view Cell(summary: Summary, field: Str) {
       <a href="/tasks/{summary.id}">{summary.title}</a>
       <small class="muted">
         if summary.outcome is none { "With {wording.name_or_you(summary.move.holder)} · " }
+        if wording.holder_away(summary) is some(away) { <span class="away">{away}</span> " · " }
         "Led by {wording.name_or_you(summary.lead)}"
       </small>
     </div>

@@ -29,6 +29,10 @@ pub view AskBadge(ask: Ask) {
   <span class="badge ask"><AskIcon ask={ask}/>{ask.label}</span>
 }
 
+pub view AwayBadge(text: Text?) {
+  if text is some(words) { <span class="badge away">{words}</span> }
+}
+
 pub view PassBy(summary: Summary) {
   day = summary.move.pass_by else return
   (holder, date) = (summary.move.holder, wording.date(day, summary.end))

@@ -8,9 +8,11 @@ import ../../share/weeks
 import ../../src/faces { Face }
 import ../../src/model { Participant }
 import ../../src/plans { Plan }
+import ../../src/time_off
 import ./layout { Shell }
 import ./pass_form { NeedFields }
 import ./plan_fields { PlanFields, ids_in }
+import ./wording
 
 pub view NewTaskLink() {
   <a class="button primary" href="/new"><Icon name={icons.plus}/>"New task"</a>
@@ -38,13 +40,15 @@ view NewTaskForm(people: [Face], me: Face) {
       plan.week.set(weeks.monday_to_friday)
     })
   var today = locale.local_date(Clock.now()) else time.date(Clock.now())
+  var zone = locale.zone_name() else "UTC"
+  live away = Server.time_off.away_today(@zone)
 
   <form
     class="stack"
     edits={edit @draft}
     key={1}
     on.submit={
-      id = await Server.plans.start(locale.zone_name() else "UTC", form)
+      id = await Server.plans.start(@zone, form)
       router.replace("/tasks/{id}")
     }
   >
@@ -57,7 +61,8 @@ view NewTaskForm(people: [Face], me: Face) {
           <select name="to" required>
             <option value="">"Choose…"</option>
             for person in people if ids_in(@draft).has(person.id) {
-              <option value={person.id}>{person.name}</option>
+              mark: Text = if wording.away(@away, person) is some(words) { " · {words}" } else { "" }
+              <option value={person.id}>"{person.name}{mark}"</option>
             }
           </select>
         </label>

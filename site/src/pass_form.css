@@ -17,7 +17,7 @@ legend { margin-bottom: 0.4rem; padding: 0 }
   background: color-mix(in oklab, var(--primary) 9%, var(--card));
 }
 .choice:has(:focus-visible) { outline: 2px solid var(--ring); outline-offset: 2px }
-.receivers .choice { width: 100% }
+.receivers .choice { flex-wrap: wrap; width: 100% }
 .receivers small { margin-inline-start: auto }
 
 /* The whole chip is the radio button. */

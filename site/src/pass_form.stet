@@ -7,7 +7,8 @@ import widgets/toasts
 import ../../share/asks { Ask }
 import ../../src/moves
 import ../../src/summaries { Part, Summary }
-import ./badges { AskIcon, Named }
+import ../../src/time_off
+import ./badges { AskIcon, AwayBadge, Named }
 import ./wording
 
 pub view PassButton(summary: Summary, is_primary: Bool = false) {
@@ -35,6 +36,8 @@ view PassDialog(summary: Summary, on.close) {
   live receivers = summary.parts.filter(
     part => part.person.id != summary.move.holder.id and not part.person.has_left
   )
+
+  live away = Server.time_off.away_today(summary.zone)
 
   // Unlike Cancel, Escape or a click beside the dialog may be a slip.
   fn dismiss() {
@@ -69,6 +72,7 @@ view PassDialog(summary: Summary, on.close) {
         for part in @receivers key part.person.id {
           <Receiver
             part={part}
+            away={wording.away(@away, part.person)}
             is_default={@receivers.size == 1 or part.person.id == summary.move.passed_by.id}
           />
         }
@@ -87,7 +91,7 @@ view PassDialog(summary: Summary, on.close) {
   </dialog.Dialog>
 }
 
-view Receiver(part: Part, is_default: Bool) {
+view Receiver(part: Part, away: Text?, is_default: Bool) {
   // Someone else's pass mustn't change who is chosen.
   var starts_chosen = is_default
 
@@ -99,8 +103,10 @@ view Receiver(part: Part, is_default: Bool) {
       checked={@starts_chosen}
       required
       aria-label="To {part.person.name}"
+      aria-description={away}
     />
     <Named person={part.person}/>
+    <AwayBadge text={away}/>
     <small class="end" class.danger={part.share.days_over > 0}>
       {wording.allowance(part.share)}
     </small>

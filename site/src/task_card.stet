@@ -20,6 +20,7 @@ pub view TaskCard(summary: Summary) {
         <p class="whose">
           if not move.holder.is_me { <strong>"{move.holder.name}'s move"</strong> " · " }
           if move.holder.has_left { <span class="danger">"Account disabled"</span> " · " }
+          if wording.holder_away(summary) is some(away) { <span class="away">{away}</span> " · " }
           {wording.origin(move)}
         </p>
         <Allowances summary={summary}/>

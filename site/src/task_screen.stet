@@ -3,7 +3,7 @@ import locale
 import ../../src/days { Share }
 import ../../src/history
 import ../../src/summaries { Summary }
-import ./badges { AskBadge, PassBy, Portrait, Standing }
+import ./badges { AskBadge, AwayBadge, PassBy, Portrait, Standing }
 import ./history_list { HistoryList }
 import ./layout { Shell }
 import ./lead_buttons { LeadButtons, TakeOverOffer }
@@ -58,6 +58,7 @@ view CurrentMove(summary: Summary) {
         </h2>
         <AskBadge ask={move.ask}/>
         if move.holder.has_left { <span class="badge danger">"Account disabled"</span> }
+        <AwayBadge text={wording.holder_away(summary)}/>
       </div>
       <p class="need written">{move.need}</p>
       <small class="muted">{wording.origin(move)}</small>

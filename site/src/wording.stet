@@ -3,7 +3,8 @@ import locale
 import time { Date }
 import ../../src/days { Share }
 import ../../src/faces { Face }
-import ../../src/summaries { Move }
+import ../../src/summaries { Move, Summary }
+import ../../src/time_off { WhoIsAway }
 
 pub fn days(count: Int) -> Text { count.with_noun("day", "days") }
 
@@ -33,6 +34,18 @@ pub fn origin(move: Move) -> Text {
 pub fn allowance(share: Share) -> Text {
   if share.days_over > 0 { return "{days(share.days_over)} over allowance" }
   "{share.days_used} of {days(share.allowance)} used"
+}
+
+fn away_through(last: Date, today: Date) -> Text { "Away through {date(last, today)}" }
+
+// These two are none unless the person is away today.
+pub fn holder_away(summary: Summary) -> Text? {
+  away_through(try summary.move.away_through, summary.end)
+}
+
+pub fn away(who: WhoIsAway?, person: Face) -> Text? {
+  WhoIsAway { today, people } = try who
+  away_through((try people.first_where(it => it.person == person.id)).through, today)
 }
 
 pub fn whereabouts(move: Move) -> Text {
