@@ -1,5 +1,4 @@
 // The days of the week on which a task is worked on.
-import time { Date, DayNumber }
 
 pub data Weekdays {
   monday: Bool,
@@ -37,6 +36,19 @@ pub fn Weekdays.size(self) -> Int { @from_monday().count(is_worked => is_worked)
 
 // Day 0 was a Thursday.
 pub fn Weekdays.has(self, day: Int) -> Bool { @from_monday()[(day + 3).floor_mod(7)] }
+
+// How many of the days in `from..until` it has, other than the holidays, which are all different.
+pub fn Weekdays.count_working(self, from: Int, until: Int, holidays: [Int]) -> Int {
+  require from <= until
+
+  whole_weeks = (until - from) / 7
+  var count = whole_weeks * @size()
+  for day in from + 7 * whole_weeks..until {
+    if @has(day) { count += 1 }
+  }
+
+  count - holidays.count(day => from <= day < until and @has(day))
+}
 
 // As in "Monday to Friday" or "Monday, Wednesday and Friday".
 pub fn Weekdays.describe(self) -> Text {

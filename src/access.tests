@@ -26,6 +26,7 @@ test "each route keeps users apart" with scenarios {
     :shared("/_calls/reset/*"),
     :shared("/_calls/faces/colleagues"),
     :shared_reply("/_calls/time_off/coming"),
+    :shared_reply("/_calls/time_off/holidays_from"),
     :shared_reply("/_calls/time_off/away_today"),
     :shared_input("POST /_calls/plans/start", "person"),  // Any colleague can be put on a task.
     :shared_input("POST /_calls/plans/update", "person"),

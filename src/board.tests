@@ -96,7 +96,8 @@ test "if the lead moves a card while its holder is typing a pass, their words ar
     tab.type("What do you need?", "Is this what you meant?")
     team.ann.pass(id, team.cy)
     expect becomes_true(5s, () => tab.is_visible("Cy's move"))
-    expect tab.screen().contains("Is this what you meant?") and not tab.is_visible("Pass it")
+    expect tab.screen().contains("Is this what you meant?")
+      and not tab.is_visible(test_tabs.role(:button, "Pass it"))
   })
 }
 

@@ -174,13 +174,13 @@ test "a lead plans a task and starts it, after being told of a mistake" with tes
     tab.click("Start the task")
     expect tab.texts(css(".title-and-date .field-error")) == ["That date has already passed."]
 
-    tab.type("Due date", "2027-03-08")
+    tab.type("Due date", "2027-03-10")
     expect tab.has_text(css(".budget.warning"), "It could be late without anyone going over.")
-    tab.type("Due date", "2027-03-09")
+    tab.type("Due date", "2027-03-11")
     expect tab.texts(css(".budget"))
-      == ["The allowances come to 8 days, out of 8 from start to due date."]
+      == ["The allowances come to 8 days, out of 8 working days from start to due date."]
     tab.click("Start the task")
-    expect tab.is_visible("Bo's move") and tab.is_visible("Led by you · Due Mar 9, 2027")
+    expect tab.is_visible("Bo's move") and tab.is_visible("Led by you · Due Mar 11, 2027")
     expect figures(tab) == ["0 0 0 1 0 0", "1 0 0 5 0 0", "0 0 0 2 0 0"]
     expect tab.screen().contains("America/New York time")
   })
@@ -217,7 +217,7 @@ test "a lead changes who is on a task, and their allowances" with test_tabs {
     expect team.bo.reads("/tasks/{id}/plan", "h1") == ["Only the task's lead can do that."]
     tab = team.ann.client.open_tab("/tasks/{id}")
     tab.click("Edit the plan")
-    expect tab.has_text(css(".budget"), "come to 6 days, out of 6 from")
+    expect tab.has_text(css(".budget"), "come to 6 days, out of 6 working days")
     expect not tab.is_visible("Remove Ann") and not tab.is_visible("Remove Bo")
     tab.click("Remove Cy")
     add_colleague(tab, "Admin")
@@ -305,5 +305,27 @@ test "a week needs a day, and the history shows each change to it" with test_tab
     tab.click("Save the plan")
     expect tab.texts(css(".deed"))[0]
       == "Ann changed the working week from “every day” to “Monday to Friday”"
+  })
+}
+
+test "the form sets the allowances against the working days, by its week and the holidays"
+    with test_tabs {
+  play(() => {
+    (team, clerk) = (Office(), Worker("Di", :staff))
+    address = "/tasks/{team.ann.start(team.weekday_plan(), team.bo)}/plan"
+    expect team.ann.reads(address, ".budget:not(.warning)")
+      == ["The allowances come to 9 days, out of 9 working days from start to due date."]
+
+    for day in [3, 6, 12] { clerk.declares_holiday(day) }
+    team.bo.goes_away(3, 8)
+    scenarios.wait(each(0h, 24h * 9))  // A holiday that has passed still counts.
+    tab = team.ann.client.open_tab(address)
+    expect tab.has_text(css(".budget.warning"), "out of 8 working days")
+    tab.click("Saturday")
+    expect tab.has_text(css(".budget.warning"), "out of 8 working days")
+    tab.click("Sunday")
+    expect tab.has_text(css(".budget:not(.warning)"), "out of 9 working days")
+    tab.type("Due date", "9999-12-31")
+    expect tab.has_text(css(".budget"), "out of 2,912,015 working days")
   })
 }

@@ -52,6 +52,12 @@ export query away_today(_user: User, db: State, now: Now, zone: Text) -> WhoIsAw
   WhoIsAway { today: Date.from_day_number(today), people }
 }
 
+// The holidays of a task in this zone that starts on `first`, including those that have passed.
+export query holidays_from(_user: User, db: State, zone: Text, first: Date) -> List<Int> {
+  found = spells.days_of(db.spells, office, calendar.device_zone(zone), first.day_number(), Int.max_value())
+  Spans(found).runs.flat_map(run => List.filled_by(run.until - run.from, i => run.from + i))
+}
+
 export mutation add_away(
   _user: User,
   edit db: State,

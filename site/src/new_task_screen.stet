@@ -52,7 +52,7 @@ view NewTaskForm(people: [Face], me: Face) {
       router.replace("/tasks/{id}")
     }
   >
-    <PlanFields plan={edit @draft} start={@today} people={people} fixed={[me.id]}/>
+    <PlanFields plan={edit @draft} start={@today} zone={@zone} people={people} fixed={[me.id]}/>
     <div class="card stack">
       <h2>"The first move"</h2>
       <div>

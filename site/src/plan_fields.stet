@@ -8,13 +8,14 @@ import ../../share/weeks { Week }
 import ../../src/faces { Face }
 import ../../src/model { Participant }
 import ../../src/plans { Plan }
+import ../../src/time_off
 import ./badges { Named }
 import ./layout { Field }
 import ./wording
 
 // `people` has everyone who is on the plan or could be added, and `fixed` has the ids of those who
 // can't be taken off.
-pub view PlanFields(edit plan: Draft<Plan>, start: Date, people: [Face], fixed: [Text]) {
+pub view PlanFields(edit plan: Draft<Plan>, start: Date, zone: Str, people: [Face], fixed: [Text]) {
   live addable = people.filter(person => not ids_in(@plan).has(person.id))
 
   <div class="card stack">
@@ -60,7 +61,7 @@ pub view PlanFields(edit plan: Draft<Plan>, start: Date, people: [Face], fixed: 
       people={@addable}
       on.pick={@plan.participants.push(Draft.of(Participant { person: value.id, allowance: 2 }))}
     />
-    <Budget plan={@plan} start={start}/>
+    <Budget plan={@plan} start={start} zone={zone}/>
   </div>
 }
 
@@ -115,16 +116,18 @@ view PersonPicker(people: [Face], on.pick: Face) {
 }
 
 // Warns a lead whose plan would be late even if everyone kept to it.
-view Budget(plan: Draft<Plan>, start: Date) {
-  due = plan.due.value() else return
+view Budget(plan: Draft<Plan>, start: Date, zone: Str) {
+  live holidays = Server.time_off.holidays_from(zone, start)
+
+  (some(due), some(week), some(days_off)) = (plan.due.value(), plan.week.value(), @holidays) else return
 
   if due < start { return }
 
-  available = time.days_between(start, due)
+  available = week.count_working(start.day_number(), due.day_number(), days_off)
   allowed = plan.participants.sum(participant => participant.allowance.value() else 0)
 
   <p class="alert budget" class.warning={allowed > available}>
-    "The allowances come to {wording.days(allowed)}, out of {available} from start to due date."
+    "The allowances come to {wording.days(allowed)}, out of {available.with_noun("working day", "working days")} from start to due date."
     if allowed > available { " It could be late without anyone going over." }
   </p>
 }

@@ -37,6 +37,7 @@ view PlanScreen(id: Text) at "/tasks/{id}/plan" in Shell {
       <PlanFields
         plan={edit @draft}
         start={@summary.start}
+        zone={@summary.zone}
         people={@on_task + @others}
         fixed={@fixed}
       />
