@@ -49,6 +49,10 @@
 }
 .segment.off { color: var(--foreground); font-weight: 400 }
 
+/* With months of weekends, the gaps between segments would hide their colors. */
+.dense .segment { border-radius: 0; box-shadow: none }
+.dense .segment::after { display: none }
+
 .due-line, .late-days, .token { position: absolute; pointer-events: none }
 .due-line { inset-block: -0.4rem; width: 2px; margin-left: -1px; background: var(--foreground) }
 .late-days { right: 0; bottom: -0.4rem; height: 0.25rem; background: var(--destructive) }
