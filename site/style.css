@@ -27,6 +27,9 @@ nav .badge { background: var(--primary); color: var(--primary-foreground) }
   text-decoration: none;
 }
 
+/* Just wider than a phone, the bar has no room for these. */
+@media (48rem < width < 60rem) { .shell > header nav svg, .account-link .wide-only { display: none } }
+
 /* People. The reader has the one dark color. Red is kept for lateness, so nobody has that. */
 [class*="color-"] { --on-person: #1c1917 }
 .color-0 { --person: light-dark(#4338ca, #6159e6); --on-person: white }
@@ -65,10 +68,18 @@ nav .badge { background: var(--primary); color: var(--primary-foreground) }
   background-size: 5px 5px;
 }
 
-/* Without the count of turns, a task's figures are few enough to stay a table on a phone. */
+/* These tables wrap to keep every column in sight. A word in a name is only broken if it's huge. */
+:is(.shares, .totals) :is(th, th *, td) { min-width: 0; white-space: normal }
+:is(.shares, .totals) .name { max-width: 14rem; overflow-wrap: break-word }
+.shares :is(th, td) { padding-inline: 0.5rem }
+
+/* On a phone, a name has a line of its own above its figures, which leave out the turns. */
 @media (width < 40rem) {
-  .shares :is(th, td) { min-width: 0; padding-inline: 0.3rem; white-space: normal }
-  .shares tr > :nth-child(2) { display: none }
+  .shares :is(table, thead, tbody) { display: block }
+  .shares tr { display: grid; grid-template-columns: repeat(5, minmax(0, 1fr)) }
+  .shares :is(th, td) { height: auto; padding: 0.3rem 0.1rem }
+  .shares tr > :nth-child(2), .shares thead tr > :first-child { display: none }
+  .shares tbody tr > :first-child { grid-column: 1 / -1; padding-bottom: 0; border-bottom: 0 }
 }
 
 /* Signing in */

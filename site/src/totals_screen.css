@@ -7,7 +7,7 @@
   padding-block: 0.5rem;
 }
 .figure > span { min-width: 2ch; text-align: end }
-.bar { display: flex; width: clamp(8rem, 36vw, 30rem); height: 1.25rem }
+.bar { display: flex; width: clamp(6rem, 50vw - 20rem, 22rem); height: 1.25rem }
 .bar > div {
   border-radius: 4px;
   background-color: var(--fill, var(--person));

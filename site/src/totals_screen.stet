@@ -50,6 +50,7 @@ view TotalsScreen() at "/days" in Shell {
       <data_table.Table
         table={@table}
         label="Days by person"
+        class="totals"
         empty="There's nothing to add up yet."
       >
         view cell(row, field) {
