@@ -7,6 +7,7 @@ import server/backend { Now, User }
 import ../share/statuses { Status }
 import ./access
 import ./account
+import ./almanac { Almanac }
 import ./days
 import ./model { Task }
 import ./state { State }
@@ -20,7 +21,12 @@ data Match { id: Text, title: Text, age: Int, due: Int }
 
 export query search(user: User, db: State, now: Now, query: Query) -> ServerPage<Summary> {
   page = query.page_of(matching_ids(db, user, query, now))
-  rows = page.rows.map(id => summarize(db, user, id, access.task(db, user, id), now))
+  almanac = Almanac(db, user, page.rows)
+  rows = page.rows.map(id => {
+    task = access.task(db, user, id)
+    summarize(db, user, id, task, almanac.days_off(db.spells, task), now)
+  })
+
   ServerPage { rows, total: page.total, query: page.query }
 }
 

@@ -1,6 +1,8 @@
 // What someone holds now, and what they're waiting to get back.
 import server/backend { Now, User }
 import ./access { own_task }
+import ./almanac { Almanac }
+import ./days_off { DaysOff }
 import ./state { State }
 import ./summaries { Summary, is_summary_of, summarize }
 
@@ -19,7 +21,9 @@ export query mine(user: User, db: State, now: Now) -> Board {
   claim succeeds and is_pile(result.waiting, :waiting, db, user.id, now)
   claim succeeds and is_pile(result.upcoming, :upcoming, db, user.id, now)
 
-  var cards = access.open_ids(db, user).map(id => card_for(db, user, id, now))
+  ids = access.open_ids(db, user)
+  almanac = Almanac(db, user, ids)
+  var cards = ids.map(id => card_for(db, user, almanac, id, now))
   cards.sort_by(card => card.due)
   board = Board {
     holding: those_in(:holding, cards),
@@ -33,7 +37,7 @@ export query mine(user: User, db: State, now: Now) -> Board {
   board
 }
 
-fn card_for(db: State, user: User, id: Str, now: Moment) -> Card {
+fn card_for(db: State, user: User, almanac: Almanac, id: Str, now: Moment) -> Card {
   claim if pile_of(db, user.id, id) is not none {
     succeeds and result.summary.id == id and is_true(result, db, user.id, now)
   }
@@ -47,7 +51,8 @@ fn card_for(db: State, user: User, id: Str, now: Moment) -> Card {
     :upcoming
   }
 
-  Card { pile, due: task.due, summary: summarize(db, user, id, task, now) }
+  off = almanac.days_off(db.spells, task)
+  Card { pile, due: task.due, summary: summarize(db, user, id, task, off, now) }
 }
 
 fn those_in(pile: Pile, cards: [Card]) -> List<Summary> {
@@ -88,7 +93,7 @@ spec fn is_pile(cards: [Summary], pile: Pile, db: State, person: Str, now: Momen
   has_no_others = every card in cards {
     own_task(db, person, card.id) is some(task)
       and pile_of(db, person, card.id) == pile
-      and is_summary_of(card, db, card.id, task, now)
+      and is_summary_of(card, card.id, task, DaysOff(db.spells, task), now)
   }
 
   misses_none = every id: Text {
@@ -110,7 +115,7 @@ spec fn is_true(card: Card, db: State, person: Str, now: Moment) -> Bool {
   own_task(db, person, card.summary.id) is some(task)
     and pile_of(db, person, card.summary.id) == card.pile
     and card.due == due_of(db, card.summary.id)
-    and is_summary_of(card.summary, db, card.summary.id, task, now)
+    and is_summary_of(card.summary, card.summary.id, task, DaysOff(db.spells, task), now)
 }
 
 spec fn are_by_due(cards: [Card]) -> Bool {

@@ -14,13 +14,23 @@ import ./spells { Spells }
 pub type DaysOff { week: Week, former_weeks: List<FormerWeek>, holidays: Spans, away: Spans }
 
 pub fn DaysOff.new(saved: Spells, task: Task) -> DaysOff {
-  // No later day of a closed task is counted.
-  marked = if task.is_open() { settle(saved, task, Int.max_value()) } else { task.settled }
+  // A closed task has settled every day that's counted.
+  if not task.is_open() { return as_settled(task, task.settled) }
+
+  (holidays, away) = lookups_for(task)
+  of_open(task, look_up(saved, holidays), look_up(saved, away))
+}
+
+pub fn of_open(task: Task, holidays: Spans, away: Spans) -> DaysOff {
+  as_settled(task, extended(task, holidays, away, Int.max_value()))
+}
+
+fn as_settled(task: Task, take settled: Settled) -> DaysOff {
   DaysOff {
     week: task.week,
     former_weeks: former_weeks(task),
-    holidays: Spans(marked.holidays),
-    away: Spans(marked.away),
+    holidays: Spans(settled.holidays),
+    away: Spans(settled.away),
   }
 }
 
@@ -44,9 +54,31 @@ fn DaysOff.is_workday(self, day: Int) -> Bool {
 
 // What the task has settled, with the later days before `until` added.
 pub fn settle(saved: Spells, task: Task, until: Int) -> Settled {
+  (holidays, away) = lookups_for(task)
+  extended(task, look_up(saved, holidays), look_up(saved, away), until)
+}
+
+fn extended(task: Task, holidays: Spans, away: Spans, until: Int) -> Settled {
   zone = tzdata.load(task.zone) else panic("a task is only started in a known zone")
-  (from, holder) = (task.first_unsettled_day(zone), task.unsettled_holder())
-  holidays = task.settled.holidays + spells.days_of(saved, spells.office, zone, from, until)
-  away = task.settled.away + spells.days_of(saved, holder, zone, from, until)
-  Settled { holidays: Spans(holidays).runs, away: Spans(away).runs }
+  from = task.first_unsettled_day(zone)
+  Settled {
+    holidays: task.settled.holidays + holidays.within(from, until),
+    away: task.settled.away + away.within(from, until),
+  }
+}
+
+pub data Lookup { whose: Text, zone: Text, from: Int }
+
+// For the holidays, and for the time away. `from` is rounded down so that tasks can share them.
+pub fn lookups_for(task: Task) -> (Lookup, Lookup) {
+  from = task.last_turn().day - task.last_turn().day.floor_mod(256)
+  (
+    Lookup { whose: spells.office, zone: task.zone, from },
+    Lookup { whose: task.unsettled_holder(), zone: task.zone, from },
+  )
+}
+
+pub fn look_up(saved: Spells, lookup: Lookup) -> Spans {
+  zone = tzdata.load(lookup.zone) else panic("a task is only started in a known zone")
+  spells.days_of(saved, lookup.whose, zone, lookup.from)
 }

@@ -41,6 +41,11 @@ pub fn Spans.last_in_a_row(self, day: Int) -> Int? {
   if run.from <= day { run.until - 1 } else { none }
 }
 
+pub fn Spans.within(self, from: Int, until: Int) -> List<Span> {
+  @runs.map(run => Span { from: max(from, run.from), until: min(until, run.until) })
+    .filter(span => span.from < span.until)
+}
+
 pub spec fn covers(spans: [Span], day: Int) -> Bool {
   any span in spans { span.from <= day < span.until }
 }

@@ -3,7 +3,7 @@ import time { DayNumber }
 import zone { Zone }
 import server/store
 import ./calendar
-import ./spans { Span }
+import ./spans { Span, Spans }
 
 // A holiday is a spell of one day that has this in place of a person's id.
 pub const office = "office"
@@ -19,7 +19,7 @@ pub data Spell {
   where first <= last
 
 // By owner and last day, so that the spells of years gone by are never read.
-pub data SpellIndexes { ending: store.Index<(Text, DayNumber)> }
+pub data SpellIndexes { ending: store.Index<(Text, Int)> }
 
 pub SpellIndexes is store.Indexes<Text, Spell> {
   fn add_keys(edit self, _id: Text, spell: Spell) { @ending.add((spell.whose, spell.last)) }
@@ -33,15 +33,18 @@ pub fn standing(spells: Spells, whose: Str, day: DayNumber) -> List<(Text, Spell
   rows.filter(row => row.1.removed is none)
 }
 
-// The days in `from..until` that were in a spell of theirs as they ended in this zone, or will be.
-pub fn days_of(spells: Spells, whose: Str, zone: Zone, from: DayNumber, until: Int) -> List<Span> {
-  spells.all_by(it => it.ending).under(whose).from((whose, from)).values().map(spell => {
-    (added, end) = (calendar.day_at(zone, spell.added), min(until, spell.last + 1))
-    Span {
-      from: max(from, max(spell.first, added)),
-      until: if spell.removed is some(at) { min(end, calendar.day_at(zone, at)) } else { end },
-    }
-  })
+// The days from `from` on that were in a spell of theirs as they ended in this zone, or will be.
+pub fn days_of(spells: Spells, whose: Str, zone: Zone, from: Int) -> Spans {
+  theirs = spells.all_by(it => it.ending).under(whose).from((whose, from)).values()
+  Spans(theirs.map(spell => spell.days_in(zone, from)))
+}
+
+fn Spell.days_in(self, zone: Zone, from: Int) -> Span {
+  end: Int = @last + 1
+  Span {
+    from: max(from, max(@first, calendar.day_at(zone, @added))),
+    until: if @removed is some(at) { min(end, calendar.day_at(zone, at)) } else { end },
+  }
 }
 
 // The only changes that the store allows are to add a spell and to remove it, as of now.

@@ -52,18 +52,18 @@ pub data Summary {
 export query one(user: User, db: State, now: Now, id: Text) -> Summary {
   claim succeeds == (access.own_task(db, user.id, id) is not none)
   claim if succeeds {
-    db.task(id) is some(saved) and is_summary_of(result, db, id, saved, now)
+    db.task(id) is some(saved) and is_summary_of(result, id, saved, DaysOff(db.spells, saved), now)
   }
 
-  summarize(db, user, id, access.task(db, user, id), now)
+  task = access.task(db, user, id)
+  summarize(db, user, id, task, DaysOff(db.spells, task), now)
 }
 
-pub fn summarize(db: State, user: User, id: Str, task: Task, now: Moment) -> Summary {
+pub fn summarize(db: State, user: User, id: Str, task: Task, off: DaysOff, now: Moment) -> Summary {
   claim result.id == id
-  claim is_summary_of(result, db, id, task, now)
+  claim is_summary_of(result, id, task, off, now)
 
   (today, people, turn) = (task.today(now), faces_on(db, user, task), task.last_turn())
-  off = DaysOff(db.spells, task)
   shares = days.shares(task, off, today)
   holders = shares[task.seat_of(turn.holder) else panic("every holder is a participant")]
   Summary {
@@ -109,8 +109,14 @@ fn among(people: [Face], id: Str) -> Face {
 
 // ## What the page has to be sent
 
-pub spec fn is_summary_of(summary: Summary, db: State, id: Str, task: Task, now: Moment) -> Bool {
-  (today, off) = (task.today(now), DaysOff(db.spells, task))
+pub spec fn is_summary_of(
+  summary: Summary,
+  id: Str,
+  task: Task,
+  off: DaysOff,
+  now: Moment,
+) -> Bool {
+  today = task.today(now)
   summary.id == id
     and summary.version == Version { id, revision: task.revision }
     and has_standing_of(summary, task)

@@ -6,7 +6,6 @@ import server/backend { Now, Staff, Tx, User }
 import ./access
 import ./calendar
 import ./faces { Face }
-import ./spans { Spans }
 import ./spells { Spell, office }
 import ./state { State }
 
@@ -45,7 +44,7 @@ export query away_today(_user: User, db: State, now: Now, zone: Text) -> WhoIsAw
   loaded = calendar.device_zone(zone)
   today = calendar.day_at(loaded, now)
   people = db.names.all().keys().filter_map(person => {
-    away = Spans(spells.days_of(db.spells, person, loaded, today, Int.max_value()))
+    away = spells.days_of(db.spells, person, loaded, today)
     Away { person, through: Date.from_day_number(try away.last_in_a_row(today)) }
   })
 
@@ -54,8 +53,8 @@ export query away_today(_user: User, db: State, now: Now, zone: Text) -> WhoIsAw
 
 // The holidays of a task in this zone that starts on `first`, including those that have passed.
 export query holidays_from(_user: User, db: State, zone: Text, first: Date) -> List<Int> {
-  found = spells.days_of(db.spells, office, calendar.device_zone(zone), first.day_number(), Int.max_value())
-  Spans(found).runs.flat_map(run => List.filled_by(run.until - run.from, i => run.from + i))
+  found = spells.days_of(db.spells, office, calendar.device_zone(zone), first.day_number())
+  found.runs.flat_map(run => List.filled_by(run.until - run.from, i => run.from + i))
 }
 
 export mutation add_away(

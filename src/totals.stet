@@ -4,11 +4,11 @@ import unicode
 import server/backend { Now, User }
 import ../share/periods { recent_days }
 import ./access
+import ./almanac { Almanac }
 import ./days { Share }
 import ./days_off { DaysOff }
 import ./faces { Face }
 import ./model { Task }
-import ./spells { Spells }
 import ./state { State }
 
 // `days_over` is added up task by task, so being quick on one doesn't excuse being slow on another.
@@ -42,21 +42,26 @@ export query by_person(user: User, db: State, now: Now) -> List<Total> {
 // The claim on `by_person` calls this too, so it needs its own.
 fn recent_rows(db: State, user: User, now: Moment) -> List<Row> {
   claim succeeds and identical(result, access.all_ids(db, user).flat_map(id => {
-    if db.task(id) is some(saved) { rows_of(db.spells, saved, saved.today(now)) } else { [] }
+    if db.task(id) is some(saved) {
+      rows_of(saved, DaysOff(db.spells, saved), saved.today(now))
+    } else {
+      []
+    }
   }))
 
+  almanac = Almanac(db, user, access.open_ids(db, user))
   access.all_ids(db, user).flat_map(id => {
     task = access.task(db, user, id)
-    rows_of(db.spells, task, task.today(now))
+    rows_of(task, almanac.days_off(db.spells, task), task.today(now))
   })
 }
 
-fn rows_of(spells: Spells, task: Task, today: DayNumber) -> List<Row> {
+fn rows_of(task: Task, off: DaysOff, today: DayNumber) -> List<Row> {
   spec is_old = task.closing is some(closed) and today - closed.day > recent_days
   claim if is_old {
     result.is_empty()
   } else {
-    result.map(row => row.share) == days.shares(task, DaysOff(spells, task), today)
+    result.map(row => row.share) == days.shares(task, off, today)
   }
 
   claim every row in result {
@@ -64,7 +69,7 @@ fn rows_of(spells: Spells, task: Task, today: DayNumber) -> List<Row> {
   }
 
   if today - days.end_day(task, today) > recent_days { return [] }
-  days.shares(task, DaysOff(spells, task), today).map(share => Row {
+  days.shares(task, off, today).map(share => Row {
     share,
     is_holding: task.is_open() and task.last_turn().holder == share.person,
   })

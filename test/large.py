@@ -1,5 +1,6 @@
 #!/usr/bin/env python3
-"""Gives the built server years of tasks, two of them very long, and checks that every list answers."""
+"""Gives the built server years of tasks and days off, with two very long tasks, and checks that every list answers."""
+import datetime
 import http.client
 import json
 import os
@@ -9,6 +10,7 @@ import time
 import uuid
 
 TASKS, OPEN_TASKS, LONG_TASK_TURNS, REPLANS = 1500, 100, 500, 1000
+SPELLS = 1000
 EMAIL, PASSWORD = "admin@example.com", "only-for-this-test"
 
 
@@ -42,9 +44,23 @@ def start_task(client, me):
     return client.call("plans/start", zone="Europe/London", plan=plan, first=first)
 
 
+def add_days_off(client):
+    # These start tomorrow, so that midnight can't come in between.
+    today = datetime.datetime.now(datetime.timezone.utc).date()
+    days = [str(today + datetime.timedelta(ahead)) for ahead in range(1, 731)]
+    for day in days:
+        client.call("time_off/add_holiday", zone="UTC", date=day)
+    for count in range(SPELLS):
+        spell = days[count % len(days):][: 1 + count % 30]
+        client.call("time_off/add_away", zone="UTC", first=spell[0], last=spell[-1])
+    assert len(client.call("time_off/coming", zone="UTC")["absences"]) == SPELLS
+    assert len(client.call("time_off/holidays_from", zone="UTC", first="2000-01-01")) == len(days)
+
+
 def check(client):
     client.call("account/sign_in", email=EMAIL, password=PASSWORD)
     me = client.call("faces/colleagues")[0]["id"]
+    add_days_off(client)
     ids = [start_task(client, me) for _ in range(TASKS)]
     for closed in ids[OPEN_TASKS:]:
         client.call("closing/close", seen={"id": closed, "revision": 1}, outcome="finished")
