@@ -1,3 +1,4 @@
+import tasks
 import test_tabs { css, open_blank_tab }
 import server/scenarios { anonymous, wait }
 import ./account { sign_in_by_form, signed_in }
@@ -120,6 +121,34 @@ test "a refusal says why, and keeps what was typed" {
     }
 
     expect tab.is_visible("Nobody has any time away coming.")
+  })
+}
+
+test "a holiday that two people add at once is listed once, and their time away is all kept" {
+  play(() => {
+    clerks = [Worker("Di", :staff), Worker("Ed", :staff)]
+    calls = [
+      Server.time_off.add_holiday("UTC", march(3)),
+      Server.time_off.add_away("UTC", march(3), march(4)),
+    ]
+    statuses = simulate(
+      only: [],
+      () => tasks.map_index(4, i => clerks[i % 2].client.post_call(calls[i / 2]).status()),
+    )
+    coming = clerks[0].sees_coming()
+    expect statuses == [200, 200, 200, 200] and coming.holidays.size == 1
+    expect coming.absences.map(it => it.person.name) == ["Di", "Ed"]
+  })
+}
+
+test "time away is saved once, even if the server crashes or its disk fails" {
+  play(() => {
+    bo = Worker("Bo")
+    call = Server.time_off.add_away("UTC", march(3), march(4))
+    retrying = bo.client.with_header("idempotency-key", "one-spell")
+    _ = simulate(() => retrying.post_call(call))
+    retrying.send(call)
+    expect bo.sees_coming().absences.size == 1
   })
 }
 
