@@ -34,11 +34,11 @@ view NewTaskScreen() at "/new" in Shell {
 }
 
 view NewTaskForm(people: [Face], me: Face) {
-  var draft = Draft<Plan>.blank()
-    .preset((edit plan) => {
-      plan.participants.set([Participant { person: me.id, allowance: 1 }])
-      plan.week.set(weeks.monday_to_friday)
-    })
+  var draft = Draft<Plan>.blank().preset((edit plan) => {
+    plan.participants.set([Participant { person: me.id, allowance: 1 }])
+    plan.week.set(weeks.monday_to_friday)
+  })
+
   var today = locale.local_date(Clock.now()) else time.date(Clock.now())
   var zone = locale.zone_name() else "UTC"
   live away = Server.time_off.away_today(@zone)
@@ -61,7 +61,11 @@ view NewTaskForm(people: [Face], me: Face) {
           <select name="to" required>
             <option value="">"Choose…"</option>
             for person in people if ids_in(@draft).has(person.id) {
-              mark: Text = if wording.away(@away, person) is some(words) { " · {words}" } else { "" }
+              mark: Text = if wording.away(@away, person) is some(words) {
+                " · {words}"
+              } else {
+                ""
+              }
               <option value={person.id}>"{person.name}{mark}"</option>
             }
           </select>

@@ -29,7 +29,9 @@ pub view PlanFields(edit plan: Draft<Plan>, start: Date, zone: Str, people: [Fac
   <div class="card stack">
     <hgroup>
       <h2>"People and allowances"</h2>
-      <p>"An allowance is how many working days someone may hold the task, across all their turns."</p>
+      <p>
+        "An allowance is how many working days someone may hold the task, across all their turns."
+      </p>
     </hgroup>
     for i, id in ids_in(@plan) key id {
       person = people.first_where(it => it.id == id) else disabled_face(id)
@@ -119,7 +121,8 @@ view PersonPicker(people: [Face], on.pick: Face) {
 view Budget(plan: Draft<Plan>, start: Date, zone: Str) {
   live holidays = Server.time_off.holidays_from(zone, start)
 
-  (some(due), some(week), some(days_off)) = (plan.due.value(), plan.week.value(), @holidays) else return
+  (some(due), some(week), some(days_off)) =
+    (plan.due.value(), plan.week.value(), @holidays) else return
 
   if due < start { return }
 

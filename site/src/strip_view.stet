@@ -25,7 +25,12 @@ pub view Strip(summary: Summary, is_large: Bool = false) {
         <Label percent={due} text="Due {wording.date(summary.due, summary.end)}"/>
       </div>
     }
-    <div class="track" class.dense={summary.segments.size > 24} role="img" aria-label={describe_all(summary)}>
+    <div
+      class="track"
+      class.dense={summary.segments.size > 24}
+      role="img"
+      aria-label={describe_all(summary)}
+    >
       for segment in summary.segments key segment.stretch.first_day {
         <div
           class="segment color-{segment.holder.color}"

@@ -47,7 +47,9 @@ view TimeOffScreen() at "/time-off" in Shell {
             <button>"Add a holiday"</button>
           </form>
         }
-        if @coming is some(coming) { <Holidays holidays={coming.holidays} may_remove={@is_staff}/> }
+        if @coming is some(coming) {
+          <Holidays holidays={coming.holidays} may_remove={@is_staff}/>
+        }
       </div>
     </div>
   </main>

@@ -22,7 +22,16 @@ TotalRow is fields.Fields
 
 fn TotalRow.new(total: Total) -> TotalRow {
   Total { person, days, days_off, days_over, late_days, holding, tasks, .. } = total
-  TotalRow { id: person.id, name: person.name, days, days_off, days_over, late_days, holding, tasks }
+  TotalRow {
+    id: person.id,
+    name: person.name,
+    days,
+    days_off,
+    days_over,
+    late_days,
+    holding,
+    tasks,
+  }
 }
 
 view TotalsScreen() at "/days" in Shell {
