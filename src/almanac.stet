@@ -1,7 +1,7 @@
 // Reads the holidays and each holder's time away once for a whole list, and not for every task.
 import server/backend { User }
 import ./access
-import ./days_off { DaysOff, Lookup, look_up }
+import ./days_off { DaysOff, Lookup, look_up, lookups_for }
 import ./model { Task }
 import ./spans { Spans }
 import ./spells { Spells }
@@ -9,22 +9,34 @@ import ./state { State }
 
 pub type Almanac { found: Map<Lookup, Spans> }
 
-pub fn Almanac.new(db: State, user: User, ids: [Text]) -> Almanac {
+// Has all that the user's open tasks need. A closed task needs nothing.
+pub fn Almanac.new(db: State, user: User) -> Almanac {
+  claim succeeds and result.is_of(db.spells)
+
+  look_up_each(
+    db.spells,
+    access.open_ids(db, user).map(id => lookups_for(access.task(db, user, id))),
+  )
+}
+
+fn look_up_each(saved: Spells, lookups: [(Lookup, Lookup)]) -> Almanac {
+  claim result.is_of(saved)
+
   var found = Map<Lookup, Spans>()
-  for lookup in ids.flat_map(id => lookups_for(access.task(db, user, id))) {
-    if not found.has(lookup) { found[lookup] = look_up(db.spells, lookup) }
+  for (holidays, away) in lookups {
+    if not found.has(holidays) { found[holidays] = look_up(saved, holidays) }
+    if not found.has(away) { found[away] = look_up(saved, away) }
   }
 
   Almanac { found }
 }
 
-fn lookups_for(task: Task) -> List<Lookup> {
-  (holidays, away) = days_off.lookups_for(task)
-  if task.is_open() { [holidays, away] } else { [] }
-}
-
 pub fn Almanac.days_off(self, saved: Spells, task: Task) -> DaysOff {
-  lookups = days_off.lookups_for(task)
+  claim if @is_of(saved) {
+    DaysOff(saved, task) returns _ and identical(result, DaysOff(saved, task))
+  }
+
+  lookups = lookups_for(task)
   if task.is_open()
       and @found.get(lookups.0) is some(holidays)
       and @found.get(lookups.1) is some(away) {
@@ -32,4 +44,12 @@ pub fn Almanac.days_off(self, saved: Spells, task: Task) -> DaysOff {
   }
 
   DaysOff(saved, task)
+}
+
+pub spec fn Almanac.is_of(self, saved: Spells) -> Bool {
+  opaque
+
+  every lookup, spans in @found {
+    look_up(saved, lookup) returns _ and identical(spans, look_up(saved, lookup))
+  }
 }

@@ -20,17 +20,26 @@ const max_words = 100
 data Match { id: Text, title: Text, age: Int, due: Int }
 
 export query search(user: User, db: State, now: Now, query: Query) -> ServerPage<Summary> {
-  page = query.page_of(matching_ids(db, user, query, now))
-  almanac = Almanac(db, user, page.rows)
-  rows = page.rows.map(id => {
-    task = access.task(db, user, id)
-    summarize(db, user, id, task, almanac.days_off(db.spells, task), now)
-  })
+  claim succeeds == (query.search_words().size <= max_words)
 
+  almanac = Almanac(db, user)
+  page = query.page_of(matching_ids(db, user, query, now))
+  rows = page.rows.map(id => row_for(db, user, almanac, id, now))
   ServerPage { rows, total: page.total, query: page.query }
 }
 
+fn row_for(db: State, user: User, almanac: Almanac, id: Str, now: Moment) -> Summary {
+  claim succeeds == (access.own_task(db, user.id, id) is not none)
+
+  task = access.task(db, user, id)
+  summarize(db, user, id, task, almanac.days_off(db.spells, task), now)
+}
+
 fn matching_ids(db: State, user: User, query: Query, now: Moment) -> List<Text> {
+  claim if succeeds {
+    every id in result { access.own_task(db, user.id, id) is not none }
+  }
+
   (words, chosen) = (query.search_words(), query.filter_values("outcome"))
   if words.size > max_words { fail calls.invalid("Search for up to {max_words} words.") }
 
@@ -48,6 +57,8 @@ fn as_match(
   statuses: [Status],
   now: Moment,
 ) -> Match? {
+  claim if result is some(it) { it.id == id }
+
   if not statuses.has(status_of(task, now)) { return none }
   if not has_words(text_of(db, task), words) { return none }
   Match { id, title: task.title, age: days.age(task, task.today(now)), due: task.due }
@@ -67,6 +78,8 @@ fn text_of(db: State, task: Task) -> Text {
 }
 
 fn in_order(take found: List<Match>, query: Query) -> List<Match> {
+  claim is_permutation(result, old found)
+
   order = query.order("-due")
   match order.field {
     "title" => found.sort_by(it => unicode.name_key(it.title))

@@ -21,9 +21,8 @@ export query mine(user: User, db: State, now: Now) -> Board {
   claim succeeds and is_pile(result.waiting, :waiting, db, user.id, now)
   claim succeeds and is_pile(result.upcoming, :upcoming, db, user.id, now)
 
-  ids = access.open_ids(db, user)
-  almanac = Almanac(db, user, ids)
-  var cards = ids.map(id => card_for(db, user, almanac, id, now))
+  almanac = Almanac(db, user)
+  var cards = access.open_ids(db, user).map(id => card_for(db, user, almanac, id, now))
   cards.sort_by(card => card.due)
   board = Board {
     holding: those_in(:holding, cards),
@@ -38,7 +37,7 @@ export query mine(user: User, db: State, now: Now) -> Board {
 }
 
 fn card_for(db: State, user: User, almanac: Almanac, id: Str, now: Moment) -> Card {
-  claim if pile_of(db, user.id, id) is not none {
+  claim if almanac.is_of(db.spells) and pile_of(db, user.id, id) is not none {
     succeeds and result.summary.id == id and is_true(result, db, user.id, now)
   }
 
@@ -91,9 +90,7 @@ spec fn pile_of(db: State, person: Str, id: Str) -> Pile? {
 // and the earliest due date is first.
 spec fn is_pile(cards: [Summary], pile: Pile, db: State, person: Str, now: Moment) -> Bool {
   has_no_others = every card in cards {
-    own_task(db, person, card.id) is some(task)
-      and pile_of(db, person, card.id) == pile
-      and is_summary_of(card, card.id, task, DaysOff(db.spells, task), now)
+    pile_of(db, person, card.id) == pile and is_true_summary(card, db, person, now)
   }
 
   misses_none = every id: Text {
@@ -112,10 +109,17 @@ spec fn is_pile(cards: [Summary], pile: Pile, db: State, person: Str, now: Momen
 spec fn due_of(db: State, id: Str) -> Int { db.task(id)?.due else 0 }
 
 spec fn is_true(card: Card, db: State, person: Str, now: Moment) -> Bool {
-  own_task(db, person, card.summary.id) is some(task)
-    and pile_of(db, person, card.summary.id) == card.pile
+  pile_of(db, person, card.summary.id) == card.pile
     and card.due == due_of(db, card.summary.id)
-    and is_summary_of(card.summary, card.summary.id, task, DaysOff(db.spells, task), now)
+    and is_true_summary(card.summary, db, person, now)
+}
+
+spec fn is_true_summary(summary: Summary, db: State, person: Str, now: Moment) -> Bool {
+  opaque
+
+  own_task(db, person, summary.id) is some(task)
+    and DaysOff(db.spells, task) returns _
+    and is_summary_of(summary, summary.id, task, DaysOff(db.spells, task), now)
 }
 
 spec fn are_by_due(cards: [Card]) -> Bool {

@@ -11,7 +11,11 @@ pub fn device_zone(name: Str) -> Zone {
   tzdata.load(name) else fail calls.invalid("Your device's time zone isn't one that we know.")
 }
 
-pub fn on_device(zone: Str, moment: Moment) -> DayNumber { day_at(device_zone(zone), moment) }
+pub fn on_device(zone: Str, moment: Moment) -> DayNumber {
+  claim if succeeds { day_in(zone, moment) == result } else { day_in(zone, moment) is none }
+
+  day_at(device_zone(zone), moment)
+}
 
 // Loading a zone takes far longer than this, so load it once for several moments.
 pub fn day_at(zone: Zone, moment: Moment) -> DayNumber { zone.to_local(moment).date.day_number() }

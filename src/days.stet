@@ -120,10 +120,22 @@ pub fn shares(task: Task, off: DaysOff, today: DayNumber) -> List<Share> {
 // The first day from today on that would be over if the holder still had the task at its end. It's
 // none if they're already over, or the task is closed.
 pub fn pass_by(task: Task, off: DaysOff, today: DayNumber, holders: Share) -> DayNumber? {
+  proved require is_share_of_holder(holders, task, off, end_day(task, today))
+  claim is_date_to_pass_by(result, task, off, end_day(task, today))
+
   if not task.is_open() or holders.days_over > 0 { return none }
 
   var left = holders.allowance - holders.days_used
   for day in end_day(task, today)..=last_day {
+    invariant left >= 0
+      and left == holders.allowance - days_used(task, off, task.last_turn().holder, day)
+    invariant every earlier in end_day(task, today)..day {
+      not is_over(task, off, task.last_turn().holder, earlier)
+    }
+
+    prove held_at_end_of(task, task.last_turn().holder, day)
+    prove days_used(task, off, task.last_turn().holder, day + 1)
+      == days_used(task, off, task.last_turn().holder, day) + Int(not off.has(day))
     if off.has(day) { continue }
     if left == 0 { return day }
     left -= 1
@@ -148,6 +160,17 @@ fn count_by_seat(task: Task, from: DayNumber, until: DayNumber) -> List<Int> {
 
 // Gives the days off, and those of them that were only off because their holder was away.
 fn off_by_seat(task: Task, off: DaysOff, until: DayNumber) -> (List<Int>, List<Int>) {
+  claim result.0.size == task.participants.size and result.1.size == task.participants.size
+  claim every seat, it in task.participants {
+    result.0[seat]
+      == days_held(task, it.person, task.turns[0].day, until)
+        - days_used(task, off, it.person, until)
+  }
+
+  claim every seat, it in task.participants {
+    result.1[seat] == days_away(task, off, it.person, until)
+  }
+
   var all = List.filled(task.participants.size, 0), away = copy all
   for day in task.first_day()..until {
     if not off.has(day) { continue }
@@ -173,6 +196,12 @@ fn excused_by_seat(task: Task, off: DaysOff, until: DayNumber) -> (List<Int>, Li
   var used = List.filled(task.participants.size, 0), over = copy used, late = copy used
   if not former_plans.has_any(task) {
     prove every it in task.participants { excused_late_days(task, it.person, until) == 0 }
+    prove every it in task.participants { excused_days_over(task, off, it, until) == 0 } by {
+      if tzdata.load(task.zone) is some(zone) {
+        prove former_plans.list(task, zone, :allowance_of(it.person)).is_empty()
+      }
+    }
+
     return (over, late)
   }
 
@@ -188,6 +217,10 @@ fn excused_by_seat(task: Task, off: DaysOff, until: DayNumber) -> (List<Int>, Li
     }
 
     seat = seat_at_end_of(task, day)
+    prove every i, it in task.participants {
+      days_used(task, off, it.person, day + 1) == used[i] + Int(i == seat and not off.has(day))
+    }
+
     if day < task.due and was_late(due_dates, day) { late[seat] += 1 }
     if off.has(day) { continue }
 
@@ -241,6 +274,38 @@ pub spec fn is_over(task: Task, off: DaysOff, person: Str, day: Int) -> Bool {
   held_at_end_of(task, person, day) and not off.has(day) and any it in task.participants {
     it.person == person and days_used(task, off, person, day + 1) > it.allowance
   }
+}
+
+pub spec fn is_date_to_pass_by(date: DayNumber?, task: Task, off: DaysOff, today: Int) -> Bool {
+  opaque
+
+  holder = task.last_turn().holder
+  is_already_over = any it in task.participants {
+    it.person == holder and days_used(task, off, holder, today) > it.allowance
+  }
+
+  if not task.is_open() or is_already_over { return date is none }
+  if date is some(day) and not (today <= day and is_over(task, off, holder, day)) { return false }
+  every earlier in today..(date else last_day + 1) { not is_over(task, off, holder, earlier) }
+}
+
+spec fn is_share_of_holder(share: Share, task: Task, off: DaysOff, today: Int) -> Bool {
+  holder = task.last_turn().holder
+  share.days_used == days_used(task, off, holder, today)
+    and share.days_over == max(0, share.days_used - share.allowance)
+    and any it in task.participants { it.person == holder and it.allowance == share.allowance }
+}
+
+// Someone's days over are just the days that the strip marks as over, so none of them is a day off.
+pub proof fn days_over_add_up(task: Task, off: DaysOff, seat: Size, until: Int) {
+  require seat < task.participants.size
+  decreases until - task.turns[0].day
+
+  spec it = task.participants[seat]
+  claim range_list(task.turns[0].day, until).count(day => is_over(task, off, it.person, day))
+    == max(0, days_used(task, off, it.person, until) - it.allowance)
+
+  if until > task.turns[0].day { days_over_add_up(task, off, seat, until - 1) }
 }
 
 // ## What a new plan has excused

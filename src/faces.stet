@@ -33,6 +33,8 @@ pub fn faces_on(db: State, user: User, task: Task) -> List<Face> {
 
 // Each has their usual color, unless an earlier one has taken it and another is free.
 pub fn side_by_side(db: State, user: User, ids: [Text]) -> List<Face> {
+  claim result.size == ids.size and every i, face in result { face.id == ids[i] }
+
   var faces = List<Face>()
   for id in ids {
     var face = face_of(db, user, id)

@@ -2,7 +2,7 @@
 // the clock is set back so that a day ends twice, it's late or over by the plans of both times.
 import tzdata
 import zone { Zone }
-import ../share/weeks { Week }
+import ../share/weeks { Weekdays }
 import ./days
 import ./model { Event, Task }
 import ./task_rules
@@ -12,7 +12,7 @@ pub type Term = due_date | allowance_of(Text)
 // A due date or an allowance that was replaced on the day `until`, before that day ended.
 pub data Former { limit: Int, until: Int }
 
-pub data FormerWeek { week: Week, until: Int }
+pub data FormerWeek { week: Weekdays, until: Int }
 
 pub fn has_any(task: Task) -> Bool {
   task.events.any(event => event.change is :due_moved(_, _) | :allowance_changed(_, _, _))
@@ -34,14 +34,26 @@ fn replaced_by(event: Event, task: Task, zone: Zone, term: Term) -> Former? {
 }
 
 pub fn weeks_of(task: Task, zone: Zone) -> List<FormerWeek> {
-  task.events.filter_map(event => {
-    :week_changed(week, _) = event.change else return none
-    FormerWeek { week, until: day_of(task, zone, event) }
-  })
+  claim every day: Int {
+    week_on(result, task.week, day) == week_at_end_of(task, zone, day)
+  }
+
+  var formers = List<FormerWeek>()
+  for done, event in task.events {
+    invariant every day: Int {
+      formers.first_where(it => day < it.until)?.week
+        == week_replaced(task.events[..done], task, zone, day)
+    }
+
+    :week_changed(week, _) = event.change else continue
+    formers.push(FormerWeek { week, until: day_of(task, zone, event) })
+  }
+
+  formers
 }
 
 // The week that was in force as the day ended.
-pub fn week_on(formers: [FormerWeek], current: Week, day: Int) -> Week {
+pub fn week_on(formers: [FormerWeek], current: Weekdays, day: Int) -> Weekdays {
   formers.first_where(former => day < former.until)?.week else current
 }
 
@@ -68,6 +80,78 @@ pub fn was_over(former_allowances: [Former], day: Int, used: Int) -> Bool {
 
 // ## A day is judged as it ends, and no change alters that
 
+pub spec fn week_at_end_of(task: Task, zone: Zone, day: Int) -> Weekdays {
+  week_replaced(task.events, task, zone, day) else task.week
+}
+
+// The week that was replaced by the first change to be made after this day.
+spec fn week_replaced(events: [Event], task: Task, zone: Zone, day: Int) -> Weekdays? {
+  claim if not events.any(event => event.change is :week_changed(_, _)) { result is none }
+  claim if events.all(event => made_on(task, zone, event) <= day) { result is none }
+
+  last = try events.last()
+  if week_replaced(events[..events.size - 1], task, zone, day) is some(week) { return week }
+  if last.change is :week_changed(week, _) and day < made_on(task, zone, last) {
+    week
+  } else {
+    none
+  }
+}
+
+pub proof fn week_stays(was: Task, task: Task, who: Str, now: Moment, zone: Zone, day: Int) {
+  require is_recorded_after(was, task, who, now, zone, day)
+  claim week_at_end_of(task, zone, day) == week_at_end_of(was, zone, day)
+
+  added = task.events[was.events.size..]
+  prove identical(task.events, was.events + added)
+  old_weeks_stay(was.events, was, task, zone, day)
+  new_weeks_come_later(was.events, added, task, zone, day, was.week)
+  changes = added.map(event => event.change)
+  prove task_rules.tell_all(changes, was, task)
+  prove task.week == was.week or changes.has(:week_changed(was.week, task.week))
+}
+
+proof fn old_weeks_stay(events: [Event], was: Task, task: Task, zone: Zone, day: Int) {
+  require every event in events {
+    (day < made_on(task, zone, event)) == (day < made_on(was, zone, event))
+  }
+
+  claim week_replaced(events, task, zone, day) == week_replaced(events, was, zone, day)
+
+  if events.size > 0 {
+    old_weeks_stay(events[..events.size - 1], was, task, zone, day)
+  }
+}
+
+proof fn new_weeks_come_later(
+  kept: [Event],
+  added: [Event],
+  task: Task,
+  zone: Zone,
+  day: Int,
+  week: Weekdays,
+) {
+  require every event in added {
+    if event.change is :week_changed(was, _) { was == week and day < made_on(task, zone, event) }
+  }
+
+  spec earlier = week_replaced(kept, task, zone, day)
+  spec has_change = added.any(event => event.change is :week_changed(_, _))
+  claim week_replaced(kept + added, task, zone, day)
+    == if earlier is none and has_change { some(week) } else { earlier }
+
+  if added.size > 0 {
+    new_weeks_come_later(kept, added[..added.size - 1], task, zone, day, week)
+  }
+}
+
+// The same as `day_of`, which a recursive function can't call since it may panic.
+spec fn made_on(task: Task, zone: Zone, event: Event) -> Int {
+  turn = task.turns.get(event.turn) else return 0
+  day = turn.day_at(zone, event.at)
+  min(day, task.turns.get(event.turn + 1)?.day else day)
+}
+
 // It shows as late or as an excused late day.
 spec fn ended_late(task: Task, zone: Zone, day: Int) -> Bool {
   day >= task.due or was_late(list(task, zone, :due_date), day)
@@ -88,6 +172,7 @@ pub proof fn day_ends_under_current_plan(task: Task, zone: Zone, person: Str, da
     task.turns.get(event.turn) is some(turn) and turn.day_at(zone, event.at) <= day
   }
 
+  claim week_at_end_of(task, zone, day) == task.week
   claim ended_late(task, zone, day) == (day >= task.due)
   claim ended_over(task, zone, person, day, used)
     == any it in task.participants { it.person == person and used > it.allowance }
@@ -164,6 +249,18 @@ spec fn is_allowed_after(
   zone: Zone,
   day: Int,
 ) -> Bool {
+  is_recorded_after(was, task, who, now, zone, day)
+    and task.due >= min(was.due, was.today(now))  // as `is_fair_plan` requires
+}
+
+spec fn is_recorded_after(
+  was: Task,
+  task: Task,
+  who: Str,
+  now: Moment,
+  zone: Zone,
+  day: Int,
+) -> Bool {
   tzdata.load(was.zone) is some(loaded)
     and identical(loaded, zone)
     and was.events.all(event => 0 <= event.turn < was.turns.size)
@@ -171,7 +268,6 @@ spec fn is_allowed_after(
     and task_rules.keeps_past(was, task)
     and task_rules.is_honest_pass(was, task, who, now)
     and task_rules.is_planner_allowed(was, task, who)
-    and task.due >= min(was.due, was.today(now))  // as `is_fair_plan` requires
     and task_rules.is_all_recorded(was, task)
     and task_rules.is_honest_record(was, task, who, now)
 }

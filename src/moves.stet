@@ -31,13 +31,16 @@ export mutation pass(user: User, edit db: State, edit tx: Tx, seen: Seen<Version
   claim if tx.saves_nothing() { (old tx).saves_nothing() }
 
   // Nor is a valid pass lost to a panic, short of a time zone that's no longer known, the last
-  // revision that an Int can hold, or a damaged store under the queue of mail.
+  // revision that an Int can hold, or a damaged store under the spells or the queue of mail.
   claim never panics except [
     model.Task.today,
+    days_off.known_zone,
     state.State.save,
     bytes.slipped,
     snap.check_all_applied,
     snap.Leaf.check_counts,
+    store.panic_index_is_not_built,
+    store.panic_row_is_left_out,
     store.panic_key_has_wrong_type,
     store.panic_missing_row,
     store.panic_no_open_store,

@@ -86,7 +86,7 @@ export mutation update(
       and was.lead == user.id
       and was.closing is none
       and change.over(plan_of(was)) returns plan
-      and is_valid_replan(old db, old tx, was, plan))
+      and is_valid_replan(old tx, was, DaysOff((old db).spells, was), plan))
   claim if succeeds {
     (old db).task(id) is some(was)
       and db.task(id) is some(saved)
@@ -108,7 +108,7 @@ export mutation update(
   if due.day_number() != task.due { check_due(due, task.today(tx.now)) }
   check_participants(participants, task.lead)
   check_holders_stay(db, task, participants)
-  check_cuts(db, task, participants, task.today(tx.now))
+  check_cuts(db, task, DaysOff(db.spells, task), participants, task.today(tx.now))
   for participant in participants {
     if not task.has(participant.person) { account.check_is_active(db, tx, participant.person) }
   }
@@ -176,11 +176,13 @@ fn check_holders_stay(db: State, task: Task, participants: [Participant]) {
 }
 
 // Otherwise a lead could put someone over for days on which they had kept to their allowance.
-fn check_cuts(db: State, task: Task, participants: [Participant], today: DayNumber) {
-  claim succeeds == participants.all(it => not is_cut_too_far(db, task, it, today))
+fn check_cuts(db: State, task: Task, off: DaysOff, participants: [Participant], today: DayNumber) {
+  claim succeeds == participants.all(it => not is_cut_too_far(task, off, it, today))
 
-  shares = days.shares(task, DaysOff(db.spells, task), today)
-  for Participant { person, allowance } in participants {
+  shares = days.shares(task, off, today)
+  for done, Participant { person, allowance } in participants {
+    invariant every it in participants[..done] { not is_cut_too_far(task, off, it, today) }
+
     seat = task.seat_of(person) else continue
     share = shares[seat]
     if allowance < share.allowance and allowance < share.days_used {
@@ -220,17 +222,17 @@ spec fn is_valid_start(tx: Tx, zone: Str, plan: Plan, first_holder: Str) -> Bool
 }
 
 // A due date that has passed can stay, and so can someone who has since been disabled.
-spec fn is_valid_replan(db: State, tx: Tx, was: Task, plan: Plan) -> Bool {
+spec fn is_valid_replan(tx: Tx, was: Task, off: DaysOff, plan: Plan) -> Bool {
   (plan.due.day_number() == was.due or was.today(tx.now) <= plan.due.day_number())
     and is_team(plan.participants, was.lead)
     and was.turns.all(turn => model.includes(plan.participants, turn.holder))
     and plan.participants.all(it => was.has(it.person) or account.is_active(tx, it.person))
-    and plan.participants.all(it => not is_cut_too_far(db, was, it, was.today(tx.now)))
+    and plan.participants.all(it => not is_cut_too_far(was, off, it, was.today(tx.now)))
 }
 
 // Their allowance would be lowered, and to less than the days that they've used so far.
-spec fn is_cut_too_far(db: State, was: Task, planned: Participant, today: DayNumber) -> Bool {
-  used = days.days_used(was, DaysOff(db.spells, was), planned.person, days.end_day(was, today))
+spec fn is_cut_too_far(was: Task, off: DaysOff, planned: Participant, today: DayNumber) -> Bool {
+  used = days.days_used(was, off, planned.person, days.end_day(was, today))
   planned.allowance < used and any it in was.participants {
     it.person == planned.person and planned.allowance < it.allowance
   }

@@ -12,7 +12,11 @@ pub fn Spans.new(take spans: List<Span>) -> Spans {
 
   spans.sort_by(span => span.from)
   var runs = List<Span>()
-  for span in spans {
+  for done, span in spans {
+    invariant are_apart(runs)
+    invariant if runs.last() is some(run) { done > 0 and run.from <= spans[done - 1].from }
+    invariant every day: Int { covers(runs, day) == covers(spans[..done], day) }
+
     if span.until <= span.from { continue }
     if runs.last() is some(run) and span.from <= run.until {
       runs[runs.size - 1].until = max(run.until, span.until)
@@ -42,7 +46,12 @@ pub fn Spans.last_in_a_row(self, day: Int) -> Int? {
 }
 
 pub fn Spans.within(self, from: Int, until: Int) -> List<Span> {
-  @runs.map(run => Span { from: max(from, run.from), until: min(until, run.until) })
+  claim every day: Int {
+    covers(result, day) == (from <= day < until and covers(@runs, day))
+  }
+
+  @runs
+    .map(run => Span { from: max(from, run.from), until: min(until, run.until) })
     .filter(span => span.from < span.until)
 }
 

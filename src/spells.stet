@@ -3,7 +3,7 @@ import time { DayNumber }
 import zone { Zone }
 import server/store
 import ./calendar
-import ./spans { Span, Spans }
+import ./spans { Span, Spans, covers }
 
 // A holiday is a spell of one day that has this in place of a person's id.
 pub const office = "office"
@@ -15,8 +15,7 @@ pub data Spell {
   last: DayNumber,
   added: Moment,
   removed: Moment? = none,
-}
-  where first <= last
+} where first <= last
 
 // By owner and last day, so that the spells of years gone by are never read.
 pub data SpellIndexes { ending: store.Index<(Text, Int)> }
@@ -29,17 +28,40 @@ pub type Spells = store.Table<Text, Spell, store.InMemory, SpellIndexes>
 
 // The spells of theirs that haven't been removed, and last until `day` or later, with their ids.
 pub fn standing(spells: Spells, whose: Str, day: DayNumber) -> List<(Text, Spell)> {
+  claim every (id, spell) in result {
+    spells.row(id) == spell and spell.whose == whose and spell.removed is none
+  }
+
   rows = spells.all_by(it => it.ending).under(whose).from((whose, day)).to_list()
+  prove every (id, spell) in rows { spells.row(id) == spell and spell.whose == whose }
   rows.filter(row => row.1.removed is none)
 }
 
 // The days from `from` on that were in a spell of theirs as they ended in this zone, or will be.
 pub fn days_of(spells: Spells, whose: Str, zone: Zone, from: Int) -> Spans {
+  claim every day: Int {
+    covers(result.runs, day) == (from <= day and is_in_spell(spells, whose, zone, day))
+  }
+
   theirs = spells.all_by(it => it.ending).under(whose).from((whose, from)).values()
+  prove every spell in theirs {
+    spell.whose == whose and any id: Text { spells.row(id) == spell }
+  }
+
+  prove every id: Text {
+    if spells.row(id) is some(spell) and spell.whose == whose and spell.last >= from {
+      theirs.has(spell)
+    }
+  }
+
   Spans(theirs.map(spell => spell.days_in(zone, from)))
 }
 
 fn Spell.days_in(self, zone: Zone, from: Int) -> Span {
+  claim every day: Int {
+    (result.from <= day < result.until) == (from <= day and @has(zone, day))
+  }
+
   end: Int = @last + 1
   Span {
     from: max(from, max(@first, calendar.day_at(zone, @added))),
@@ -52,6 +74,43 @@ pub fn is_honest_change(was: Spell?, spell: Spell?, now: Moment) -> Bool {
   match (was, spell) {
     (_, none) => false
     (none, some(added)) => added.added == now and added.removed is none
-    (some(kept), some(removed)) => kept.removed is none and removed == Spell { ..kept, removed: now }
+    (some(kept), some(removed)) => kept.removed is none
+      and removed == Spell { ..kept, removed: now }
   }
+}
+
+// ## For claims
+
+pub spec fn is_in_spell(spells: Spells, whose: Str, zone: Zone, day: Int) -> Bool {
+  opaque
+
+  any id: Text {
+    spells.row(id) is some(spell) and spell.whose == whose and spell.has(zone, day)
+  }
+}
+
+// It includes the day, and had been added and not yet removed as that ended.
+spec fn Spell.has(self, zone: Zone, day: Int) -> Bool {
+  @first <= day <= @last
+    and calendar.day_at(zone, @added) <= day
+    and not (@removed is some(at) and calendar.day_at(zone, at) <= day)
+}
+
+// The store's rules allow one change to turn `before` into `after`.
+pub spec fn may_become(before: Spells, after: Spells, now: Moment) -> Bool {
+  every id: Text {
+    before.row(id) == after.row(id) or is_honest_change(before.row(id), after.row(id), now)
+  }
+}
+
+pub proof fn ended_days_stay(
+  before: Spells,
+  after: Spells,
+  now: Moment,
+  whose: Str,
+  zone: Zone,
+  day: Int,
+) {
+  require may_become(before, after, now) and day < calendar.day_at(zone, now)
+  claim is_in_spell(after, whose, zone, day) == is_in_spell(before, whose, zone, day)
 }

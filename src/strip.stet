@@ -17,25 +17,57 @@ pub fn stretches(task: Task, off: DaysOff, today: DayNumber) -> List<Stretch> {
   var unused = task.participants.map(participant => Int(participant.allowance))
   var found = List<Stretch>()
   for position, turn in task.turns {
+    invariant is_strip_of(found, task, off, days.turn_start(task, position, today))
+    invariant are_left(unused, task, off, days.turn_start(task, position, today))
+
+    proof days.turn_is_holders(task, position, today, turn.holder)
     seat = task.seat_of(turn.holder) else panic("every holder is a participant")
     for day in turn.day..turn.day + days.in_turn(task, position, today) {
+      invariant is_strip_of(found, task, off, day) and are_left(unused, task, off, day)
+      invariant if day > turn.day { found.last()?.holder == turn.holder }
+
+      prove every i, it in task.participants { held_at_end_of(task, it.person, day) == (i == seat) }
+      prove every i, it in task.participants {
+        days.days_used(task, off, it.person, day + 1)
+          == days.days_used(task, off, it.person, day) + Int(i == seat and not off.has(day))
+      }
+
       mark: Mark = if off.has(day) { :off } else if unused[seat] > 0 { :within } else { :over }
       if mark is not :off { unused[seat] -= 1 }
-      if day > turn.day and found[found.size - 1].mark == mark {
-        found[found.size - 1].days += 1
-      } else {
-        found.push(Stretch { holder: turn.holder, first_day: day, days: 1, mark })
-      }
+      next = Stretch { holder: turn.holder, first_day: day, days: 1, mark }
+      add_day(edit found, next, day > turn.day, task, off)
     }
   }
 
   found
 }
 
+fn add_day(
+  edit strip: List<Stretch>,
+  take next: Stretch,
+  is_same_turn: Bool,
+  task: Task,
+  off: DaysOff,
+) {
+  proved require is_strip_of(strip, task, off, next.first_day)
+    and next.days == 1
+    and is_true(next, task, off)
+  proved require if is_same_turn { strip.last()?.holder == next.holder }
+  claim is_strip_of(strip, task, off, next.first_day + 1) and strip.last()?.holder == next.holder
+
+  if is_same_turn and strip[strip.size - 1].mark == next.mark {
+    strip[strip.size - 1].days += 1
+  } else {
+    strip.push(next)
+  }
+}
+
 // ## What a strip has to show
 
 // It has each day before `end` once, in order, under its holder and with its own mark.
 pub spec fn is_strip_of(strip: [Stretch], task: Task, off: DaysOff, end: Int) -> Bool {
+  opaque
+
   are_end_to_end(strip, task.turns[0].day, end)
     and strip.all(stretch => is_true(stretch, task, off))
 }
@@ -51,5 +83,11 @@ spec fn is_true(stretch: Stretch, task: Task, off: DaysOff) -> Bool {
     held_at_end_of(task, stretch.holder, day)
       and (stretch.mark is :off) == off.has(day)
       and (stretch.mark is :over) == days.is_over(task, off, stretch.holder, day)
+  }
+}
+
+spec fn are_left(unused: [Int], task: Task, off: DaysOff, day: Int) -> Bool {
+  unused.size == task.participants.size and every seat, it in task.participants {
+    unused[seat] == it.allowance - days.days_used(task, off, it.person, day)
   }
 }

@@ -66,7 +66,8 @@ pub fn summarize(db: State, user: User, id: Str, task: Task, off: DaysOff, now: 
   (today, people, turn) = (task.today(now), faces_on(db, user, task), task.last_turn())
   shares = days.shares(task, off, today)
   holders = shares[task.seat_of(turn.holder) else panic("every holder is a participant")]
-  Summary {
+  stretches = strip.stretches(task, off, today)
+  summary = Summary {
     id,
     version: Version { id, revision: task.revision },
     actions: access.actions(db, user, task),
@@ -96,9 +97,20 @@ pub fn summarize(db: State, user: User, id: Str, task: Task, off: DaysOff, now: 
       turns: task.turns.count(held => held.holder == share.person),
       share,
     }),
-    segments: strip.stretches(task, off, today)
-      .map(stretch => Segment { holder: among(people, stretch.holder), stretch }),
+    segments: stretches.map(stretch => Segment { holder: among(people, stretch.holder), stretch }),
   }
+
+  spec end = days.end_day(task, today)
+  prove has_standing_of(summary, task) and has_dates_of(summary, task, end)
+  prove has_parts_of(summary, task, off, end)
+  prove days.is_date_to_pass_by(summary.move.pass_by?.day_number(), task, off, end)
+  prove identical(summary.segments.map(it => it.stretch), stretches)
+  prove strip.is_strip_of(summary.segments.map(it => it.stretch), task, off, end)
+  prove is_summary_of(summary, id, task, off, now) by {
+    unfold is_summary_of(summary, id, task, off, now)
+  }
+
+  summary
 }
 
 fn among(people: [Face], id: Str) -> Face {
@@ -116,12 +128,20 @@ pub spec fn is_summary_of(
   off: DaysOff,
   now: Moment,
 ) -> Bool {
+  opaque
+
   today = task.today(now)
   summary.id == id
     and summary.version == Version { id, revision: task.revision }
     and has_standing_of(summary, task)
     and has_dates_of(summary, task, days.end_day(task, today))
     and has_parts_of(summary, task, off, days.end_day(task, today))
+    and days.is_date_to_pass_by(
+      summary.move.pass_by?.day_number(),
+      task,
+      off,
+      days.end_day(task, today),
+    )
     and strip.is_strip_of(
       summary.segments.map(it => it.stretch),
       task,

@@ -208,34 +208,65 @@ pub proof fn no_blame_afterwards(
   person: Str,
   day: Int,
 ) {
-  require keeps_past(was, task)
-    and is_honest_pass(was, task, who, now)
-    and is_honest_closing(was, task, who, now)
-    and is_planner_allowed(was, task, who)
-    and is_fair_plan(was, task, spells, now)
+  require days_off.is_allowed(was, task, spells, spells, who, now)
+  require is_fair_plan(was, task, spells, now)
+  require DaysOff(spells, was) returns _ and DaysOff(spells, task) returns _
   require day < days.end_day(was, was.today(now))
   claim if day >= task.due { day >= was.due }
-  claim if days.is_over(task, DaysOff(spells, task), person, day) { days.is_over(was, DaysOff(spells, was), person, day) }
+  claim if days.is_over(task, DaysOff(spells, task), person, day) {
+    days.is_over(was, DaysOff(spells, was), person, day)
+  }
 
+  (was_off, off) = (DaysOff(spells, was), DaysOff(spells, task))
   prove every it in was.turns[0].day..day + 1 {
     held_at_end_of(task, person, it) == held_at_end_of(was, person, it)
   }
 
-  (start, today) = (was.turns[0].day, was.today(now))
-  if days.is_over(task, DaysOff(spells, task), person, day) {
-    used = days_used(was, DaysOff(spells, was), person, day + 1)
-    prove task.turns[0].day == start and start <= day
-    prove held_at_end_of(was, person, day)
-    prove days_used(task, DaysOff(spells, task), person, day + 1) == used
-    prove used <= days_used(was, DaysOff(spells, was), person, days.end_day(was, today))
+  prove every it in was.turns[0].day..day + 1 { off.has(it) == was_off.has(it) } by {
+    days_off.days_off_stay(was, task, spells, spells, who, now, it)
   }
+
+  (start, today) = (was.turns[0].day, was.today(now))
+  if days.is_over(task, off, person, day) {
+    used = days_used(was, was_off, person, day + 1)
+    prove task.turns[0].day == start and start <= day
+    prove held_at_end_of(was, person, day) and not was_off.has(day)
+    same_days_used(was, task, was_off, off, person, day + 1)
+    prove used <= days_used(was, was_off, person, days.end_day(was, today))
+    prove was.has(person) and task.has(person)
+    before = was.participants[was.seat_of(person) else never].allowance
+    after = task.participants[task.seat_of(person) else never].allowance
+    prove after < used
+    prove after >= min(before, days_used(was, was_off, person, days.end_day(was, today)))
+  }
+}
+
+proof fn same_days_used(
+  was: Task,
+  task: Task,
+  was_off: DaysOff,
+  off: DaysOff,
+  person: Str,
+  until: Int,
+) {
+  require task.turns[0].day == was.turns[0].day
+  require every day in was.turns[0].day..until {
+    held_at_end_of(task, person, day) == held_at_end_of(was, person, day)
+      and off.has(day) == was_off.has(day)
+  }
+
+  decreases until - was.turns[0].day
+  claim days_used(task, off, person, until) == days_used(was, was_off, person, until)
+
+  if until > was.turns[0].day { same_days_used(was, task, was_off, off, person, until - 1) }
 }
 
 // If a task's history has nothing new, then nobody has been made late or over, or been let off.
 pub proof fn no_blame_moves_unseen(was: Task, task: Task, spells: Spells, today: DayNumber) {
   require is_all_recorded(was, task)
-  require task.zone == was.zone
+  require task.zone == was.zone and task.settled == was.settled
   require task.turns == was.turns and task.events == was.events and task.closing == was.closing
+  require DaysOff(spells, was) returns _ and DaysOff(spells, task) returns _
   claim days.days_late(task, today) == days.days_late(was, today)
   claim every participant in was.participants { task.has(participant.person) }
   claim every earlier in days.shares(was, DaysOff(spells, was), today) {
@@ -244,6 +275,8 @@ pub proof fn no_blame_moves_unseen(was: Task, task: Task, spells: Spells, today:
     }
   }
 
+  prove task.week == was.week and task.lead == was.lead
+  prove identical(DaysOff(spells, task), DaysOff(spells, was))
   prove task.due == was.due and days.end_day(task, today) == days.end_day(was, today)
   prove every it in was.participants {
     days.excused_late_days(task, it.person, days.end_day(was, today))

@@ -65,6 +65,21 @@ export mutation add_away(
   first: Date,
   last: Date,
 ) {
+  claim succeeds
+    == (calendar.day_in(zone, (old tx).now) is some(day)
+      and day <= first.day_number() <= last.day_number() <= day + 730)
+  claim if succeeds {
+    any id: Text {
+      db.spells.differs_only_at((old db).spells, id)
+        and db.spells.row(id) is some(saved)
+        and saved.whose == tx.user_id
+        and saved.first == first.day_number()
+        and saved.last == last.day_number()
+    }
+  }
+
+  claim identical(db.tasks, (old db).tasks)
+
   today = calendar.on_device(zone, tx.now)
   check_date(first, today, field: "first")
   if last.day_number() < first.day_number() {
@@ -81,10 +96,29 @@ export mutation add_away(
 }
 
 export mutation remove_away(_user: User, edit db: State, edit tx: Tx, id: Text) {
+  claim succeeds == ((old db).spells.row(id)?.whose == tx.user_id)
+  claim if succeeds { db.spells.row(id)?.removed is not none }
+  claim db.spells.differs_only_at((old db).spells, id) and identical(db.tasks, (old db).tasks)
+
   remove(edit db, id, access.own_spell(db, tx.user_id, id), tx.now)
 }
 
 export mutation add_holiday(_staff: Staff, edit db: State, edit tx: Tx, zone: Text, date: Date) {
+  claim succeeds
+    == (calendar.day_in(zone, (old tx).now) is some(today)
+      and today <= date.day_number() <= today + 730)
+  claim if succeeds {
+    any id: Text {
+      db.spells.differs_only_at((old db).spells, id)
+        and db.spells.row(id) is some(saved)
+        and saved.whose == office
+        and saved.first == date.day_number()
+        and saved.removed is none
+    }
+  }
+
+  claim identical(db.tasks, (old db).tasks)
+
   check_date(date, calendar.on_device(zone, tx.now), field: "date")
 
   // If a date were listed twice, removing it once would leave it a holiday.
@@ -94,6 +128,10 @@ export mutation add_holiday(_staff: Staff, edit db: State, edit tx: Tx, zone: Te
 }
 
 export mutation remove_holiday(_staff: Staff, edit db: State, edit tx: Tx, id: Text) {
+  claim succeeds == ((old db).spells.row(id)?.whose == office)
+  claim if succeeds { db.spells.row(id)?.removed is not none }
+  claim db.spells.differs_only_at((old db).spells, id) and identical(db.tasks, (old db).tasks)
+
   remove(edit db, id, access.holiday(db, id), tx.now)
 }
 

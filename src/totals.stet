@@ -39,21 +39,35 @@ export query by_person(user: User, db: State, now: Now) -> List<Total> {
   most_days_first(totals)
 }
 
-// The claim on `by_person` calls this too, so it needs its own.
 fn recent_rows(db: State, user: User, now: Moment) -> List<Row> {
-  claim succeeds and identical(result, access.all_ids(db, user).flat_map(id => {
-    if db.task(id) is some(saved) {
-      rows_of(saved, DaysOff(db.spells, saved), saved.today(now))
-    } else {
-      []
-    }
-  }))
+  rows_by_task(db, user, now).flat_map(rows => rows)
+}
 
-  almanac = Almanac(db, user, access.open_ids(db, user))
-  access.all_ids(db, user).flat_map(id => {
-    task = access.task(db, user, id)
-    rows_of(task, almanac.days_off(db.spells, task), task.today(now))
-  })
+// The claim on `by_person` calls this too, so it needs its own.
+fn rows_by_task(db: State, user: User, now: Moment) -> List<List<Row>> {
+  claim succeeds and result.size == access.all_ids(db, user).size
+  claim succeeds
+    and every i, id in access.all_ids(db, user) { are_rows_for(result[i], db, id, now) }
+
+  almanac = Almanac(db, user)
+  access.all_ids(db, user).map(id => rows_for(db, user, almanac, id, now))
+}
+
+fn rows_for(db: State, user: User, almanac: Almanac, id: Str, now: Moment) -> List<Row> {
+  claim if almanac.is_of(db.spells) and access.own_task(db, user.id, id) is not none {
+    succeeds and are_rows_for(result, db, id, now)
+  }
+
+  task = access.task(db, user, id)
+  rows_of(task, almanac.days_off(db.spells, task), task.today(now))
+}
+
+spec fn are_rows_for(rows: [Row], db: State, id: Str, now: Moment) -> Bool {
+  opaque
+
+  db.task(id) is some(saved)
+    and DaysOff(db.spells, saved) returns _
+    and identical(rows, rows_of(saved, DaysOff(db.spells, saved), saved.today(now)))
 }
 
 fn rows_of(task: Task, off: DaysOff, today: DayNumber) -> List<Row> {
