@@ -62,10 +62,10 @@ test "nobody who isn't on a task can tell that it exists, not even an admin" wit
   })
 }
 
-// A seed takes 25 seconds. To try all 128, make it a parameter of the test and pass --thorough.
+// A seed takes 30 seconds. To try all 128, make it a parameter of the test and pass --thorough.
 test "no request breaks a rule or panics" with scenarios {
   set_time_limit(5m)
-  request_search.run(play, each(0, 1, 2, 3), set_up_for_search)
+  request_search.run(play, each(0, 1, 2, 3, 4, 5), set_up_for_search)
 }
 
 // List what a lower role may use after `except`, so that a route that's added later is refused too.
@@ -122,6 +122,8 @@ fn set_up_for_search(name: Str) -> Customer {
   lead.client.send(Server.leading.hand_over(lead.version(handed), helper.id))
 
   // Each refusal shows the search a request that works with another sender or another password.
+  expect helper.client.send(Server.leading.take_over(lead.version(orphan))) fails e
+    and e.kind is :not_found
   admin.send(Server.people.invite("late-{name}", "late-{name}@example.com", :member))
   admin.send(Server.people.invite("spare-{name}", "spare-{name}@example.com", :member))
   spare = id_of(admin, "spare-{name}")
@@ -148,7 +150,7 @@ fn make_every_change(lead: Worker, helper: Worker, title: Str) {
   lead.reopen(finished)
   lead.close(finished)
 
-  for day in [22, 23] { lead.goes_away(day, day) }
+  lead.goes_away(22, 23)
   away = lead.sees_coming().absences.first_where(it => it.person.is_me) else never
   lead.client.send(Server.time_off.remove_away(away.id))
 
