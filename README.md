@@ -5,6 +5,7 @@ A task list for work that bounces between people. Every task has one holder, who
 - **My moves** has what you hold, and what you're waiting to get back. You're mailed when a task reaches you.
 - **A task's screen** draws the strip of its holders, sets their days against their allowances, and lists every pass and change of plan.
 - **All tasks** searches everything that you've been on, and **Days** adds up each colleague's days.
+- **Only working days use up an allowance.** Each task has a working week, and **Time off** has the office's holidays and who will be away when. A holder is told the date by which to pass a task.
 - **A lead can give more time.** The late days and days over that this forgives are shown as excused.
 
 [SPEC.md](SPEC.md) is the brief, and [NOTES.md](NOTES.md) has the rules.
@@ -16,7 +17,7 @@ Open http://127.0.0.1:8081 and create an account, with the code that the server 
 
 ## Limits
 - **There's no quota.** A colleague can put another on any number of tasks, and nobody can leave one. About 8,000 long ones, which a script makes in seconds, stop that person's board from loading until they're closed one by one. Their other screens still open by their addresses.
-- **The server's clock is believed.** If it's set back across midnight, the days since a task's latest pass are counted again, so a pass can still move them and a new plan can judge them afresh. A pass or a reopening that's made while it's ten days fast charges the last holder ten days for good.
+- **The server's clock is believed.** If it's set back across midnight, the days since a task's latest pass are counted again, so a pass can still move them, and a new plan, a holiday or time away can judge them afresh. A pass or a reopening that's made while it's ten days fast charges the last holder ten days for good. A holiday or time away that's removed then still counts for those ten days.
 - **Names in different alphabets can look alike,** so "Ann" with a Cyrillic A can pose as Ann where people are picked.
 
 ## What's proved, and what's only tested
@@ -28,28 +29,33 @@ Open http://127.0.0.1:8081 and create an account, with the code that the server 
 - A pass is saved under its maker's name and today's date, except that a reopened task is the lead's from the day that it was closed.
 - Whatever the clock reads, no pass is edited or erased, no task is deleted, and the days before a task's latest pass stay counted and stay with their holders. No change gives someone else a day that has ended by the clock as it then reads.
 - No change makes a counted day late or over that wasn't already.
-- Every change of title, notes, due date, people, allowance or lead, and every closing, is recorded with its maker's name and its time. Nothing false is recorded, and no record is edited or erased.
+- No change alters whether a counted day was off, or was only off because its holder was away. Whatever the clock reads, that covers every day before a task's latest pass. While a task is closed, no change alters whether a day that has ended was a holiday or in its lead's time away (src/days_off.stet).
+- Nobody can add, change or remove someone else's time away.
+- Every change of title, notes, due date, working week, people, allowance or lead, and every closing, is recorded with its maker's name and its time. Nothing false is recorded, and no record is edited or erased.
 
-**Proved of today's mutations** (src/moves.stet, plans.stet, closing.stet and leading.stet):
+**Proved of today's mutations** (src/moves.stet, plans.stet, closing.stet, leading.stet and time_off.stet):
 - A pass is accepted just when the holder or the lead of an open task names its latest revision, and chooses another participant who can sign in. It's then saved as it was asked for.
 - Every change makes a new revision, so an outdated pass is refused. That the page sends the revision that it showed is only tested.
-- Starting, replanning, closing, reopening, handing over and taking over are each accepted just when they're valid, and save the plan, the outcome or the lead that was asked for. An allowance is only refused if it's lowered, and to less than that person's days.
+- Starting, replanning, closing, reopening, handing over and taking over are each accepted just when they're valid, and save the plan, the outcome or the lead that was asked for. An allowance is only refused if it's lowered, and to less than that person's days used.
 - None of those changes another task. A pass, a closing, a reopening and a new lead each add just one line to the history, and a new plan leaves the holder and the lead alone.
+- Time away, or staff's holiday, is accepted just when its dates are in order, and from today to 730 days ahead on the device. It's then saved. Adding or removing one changes no task, so it adds nothing to a history and outdates no screen.
 
-**Proved of the count** (src/days.stet and former_plans.stet):
+**Proved of the count** (src/days.stet, days_off.stet and former_plans.stet):
 - Each person's days are just those at whose end they held the task, and everyone's add up to its age.
 - Their late days are those from the due date on, and everyone's add up to how late it is.
-- Someone is over by as much as their days, across all their turns, exceed their allowance.
+- A day is off just when it's outside the week that was in force as it ended, or was then a holiday or in its holder's time away. Which day of the week a date is, is only tested.
+- A day off uses no allowance and is never over. Someone is over by as much as their other days, across all their turns, exceed their allowance.
 - A day is judged by the plan as it stands, until something is done on a later day. No change that's made after it has ended alters whether it was late or over as it ended.
 - Each person's excused days are just those of theirs that were late or over as they ended, and aren't now. That they still show if the clock is set back and a day ends again is only tested.
 - Someone who never held a task is charged nothing.
 
 **Proved of what the page is sent** (src/summaries.stet, strip.stet, history.stet, board.stet and totals.stet):
 - A task's holder, lead, dates, age, lateness and each person's figures are the saved and counted ones.
-- Its strip has every counted day once, in order and under its holder. The days marked as over are those after that person's allowance ran out.
+- Its strip has every counted day once, in order and under its holder. Each is marked as off or as over just when it is.
+- The date to pass by is the first day from today on that would be over. There's none if the holder is already over or the task is closed.
 - Its history has every pass in order, with the holder and the days of its turn, and those add up to its age. It has every recorded change too. The wording, where a change comes among the passes, and that it has no other lines are only tested.
 - The board has each of your open tasks once and no others: as yours if you hold it, as awaited if you lead it or have started, passed or held it, and otherwise as not having reached you. The earliest due date is first.
-- Each colleague has one total of days, days over, late days, excused days of each kind and tasks held now, which is the sum of theirs on the recent tasks that you share. The order, and that "recent" means 90 days, are only tested.
+- Each colleague has one total of days, days off, days away, days over, late days, excused days of each kind and tasks held now, which is the sum of theirs on the recent tasks that you share. The order, and that "recent" means 90 days, are only tested.
 
 **Proved of privacy** (src/access.stet and src/privacy.stet):
 - You can read a task just when you're on it.
@@ -63,22 +69,24 @@ Open http://127.0.0.1:8081 and create an account, with the code that the server 
 - They end at the server's reply, and don't cover changes that an earlier release saved.
 
 **Checked at run time,** on every change:
-- A task has one holder, its holders and its lead are participants, and each pass says what's needed (its type, in src/model.stet).
-- Only staff can set someone else's name or say who has left, nobody can turn someone else's mail on or off, and nobody is given a name that reads as someone else's (src/state.stet).
+- A task has one holder, its holders and its lead are participants, each pass says what's needed, and its week has a day (its type, in src/model.stet).
+- Only staff can set someone else's name, change the holidays or say who has left, nobody can turn someone else's mail on or off, and nobody is given a name that reads as someone else's (src/state.stet).
 
 **Only tested:**
 - Which day it is in a task's time zone.
 - The excused days of tasks that an earlier release saved, including one with an allowance that was cut afterwards.
+- What Time off lists, who is marked as away and through when, and the count of working days in the plan's form.
 - All that the page draws, the buttons that it's told to offer, people's names and colors, what a search finds, mail and accounts.
 - Which names read the same, and which characters are invisible.
 - That no list holds all of your tasks in memory at once, and that a long search can't keep the server busy. `stet build && slow/flood.py` tries 16,000 tasks.
+- That the lists answer with 730 holidays and 1,000 spells to come (test/large.py). That they're about as quick as with none was measured by hand.
 - Two people acting at once, in a few orders, and lost replies, crashes and restarts.
 - That generated requests, which get every mutation to save, never cause a panic.
 
 ## Reading the code
-Start with src/model.stet for what a task is, src/days.stet for the count, and src/access.stet for who may do what. Most other files in src/ export what one of the screens in site/src/ calls.
+Start with src/model.stet for what a task is, src/days.stet for the count, src/days_off.stet for which days are off, and src/access.stet for who may do what. Most other files in src/ export what one of the screens in site/src/ calls.
 
-The page uses Stet's look, data table, dialog, toasts, menus, tooltips, combobox, avatars and icons. It leaves out MultiSelect, since each person who's picked needs a row for their allowance, and tabs, since what you hold and what you're waiting for belong side by side. It has too few commands to need shortcuts. There's no part for charts, so the strip is drawn by hand.
+The page uses Stet's look, data table, dialog, toasts, menus, tooltips, combobox, avatars and icons. It leaves out MultiSelect, since each person who's picked needs a row for their allowance, and tabs, since what you hold and what you're waiting for belong side by side. It has too few commands to need shortcuts. There's no part for charts, so the strip is drawn by hand. The holidays and the time away are plain lists, since they have nothing to sort or compare.
 
 ## Putting it online
 Anyone who can reach the server can join, so on a public address set `anyone_may_join` to false in share/joining.stet. Staff can invite members and disable them. Admins also give roles, and can demote or disable each other.
