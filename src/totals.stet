@@ -39,11 +39,13 @@ export query by_person(user: User, db: State, now: Now) -> List<Total> {
   most_days_first(totals)
 }
 
+// The claim on `by_person` calls these two as well, so they need their own.
 fn recent_rows(db: State, user: User, now: Moment) -> List<Row> {
+  claim succeeds and identical(result, rows_by_task(db, user, now).flat_map(rows => rows))
+
   rows_by_task(db, user, now).flat_map(rows => rows)
 }
 
-// The claim on `by_person` calls this too, so it needs its own.
 fn rows_by_task(db: State, user: User, now: Moment) -> List<List<Row>> {
   claim succeeds and result.size == access.all_ids(db, user).size
   claim succeeds
