@@ -67,6 +67,7 @@ No question about the spec is open.
 - The plan's form compares the allowances with the working days from the start up to the day before the due date, by the form's week and the holidays, including those that have passed. Nobody's time away comes into it.
 - Each late day goes to whoever held the task at that day's end, even if it was already late when it reached them. So the app always shows who went over their allowance beside it.
 - The server's clock is believed, except that a task's date never goes back before its latest pass. If a day ends twice, it's excused if it was late or over under a plan of either time, and isn't now.
+- A change of week, holiday or time away doesn't reach a day that had ended by the clock when it was made, even if the clock is set back and that day ends again. A new week does always apply from the task's next pass.
 - Today isn't counted until it ends. So a task is 0 days old on its first day, and passing it on before midnight costs nothing.
 - A task that's finished on its due date is on time. The first late day goes to whoever holds it as the due date ends.
 - Days over and late days go by the current plan. A day that was late, or over its holder's allowance, under the plan in force as it ended, and isn't now, is an excused late day or an excused day over of that holder. More time that's given before a day ends excuses nothing.

@@ -115,7 +115,10 @@ type Step =
 type Mishap = old_cut | clock_set_back
 
 data Judged { holder: Person, is_off: Bool, is_only_away: Bool, is_late: Bool, is_over: Bool }
-data Listed { id: Text, whose: Person?, first: Int, last: Int }
+data Listed { id: Text, whose: Person?, first: Int, last: Int, is_removed: Bool = false }
+
+// A change never reaches a day that had ended when it was made, even if that day then ends again.
+data OldWeek { week: Week, until: Int }
 
 // `days` has an item for each day that has ended, and the first `settled` of them can't end again.
 data Diary {
@@ -125,6 +128,7 @@ data Diary {
   due: Int = 6,
   allowances: List<Int> = [1, 3, 2],
   week: Week = weeks.every_day,
+  old_weeks: List<OldWeek> = [],
   spells: List<Listed> = [],
   closed_on: Int? = none,
 }
@@ -138,12 +142,19 @@ fn Diary.follow(edit self, clock: Int) {
   if today < @days.size { @days.truncate(today) }
   for day in @days.size..today {
     theirs = @spells.filter(it => it.first <= day <= it.last).map(it => it.whose)
-    is_workday = @week.has(day) and not theirs.has(none)
+    week = @old_weeks.first_where(it => day < it.until)?.week else @week
+    is_workday = week.has(day) and not theirs.has(none)
     is_only_away = is_workday and theirs.has(@holder)
     is_off = is_only_away or not is_workday
     is_over = not is_off and @used(@holder) >= @allowances[Int(@holder)]
     @days.push(Judged { holder: @holder, is_off, is_only_away, is_late: day >= @due, is_over })
   }
+}
+
+// Whatever the clock read at a change of week, it came before this pass or closing.
+fn Diary.settle(edit self, today: Int, holder: Person) {
+  (@settled, @holder) = (today, holder)
+  for edit it in @old_weeks { it.until = min(it.until, today) }
 }
 
 fn Diary.share(self, person: Person) -> Share {
@@ -181,13 +192,15 @@ fn Diary.share(self, person: Person) -> Share {
 fn add_spell(edit db: State, edit diary: Diary, whose: Person?, first: Int, last: Int, clock: Int) {
   (id, owner) = ("{db.spells.size()}", whose?.name else office)
   db.spells.insert(id, spells.Spell { whose: owner, first, last, added: noon_on(clock) })
-  diary.spells.push(Listed { id, whose, first, last })
+  diary.spells.push(Listed { id, whose, first: max(first, clock), last })
 }
 
 fn remove_spell(edit db: State, edit diary: Diary, position: Int, clock: Int) {
   if diary.spells.is_empty() { return }
-  id = diary.spells.remove(position % diary.spells.size).id
-  _ = db.spells.update(id, spell => { spell.removed = noon_on(clock) })
+  edit listed = diary.spells[position % diary.spells.size]
+  if listed.is_removed { return }
+  (listed.last, listed.is_removed) = (min(listed.last, clock - 1), true)
+  _ = db.spells.update(listed.id, spell => { spell.removed = noon_on(clock) })
 }
 
 // Ann leads, and takes every step that changes the task.
@@ -210,7 +223,7 @@ fn take_step(edit db: State, edit diary: Diary, step: Step, clock: Int) {
       task.settled = days_off.settle(db.spells, task, task.today(tx.now))
       task.turns.push(model.Turn { ..turn(to.name, clock), day: task.today(tx.now) })
       db.save("lease", task)
-      (diary.holder, diary.settled) = (to, today)
+      diary.settle(today, to)
     }
     :make_due_in(days) => {
       plan.due = Date.from_day_number(today + days)
@@ -226,6 +239,10 @@ fn take_step(edit db: State, edit diary: Diary, step: Step, clock: Int) {
     }
     :work(week) => {
       _ = plans.update(ann, edit db, edit tx, "lease", Edit.of(shown, Plan { ..plan, week }))
+      if week != diary.week {
+        diary.old_weeks.push(OldWeek { week: diary.week, until: today })
+      }
+
       diary.week = week
     }
     :mishap(person, days) => {
@@ -237,7 +254,8 @@ fn take_step(edit db: State, edit diary: Diary, step: Step, clock: Int) {
     }
     :close_or_reopen => {
       closing.close(ann, edit db, edit tx, seen, :finished)
-      (diary.closed_on, diary.settled, diary.holder) = (today, today, :ann)
+      diary.closed_on = today
+      diary.settle(today, :ann)
     }
   }
 }

@@ -1,5 +1,6 @@
 import test_tabs { css }
 import server/scenarios { move_clock, wait }
+import ./account { signed_in }
 import ./main { play }
 import ./office { Office, Worker, figures, march }
 import ./moves
@@ -204,6 +205,20 @@ test "nor can it take a day off away, once the task has been passed or closed" {
     comes_back(team.bo)
     wait(24h * 4)
     expect row_of(team.ann, id, seat: 1) == "1 3 2 incl. 2 away 3 0 0"
+  })
+}
+
+test "a change doesn't reach a day that had ended, even if the clock makes that day end again" {
+  play(() => {
+    team = Office()
+    id = team.ann.start(team.weekday_plan(), team.bo)
+    team.bo.goes_away(2, 9)
+    wait(24h * 2)
+    signed_in("admin").send(Server.time_off.add_holiday("Pacific/Honolulu", march(2)))
+    comes_back(team.bo)
+    move_clock(-24h)
+    wait(24h * 2)
+    expect row_of(team.ann, id, seat: 1) == "1 3 1 incl. 1 away 3 0 0"
   })
 }
 
