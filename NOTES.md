@@ -1,6 +1,7 @@
 # Notes
 
-No question about the spec is open.
+## Open question
+- **Should a day off that only a wrong clock made a working day be excusable?** Say that a lead cuts Bo to the days that he's used, the clock is set back across midnight, and one of his days off before the cut is undone. He's then a day over. If the cut is later undone too, that day isn't shown as excused, since it wasn't over as it first ended. That's how an earlier release's cuts are treated, and what's saved can't tell the two apart.
 
 ## Rules that must always hold
 
@@ -66,7 +67,7 @@ No question about the spec is open.
 - Someone who is away today in a task's time zone is marked "Away through Mar 8", as its holder and wherever a holder is picked. Spells that touch or overlap count as one, but a weekend or a holiday between two doesn't join them. They can still pass and be passed to.
 - The plan's form compares the allowances with the working days from the start up to the day before the due date, by the form's week and the holidays, including those that have passed. Nobody's time away comes into it.
 - Each late day goes to whoever held the task at that day's end, even if it was already late when it reached them. So the app always shows who went over their allowance beside it.
-- The server's clock is believed, except that a task's date never goes back before its latest pass. If a day ends twice, it's excused if it was late or over under a plan of either time, and isn't now.
+- The server's clock is believed, except that a task's date never goes back before its latest pass. If a day ends twice, it's excused if it was late or over under a plan of either time, and isn't now, apart from the open question above.
 - A change of week, holiday or time away doesn't reach a day that had ended by the clock when it was made, even if the clock is set back and that day ends again. A new week does always apply from the task's next pass.
 - Today isn't counted until it ends. So a task is 0 days old on its first day, and passing it on before midnight costs nothing.
 - A task that's finished on its due date is on time. The first late day goes to whoever holds it as the due date ends.

@@ -95,6 +95,15 @@ test "a wrong clock can't put a new plan before an earlier pass, or after a late
   expect bos_excesses(fast, 12) == [0, 0, 0, 0]
 }
 
+test "a day off that a wrong clock makes a working day isn't excused for a cut that came after it" {
+  var task = Task { ..task_with([turn("bo", 2)]), week: weeks.monday_to_friday }  // on a Saturday
+  task = replanned(task, day: 3, due: 6, bo: 0)
+  task.record([:week_changed(task.week, weeks.every_day)], "ann", noon_on(2))
+  task.week = weeks.every_day
+  expect bos_excesses(task, 4) == [2, 0, 0, 0]
+  expect bos_excesses(replanned(task, day: 4, due: 6, bo: 3), 4) == [0, 1, 0, 0]
+}
+
 // ## Against a diary in which each day is judged as it ends
 
 type Person = ann | bo | cy
@@ -127,6 +136,7 @@ data Diary {
   holder: Person = :bo,
   due: Int = 6,
   allowances: List<Int> = [1, 3, 2],
+  cut_on: List<Int> = [0, 0, 0],  // when each allowance was last cut
   week: Week = weeks.every_day,
   old_weeks: List<OldWeek> = [],
   spells: List<Listed> = [],
@@ -146,15 +156,19 @@ fn Diary.follow(edit self, clock: Int) {
     is_workday = week.has(day) and not theirs.has(none)
     is_only_away = is_workday and theirs.has(@holder)
     is_off = is_only_away or not is_workday
-    is_over = not is_off and @used(@holder) >= @allowances[Int(@holder)]
+
+    // A cut doesn't judge an earlier day, which can end again if the clock is set back.
+    is_over =
+      not is_off and @used(@holder) >= @allowances[Int(@holder)] and day >= @cut_on[Int(@holder)]
     @days.push(Judged { holder: @holder, is_off, is_only_away, is_late: day >= @due, is_over })
   }
 }
 
-// Whatever the clock read at a change of week, it came before this pass or closing.
+// Whatever the clock read at a change of plan, it came before this pass or closing.
 fn Diary.settle(edit self, today: Int, holder: Person) {
   (@settled, @holder) = (today, holder)
   for edit it in @old_weeks { it.until = min(it.until, today) }
+  for edit day in @cut_on { day = min(day, today) }
 }
 
 fn Diary.share(self, person: Person) -> Share {
@@ -235,7 +249,12 @@ fn take_step(edit db: State, edit diary: Diary, step: Step, clock: Int) {
       is_refused = days < diary.allowances[Int(person)] and days < diary.used(person)
       change = Edit.of(shown, plan)
       expect (plans.update(ann, edit db, edit tx, "lease", change) fails _) == is_refused
-      if not is_refused { diary.allowances[Int(person)] = days }
+      if is_refused { return }
+      if days < diary.allowances[Int(person)] {
+        diary.cut_on[Int(person)] = max(today, diary.cut_on[Int(person)])
+      }
+
+      diary.allowances[Int(person)] = days
     }
     :work(week) => {
       _ = plans.update(ann, edit db, edit tx, "lease", Edit.of(shown, Plan { ..plan, week }))
