@@ -1,7 +1,7 @@
 # Notes
 
 ## Open question
-- **Should a day off that only a wrong clock made a working day be excusable?** Say that a lead cuts Bo to the days that he's used, the clock is set back across midnight, and one of his days off before the cut is undone. He's then a day over. If the cut is later undone too, that day isn't shown as excused, since it wasn't over as it first ended. That's how an earlier release's cuts are treated, and what's saved can't tell the two apart.
+- **Should Time off tell a reader of the tasks that they aren't on?** The ticket asks for the open tasks that someone holds, but nobody may learn anything about a task that they aren't on. So the list and its number only cover the reader's own tasks, and the screen says so. Two readers can see different lists under one spell, and no list doesn't mean an empty desk.
 
 ## Rules that must always hold
 
@@ -45,6 +45,10 @@
 - Whatever the server's clock does, nothing changes whether a day before a task's latest pass was off.
 - Nobody can change someone else's time away, not even an admin.
 
+### What someone holds when they go away
+- Every task that Time off lists under a spell is open and held by that person, and none is listed twice.
+- The number in a list's heading is the tasks shown plus the "more".
+
 ### Planning
 - Only the lead sets the due date, the working week, the participants and their allowances.
 - No change of plan makes a day late or over that wasn't so as it ended.
@@ -62,12 +66,15 @@
 - A holiday is one date, for every task. Time away has a first and a last date, both included, and spells may overlap. Adding a date that's already a holiday changes nothing.
 - A holiday or time away is refused, with the reason, if a date has passed in the device's time zone or is over 730 days ahead there, or if its last date is before its first.
 - Adding or removing a holiday or time away only affects the days that haven't ended in each task's time zone. It excuses nothing, adds nothing to a history and outdates no screen. Time off lists each until its last date has passed on the reader's device.
+- Under each person's earliest listed spell, Time off lists the open tasks that they hold and that the reader is on, if that spell has begun or begins within 7 days on the reader's device. Of spells that begin together, the one that ends first is the earliest. Someone who holds none gets no list.
+- That list is headed "Holds 3 tasks", and gives each one's title, which opens it, its lead and its due date. The earliest due date is first, and ties go by title, ignoring capitals. It shows five at most, and then "and 2 more".
+- A task there is marked "Due before they're back" if it's due on or before the spell's last date, even if it's already late. Listed spells that touch or overlap count as one, however far ahead, but a weekend or a holiday between two doesn't join them.
 - A task's table and Days give each person's days off, and how many of those were off only because they were away. The strip draws all days off alike, and apart from days used and days over.
-- An open task's card and screen give the date by which its holder must pass it: the first day from today on that would be over if they held it at its end, whatever the due date. Someone who is already over gets none.
+- An open task's card and screen give the date by which its holder must pass it: the first day from today on that would be over if they held it at its end, whatever the due date. If it's after the due date, the same sentence gives that too. Someone who is already over gets none.
 - Someone who is away today in a task's time zone is marked "Away through Mar 8", as its holder and wherever a holder is picked. Spells that touch or overlap count as one, but a weekend or a holiday between two doesn't join them. They can still pass and be passed to.
 - The plan's form compares the allowances with the working days from the start up to the day before the due date, by the form's week and the holidays, including those that have passed. Nobody's time away comes into it.
 - Each late day goes to whoever held the task at that day's end, even if it was already late when it reached them. So the app always shows who went over their allowance beside it.
-- The server's clock is believed, except that a task's date never goes back before its latest pass. If a day ends twice, it's excused if it was late or over under a plan of either time, and isn't now, apart from the open question above.
+- The server's clock is believed, except that a task's date never goes back before its latest pass. If a day ends twice, it's excused if it was late or over under a plan of either time, and isn't now, apart from the case that README.md gives among the limits.
 - A change of week, holiday or time away doesn't reach a day that had ended by the clock when it was made, even if the clock is set back and that day ends again. A new week does always apply from the task's next pass.
 - Today isn't counted until it ends. So a task is 0 days old on its first day, and passing it on before midnight costs nothing.
 - A task that's finished on its due date is on time. The first late day goes to whoever holds it as the due date ends.

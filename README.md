@@ -18,6 +18,7 @@ Open http://127.0.0.1:8081 and create an account, with the code that the server 
 ## Limits
 - **There's no quota.** A colleague can put another on any number of tasks, and nobody can leave one. About 8,000 long ones, which a script makes in seconds, stop that person's board from loading until they're closed one by one. Their other screens still open by their addresses.
 - **The server's clock is believed.** If it's set back across midnight, the days since a task's latest pass are counted again, so a pass can still move them, and a new plan, a holiday or time away can judge them afresh. A pass or a reopening that's made while it's ten days fast charges the last holder ten days for good. A holiday or time away that's removed then still counts for those ten days.
+- **A day off that only a wrong clock made a working day may not be excused.** Say that a lead cuts Bo to the days that he's used, the clock is set back across midnight, and one of his days off before the cut is undone. He's then a day over. If the cut is later undone too, that day isn't shown as excused, since it wasn't over as it first ended.
 - **Names in different alphabets can look alike,** so "Ann" with a Cyrillic A can pose as Ann where people are picked.
 
 ## What's proved, and what's only tested
