@@ -258,3 +258,24 @@ test "the date to pass by skips holidays and time away, and ignores the due date
     expect team.bo.sees(id).move.pass_by == march(16)
   })
 }
+
+test "a date to pass by that's after the due date comes with the due date" {
+  play(() => {
+    team = Office()
+    audit = team.ann.start(Plan { ..team.weekday_plan(), title: "Audit", due: march(2) }, team.bo)
+    visa = team.ann.start(Plan { ..team.weekday_plan(), title: "Visa", due: march(4) }, team.bo)
+    yours = "Pass it by Mar 4 to keep within your allowance"
+    theirs = "Bo has to pass it by Mar 4 to keep within their allowance"
+    for (reader, plain) in [(team.bo, yours), (team.ann, theirs)] {
+      with_due = "{plain}, but it's due on Mar 2"
+      expect reader.reads("/", ".pass-by") == [with_due, plain]
+      expect reader.reads("/tasks/{audit}", ".pass-by") == [with_due]
+      expect reader.reads("/tasks/{visa}", ".pass-by") == [plain]
+    }
+
+    wait(24h)
+    expect team.bo.reads("/", ".pass-by") == ["{yours}, but it's due on Mar 2", yours]
+    wait(24h)
+    expect team.bo.reads("/", ".pass-by") == ["{yours}, but it was due on Mar 2", yours]
+  })
+}

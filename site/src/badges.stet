@@ -37,11 +37,14 @@ pub view PassBy(summary: Summary) {
   day = summary.move.pass_by else return
   (holder, date) = (summary.move.holder, wording.date(day, summary.end))
 
+  // By itself, a date after the due date would sound like leave to be late.
+  caveat = if day > summary.due { ", but {wording.when_due(summary)}" } else { "" }
+
   <span class="pass-by" class.warning={day == summary.end}>
     if holder.is_me {
-      "Pass it by {date} to keep within your allowance"
+      "Pass it by {date} to keep within your allowance{caveat}"
     } else {
-      "{holder.name} has to pass it by {date} to keep within their allowance"
+      "{holder.name} has to pass it by {date} to keep within their allowance{caveat}"
     }
   </span>
 }

@@ -36,6 +36,11 @@ pub fn allowance(share: Share) -> Text {
   "{share.days_used} of {days(share.allowance)} used"
 }
 
+pub fn when_due(summary: Summary) -> Text {
+  due = date(summary.due, summary.end)
+  if summary.days_late > 0 { "it was due on {due}" } else { "it's due on {due}" }
+}
+
 fn away_through(last: Date, today: Date) -> Text { "Away through {date(last, today)}" }
 
 // These two are none unless the person is away today.
