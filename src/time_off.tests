@@ -37,6 +37,20 @@ test "everyone sees who will be away when, until it's over" {
   })
 }
 
+test "a row with a Remove button lines up with the others" {
+  play(() => {
+    team = Office()
+    for worker in [team.bo, team.cy] { worker.goes_away(4, 8) }
+    tab = team.bo.client.open_tab("/time-off")
+    tab.resize(each(1280, 390), 900)
+    rows = tab.bounding_boxes(css(".absences > li"))
+    for part in [".face", ".name"] {
+      boxes = tab.bounding_boxes(css(".absences {part}"))
+      expect boxes[0].x == boxes[1].x and boxes[0].y - rows[0].y == boxes[1].y - rows[1].y
+    }
+  })
+}
+
 test "only staff and admins add and remove holidays, and each date is listed once" {
   play(() => {
     (bo, clerk) = (Worker("Bo"), Worker("Di", :staff))
