@@ -7,6 +7,7 @@ import server/two_worlds
 import ./account { joined, mailed_code, signed_in }
 import ./archive
 import ./board
+import ./desks
 import ./main { play }
 import ./model { Turn, noon_on, task_with, turn }
 import ./office { Office, Worker, march, pass_to }
@@ -14,6 +15,7 @@ import ./plans { Plan }
 import ./people { id_of, invited }
 import ./leading
 import ./reset
+import ./spells { Spell }
 import ./time_off
 import ./totals
 
@@ -153,6 +155,7 @@ fn make_every_change(lead: Worker, helper: Worker, title: Str) {
   lead.goes_away(22, 23)
   away = lead.sees_coming().absences.first_where(it => it.person.is_me) else never
   lead.client.send(Server.time_off.remove_away(away.id))
+  helper.goes_away(2, 3)  // so that Time off has a task to list
 
   departing = Worker("gone-{title}")
   orphan =
@@ -164,25 +167,28 @@ fn make_every_change(lead: Worker, helper: Worker, title: Str) {
 
 // ## What other people's tasks can cost someone
 
-// Bo holds 400 tasks of 100 KB each.
+// Bo holds 400 tasks of 100 KB each, and is about to go away.
 fn with_bulky_tasks() -> State {
   var db = State {}
+  db.names.insert("bo", "Bo")
+  db.spells.insert("trip", Spell { whose: "bo", first: 2, last: 3, added: noon_on(0) })
   bulky = task_with(List.filled(25, Turn { ..turn("bo", 0), need: "😀".repeat(1_000) }))
   for number in 0..400 { db.add("{number}", bulky) }
   db
 }
 
-type TaskList = count | board | search | totals
+type TaskList = count | board | search | totals | desks
 
 // Anyone can put someone on a task, and make it as long as they like.
 test "each list fits in a fifth of the memory that its reader's tasks take" {
   (db, bo, now) = (with_bulky_tasks(), backend.fake_user("bo"), noon_on(1))
-  list = each(TaskList.count, :board, :search, :totals)
+  list = each(TaskList.count, :board, :search, :totals, :desks)
   listed = tasks.isolated(limits: tasks.Limits { memory: 8 << 20 }, () => match list {
     :count => board.holding_count(bo, db)
     :board => Int(board.mine(bo, db, now).holding.size)
     :search => archive.search(bo, db, now, Query {}).total
     :totals => totals.by_person(bo, db, now)[0].tasks
+    :desks => desks.left_behind(bo, db, now, "UTC")[0].count
   })
 
   expect listed == 400

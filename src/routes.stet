@@ -6,6 +6,7 @@ import ./account_mail
 import ./archive
 import ./board
 import ./closing
+import ./desks
 import ./faces
 import ./history
 import ./leading
@@ -32,6 +33,7 @@ pub fn add(edit router: backend.Router) {
   archive.add_routes(edit router)
   board.add_routes(edit router)
   closing.add_routes(edit router)
+  desks.add_routes(edit router)
   faces.add_routes(edit router)
   history.add_routes(edit router)
   leading.add_routes(edit router)
