@@ -1,7 +1,8 @@
-// The coming holidays, and who will be away when.
+// The coming holidays, who will be away when, and what they still hold.
 import locale
 import time { Date }
 import ../../src/account
+import ../../src/desks { Desk }
 import ../../src/time_off { Absence, Holiday }
 import ./badges { Portrait }
 import ./layout { Field, Shell }
@@ -10,6 +11,7 @@ view TimeOffScreen() at "/time-off" in Shell {
   live is_staff = await Server.account.is_staff()
   var zone = locale.zone_name() else "UTC"
   live coming = Server.time_off.coming(@zone)
+  live desks = Server.desks.left_behind(@zone)
 
   <title>"Time off"</title>
   <main class="flow">
@@ -32,7 +34,7 @@ view TimeOffScreen() at "/time-off" in Shell {
           </div>
           <button class="primary">"Add my time away"</button>
         </form>
-        if @coming is some(coming) { <Absences absences={coming.absences}/> }
+        if @coming is some(coming) { <Absences absences={coming.absences} desks={@desks else []}/> }
       </div>
       <div class="card stack">
         <h2>"Office holidays"</h2>
@@ -55,7 +57,7 @@ view TimeOffScreen() at "/time-off" in Shell {
   </main>
 }
 
-view Absences(absences: [Absence]) {
+view Absences(absences: [Absence], desks: [Desk]) {
   <ul class="list absences">
     for absence in absences {
       dates = describe(absence.first, absence.last)
@@ -71,10 +73,31 @@ view Absences(absences: [Absence]) {
             "Remove"
           </button>
         }
+        if desks.first_where(it => it.spell == absence.id) is some(desk) { <StillHeld desk={desk}/> }
       </li>
     }
   </ul>
-  if absences.is_empty() { <p class="muted">"Nobody has any time away coming."</p> }
+  if absences.is_empty() {
+    <p class="muted">"Nobody has any time away coming."</p>
+  } else {
+    <small class="muted">"What someone holds is only listed and counted if you're on the task."</small>
+  }
+}
+
+view StillHeld(desk: Desk) {
+  <div class="desk">
+    <h3>"Holds {desk.count.with_noun("task", "tasks")}"</h3>
+    <ul>
+      for line in desk.lines {
+        <li>
+          <a href="/tasks/{line.id}">{line.title}</a>
+          <span class="muted">"Led by {line.lead} · Due {locale.date(line.due)}"</span>
+          if line.is_due_before_back { <span class="badge warning">"Due before they're back"</span> }
+        </li>
+      }
+    </ul>
+    if desk.more > 0 { <p class="muted">"and {desk.more.with_commas()} more"</p> }
+  </div>
 }
 
 view Holidays(holidays: [Holiday], may_remove: Bool) {
