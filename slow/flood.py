@@ -50,7 +50,10 @@ def check(admin, log):
     assert [row["id"] for row in admin.call("archive/search", query=query)["rows"]] == [own_task]
     assert admin.call("archive/search", query=query | {"search": ""})["total"] == TASKS + 1
     assert [total["tasks"] for total in admin.call("totals/by_person")] == [TASKS + 1, TASKS]
-    print("The admin's count, search and totals all answered.")
+    tomorrow = time.strftime("%F", time.gmtime(time.time() + 86_400))
+    admin.call("time_off/add_away", zone="UTC", first=tomorrow, last=tomorrow)
+    assert [desk["count"] for desk in admin.call("desks/left_behind", zone="UTC")] == [TASKS + 1]
+    print("The admin's count, search, totals and Time off all answered.")
 
 
 with tempfile.TemporaryDirectory() as folder:

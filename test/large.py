@@ -57,11 +57,19 @@ def add_days_off(client):
     assert len(client.call("time_off/holidays_from", zone="UTC", first="2000-01-01")) == len(days)
 
 
+def check_desk(client):
+    began = time.monotonic()
+    [desk] = client.call("desks/left_behind", zone="UTC")
+    assert (desk["count"], len(desk["lines"]), desk["more"]) == (TASKS, 5, TASKS - 5)
+    print(f"Listing what's held of {TASKS} open tasks took {time.monotonic() - began:.3f} s.")
+
+
 def check(client):
     client.call("account/sign_in", email=EMAIL, password=PASSWORD)
     me = client.call("faces/colleagues")[0]["id"]
     add_days_off(client)
     ids = [start_task(client, me) for _ in range(TASKS)]
+    check_desk(client)
     for closed in ids[OPEN_TASKS:]:
         client.call("closing/close", seen={"id": closed, "revision": 1}, outcome="finished")
     for revision in range(1, 2 * LONG_TASK_TURNS - 1, 2):
