@@ -3,11 +3,11 @@
 import time { Date, DayNumber }
 import unicode
 import server/backend { Now, User }
-import ./access
+import ./access { own_task }
 import ./account
 import ./calendar
-import ./spans { Span, Spans }
-import ./spells { Spells }
+import ./spans { Span, Spans, covers }
+import ./spells { Spell, Spells }
 import ./state { State }
 
 const days_of_notice = 7
@@ -27,26 +27,61 @@ data Held { id: Text, holder: Text, title: Text, lead: Text, due: DayNumber }
 
 // `zone` is that of the user's device.
 export query left_behind(user: User, db: State, now: Now, zone: Text) -> List<Desk> {
+  claim succeeds == (calendar.day_in(zone, now) is not none)
+  claim if succeeds {
+    calendar.day_in(zone, now) is some(day) and are_desks(result, db, user, day)
+  }
+
   today = calendar.on_device(zone, now)
-  leaves = db.names.all().keys().filter_map(person => leave_of(db.spells, person, today))
+  leaves = leaves_on(db, today)
   if leaves.is_empty() { return [] }
 
   held = access.open_ids(db, user).map(id => held_for(db, user, id))
-  leaves.map(leave => desk_for(leave, held)).filter(desk => desk.count > 0)
+  all = leaves.map(leave => desk_for(leave, held))
+  prove every i, desk in all { is_desk_of(desk, db, user, today) } by {
+    drawn_is_desk(desk, leaves[i], held, db, user, today)
+  }
+
+  prove every i, desk in all { whose(desk, db) == leaves[i].person }
+  prove are_for_different_people(all, db)
+  prove are_for_different_people(all.filter(desk => desk.count > 0), db)
+  all.filter(desk => desk.count > 0)
 }
 
-// It's none unless their earliest listed spell has begun, or soon will.
+fn leaves_on(db: State, today: DayNumber) -> List<Leave> {
+  claim every leave in result { is_leave(leave, db.spells, today) }
+  claim every later, leave in result {
+    every earlier in 0..later { result[earlier].person != leave.person }
+  }
+
+  claim every person: Text {
+    if db.names.has(person) and is_going(person, db.spells, today) {
+      result.any(leave => leave.person == person)
+    }
+  }
+
+  db.names.all().keys().filter_map(person => leave_of(db.spells, person, today))
+}
+
 fn leave_of(saved: Spells, person: Str, today: DayNumber) -> Leave? {
+  claim (result is not none) == is_going(person, saved, today)
+  claim if result is some(leave) { leave.person == person and is_leave(leave, saved, today) }
+
   listed = spells.standing(saved, person, today)
   (id, earliest) = try listed.min_by(row => row.1.first)
   if earliest.first - today > days_of_notice { return none }
 
   away = Spans(listed.map(row => Span { from: row.1.first, until: row.1.last + 1 }))
+  prove every day: Int { covers(away.runs, day) == is_away(person, day, saved, today) }
   through = away.last_in_a_row(earliest.first) else panic("a spell includes its first day")
   Leave { person, spell: id, through }
 }
 
 fn held_for(db: State, user: User, id: Str) -> Held {
+  claim if own_task(db, user.id, id) is not none {
+    succeeds and result.id == id and is_true(result, db, user.id)
+  }
+
   task = access.task(db, user, id)
   Held {
     id,
@@ -58,6 +93,8 @@ fn held_for(db: State, user: User, id: Str) -> Held {
 }
 
 fn desk_for(leave: Leave, held: [Held]) -> Desk {
+  claim is_drawn_from(result, leave, held)
+
   var theirs = held.filter(it => it.holder == leave.person)
   theirs.sort_by(it => (it.due, unicode.name_key(it.title)))
   lines = theirs[..min(theirs.size, max_shown)].map(it => Line {
@@ -69,4 +106,144 @@ fn desk_for(leave: Leave, held: [Held]) -> Desk {
   })
 
   Desk { spell: leave.spell, count: theirs.size, lines, more: theirs.size - lines.size }
+}
+
+// ## What Time off has to show
+
+// Everyone who is going away and holds something has one true list, and there are no others.
+spec fn are_desks(desks: [Desk], db: State, user: User, today: Int) -> Bool {
+  are_true = every desk in desks { desk.count > 0 and is_desk_of(desk, db, user, today) }
+  misses_none = every person: Text {
+    if db.names.has(person)
+        and is_going(person, db.spells, today)
+        and count_with(person, db, user) > 0 {
+      desks.any(desk => whose(desk, db) == person)
+    }
+  }
+
+  are_true and are_for_different_people(desks, db) and misses_none
+}
+
+// A task has one holder, so none is then on two lists.
+spec fn are_for_different_people(desks: [Desk], db: State) -> Bool {
+  every later, desk in desks {
+    every earlier in 0..later { whose(desks[earlier], db) != whose(desk, db) }
+  }
+}
+
+spec fn whose(desk: Desk, db: State) -> Text? { db.spells.row(desk.spell)?.whose }
+
+spec fn is_desk_of(desk: Desk, db: State, user: User, today: Int) -> Bool {
+  opaque
+
+  spell = db.spells.row(desk.spell) else return false
+  are_theirs = every line in desk.lines {
+    is_with(spell.whose, line.id, db, user)
+      and db.task(line.id) is some(task)
+      and line.title == task.title
+      and line.due == Date.from_day_number(task.due)
+      and line.is_due_before_back
+        == every day in spell.first..=task.due { is_away(spell.whose, day, db.spells, today) }
+  }
+
+  none_twice = every later, line in desk.lines {
+    every earlier in 0..later { desk.lines[earlier].id != line.id }
+  }
+
+  is_earliest_and_near(spell, db.spells, today)
+    and are_theirs
+    and none_twice
+    and desk.count == count_with(spell.whose, db, user)
+    and desk.count == desk.lines.size + desk.more
+    and desk.lines.size == min(desk.count, 5)
+}
+
+// The task is open, the user is on it, and the person holds it.
+spec fn is_with(person: Str, id: Str, db: State, user: User) -> Bool {
+  own_task(db, user.id, id) is some(task)
+    and task.closing is none
+    and task.turns.last()?.holder == person
+}
+
+spec fn count_with(person: Str, db: State, user: User) -> Int {
+  access.open_ids(db, user).count(id => is_with(person, id, db, user))
+}
+
+spec fn is_going(person: Str, saved: Spells, today: Int) -> Bool {
+  any id: Text {
+    saved.row(id) is some(spell) and spell.is_listed(person, today) and spell.first <= today + 7
+  }
+}
+
+spec fn is_away(person: Str, day: Int, saved: Spells, today: Int) -> Bool {
+  opaque
+
+  any id: Text {
+    saved.row(id) is some(spell)
+      and spell.is_listed(person, today)
+      and spell.first <= day <= spell.last
+  }
+}
+
+spec fn is_earliest_and_near(spell: Spell, saved: Spells, today: Int) -> Bool {
+  spell.is_listed(spell.whose, today) and spell.first <= today + 7 and every id: Text {
+    if saved.row(id) is some(other) and other.is_listed(spell.whose, today) {
+      spell.first <= other.first
+    }
+  }
+}
+
+// ## The steps of the proof
+
+spec fn is_leave(leave: Leave, saved: Spells, today: Int) -> Bool {
+  saved.row(leave.spell) is some(spell)
+    and spell.whose == leave.person
+    and is_earliest_and_near(spell, saved, today)
+    and spell.first <= leave.through
+    and not is_away(leave.person, leave.through + 1, saved, today)
+    and every day in spell.first..=leave.through { is_away(leave.person, day, saved, today) }
+}
+
+spec fn is_true(held: Held, db: State, reader: Str) -> Bool {
+  own_task(db, reader, held.id) is some(task)
+    and task.turns.last()?.holder == held.holder
+    and held.title == task.title
+    and held.due == task.due
+}
+
+spec fn is_drawn_from(desk: Desk, leave: Leave, held: [Held]) -> Bool {
+  are_theirs = every line in desk.lines {
+    any it in held {
+      it.holder == leave.person
+        and line.id == it.id
+        and line.title == it.title
+        and line.due == Date.from_day_number(it.due)
+        and line.is_due_before_back == (it.due <= leave.through)
+    }
+  }
+
+  are_distinct = every later, it in held {
+    every earlier in 0..later { held[earlier].id != it.id }
+  }
+
+  none_twice = every later, line in desk.lines {
+    every earlier in 0..later { desk.lines[earlier].id != line.id }
+  }
+
+  desk.spell == leave.spell
+    and are_theirs
+    and (if are_distinct { none_twice })
+    and desk.count == held.count(it => it.holder == leave.person)
+    and desk.count == desk.lines.size + desk.more
+    and desk.lines.size == min(desk.count, 5)
+}
+
+proof fn drawn_is_desk(desk: Desk, leave: Leave, held: [Held], db: State, user: User, today: Int) {
+  require is_leave(leave, db.spells, today) and is_drawn_from(desk, leave, held)
+  require held.size == access.open_ids(db, user).size
+  require every i, it in held {
+    it.id == access.open_ids(db, user)[i] and is_true(it, db, user.id)
+  }
+
+  claim is_desk_of(desk, db, user, today)
 }

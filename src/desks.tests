@@ -99,6 +99,18 @@ test "each person has their own list, which ignores capitals and names the prese
   })
 }
 
+test "the five that are shown are those that are due first" {
+  play(() => {
+    team = Office()
+    for (title, day) in [("A", 12), ("B", 9), ("C", 11), ("D", 10), ("E", 10), ("F", 3)] {
+      _ = team.ann.start(due_on(team, title, day), team.bo)
+    }
+
+    team.bo.goes_away(4, 8)
+    expect titles(team.ann) == ["F* B D E C"]
+  })
+}
+
 // ## On the screen
 
 const mark = "Due before they're back"

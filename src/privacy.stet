@@ -8,6 +8,7 @@ import ./access { Version, own_task }
 import ./archive
 import ./board
 import ./closing
+import ./desks
 import ./history
 import ./leading
 import ./model { Outcome, Task }
@@ -114,6 +115,21 @@ pub fn search_tells_nothing(
   lists_agree(db, other, user)
   sent = reply_to(() => archive.search(user, db, now, query))
   otherwise = reply_to(() => archive.search(user, other, now, query))
+  proof_only(if look_alike(db, other, user.id) { identical(sent, otherwise) })
+}
+
+pub fn desks_tell_nothing(
+  db: State,
+  other: State,
+  user: User,
+  now: Now,
+  zone: Text,
+) -> ProofOnly<Bool> fails nothing {
+  claim result
+
+  lists_agree(db, other, user)
+  sent = reply_to(() => desks.left_behind(user, db, now, zone))
+  otherwise = reply_to(() => desks.left_behind(user, other, now, zone))
   proof_only(if look_alike(db, other, user.id) { identical(sent, otherwise) })
 }
 

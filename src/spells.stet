@@ -29,11 +29,20 @@ pub type Spells = store.Table<Text, Spell, store.InMemory, SpellIndexes>
 // The spells of theirs that haven't been removed, and last until `day` or later, with their ids.
 pub fn standing(spells: Spells, whose: Str, day: DayNumber) -> List<(Text, Spell)> {
   claim every (id, spell) in result {
-    spells.row(id) == spell and spell.whose == whose and spell.removed is none
+    spells.row(id) == spell and spell.whose == whose and spell.removed is none and day <= spell.last
+  }
+
+  claim every id: Text {
+    if spells.row(id) is some(spell) and spell.is_listed(whose, day) { result.has((id, spell)) }
   }
 
   rows = spells.all_by(it => it.ending).under(whose).from((whose, day)).to_list()
   prove every (id, spell) in rows { spells.row(id) == spell and spell.whose == whose }
+  prove every (_, spell) in rows { day <= spell.last }
+  prove every id: Text {
+    if spells.row(id) is some(spell) and spell.is_listed(whose, day) { rows.has((id, spell)) }
+  }
+
   rows.filter(row => row.1.removed is none)
 }
 
@@ -80,6 +89,10 @@ pub fn is_honest_change(was: Spell?, spell: Spell?, now: Moment) -> Bool {
 }
 
 // ## For claims
+
+pub spec fn Spell.is_listed(self, whose: Str, today: Int) -> Bool {
+  @whose == whose and @removed is none and today <= @last
+}
 
 pub spec fn is_in_spell(spells: Spells, whose: Str, zone: Zone, day: Int) -> Bool {
   opaque

@@ -34,7 +34,9 @@ view TimeOffScreen() at "/time-off" in Shell {
           </div>
           <button class="primary">"Add my time away"</button>
         </form>
-        if @coming is some(coming) { <Absences absences={coming.absences} desks={@desks else []}/> }
+        if @coming is some(coming) {
+          <Absences absences={coming.absences} desks={@desks else []}/>
+        }
       </div>
       <div class="card stack">
         <h2>"Office holidays"</h2>
@@ -73,14 +75,18 @@ view Absences(absences: [Absence], desks: [Desk]) {
             "Remove"
           </button>
         }
-        if desks.first_where(it => it.spell == absence.id) is some(desk) { <StillHeld desk={desk}/> }
+        if desks.first_where(it => it.spell == absence.id) is some(desk) {
+          <StillHeld desk={desk}/>
+        }
       </li>
     }
   </ul>
   if absences.is_empty() {
     <p class="muted">"Nobody has any time away coming."</p>
   } else {
-    <small class="muted">"What someone holds is only listed and counted if you're on the task."</small>
+    <small class="muted">
+      "What someone holds is only listed and counted if you're on the task."
+    </small>
   }
 }
 
@@ -92,7 +98,9 @@ view StillHeld(desk: Desk) {
         <li>
           <a href="/tasks/{line.id}">{line.title}</a>
           <span class="muted">"Led by {line.lead} · Due {locale.date(line.due)}"</span>
-          if line.is_due_before_back { <span class="badge warning">"Due before they're back"</span> }
+          if line.is_due_before_back {
+            <span class="badge warning">"Due before they're back"</span>
+          }
         </li>
       }
     </ul>
