@@ -6,6 +6,7 @@ A task list for work that bounces between people. Every task has one holder, who
 - **A task's screen** draws the strip of its holders, sets their days against their allowances, and lists every pass and change of plan.
 - **All tasks** searches everything that you've been on, and **Days** adds up each colleague's days.
 - **Only working days use up an allowance.** Each task has a working week, and **Time off** has the office's holidays and who will be away when. A holder is told the date by which to pass a task.
+- **Before someone goes away,** Time off lists what they still hold of the tasks that you're on, and marks what's due before they're back.
 - **A lead can give more time.** The late days and days over that this forgives are shown as excused.
 
 [SPEC.md](SPEC.md) is the brief, and [NOTES.md](NOTES.md) has the rules.
@@ -50,17 +51,20 @@ Open http://127.0.0.1:8081 and create an account, with the code that the server 
 - Each person's excused days are just those of theirs that were late or over as they ended, and aren't now. That they still show if the clock is set back and a day ends again is only tested.
 - Someone who never held a task is charged nothing.
 
-**Proved of what the page is sent** (src/summaries.stet, strip.stet, history.stet, board.stet and totals.stet):
+**Proved of what the page is sent** (src/summaries.stet, strip.stet, history.stet, board.stet, totals.stet and desks.stet):
 - A task's holder, lead, dates, age, lateness and each person's figures are the saved and counted ones.
 - Its strip has every counted day once, in order and under its holder. Each is marked as off or as over just when it is.
 - The date to pass by is the first day from today on that would be over. There's none if the holder is already over or the task is closed.
 - Its history has every pass in order, with the holder and the days of its turn, and those add up to its age. It has every recorded change too. The wording, where a change comes among the passes, and that it has no other lines are only tested.
 - The board has each of your open tasks once and no others: as yours if you hold it, as awaited if you lead it or have started, passed or held it, and otherwise as not having reached you. The earliest due date is first.
 - Each colleague has one total of days, days off, days away, days over, late days, excused days of each kind and tasks held now, which is the sum of theirs on the recent tasks that you share. The order, and that "recent" means 90 days, are only tested.
+- Time off has one list for each person whose earliest listed spell has begun or begins within 7 days, and who holds an open task that you're on. It belongs to that spell, and nobody else has one.
+- Each task in such a list is open, held by that person and one that you're on, and none is listed twice. Its title and due date are the saved ones, and it's marked just when it's due by the last day of that spell and those that join it.
+- The list's number is how many such tasks there are, and is those shown plus the "more". Five are shown, or all if there are fewer. Which five, their order, the lead's name, and which spell has the list if two begin together are only tested.
 
 **Proved of privacy** (src/access.stet and src/privacy.stet):
 - You can read a task just when you're on it.
-- The board and its count, a task's summary, history and plan, the search and the totals all give you the same reply or refusal, whatever tasks there are that you aren't on.
+- The board and its count, a task's summary, history and plan, the search, the totals and Time off's lists of what's held all give you the same reply or refusal, whatever tasks there are that you aren't on.
 - If you try to change a task that you aren't on, you're refused in the same words as if it didn't exist.
 - Those two cover the exports that src/privacy.stet lists. It's only tested that the others give nothing away, that a new task's id doesn't, and that mail goes to nobody but the new holder. Nothing checks how long a reply takes.
 
@@ -76,18 +80,19 @@ Open http://127.0.0.1:8081 and create an account, with the code that the server 
 **Only tested:**
 - Which day it is in a task's time zone.
 - The excused days of tasks that an earlier release saved, including one with an allowance that was cut afterwards.
-- What Time off lists, who is marked as away and through when, and the count of working days in the plan's form.
+- Which holidays and spells Time off lists, who is marked as away and through when, and the count of working days in the plan's form.
 - All that the page draws, the buttons that it's told to offer, people's names and colors, what a search finds, mail and accounts.
 - Which names read the same, and which characters are invisible.
 - That no list holds all of your tasks in memory at once, and that a long search can't keep the server busy. `stet build && slow/flood.py` tries 16,000 tasks.
 - That the lists answer with 730 holidays and 1,000 spells to come (test/large.py). That they're about as quick as with none was measured by hand.
+- That Time off answers for someone who holds 1,500 open tasks (test/large.py). Their list took 10 to 35 ms, measured by hand.
 - Two people acting at once, in a few orders, and lost replies, crashes and restarts.
 - That generated requests, which get every mutation to save, never cause a panic.
 
 ## Reading the code
 Start with src/model.stet for what a task is, src/days.stet for the count, src/days_off.stet for which days are off, and src/access.stet for who may do what. Most other files in src/ export what one of the screens in site/src/ calls.
 
-The page uses Stet's look, data table, dialog, toasts, menus, tooltips, combobox, avatars and icons. It leaves out MultiSelect, since each person who's picked needs a row for their allowance, and tabs, since what you hold and what you're waiting for belong side by side. It has too few commands to need shortcuts. There's no part for charts, so the strip is drawn by hand. The holidays and the time away are plain lists, since they have nothing to sort or compare.
+The page uses Stet's look, data table, dialog, toasts, menus, tooltips, combobox, avatars and icons. It leaves out MultiSelect, since each person who's picked needs a row for their allowance, and tabs, since what you hold and what you're waiting for belong side by side. It has too few commands to need shortcuts. There's no part for charts, so the strip is drawn by hand. The holidays and the time away are plain lists, since they have nothing to sort or compare. So is what someone holds, which is five lines at most, in a fixed order.
 
 ## Putting it online
 Anyone who can reach the server can join, so on a public address set `anyone_may_join` to false in share/joining.stet. Staff can invite members and disable them. Admins also give roles, and can demote or disable each other.
