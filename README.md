@@ -25,48 +25,55 @@ Open http://127.0.0.1:8081 and create an account, with the code that the server 
 ## What's proved, and what's only tested
     stet prove --thorough && stet test --thorough --scripts
 
-**Proved of every mutation,** including any that's added later (src/state.stet and src/task_rules.stet):
+A day is *counted* once it has ended, unless the task had been closed by then. Reopening a task counts the days for which it was closed.
+
+**Proved of every change that's saved,** even by code that's added later (src/state.stet and src/task_rules.stet):
 - Only someone who is on a task can change it, and only its holder or its lead can pass it.
-- Only the lead changes its plan, closes it, reopens it or hands it over. A participant can take over only from a lead who is recorded as having left, and a closed task's lead never changes. That this record follows the disabling of accounts is only tested.
+- Only the lead changes its plan, closes it, reopens it or hands it over, and a closed task's lead never changes.
+- A participant can take over only from a lead who is recorded as having left. That this means a disabled account is only tested.
 - A pass is saved under its maker's name and today's date, except that a reopened task is the lead's from the day that it was closed.
-- Whatever the clock reads, no pass is edited or erased, no task is deleted, and the days before a task's latest pass stay counted and stay with their holders. No change gives someone else a day that has ended by the clock as it then reads.
+- No pass is edited or erased, and no task is deleted.
+- No change gives a counted day to someone else. For the days before a task's latest pass, that holds even if the clock is set back.
 - No change makes a counted day late or over that wasn't already.
-- No change alters whether a counted day was off, or was only off because its holder was away. Whatever the clock reads, that covers every day before a task's latest pass. While a task is closed, no change alters whether a day that has ended was a holiday or in its lead's time away (src/days_off.stet).
+- No change alters whether a counted day was a day off, or a day away. That too holds for the days before the latest pass, even if the clock is set back.
+- Nor can a holiday or time away be added to or removed from a day that ended while the task was closed (src/days_off.stet).
 - Nobody can add, change or remove someone else's time away.
 - Every change of title, notes, due date, working week, people, allowance or lead, and every closing, is recorded with its maker's name and its time. Nothing false is recorded, and no record is edited or erased.
 
-**Proved of today's mutations** (src/moves.stet, plans.stet, closing.stet, leading.stet and time_off.stet):
-- A pass is accepted just when the holder or the lead of an open task names its latest revision, and chooses another participant who can sign in. It's then saved as it was asked for.
-- Every change makes a new revision, so an outdated pass is refused. That the page sends the revision that it showed is only tested.
-- Starting, replanning, closing, reopening, handing over and taking over are each accepted just when they're valid, and save the plan, the outcome or the lead that was asked for. An allowance is only refused if it's lowered, and to less than that person's days used.
+**Proved of each action** (src/moves.stet, plans.stet, closing.stet, leading.stet and time_off.stet):
+- A pass is accepted just when it's from the holder or the lead of an open task, on an up-to-date screen, to another participant who can sign in. It's then saved as it was asked for.
+- Any change to a task outdates the screens that showed it, so a pass from one is refused. That the page says truly which version it showed is only tested.
+- Starting, replanning, closing, reopening, handing over and taking over are each accepted just when the rules in NOTES.md allow it, and save the plan, the outcome or the lead that was asked for.
+- A cut to an allowance is refused just when it's to less than the days that the person has used.
 - None of those changes another task. A pass, a closing, a reopening and a new lead each add just one line to the history, and a new plan leaves the holder and the lead alone.
-- Time away, or staff's holiday, is accepted just when its dates are in order, and from today to 730 days ahead on the device. It's then saved. Adding or removing one changes no task, so it adds nothing to a history and outdates no screen.
+- Time away, or a holiday from staff, is accepted just when its dates are in order, and from today to 730 days ahead on the device. It's then saved with those dates, though it's only tested that a holiday lasts just one day.
+- Adding or removing one changes no task, so it adds nothing to a history and outdates no screen.
 
 **Proved of the count** (src/days.stet, days_off.stet and former_plans.stet):
 - Each person's days are just those at whose end they held the task, and everyone's add up to its age.
 - Their late days are those from the due date on, and everyone's add up to how late it is.
-- A day is off just when it's outside the week that was in force as it ended, or was then a holiday or in its holder's time away. Which day of the week a date is, is only tested.
+- A day is off just when, as it ended, it was outside the task's working week, a holiday, or in its holder's time away. Two parts of that are only tested: finding a date's day of the week, and that the time away is the holder's and not someone else's.
 - A day off uses no allowance and is never over. Someone is over by as much as their other days, across all their turns, exceed their allowance.
-- A day is judged by the plan as it stands, until something is done on a later day. No change that's made after it has ended alters whether it was late or over as it ended.
+- Whether a day was late or over as it ended goes by the plan that was in force then, and no later change alters that.
 - Each person's excused days are just those of theirs that were late or over as they ended, and aren't now. That they still show if the clock is set back and a day ends again is only tested.
 - Someone who never held a task is charged nothing.
 
 **Proved of what the page is sent** (src/summaries.stet, strip.stet, history.stet, board.stet, totals.stet and desks.stet):
-- A task's holder, lead, dates, age, lateness and each person's figures are the saved and counted ones.
+- On a task's screen and on the board, its holder, lead, dates, age, lateness and each person's figures are the saved and counted ones. Its row on All tasks is only tested.
 - Its strip has every counted day once, in order and under its holder. Each is marked as off or as over just when it is.
 - The date to pass by is the first day from today on that would be over. There's none if the holder is already over or the task is closed.
 - Its history has every pass in order, with the holder and the days of its turn, and those add up to its age. It has every recorded change too. The wording, where a change comes among the passes, and that it has no other lines are only tested.
 - The board has each of your open tasks once and no others: as yours if you hold it, as awaited if you lead it or have started, passed or held it, and otherwise as not having reached you. The earliest due date is first.
-- Each colleague has one total of days, days off, days away, days over, late days, excused days of each kind and tasks held now, which is the sum of theirs on the recent tasks that you share. The order, and that "recent" means 90 days, are only tested.
-- Time off has one list for each person whose earliest listed spell has begun or begins within 7 days, and who holds an open task that you're on. It belongs to that spell, and nobody else has one.
-- Each task in such a list is open, held by that person and one that you're on, and none is listed twice. Its title and due date are the saved ones, and it's marked just when it's due by the last day of that spell and those that join it.
+- Days has one row for each person, and each figure in it is the sum of theirs on the open and recently closed tasks that you share. The order, and that "recently" means 90 days, are only tested.
+- Time off lists what someone holds just when they're away or will be within 7 days, and hold an open task that you're on. They get one list, under their earliest spell of time away.
+- Each task in such a list is open, held by that person and one that you're on, and none is listed twice. Its title and due date are the saved ones, and it's marked just when it's due by that spell's last day. Spells that touch or overlap count as one.
 - The list's number is how many such tasks there are, and is those shown plus the "more". Five are shown, or all if there are fewer. Which five, their order, the lead's name, and which spell has the list if two begin together are only tested.
 
 **Proved of privacy** (src/access.stet and src/privacy.stet):
 - You can read a task just when you're on it.
 - The board and its count, a task's summary, history and plan, the search, the totals and Time off's lists of what's held all give you the same reply or refusal, whatever tasks there are that you aren't on.
 - If you try to change a task that you aren't on, you're refused in the same words as if it didn't exist.
-- Those two cover the exports that src/privacy.stet lists. It's only tested that the others give nothing away, that a new task's id doesn't, and that mail goes to nobody but the new holder. Nothing checks how long a reply takes.
+- The last two cover the calls that src/privacy.stet lists. It's only tested that the others give nothing away, that a new task's id doesn't, and that mail goes to nobody but the new holder. Nothing checks how long a reply takes.
 
 **Where the proofs stop:**
 - They take the server's clock, the day in a time zone, who is signed in, and Stet's store on trust. The limits above say what a wrong clock does.
@@ -75,7 +82,8 @@ Open http://127.0.0.1:8081 and create an account, with the code that the server 
 
 **Checked at run time,** on every change:
 - A task has one holder, its holders and its lead are participants, each pass says what's needed, and its week has a day (its type, in src/model.stet).
-- Only staff can set someone else's name, change the holidays or say who has left, nobody can turn someone else's mail on or off, and nobody is given a name that reads as someone else's (src/state.stet).
+- Only staff can set someone else's name, change the holidays or say who has left, and nobody can turn someone else's mail on or off (src/state.stet).
+- Nobody is given someone else's name, or one that only differs from it in capitals or extra spaces. That doesn't catch every name that looks the same.
 
 **Only tested:**
 - Which day it is in a task's time zone.
@@ -87,7 +95,7 @@ Open http://127.0.0.1:8081 and create an account, with the code that the server 
 - That the lists answer with 730 holidays and 1,000 spells to come (test/large.py). That they're about as quick as with none was measured by hand.
 - That Time off answers for someone who holds 1,500 open tasks (test/large.py). Their list took 10 to 35 ms, measured by hand.
 - Two people acting at once, in a few orders, and lost replies, crashes and restarts.
-- That generated requests, which get every mutation to save, never cause a panic.
+- That generated requests, which get every kind of change saved, never cause a panic.
 
 ## Reading the code
 Start with src/model.stet for what a task is, src/days.stet for the count, src/days_off.stet for which days are off, and src/access.stet for who may do what. Most other files in src/ export what one of the screens in site/src/ calls.
