@@ -1,5 +1,31 @@
 # Reviews
 
+## January 8, 2027, second review, at 9812dbb
+Two more bugs. I found none in accounts, mail or upgrades, and saw no wrong count of days. The code hasn't changed since the review below, so its bugs are still open.
+
+**Tried,** where that review didn't look, on the built server with Chromium and a fake mail relay:
+- Inviting a taken or a disabled address, joining while invited, and restarting with another ADMIN_EMAIL. Being disabled or demoted with a tab open, a session that ends during a pass, and someone else signing in at that browser.
+- A relay that defers, refuses or hangs for one person's mail. An upgrade from a04970a with mail queued and old tabs open. A log that's cut short, two servers on one folder, and a release with `anyone_may_join` false.
+- Double clicks, Back, Forward and Escape in the dialogs and forms, and a card that moves under its dialog. Other locales, odd time zones, and searches in several scripts.
+- Twelve people on a task that was reopened, also at 360 px, and 36 people on Days. One task with 2,800 of the longest passes, one with 2,500 new plans, and a flood of closed tasks.
+- I couldn't try a backup, since `stet deploy` needs a tool that this machine lacks.
+
+### Bugs
+**1. One member can break Days for their colleagues with closed tasks, and nobody can undo it.**
+- *Input:* Ev starts a task called "x" with eleven colleagues on it, holds it herself, and calls it off. She does that 40,000 times, which takes a script 45 seconds and mails nobody. I went on to 50,000. The admin disables her, and the server is restarted.
+- *Right answer:* Days opens, or someone has a way to make it open. README.md's limit says that a flood stops the board until its tasks are closed, and that "their other screens still open".
+- *What it did:* `totals/by_person` failed with a 507 for all eleven, and Ann's Days showed only "Something went wrong." It had still answered at 35,000. The tasks are closed already, so Ann is offered no action on them, and her `take_over` got a 403. A closed task counts on Days for 90 days.
+
+**2. Someone can pose as a colleague, by a name that only differs in its spacing.**
+- *Input:* Ann has an account. On his account's page, Cy changes his name to "An", U+200A (a hair space), "n". Bo opens Pass on a task that all three are on.
+- *Right answer:* The name is refused. NOTES.md says that nobody can take one "that only differs from another's in capitals, spacing or the width of its letters". Unlike the invisible characters in the review below, this one counts as a space.
+- *What it did:* It accepted it. The dialog and the task's table both showed "Ann" and "Ann", 24.9 and 25.8 px wide in the dialog, with the same initial. The same rule also let in "AnnLee" beside "Ann Lee", "山田太郎" beside "山田 太郎", and "YILMAZ" beside "Yılmaz", which is that Turkish name in capitals.
+
+### For the owner to decide
+- **A device whose time zone is a bare offset, such as +05:30, can't start a task or use Time off.** It's told "Your device's time zone isn't one that we know", and there's nowhere to pick another.
+- **A title or a need can be invisible.** The form accepts a lone soft hyphen (U+00AD) for both, though a title of U+200B is refused. The task's link on the board is then 0 px wide, but All tasks still has one to click.
+- **On a phone that's 360 px wide,** All tasks cuts the holder's portrait in half at the end of a late task's strip.
+
 ## January 8, 2027, at 1e24942
 Two bugs. I found none in who may see or pass a task, in the count of days, or in what Time off lists as held.
 
