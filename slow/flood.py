@@ -5,7 +5,6 @@ to be able to find their own work, and to disable the stranger.
 The gate doesn't run this. Run `stet build && slow/flood.py`.
 """
 import os
-import re
 import sys
 import tempfile
 import time
@@ -13,26 +12,14 @@ from pathlib import Path
 
 TOP = Path(__file__).resolve().parent.parent
 sys.path.append(str(TOP / "test"))
-from large import EMAIL, PASSWORD, Client, run, start_task
+from large import invited, serving, signed_in, start_task
 
 TASKS = 16_000
 
 
-def join(client, log):
-    details = {"name": "Mal", "email": "mal@example.com", "password": PASSWORD}
-    client.call("account/join", **details, code=None)
-    for _ in range(100):
-        time.sleep(0.1)
-        if mailed := re.search(r'"Your code to join"\n.* (\S+)\n', log.read_text()):
-            return client.call("account/join", **details, code=mailed[1])
-    raise SystemExit(f"No code was mailed:\n{log.read_text()}")
-
-
-def check(admin, log):
-    admin.call("account/sign_in", email=EMAIL, password=PASSWORD)
+def check(admin):
     admin.call("move_mail/set_wanted", is_on=False)
-    stranger = Client(admin.connection.port)
-    join(stranger, log)
+    stranger, _ = invited(admin, "Mal")
     ids = {face["name"]: face["id"] for face in admin.call("faces/colleagues")}
     own_task = start_task(admin, ids["Admin"])
 
@@ -57,8 +44,8 @@ def check(admin, log):
 
 
 with tempfile.TemporaryDirectory() as folder:
-    os.environ.update(PROGRAM=str(TOP / "tmp/main"), DATA=f"{folder}/data", SMTP="log")
+    os.chdir(folder)
+    os.environ["PROGRAM"] = str(TOP / "tmp/main")
     os.environ.setdefault("PORT", "18080")
-    log = Path(folder, "log")
-    with log.open("w") as output:
-        run(lambda admin: check(admin, log), output)
+    with serving():
+        check(signed_in())

@@ -1,17 +1,21 @@
 #!/usr/bin/env python3
 """Gives the built server years of tasks and days off, with two very long tasks, and checks that every list answers."""
+import contextlib
 import datetime
 import http.client
 import json
 import os
+import re
 import socket
 import subprocess
 import time
 import uuid
+from pathlib import Path
 
 TASKS, OPEN_TASKS, LONG_TASK_TURNS, REPLANS = 1500, 100, 500, 1000
 SPELLS = 1000
 EMAIL, PASSWORD = "admin@example.com", "only-for-this-test"
+LOG = Path("server.log")
 
 
 class Client:
@@ -19,7 +23,7 @@ class Client:
         self.connection = http.client.HTTPConnection("127.0.0.1", port, timeout=30)
         self.cookie = ""
 
-    def call(self, export, **arguments):
+    def post(self, export, **arguments):
         headers = {
             "content-type": "application/json",
             "cookie": self.cookie,
@@ -27,10 +31,41 @@ class Client:
         }
         self.connection.request("POST", f"/_calls/{export}", json.dumps(arguments), headers)
         reply = self.connection.getresponse()
-        body = reply.read()
-        assert reply.status == 200, (export, reply.status, body)
         self.cookie = reply.getheader("set-cookie", self.cookie).split(";")[0]
+        return reply.status, reply.read()
+
+    def call(self, export, **arguments):
+        status, body = self.post(export, **arguments)
+        assert status == 200, (export, status, body)
         return json.loads(body)
+
+
+def signed_in(email=EMAIL):
+    client = Client(int(os.environ["PORT"]))
+    client.call("account/sign_in", email=email, password=PASSWORD)
+    return client
+
+
+def invited(admin, name):
+    """Returns a new member's client, and their id."""
+    email, read = f"{name.lower()}@example.com", LOG.stat().st_size
+    admin.call("people/invite", name=name, email=email, role="member")
+    for _ in range(300):
+        time.sleep(0.1)
+        if mailed := re.search(rb"/reset#(\w+)", LOG.read_bytes()[read:]):
+            admin.call("reset/set_password", code=mailed[1].decode(), password=PASSWORD)
+            ids = {person["email"]: person["id"] for person in admin.call("people/list")}
+            return signed_in(email), ids[email]
+    raise SystemExit(f"No link was mailed to {email}.")
+
+
+def within(seconds, client, export, **arguments):
+    began = time.monotonic()
+    reply = client.call(export, **arguments)
+    took = time.monotonic() - began
+    print(f"{export} took {took:.2f} s.")
+    assert took < seconds, export
+    return reply
 
 
 def start_task(client, me):
@@ -65,7 +100,6 @@ def check_desk(client):
 
 
 def check(client):
-    client.call("account/sign_in", email=EMAIL, password=PASSWORD)
     me = client.call("faces/colleagues")[0]["id"]
     add_days_off(client)
     ids = [start_task(client, me) for _ in range(TASKS)]
@@ -99,19 +133,22 @@ def wait_for(port):
     raise SystemExit("The server didn't start.")
 
 
-def run(scene, log=None):
-    port = int(os.environ["PORT"])
-    settings = {"ADMIN_EMAIL": EMAIL, "ADMIN_PASSWORD": PASSWORD}
-    server = subprocess.Popen(
-        [os.environ["PROGRAM"]], env=os.environ | settings, stdout=log, stderr=log
-    )
+@contextlib.contextmanager
+def serving():
+    """Runs the server, which keeps its data and its log in the current folder."""
+    settings = {"ADMIN_EMAIL": EMAIL, "ADMIN_PASSWORD": PASSWORD, "SMTP": "log"}
+    with LOG.open("a") as log:
+        server = subprocess.Popen(
+            [os.environ["PROGRAM"]], env=os.environ | settings, stdout=log, stderr=log
+        )
     try:
-        wait_for(port)
-        scene(Client(port))
+        wait_for(int(os.environ["PORT"]))
+        yield
     finally:
         server.kill()
         server.wait()
 
 
 if __name__ == "__main__":
-    run(check)
+    with serving():
+        check(signed_in())
