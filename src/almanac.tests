@@ -1,9 +1,13 @@
+import tasks
+import tzdata
 import extra/data_table { Query }
 import server/scenarios { wait }
 import ./archive
 import ./board
 import ./main { play }
+import ./model { noon_on, task_with, turn }
 import ./office { Office, Worker }
+import ./spells { Spell }
 import ./totals
 
 test "the lists agree with each task's screen, whatever its holder and time zone" with scenarios {
@@ -28,4 +32,29 @@ test "the lists agree with each task's screen, whatever its holder and time zone
     everyone = team.ann.client.send(Server.totals.by_person())
     expect everyone.map(total => (total.days_off, total.days_away)) == [(3, 2), (1, 0), (0, 0)]
   })
+}
+
+// An earlier release had no limit on spells, and those that it saved stay.
+test "a saved flood of time away isn't worked out again for every time zone" {
+  var db = State {}
+  for number, zone in tzdata.names()[..400] {
+    db.add("{number}", Task { ..task_with([turn("bo", 0)]), zone })
+  }
+
+  is_varied = each(false, true)
+  for number in 0..20_000 {
+    (first, days) = if is_varied { (2 + number % 700, number % 29) } else { (700, 29) }
+    db.spells.insert("{number}", Spell {
+      whose: "bo",
+      first,
+      last: first + days,
+      added: noon_on(0),
+    })
+  }
+
+  cards = tasks.isolated(
+    limits: tasks.Limits { cpu: :total(3s) },
+    () => board.mine(backend.fake_user("ann"), db, noon_on(1)).waiting.size,
+  )
+  expect cards == 400
 }

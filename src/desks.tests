@@ -4,6 +4,7 @@ import ./account { signed_in }
 import ./leading
 import ./main { play }
 import ./office { Office, Worker, march }
+import ./people
 import ./plans { Plan }
 
 with scenarios, test_tabs
@@ -220,5 +221,24 @@ test "five are shown by title and the rest are counted, and a task that's alread
     expect becomes_true(5s, () => {
       tab.texts(css(".desk :is(h3, a, p)")) == ["Holds 5 tasks", "C", "D", "E", "F", "G"]
     })
+  })
+}
+
+test "a disabled person's spell and list are left out until they're enabled, and still count" {
+  play(() => {
+    team = Office()
+    id = team.ann.start(due_on(team, "Lease", 12), team.bo)
+    team.bo.goes_away(1, 5)
+    wait(24h * 2)
+    (admin, tab) = (signed_in("admin"), team.ann.client.open_tab("/time-off"))
+    admin.send(Server.people.set_disabled(team.bo.id, true))
+    expect becomes_true(5s, () => tab.is_visible("Nobody has any time away coming."))
+    expect sent_to(team.ann).is_empty()
+    share = team.ann.sees(id).parts[1].share
+    expect (share.days, share.days_away) == (2, 2)
+
+    admin.send(Server.people.set_disabled(team.bo.id, false))
+    expect comes_to_show(tab, ["Holds 1 task", "Lease", "Led by Ann · Due Mar 12, 2027"])
+    expect tab.texts(css(".absences small")) == ["Mar 1, 2027 to Mar 5, 2027"]
   })
 }

@@ -1,9 +1,10 @@
 import tasks
 import test_tabs { css, open_blank_tab }
-import server/scenarios { anonymous, wait }
+import server/scenarios { anonymous, kill, start, wait }
 import ./account { sign_in_by_form, signed_in }
 import ./main { play }
 import ./office { Office, Worker, march }
+import ./people
 
 with scenarios, test_tabs
 
@@ -163,6 +164,41 @@ test "time away is saved once, even if the server crashes or its disk fails" {
     _ = simulate(() => retrying.post_call(call))
     retrying.send(call)
     expect bo.sees_coming().absences.size == 1
+  })
+}
+
+// ## How much one person can add
+
+const too_many =
+  "You can add time away up to 300 times in 365 days, counting any that you've removed."
+
+test "someone can add 300 spells in 365 days, counting those that they've removed" {
+  set_time_limit(2m)
+  play(() => {
+    team = Office()
+    for _ in 0..300 { team.bo.goes_away(4, 4) }
+    ids = team.bo.sees_coming().absences.map(it => it.id)
+    for id in ids[..100] { team.bo.client.send(Server.time_off.remove_away(id)) }
+
+    tab = team.bo.client.open_tab("/time-off")
+    for field in ["First day", "Last day"] { tab.type(field, "2027-03-05") }
+    tab.click("Add my time away")
+    expect tab.texts(css(".form-error")) == [too_many] and tab.count(css(".absences > li")) == 200
+    tab.close()
+
+    team.bo.client.send(Server.time_off.remove_away(ids[100]))
+    expect team.bo.goes_away(5, 5) fails e and e.message == too_many
+    team.cy.goes_away(5, 5)
+    kill()
+    start([])
+    expect team.bo.goes_away(2, 2) fails e and e.message == too_many
+
+    wait(24h * 364)  // It's February 28, 2028.
+    expect signed_in("bo")
+        .send(Server.time_off.add_away("UTC", days_ahead(365), days_ahead(365))) fails e
+      and e.message == too_many
+    wait(24h * 2)
+    signed_in("bo").send(Server.time_off.add_away("UTC", days_ahead(367), days_ahead(367)))
   })
 }
 
