@@ -110,18 +110,24 @@ fn desk_for(leave: Leave, held: [Held]) -> Desk {
 
 // ## What Time off has to show
 
-// Everyone who is going away and holds something has one true list, and there are no others.
+// Everyone who is going away and holds something has one true list, unless they've been disabled.
+// There are no others.
 spec fn are_desks(desks: [Desk], db: State, user: User, today: Int) -> Bool {
   are_true = every desk in desks { desk.count > 0 and is_desk_of(desk, db, user, today) }
   misses_none = every person: Text {
     if db.names.has(person)
+        and not db.departed.has(person)
         and is_going(person, db.spells, today)
         and count_with(person, db, user) > 0 {
       desks.any(desk => whose(desk, db) == person)
     }
   }
 
-  are_true and are_for_different_people(desks, db) and misses_none
+  none_has_left = every desk in desks {
+    whose(desk, db) is some(person) and not db.departed.has(person)
+  }
+
+  are_true and are_for_different_people(desks, db) and misses_none and none_has_left
 }
 
 // A task has one holder, so none is then on two lists.

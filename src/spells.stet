@@ -17,11 +17,17 @@ pub data Spell {
   removed: Moment? = none,
 } where first <= last
 
-// By owner and last day, so that the spells of years gone by are never read.
-pub data SpellIndexes { ending: store.Index<(Text, Int)> }
+// Everyone's screens read a person's spells, so nobody may add more than this in 365 days.
+pub const yearly_limit = 300
+
+// `ending` is by owner and last day, so that a screen never reads the spells of years gone by.
+pub data SpellIndexes { ending: store.Index<(Text, Int)>, owner: store.Index<Text> }
 
 pub SpellIndexes is store.Indexes<Text, Spell> {
-  fn add_keys(edit self, _id: Text, spell: Spell) { @ending.add((spell.whose, spell.last)) }
+  fn add_keys(edit self, _id: Text, spell: Spell) {
+    @ending.add((spell.whose, spell.last))
+    @owner.add(spell.whose)
+  }
 }
 
 pub type Spells = store.Table<Text, Spell, store.InMemory, SpellIndexes>
@@ -78,6 +84,19 @@ fn Spell.days_in(self, zone: Zone, from: Int) -> Span {
   }
 }
 
+// Counts those that they've removed too, and any that a clock which was set back puts after `now`.
+pub fn added_in_last_year(spells: Spells, whose: Str, now: Moment) -> Int {
+  claim result == added_after(spells, whose, now - 24h * 365)
+
+  theirs = spells.all_with_key(it => it.owner, whose).to_list()
+  proof same_members_sorted(
+    theirs,
+    spells.entries().filter(row => row.1.whose == whose),
+    (a, b) => a.0 < b.0,
+  )
+  theirs.count(row => now - 24h * 365 < row.1.added)
+}
+
 // The only changes that the store allows are to add a spell and to remove it, as of now.
 pub fn is_honest_change(was: Spell?, spell: Spell?, now: Moment) -> Bool {
   match (was, spell) {
@@ -92,6 +111,10 @@ pub fn is_honest_change(was: Spell?, spell: Spell?, now: Moment) -> Bool {
 
 pub spec fn Spell.is_listed(self, whose: Str, today: Int) -> Bool {
   @whose == whose and @removed is none and today <= @last
+}
+
+pub spec fn added_after(spells: Spells, whose: Str, start: Moment) -> Int {
+  spells.entries().count(row => row.1.whose == whose and start < row.1.added)
 }
 
 pub spec fn is_in_spell(spells: Spells, whose: Str, zone: Zone, day: Int) -> Bool {

@@ -7,7 +7,7 @@ import server/store
 import ./model { Task }
 import ./names { as_read }
 import ./roles { Role }
-import ./spells { Spells, is_honest_change, office }
+import ./spells { Spells, added_in_last_year, is_honest_change, office, yearly_limit }
 import ./task_rules
 
 // A form shows the message that follows each `where`.
@@ -254,6 +254,16 @@ pub State is saved_state.Stored {
       spells.all_changes(before.spells, (_, was, spell) => is_honest_change(was, spell, now)),
     )
     proved require kept_spells
+
+    kept_limit = tx.keeps_rule(
+      "nobody adds more than 300 spells in 365 days",
+      spells.all_new_values(
+        before.spells,
+        spell => spell.whose,
+        whose => whose == office or added_in_last_year(spells, whose, now) <= yearly_limit,
+      ),
+    )
+    proved require kept_limit
   }
 }
 

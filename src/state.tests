@@ -243,6 +243,16 @@ test "a holiday or time away is only added or removed, and as of now" {
   expect not is_allowed("bo", current => current.spells.remove("bo"))
 }
 
+// Bo has added two spells already, and has removed one of them.
+test "nobody adds more than 300 spells in 365 days, though there can be more holidays" {
+  (whose, count) = (each("bo", office), each(298, 299, 400))
+  is_saved = is_allowed("bo", Role.staff.rank(), current => {
+    for number in 0..count { current.spells.insert("{number}", spell_of(whose, added: 5)) }
+  })
+
+  expect is_saved == (count == 298 or whose == office)
+}
+
 // Bo is away on day 3, and day 4 is a holiday.
 fn is_allowed_with_days_off(task: Task, was: Task = lease()) -> Bool {
   var before = State {}

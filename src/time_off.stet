@@ -18,6 +18,11 @@ pub data Absence { key id: Text, person: Face, first: Date, last: Date }
 pub data Coming { holidays: List<Holiday>, absences: List<Absence> }
 
 export query coming(user: User, db: State, now: Now, zone: Text) -> Coming {
+  // Disabling someone takes whatever they've added off everyone's screen.
+  claim if succeeds {
+    every absence in result.absences { not db.departed.has(absence.person.id) }
+  }
+
   today = calendar.on_device(zone, now)
   holidays = spells.standing(db.spells, office, today)
     .map(((id, spell)) => Holiday { id, date: Date.from_day_number(spell.first) })
@@ -67,7 +72,8 @@ export mutation add_away(
 ) {
   claim succeeds
     == (calendar.day_in(zone, (old tx).now) is some(day)
-      and day <= first.day_number() <= last.day_number() <= day + 730)
+      and day <= first.day_number() <= last.day_number() <= day + 730
+      and spells.added_after((old db).spells, tx.user_id, (old tx).now - 24h * 365) < 300)
   claim if succeeds {
     any id: Text {
       db.spells.differs_only_at((old db).spells, id)

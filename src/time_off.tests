@@ -4,7 +4,6 @@ import server/scenarios { anonymous, kill, start, wait }
 import ./account { sign_in_by_form, signed_in }
 import ./main { play }
 import ./office { Office, Worker, march }
-import ./people
 
 with scenarios, test_tabs
 
