@@ -1,8 +1,5 @@
 # Notes
 
-## Open question
-- **Should Time off tell a reader of the tasks that they aren't on?** The ticket asks for the open tasks that someone holds, but nobody may learn anything about a task that they aren't on. So the list and its number only cover the reader's own tasks, and the screen says so. Two readers can see different lists under one spell, and no list doesn't mean an empty desk.
-
 ## Rules that must always hold
 
 ### Who may see and do what
@@ -44,6 +41,7 @@
 - Once a day has ended in a task's time zone, nothing changes whether it was a day off. That goes for the days for which a reopened task was closed, too.
 - Whatever the server's clock does, nothing changes whether a day before a task's latest pass was off.
 - Nobody can change someone else's time away, not even an admin.
+- Nobody can add more than 300 spells in 365 days.
 
 ### What someone holds when they go away
 - Every task that Time off lists under a spell is open and held by that person, and none is listed twice.
@@ -65,6 +63,8 @@
 - A working week has at least one day. A new task offers Monday to Friday, and one that was saved without a week has all seven. A new week applies from the day that it's saved, and excuses nothing.
 - A holiday is one date, for every task. Time away has a first and a last date, both included, and spells may overlap. Adding a date that's already a holiday changes nothing.
 - A holiday or time away is refused, with the reason, if a date has passed in the device's time zone or is over 730 days ahead there, or if its last date is before its first.
+- A spell is refused, with the reason, if its owner has added 300 in the last 365 times 24 hours, counting those that they've since removed. Holidays don't count. Removing is always allowed, and saved spells stay, however many there are.
+- Time off leaves out a disabled person's spells, and the list under them, until they're enabled again. Their days away still count.
 - Adding or removing a holiday or time away only affects the days that haven't ended in each task's time zone. It excuses nothing, adds nothing to a history and outdates no screen. Time off lists each until its last date has passed on the reader's device.
 - Under each person's earliest listed spell, Time off lists the open tasks that they hold and that the reader is on, if that spell has begun or begins within 7 days on the reader's device. Of spells that begin together, the one that ends first is the earliest. Someone who holds none gets no list.
 - That list is headed "Holds 3 tasks", and gives each one's title, which opens it, its lead and its due date. The earliest due date is first, and ties go by title, ignoring capitals. It shows five at most, and then "and 2 more".

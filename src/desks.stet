@@ -49,18 +49,23 @@ export query left_behind(user: User, db: State, now: Now, zone: Text) -> List<De
 }
 
 fn leaves_on(db: State, today: DayNumber) -> List<Leave> {
-  claim every leave in result { is_leave(leave, db.spells, today) }
+  claim every leave in result {
+    is_leave(leave, db.spells, today) and not db.departed.has(leave.person)
+  }
+
   claim every later, leave in result {
     every earlier in 0..later { result[earlier].person != leave.person }
   }
 
   claim every person: Text {
-    if db.names.has(person) and is_going(person, db.spells, today) {
+    if db.names.has(person) and not db.departed.has(person) and is_going(person, db.spells, today) {
       result.any(leave => leave.person == person)
     }
   }
 
-  db.names.all().keys().filter_map(person => leave_of(db.spells, person, today))
+  db.names.all().keys().filter_map(person => {
+    if db.departed.has(person) { none } else { leave_of(db.spells, person, today) }
+  })
 }
 
 fn leave_of(saved: Spells, person: Str, today: DayNumber) -> Leave? {

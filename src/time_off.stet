@@ -6,7 +6,7 @@ import server/backend { Now, Staff, Tx, User }
 import ./access
 import ./calendar
 import ./faces { Face }
-import ./spells { Spell, office }
+import ./spells { Spell, office, yearly_limit }
 import ./state { State }
 
 const max_days_ahead = 730
@@ -26,7 +26,8 @@ export query coming(user: User, db: State, now: Now, zone: Text) -> Coming {
   today = calendar.on_device(zone, now)
   holidays = spells.standing(db.spells, office, today)
     .map(((id, spell)) => Holiday { id, date: Date.from_day_number(spell.first) })
-  absences = db.names.all().keys().flat_map(person => {
+  people = db.names.all().keys().filter(person => not db.departed.has(person))
+  absences = people.flat_map(person => {
     spells.standing(db.spells, person, today).map(((id, spell)) => Absence {
       id,
       person: faces.face_of(db, user, person),
@@ -93,6 +94,12 @@ export mutation add_away(
   }
 
   check_date(last, today, field: "last")
+  if spells.added_in_last_year(db.spells, tx.user_id, tx.now) >= yearly_limit {
+    fail calls.invalid(
+      "You can add time away up to {yearly_limit} times in 365 days, counting any that you've removed."
+    )
+  }
+
   db.spells.insert(tx.new_id(), Spell {
     whose: tx.user_id,
     first: first.day_number(),

@@ -201,6 +201,17 @@ test "someone can add 300 spells in 365 days, counting those that they've remove
   })
 }
 
+test "of three spells that are sent at once, only the 300th is accepted" {
+  set_time_limit(2m)
+  play(() => {
+    bo = Worker("Bo")
+    for _ in 0..299 { bo.goes_away(4, 4) }
+    call = Server.time_off.add_away("UTC", march(5), march(5))
+    statuses = simulate(only: [], () => tasks.map_index(3, _ => bo.client.post_call(call).status()))
+    expect statuses.sorted() == [200, 400, 400] and bo.sees_coming().absences.size == 300
+  })
+}
+
 // ## Who is away today
 
 test "a holder who is away is marked, through the last of the spells that touch or overlap" {

@@ -85,9 +85,11 @@ def add_days_off(client):
     days = [str(today + datetime.timedelta(ahead)) for ahead in range(1, 731)]
     for day in days:
         client.call("time_off/add_holiday", zone="UTC", date=day)
+    # Nobody may add more than 300.
+    people = [client] + [invited(client, name)[0] for name in ("Bo", "Cy", "Di")]
     for count in range(SPELLS):
         spell = days[count % len(days):][: 1 + count % 30]
-        client.call("time_off/add_away", zone="UTC", first=spell[0], last=spell[-1])
+        people[count % len(people)].call("time_off/add_away", zone="UTC", first=spell[0], last=spell[-1])
     assert len(client.call("time_off/coming", zone="UTC")["absences"]) == SPELLS
     assert len(client.call("time_off/holidays_from", zone="UTC", first="2000-01-01")) == len(days)
 
