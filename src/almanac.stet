@@ -4,7 +4,7 @@ import ./access
 import ./days_off { DaysOff, Lookup, look_up, lookups_for }
 import ./model { Task }
 import ./spans { Spans }
-import ./spells { Spells }
+import ./spells { Spell, Spells }
 import ./state { State }
 
 pub type Almanac { found: Map<Lookup, Spans> }
@@ -22,10 +22,21 @@ pub fn Almanac.new(db: State, user: User) -> Almanac {
 fn look_up_each(saved: Spells, lookups: [(Lookup, Lookup)]) -> Almanac {
   claim result.is_of(saved)
 
-  var found = Map<Lookup, Spans>()
-  for (holidays, away) in lookups {
-    if not found.has(holidays) { found[holidays] = look_up(saved, holidays) }
-    if not found.has(away) { found[away] = look_up(saved, away) }
+  // Tasks in different time zones still share the reading of the spells.
+  var found = Map<Lookup, Spans>(), lists = Map<(Text, Int), List<Spell>>()
+  for lookup in lookups.flat_map(((holidays, away)) => [holidays, away]) {
+    invariant every key, theirs in lists {
+      spells.lasting_until(saved, key.0, key.1) returns _
+        and identical(theirs, spells.lasting_until(saved, key.0, key.1))
+    }
+
+    if found.has(lookup) { continue }
+    key = (copy lookup.whose, lookup.from)
+    if not lists.has(key) {
+      lists[key] = spells.lasting_until(saved, lookup.whose, lookup.from)
+    }
+
+    found[lookup] = spells.days_in_any(lists[key], days_off.known_zone(lookup.zone), lookup.from)
   }
 
   Almanac { found }

@@ -53,7 +53,7 @@ test "a saved flood of time away isn't worked out again for every time zone" {
   }
 
   cards = tasks.isolated(
-    limits: tasks.Limits { cpu: :total(3s) },
+    limits: tasks.Limits { cpu: :total(1s) },
     () => board.mine(backend.fake_user("ann"), db, noon_on(1)).waiting.size,
   )
   expect cards == 400

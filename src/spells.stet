@@ -58,18 +58,54 @@ pub fn days_of(spells: Spells, whose: Str, zone: Zone, from: Int) -> Spans {
     covers(result.runs, day) == (from <= day and is_in_spell(spells, whose, zone, day))
   }
 
-  theirs = spells.all_by(it => it.ending).under(whose).from((whose, from)).values()
+  days_in_any(lasting_until(spells, whose, from), zone, from)
+}
+
+// Their spells that last until `day` or later, even if they've been removed. The earliest is first,
+// and then the longest, so that `days_in_any` can skip the most.
+pub fn lasting_until(spells: Spells, whose: Str, day: Int) -> List<Spell> {
+  claim every spell in result {
+    spell.whose == whose and any id: Text { spells.row(id) == spell }
+  }
+
+  claim every id: Text {
+    if spells.row(id) is some(spell) and spell.whose == whose and spell.last >= day {
+      result.has(spell)
+    }
+  }
+
+  theirs = spells.all_by(it => it.ending).under(whose).from((whose, day)).values()
   prove every spell in theirs {
     spell.whose == whose and any id: Text { spells.row(id) == spell }
   }
 
   prove every id: Text {
-    if spells.row(id) is some(spell) and spell.whose == whose and spell.last >= from {
+    if spells.row(id) is some(spell) and spell.whose == whose and spell.last >= day {
       theirs.has(spell)
     }
   }
 
-  Spans(theirs.map(spell => spell.days_in(zone, from)))
+  theirs.sorted_by(spell => (spell.first, -spell.last))
+}
+
+pub fn days_in_any(theirs: [Spell], zone: Zone, from: Int) -> Spans {
+  claim every day: Int {
+    covers(result.runs, day) == (from <= day and any spell in theirs { spell.has(zone, day) })
+  }
+
+  var spans = List<Span>()
+  for done, spell in theirs {
+    invariant every day: Int {
+      covers(spans, day) == (from <= day and any it in theirs[..done] { it.has(zone, day) })
+    }
+
+    // Finding a spell's days in a zone is slow, and an earlier release saved any number of them.
+    is_covered =
+      spans.last() is some(span) and span.from <= max(from, spell.first) and spell.last < span.until
+    if not is_covered { spans.push(spell.days_in(zone, from)) }
+  }
+
+  Spans(spans)
 }
 
 fn Spell.days_in(self, zone: Zone, from: Int) -> Span {
