@@ -9,7 +9,7 @@ import ./archive
 import ./board
 import ./desks
 import ./main { play }
-import ./model { Turn, noon_on, task_with, turn }
+import ./model { Closing, Participant, Turn, noon_on, task_with, turn }
 import ./office { Office, Worker, march, pass_to }
 import ./plans { Plan }
 import ./people { id_of, invited }
@@ -167,11 +167,16 @@ fn make_every_change(lead: Worker, helper: Worker, title: Str) {
 
 // ## What other people's tasks can cost someone
 
-// Bo holds 400 tasks of 100 KB each, and is about to go away.
-fn with_bulky_tasks() -> State {
+fn with_bo_going_away() -> State {
   var db = State {}
   db.names.insert("bo", "Bo")
   db.spells.insert("trip", Spell { whose: "bo", first: 2, last: 3, added: noon_on(0) })
+  db
+}
+
+// Bo holds 400 tasks of 100 KB each.
+fn with_bulky_tasks() -> State {
+  var db = with_bo_going_away()
   bulky = task_with(List.filled(25, Turn { ..turn("bo", 0), need: "😀".repeat(1_000) }))
   for number in 0..400 { db.add("{number}", bulky) }
   db
@@ -179,17 +184,30 @@ fn with_bulky_tasks() -> State {
 
 type TaskList = count | board | search | totals | desks
 
-// Anyone can put someone on a task, and make it as long as they like.
-test "each list fits in a fifth of the memory that its reader's tasks take" {
-  (db, bo, now) = (with_bulky_tasks(), backend.fake_user("bo"), noon_on(1))
-  list = each(TaskList.count, :board, :search, :totals, :desks)
-  listed = tasks.isolated(limits: tasks.Limits { memory: 8 << 20 }, () => match list {
+// Gives how many of Bo's tasks the list has, if it fits in this many bytes.
+fn listed_within(memory: Int, list: TaskList, db: State) -> Int {
+  (bo, now) = (backend.fake_user("bo"), noon_on(1))
+  tasks.isolated(limits: tasks.Limits { memory }, () => match list {
     :count => board.holding_count(bo, db)
     :board => Int(board.mine(bo, db, now).holding.size)
     :search => archive.search(bo, db, now, Query {}).total
     :totals => totals.by_person(bo, db, now)[0].tasks
-    :desks => desks.left_behind(bo, db, now, "UTC")[0].count
+    :desks => desks.left_behind(bo, db, now, "UTC").sum(desk => desk.count)
   })
+}
 
-  expect listed == 400
+// Anyone can put someone on a task, and make it as long as they like.
+test "each list fits in a fifth of the memory that its reader's tasks take" {
+  expect listed_within(8 << 20, each(TaskList.all), with_bulky_tasks()) == 400
+}
+
+// Nobody can get rid of a closed task. At this rate, a request has the memory for half a million.
+test "a closed task costs each list under 500 bytes, however many people are on it" {
+  var db = with_bo_going_away(), task = task_with([turn("bo", 0)])
+  task.closing = Closing { outcome: :called_off, day: 0 }
+  task.participants += List.filled_by(each(0, 9), i => Participant { person: "{i}", allowance: 1 })
+  for number in 0..3_000 { db.add("{number}", task) }
+
+  list = each(TaskList.all)
+  expect listed_within(3_000 * 500, list, db) == if list is :search | :totals { 3_000 } else { 0 }
 }
