@@ -98,6 +98,11 @@ pub fn total_tells_nothing(db: State, other: State, user: User, now: Now) -> Pro
   claim result
 
   lists_agree(db, other, user)
+  prove if look_alike(db, other, user.id) {
+    identical(totals.tasks_of(db, user), totals.tasks_of(other, user))
+  }
+
+  totals.tallies_agree(db, other, user, now) catch _ { never }
   sent = reply_to(() => totals.by_person(user, db, now))
   otherwise = reply_to(() => totals.by_person(user, other, now))
   proof_only(if look_alike(db, other, user.id) { identical(sent, otherwise) })
