@@ -314,3 +314,57 @@ test "a pass's words stay on the screen until they're sent or discarded" with te
     expect tab.screen().contains("Sign page 4")
   })
 }
+
+// ## Who the dialog passes it to
+
+// Those whom the dialog offers, with a star on whoever is chosen.
+fn choices(tab: BrowserTab) -> List<Text> {
+  tab.texts(css(".receivers .name")).map(name => {
+    if tab.is_checked("To {name}") { "{name}*" } else { name }
+  })
+}
+
+fn press_twice(tab: BrowserTab) {
+  for _ in 0..2 {
+    if tab.is_visible(test_tabs.role(:button, "Pass it")) { tab.click("Pass it") }
+    wait(1s)
+  }
+}
+
+test "if the chosen person gets the task, nobody is chosen until the user picks" with test_tabs {
+  play(() => {
+    team = Office()
+    id = team.ann.start(team.plan(), team.bo)
+    tab = team.ann.client.open_tab("/tasks/{id}")
+    fill_in_pass(tab, "Cy")
+    team.bo.pass(id, team.cy)
+    wait(1s)
+    expect choices(tab) == ["Ann", "Bo"] and tab.value("What do you need?") == "Sign page 4"
+    press_twice(tab)
+    expect team.turns_each(id) == [0, 1, 1]
+
+    tab.click("To Bo")
+    press_twice(tab)
+    expect team.turns_each(id) == [0, 2, 1] and team.bo.sees(id).move.need == "Sign page 4"
+  })
+}
+
+test "the only person who is left isn't chosen, until the dialog is opened again" with test_tabs {
+  play(() => {
+    team = Office()
+    id = team.ann.start(team.plan(), team.bo)
+    tab = team.bo.client.open_tab(if each(true, false) { "/" } else { "/tasks/{id}" })
+    fill_in_pass(tab, "Cy")
+    if each(true, false) {
+      team.ann.replan(id, Plan { ..team.plan(), participants: team.plan().participants[..2] })
+    } else {
+      signed_in("admin").send(Server.people.set_disabled(team.cy.id, true))
+    }
+
+    wait(1s)
+    expect choices(tab) == ["Ann"]
+    tab.click("Cancel")
+    tab.click("Pass Lease")
+    expect choices(tab) == ["Ann*"]
+  })
+}
