@@ -368,3 +368,69 @@ test "the only person who is left isn't chosen, until the dialog is opened again
     expect choices(tab) == ["Ann*"]
   })
 }
+
+type Seat = Int where 0 <= it <= 2
+type Happening = pick(Seat) | pass_elsewhere(Seat) | disable_or_enable(Seat) | new_plan | ask_first
+type Happenings = List<Happening> where it.size <= 8
+
+// Ann leads the task and has its dialog open. She has passed it herself, or Bo has.
+fn expect_only_she_chooses(is_from_bo: Bool, happenings: [Happening]) {
+  play(() => {
+    (team, admin) = (Office(), signed_in("admin"))
+    (people, names) = ([team.ann, team.bo, team.cy], ["Ann", "Bo", "Cy"])
+    id = team.ann.start(team.plan(), if is_from_bo { team.bo } else { team.cy })
+    if is_from_bo { team.bo.pass(id, team.cy) }
+    tab = team.ann.client.open_tab("/tasks/{id}")
+    tab.click("Pass Lease")
+    tab.click("Signature")
+    tab.type("What do you need?", "Sign page 4")
+
+    var holder = 2, is_active = [true; 3], chosen: Int? = Int(is_from_bo)
+    for i, happening in happenings {
+      match happening {
+        :pick(seat) => if seat != holder and is_active[seat] {
+          tab.click("To {names[seat]}")
+          chosen = seat
+        }
+        :pass_elsewhere(seat) => if seat != holder and is_active[seat] {
+          team.ann.pass(id, people[seat])
+          holder = seat
+        }
+        :disable_or_enable(seat) => if seat > 0 {
+          admin.send(Server.people.set_disabled(people[seat].id, is_active[seat]))
+          is_active[seat] = not is_active[seat]
+        }
+        :new_plan => team.ann.replan(id, Plan { ..team.plan(), notes: "Version {i}" })
+        :ask_first => {
+          tab.press("escape")
+          tab.click("Keep writing")
+        }
+      }
+
+      wait(2s)
+      offered = [0, 1, 2].filter(seat => seat != holder and is_active[seat])
+      if chosen is some(seat) and not offered.has(seat) { chosen = none }
+      expect choices(tab) == offered.map(it => "{names[it]}{if it == chosen { "*" } else { "" }}")
+    }
+
+    if not tab.is_disabled("Pass it") { press_twice(tab) }
+    move = team.ann.sees(id).move
+    expect move.holder.id == people[chosen else holder].id
+    expect (move.need == "Sign page 4") == (chosen is not none)
+    if chosen is none { expect tab.value("What do you need?") == "Sign page 4" }
+  })
+}
+
+test "a pass goes only to whom its dialog opened with, or whom its maker then picked" (
+  is_from_bo: Bool,
+  happenings: Happenings,
+) with test_tabs {
+  expect_only_she_chooses(is_from_bo, happenings)
+}
+
+test "someone who drops out and comes back is neither chosen again nor takes the choice"
+    with test_tabs {
+  (picked, away): (Seat, Seat) = (each(0, 1), each(0, 1))
+  picks: List<Happening> = if each(true, false) { [:pick(picked)] } else { [] }
+  expect_only_she_chooses(each(true, false), picks + [:pass_elsewhere(away), :pass_elsewhere(2)])
+}
