@@ -18,6 +18,7 @@
 - Their pass is accepted, if it's from an up-to-date screen, of an open task, and to another participant who can sign in.
 - Every pass says what's needed, and is recorded under the name of whoever made it.
 - A pass from an outdated screen is refused, even if the task has since come back to the same holder.
+- A pass goes only to the person whom the dialog opened with, or whom its maker then picked.
 - A closed task can't be passed or replanned until its lead reopens it.
 
 ### The board
@@ -96,4 +97,5 @@
 - Nobody can take a name that has an invisible character, or that only differs from another's in capitals, spacing or the width of its letters. People who already have such a name keep it. Names in different alphabets may look alike.
 - No two people on a task share a color, and nor do any on Days until it lists more than twelve.
 - A search can have up to 100 different words.
+- The Pass dialog opens with whoever passed the task chosen, or else the only person that it offers. If the chosen person can no longer be passed to, nobody is chosen until the user picks, even if only one is left or that person comes back. What was written stays. If the task has changed, the first press after picking is still refused as outdated.
 - Escape, or a click beside a pass that's being written, asks before discarding it. Cancel doesn't ask.

@@ -6,7 +6,7 @@ import widgets/dialog
 import widgets/toasts
 import ../../share/asks { Ask }
 import ../../src/moves
-import ../../src/summaries { Part, Summary }
+import ../../src/summaries { Move, Part, Summary }
 import ../../src/time_off
 import ./badges { AskIcon, AwayBadge, Named }
 import ./wording
@@ -26,7 +26,7 @@ pub view PassButton(summary: Summary, is_primary: Bool = false) {
 
   // This stays open if someone else moves the task, so that what was typed isn't snatched away.
   if @is_passing {
-    <PassDialog summary={summary} on.close={@is_passing = false}/>
+    <PassDialog key={summary.id} summary={summary} on.close={@is_passing = false}/>
   }
 }
 
@@ -38,6 +38,14 @@ view PassDialog(summary: Summary, on.close) {
   )
 
   live away = Server.time_off.away_today(summary.zone)
+
+  // Whom it opens with. After that only its user chooses, even if this person comes back.
+  var suggested = first_choice(@receivers, summary.move)
+  task forget_suggestion {
+    restart on @receivers
+
+    if not @receivers.any(part => part.person.id == @suggested) { @suggested = none }
+  }
 
   // Unlike Cancel, Escape or a click beside the dialog may be a slip.
   fn dismiss() {
@@ -73,7 +81,7 @@ view PassDialog(summary: Summary, on.close) {
           <Receiver
             part={part}
             away={wording.away(@away, part.person)}
-            is_default={@receivers.size == 1 or part.person.id == summary.move.passed_by.id}
+            is_default={part.person.id == @suggested}
           />
         }
         if @receivers.is_empty() {
@@ -91,16 +99,17 @@ view PassDialog(summary: Summary, on.close) {
   </dialog.Dialog>
 }
 
-view Receiver(part: Part, away: Text?, is_default: Bool) {
-  // Someone else's pass mustn't change who is chosen.
-  var starts_chosen = is_default
+fn first_choice(receivers: [Part], move: Move) -> Text? {
+  receivers.first_where(it => receivers.size == 1 or it.person.id == move.passed_by.id)?.person.id
+}
 
+view Receiver(part: Part, away: Text?, is_default: Bool) {
   <label class="choice">
     <input
       type="radio"
       name="to"
       value={part.person.id}
-      checked={@starts_chosen}
+      checked={is_default}
       required
       aria-label="To {part.person.name}"
       aria-description={away}
