@@ -115,6 +115,48 @@ test "nobody can pose as a colleague by a name that only differs invisibly" with
   })
 }
 
+type Route = renaming | inviting | joining
+
+// Cy takes the name, or else Di is invited or joins with it. Gives the reason if it's refused.
+fn refusal_of(name: Str, route: Route, cy: TestClient) -> Text? {
+  (wanted, since) = (UserName.of(name) else never, checkpoint())
+  match route {
+    :renaming =>
+      _ = cy.send(Server.account.rename(Edit.of(cy.send(Server.account.my_name()), wanted)))
+    :inviting => signed_in("admin").send(Server.people.invite(wanted, "di@example.com", :member))
+    :joining => {
+      _ = post_join("di", none)
+      code = mailed_code("di", since)
+      anonymous().send(Server.account.join(wanted, "di@example.com", "a-password", code))
+    }
+  } catch e {
+    expect e.field == "name"
+    return e.message
+  }
+
+  none
+}
+
+fn routes() -> List<Route> {
+  Route.all.filter(route => anyone_may_join or route is not :joining)
+}
+
+test "a name with a symbol, or with no letter or digit, is refused with the reason" with scenarios {
+  play(() => {
+    (_, (cy, _)) = (invited("Ann"), invited("Cy"))
+    name = each("Ann\u{fffc}", "Di\u{1d159}", "Cy 😀", "Cy ❤\u{fe0f}", "1\u{fe0f}\u{20e3}", "...")
+    expect refusal_of(name, each(routes()), cy)?.contains("no symbols or emoji") == true
+  })
+}
+
+test "a name can have accents, digits and punctuation, in any script" with scenarios {
+  play(() => {
+    (_, (cy, _)) = (invited("Ann"), invited("Cy"))
+    name = each("Anna", "Ánn", "O'Neil-Smith", "J. R. 2", "प्रिया")
+    expect refusal_of(name, each(routes()), cy) is none
+  })
+}
+
 fn may_take(name: Str, beside: Str) -> Bool {
   var db = State {}
   db.names.put("ann", UserName.of(beside) else never)
