@@ -185,6 +185,39 @@ test "no unseen character makes a name, or makes one different" {
   }
 }
 
+// Every character, apart from most of those in the three categories that are huge.
+fn sample_chars() -> List<Char> {
+  var found = List<Char>()
+  for code in u32(0)..=0x10ffff {
+    char = Char.of(code) else continue
+    is_common = unicode.category(char) is :other_letter | :private_use | :unassigned
+    if not is_common or code % 211 == 0 { found.push(char) }
+  }
+
+  found
+}
+
+test "a name needs a letter or a digit, and has only those, letters' marks, spaces and punctuation" {
+  set_time_limit(2m)
+  var misjudged = List<Text>()
+  for char in sample_chars() {
+    label = if unicode.is_default_ignorable(char) { "" } else { unicode.category(char).label }
+    is_enough = label.starts_with("L") or label == "Nd"
+    goes_anywhere = is_enough or label.starts_with("P") or label == "Zs"
+    is_mark = label.starts_with("M")
+    for (name, is_right) in [
+      ("{char}", is_enough),
+      ("A{char}b", goes_anywhere or is_mark),
+      ("A 1{char}", goes_anywhere),
+      ("{char}A", goes_anywhere),
+    ] {
+      if may_take(name, beside: "Someone Else") != is_right { misjudged.push(name) }
+    }
+  }
+
+  expect misjudged == []
+}
+
 test "people can have their real names, unless someone else has" {
   names = [
     "Ann Lee",
