@@ -1,5 +1,8 @@
 # Notes
 
+## Open question
+- **Should a name be allowed a joiner (U+200C or U+200D)?** Persian and some Indic names are spelled with one, and the last release accepted those. But it isn't a letter, a mark, a digit, a space or punctuation, so it's now refused as invisible. Such a name can be written with a space or without, and anyone who has one keeps it.
+
 ## Rules that must always hold
 
 ### Who may see and do what
@@ -94,7 +97,8 @@
 - Any change to a task outdates the screens that showed it, including a change to its plan.
 - The order of a task's participants isn't part of its plan. Saving the same people in another order changes nothing, and beside a real change it isn't recorded.
 - Someone who is passed a task is mailed its title and what's needed, unless they've turned that off or been disabled by the time that it's sent.
-- Nobody can take a name that has an invisible character, or that only differs from another's in capitals, spacing or the width of its letters. People who already have such a name keep it. Names in different alphabets may look alike.
+- A new name needs a letter or a digit, and may have only letters, their marks, digits, spaces and punctuation. Symbols, emoji and invisible characters are refused with the reason, and so is a tab or a mark that follows no letter.
+- Nobody can take a name that only differs from another's in capitals, spacing or the width of its letters. People who already have such a name keep it. Names in different alphabets may look alike.
 - No two people on a task share a color, and nor do any on Days until it lists more than twelve.
 - A search can have up to 100 different words.
 - The Pass dialog opens with whoever passed the task chosen, or else the only person that it offers. If the chosen person can no longer be passed to, nobody is chosen until the user picks, even if only one is left or that person comes back. What was written stays. If the task has changed, the first press after picking is still refused as outdated.

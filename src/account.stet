@@ -13,7 +13,16 @@ pub type UserName = state.UserName
 pub fn name_of(db: State, user_id: Str) -> Text { db.names.get(user_id) else "" }
 
 pub fn set_name(edit db: State, user_id: Str, name: UserName) {
-  if not names.is_all_visible(name) {
+  // Someone keeps a name that an earlier release allowed, even if they're invited again.
+  if db.names.get(user_id) == name { return }
+
+  if not names.is_plain(names.without_invisible(name)) {
+    fail bad_name(
+      "A name needs a letter or a digit. It can have spaces and punctuation, but no symbols or emoji."
+    )
+  }
+
+  if not names.is_allowed_name(name) {
     fail bad_name("That has an invisible character. Type it again, without pasting.")
   }
 

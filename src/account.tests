@@ -226,10 +226,22 @@ test "people can have their real names, unless someone else has" {
     "Zoe",
     "O’Neil-Díaz Jr.",
     "山田\u{3000}太郎",
-    "علی\u{200c}رضا",
+    "علی رضا",
     "Анна",
   ]
   for name in names {
     for other in names { expect may_take(name, beside: other) == (name != other) }
   }
+}
+
+test "a name with a joiner is refused, and the reason is that it's invisible" {
+  var db = State {}
+  expect set_name(edit db, "ali", "علی\u{200c}رضا") fails e and "{e}".contains("invisible")
+}
+
+test "someone keeps a name that an earlier release allowed, but nobody can take one like it" {
+  var db = State {}
+  db.names.insert("cy", "Cy 😀")
+  set_name(edit db, "cy", "Cy 😀")
+  expect set_name(edit db, "cy", "Cy 😎") fails _ and db.names.get("cy") == "Cy 😀"
 }

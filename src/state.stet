@@ -5,7 +5,7 @@ import server/private_rows { Private }
 import server/saved_state
 import server/store
 import ./model { Task }
-import ./names { as_read }
+import ./names { as_read, is_allowed_name }
 import ./roles { Role }
 import ./spells { Spells, added_in_last_year, is_honest_change, office, yearly_limit }
 import ./task_rules
@@ -123,6 +123,9 @@ pub State is saved_state.Stored {
       "only staff can set someone else's name",
       only_own_name or tx.role >= Role.staff.rank(),
     )
+
+    are_allowed = names.all_new_values(before.names, name => name, name => is_allowed_name(name))
+    tx.guard_rule("nobody is given a name with a symbol or an invisible character", are_allowed)
 
     are_distinct = names.all_new_values(
       before.names,

@@ -32,6 +32,11 @@ test "only staff can set someone else's name" {
   expect is_allowed("bo", Role.staff.rank(), current => current.names.put("ann", "Ann"))
 }
 
+test "no change gives someone a name with a symbol or an invisible character" {
+  name: UserName = each("Cy", "Cy 😀", "C\u{ad}y", "Cy\u{fe0f}", "...")
+  expect is_allowed("cy", current => current.names.put("cy", name)) == (name == "Cy")
+}
+
 test "no change gives someone a name that reads as another's" {
   name: UserName = each("Ann Leigh", "ANN LEE", "Ann  Lee", "An\u{ad}n Lee", "Ａnn Lee")
   is_saved = is_allowed("bo", Role.staff.rank(), current => {
