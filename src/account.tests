@@ -117,12 +117,13 @@ test "nobody can pose as a colleague by a name that only differs invisibly" with
 
 type Route = renaming | inviting | joining
 
-// Cy takes the name, or else Di is invited or joins with it. Gives the reason if it's refused.
-fn refusal_of(name: Str, route: Route, cy: TestClient) -> Text? {
+// The client takes the name, or else Di is invited or joins with it. Gives the reason if it's
+// refused.
+fn refusal_of(name: Str, route: Route, client: TestClient) -> Text? {
   (wanted, since) = (UserName.of(name) else never, checkpoint())
   match route {
     :renaming =>
-      _ = cy.send(Server.account.rename(Edit.of(cy.send(Server.account.my_name()), wanted)))
+      _ = client.send(Server.account.rename(Edit.of(client.send(Server.account.my_name()), wanted)))
     :inviting => signed_in("admin").send(Server.people.invite(wanted, "di@example.com", :member))
     :joining => {
       _ = post_join("di", none)
@@ -154,6 +155,22 @@ test "a name can have accents, digits and punctuation, in any script" with scena
     (_, (cy, _)) = (invited("Ann"), invited("Cy"))
     name = each("Anna", "Ánn", "O'Neil-Smith", "J. R. 2", "प्रिया")
     expect refusal_of(name, each(routes()), cy) is none
+  })
+}
+
+test "a name that only differs in its spaces or its kind of i is taken" with scenarios {
+  play(() => {
+    (ann_lee, cy) = (invited("Lee").0, invited("Cy").0)
+    expect refusal_of("Ann Lee", :renaming, ann_lee) is none
+    others: List<UserName> = ["Ann", "山田 太郎", "Yılmaz"]
+    for i, other in others {
+      signed_in("admin").send(Server.people.invite(other, "other{i}@example.com", :member))
+    }
+
+    route = each(routes())
+    name = each("An\u{200a}n", "AnnLee", "山田太郎", "YILMAZ", "Yilmaz")
+    expect refusal_of(name, route, cy)?.starts_with("Someone already has that name.") == true
+    expect refusal_of("AnnLee", :renaming, ann_lee) is none
   })
 }
 
