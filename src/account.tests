@@ -235,6 +235,64 @@ test "a name needs a letter or a digit, and has only those, letters' marks, spac
   expect misjudged == []
 }
 
+// Each row has ways of writing the same letter.
+table Letter | forms: Str {
+  i          | "i I ı İ I\u{307} ｉ Ｉ"
+  i_acute    | "í Í ı\u{301} I\u{301}"
+  i_below    | "ị Ị İ\u{323}"
+  z          | "z Z ｚ"
+  z_dot      | "ż Ż z\u{307}"
+  sigma      | "σ ς Σ"
+  ga         | "ガ ｶﾞ"
+}
+
+const gaps: List<Text> = ["", "", " ", "  ", "\u{a0}", "\u{200a}", "\u{1680}", "\u{3000}"]
+
+data Written { letter: Letter, form: u8, gap: u8 }
+type Spelling = List<Written> where 1 <= it.size <= 4
+
+fn text_of(spelling: [Written]) -> Text {
+  spelling
+    .map(it => {
+      forms = it.letter.forms.words().list()
+      "{forms[it.form % forms.size]}{gaps[it.gap % gaps.size]}"
+    })
+    .join("")
+}
+
+test "a name is taken just when it has another's letters, however they're written" (
+  theirs: Spelling,
+  other: Spelling,
+  is_disguise: Bool,
+) {
+  wanted: List<Written> = if is_disguise {
+    List.filled_by(theirs.size, i => Written { ..other[i % other.size], letter: theirs[i].letter })
+  } else {
+    other
+  }
+
+  is_same = wanted.map(it => it.letter) == theirs.map(it => it.letter)
+  expect may_take(text_of(wanted), beside: text_of(theirs)) == not is_same
+}
+
+test "no space, capital or other width of any letter makes a name different" {
+  set_time_limit(2m)
+  var accepted = List<Text>()
+  for char in sample_chars() {
+    if unicode.category(char) is :space_separator and may_take("An{char}n", beside: "Ann") {
+      accepted.push("An{char}n")
+    }
+
+    if not unicode.is_letter(char) { continue }
+    name = "A{char}"
+    for disguise in [unicode.upper(name), unicode.lower(name), unicode.nfkc(name)] {
+      if may_take(disguise, beside: name) { accepted.push(disguise) }
+    }
+  }
+
+  expect accepted == []
+}
+
 test "people can have their real names, unless someone else has" {
   names = [
     "Ann Lee",
