@@ -15,6 +15,9 @@
 | Its lead | The same | Pass it, whoever holds it. Change its plan, hand over the lead, finish it, call it off and reopen it |
 | Staff and admins | Email addresses, but no task that they aren't on | Invite and disable people, and add and remove office holidays. Admins give roles |
 
+### Names
+- No new name is the same as someone else's, apart from spaces, capitals or the width of its letters.
+
 ### Passing
 - An open task has exactly one holder, and the holder and the lead are among its participants.
 - Only the current holder or the lead can pass a task.
@@ -98,7 +101,8 @@
 - The order of a task's participants isn't part of its plan. Saving the same people in another order changes nothing, and beside a real change it isn't recorded.
 - Someone who is passed a task is mailed its title and what's needed, unless they've turned that off or been disabled by the time that it's sent.
 - A new name needs a letter or a digit, and may have only letters, their marks, digits, spaces and punctuation. Symbols, emoji and invisible characters are refused with the reason, and so is a tab or a mark that follows no letter.
-- Nobody can take a name that only differs from another's in capitals, spacing or the width of its letters. People who already have such a name keep it. Names in different alphabets may look alike.
+- When names are compared, every space is ignored, and I, İ, ı and i are one letter. Other accents tell names apart.
+- The rules for names apply to joining, inviting and renaming. People who already have a name that breaks one keep it, and can save it again or be invited again under it.
 - No two people on a task share a color, and nor do any on Days until it lists more than twelve.
 - A search can have up to 100 different words.
 - The Pass dialog opens with whoever passed the task chosen, or else the only person that it offers. If the chosen person can no longer be passed to, nobody is chosen until the user picks, even if only one is left or that person comes back. What was written stays. If the task has changed, the first press after picking is still refused as outdated.

@@ -296,7 +296,7 @@ test "no space, capital or other width of any letter makes a name different" {
 test "people can have their real names, unless someone else has" {
   names = [
     "Ann Lee",
-    "Annlee",
+    "Anna Lee",
     "Zoë",
     "Zoe",
     "O’Neil-Díaz Jr.",
@@ -314,9 +314,18 @@ test "a name with a joiner is refused, and the reason is that it's invisible" {
   expect set_name(edit db, "ali", "علی\u{200c}رضا") fails e and "{e}".contains("invisible")
 }
 
-test "someone keeps a name that an earlier release allowed, but nobody can take one like it" {
+test "people keep the names that an earlier release allowed, but nobody can take one like them" {
   var db = State {}
-  db.names.insert("cy", "Cy 😀")
-  set_name(edit db, "cy", "Cy 😀")
-  expect set_name(edit db, "cy", "Cy 😎") fails _ and db.names.get("cy") == "Cy 😀"
+  saved: List<(Text, UserName)> = [("ann", "Ann Lee"), ("bo", "AnnLee"), ("cy", "Cy 😀")]
+  for (id, name) in saved { db.names.insert(id, name) }
+  for (id, name) in saved {
+    set_name(edit db, id, name)
+    expect set_name(edit db, id, each("Ann  Lee", "Cy 😎")) fails _ and db.names.get(id) == name
+  }
+}
+
+test "a name can have 100 of the letter that's longest when it's spelled out" with scenarios {
+  play(() => {
+    expect refusal_of("\u{fdfa}".repeat(100), :renaming, invited("Cy").0) is none
+  })
 }

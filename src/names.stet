@@ -2,15 +2,29 @@
 import unicode
 import server/account
 
-// Ignores capitals, spacing, invisible characters and forms such as full-width letters. Letters of
+const dot_above = '\u{307}'
+
+// Ignores capitals, spaces, invisible characters and forms such as full-width letters. Letters of
 // different alphabets stay different, even where they look alike.
 pub fn as_read(name: Str) -> Text {
-  unicode.name_key(plainly_spaced(without_invisible(unicode.nfkd(name))))
+  unspaced = unicode.words(without_invisible(unicode.nfkd(name))).join("")
+  with_plain_i(unicode.name_key(unspaced))
+}
+
+// Turkish pairs I with ı and İ with i, so all four are one letter. Takes a name in lower case.
+fn with_plain_i(name: Str) -> Text {
+  var plain = "", is_in_i = false
+  for char in unicode.nfd(name.replace("ı", "i")).chars {
+    if unicode.mark_category(char) is none { is_in_i = char == 'i' }
+    if not (is_in_i and char == dot_above) { plain.push_char(char) }
+  }
+
+  unicode.nfc(plain)
 }
 
 // Ignoring invisible characters isn't enough, since some of them reverse the letters that follow.
 pub fn is_allowed_name(name: Str) -> Bool {
-  is_plain(name) and account.is_visible_name(plainly_spaced(name))
+  is_plain(name) and account.is_visible_name(unicode.words(name).join(" "))
 }
 
 // It has a letter or a digit, and only those, the letters' marks, spaces and punctuation. Whether
@@ -36,5 +50,3 @@ pub fn without_invisible(name: Str) -> Text {
 
   visible
 }
-
-fn plainly_spaced(name: Str) -> Text { unicode.words(name).join(" ") }

@@ -129,8 +129,8 @@ pub State is saved_state.Stored {
 
     are_distinct = names.all_new_values(
       before.names,
-      name => as_read(name),
-      spelling => names.count_by(it => it.spelling, spelling) == 1,
+      name => name,
+      name => names.count_by(it => it.spelling, as_read(name)) == 1,
     )
     tx.guard_rule("nobody is given a name that reads as someone else's", are_distinct)
 

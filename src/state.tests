@@ -38,13 +38,24 @@ test "no change gives someone a name with a symbol or an invisible character" {
 }
 
 test "no change gives someone a name that reads as another's" {
-  name: UserName = each("Ann Leigh", "ANN LEE", "Ann  Lee", "An\u{ad}n Lee", "Ａnn Lee")
+  name: UserName = each("Ann Leigh", "ANN LEE", "AnnLee", "Ann  Lee", "An\u{ad}n Lee", "Ａnn Lee")
   is_saved = is_allowed("bo", Role.staff.rank(), current => {
     current.names.put("ann", "Ann Lee")
     current.names.put("bo", name)
   })
 
   expect is_saved == (name == "Ann Leigh")
+}
+
+test "two people whose names already read alike can keep them, but can't write them another way" {
+  var before = State {}
+  before.names.insert("ann", "Ann Lee")
+  before.names.insert("bo", "AnnLee")
+  name: UserName = each("AnnLee", "Bo", "Ann Lee", "ANNLEE")
+  var after = copy before, tx = saved_state.fake_tx("bo", noon_on(5), 0)
+  after.names.put("bo", name)
+  saved_state.run_rules(before, after, edit tx)
+  expect (tx.broken_rule is none) == (name is "AnnLee" | "Bo")
 }
 
 test "nobody can turn someone else's mail on or off" {
