@@ -18,27 +18,53 @@ pub data Absence { key id: Text, person: Face, first: Date, last: Date }
 pub data Coming { holidays: List<Holiday>, absences: List<Absence> }
 
 export query coming(user: User, db: State, now: Now, zone: Text) -> Coming {
-  // Disabling someone takes whatever they've added off everyone's screen.
+  // Disabling someone takes whatever they've added off everyone's screen, and nobody else's.
   claim if succeeds {
     every absence in result.absences { not db.departed.has(absence.person.id) }
+  }
+
+  claim if succeeds {
+    calendar.day_in(zone, now) is some(day) and every person: Text {
+      if db.names.has(person) and not db.departed.has(person) {
+        has_all_of(result.absences, person, db, day)
+      }
+    }
   }
 
   today = calendar.on_device(zone, now)
   holidays = spells.standing(db.spells, office, today)
     .map(((id, spell)) => Holiday { id, date: Date.from_day_number(spell.first) })
-  people = db.names.all().keys().filter(person => not db.departed.has(person))
-  absences = people.flat_map(person => {
-    spells.standing(db.spells, person, today).map(((id, spell)) => Absence {
-      id,
-      person: faces.face_of(db, user, person),
-      first: Date.from_day_number(spell.first),
-      last: Date.from_day_number(spell.last),
-    })
-  })
+  var absences = List<Absence>()
+  people = db.names.all().keys()
+  for done, person in people {
+    invariant every absence in absences { not db.departed.has(absence.person.id) }
+    invariant every earlier in people[..done] {
+      db.departed.has(earlier) or has_all_of(absences, earlier, db, today)
+    }
 
-  Coming {
-    holidays,
-    absences: absences.sorted_by(it => (it.first.day_number(), unicode.name_key(it.person.name))),
+    if not db.departed.has(person) { absences += absences_of(db, user, person, today) }
+  }
+
+  absences.sort_by(it => (it.first.day_number(), unicode.name_key(it.person.name)))
+  Coming { holidays, absences }
+}
+
+fn absences_of(db: State, user: User, person: Str, today: DayNumber) -> List<Absence> {
+  claim has_all_of(result, person, db, today) and every it in result { it.person.id == person }
+
+  spells.standing(db.spells, person, today).map(((id, spell)) => Absence {
+    id,
+    person: faces.face_of(db, user, person),
+    first: Date.from_day_number(spell.first),
+    last: Date.from_day_number(spell.last),
+  })
+}
+
+spec fn has_all_of(absences: [Absence], person: Str, db: State, today: Int) -> Bool {
+  every id: Text {
+    if db.spells.row(id) is some(spell) and spell.is_listed(person, today) {
+      absences.any(absence => absence.id == id and absence.person.id == person)
+    }
   }
 }
 
