@@ -17,10 +17,15 @@ A task list for work that bounces between people. Every task has one holder, who
 Open http://127.0.0.1:8081 and create an account, with the code that the server prints in place of mailing it. Create a second in a private window to have someone to pass to.
 
 ## Limits
-- **There's no quota.** A colleague can put another on any number of tasks, and nobody can leave one. About 8,000 long ones, which a script makes in seconds, stop that person's board from loading until they're closed one by one. Their other screens still open by their addresses.
+- **There's no quota of tasks.** A colleague can put another on any number of tasks, and nobody can leave one. About 8,000 long ones, which a script makes in seconds, stop that person's board from loading until they're closed one by one. Their other screens still open by their addresses.
+- **Closed tasks slow Days and All tasks.** With 50,000 that each had twelve people and were called off the day that they began, Days took 0.6 s and All tasks 1 s. The most that's been tried is 196,000, which took 2 s and 3.4 s.
+- **Nobody approves time away,** even for today. So a holder can keep from going over by adding each day before it ends, though it shows among their days away.
+- **A device whose time zone is a bare offset,** such as +05:30, can't start a task or use Time off.
 - **The server's clock is believed.** If it's set back across midnight, the days since a task's latest pass are counted again, so a pass can still move them, and a new plan, a holiday or time away can judge them afresh. A pass or a reopening that's made while it's ten days fast charges the last holder ten days for good. A holiday or time away that's removed then still counts for those ten days.
 - **A day off that only a wrong clock made a working day may not be excused.** Say that a lead cuts Bo to the days that he's used, the clock is set back across midnight, and one of his days off before the cut is undone. He's then a day over. If the cut is later undone too, that day isn't shown as excused, since it wasn't over as it first ended.
-- **Names in different alphabets can look alike,** so "Ann" with a Cyrillic A can pose as Ann where people are picked.
+- **Names can still look alike,** so "Ann" with a Cyrillic A can pose as Ann where people are picked.
+- **Someone can be called "you",** and everyone then reads "Led by you" on their tasks.
+- **A title or a need can be made of characters that don't show.**
 
 ## What's proved, and what's only tested
     stet prove --thorough && stet test --thorough --scripts
@@ -38,6 +43,7 @@ A day is *counted* once it has ended, unless the task had been closed by then. R
 - No change alters whether a counted day was a day off, or a day away. That too holds for the days before the latest pass, even if the clock is set back.
 - Nor can a holiday or time away be added to or removed from a day that ended while the task was closed (src/days_off.stet).
 - Nobody can add, change or remove someone else's time away.
+- Nobody can add more than 300 spells of time away in 365 days by the server's clock, counting those that they've removed.
 - Every change of title, notes, due date, working week, people, allowance or lead, and every closing, is recorded with its maker's name and its time. Nothing false is recorded, and no record is edited or erased.
 
 **Proved of each action** (src/moves.stet, plans.stet, closing.stet, leading.stet and time_off.stet):
@@ -46,7 +52,7 @@ A day is *counted* once it has ended, unless the task had been closed by then. R
 - Starting, replanning, closing, reopening, handing over and taking over are each accepted just when the rules in NOTES.md allow it, and save the plan, the outcome or the lead that was asked for.
 - A cut to an allowance is refused just when it's to less than the days that the person has used.
 - None of those changes another task. A pass, a closing, a reopening and a new lead each add just one line to the history, and a new plan leaves the holder and the lead alone.
-- Time away, or a holiday from staff, is accepted just when its dates are in order, and from today to 730 days ahead on the device. It's then saved with those dates, though it's only tested that a holiday lasts just one day.
+- Time away, or a holiday from staff, is accepted just when its dates are in order, and from today to 730 days ahead on the device, and for time away, its owner has added fewer than 300 in the last 365 days. It's then saved with those dates, though it's only tested that a holiday lasts just one day.
 - Adding or removing one changes no task, so it adds nothing to a history and outdates no screen.
 
 **Proved of the count** (src/days.stet, days_off.stet and former_plans.stet):
@@ -58,14 +64,15 @@ A day is *counted* once it has ended, unless the task had been closed by then. R
 - Each person's excused days are just those of theirs that were late or over as they ended, and aren't now. That they still show if the clock is set back and a day ends again is only tested.
 - Someone who never held a task is charged nothing.
 
-**Proved of what the page is sent** (src/summaries.stet, strip.stet, history.stet, board.stet, totals.stet and desks.stet):
+**Proved of what the page is sent** (src/summaries.stet, strip.stet, history.stet, board.stet, totals.stet, time_off.stet and desks.stet):
 - On a task's screen and on the board, its holder, lead, dates, age, lateness and each person's figures are the saved and counted ones. Its row on All tasks is only tested.
 - Its strip has every counted day once, in order and under its holder. Each is marked as off or as over just when it is.
 - The date to pass by is the first day from today on that would be over. There's none if the holder is already over or the task is closed.
 - Its history has every pass in order, with the holder and the days of its turn, and those add up to its age. It has every recorded change too. The wording, where a change comes among the passes, and that it has no other lines are only tested.
 - The board has each of your open tasks once and no others: as yours if you hold it, as awaited if you lead it or have started, passed or held it, and otherwise as not having reached you. The earliest due date is first.
 - Days has one row for each person, and each figure in it is the sum of theirs on the open and recently closed tasks that you share. The order, and that "recently" means 90 days, are only tested.
-- Time off lists what someone holds just when they're away or will be within 7 days, and hold an open task that you're on. They get one list, under their earliest spell of time away.
+- Time off has nobody who is recorded as having left, and has each spell of everyone else's that isn't over or removed. That having left means a disabled account is only tested, and so are the dates shown.
+- Time off lists what someone holds just when they haven't left, are away or will be within 7 days, and hold an open task that you're on. They get one list, under their earliest spell of time away.
 - Each task in such a list is open, held by that person and one that you're on, and none is listed twice. Its title and due date are the saved ones, and it's marked just when it's due by that spell's last day. Spells that touch or overlap count as one.
 - The list's number is how many such tasks there are, and is those shown plus the "more". Five are shown, or all if there are fewer. Which five, their order, the lead's name, and which spell has the list if two begin together are only tested.
 
@@ -83,15 +90,19 @@ A day is *counted* once it has ended, unless the task had been closed by then. R
 **Checked at run time,** on every change:
 - A task has one holder, its holders and its lead are participants, each pass says what's needed, and its week has a day (its type, in src/model.stet).
 - Only staff can set someone else's name, change the holidays or say who has left, and nobody can turn someone else's mail on or off (src/state.stet).
-- Nobody is given someone else's name, or one that only differs from it in capitals or extra spaces. That doesn't catch every name that looks the same.
+- Nobody is given someone else's name, or one that only differs from it in spaces, capitals or the width of its letters. That doesn't catch every name that looks the same.
+- Nobody is given a name with a symbol or an invisible character, or with no letter or digit.
 
 **Only tested:**
 - Which day it is in a task's time zone.
 - The excused days of tasks that an earlier release saved, including one with an allowance that was cut afterwards.
-- Which holidays and spells Time off lists, who is marked as away and through when, and the count of working days in the plan's form.
+- Which holidays Time off lists, that it has no spell that's over or removed, who is marked as away and through when, and the count of working days in the plan's form.
 - All that the page draws, the buttons that it's told to offer, people's names and colors, what a search finds, mail and accounts.
-- Which names read the same, and which characters are invisible.
+- That a pass goes only to the person whom its dialog opened with, or whom its maker then picked.
+- Which names read the same, and which characters a name may have.
 - That no list holds all of your tasks in memory at once, and that a long search can't keep the server busy. `stet build && slow/flood.py` tries 16,000 tasks.
+- That Days answers within 5 seconds after 50,000 tasks are called off (`stet build && slow/called_off.py`).
+- That each list answers within a second when someone holds 400 tasks in different time zones and has 300 spells (test/time_away.py). With 99,000 copies of a spell that an earlier release had saved, and their owner disabled, each took under 0.3 s, measured by hand.
 - That the lists answer with 730 holidays and 1,000 spells to come (test/large.py). That they're about as quick as with none was measured by hand.
 - That Time off answers for someone who holds 1,500 open tasks (test/large.py). Their list took 10 to 35 ms, measured by hand.
 - Two people acting at once, in a few orders, and lost replies, crashes and restarts.
