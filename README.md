@@ -18,7 +18,8 @@ Open http://127.0.0.1:8081 and create an account, with the code that the server 
 
 ## Limits
 - **There's no quota of tasks.** A colleague can put another on any number of tasks, and nobody can leave one. About 8,000 long ones, which a script makes in seconds, stop that person's board from loading until they're closed one by one. Their other screens still open by their addresses.
-- **Closed tasks slow Days and All tasks.** With 50,000 that each had twelve people and were called off the day that they began, Days took 0.6 s and All tasks 1 s. The most that's been tried is 196,000, which took 2 s and 3.4 s.
+- **Closed tasks slow Days and All tasks.** With 50,000 that each had twelve people and were called off the day that they began, Days took 0.6 s and All tasks 1 s. The most that's been tried is 196,000, started by four people, which took 2 s and 3.4 s.
+- **A flood of time away that an earlier release saved stays.** Time off lists it until its owner is disabled. If its spells were removed, or began on the day that they were added, it can still slow the lists of those who share open tasks with its owner in many time zones, until those are passed on or closed.
 - **Nobody approves time away,** even for today. So a holder can keep from going over by adding each day before it ends, though it shows among their days away.
 - **A device whose time zone is a bare offset,** such as +05:30, can't start a task or use Time off.
 - **The server's clock is believed.** If it's set back across midnight, the days since a task's latest pass are counted again, so a pass can still move them, and a new plan, a holiday or time away can judge them afresh. A pass or a reopening that's made while it's ten days fast charges the last holder ten days for good. A holiday or time away that's removed then still counts for those ten days.

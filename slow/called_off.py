@@ -2,7 +2,7 @@
 """Ev starts and calls off 50,000 tasks, with eleven colleagues on each. Their screens have to open,
 and Days has to be exact, even after she's disabled and the server is restarted.
 
-The gate doesn't run this. Run `stet build && slow/called_off.py`, or give it another number.
+The gate doesn't run this. Run `stet build && slow/called_off.py`.
 """
 import os
 import sys
@@ -14,8 +14,7 @@ TOP = Path(__file__).resolve().parent.parent
 sys.path.append(str(TOP / "test"))
 from large import invited, serving, signed_in, within
 
-TASKS = int(sys.argv[1]) if len(sys.argv) > 1 else 50_000
-CONNECTIONS = 4
+TASKS, CONNECTIONS = 50_000, 4
 COLLEAGUES = "Ann Bo Cy Di Fay Gus Hal Ida Jo Kit Lu".split()
 
 
