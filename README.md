@@ -25,6 +25,7 @@ Open http://127.0.0.1:8081 and create an account, with the code that the server 
 - **The server's clock is believed.** If it's set back across midnight, the days since a task's latest pass are counted again, so a pass can still move them, and a new plan, a holiday or time away can judge them afresh. A pass or a reopening that's made while it's ten days fast charges the last holder ten days for good. A holiday or time away that's removed then still counts for those ten days.
 - **A day off that only a wrong clock made a working day may not be excused.** Say that a lead cuts Bo to the days that he's used, the clock is set back across midnight, and one of his days off before the cut is undone. He's then a day over. If the cut is later undone too, that day isn't shown as excused, since it wasn't over as it first ended.
 - **Names can still look alike,** so "Ann" with a Cyrillic A can pose as Ann where people are picked.
+- **A name can't have a joiner** (U+200C or U+200D), though Persian and some Indic names are spelled with one. It's refused as an invisible character, so write the name with a space in its place, or with nothing there. Anyone who already has such a name keeps it.
 - **Someone can be called "you",** and everyone then reads "Led by you" on their tasks.
 - **A title or a need can be made of characters that don't show.**
 
