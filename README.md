@@ -28,6 +28,7 @@ Open http://127.0.0.1:8081 and create an account, with the code that the server 
 - **A name can't have a joiner** (U+200C or U+200D), though Persian and some Indic names are spelled with one. It's refused as an invisible character, so write the name with a space in its place, or with nothing there. Anyone who already has such a name keeps it.
 - **Someone can be called "you",** and everyone then reads "Led by you" on their tasks.
 - **A title or a need can be made of characters that don't show.**
+- **On a phone that's 360 px wide,** All tasks cuts off the holder's portrait at the end of a late task's strip.
 
 ## What's proved, and what's only tested
     stet prove --thorough && stet test --thorough --scripts
