@@ -116,12 +116,12 @@ fn set_up_for_search(name: Str) -> Customer {
   }
 
   orphan = departing.start(plan, lead)
-  admin.send(Server.people.set_disabled(departing.id, true))
+  departing.disable()
   expect lead.sees(orphan).actions.has(:take_over)
 
   helper = Worker { client: customer.people[1], id: id_of(admin, "helper-{name}") }
   handed = lead.start(Plan { ..plan, participants: [lead.allowed(1), helper.allowed(1)] }, lead)
-  lead.client.send(Server.leading.hand_over(lead.version(handed), helper.id))
+  lead.hand_over(handed, helper)
 
   // Each refusal shows the search a request that works with another sender or another password.
   expect helper.client.send(Server.leading.take_over(lead.version(orphan))) fails e
@@ -160,9 +160,9 @@ fn make_every_change(lead: Worker, helper: Worker, title: Str) {
   departing = Worker("gone-{title}")
   orphan =
     lead.start(Plan { ..plan, participants: plan.participants + [departing.allowed(1)] }, lead)
-  lead.client.send(Server.leading.hand_over(lead.version(orphan), departing.id))
-  signed_in("admin").send(Server.people.set_disabled(departing.id, true))
-  lead.client.send(Server.leading.take_over(lead.version(orphan)))
+  lead.hand_over(orphan, departing)
+  departing.disable()
+  lead.take_over(orphan)
 }
 
 // ## What other people's tasks can cost someone

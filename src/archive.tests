@@ -1,7 +1,6 @@
 import tasks
 import test_tabs { css }
 import server/scenarios { wait }
-import ./closing
 import ./main { play }
 import ./model { noon_on, task_with, turn }
 import ./office { Office, Worker, march }
@@ -17,7 +16,7 @@ test "all of someone's tasks can be searched, filtered and sorted" {
     _ = team.ann.start(team.plan("Memo", march(3)), team.cy)
     party = team.ann.start(team.plan("Party", march(4)), team.cy)
     wait(24h)
-    team.ann.client.send(Server.closing.close(team.ann.version(party), :called_off))
+    team.ann.close(party, outcome: :called_off)
     _ = team.bo.start(team.plan("Budget", march(8)), team.bo)
     wait(48h)
     team.ann.close(lease)

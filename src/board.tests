@@ -1,10 +1,7 @@
 import test_tabs { css }
 import server/scenarios { becomes_true, wait }
-import ./account { signed_in }
-import ./leading
 import ./main { play }
 import ./office { Office, Worker, march }
-import ./people
 import ./plans { Plan }
 
 with scenarios, test_tabs
@@ -35,7 +32,7 @@ test "a lead who hands over is still waiting for what they asked for, while they
   play(() => {
     team = Office()
     id = team.ann.start(team.plan(), team.bo)
-    team.ann.client.send(Server.leading.hand_over(team.ann.version(id), team.cy.id))
+    team.ann.hand_over(id, team.cy)
     expect piles(team.ann) == ["", "Lease", ""] and piles(team.cy) == ["", "Lease", ""]
 
     team.cy.replan(id, Plan { ..team.plan(), participants: team.plan().participants[1..] })
@@ -47,10 +44,10 @@ test "a past lead who never started or held a task is only waiting for it if the
   play(() => {
     (team, has_passed) = (Office(), each(true, false))
     id = team.ann.start(team.plan(), team.bo)
-    team.ann.client.send(Server.leading.hand_over(team.ann.version(id), team.cy.id))
+    team.ann.hand_over(id, team.cy)
     if has_passed { team.cy.pass(id, team.ann) } else { team.bo.pass(id, team.ann) }
     team.ann.pass(id, team.bo)
-    team.cy.client.send(Server.leading.hand_over(team.cy.version(id), team.ann.id))
+    team.cy.hand_over(id, team.ann)
     expect piles(team.cy).join("|") == if has_passed { "|Lease|" } else { "||Lease" }
   })
 }
@@ -105,7 +102,7 @@ test "a lead is shown that their task is stuck with someone who has left" {
   play(() => {
     team = Office()
     id = team.ann.start(team.plan(), team.bo)
-    signed_in("admin").send(Server.people.set_disabled(team.bo.id, true))
+    team.bo.disable()
     expect team.ann.reads("/", ".whose") == ["Bo's move · Account disabled · From you, today"]
     expect team.ann.reads("/tasks/{id}", ".move .danger") == ["Account disabled"]
   })

@@ -1,10 +1,8 @@
 import test_tabs { BrowserTab, css }
 import server/scenarios { anonymous, becomes_true, wait }
 import ./account { signed_in }
-import ./leading
 import ./main { play }
 import ./office { Office, Worker, march }
-import ./people
 import ./plans { Plan }
 
 with scenarios, test_tabs
@@ -28,8 +26,7 @@ test "a task that the reader isn't on is neither listed nor counted, even for an
   play(() => {
     (team, di) = (Office(), Worker("Di"))
     lease = team.ann.start(due_on(team, "Lease", 12), team.bo)
-    without_cy = team.weekday_plan().participants[..2]
-    _ = team.ann.start(Plan { ..due_on(team, "Raise", 5), participants: without_cy }, team.bo)
+    _ = team.ann.start(team.without_cy(due_on(team, "Raise", 5)), team.bo)
     team.bo.goes_away(4, 8)
 
     expect titles(team.ann) == ["Raise* Lease"] and titles(team.cy) == ["Lease"]
@@ -38,7 +35,7 @@ test "a task that the reader isn't on is neither listed nor counted, even for an
     expect signed_in("admin").send(Server.desks.left_behind("UTC")).is_empty()
     expect anonymous().send(Server.desks.left_behind("UTC")) fails e and e.kind is :signed_out
 
-    team.ann.replan(lease, Plan { ..due_on(team, "Lease", 12), participants: without_cy })
+    team.ann.replan(lease, team.without_cy(due_on(team, "Lease", 12)))
     expect sent_to(team.cy).is_empty()
   })
 }
@@ -92,7 +89,7 @@ test "each person has their own list, which ignores capitals and names the prese
     }
 
     menu = team.ann.start(due_on(team, "Menu", 5), team.cy)
-    team.ann.client.send(Server.leading.hand_over(team.ann.version(menu), team.bo.id))
+    team.ann.hand_over(menu, team.bo)
     team.bo.goes_away(4, 8)
     team.cy.goes_away(2, 4)
     expect titles(team.ann) == ["Audit* badges* Cards*", "Menu"]
@@ -230,14 +227,14 @@ test "a disabled person's spell and list are left out until they're enabled, and
     id = team.ann.start(due_on(team, "Lease", 12), team.bo)
     team.bo.goes_away(1, 5)
     wait(24h * 2)
-    (admin, tab) = (signed_in("admin"), team.ann.client.open_tab("/time-off"))
-    admin.send(Server.people.set_disabled(team.bo.id, true))
+    tab = team.ann.client.open_tab("/time-off")
+    team.bo.disable()
     expect becomes_true(5s, () => tab.is_visible("Nobody has any time away coming."))
     expect sent_to(team.ann).is_empty()
     share = team.ann.sees(id).parts[1].share
     expect (share.days, share.days_away) == (2, 2)
 
-    admin.send(Server.people.set_disabled(team.bo.id, false))
+    team.bo.enable()
     expect comes_to_show(tab, ["Holds 1 task", "Lease", "Led by Ann · Due Mar 12, 2027"])
     expect tab.texts(css(".absences small")) == ["Mar 1, 2027 to Mar 5, 2027"]
   })

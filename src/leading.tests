@@ -4,7 +4,6 @@ import server/scenarios { wait }
 import ./account { signed_in }
 import ./main { play }
 import ./office { Office, Worker, figures }
-import ./people
 
 with scenarios
 
@@ -23,16 +22,13 @@ test "a lead hands over, and their powers go with it" with test_tabs {
 test "nobody can seize the lead, or give it to someone who can't use it" {
   play(() => {
     team = Office()
-    seen = team.ann.version(team.ann.start(team.plan(), team.bo))
-    expect team.bo.client.send(Server.leading.hand_over(seen, team.bo.id)) fails e
-      and e.kind is :forbidden
-    expect team.bo.client.send(Server.leading.take_over(seen)) fails e
-      and e.message == "This task still has its lead."
+    id = team.ann.start(team.plan(), team.bo)
+    expect team.bo.hand_over(id, team.bo) fails e and e.kind is :forbidden
+    expect team.bo.take_over(id) fails e and e.message == "This task still has its lead."
 
-    signed_in("admin").send(Server.people.set_disabled(team.cy.id, true))
+    team.cy.disable()
     for heir in [team.ann, team.cy, Worker("Di")] {
-      expect team.ann.client.send(Server.leading.hand_over(seen, heir.id)) fails e
-        and e.kind is :invalid
+      expect team.ann.hand_over(id, heir) fails e and e.kind is :invalid
     }
   })
 }
@@ -42,7 +38,7 @@ test "a participant can take over while the lead's account is disabled" with tes
     (team, admin) = (Office(), signed_in("admin"))
     id = team.ann.start(team.plan(), team.ann)
     for is_disabled in [true, false, true] {
-      admin.send(Server.people.set_disabled(team.ann.id, is_disabled))
+      team.ann.set_disabled(is_disabled)
       expect team.cy.sees(id).actions.has(:take_over) == is_disabled
     }
 
@@ -65,15 +61,14 @@ test "nobody can take over a closed task, though they could while it was open" w
     id = team.ann.start(team.plan(), team.bo)
     wait(24h * 12)
     if is_closed { team.ann.close(id) }
-    signed_in("admin").send(Server.people.set_disabled(team.ann.id, true))
+    team.ann.disable()
     tab = team.bo.client.open_tab("/tasks/{id}")
     expect tab.is_visible("Take over as lead") == not is_closed
 
-    taking_over = Server.leading.take_over(team.bo.version(id))
     if is_closed {
-      expect team.bo.client.send(taking_over) fails e and e.message == "This task is closed."
+      expect team.bo.take_over(id) fails e and e.message == "This task is closed."
     } else {
-      team.bo.client.send(taking_over)
+      team.bo.take_over(id)
     }
 
     tab.reload()
@@ -86,7 +81,7 @@ test "when two participants take over at once, exactly one of them leads" {
   play(() => {
     team = Office()
     id = team.ann.start(team.plan(), team.ann)
-    signed_in("admin").send(Server.people.set_disabled(team.ann.id, true))
+    team.ann.disable()
     (heirs, call) = ([team.bo, team.cy], Server.leading.take_over(team.bo.version(id)))
     won = simulate(
       only: [],

@@ -3,7 +3,6 @@ import server/scenarios { Checkpoint, OutgoingCall, checkpoint, wait }
 import ./account { signed_in }
 import ./main { play }
 import ./office { Office }
-import ./people
 
 with scenarios
 
@@ -60,7 +59,7 @@ type Meanwhile = turn_off | turn_on | disable | enable | restart
 
 test "a delayed mail goes out just when its reader wants it and can sign in" {
   play(() => {
-    (team, admin) = (Office(), signed_in("admin"))
+    team = Office()
     id = team.ann.start(team.plan(), team.ann)
     scenarios.set_peer("smtp", :down)
     since = checkpoint()
@@ -76,7 +75,7 @@ test "a delayed mail goes out just when its reader wants it and can sign in" {
         }
         :disable | :enable => {
           is_disabled = step is :disable
-          admin.send(Server.people.set_disabled(team.bo.id, is_disabled))
+          team.bo.set_disabled(is_disabled)
         }
         :restart => {
           scenarios.kill()

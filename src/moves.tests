@@ -5,7 +5,6 @@ import ./account { signed_in }
 import ./closing
 import ./main { play }
 import ./office { Office, Worker, march, pass_to }
-import ./people
 import ./plans { Plan }
 
 with scenarios
@@ -49,7 +48,7 @@ test "a task only goes to another participant who can sign in" {
     expect team.ann.pass(id, team.bo) fails e and e.message == "Bo already has this task."
     expect team.bo.pass(id, Worker("Di")) fails e
       and e.message == "Choose someone who is on this task."
-    signed_in("admin").send(Server.people.set_disabled(team.cy.id, true))
+    team.cy.disable()
     expect team.bo.pass(id, team.cy) fails e and e.message == "Cy's account has been disabled."
   })
 }
@@ -99,7 +98,7 @@ test "a pass can't land on a task that's being closed, or on someone who's being
     (team, is_closing) = (Office(), each(true, false))
     id = team.ann.start(team.plan(), team.bo)
     seen = team.ann.version(id)
-    without_cy = Plan { ..team.plan(), participants: team.plan().participants[..2] }
+    without_cy = team.without_cy(team.plan())
     racing = [
       team.bo.client.new_call(Server.moves.pass(seen, pass_to(team.cy))),
       if is_closing {
@@ -356,9 +355,9 @@ test "the only person who is left isn't chosen, until the dialog is opened again
     tab = team.bo.client.open_tab(if each(true, false) { "/" } else { "/tasks/{id}" })
     fill_in_pass(tab, "Cy")
     if each(true, false) {
-      team.ann.replan(id, Plan { ..team.plan(), participants: team.plan().participants[..2] })
+      team.ann.replan(id, team.without_cy(team.plan()))
     } else {
-      signed_in("admin").send(Server.people.set_disabled(team.cy.id, true))
+      team.cy.disable()
     }
 
     wait(1s)
@@ -376,7 +375,7 @@ type Happenings = List<Happening> where it.size <= 8
 // Ann leads the task and has its dialog open. She has passed it herself, or Bo has.
 fn expect_only_she_chooses(is_from_bo: Bool, happenings: [Happening]) {
   play(() => {
-    (team, admin) = (Office(), signed_in("admin"))
+    team = Office()
     (people, names) = ([team.ann, team.bo, team.cy], ["Ann", "Bo", "Cy"])
     id = team.ann.start(team.plan(), if is_from_bo { team.bo } else { team.cy })
     if is_from_bo { team.bo.pass(id, team.cy) }
@@ -397,7 +396,7 @@ fn expect_only_she_chooses(is_from_bo: Bool, happenings: [Happening]) {
           holder = seat
         }
         :disable_or_enable(seat) => if seat > 0 {
-          admin.send(Server.people.set_disabled(people[seat].id, is_active[seat]))
+          people[seat].set_disabled(is_active[seat])
           is_active[seat] = not is_active[seat]
         }
         :new_plan => team.ann.replan(id, Plan { ..team.plan(), notes: "Version {i}" })

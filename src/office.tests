@@ -5,8 +5,10 @@ import time { Date }
 import server/scenarios { TestClient }
 import ../share/weeks
 import ./access { Version }
+import ./account { signed_in }
 import ./closing
-import ./model { Participant }
+import ./leading
+import ./model { Outcome, Participant }
 import ./moves { Pass }
 import ./people { invited }
 import ./plans { Plan }
@@ -25,6 +27,14 @@ pub fn Worker.new(name: Str, role: Role = :member) -> Worker {
 pub fn Office.new() -> Office {
   Office { ann: Worker("Ann"), bo: Worker("Bo"), cy: Worker("Cy") }
 }
+
+// The admin does these three.
+pub fn Worker.set_disabled(self, is_disabled: Bool) {
+  signed_in("admin").send(Server.people.set_disabled(@id, is_disabled))
+}
+
+pub fn Worker.disable(self) { @set_disabled(true) }
+pub fn Worker.enable(self) { @set_disabled(false) }
 
 pub fn march(day: Int) -> Date { Date.of(2027, 3, day) else panic("March has no such day") }
 
@@ -46,6 +56,10 @@ pub fn Office.weekday_plan(self, bo: Int = 3) -> Plan {
   Plan { ..@allowing(ann: 5, bo: bo, cy: 1, due: march(12)), week: weeks.monday_to_friday }
 }
 
+pub fn Office.without_cy(self, plan: Plan) -> Plan {
+  Plan { ..plan, participants: plan.participants.filter(it => it.person != @cy.id) }
+}
+
 pub fn pass_to(holder: Worker) -> Pass { Pass { to: holder.id, ask: :draft, need: "A first go" } }
 
 // Returns the new task's id.
@@ -61,8 +75,17 @@ pub fn Worker.pass(self, id: Str, holder: Worker) {
   @client.send(Server.moves.pass(@version(id), pass_to(holder)))
 }
 
-pub fn Worker.close(self, id: Str) { @client.send(Server.closing.close(@version(id), :finished)) }
+pub fn Worker.close(self, id: Str, outcome: Outcome = :finished) {
+  @client.send(Server.closing.close(@version(id), outcome))
+}
+
 pub fn Worker.reopen(self, id: Str) { @client.send(Server.closing.reopen(@version(id))) }
+
+pub fn Worker.hand_over(self, id: Str, heir: Worker) {
+  @client.send(Server.leading.hand_over(@version(id), heir.id))
+}
+
+pub fn Worker.take_over(self, id: Str) { @client.send(Server.leading.take_over(@version(id))) }
 
 pub fn Worker.replan(self, id: Str, plan: Plan) {
   _ = @client.send(Server.plans.update(id, Edit.of(@client.send(Server.plans.one(id)), plan)))

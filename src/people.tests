@@ -90,7 +90,7 @@ test "someone who has joined can't be withdrawn, so their tasks keep their name"
   play(() => {
     (team, admin, has_left) = (Office(), signed_in("admin"), each(false, true))
     id = team.ann.start(team.plan(), team.ann)
-    if has_left { admin.send(Server.people.set_disabled(team.ann.id, true)) }
+    if has_left { team.ann.disable() }
     expect admin.send(Server.people.withdraw(team.ann.id)) fails e and e.code == "in_use"
 
     summary = team.bo.sees(id)

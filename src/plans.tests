@@ -45,7 +45,7 @@ test "a task's people are real and distinct, and include its lead and its first 
 test "someone who hasn't joined, or has been disabled, is neither offered nor accepted" {
   play(() => {
     (team, admin) = (Office(), signed_in("admin"))
-    admin.send(Server.people.set_disabled(team.cy.id, true))
+    team.cy.disable()
     admin.send(Server.people.invite("Di", "di@example.com", :member))
     expect team.ann.client.send(Server.faces.colleagues()).map(it => it.name)
       == ["Admin", "Ann", "Bo"]
@@ -91,10 +91,9 @@ test "someone who is taken off a task loses sight of it, but a past holder has t
     team = Office()
     id = team.ann.start(team.plan(), team.bo)
     team.bo.pass(id, team.ann)
-    (ann, bo) = (team.ann.allowed(1), team.bo.allowed(3))
-    expect team.ann.replan(id, Plan { ..team.plan(), participants: [ann] }) fails e
+    expect team.ann.replan(id, Plan { ..team.plan(), participants: [team.ann.allowed(1)] }) fails e
       and e.message == "Bo has held this task, so has to stay on it."
-    team.ann.replan(id, Plan { ..team.plan(), participants: [ann, bo] })
+    team.ann.replan(id, team.without_cy(team.plan()))
     expect team.cy.sees(id) fails e and e.kind is :not_found
     expect team.cy.client.send(Server.board.mine()).upcoming.is_empty()
   })
@@ -238,7 +237,7 @@ test "someone who is disabled while a task is being planned can be taken off it"
     tab = team.ann.client.open_tab("/new")
     fill_in_new_task(tab)
     add_colleague(tab, "Cy")
-    signed_in("admin").send(Server.people.set_disabled(team.cy.id, true))
+    team.cy.disable()
     scenarios.wait(5s)
     tab.click("Start the task")
     expect tab.is_visible("Cy's account has been disabled.")
@@ -259,18 +258,15 @@ fn fill_in_new_task(tab: BrowserTab) {
 
 test "either form has a row for each person in its plan, whoever is disabled" with test_tabs {
   play(() => {
-    (team, admin) = (Office(), signed_in("admin"))
-    id = team.ann.start(
-      Plan { ..team.plan(), participants: team.plan().participants[..2] },
-      team.ann,
-    )
+    team = Office()
+    id = team.ann.start(team.without_cy(team.plan()), team.ann)
     is_new = each(false, true)
     tab = team.ann.client.open_tab(if is_new { "/new" } else { "/tasks/{id}/plan" })
     if is_new { add_colleague(tab, "Bo") }
     add_colleague(tab, "Cy")
     for is_disabled in [true, false] {
       for worker in [team.bo, team.cy] {
-        admin.send(Server.people.set_disabled(worker.id, is_disabled))
+        worker.set_disabled(is_disabled)
         scenarios.wait(5s)
         expect tab.count(css(".participant input")) == 3
           and tab.count(css(".participant button")) == 2
