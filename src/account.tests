@@ -150,6 +150,22 @@ test "a name with a symbol, or with no letter or digit, is refused with the reas
   })
 }
 
+test "a name is only called invisible if it would do without what's invisible in it"
+    with scenarios {
+  play(() => {
+    (_, (cy, _)) = (invited("Ann"), invited("Cy"))
+    for (name, reason) in [
+      ("Ann\u{200b}", "That has an invisible character."),
+      ("Ann\u{200b}😀", "A name needs a letter or a digit."),
+      ("Ann\tLee", "A name needs a letter or a digit."),
+      ("\u{301}Cy", "A name needs a letter or a digit."),
+      ("A n n", "Someone already has that name."),
+    ] {
+      expect refusal_of(name, :renaming, cy)?.starts_with(reason) == true
+    }
+  })
+}
+
 test "a name can have accents, digits and punctuation, in any script" with scenarios {
   play(() => {
     (_, (cy, _)) = (invited("Ann"), invited("Cy"))

@@ -4,6 +4,7 @@ import server/scenarios { wait }
 import ./main { play }
 import ./model { noon_on, task_with, turn }
 import ./office { Office, Worker, march }
+import ./plans { Plan }
 
 with scenarios, test_tabs
 
@@ -40,6 +41,23 @@ test "all of someone's tasks can be searched, filtered and sorted" {
     expect tab.texts(css("tbody small, tbody tr > :nth-child(n+3)"))
       == ["With Cy · Led by Ann", "3 days", "Mar 3, 2027", "2 days late"]
     expect Worker("Di").client.open_tab("/tasks").is_visible("You aren't on any tasks yet.")
+  })
+}
+
+test "a search looks in the title and the names, ignoring accents, but not in the notes or the need" {
+  play(() => {
+    team = Office()
+    _ = team.ann.start(
+      Plan { ..team.weekday_plan(), title: "Café lease", notes: "Deposit" },
+      team.bo,
+    )
+    for search in ["CAFE", "cy+lease"] {
+      expect team.bo.reads("/tasks?search={search}", "tbody a") == ["Café lease"]
+    }
+
+    for search in ["deposit", "first", "lease+di"] {
+      expect team.bo.reads("/tasks?search={search}", "tbody a").is_empty()
+    }
   })
 }
 

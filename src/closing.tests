@@ -61,6 +61,20 @@ test "the lead finishes a task or calls it off, and nobody else is offered that"
   })
 }
 
+test "a late task that's called off isn't called late, but its days still count" with test_tabs {
+  play(() => {
+    team = Office()
+    id = team.ann.start(team.weekday_plan(), team.bo)
+    wait(24h * 14)
+    team.ann.close(id, outcome: :called_off)
+    wait(24h * 5)
+    expect team.ann.reads("/tasks", ".standing") == ["Called off"]
+    expect team.ann.reads("/tasks/{id}", ".deed")[0] == "Ann called it off"
+    expect team.ann.reads("/days", "tbody tr:first-child :is(.name, td:not(:first-child))")
+      == ["Bo", "14", "4", "7", "3", "0", "1"]
+  })
+}
+
 test "a task isn't finished if it moves while the lead is being asked" with test_tabs {
   play(() => {
     team = Office()

@@ -2,7 +2,7 @@ import test_tabs { css }
 import server/scenarios { move_clock, wait }
 import ./account { signed_in }
 import ./main { play }
-import ./office { Office, Worker, figures, march }
+import ./office { Office, Worker, date, figures, march }
 import ./moves
 import ./plans { Plan }
 import ./time_off
@@ -277,5 +277,17 @@ test "a date to pass by that's after the due date comes with the due date" {
     expect team.bo.reads("/", ".pass-by") == ["{yours}, but it's due on Mar 2", yours]
     wait(24h)
     expect team.bo.reads("/", ".pass-by") == ["{yours}, but it was due on Mar 2", yours]
+  })
+}
+
+test "a card gives the year of a date that isn't in this one" {
+  play(() => {
+    team = Office()
+    _ = team.ann.start(team.weekday_plan(), team.bo)
+    team.bo.adds_spell(march(1), date(2028, 1, 5))
+    expect team.ann.reads("/", ".away, .pass-by") == [
+      "Away through Jan 5, 2028",
+      "Bo has to pass it by Jan 11, 2028 to keep within their allowance, but it's due on Mar 12",
+    ]
   })
 }

@@ -1,6 +1,7 @@
 import tasks
 import test_tabs { BrowserTab, css }
 import server/scenarios { becomes_true, kill, start, wait }
+import ../share/weeks { Weekdays }
 import ./account { signed_in }
 import ./closing
 import ./main { play }
@@ -73,6 +74,19 @@ test "an outdated pass is refused, even when the task has come back to the same 
     team.cy.pass(id, team.bo)
     expect team.bo.client.send(outdated) fails e and e.code == "changed_elsewhere"
     expect team.turns_each(id) == [0, 2, 1]
+  })
+}
+
+test "an outdated pass says so even if it's still its maker's move, or the task is closed" {
+  play(() => {
+    team = Office()
+    id = team.ann.start(team.weekday_plan(), team.bo)
+    outdated = Server.moves.pass(team.bo.version(id), pass_to(team.cy))
+    refusal = "This task has changed since you saw it, so nothing was done."
+    team.ann.replan(id, Plan { ..team.weekday_plan(), notes: "No rush" })
+    expect team.bo.client.send(outdated) fails e and e.message == "{refusal} It's your move."
+    team.ann.close(id)
+    expect team.bo.client.send(outdated) fails e and e.message == "{refusal} It's now closed."
   })
 }
 
@@ -365,6 +379,33 @@ test "the only person who is left isn't chosen, until the dialog is opened again
     tab.click("Cancel")
     tab.click("Pass Lease")
     expect choices(tab) == ["Ann*"]
+  })
+}
+
+test "someone who is alone on a task is told that there's nobody to pass it to" with test_tabs {
+  play(() => {
+    team = Office()
+    weekend = Weekdays {
+      monday: false,
+      tuesday: false,
+      wednesday: false,
+      thursday: false,
+      friday: false,
+      saturday: true,
+      sunday: true,
+    }
+
+    plan = Plan { ..team.weekday_plan(), participants: [team.ann.allowed(1)], week: weekend }
+    tab = team.ann.client.open_tab("/tasks/{team.ann.start(plan, team.ann)}")
+    expect tab.is_visible("Picked up today")
+      and tab.screen().contains("The working week is Saturday and Sunday.")
+      and tab.is_visible("Pass it by Mar 7 to keep within your allowance")
+
+    tab.click("Pass Lease")
+    expect tab.is_visible(
+      "There's nobody else to pass it to. The lead can add someone to the plan."
+    )
+    expect tab.is_disabled("Pass it")
   })
 }
 

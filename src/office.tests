@@ -36,7 +36,11 @@ pub fn Worker.set_disabled(self, is_disabled: Bool) {
 pub fn Worker.disable(self) { @set_disabled(true) }
 pub fn Worker.enable(self) { @set_disabled(false) }
 
-pub fn march(day: Int) -> Date { Date.of(2027, 3, day) else panic("March has no such day") }
+pub fn date(year: Int, month: Int, day: Int) -> Date {
+  Date.of(year, month, day) else panic("there's no such date")
+}
+
+pub fn march(day: Int) -> Date { date(2027, 3, day) }
 
 pub fn Worker.allowed(self, allowance: Int) -> Participant {
   Participant { person: @id, allowance }
@@ -91,10 +95,13 @@ pub fn Worker.replan(self, id: Str, plan: Plan) {
   _ = @client.send(Server.plans.update(id, Edit.of(@client.send(Server.plans.one(id)), plan)))
 }
 
-// These are days in March, sent from a device in UTC.
-pub fn Worker.goes_away(self, first: Int, last: Int) {
-  @client.send(Server.time_off.add_away("UTC", march(first), march(last)))
+// This is sent from a device in UTC.
+pub fn Worker.adds_spell(self, first: Date, last: Date) {
+  @client.send(Server.time_off.add_away("UTC", first, last))
 }
+
+// These two take days in March.
+pub fn Worker.goes_away(self, first: Int, last: Int) { @adds_spell(march(first), march(last)) }
 
 pub fn Worker.declares_holiday(self, day: Int) {
   @client.send(Server.time_off.add_holiday("UTC", march(day)))

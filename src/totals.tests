@@ -27,6 +27,23 @@ test "totals add up the tasks that the reader is on, and no others" with test_ta
   })
 }
 
+test "Days has the most days first, and it and Time off break ties by name, ignoring capitals"
+    with test_tabs {
+  play(() => {
+    (team, abe) = (Office(), Worker("abe"))
+    var plan = team.weekday_plan()
+    plan.participants.push(abe.allowed(1))
+    _ = team.ann.start(plan, team.bo)
+    expect team.ann.reads("/days", "tbody .name") == ["abe", "Ann", "Bo", "Cy"]
+
+    for worker in [team.cy, abe, team.bo] { worker.goes_away(4, 5) }
+    expect team.ann.reads("/time-off", ".absences .name") == ["abe", "Bo", "Cy"]
+
+    wait(24h)
+    expect team.ann.reads("/days", "tbody .name") == ["Bo", "abe", "Ann", "Cy"]
+  })
+}
+
 test "a closed task leaves the totals after 90 days" {
   play(() => {
     team = Office()
