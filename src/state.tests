@@ -13,18 +13,30 @@ fn spell_of(whose: Str, added: Int) -> Spell {
   Spell { whose, first: 7, last: 9, added: noon_on(added) }
 }
 
-// Returns whether the rules let `user_id` make this edit on day 5, by when Cy has left.
-fn is_allowed(user_id: Str, role: Int = 0, was: Task = lease(), make_edit: fn(edit State)) -> Bool {
-  var before = State {}
-  before.departed.insert("cy", noon_on(4))
-  before.add("lease", was)
-  for whose in ["bo", office] { before.spells.insert(whose, spell_of(whose, added: 1)) }
-  before.spells.insert("removed", Spell { ..spell_of("bo", added: 1), removed: noon_on(3) })
+// By day 5, Cy has left, and there's a holiday and some time away to come.
+fn state_with(task: Task) -> State {
+  var db = State {}
+  db.departed.insert("cy", noon_on(4))
+  db.add("lease", task)
+  for whose in ["bo", office] { db.spells.insert(whose, spell_of(whose, added: 1)) }
+  db.spells.insert("removed", Spell { ..spell_of("bo", added: 1), removed: noon_on(3) })
+  db
+}
+
+// Returns whether the rules let `user_id` make this edit on day 5.
+fn is_allowed(
+  user_id: Str,
+  role: Int = 0,
+  before: State = state_with(lease()),
+  make_edit: fn(edit State),
+) -> Bool {
   var after = copy before, tx = saved_state.fake_tx(user_id, noon_on(5), role)
   make_edit(edit after)
   saved_state.run_rules(before, after, edit tx)
   tx.broken_rule is none
 }
+
+// ## Names and accounts
 
 test "only staff can set someone else's name" {
   expect is_allowed("ann", current => current.names.put("ann", "Ann"))
@@ -52,10 +64,8 @@ test "two people whose names already read alike can keep them, but can't write t
   before.names.insert("ann", "Ann Lee")
   before.names.insert("bo", "AnnLee")
   name: UserName = each("AnnLee", "Bo", "Ann Lee", "ANNLEE")
-  var after = copy before, tx = saved_state.fake_tx("bo", noon_on(5), 0)
-  after.names.put("bo", name)
-  saved_state.run_rules(before, after, edit tx)
-  expect (tx.broken_rule is none) == (name is "AnnLee" | "Bo")
+  expect is_allowed("bo", before: before, current => current.names.put("bo", name))
+    == (name is "AnnLee" | "Bo")
 }
 
 test "nobody can turn someone else's mail on or off" {
@@ -69,6 +79,8 @@ test "only staff can say who has left" {
     == (role is :staff)
 }
 
+// ## Tasks
+
 test "no task is deleted" {
   expect not is_allowed("ann", current => current.tasks.remove("lease"))
 }
@@ -76,12 +88,15 @@ test "no task is deleted" {
 // Returns whether `user_id` may save `task` as the next revision of `was`, on day 5. What changed
 // is recorded first, so that the rules about the history don't stand in for the one that's being
 // tested.
-fn may_save(user_id: Str, task: Task, was: Task = lease()) -> Bool {
+fn may_save(user_id: Str, task: Task, was: Task = lease(), spells: [Spell] = []) -> Bool {
+  var before = state_with(was)
+  for number, spell in spells { before.spells.insert("{number}", spell) }
+
   var changes = plans.changes_between(was, task), recorded = copy task
   if task.lead != was.lead { changes.push(:new_lead(task.lead)) }
   if was.is_open() and task.closing is some(closing) { changes.push(:closed(closing.outcome)) }
   recorded.record(changes, user_id, noon_on(5))
-  is_allowed(user_id, was: was, current => current.save("lease", recorded))
+  is_allowed(user_id, before: before, current => current.save("lease", recorded))
 }
 
 fn passed(next: Turn) -> Task { task_with(lease().turns + [next]) }
@@ -270,34 +285,27 @@ test "nobody adds more than 300 spells in 365 days, though there can be more hol
 }
 
 // Bo is away on day 3, and day 4 is a holiday.
-fn is_allowed_with_days_off(task: Task, was: Task = lease()) -> Bool {
-  var before = State {}
-  before.add("lease", was)
-  for (whose, day) in [("bo", 3), (office, 4)] {
-    before.spells.insert(whose, Spell { whose, first: day, last: day, added: noon_on(1) })
-  }
+fn may_save_with_days_off(task: Task, was: Task = lease()) -> Bool {
+  spells = [("bo", 3), (office, 4)].map(((whose, day)) => Spell {
+    whose,
+    first: day,
+    last: day,
+    added: noon_on(1),
+  })
 
-  var after = copy before, tx = saved_state.fake_tx("ann", noon_on(5), 0), recorded = copy task
-  recorded.record(plans.changes_between(was, task), "ann", noon_on(5))
-  if not task.is_open() { recorded.record([:closed(:finished)], "ann", noon_on(5)) }
-  after.save("lease", recorded)
-  saved_state.run_rules(before, after, edit tx)
-  tx.broken_rule is none
+  may_save("ann", task, was: was, spells: spells)
 }
 
 test "a pass or a closing saves the holidays and time away before it, and nothing else does" {
   settled = Settled { holidays: [Span { from: 4, until: 5 }], away: [Span { from: 3, until: 4 }] }
   for task in [passed(turn("cy", 5)), closed_on(5)] {
-    expect is_allowed_with_days_off(Task { ..task, settled })
-    expect not is_allowed_with_days_off(Task { ..task, settled: Settled { ..settled, away: [] } })
-    expect not is_allowed_with_days_off(Task {
-      ..task,
-      settled: Settled { ..settled, holidays: [] },
-    })
+    expect may_save_with_days_off(Task { ..task, settled })
+    expect not may_save_with_days_off(Task { ..task, settled: Settled { ..settled, away: [] } })
+    expect not may_save_with_days_off(Task { ..task, settled: Settled { ..settled, holidays: [] } })
   }
 
-  expect not is_allowed_with_days_off(Task { ..lease(), settled })
-  expect not is_allowed_with_days_off(lease(), was: Task { ..lease(), settled })
+  expect not may_save_with_days_off(Task { ..lease(), settled })
+  expect not may_save_with_days_off(lease(), was: Task { ..lease(), settled })
   expect not is_allowed("ann", current => current.add("new", Task {
     ..task_with([turn("bo", 5)]),
     settled,
@@ -307,7 +315,7 @@ test "a pass or a closing saves the holidays and time away before it, and nothin
 test "an allowance can be cut as far as the days used" {
   var cut = lease()
   cut.participants[1].allowance = each(0, 1)
-  expect is_allowed_with_days_off(cut) == (cut.participants[1].allowance == 1)
+  expect may_save_with_days_off(cut) == (cut.participants[1].allowance == 1)
 }
 
 // ## The history
@@ -315,7 +323,10 @@ test "an allowance can be cut as far as the days used" {
 fn by_ann(change: Change) -> Event { Event { change, by: "ann", at: noon_on(5), turn: 1 } }
 
 fn may_record(task: Task, events: [Event], was: Task = lease()) -> Bool {
-  is_allowed("ann", was: was, current => current.save("lease", Task { ..task, events }))
+  is_allowed("ann", before: state_with(was), current => current.save("lease", Task {
+    ..task,
+    events,
+  }))
 }
 
 // Cy has an allowance of 2 days, and hasn't held the task.
