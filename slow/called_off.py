@@ -4,15 +4,12 @@ and Days has to be exact, even after she's disabled and the server is restarted.
 
 The gate doesn't run this. Run `stet build && slow/called_off.py`.
 """
-import os
 import sys
-import tempfile
 from concurrent.futures import ThreadPoolExecutor
 from pathlib import Path
 
-TOP = Path(__file__).resolve().parent.parent
-sys.path.append(str(TOP / "test"))
-from large import invited, serving, signed_in, within
+sys.path.append(str(Path(__file__).resolve().parent.parent / "test"))
+from harness import invited, run_by_hand, search_for, serving, signed_in, within
 
 TASKS, CONNECTIONS = 50_000, 4
 COLLEAGUES = "Ann Bo Cy Di Fay Gus Hal Ida Jo Kit Lu".split()
@@ -38,15 +35,11 @@ def flood(admin):
 def check(ann):
     totals = within(5, ann, "totals/by_person")
     assert [(total["tasks"], total["holding"]) for total in totals] == [(TASKS, 0)] * 12
-    query = {"search": "", "filter": "", "sort": "", "page": 1, "page_size": 25}
-    assert within(5, ann, "archive/search", query=query)["total"] == TASKS
+    assert within(5, ann, "archive/search", query=search_for())["total"] == TASKS
     assert within(5, ann, "board/mine")["upcoming"] == []
 
 
-with tempfile.TemporaryDirectory() as folder:
-    os.chdir(folder)
-    os.environ["PROGRAM"] = str(TOP / "tmp/main")
-    os.environ.setdefault("PORT", "18080")
+with run_by_hand():
     with serving():
         ev = flood(signed_in())
         check(signed_in("ann@example.com"))

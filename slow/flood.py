@@ -4,15 +4,12 @@ to be able to find their own work, and to disable the stranger.
 
 The gate doesn't run this. Run `stet build && slow/flood.py`.
 """
-import os
 import sys
-import tempfile
 import time
 from pathlib import Path
 
-TOP = Path(__file__).resolve().parent.parent
-sys.path.append(str(TOP / "test"))
-from large import invited, serving, signed_in, start_task
+sys.path.append(str(Path(__file__).resolve().parent.parent / "test"))
+from harness import invited, run_by_hand, search_for, serving, signed_in, start_task
 
 TASKS = 16_000
 
@@ -33,9 +30,8 @@ def check(admin):
     assert admin.call("board/holding_count") == TASKS + 1
     admin.call("people/set_disabled", id=ids["Mal"], is_disabled=True)
 
-    query = {"search": "éé", "filter": "", "sort": "", "page": 1, "page_size": 25}
-    assert [row["id"] for row in admin.call("archive/search", query=query)["rows"]] == [own_task]
-    assert admin.call("archive/search", query=query | {"search": ""})["total"] == TASKS + 1
+    assert [row["id"] for row in admin.call("archive/search", query=search_for("éé"))["rows"]] == [own_task]
+    assert admin.call("archive/search", query=search_for())["total"] == TASKS + 1
     assert [total["tasks"] for total in admin.call("totals/by_person")] == [TASKS + 1, TASKS]
     tomorrow = time.strftime("%F", time.gmtime(time.time() + 86_400))
     admin.call("time_off/add_away", zone="UTC", first=tomorrow, last=tomorrow)
@@ -43,9 +39,5 @@ def check(admin):
     print("The admin's count, search, totals and Time off all answered.")
 
 
-with tempfile.TemporaryDirectory() as folder:
-    os.chdir(folder)
-    os.environ["PROGRAM"] = str(TOP / "tmp/main")
-    os.environ.setdefault("PORT", "18080")
-    with serving():
-        check(signed_in())
+with run_by_hand(), serving():
+    check(signed_in())

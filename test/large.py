@@ -1,82 +1,12 @@
 #!/usr/bin/env python3
 """Gives the built server years of tasks and days off, with two very long tasks, and checks that every list answers."""
-import contextlib
 import datetime
-import http.client
-import json
-import os
-import re
-import socket
-import subprocess
 import time
-import uuid
-from pathlib import Path
+
+from harness import invited, search_for, serving, signed_in, start_task
 
 TASKS, OPEN_TASKS, LONG_TASK_TURNS, REPLANS = 1500, 100, 500, 1000
 SPELLS = 1000
-EMAIL, PASSWORD = "admin@example.com", "only-for-this-test"
-LOG = Path("server.log")
-
-
-class Client:
-    def __init__(self, port):
-        self.connection = http.client.HTTPConnection("127.0.0.1", port, timeout=30)
-        self.cookie = ""
-
-    def post(self, export, **arguments):
-        headers = {
-            "content-type": "application/json",
-            "cookie": self.cookie,
-            "idempotency-key": str(uuid.uuid4()),
-        }
-        self.connection.request("POST", f"/_calls/{export}", json.dumps(arguments), headers)
-        reply = self.connection.getresponse()
-        self.cookie = reply.getheader("set-cookie", self.cookie).split(";")[0]
-        return reply.status, reply.read()
-
-    def call(self, export, **arguments):
-        status, body = self.post(export, **arguments)
-        assert status == 200, (export, status, body)
-        return json.loads(body)
-
-
-def signed_in(email=EMAIL):
-    client = Client(int(os.environ["PORT"]))
-    client.call("account/sign_in", email=email, password=PASSWORD)
-    return client
-
-
-def invited(admin, name):
-    """Returns a new member's client, and their id."""
-    email, read = f"{name.lower()}@example.com", LOG.stat().st_size
-    admin.call("people/invite", name=name, email=email, role="member")
-    for _ in range(300):
-        time.sleep(0.1)
-        if mailed := re.search(rb"/reset#(\w+)", LOG.read_bytes()[read:]):
-            admin.call("reset/set_password", code=mailed[1].decode(), password=PASSWORD)
-            ids = {person["email"]: person["id"] for person in admin.call("people/list")}
-            return signed_in(email), ids[email]
-    raise SystemExit(f"No link was mailed to {email}.")
-
-
-def within(seconds, client, export, **arguments):
-    began = time.monotonic()
-    reply = client.call(export, **arguments)
-    took = time.monotonic() - began
-    print(f"{export} took {took:.2f} s.")
-    assert took < seconds, export
-    return reply
-
-
-def start_task(client, me):
-    plan = {
-        "title": "é" * 120,
-        "notes": "é" * 4000,
-        "due": "9999-12-31",
-        "participants": [{"person": me, "allowance": 999}],
-    }
-    first = {"to": me, "ask": "draft", "need": "é" * 1000}
-    return client.call("plans/start", zone="Europe/London", plan=plan, first=first)
 
 
 def add_days_off(client):
@@ -118,39 +48,12 @@ def check(client):
         plan = client.call("plans/update", id=ids[1], change=change)
 
     began = time.monotonic()
-    query = {"search": "admin", "filter": "", "sort": "age", "page": 1, "page_size": 25}
-    assert client.call("archive/search", query=query)["total"] == TASKS
+    assert client.call("archive/search", query=search_for("admin", sort="age"))["total"] == TASKS
     assert len(client.call("board/mine")["holding"]) == OPEN_TASKS
     assert client.call("totals/by_person")[0]["tasks"] == TASKS
     assert len(client.call("history/of_task", id=ids[0])) == 2 * LONG_TASK_TURNS - 1
     print(f"The four lists took {time.monotonic() - began:.2f} s.")
 
 
-def wait_for(port):
-    for _ in range(300):
-        with socket.socket() as probe:
-            if probe.connect_ex(("127.0.0.1", port)) == 0:
-                return
-        time.sleep(0.1)
-    raise SystemExit("The server didn't start.")
-
-
-@contextlib.contextmanager
-def serving():
-    """Runs the server, which keeps its data and its log in the current folder."""
-    settings = {"ADMIN_EMAIL": EMAIL, "ADMIN_PASSWORD": PASSWORD, "SMTP": "log"}
-    with LOG.open("a") as log:
-        server = subprocess.Popen(
-            [os.environ["PROGRAM"]], env=os.environ | settings, stdout=log, stderr=log
-        )
-    try:
-        wait_for(int(os.environ["PORT"]))
-        yield
-    finally:
-        server.kill()
-        server.wait()
-
-
-if __name__ == "__main__":
-    with serving():
-        check(signed_in())
+with serving():
+    check(signed_in())

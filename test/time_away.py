@@ -3,7 +3,7 @@
 import datetime
 import zoneinfo
 
-from large import invited, serving, signed_in, within
+from harness import invited, search_for, serving, signed_in, within
 
 TASKS, SENT = 400, 1000
 
@@ -21,9 +21,8 @@ def check(admin):
     statuses = [stranger.post("time_off/add_away", zone="UTC", **spell)[0] for _ in range(SENT)]
     assert statuses == [200] * 300 + [400] * (SENT - 300), f"{statuses.count(200)} were accepted"
 
-    query = {"search": "", "filter": "", "sort": "", "page": 1, "page_size": 25}
     assert len(within(1, ann, "board/mine")["upcoming"]) == TASKS
-    assert within(1, ann, "archive/search", query=query)["total"] == TASKS
+    assert within(1, ann, "archive/search", query=search_for())["total"] == TASKS
     assert [total["tasks"] for total in within(1, ann, "totals/by_person")] == [TASKS, TASKS]
     assert len(within(1, ann, "time_off/coming", zone="UTC")["absences"]) == 300
     assert within(1, ann, "desks/left_behind", zone="UTC") == []
