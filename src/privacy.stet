@@ -11,12 +11,12 @@ import ./closing
 import ./desks
 import ./history
 import ./leading
-import ./model { Outcome, Task }
+import ./model { Outcome }
 import ./moves { Pass }
 import ./plans { Plan }
 import ./state { State }
 import ./summaries
-import ./totals
+import ./totals { Row, Total, add_up, is_tally_of, tasks_of }
 
 // Any number of tasks may be different, or be in just one of the two, if the person isn't on them.
 spec fn look_alike(db: State, other: State, person: Str) -> Bool {
@@ -98,11 +98,9 @@ pub fn total_tells_nothing(db: State, other: State, user: User, now: Now) -> Pro
   claim result
 
   lists_agree(db, other, user)
-  prove if look_alike(db, other, user.id) {
-    identical(totals.tasks_of(db, user), totals.tasks_of(other, user))
-  }
+  prove if look_alike(db, other, user.id) { identical(tasks_of(db, user), tasks_of(other, user)) }
 
-  totals.tallies_agree(db, other, user, now) catch _ { never }
+  tallies_agree(db, other, user, now) catch _ { never }
   sent = reply_to(() => totals.by_person(user, db, now))
   otherwise = reply_to(() => totals.by_person(user, other, now))
   proof_only(if look_alike(db, other, user.id) { identical(sent, otherwise) })
@@ -138,6 +136,8 @@ pub fn desks_tell_nothing(
   proof_only(if look_alike(db, other, user.id) { identical(sent, otherwise) })
 }
 
+// ## The steps of those proofs
+
 // A lemma, which is written as code so that the claims on these two lists are known in it.
 fn lists_agree(db: State, other: State, user: User) {
   claim if look_alike(db, other, user.id) {
@@ -161,6 +161,46 @@ pub proof fn same_ids_same_list(these: [Text], those: [Text]) {
   claim if are_alike { identical(these, those) }
 
   if are_alike { same_members_sorted(these, those, (a, b) => a < b) }
+}
+
+// A lemma, which is written as code so that the claim on `add_up` is known in it.
+fn tallies_agree(db: State, other: State, user: User, now: Moment) {
+  claim succeeds
+  claim if look_alike(db, other, user.id) and identical(tasks_of(db, user), tasks_of(other, user)) {
+    identical(add_up(db, user, now), add_up(other, user, now))
+  }
+
+  (tally, others) = (add_up(db, user, now), add_up(other, user, now))
+  proof same_rows_same_tally(
+    tally,
+    others,
+    totals.all_expected_rows(db, user, now),
+    db,
+    other,
+    user,
+  )
+}
+
+proof fn same_rows_same_tally(
+  these: Map<Text, Total>,
+  those: Map<Text, Total>,
+  rows: [Row],
+  db: State,
+  other: State,
+  user: User,
+) {
+  spec are_alike = look_alike(db, other, user.id)
+    and is_tally_of(these, rows, db, user)
+    and is_tally_of(those, rows, other, user)
+  claim if are_alike { identical(these, those) }
+
+  maps_go_by_entries()
+  if are_alike {
+    prove identical(these.keys(), those.keys())
+    prove every person: Text { these.get(person) == those.get(person) }
+    prove every i, entry in these.entry_list() { identical(entry, those.entry_list()[i]) }
+    prove identical(these.entry_list(), those.entry_list())
+  }
 }
 
 // ## Mutations

@@ -7,7 +7,7 @@ import ./access
 import ./almanac { Almanac }
 import ./days { Share }
 import ./days_off { DaysOff }
-import ./faces { Face }
+import ./faces { Face, face_of }
 import ./model { Task }
 import ./spells { Spells }
 import ./state { State }
@@ -15,22 +15,6 @@ import ./state { State }
 // `days_over` is added up task by task, so being quick on one doesn't excuse being slow on another.
 pub data Total {
   person: Face,
-  tasks: Int,
-  holding: Int,
-  days: Int,
-  days_off: Int,
-  days_away: Int,
-  days_over: Int,
-  late_days: Int,
-  excused_days_over: Int,
-  excused_late_days: Int,
-}
-
-// One person's part in one task.
-data Row { share: Share, is_holding: Bool }
-
-// One person's rows so far, added up.
-pub data Sums {
   tasks: Int = 0,
   holding: Int = 0,
   days: Int = 0,
@@ -42,43 +26,53 @@ pub data Sums {
   excused_late_days: Int = 0,
 }
 
+// One person's part in one task.
+pub data Row { share: Share, is_holding: Bool }
+
 export query by_person(user: User, db: State, now: Now) -> List<Total> {
-  claim succeeds and are_totals_of(result, recent_rows(db, user, now))
+  claim succeeds and are_totals_of(result, all_expected_rows(db, user, now))
 
   tally = add_up(db, user, now)
+
+  // Now that everyone is known, they can be given colors that tell them apart.
   people = faces.side_by_side(db, user, tally.keys())
-  totals = people.map(person => total_of(person, tally[person.id]))
-  spec rows = recent_rows(db, user, now)
+  totals = people.map(person => Total { ..tally[person.id], person })
+  spec rows = all_expected_rows(db, user, now)
   prove every i, total in totals { total.person.id == tally.keys()[i] }
   prove every row in rows { tally.keys().has(row.share.person) }
   prove every total in totals {
-    are_sums_of(tally[total.person.id], rows.filter(row => row.share.person == total.person.id))
+    is_sum_of(tally[total.person.id], rows_about(total.person.id, rows))
   }
 
   prove are_totals_of(totals, rows)
   most_days_first(totals)
 }
 
-// Keeps nothing of a task once it's added, since anyone can put the user on any number of them.
-pub fn add_up(db: State, user: User, now: Moment) -> Map<Text, Sums> {
-  claim succeeds and is_tally_of(result, recent_rows(db, user, now))
+// Gives each person's total by their id. Keeps nothing of a task once it's added, since anyone can
+// put the user on any number of them.
+pub fn add_up(db: State, user: User, now: Moment) -> Map<Text, Total> {
+  claim succeeds and is_tally_of(result, all_expected_rows(db, user, now), db, user)
 
   (almanac, ids) = (Almanac(db, user), access.all_ids(db, user))
-  var tally = Map<Text, Sums>()
+  var tally = Map<Text, Total>()
   spec saved = tasks_of(db, user)
   spec var counted: [Row] = []
   for done, id in ids {
-    invariant identical(counted, saved[..done].flat_map(it => rows_at(it, db.spells, now)))
-      and is_tally_of(tally, counted)
+    invariant identical(counted, saved[..done].flat_map(it => expected_rows(it, db.spells, now)))
+      and is_tally_of(tally, counted, db, user)
 
-    rows = rows_for(db, user, almanac, id, now)
+    rows = read_rows(db, user, almanac, id, now)
     spec earlier = counted
     for added, row in rows {
-      invariant identical(counted, earlier + rows[..added]) and is_tally_of(tally, counted)
+      invariant identical(counted, earlier + rows[..added])
+        and is_tally_of(tally, counted, db, user)
 
       spec before = tally
-      tally[row.share.person] = (tally.get(row.share.person) else Sums {}).plus(row)
-      proof tally_grows(before, tally, counted, row)
+      who = row.share.person
+      if not tally.has(who) { tally[who] = Total { person: face_of(db, user, who) } }
+      edit total = tally[who]
+      total = total.plus(row)
+      proof tally_grows(before, tally, counted, row, db, user)
       spec counted = counted + [row]
     }
   }
@@ -86,17 +80,19 @@ pub fn add_up(db: State, user: User, now: Moment) -> Map<Text, Sums> {
   tally
 }
 
-fn rows_for(db: State, user: User, almanac: Almanac, id: Str, now: Moment) -> List<Row> {
+// Reads the task with this id from the store, and gives its rows.
+fn read_rows(db: State, user: User, almanac: Almanac, id: Str, now: Moment) -> List<Row> {
   claim if almanac.is_of(db.spells) and access.own_task(db, user.id, id) is not none {
-    succeeds and identical(result, rows_at(db.task(id), db.spells, now))
+    succeeds and identical(result, expected_rows(db.task(id), db.spells, now))
   }
 
   task = access.task(db, user, id)
-  rows_of(task, almanac.days_off(db.spells, task), task.today(now))
+  rows_if_recent(task, almanac.days_off(db.spells, task), task.today(now))
 }
 
-// The claim on `by_person` calls this as well, so it needs its own.
-fn rows_of(task: Task, off: DaysOff, today: DayNumber) -> List<Row> {
+// Gives a row for each participant, or none if the task was closed too long ago. The claim on
+// `by_person` calls this as well, so it needs its own.
+fn rows_if_recent(task: Task, off: DaysOff, today: DayNumber) -> List<Row> {
   spec is_old = task.closing is some(closed) and today - closed.day > recent_days
   claim if is_old {
     result.is_empty()
@@ -115,33 +111,17 @@ fn rows_of(task: Task, off: DaysOff, today: DayNumber) -> List<Row> {
   })
 }
 
-fn Sums.plus(self, row: Row) -> Sums {
-  Sums {
-    tasks: @tasks + 1,
-    holding: @holding + Int(row.is_holding),
-    days: @days + row.share.days,
-    days_off: @days_off + row.share.days_off,
-    days_away: @days_away + row.share.days_away,
-    days_over: @days_over + row.share.days_over,
-    late_days: @late_days + row.share.late_days,
-    excused_days_over: @excused_days_over + row.share.excused_days_over,
-    excused_late_days: @excused_late_days + row.share.excused_late_days,
-  }
-}
-
-fn total_of(person: Face, sums: Sums) -> Total {
-  Total {
-    person,
-    tasks: sums.tasks,
-    holding: sums.holding,
-    days: sums.days,
-    days_off: sums.days_off,
-    days_away: sums.days_away,
-    days_over: sums.days_over,
-    late_days: sums.late_days,
-    excused_days_over: sums.excused_days_over,
-    excused_late_days: sums.excused_late_days,
-  }
+fn Total.plus(take self, row: Row) -> Total {
+  @tasks += 1
+  @holding += Int(row.is_holding)
+  @days += row.share.days
+  @days_off += row.share.days_off
+  @days_away += row.share.days_away
+  @days_over += row.share.days_over
+  @late_days += row.share.late_days
+  @excused_days_over += row.share.excused_days_over
+  @excused_late_days += row.share.excused_late_days
+  self
 }
 
 fn most_days_first(totals: [Total]) -> List<Total> {
@@ -152,24 +132,6 @@ fn most_days_first(totals: [Total]) -> List<Total> {
 
 // ## What Days has to show
 
-spec fn recent_rows(db: State, user: User, now: Moment) -> [Row] {
-  tasks_of(db, user).flat_map(task => rows_at(task, db.spells, now))
-}
-
-pub spec fn tasks_of(db: State, user: User) -> [Task?] {
-  access.all_ids(db, user).map(id => db.task(id))
-}
-
-// None of these calls panics, unless the code does too.
-spec fn rows_at(task: Task?, spells: Spells, now: Moment) -> [Row] {
-  opaque
-
-  saved = task else return []
-  if not (DaysOff(spells, saved) returns _ and saved.today(now) returns _) { return [] }
-  (off, today) = (DaysOff(spells, saved), saved.today(now))
-  if rows_of(saved, off, today) returns _ { rows_of(saved, off, today) } else { [] }
-}
-
 // Everyone who has a row has one total, which is the sum of their own rows. Nobody else has any.
 spec fn are_totals_of(totals: [Total], rows: [Row]) -> Bool {
   opaque  // The proof of privacy doesn't need to look inside this.
@@ -179,42 +141,55 @@ spec fn are_totals_of(totals: [Total], rows: [Row]) -> Bool {
       every earlier in 0..later { totals[earlier].person.id != total.person.id }
     })
     and every total in totals {
-      theirs = rows.filter(row => row.share.person == total.person.id)
-      total.tasks == theirs.size
-        and total.tasks > 0
-        and total.holding == theirs.count(row => row.is_holding)
-        and total.days == theirs.sum(row => row.share.days)
-        and total.days_off == theirs.sum(row => row.share.days_off)
-        and total.days_away == theirs.sum(row => row.share.days_away)
-        and total.days_over == theirs.sum(row => row.share.days_over)
-        and total.late_days == theirs.sum(row => row.share.late_days)
-        and total.excused_days_over == theirs.sum(row => row.share.excused_days_over)
-        and total.excused_late_days == theirs.sum(row => row.share.excused_late_days)
+      total.tasks > 0 and is_sum_of(total, rows_about(total.person.id, rows))
     }
+}
+
+spec fn is_sum_of(total: Total, theirs: [Row]) -> Bool {
+  opaque
+
+  total.tasks == theirs.size
+    and total.holding == theirs.count(row => row.is_holding)
+    and total.days == theirs.sum(row => row.share.days)
+    and total.days_off == theirs.sum(row => row.share.days_off)
+    and total.days_away == theirs.sum(row => row.share.days_away)
+    and total.days_over == theirs.sum(row => row.share.days_over)
+    and total.late_days == theirs.sum(row => row.share.late_days)
+    and total.excused_days_over == theirs.sum(row => row.share.excused_days_over)
+    and total.excused_late_days == theirs.sum(row => row.share.excused_late_days)
+}
+
+spec fn rows_about(person: Str, rows: [Row]) -> [Row] {
+  rows.filter(row => row.share.person == person)
+}
+
+pub spec fn all_expected_rows(db: State, user: User, now: Moment) -> [Row] {
+  tasks_of(db, user).flat_map(task => expected_rows(task, db.spells, now))
+}
+
+pub spec fn tasks_of(db: State, user: User) -> [Task?] {
+  access.all_ids(db, user).map(id => db.task(id))
+}
+
+// What `read_rows` has to give, worked out with no almanac. None of these calls panics, unless the
+// code does too.
+spec fn expected_rows(task: Task?, spells: Spells, now: Moment) -> [Row] {
+  opaque
+
+  saved = task else return []
+  if not (DaysOff(spells, saved) returns _ and saved.today(now) returns _) { return [] }
+  (off, today) = (DaysOff(spells, saved), saved.today(now))
+  if rows_if_recent(saved, off, today) returns _ { rows_if_recent(saved, off, today) } else { [] }
 }
 
 // ## The steps of the proof
 
-spec fn is_tally_of(tally: Map<Text, Sums>, rows: [Row]) -> Bool {
+pub spec fn is_tally_of(tally: Map<Text, Total>, rows: [Row], db: State, user: User) -> Bool {
   opaque
 
-  identical(tally.keys(), people_in(rows)) and every person: Text {
-    are_sums_of(tally.get(person) else Sums {}, rows.filter(row => row.share.person == person))
+  identical(tally.keys(), people_in(rows)) and every person, total in tally {
+    total.person == face_of(db, user, person) and is_sum_of(total, rows_about(person, rows))
   }
-}
-
-spec fn are_sums_of(sums: Sums, theirs: [Row]) -> Bool {
-  opaque
-
-  sums.tasks == theirs.size
-    and sums.holding == theirs.count(row => row.is_holding)
-    and sums.days == theirs.sum(row => row.share.days)
-    and sums.days_off == theirs.sum(row => row.share.days_off)
-    and sums.days_away == theirs.sum(row => row.share.days_away)
-    and sums.days_over == theirs.sum(row => row.share.days_over)
-    and sums.late_days == theirs.sum(row => row.share.late_days)
-    and sums.excused_days_over == theirs.sum(row => row.share.excused_days_over)
-    and sums.excused_late_days == theirs.sum(row => row.share.excused_late_days)
 }
 
 // Each is there once, in the order of their first rows.
@@ -228,57 +203,32 @@ spec fn people_in(rows: [Row]) -> [Text] {
   if earlier.has(last.share.person) { earlier } else { earlier + [last.share.person] }
 }
 
-proof fn tally_grows(before: Map<Text, Sums>, after: Map<Text, Sums>, rows: [Row], next: Row) {
+proof fn tally_grows(
+  before: Map<Text, Total>,
+  after: Map<Text, Total>,
+  rows: [Row],
+  next: Row,
+  db: State,
+  user: User,
+) {
   spec who = next.share.person
-  spec sums = before.get(who) else Sums {}
+  spec so_far = before.get(who) else Total { person: face_of(db, user, who) }
 
-  require is_tally_of(before, rows)
-  require sums.plus(next) returns _ and after.get(who) == sums.plus(next)
+  require is_tally_of(before, rows, db, user)
+  require so_far.plus(next) returns _ and after.get(who) == so_far.plus(next)
   require every other: Text { other == who or after.get(other) == before.get(other) }
   require identical(
     after.keys(),
     if before.has(who) { before.keys() } else { before.keys() + [who] },
   )
 
-  claim is_tally_of(after, rows + [next])
+  claim is_tally_of(after, rows + [next], db, user)
 
-  theirs = rows.filter(row => row.share.person == who)
-  prove are_sums_of(sums, theirs)
-  prove are_sums_of(sums.plus(next), theirs + [next])
+  prove if not before.has(who) { rows_about(who, rows).is_empty() }
+  prove is_sum_of(so_far, rows_about(who, rows))
+  prove is_sum_of(so_far.plus(next), rows_about(who, rows) + [next])
   prove identical(after.keys(), people_in(rows + [next]))
-  prove every person: Text {
-    are_sums_of(
-      after.get(person) else Sums {},
-      (rows + [next]).filter(row => row.share.person == person),
-    )
-  } by {
+  prove every person, total in after { is_sum_of(total, rows_about(person, rows + [next])) } by {
     cases person == who
-  }
-}
-
-// For the proof of privacy. It's written as code so that the claim on `add_up` is known in it.
-pub fn tallies_agree(db: State, other: State, user: User, now: Moment) {
-  claim succeeds
-  claim if identical(tasks_of(db, user), tasks_of(other, user))
-      and identical(db.spells, other.spells) {
-    identical(add_up(db, user, now), add_up(other, user, now))
-  }
-
-  (tally, others) = (add_up(db, user, now), add_up(other, user, now))
-  proof same_rows_same_tally(tally, others, recent_rows(db, user, now))
-}
-
-proof fn same_rows_same_tally(these: Map<Text, Sums>, those: Map<Text, Sums>, rows: [Row]) {
-  claim if is_tally_of(these, rows) and is_tally_of(those, rows) { identical(these, those) }
-
-  maps_go_by_entries()
-  if is_tally_of(these, rows) and is_tally_of(those, rows) {
-    prove identical(these.keys(), those.keys())
-    prove every person: Text {
-      (these.get(person) else Sums {}) == (those.get(person) else Sums {})
-    }
-
-    prove every i, entry in these.entry_list() { identical(entry, those.entry_list()[i]) }
-    prove identical(these.entry_list(), those.entry_list())
   }
 }
