@@ -1,6 +1,7 @@
 // Reads the holidays and each holder's time away once for a whole list, and not for every task.
 import server/backend { User }
 import ./access
+import ./calendar
 import ./days_off { DaysOff, Lookup, look_up, lookups_for }
 import ./model { Task }
 import ./spans { Spans }
@@ -36,7 +37,7 @@ fn look_up_each(saved: Spells, lookups: [(Lookup, Lookup)]) -> Almanac {
       lists[key] = spells.lasting_until(saved, lookup.whose, lookup.from)
     }
 
-    found[lookup] = spells.days_in_any(lists[key], days_off.known_zone(lookup.zone), lookup.from)
+    found[lookup] = spells.days_in_any(lists[key], calendar.known_zone(lookup.zone), lookup.from)
   }
 
   Almanac { found }

@@ -6,6 +6,11 @@ import zone { Zone }
 // The day on which `moment` falls in a time zone, or none if there's no such zone.
 pub fn day_in(zone: Str, moment: Moment) -> DayNumber? { day_at(try tzdata.load(zone), moment) }
 
+// The zone that a saved task was started in.
+pub fn known_zone(name: Str) -> Zone {
+  tzdata.load(name) else panic("a task is only started in a known zone")
+}
+
 // The zone that a user's device says that it's in.
 pub fn device_zone(name: Str) -> Zone {
   tzdata.load(name) else fail calls.invalid("Your device's time zone isn't one that we know.")

@@ -2,6 +2,7 @@
 // the history.
 import time { DayNumber }
 import tzdata
+import ./calendar
 import ./days_off { DaysOff }
 import ./former_plans { was_late, was_over }
 import ./model { Participant, Task }
@@ -205,7 +206,7 @@ fn excused_by_seat(task: Task, off: DaysOff, until: DayNumber) -> (List<Int>, Li
     return (over, late)
   }
 
-  zone = tzdata.load(task.zone) else panic("a task is only started in a known zone")
+  zone = calendar.known_zone(task.zone)
   due_dates = former_plans.list(task, zone, :due_date)
   allowances = task.participants.map(it => former_plans.list(task, zone, :allowance_of(it.person)))
   for day in task.first_day()..until {
@@ -244,7 +245,7 @@ fn seat_at_end_of(task: Task, day: Int) -> Size {
   task.seat_of(task.turns[turn].holder) else panic("every holder is a participant")
 }
 
-// ## The rule as the brief words it, which the code above is proved to follow
+// ## The rule as SPEC.md words it, which the code above is proved to follow
 
 pub spec fn days_held(task: Task, person: Str, from: Int, until: Int) -> Int {
   range_list(from, until).count(day => held_at_end_of(task, person, day))

@@ -56,7 +56,7 @@ fn former_weeks(task: Task) -> List<FormerWeek> {
   }
 
   if not task.events.any(event => event.change is :week_changed(_, _)) { return [] }
-  zone = known_zone(task.zone)
+  zone = calendar.known_zone(task.zone)
   former_plans.weeks_of(task, zone)
 }
 
@@ -89,7 +89,7 @@ pub fn settle(saved: Spells, task: Task, until: Int) -> Settled {
 }
 
 fn extended(task: Task, holidays: Spans, away: Spans, until: Int) -> Settled {
-  zone = known_zone(task.zone)
+  zone = calendar.known_zone(task.zone)
   from = task.first_unsettled_day(zone)
   Settled {
     holidays: task.settled.holidays + holidays.within(from, until),
@@ -109,15 +109,11 @@ pub fn lookups_for(task: Task) -> (Lookup, Lookup) {
 }
 
 pub fn look_up(saved: Spells, lookup: Lookup) -> Spans {
-  zone = known_zone(lookup.zone)
+  zone = calendar.known_zone(lookup.zone)
   spells.days_of(saved, lookup.whose, zone, lookup.from)
 }
 
-pub fn known_zone(name: Str) -> Zone {
-  tzdata.load(name) else panic("a task is only started in a known zone")
-}
-
-// ## The rule as the ticket words it, which the code above is proved to follow
+// ## The rule as NOTES.md words it, which the code above is proved to follow
 
 pub spec fn is_off(saved: Spells, task: Task, zone: Zone, day: Int) -> Bool {
   not is_workday(saved, task, zone, day) or is_away(saved, task, zone, day)

@@ -1,7 +1,6 @@
 // A task as it's saved. What's true of every task is written on its type, and state.stet says how
 // one may change.
 import time { DayNumber }
-import tzdata
 import zone { Zone }
 import ../share/asks { Ask }
 import ../share/weeks { Week }
@@ -114,8 +113,7 @@ pub fn Task.today(self, now: Moment) -> DayNumber {
     and calendar.day_in(@zone, @last_turn().at) is some(passed)
     and result == max(local, max(passed, @last_turn().day))
 
-  zone = tzdata.load(@zone) else panic("a task is only started in a known zone")
-  @last_turn().day_at(zone, now)
+  @last_turn().day_at(calendar.known_zone(@zone), now)
 }
 
 // The day that `today` gave at this moment, while this turn was the last.

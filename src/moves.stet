@@ -5,6 +5,7 @@ import server/backend { Tx, User }
 import ../share/asks { Ask }
 import ./access { Version }
 import ./account
+import ./calendar
 import ./days_off
 import ./model { Need, Participant, Task, Turn }
 import ./move_mail
@@ -33,8 +34,7 @@ export mutation pass(user: User, edit db: State, edit tx: Tx, seen: Seen<Version
   // Nor is a valid pass lost to a panic, short of a time zone that's no longer known, the last
   // revision that an Int can hold, or a damaged store under the spells or the queue of mail.
   claim never panics except [
-    model.Task.today,
-    days_off.known_zone,
+    calendar.known_zone,
     state.State.save,
     bytes.slipped,
     snap.check_all_applied,
