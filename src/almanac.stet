@@ -1,46 +1,85 @@
-// Reads the holidays and each holder's time away once for a whole list, and not for every task.
+// Says which days were holidays, or someone's time away, in a task's time zone. A list makes one
+// almanac for all of its tasks, which has the answers ready. A blank one works each out as it's
+// asked, and is proved to give the same.
+import tzdata
 import server/backend { User }
 import ./access
-import ./calendar
-import ./days_off { DaysOff, Lookup, look_up, lookups_for }
+import ./calendar { known_zone }
+import ./days_off { DaysOff }
 import ./model { Task }
-import ./spans { Spans }
-import ./spells { Spell, Spells }
+import ./spans { Span, Spans, covers }
+import ./spells { Spells, is_in_spell }
 import ./state { State }
 
-pub type Almanac { found: Map<Lookup, Spans> }
+// Tasks that were last passed in the same run of this many days share their answers. Any number
+// would be right: a larger one shares more, and a smaller one reads fewer spells that are over.
+const days_per_page = 256
+
+// The days that were in one person's spells, or in the office's, from the day `from` on.
+data Page { whose: Text, from: Int }
+
+// Each page has its days by the name of a time zone.
+pub type Almanac { pages: Map<Page, Map<Text, Spans>> }
+
+pub const blank = Almanac { pages: Map() }
 
 // Has all that the user's open tasks need. A closed task needs nothing.
 pub fn Almanac.new(db: State, user: User) -> Almanac {
   claim succeeds and result.is_of(db.spells)
 
-  look_up_each(
-    db.spells,
-    access.open_ids(db, user).map(id => lookups_for(access.task(db, user, id))),
-  )
-}
-
-fn look_up_each(saved: Spells, lookups: [(Lookup, Lookup)]) -> Almanac {
-  claim result.is_of(saved)
-
-  // Tasks in different time zones still share the reading of the spells.
-  var found = Map<Lookup, Spans>(), lists = Map<(Text, Int), List<Spell>>()
-  for lookup in lookups.flat_map(((holidays, away)) => [holidays, away]) {
-    invariant every key, theirs in lists {
-      spells.lasting_until(saved, key.0, key.1) returns _
-        and identical(theirs, spells.lasting_until(saved, key.0, key.1))
+  var needed = Map<Page, Set<Text>>()
+  for id in access.open_ids(db, user) {
+    task = access.task(db, user, id)
+    for whose in [spells.office, task.unsettled_holder()] {
+      needed.get_or_insert(page_for(whose, task), Set()).add(task.zone)
     }
-
-    if found.has(lookup) { continue }
-    key = (copy lookup.whose, lookup.from)
-    if not lists.has(key) {
-      lists[key] = spells.lasting_until(saved, lookup.whose, lookup.from)
-    }
-
-    found[lookup] = spells.days_in_any(lists[key], calendar.known_zone(lookup.zone), lookup.from)
   }
 
-  Almanac { found }
+  var pages = Map<Page, Map<Text, Spans>>()
+  for page, zones in needed {
+    pages[page] = spells.days_by_zone(db.spells, page.whose, zones, page.from)
+  }
+
+  Almanac { pages }
+}
+
+// Rounding down is safe, since it only adds earlier days, which `days_of` then cuts off.
+fn page_for(whose: Str, task: Task) -> Page {
+  passed = task.last_turn().day
+  Page { whose, from: passed - passed.floor_mod(days_per_page) }
+}
+
+// The days in `from..until` that were in a spell of theirs as they ended in the task's time zone,
+// or will be. It can't be asked about those before the task's latest pass.
+pub fn Almanac.days_of(
+  self,
+  saved: Spells,
+  whose: Str,
+  task: Task,
+  from: Int,
+  until: Int,
+) -> List<Span> {
+  proved require task.last_turn().day <= from
+  claim every day: Int {
+    if @is_of(saved) and tzdata.load(task.zone) is some(zone) {
+      covers(result, day) == (from <= day < until and is_in_spell(saved, whose, zone, day))
+    }
+  }
+
+  claim if @is_of(saved) {
+    worked_out(saved, whose, task) returns _
+      and identical(result, worked_out(saved, whose, task).within(from, until))
+  }
+
+  if @pages.get(page_for(whose, task))?.get(task.zone) is some(ready) {
+    return ready.within(from, until)
+  }
+
+  worked_out(saved, whose, task).within(from, until)
+}
+
+fn worked_out(saved: Spells, whose: Str, task: Task) -> Spans {
+  spells.days_of(saved, whose, known_zone(task.zone), page_for(whose, task).from)
 }
 
 pub fn Almanac.days_off(self, saved: Spells, task: Task) -> DaysOff {
@@ -48,20 +87,10 @@ pub fn Almanac.days_off(self, saved: Spells, task: Task) -> DaysOff {
     DaysOff(saved, task) returns _ and identical(result, DaysOff(saved, task))
   }
 
-  lookups = lookups_for(task)
-  if task.is_open()
-      and @found.get(lookups.0) is some(holidays)
-      and @found.get(lookups.1) is some(away) {
-    return days_off.of_open(task, holidays, away)
-  }
-
-  DaysOff(saved, task)
+  DaysOff(saved, task, almanac: self)
 }
 
+// Each answer that it has ready is what these spells give.
 pub spec fn Almanac.is_of(self, saved: Spells) -> Bool {
-  opaque
-
-  every lookup, spans in @found {
-    look_up(saved, lookup) returns _ and identical(spans, look_up(saved, lookup))
-  }
+  every page, by_zone in @pages { spells.are_days_of(by_zone, saved, page.whose, page.from) }
 }

@@ -37,8 +37,7 @@ test "the lists agree with each task's screen, whatever its holder and time zone
   })
 }
 
-// June 23, 2027 is a multiple of 256 days after January 1, 1970, so these tasks don't share a
-// look-up.
+// June 23, 2027 is a multiple of 256 days after January 1, 1970, so the tasks have different pages.
 test "a spell counts for tasks that began on either side of a rounded day"
     with scenarios, test_tabs {
   play(() => {

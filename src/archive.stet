@@ -9,6 +9,7 @@ import ./access
 import ./account
 import ./almanac { Almanac }
 import ./days
+import ./days_off { DaysOff }
 import ./model { Task }
 import ./state { State }
 import ./summaries { Summary, summarize }
@@ -30,6 +31,10 @@ export query search(user: User, db: State, now: Now, query: Query) -> ServerPage
 
 fn row_for(db: State, user: User, almanac: Almanac, id: Str, now: Moment) -> Summary {
   claim succeeds == (access.own_task(db, user.id, id) is not none)
+  claim if succeeds and almanac.is_of(db.spells) {
+    db.task(id) is some(saved)
+      and identical(result, summarize(db, user, id, saved, DaysOff(db.spells, saved), now))
+  }
 
   task = access.task(db, user, id)
   summarize(db, user, id, task, almanac.days_off(db.spells, task), now)

@@ -147,5 +147,14 @@ proof fn dealt_is_pile(
 
   claim is_pile(dealt, pile, db, person, now)
 
-  prove are_by_due(cards.filter(card => card.pile == pile))
+  piled = cards.filter(card => card.pile == pile)
+  prove are_by_due(piled)
+  prove every i, summary in dealt { is_true_summary(summary, db, person, now) } by {
+    card_has_true_summary(piled[i], summary, db, person, now)
+  }
+}
+
+proof fn card_has_true_summary(card: Card, summary: Summary, db: State, person: Str, now: Moment) {
+  require identical(card.summary, summary) and is_true(card, db, person, now)
+  claim is_true_summary(summary, db, person, now)
 }

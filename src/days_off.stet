@@ -7,6 +7,7 @@ import time { DayNumber }
 import tzdata
 import zone { Zone }
 import ../share/weeks { Weekdays }
+import ./almanac { Almanac, blank }
 import ./calendar
 import ./days
 import ./former_plans { FormerWeek }
@@ -18,9 +19,11 @@ import ./task_rules
 // A task's days off. For a day that hasn't ended, it's how that would go if nothing changed.
 pub type DaysOff { week: Weekdays, former_weeks: List<FormerWeek>, holidays: Spans, away: Spans }
 
-pub fn DaysOff.new(saved: Spells, task: Task) -> DaysOff {
+// An almanac only makes this quicker.
+pub fn DaysOff.new(saved: Spells, task: Task, almanac: Almanac = blank) -> DaysOff {
   claim every day: DayNumber {
-    if tzdata.load(task.zone) is some(zone)
+    if almanac.is_of(saved)
+        and tzdata.load(task.zone) is some(zone)
         and (task.is_open() or day < task.first_unsettled_day(zone)) {
       result.has(day) == is_off(saved, task, zone, day)
         and result.is_only_away(day)
@@ -28,23 +31,18 @@ pub fn DaysOff.new(saved: Spells, task: Task) -> DaysOff {
     }
   }
 
-  // A closed task has settled every day that's counted.
-  if not task.is_open() { return as_settled(task, task.settled) }
+  // An open task's later days are taken as if they were settled now. A closed one counts no more.
+  Settled { holidays, away } = take if task.is_open() {
+    settle(saved, task, Int.max_value(), almanac: almanac)
+  } else {
+    copy task.settled
+  }
 
-  (holidays, away) = lookups_for(task)
-  of_open(task, look_up(saved, holidays), look_up(saved, away))
-}
-
-pub fn of_open(task: Task, holidays: Spans, away: Spans) -> DaysOff {
-  as_settled(task, extended(task, holidays, away, Int.max_value()))
-}
-
-fn as_settled(task: Task, take settled: Settled) -> DaysOff {
   DaysOff {
     week: task.week,
     former_weeks: former_weeks(task),
-    holidays: Spans(settled.holidays),
-    away: Spans(settled.away),
+    holidays: Spans(holidays),
+    away: Spans(away),
   }
 }
 
@@ -73,9 +71,9 @@ fn DaysOff.is_workday(self, day: Int) -> Bool {
 }
 
 // What the task has settled, with the later days before `until` added.
-pub fn settle(saved: Spells, task: Task, until: Int) -> Settled {
+pub fn settle(saved: Spells, task: Task, until: Int, almanac: Almanac = blank) -> Settled {
   claim every day: Int {
-    if tzdata.load(task.zone) is some(zone) {
+    if almanac.is_of(saved) and tzdata.load(task.zone) is some(zone) {
       covers(result.holidays, day)
           == (covers(task.settled.holidays, day)
             or (day < until and is_holiday(saved, task, zone, day)))
@@ -84,33 +82,10 @@ pub fn settle(saved: Spells, task: Task, until: Int) -> Settled {
     }
   }
 
-  (holidays, away) = lookups_for(task)
-  extended(task, look_up(saved, holidays), look_up(saved, away), until)
-}
-
-fn extended(task: Task, holidays: Spans, away: Spans, until: Int) -> Settled {
-  zone = calendar.known_zone(task.zone)
-  from = task.first_unsettled_day(zone)
-  Settled {
-    holidays: task.settled.holidays + holidays.within(from, until),
-    away: task.settled.away + away.within(from, until),
-  }
-}
-
-pub data Lookup { whose: Text, zone: Text, from: Int }
-
-// For the holidays, and for the time away. `from` is rounded down so that tasks can share them.
-pub fn lookups_for(task: Task) -> (Lookup, Lookup) {
-  from = task.last_turn().day - task.last_turn().day.floor_mod(256)
-  (
-    Lookup { whose: spells.office, zone: task.zone, from },
-    Lookup { whose: task.unsettled_holder(), zone: task.zone, from },
-  )
-}
-
-pub fn look_up(saved: Spells, lookup: Lookup) -> Spans {
-  zone = calendar.known_zone(lookup.zone)
-  spells.days_of(saved, lookup.whose, zone, lookup.from)
+  from = task.first_unsettled_day(calendar.known_zone(task.zone))
+  holidays = almanac.days_of(saved, spells.office, task, from, until)
+  away = almanac.days_of(saved, task.unsettled_holder(), task, from, until)
+  Settled { holidays: task.settled.holidays + holidays, away: task.settled.away + away }
 }
 
 // ## The rule as NOTES.md words it, which the code above is proved to follow

@@ -1,5 +1,6 @@
 // Office holidays and people's time away, as they're saved.
 import time { DayNumber }
+import tzdata
 import zone { Zone }
 import server/store
 import ./calendar
@@ -61,9 +62,22 @@ pub fn days_of(spells: Spells, whose: Str, zone: Zone, from: Int) -> Spans {
   days_in_any(lasting_until(spells, whose, from), zone, from)
 }
 
+// Gives `days_of` for each of the zones that are named, and only reads the spells once.
+pub fn days_by_zone(spells: Spells, whose: Str, zones: Set<Text>, from: Int) -> Map<Text, Spans> {
+  claim are_days_of(result, spells, whose, from)
+
+  theirs = lasting_until(spells, whose, from)
+  var by_zone = Map<Text, Spans>()
+  for name in zones {
+    by_zone[name] = days_in_any(theirs, calendar.known_zone(name), from)
+  }
+
+  by_zone
+}
+
 // Their spells that last until `day` or later, even if they've been removed. The earliest is first,
 // and then the longest, so that `days_in_any` can skip the most.
-pub fn lasting_until(spells: Spells, whose: Str, day: Int) -> List<Spell> {
+fn lasting_until(spells: Spells, whose: Str, day: Int) -> List<Spell> {
   claim every spell in result {
     spell.whose == whose and any id: Text { spells.row(id) == spell }
   }
@@ -88,7 +102,7 @@ pub fn lasting_until(spells: Spells, whose: Str, day: Int) -> List<Spell> {
   theirs.sorted_by(spell => (spell.first, -spell.last))
 }
 
-pub fn days_in_any(theirs: [Spell], zone: Zone, from: Int) -> Spans {
+fn days_in_any(theirs: [Spell], zone: Zone, from: Int) -> Spans {
   claim every day: Int {
     covers(result.runs, day) == (from <= day and any spell in theirs { spell.has(zone, day) })
   }
@@ -147,6 +161,16 @@ pub fn is_honest_change(was: Spell?, spell: Spell?, now: Moment) -> Bool {
 
 pub spec fn Spell.is_listed(self, whose: Str, today: Int) -> Bool {
   @whose == whose and @removed is none and today <= @last
+}
+
+pub spec fn are_days_of(by_zone: Map<Text, Spans>, spells: Spells, whose: Str, from: Int) -> Bool {
+  opaque
+
+  every name, days in by_zone {
+    tzdata.load(name) is some(zone)
+      and days_of(spells, whose, zone, from) returns _
+      and identical(days, days_of(spells, whose, zone, from))
+  }
 }
 
 pub spec fn added_after(spells: Spells, whose: Str, start: Moment) -> Int {
