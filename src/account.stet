@@ -1,45 +1,15 @@
 // Joining, signing in, and a user's own account.
 import calls { Edit }
-import error
 import server/backend { Password, Session, Tx, User }
 import ../share/joining { anyone_may_join }
 import ./account_mail
-import ./names
+import ./names { set_name }
 import ./roles { Role }
 import ./state { database, State }
 
 pub type UserName = state.UserName
 
 pub fn name_of(db: State, user_id: Str) -> Text { db.names.get(user_id) else "" }
-
-pub fn set_name(edit db: State, user_id: Str, name: UserName) {
-  // Someone keeps a name that an earlier release allowed, even if they're invited again.
-  if db.names.get(user_id) == name { return }
-
-  if not names.is_plain(names.without_invisible(name)) {
-    fail bad_name(
-      "A name needs a letter or a digit. It can have spaces and punctuation, but no symbols or emoji."
-    )
-  }
-
-  if not names.is_allowed_name(name) {
-    fail bad_name("That has an invisible character. Type it again, without pasting.")
-  }
-
-  if people_called(db, name).any(owner => owner != user_id) {
-    fail bad_name("Someone already has that name. Add a surname or an initial.")
-  }
-
-  db.names.put(user_id, name)
-}
-
-pub fn people_called(db: State, name: Str) -> List<Text> {
-  db.names.all_with_key(it => it.spelling, names.as_read(name)).keys()
-}
-
-fn bad_name(reason: error.Sentence) -> error.Error {
-  error.with_field(error.bad_request(reason), "name")
-}
 
 pub spec fn is_active(tx: Tx, user_id: Str) -> Bool {
   tx.members.get(user_id) is some(member) and not member.invited and not member.disabled

@@ -10,6 +10,7 @@ import server/password_reset
 import ./account
 import ./account { UserName }
 import ./account_mail
+import ./names
 import ./roles
 import ./roles { Role }
 import ./state { database, State }
@@ -31,7 +32,7 @@ pub fn add_first_admin() {
 
 fn free_admin_name(db: State) -> UserName {
   var name: UserName = "Admin", number = 1
-  while not account.people_called(db, name).is_empty() {
+  while not names.people_called(db, name).is_empty() {
     number += 1
     name = "Admin {number}"
   }
@@ -77,7 +78,7 @@ Invitation is backend.Change {
     if @role is not :member { roles.check_at_least(staff.role, :admin) }
     member = password_reset.invite(edit tx, @email, members.as_staff(staff), database)
     members.set_role(edit tx, member.id, @role.rank(), members.as_staff(staff), database)
-    account.set_name(edit db, member.id, @name)
+    names.set_name(edit db, member.id, @name)
   }
 }
 

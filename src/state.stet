@@ -125,7 +125,10 @@ pub State is saved_state.Stored {
     )
 
     are_allowed = names.all_new_values(before.names, name => name, name => is_allowed_name(name))
-    tx.guard_rule("nobody is given a name with a symbol or an invisible character", are_allowed)
+    tx.guard_rule(
+      "a new name has a letter or a digit, and no symbol or invisible character",
+      are_allowed,
+    )
 
     are_distinct = names.all_new_values(
       before.names,

@@ -44,7 +44,7 @@ test "only staff can set someone else's name" {
   expect is_allowed("bo", Role.staff.rank(), current => current.names.put("ann", "Ann"))
 }
 
-test "no change gives someone a name with a symbol or an invisible character" {
+test "a new name has a letter or a digit, and no symbol or invisible character" {
   name: UserName = each("Cy", "Cy 😀", "C\u{ad}y", "Cy\u{fe0f}", "...")
   expect is_allowed("cy", current => current.names.put("cy", name)) == (name == "Cy")
 }
