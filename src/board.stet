@@ -38,7 +38,7 @@ export query mine(user: User, db: State, now: Now) -> Board {
 
 fn card_for(db: State, user: User, almanac: Almanac, id: Str, now: Moment) -> Card {
   claim if almanac.is_of(db.spells) and pile_of(db, user.id, id) is not none {
-    succeeds and result.summary.id == id and is_true(result, db, user.id, now)
+    succeeds and result.summary.id == id and is_card_of_saved_task(result, db, user.id, now)
   }
 
   task = access.task(db, user, id)
@@ -90,7 +90,7 @@ spec fn pile_of(db: State, person: Str, id: Str) -> Pile? {
 // and the earliest due date is first.
 spec fn is_pile(cards: [Summary], pile: Pile, db: State, person: Str, now: Moment) -> Bool {
   has_no_others = every card in cards {
-    pile_of(db, person, card.id) == pile and is_true_summary(card, db, person, now)
+    pile_of(db, person, card.id) == pile and is_summary_of_saved_task(card, db, person, now)
   }
 
   misses_none = every id: Text {
@@ -108,13 +108,13 @@ spec fn is_pile(cards: [Summary], pile: Pile, db: State, person: Str, now: Momen
 
 spec fn due_of(db: State, id: Str) -> Int { db.task(id)?.due else 0 }
 
-spec fn is_true(card: Card, db: State, person: Str, now: Moment) -> Bool {
+spec fn is_card_of_saved_task(card: Card, db: State, person: Str, now: Moment) -> Bool {
   pile_of(db, person, card.summary.id) == card.pile
     and card.due == due_of(db, card.summary.id)
-    and is_true_summary(card.summary, db, person, now)
+    and is_summary_of_saved_task(card.summary, db, person, now)
 }
 
-spec fn is_true_summary(summary: Summary, db: State, person: Str, now: Moment) -> Bool {
+spec fn is_summary_of_saved_task(summary: Summary, db: State, person: Str, now: Moment) -> Bool {
   opaque
 
   own_task(db, person, summary.id) is some(task)
@@ -140,7 +140,7 @@ proof fn dealt_is_pile(
 ) {
   require identical(dealt, cards.filter(card => card.pile == pile).map(card => card.summary))
   require are_by_due(cards)
-  require every card in cards { is_true(card, db, person, now) }
+  require every card in cards { is_card_of_saved_task(card, db, person, now) }
   require every id: Text {
     if pile_of(db, person, id) is not none { cards.any(card => card.summary.id == id) }
   }
@@ -149,12 +149,12 @@ proof fn dealt_is_pile(
 
   piled = cards.filter(card => card.pile == pile)
   prove are_by_due(piled)
-  prove every i, summary in dealt { is_true_summary(summary, db, person, now) } by {
-    card_has_true_summary(piled[i], summary, db, person, now)
+  prove every i, summary in dealt { is_summary_of_saved_task(summary, db, person, now) } by {
+    card_has_saved_summary(piled[i], summary, db, person, now)
   }
 }
 
-proof fn card_has_true_summary(card: Card, summary: Summary, db: State, person: Str, now: Moment) {
-  require identical(card.summary, summary) and is_true(card, db, person, now)
-  claim is_true_summary(summary, db, person, now)
+proof fn card_has_saved_summary(card: Card, summary: Summary, db: State, person: Str, now: Moment) {
+  require identical(card.summary, summary) and is_card_of_saved_task(card, db, person, now)
+  claim is_summary_of_saved_task(summary, db, person, now)
 }

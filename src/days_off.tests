@@ -89,8 +89,8 @@ test "what's excused, and how far an allowance can be cut, go by the days used" 
 // ## Holidays and time away
 
 fn comes_back(worker: Worker) {
-  for absence in worker.sees_coming().absences {
-    if absence.person.is_me { worker.client.send(Server.time_off.remove_away(absence.id)) }
+  for spell in worker.sees_coming().absences {
+    if spell.person.is_me { worker.client.send(Server.time_off.remove_away(spell.id)) }
   }
 }
 

@@ -16,16 +16,18 @@ const max_shown = 5
 // `lead` is a name.
 pub data Line { key id: Text, title: Text, lead: Text, due: Date, is_due_before_back: Bool }
 
-// `spell` is the id of the time away that it goes under.
+// One person's list. `spell` is the id of the spell that it goes under.
 pub data Desk { key spell: Text, count: Int, lines: List<Line>, more: Int }
 
-// `through` is the last day of that spell and of those that join it.
-data Leave { person: Text, spell: Text, through: Int }
+// Someone's earliest listed spell, if it has begun or soon will. `through` is the last day of that
+// spell and of those that join it.
+data NextSpell { person: Text, id: Text, through: Int }
 
 // All that's kept of a task while they're sorted.
 data Held { id: Text, holder: Text, title: Text, lead: Text, due: DayNumber }
 
-// `zone` is that of the user's device.
+// Gives the tasks that are still held by each person who is away, or soon will be. `zone` is that
+// of the user's device. This name is part of the address that open tabs call, so it stays.
 export query left_behind(user: User, db: State, now: Now, zone: Text) -> List<Desk> {
   claim succeeds == (calendar.day_in(zone, now) is not none)
   claim if succeeds {
@@ -33,58 +35,58 @@ export query left_behind(user: User, db: State, now: Now, zone: Text) -> List<De
   }
 
   today = calendar.on_device(zone, now)
-  leaves = leaves_on(db, today)
-  if leaves.is_empty() { return [] }
+  upcoming = next_spells(db, today)
+  if upcoming.is_empty() { return [] }
 
   held = access.open_ids(db, user).map(id => held_for(db, user, id))
-  all = leaves.map(leave => desk_for(leave, held))
+  all = upcoming.map(next => desk_for(next, held))
   prove every i, desk in all { is_desk_of(desk, db, user, today) } by {
-    drawn_is_desk(desk, leaves[i], held, db, user, today)
+    drawn_is_desk(desk, upcoming[i], held, db, user, today)
   }
 
-  prove every i, desk in all { whose(desk, db) == leaves[i].person }
+  prove every i, desk in all { whose(desk, db) == upcoming[i].person }
   prove are_for_different_people(all, db)
   prove are_for_different_people(all.filter(desk => desk.count > 0), db)
   all.filter(desk => desk.count > 0)
 }
 
-fn leaves_on(db: State, today: DayNumber) -> List<Leave> {
-  claim every leave in result {
-    is_leave(leave, db.spells, today) and not db.departed.has(leave.person)
+fn next_spells(db: State, today: DayNumber) -> List<NextSpell> {
+  claim every next in result {
+    is_next_spell(next, db.spells, today) and not db.departed.has(next.person)
   }
 
-  claim every later, leave in result {
-    every earlier in 0..later { result[earlier].person != leave.person }
+  claim every later, next in result {
+    every earlier in 0..later { result[earlier].person != next.person }
   }
 
   claim every person: Text {
     if db.names.has(person) and not db.departed.has(person) and is_going(person, db.spells, today) {
-      result.any(leave => leave.person == person)
+      result.any(next => next.person == person)
     }
   }
 
   db.names.all().keys().filter_map(person => {
-    if db.departed.has(person) { none } else { leave_of(db.spells, person, today) }
+    if db.departed.has(person) { none } else { next_spell_of(db.spells, person, today) }
   })
 }
 
-fn leave_of(saved: Spells, person: Str, today: DayNumber) -> Leave? {
+fn next_spell_of(saved: Spells, person: Str, today: DayNumber) -> NextSpell? {
   claim (result is not none) == is_going(person, saved, today)
-  claim if result is some(leave) { leave.person == person and is_leave(leave, saved, today) }
+  claim if result is some(next) { next.person == person and is_next_spell(next, saved, today) }
 
-  listed = spells.standing(saved, person, today)
+  listed = spells.listed(saved, person, today)
   (id, earliest) = try listed.min_by(row => row.1.first)
   if earliest.first - today > days_of_notice { return none }
 
   away = Spans(listed.map(row => Span { from: row.1.first, until: row.1.last + 1 }))
   prove every day: Int { covers(away.runs, day) == is_away(person, day, saved, today) }
   through = away.last_in_a_row(earliest.first) else panic("a spell includes its first day")
-  Leave { person, spell: id, through }
+  NextSpell { person, id, through }
 }
 
 fn held_for(db: State, user: User, id: Str) -> Held {
   claim if own_task(db, user.id, id) is not none {
-    succeeds and result.id == id and is_true(result, db, user.id)
+    succeeds and result.id == id and is_from_saved_task(result, db, user.id)
   }
 
   task = access.task(db, user, id)
@@ -97,20 +99,20 @@ fn held_for(db: State, user: User, id: Str) -> Held {
   }
 }
 
-fn desk_for(leave: Leave, held: [Held]) -> Desk {
-  claim is_drawn_from(result, leave, held)
+fn desk_for(next: NextSpell, held: [Held]) -> Desk {
+  claim is_drawn_from(result, next, held)
 
-  var theirs = held.filter(it => it.holder == leave.person)
+  var theirs = held.filter(it => it.holder == next.person)
   theirs.sort_by(it => (it.due, unicode.name_key(it.title)))
   lines = theirs[..min(theirs.size, max_shown)].map(it => Line {
     id: it.id,
     title: it.title,
     lead: it.lead,
     due: Date.from_day_number(it.due),
-    is_due_before_back: it.due <= leave.through,
+    is_due_before_back: it.due <= next.through,
   })
 
-  Desk { spell: leave.spell, count: theirs.size, lines, more: theirs.size - lines.size }
+  Desk { spell: next.id, count: theirs.size, lines, more: theirs.size - lines.size }
 }
 
 // ## What Time off has to show
@@ -118,7 +120,7 @@ fn desk_for(leave: Leave, held: [Held]) -> Desk {
 // Everyone who is going away and holds something has one true list, unless they've been disabled.
 // There are no others.
 spec fn are_desks(desks: [Desk], db: State, user: User, today: Int) -> Bool {
-  are_true = every desk in desks { desk.count > 0 and is_desk_of(desk, db, user, today) }
+  has_no_wrong_list = every desk in desks { desk.count > 0 and is_desk_of(desk, db, user, today) }
   misses_none = every person: Text {
     if db.names.has(person)
         and not db.departed.has(person)
@@ -128,11 +130,11 @@ spec fn are_desks(desks: [Desk], db: State, user: User, today: Int) -> Bool {
     }
   }
 
-  none_has_left = every desk in desks {
+  none_is_disabled = every desk in desks {
     whose(desk, db) is some(person) and not db.departed.has(person)
   }
 
-  are_true and are_for_different_people(desks, db) and misses_none and none_has_left
+  has_no_wrong_list and are_for_different_people(desks, db) and misses_none and none_is_disabled
 }
 
 // A task has one holder, so none is then on two lists.
@@ -206,30 +208,30 @@ spec fn is_earliest_and_near(spell: Spell, saved: Spells, today: Int) -> Bool {
 
 // ## The steps of the proof
 
-spec fn is_leave(leave: Leave, saved: Spells, today: Int) -> Bool {
-  saved.row(leave.spell) is some(spell)
-    and spell.whose == leave.person
+spec fn is_next_spell(next: NextSpell, saved: Spells, today: Int) -> Bool {
+  saved.row(next.id) is some(spell)
+    and spell.whose == next.person
     and is_earliest_and_near(spell, saved, today)
-    and spell.first <= leave.through
-    and not is_away(leave.person, leave.through + 1, saved, today)
-    and every day in spell.first..=leave.through { is_away(leave.person, day, saved, today) }
+    and spell.first <= next.through
+    and not is_away(next.person, next.through + 1, saved, today)
+    and every day in spell.first..=next.through { is_away(next.person, day, saved, today) }
 }
 
-spec fn is_true(held: Held, db: State, reader: Str) -> Bool {
+spec fn is_from_saved_task(held: Held, db: State, reader: Str) -> Bool {
   own_task(db, reader, held.id) is some(task)
     and task.turns.last()?.holder == held.holder
     and held.title == task.title
     and held.due == task.due
 }
 
-spec fn is_drawn_from(desk: Desk, leave: Leave, held: [Held]) -> Bool {
+spec fn is_drawn_from(desk: Desk, next: NextSpell, held: [Held]) -> Bool {
   are_theirs = every line in desk.lines {
     any it in held {
-      it.holder == leave.person
+      it.holder == next.person
         and line.id == it.id
         and line.title == it.title
         and line.due == Date.from_day_number(it.due)
-        and line.is_due_before_back == (it.due <= leave.through)
+        and line.is_due_before_back == (it.due <= next.through)
     }
   }
 
@@ -241,19 +243,26 @@ spec fn is_drawn_from(desk: Desk, leave: Leave, held: [Held]) -> Bool {
     every earlier in 0..later { desk.lines[earlier].id != line.id }
   }
 
-  desk.spell == leave.spell
+  desk.spell == next.id
     and are_theirs
     and (if are_distinct { none_twice })
-    and desk.count == held.count(it => it.holder == leave.person)
+    and desk.count == held.count(it => it.holder == next.person)
     and desk.count == desk.lines.size + desk.more
     and desk.lines.size == min(desk.count, 5)
 }
 
-proof fn drawn_is_desk(desk: Desk, leave: Leave, held: [Held], db: State, user: User, today: Int) {
-  require is_leave(leave, db.spells, today) and is_drawn_from(desk, leave, held)
+proof fn drawn_is_desk(
+  desk: Desk,
+  next: NextSpell,
+  held: [Held],
+  db: State,
+  user: User,
+  today: Int,
+) {
+  require is_next_spell(next, db.spells, today) and is_drawn_from(desk, next, held)
   require held.size == access.open_ids(db, user).size
   require every i, it in held {
-    it.id == access.open_ids(db, user)[i] and is_true(it, db, user.id)
+    it.id == access.open_ids(db, user)[i] and is_from_saved_task(it, db, user.id)
   }
 
   claim is_desk_of(desk, db, user, today)

@@ -122,7 +122,7 @@ fn comes_to_show(tab: BrowserTab, texts: [Text]) -> Bool {
 
 data Tasks { lease: Text, audit: Text, visa: Text }
 
-fn bo_leaves_three(team: Office) -> Tasks {
+fn bo_goes_away_holding_three(team: Office) -> Tasks {
   lease = team.ann.start(due_on(team, "Lease", 12), team.bo)
   audit = team.ann.start(due_on(team, "Audit", 5), team.bo)
   visa = team.ann.start(due_on(team, "Visa", 8), team.bo)
@@ -134,7 +134,7 @@ fn bo_leaves_three(team: Office) -> Tasks {
 test "a spell lists what its person holds, earliest first, and marks what's due before they're back" {
   play(() => {
     team = Office()
-    ids = bo_leaves_three(team)
+    ids = bo_goes_away_holding_three(team)
     tab = team.ann.client.open_tab("/time-off")
     expect tab.texts(css(under(1))) == [
       "Holds 3 tasks",
@@ -153,7 +153,7 @@ test "a spell lists what its person holds, earliest first, and marks what's due 
 test "the list follows passes, closings and new plans without a reload" {
   play(() => {
     team = Office()
-    ids = bo_leaves_three(team)
+    ids = bo_goes_away_holding_three(team)
     tab = team.cy.client.open_tab("/time-off")
     team.ann.pass(ids.audit, team.cy)
     team.ann.close(ids.visa)

@@ -1,4 +1,5 @@
-// Office holidays and people's time away, as they're saved.
+// Office holidays and people's time away, as they're saved. A spell is one run of either, from a
+// first day to a last.
 import time { DayNumber }
 import tzdata
 import zone { Zone }
@@ -34,7 +35,7 @@ pub SpellIndexes is store.Indexes<Text, Spell> {
 pub type Spells = store.Table<Text, Spell, store.InMemory, SpellIndexes>
 
 // The spells of theirs that haven't been removed, and last until `day` or later, with their ids.
-pub fn standing(spells: Spells, whose: Str, day: DayNumber) -> List<(Text, Spell)> {
+pub fn listed(spells: Spells, whose: Str, day: DayNumber) -> List<(Text, Spell)> {
   claim every (id, spell) in result {
     spells.row(id) == spell and spell.whose == whose and spell.removed is none and day <= spell.last
   }

@@ -51,7 +51,7 @@ fn add_day(
 ) {
   proved require is_strip_of(strip, task, off, next.first_day)
     and next.days == 1
-    and is_true(next, task, off)
+    and has_right_holder_and_mark(next, task, off)
   proved require if is_same_turn { strip.last()?.holder == next.holder }
   claim is_strip_of(strip, task, off, next.first_day + 1) and strip.last()?.holder == next.holder
 
@@ -69,7 +69,7 @@ pub spec fn is_strip_of(strip: [Stretch], task: Task, off: DaysOff, end: Int) ->
   opaque
 
   are_end_to_end(strip, task.turns[0].day, end)
-    and strip.all(stretch => is_true(stretch, task, off))
+    and strip.all(stretch => has_right_holder_and_mark(stretch, task, off))
 }
 
 spec fn are_end_to_end(strip: [Stretch], start: Int, end: Int) -> Bool {
@@ -78,7 +78,7 @@ spec fn are_end_to_end(strip: [Stretch], start: Int, end: Int) -> Bool {
   }
 }
 
-spec fn is_true(stretch: Stretch, task: Task, off: DaysOff) -> Bool {
+spec fn has_right_holder_and_mark(stretch: Stretch, task: Task, off: DaysOff) -> Bool {
   every day in stretch.first_day..stretch.first_day + stretch.days {
     held_at_end_of(task, stretch.holder, day)
       and (stretch.mark is :off) == off.has(day)

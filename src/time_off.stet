@@ -12,15 +12,17 @@ import ./state { State }
 const max_days_ahead = 730
 
 pub data Holiday { key id: Text, date: Date }
-pub data Absence { key id: Text, person: Face, first: Date, last: Date }
 
-// Each list has the earliest first.
-pub data Coming { holidays: List<Holiday>, absences: List<Absence> }
+// A spell of time away, as Time off shows it.
+pub data ListedSpell { key id: Text, person: Face, first: Date, last: Date }
+
+// Each list has the earliest first. Open tabs read the spells by the name `absences`, so it stays.
+pub data Coming { holidays: List<Holiday>, absences: List<ListedSpell> }
 
 export query coming(user: User, db: State, now: Now, zone: Text) -> Coming {
   // Disabling someone takes whatever they've added off everyone's screen, and nobody else's.
   claim if succeeds {
-    every absence in result.absences { not db.departed.has(absence.person.id) }
+    every it in result.absences { not db.departed.has(it.person.id) }
   }
 
   claim if succeeds {
@@ -32,27 +34,27 @@ export query coming(user: User, db: State, now: Now, zone: Text) -> Coming {
   }
 
   today = calendar.on_device(zone, now)
-  holidays = spells.standing(db.spells, office, today)
+  holidays = spells.listed(db.spells, office, today)
     .map(((id, spell)) => Holiday { id, date: Date.from_day_number(spell.first) })
-  var absences = List<Absence>()
+  var away = List<ListedSpell>()
   people = db.names.all().keys()
   for done, person in people {
-    invariant every absence in absences { not db.departed.has(absence.person.id) }
+    invariant every it in away { not db.departed.has(it.person.id) }
     invariant every earlier in people[..done] {
-      db.departed.has(earlier) or has_all_of(absences, earlier, db, today)
+      db.departed.has(earlier) or has_all_of(away, earlier, db, today)
     }
 
-    if not db.departed.has(person) { absences += absences_of(db, user, person, today) }
+    if not db.departed.has(person) { away += spells_of(db, user, person, today) }
   }
 
-  absences.sort_by(it => (it.first.day_number(), unicode.name_key(it.person.name)))
-  Coming { holidays, absences }
+  away.sort_by(it => (it.first.day_number(), unicode.name_key(it.person.name)))
+  Coming { holidays, absences: away }
 }
 
-fn absences_of(db: State, user: User, person: Str, today: DayNumber) -> List<Absence> {
+fn spells_of(db: State, user: User, person: Str, today: DayNumber) -> List<ListedSpell> {
   claim has_all_of(result, person, db, today) and every it in result { it.person.id == person }
 
-  spells.standing(db.spells, person, today).map(((id, spell)) => Absence {
+  spells.listed(db.spells, person, today).map(((id, spell)) => ListedSpell {
     id,
     person: faces.face_of(db, user, person),
     first: Date.from_day_number(spell.first),
@@ -60,10 +62,10 @@ fn absences_of(db: State, user: User, person: Str, today: DayNumber) -> List<Abs
   })
 }
 
-spec fn has_all_of(absences: [Absence], person: Str, db: State, today: Int) -> Bool {
+spec fn has_all_of(away: [ListedSpell], person: Str, db: State, today: Int) -> Bool {
   every id: Text {
     if db.spells.row(id) is some(spell) and spell.is_listed(person, today) {
-      absences.any(absence => absence.id == id and absence.person.id == person)
+      away.any(it => it.id == id and it.person.id == person)
     }
   }
 }
@@ -162,7 +164,7 @@ export mutation add_holiday(_staff: Staff, edit db: State, edit tx: Tx, zone: Te
 
   // If a date were listed twice, removing it once would leave it a holiday.
   day = date.day_number()
-  if spells.standing(db.spells, office, day).any(row => row.1.first == day) { return }
+  if spells.listed(db.spells, office, day).any(row => row.1.first == day) { return }
   db.spells.insert(tx.new_id(), Spell { whose: office, first: day, last: day, added: tx.now })
 }
 

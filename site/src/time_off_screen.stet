@@ -3,7 +3,7 @@ import locale
 import time { Date }
 import ../../src/account
 import ../../src/desks { Desk }
-import ../../src/time_off { Absence, Holiday }
+import ../../src/time_off { Holiday, ListedSpell }
 import ./badges { Portrait }
 import ./layout { Field, Shell }
 
@@ -35,7 +35,7 @@ view TimeOffScreen() at "/time-off" in Shell {
           <button class="primary">"Add my time away"</button>
         </form>
         if @coming is some(coming) {
-          <Absences absences={coming.absences} desks={@desks else []}/>
+          <TimeAway spells={coming.absences} desks={@desks else []}/>
         }
       </div>
       <div class="card stack">
@@ -59,29 +59,29 @@ view TimeOffScreen() at "/time-off" in Shell {
   </main>
 }
 
-view Absences(absences: [Absence], desks: [Desk]) {
+view TimeAway(spells: [ListedSpell], desks: [Desk]) {
   <ul class="list absences">
-    for absence in absences {
-      dates = describe(absence.first, absence.last)
+    for spell in spells {
+      dates = describe(spell.first, spell.last)
       <li tabindex="-1">
-        <Portrait person={absence.person}/>
-        <div><span class="name">{absence.person.name}</span><small>{dates}</small></div>
-        if absence.person.is_me {
+        <Portrait person={spell.person}/>
+        <div><span class="name">{spell.person.name}</span><small>{dates}</small></div>
+        if spell.person.is_me {
           <button
             class="small ghost"
             aria-label="Remove {dates}"
-            on.click={await Server.time_off.remove_away(absence.id)}
+            on.click={await Server.time_off.remove_away(spell.id)}
           >
             "Remove"
           </button>
         }
-        if desks.first_where(it => it.spell == absence.id) is some(desk) {
+        if desks.first_where(it => it.spell == spell.id) is some(desk) {
           <StillHeld desk={desk}/>
         }
       </li>
     }
   </ul>
-  if absences.is_empty() {
+  if spells.is_empty() {
     <p class="muted">"Nobody has any time away coming."</p>
   } else {
     <small class="muted">
