@@ -115,14 +115,32 @@ pub State is saved_state.Stored {
 
   // This runs after every change, whichever mutation, job or sign-up made it. If a rule is broken,
   // nothing is saved.
+  //
+  // Every rule is checked then. A `keeps_rule` is also proved, so no release can have code that
+  // breaks it. That's done for all the rules on tasks and time away, which people's days depend on.
+  // A `guard_rule` is only checked, and its section says why. The sections can't be functions of
+  // their own, since a rule is only proved of every change if it's written here.
   fn rules(before: State, after: State, edit tx: saved_state.Tx) {
     State { names, wants_mail, departed, tasks, spells } = after
+    (who, now) = (copy tx.user_id, tx.now)
+
+    // ## Who may change an account
+    // These only test who is calling, and no count of days rests on them, so they have no proof.
 
     only_own_name = names.all_changes(before.names, (member_id, _, _) => member_id == tx.user_id)
     tx.guard_rule(
       "only staff can set someone else's name",
       only_own_name or tx.role >= Role.staff.rank(),
     )
+
+    only_own_mail = wants_mail.all_changes(before.wants_mail, (id, _, _) => id == tx.user_id)
+    tx.guard_rule("nobody can turn someone else's mail on or off", only_own_mail)
+
+    nobody_left = departed.all_changes(before.departed, (_, _, _) => false)
+    tx.guard_rule("only staff can say who has left", nobody_left or tx.role >= Role.staff.rank())
+
+    // ## What a name may be
+    // These go by Unicode's tables, in names.stet, which are tested and not proved.
 
     are_allowed = names.all_new_values(before.names, name => name, name => is_allowed_name(name))
     tx.guard_rule(
@@ -137,17 +155,8 @@ pub State is saved_state.Stored {
     )
     tx.guard_rule("nobody is given a name that reads as someone else's", are_distinct)
 
-    only_own_mail = wants_mail.all_changes(before.wants_mail, (id, _, _) => id == tx.user_id)
-    tx.guard_rule("nobody can turn someone else's mail on or off", only_own_mail)
+    // ## Starting and passing a task
 
-    nobody_left = departed.all_changes(before.departed, (_, _, _) => false)
-    tx.guard_rule("only staff can say who has left", nobody_left or tx.role >= Role.staff.rank())
-
-    none_deleted = tasks.all_changes(before.tasks, (_, _, row) => row is not none)
-    kept_tasks = tx.keeps_rule("no task is deleted", none_deleted)
-    proved require kept_tasks
-
-    (who, now) = (copy tx.user_id, tx.now)
     kept_start = tx.keeps_rule(
       "a task begins today, led by whoever started it",
       all_new_tasks(before, after, task => task_rules.is_honest_start(task, who, now)),
@@ -181,6 +190,8 @@ pub State is saved_state.Stored {
       ),
     )
     proved require kept_settled
+
+    // ## A task's plan, its closing and its lead
 
     kept_plan = tx.keeps_rule(
       "only the lead changes the plan, and only while the task is open",
@@ -220,6 +231,12 @@ pub State is saved_state.Stored {
     )
     proved require kept_closed_lead
 
+    // ## Any change to a task
+
+    none_deleted = tasks.all_changes(before.tasks, (_, _, row) => row is not none)
+    kept_tasks = tx.keeps_rule("no task is deleted", none_deleted)
+    proved require kept_tasks
+
     kept_recorded = tx.keeps_rule(
       "every change of plan or lead, and every closing, is recorded in the history",
       all_edits(before, after, (was, task) => task_rules.is_all_recorded(was, task)),
@@ -243,6 +260,9 @@ pub State is saved_state.Stored {
       all_edits(before, after, (was, task) => task.revision > was.revision),
     )
     proved require kept_revision
+
+    // ## Holidays and time away
+    // The first has no proof, since a proof doesn't know that no account's id is "office".
 
     no_holidays = spells.all_changes(before.spells, (_, _, spell) => spell?.whose != office)
     tx.guard_rule("only staff can change the holidays", no_holidays or tx.role >= Role.staff.rank())
