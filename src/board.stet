@@ -51,7 +51,12 @@ fn card_for(db: State, user: User, almanac: Almanac, id: Str, now: Moment) -> Ca
   }
 
   off = almanac.days_off(db.spells, task)
-  Card { pile, due: task.due, summary: summarize(db, user, id, task, off, now) }
+  summary = summarize(db, user, id, task, off, now)
+  prove if almanac.is_of(db.spells) { is_summary_of_saved_task(summary, db, user.id, now) } by {
+    unfold is_summary_of_saved_task(summary, db, user.id, now)
+  }
+
+  Card { pile, due: task.due, summary }
 }
 
 fn those_in(pile: Pile, cards: [Card]) -> List<Summary> {
