@@ -112,6 +112,7 @@ pub fn Task.today(self, now: Moment) -> DayNumber {
   claim calendar.day_in(@zone, now) is some(local)
     and calendar.day_in(@zone, @last_turn().at) is some(passed)
     and result == max(local, max(passed, @last_turn().day))
+  claim result >= @turns[@turns.size - 1].day
 
   @last_turn().day_at(calendar.known_zone(@zone), now)
 }
