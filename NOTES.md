@@ -49,7 +49,7 @@
 - A day off never uses an allowance, and is never over. It still counts in its holder's days held and late days, and in the task's age.
 - Once a day has ended in a task's time zone, nothing changes whether it was a day off. That goes for the days for which a reopened task was closed, too.
 - Nobody can change someone else's time away, not even an admin.
-- Nobody can add more than 300 spells in 365 times 24 hours, counting those that they've since removed. One more is refused with the reason. Holidays don't count.
+- Nobody can add more than 300 spells in 365 times 24 hours, counting those that they've since removed. One more is refused with the reason, but removing one is always allowed. Holidays don't count.
 
 ### What someone holds when they go away
 - Every task that Time off lists under a spell is open and held by that person, and none is listed twice.

@@ -1,20 +1,34 @@
 # Whose Move Is It
 
-A task list for work that bounces between people. Every task has one holder, who passes it on with a note of what they need. Each day belongs to whoever held the task at its end, so a late finish can be split by who held it.
+This is a web app for work that bounces between colleagues, such as a contract that needs a draft, an answer and a signature. It shows whose move it is on each task, and if a task finishes late, it shows where the days went.
 
-- **My moves** has what you hold, and what you're waiting to get back. You're mailed when a task reaches you.
-- **A task's screen** draws the strip of its holders, sets their days against their allowances, and lists every pass and change of plan.
-- **All tasks** searches everything that you've been on, and **Days** adds up each colleague's days.
-- **Only working days use up an allowance.** Each task has a working week, and **Time off** has the office's holidays and who will be away when. A holder is told the date by which to pass a task.
-- **Before someone goes away,** Time off lists what they still hold of the tasks that you're on, and marks what's due before they're back.
-- **A lead can give more time.** The late days and days over that this forgives are shown as excused.
+- Every open task has one **holder**, whose move it is. They **pass** it to someone else on the task, and say what they need. Each day belongs to whoever held the task at its end.
+- A task's **lead** is the person in charge of it, who is at first whoever started it. The lead sets its plan, which includes its due date and who is on it. Only the lead can close it, so a holder who is done passes it on or back.
+- An **allowance** is how many working days the lead gives someone to hold the task, across all their turns. Any more are **days over**. If the lead later gives more time, the late days and days over that this forgives are shown as **excused**.
+- A **spell** is a run of days for which someone has said that they'll be away. Those are **days off**, as are office holidays and the days outside a task's working week, and they use no allowance.
 
 [SPEC.md](SPEC.md) is the brief, and [NOTES.md](NOTES.md) has the rules.
 
-## Starting it
-    stet run --watch    # needs Node 22.15 or later
+## Trying it
+You need Stet, and Node 22.15 or later. Start the server from this folder, and wait until it prints "Open http://127.0.0.1:8081". The first build takes a minute or two.
 
-Open http://127.0.0.1:8081 and create an account, with the code that the server prints in place of mailing it. Create a second in a private window to have someone to pass to.
+    stet run --watch
+
+1. Open http://127.0.0.1:8081 and press **Create an account**. Enter `ann@example.com`, the name `Ann` and the password `a-password`, and press **Join**. The server prints the mail that it would have sent, so copy the code, which looks like `7t77-ueux-csrn`, from its terminal into **Code**, and press **Join** again.
+2. Do the same in a private window, as `bo@example.com` with the name `Bo`.
+3. In Ann's window, press **New task**. Give it the title `Lease`, and a due date that's two weeks away. Type `Bo` in **Add a colleague** and press Enter, which gives him an allowance of 2 days.
+4. Under **Who has it first?** choose Bo. Choose **Draft**, type `A first go` as what you need, and press **Start the task**. The task's screen opens, and says "Bo's move".
+5. Bo's window now says "It's your move on 1 task". Press **Pass** on the card for Lease. Ann is already chosen, so choose **Review**, type `Is this what you meant?` and press **Pass it**.
+6. Ann's window now says "Your move", with Bo's question. In Bo's, Lease has moved to "Waiting to get back", and says "Ann's move".
+
+Everyone has held it for 0 days so far, since a day only counts once it has ended. Ctrl-C stops the server, and what you've entered stays in the folder data/.
+
+## The screens
+- **My moves** is your board. It has what you hold, with the date by which to pass it, and what you're waiting to get back. You're also mailed when a task reaches you.
+- **A task's screen** draws a strip of who held it when, sets their days against their allowances, and has its history of passes and changes.
+- **All tasks** searches the titles and the people of every task that you're on, open or closed.
+- **Days** adds up each colleague's days, across the tasks that you share and that are open or were closed in the last 90 days.
+- **Time off** has the office's holidays and everyone's spells. Before someone goes away, it lists which of your tasks they still hold, and marks what's due before they're back.
 
 ## Limits
 - **There's no quota of tasks.** A colleague can put another on any number of tasks, and nobody can leave one. About 8,000 long ones, which a script makes in seconds, stop that person's board from loading until they're closed one by one. Their other screens still open by their addresses.
@@ -31,93 +45,45 @@ Open http://127.0.0.1:8081 and create an account, with the code that the server 
 - **On a phone that's 360 px wide,** All tasks cuts off the holder's portrait at the end of a late task's strip.
 
 ## What's proved, and what's only tested
+A proof covers every input, and a test covers only those that it tries. This runs both:
+
     stet prove --thorough && stet test --thorough --scripts
 
-A day is *counted* once it has ended, unless the task had been closed by then. Reopening a task counts the days for which it was closed.
+### Proved
+- **Who may do what.** Only the people on a task can read it or change it. Only its holder or its lead can pass it, and only its lead can replan, close, reopen or hand it over. Someone else can take over only from a lead who is recorded as having left. Nobody can change someone else's spells, or add more than 300 in 365 days.
+- **Passing.** A pass is accepted just when it's from the holder or the lead of an open task, on an up-to-date screen, to another person on it who can sign in. It's saved as it was asked for, under its maker's name. Any change to a task outdates the screens that showed it.
+- **Other actions.** Starting, replanning, closing, reopening, changing the lead and adding a spell are each accepted just when NOTES.md allows it, and so is a holiday that staff add.
+- **The past stays as it was.** No pass is edited or erased, and no task is deleted. Every change of plan or lead, and every closing, is recorded truly and for good. Once a day has been counted, no change gives it to someone else, alters whether it was off, or newly makes it late or over. Even a clock that's set back can't move a day before a task's latest pass, or alter whether it was off.
+- **The count.** Each person's days are those at whose end they held the task. Everyone's add up to its age, and their late days add up to how late it is. A day is off by the working week, holidays and spells as they stood when it ended. Someone is over by as much as their other days exceed their allowance, and a day is excused just when it was late or over as it ended and isn't now.
+- **What the page is sent.** A task's figures, strip and date to pass by follow that count, on its screen and on the board, and its history has every pass and change. The board has each of your open tasks once, in the right part, with the earliest due date first. Each figure on Days is the sum of that person's on the tasks that it covers.
+- **Time off.** It's sent every coming spell, except of people who are recorded as having left. Its lists of what someone holds have only your open tasks that they hold, each once, and are rightly counted and marked.
+- **Privacy.** The board, a task's screen and plan, All tasks, Days and Time off's lists of what's held give you the same reply, whatever tasks there are that you aren't on. If you try to change such a task, you're refused as if it didn't exist. This covers the calls that src/privacy.stet lists.
 
-**Proved of every change that's saved,** even by code that's added later (src/state.stet and src/task_rules.stet):
-- Only someone who is on a task can change it, and only its holder or its lead can pass it.
-- Only the lead changes its plan, closes it, reopens it or hands it over, and a closed task's lead never changes.
-- A participant can take over only from a lead who is recorded as having left. That this means a disabled account is only tested.
-- A pass is saved under its maker's name and today's date, except that a reopened task is the lead's from the day that it was closed.
-- No pass is edited or erased, and no task is deleted.
-- No change gives a counted day to someone else. For the days before a task's latest pass, that holds even if the clock is set back.
-- No change makes a counted day late or over that wasn't already.
-- No change alters whether a counted day was a day off, or a day away. That too holds for the days before the latest pass, even if the clock is set back.
-- Nor can a holiday or time away be added to or removed from a day that ended while the task was closed (src/days_off.stet).
-- Nobody can add, change or remove someone else's time away.
-- Nobody can add more than 300 spells of time away in 365 days by the server's clock, counting those that they've removed.
-- Every change of title, notes, due date, working week, people, allowance or lead, and every closing, is recorded with its maker's name and its time. Nothing false is recorded, and no record is edited or erased.
+The proofs take the server's clock, the day in a time zone, who is signed in, and Stet's store on trust. They end at the server's reply, and don't cover what an earlier release saved. They're about calls that finish, and a call can still fail on a bug, a full disk, or a limit on memory or time.
 
-**Proved of each action** (src/moves.stet, plans.stet, closing.stet, leading.stet and time_off.stet):
-- A pass is accepted just when it's from the holder or the lead of an open task, on an up-to-date screen, to another participant who can sign in. It's then saved as it was asked for.
-- Any change to a task outdates the screens that showed it, so a pass from one is refused. That the page says truly which version it showed is only tested.
-- Starting, replanning, closing, reopening, handing over and taking over are each accepted just when the rules in NOTES.md allow it, and save the plan, the outcome or the lead that was asked for.
-- A cut to an allowance is refused just when it's to less than the days that the person has used.
-- None of those changes another task. A pass, a closing, a reopening and a new lead each add just one line to the history, and a new plan leaves the holder and the lead alone.
-- Time away, or a holiday from staff, is accepted just when its dates are in order, and from today to 730 days ahead on the device, and for time away, its owner has added fewer than 300 in the last 365 days. It's then saved with those dates, though it's only tested that a holiday lasts just one day.
-- Adding or removing one changes no task, so it adds nothing to a history and outdates no screen.
+### Checked on every change, but not proved
+The server refuses to save anything that breaks one of these.
+- A task's holders and its lead are on it, each pass says what's needed, and its week has a working day.
+- Only staff can set someone else's name, change the holidays or say who has left. Nobody can turn someone else's mail on or off.
+- A new name follows the rule in NOTES.md, and doesn't read as anyone else's.
 
-**Proved of the count** (src/days.stet, days_off.stet and former_plans.stet):
-- Each person's days are just those at whose end they held the task, and everyone's add up to its age.
-- Their late days are those from the due date on, and everyone's add up to how late it is.
-- A day is off just when, as it ended, it was outside the task's working week, a holiday, or in its holder's time away. Two parts of that are only tested: finding a date's day of the week, and that the time away is the holder's and not someone else's.
-- A day off uses no allowance and is never over. Someone is over by as much as their other days, across all their turns, exceed their allowance.
-- Whether a day was late or over as it ended goes by the plan that was in force then, and no later change alters that.
-- Each person's excused days are just those of theirs that were late or over as they ended, and aren't now. That they still show if the clock is set back and a day ends again is only tested.
-- Someone who never held a task is charged nothing.
-
-**Proved of what the page is sent** (src/summaries.stet, strip.stet, history.stet, board.stet, totals.stet, time_off.stet and desks.stet):
-- On a task's screen and on the board, its holder, lead, dates, age, lateness and each person's figures are the saved and counted ones. Its row on All tasks is only tested.
-- Its strip has every counted day once, in order and under its holder. Each is marked as off or as over just when it is.
-- The date to pass by is the first day from today on that would be over. There's none if the holder is already over or the task is closed.
-- Its history has every pass in order, with the holder and the days of its turn, and those add up to its age. It has every recorded change too. The wording, where a change comes among the passes, and that it has no other lines are only tested.
-- The board has each of your open tasks once and no others: as yours if you hold it, as awaited if you lead it or have started, passed or held it, and otherwise as not having reached you. The earliest due date is first.
-- Days has one row for each person, and each figure in it is the sum of theirs on the open and recently closed tasks that you share. The order, and that "recently" means 90 days, are only tested.
-- Time off has nobody who is recorded as having left, and has each spell of everyone else's that isn't over or removed. That having left means a disabled account is only tested, and so are the dates shown.
-- Time off lists what someone holds just when they haven't left, are away or will be within 7 days, and hold an open task that you're on. They get one list, under their earliest spell of time away.
-- Each task in such a list is open, held by that person and one that you're on, and none is listed twice. Its title and due date are the saved ones, and it's marked just when it's due by that spell's last day. Spells that touch or overlap count as one.
-- The list's number is how many such tasks there are, and is those shown plus the "more". Five are shown, or all if there are fewer. Which five, their order, the lead's name, and which spell has the list if two begin together are only tested.
-
-**Proved of privacy** (src/access.stet and src/privacy.stet):
-- You can read a task just when you're on it.
-- The board and its count, a task's summary, history and plan, the search, the totals and Time off's lists of what's held all give you the same reply or refusal, whatever tasks there are that you aren't on.
-- If you try to change a task that you aren't on, you're refused in the same words as if it didn't exist.
-- The last two cover the calls that src/privacy.stet lists. It's only tested that the others give nothing away, that a new task's id doesn't, and that mail goes to nobody but the new holder. Nothing checks how long a reply takes.
-
-**Where the proofs stop:**
-- They take the server's clock, the day in a time zone, who is signed in, and Stet's store on trust. The limits above say what a wrong clock does.
-- They're about calls that don't panic, and a call can still fail on a full disk or at a request's limit on memory or time, as a board of many thousands of tasks does. Only a pass is proved not to panic, with the exceptions that src/moves.stet lists.
-- They end at the server's reply, and don't cover changes that an earlier release saved.
-
-**Checked at run time,** on every change:
-- A task has one holder, its holders and its lead are participants, each pass says what's needed, and its week has a day (its type, in src/model.stet).
-- Only staff can set someone else's name, change the holidays or say who has left, and nobody can turn someone else's mail on or off (src/state.stet).
-- Nobody is given someone else's name, or one that only differs from it in spaces, capitals or the width of its letters. That doesn't catch every name that looks the same.
-- Nobody is given a name with a symbol or an invisible character, or with no letter or digit.
-
-**Only tested:**
-- Which day it is in a task's time zone.
-- The excused days of tasks that an earlier release saved, including one with an allowance that was cut afterwards.
-- Which holidays Time off lists, that it has no spell that's over or removed, who is marked as away and through when, and the count of working days in the plan's form.
-- All that the page draws, the buttons that it's told to offer, people's names and colors, what a search finds, mail and accounts.
-- That a pass goes only to the person whom its dialog opened with, or whom its maker then picked.
-- Which names read the same, and which characters a name may have.
-- That no list holds all of your tasks in memory at once, and that a long search can't keep the server busy. `stet build && slow/flood.py` tries 16,000 tasks.
-- That Days answers within 5 seconds after 50,000 tasks are called off (`stet build && slow/called_off.py`).
-- That each list answers within a second when someone holds 400 tasks in different time zones and has 300 spells (test/time_away.py). With 99,000 copies of a spell that an earlier release had saved, and their owner disabled, each took under 0.3 s, measured by hand.
-- That the lists answer with 730 holidays and 1,000 spells to come (test/large.py). That they're about as quick as with none was measured by hand.
-- That Time off answers for someone who holds 1,500 open tasks (test/large.py). Their list took 10 to 35 ms, measured by hand.
-- Two people acting at once, in a few orders, and lost replies, crashes and restarts.
-- That generated requests, which get every kind of change saved, never cause a panic.
+### Only tested
+- **The page** is only tested: all that it draws and offers, that it says truly which version of a task it showed, and that a pass goes only to the person who was chosen in its dialog.
+- **Accounts and mail** are only tested, as are people's colors, which characters a name may have, which names read the same, and that having left means a disabled account.
+- **Parts of the count** are only tested: which day it is in a time zone, a date's day of the week, that the spells which count are the holder's own, and that a holiday lasts one day. So are the excused days of a task that an earlier release saved, or whose days ended twice because the clock was set back.
+- **Parts of the screens** are only tested: all of All tasks but its privacy, the order and the 90 days of Days, the plan form's count of working days, and who is marked as away. So are the history's wording, where a change comes among its passes, and that it has no other lines.
+- **The rest of Time off** is only tested: its holidays and dates, that it has no spell that's over or removed, which five tasks a list shows, their order and their lead, and which spell has the list if two begin together.
+- **The rest of privacy** is only tested: that the other calls and a new task's id give nothing away, and that mail goes only to the new holder. Nothing checks what a reply's timing gives away.
+- **Mishaps** are tested with two people acting at once, lost replies, crashes, restarts and generated requests.
+- **Speed and memory** are tested with 1,500 open tasks, 730 holidays, 1,000 spells and 400 time zones. After `stet build`, slow/flood.py tries 16,000 open tasks, and slow/called_off.py tries 50,000 closed ones.
 
 ## Reading the code
-Start with src/model.stet for what a task is, src/days.stet for the count, src/days_off.stet for which days are off, and src/access.stet for who may do what. Most other files in src/ export what one of the screens in site/src/ calls.
+Start with src/model.stet for what a task is, src/days.stet for the count, src/days_off.stet for which days are off, src/access.stet for who may do what, and src/state.stet for the rules that every change has to pass. Most other files in src/ export what one of the screens in site/src/ calls.
 
 The page uses Stet's look, data table, dialog, toasts, menus, tooltips, combobox, avatars and icons. It leaves out MultiSelect, since each person who's picked needs a row for their allowance, and tabs, since what you hold and what you're waiting for belong side by side. It has too few commands to need shortcuts. There's no part for charts, so the strip is drawn by hand. The holidays and the time away are plain lists, since they have nothing to sort or compare. So is what someone holds, which is five lines at most, in a fixed order.
 
 ## Putting it online
-Anyone who can reach the server can join, so on a public address set `anyone_may_join` to false in share/joining.stet. Staff can invite members and disable them. Admins also give roles, and can demote or disable each other.
+Anyone who can reach the server and confirm an email address can join, so on a public address set `anyone_may_join` to false in share/joining.stet. Staff can invite members and disable them. Admins also give roles, and can demote or disable each other.
 
 For a hosting service, run `stet release --verify --target x86_64-linux-gnu` and then `stet deploy docker`, which adds a Dockerfile and out/backup. Ship everything in out/, and give it these settings. `stet doc DEPLOY BACKUPS` has the rest.
 - HOST=0.0.0.0 serves other machines, and PORT is 8080 by default. HOSTS lists the names that people call it by, separated by commas, such as notes.example.com or a router's nas.lan or nas.fritz.box. The server refuses any other, apart from an address or a local name such as localhost.
